@@ -1,0 +1,53 @@
+// Who is calling, and which rows they may reach. A statement takes each table from one of these
+// functions, so no handler can reach a credit without a signed-in caller.
+
+import json { Json }
+import keys
+import sql { Everyone, Row, Writable }
+import server/auth
+import server/http { SignedIn, Staff }
+import server/tables
+
+// ## Callers
+
+// In order of rank, since the library knows a role by its number. An admin is a clerk who also
+// manages the accounts.
+pub type Role = clerk | admin
+pub Role is Json
+pub Role is Row
+
+pub type Clerk = SignedIn<Text>
+
+// The first migration adds this account.
+const admin_id: Str = "1"
+
+data TokenOwner is Row { id: Int, role: Role }
+
+// The first admin's token is a setting. Every other is stored, as its hash.
+pub fn sign_in(request: http.SignInRequest, admin_token: keys.Key) -> auth.SignIn<Text> {
+  proof = auth.verify_key("ADMIN_TOKEN", request.bearer(), admin_token) catch e {
+    return auth.key_unavailable(e)
+  }
+
+  if proof is not none {
+    return auth.by_proof_lookup(proof, _ => :found(copy admin_id, Int(Role.admin)))
+  }
+
+  auth.by_hash(request.bearer(), hash => {
+    owner = Accounts.whole().find_by_token<TokenOwner>("token_hash", hash) else return :unknown
+    :found("{owner.id}", Int(owner.role))
+  })
+}
+
+// ## Tables
+// The clerks work for one forwarder, and share all of its credits.
+
+pub type Accounts {}
+Accounts is tables.Shared { name = "account" }
+
+pub fn accounts(_: Staff<Text>) -> Writable<Accounts, Everyone> { Accounts.rows() }
+
+pub type Credits {}
+Credits is tables.Shared { name = "credit" }
+
+pub fn credits(_: Clerk) -> Writable<Credits, Everyone> { Credits.rows() }

@@ -1,0 +1,69 @@
+// These tests run the real server beside an empty database, on a simulated network and clock. The
+// clock starts on 2027-03-01, at 17:00 in Singapore.
+import json
+import keys { FakeKeys }
+import server/db { Schema }
+import server/scenarios { Reply, TestClient, anonymous, as_user }
+import server/test_db
+import ./samples { tea_terms }
+import ./terms { Terms }
+
+with scenarios
+
+const admin_token: Str = "the admin's token for tests"
+
+// The test database accepts any client, so its password is empty.
+with Keys, KeyChecks =
+  FakeKeys.with_keys([("DATABASE_URL", "".bytes), ("ADMIN_TOKEN", admin_token.bytes)])
+
+fn with_server(scene: fn()) { test_db.run(main, database.Migrations.steps, scene) }
+
+fn with_token(name: Str, token: Str) -> TestClient {
+  as_user(name).with_header("authorization", "Bearer {token}")
+}
+
+fn admin() -> TestClient { with_token("admin", admin_token) }
+
+fn add_clerk(name: Str) -> TestClient {
+  body = json.object().text("name", name).text("role", "clerk").finish()
+  id = admin().post("/accounts", body).int_at("id")
+  with_token(name, admin().post("/accounts/{id}/token", "").text_at("token"))
+}
+
+// Returns a reply's status and its error's code, as in "409 already_entered".
+fn refusal(reply: Reply) -> Text { "{reply.status()} {reply.text_at("code")}" }
+
+// ## Credits
+
+fn credit_body(asked: Terms = tea_terms(), number: Str = "LC-1") -> Text {
+  json.object()
+    .put("number", number)
+    .put("issuing_bank", "ELBEDEHH")
+    .put("currency", "USD")
+    .put("terms", asked)
+    .finish()
+}
+
+test "only admins hand out tokens, and a new token ends the last one" {
+  with_server(() => {
+    ann = add_clerk("ann")
+    expect anonymous().post("/credits", credit_body()).status() == 401
+    expect ann.post("/accounts/2/token", "").status() == 403
+    expect admin().post("/accounts/2/token", "").status() == 201
+    expect ann.post("/credits", credit_body()).status() == 401
+  })
+}
+
+test "a credit is entered once, and only with terms that make sense" {
+  with_server(() => {
+    ann = add_clerk("ann")
+    without_goods = credit_body(Terms { ..tea_terms(), goods: [] })
+    expect refusal(ann.post("/credits", without_goods)) == "400 bad_terms"
+    for (good, bad) in [("12000.000", "-1"), ("10.00", "101"), ("USD", "usd"), ("TEA", "tea")] {
+      expect ann.post("/credits", credit_body().replace(good, bad)).status() == 400
+    }
+
+    expect ann.post("/credits", credit_body()).status() == 201
+    expect refusal(ann.post("/credits", credit_body())) == "409 already_entered"
+  })
+}

@@ -1,0 +1,85 @@
+// What a letter of credit asks for.
+import json { Json }
+import time { Date }
+import ./values { Amount, Code, Name, Percent, Prose, Quantity, UnitPrice }
+
+// How far above and below a figure the credit lets the exporter go, in percent.
+pub data Tolerance { plus: Percent = 0, minus: Percent = 0 }
+
+pub data Goods {
+  code: Code,  // The clerks' own label, which ties a document's lines to these goods.
+  description: Prose,
+  unit: Name,
+  quantity: Quantity,
+  tolerance: Tolerance = Tolerance {},
+  unit_price: UnitPrice? = none,
+}
+
+// The days on which goods may be shipped, including the first and the last.
+pub data Window { opens_on: Date? = none, closes_on: Date }
+
+pub type TransportKind = bill_of_lading | sea_waybill | air_waybill | multimodal | road_or_rail
+pub type Freight = prepaid | collect
+pub type Days = Int where 0 <= it <= 3_650
+
+pub type GoodsList = List<Goods> where it.size <= 100
+pub type Windows = List<Window> where it.size <= 60
+pub type Places = List<Name> where it.size <= 50
+
+// An optional term that's none, or an empty list of places, asks for nothing.
+pub data Terms {
+  applicant: Name,    // The buyer.
+  beneficiary: Name,  // The exporter.
+  amount: Amount,
+  amount_tolerance: Tolerance = Tolerance {},
+  expires_on: Date,
+  presentation_days: Days = 21,  // How long after shipment the documents may reach the bank.
+  goods: GoodsList,
+  windows: Windows,
+  allows_partial_shipments: Bool,
+  allows_transhipment: Bool,
+  requires_packing_list: Bool = true,
+  incoterm: Name? = none,
+  transport_kind: TransportKind,
+  ports_of_loading: Places = [],
+  ports_of_discharge: Places = [],
+  consignee: Name? = none,
+  notify_party: Name? = none,
+  freight: Freight? = none,
+}
+
+pub Terms is Json { is_saved = true }
+
+// A way in which terms can contradict themselves.
+pub table Flaw         | message: Literal {
+  no_goods             | "The credit needs at least one line of goods."
+  repeated_goods       | "Each line of goods needs a code of its own."
+  no_window            | "The credit needs at least one shipment window."
+  windows_out_of_order | "Each window has to open after the last one closes, and before it closes."
+  window_after_expiry  | "A shipment window can't close after the credit expires."
+}
+
+pub fn Terms.flaw(self) -> Flaw? {
+  if @goods.is_empty() { return :no_goods }
+  if has_repeats(@goods.map(goods => goods.code)) { return :repeated_goods }
+  if @windows.is_empty() { return :no_window }
+  if not are_in_order(@windows) { return :windows_out_of_order }
+  if @windows.any(window => window.closes_on > @expires_on) { return :window_after_expiry }
+  none
+}
+
+fn has_repeats(codes: [Code]) -> Bool { Set.of(codes).size < codes.size }
+
+// Only the first window may be without an opening day.
+fn are_in_order(windows: [Window]) -> Bool {
+  for index, window in windows {
+    if window.opens_on is some(opens_on) {
+      if opens_on > window.closes_on { return false }
+      if index > 0 and opens_on <= windows[index - 1].closes_on { return false }
+    } else if index > 0 {
+      return false
+    }
+  }
+
+  true
+}

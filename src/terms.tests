@@ -1,0 +1,20 @@
+import ./samples { on, tea_terms, window }
+
+fn flaw_with(take windows: Windows) -> Flaw? { Terms { ..tea_terms(), windows }.flaw() }
+
+test "a credit needs goods, each with its own code" {
+  tea = tea_terms().goods[0]
+  expect tea_terms().flaw() is none
+  expect Terms { ..tea_terms(), goods: [] }.flaw() == :no_goods
+  expect Terms { ..tea_terms(), goods: [tea, tea] }.flaw() == :repeated_goods
+}
+
+test "windows follow one another, and close by the expiry" {
+  (march, until_march) = (window("03-01", "03-31"), Window { closes_on: on("02-28") })
+  expect flaw_with([until_march, march, window("04-30", "04-30")]) is none
+  expect flaw_with([]) == :no_window
+  expect flaw_with([window("03-02", "03-01")]) == :windows_out_of_order
+  expect flaw_with([march, window("03-31", "04-10")]) == :windows_out_of_order
+  expect flaw_with([march, until_march]) == :windows_out_of_order
+  expect flaw_with([window("03-01", "05-01")]) == :window_after_expiry
+}
