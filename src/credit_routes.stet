@@ -2,27 +2,63 @@
 import error
 import json { AsText, Json }
 import sql { Row }
-import server/db { Tx }
+import server/db { Page, Tx }
 import server/http { Created }
+import server/owned
 import server/verbs { Verbs }
 import ./access { Clerk }
+import ./stored { Saved, saved }
 import ./terms { Terms }
 import ./values { Code, Currency }
 
-pub fn add_routes(edit router: http.Router<Text>) { router.change("POST /credits", add_credit) }
+pub fn add_routes(edit router: http.Router<Text>) {
+  router.change_then("POST /credits", add_credit, show_added)
+  router.read("GET /credits", list_credits)
+  router.query("GET /credits/:credit_id", show_credit)
+}
 
 // The bank goes by its BIC, or another code that the clerks agree on.
 data NewCredit is Json { number: Code, issuing_bank: Code, currency: Currency, terms: Terms }
-data Added is Json, Row { id: Int }
 
-fn add_credit(clerk: Clerk, edit tx: Tx, new: NewCredit) -> Created<Added> {
+fn add_credit(clerk: Clerk, edit tx: Tx, new: NewCredit) -> Saved<Int> {
   if new.terms.flaw() is some(flaw) { fail error.bad_request("{flaw.message}", code: "bad_terms") }
-  Created(
-    tx.execute_one<Added>("""
-      insert into {access.credits(clerk)} (number, issuing_bank, currency, terms)
-      values ({new.number}, {new.issuing_bank}, {new.currency}, {AsText(new.terms)})
-      on conflict (number, issuing_bank) do nothing returning id
-      """)
-      else fail error.conflict("That bank's credit is already entered.", code: "already_entered")
-  )
+  id = tx.execute_one<Int>("""
+    insert into {access.credits(clerk)} (number, issuing_bank, currency, terms)
+    values ({new.number}, {new.issuing_bank}, {new.currency}, {AsText(new.terms)})
+    on conflict (number, issuing_bank) do nothing returning id
+    """)
+    else fail error.conflict("That bank's credit is already entered.", code: "already_entered")
+  saved(id)
+}
+
+fn show_added(clerk: Clerk, edit tx: Tx, credit_id: Int) -> Created<CreditView>? {
+  Created(show_credit(clerk, edit tx, credit_id))
+}
+
+data CreditView is Json {
+  id: Int,
+  number: Code,
+  issuing_bank: Code,
+  currency: Currency,
+  original_terms: Terms,
+}
+
+fn show_credit(clerk: Clerk, edit tx: Tx, credit_id: Int) -> CreditView {
+  credit = stored.credit(clerk, edit tx, credit_id)
+  CreditView {
+    id: credit.id,
+    number: credit.number,
+    issuing_bank: credit.issuing_bank,
+    currency: credit.currency,
+    original_terms: credit.original_terms,
+  }
+}
+
+data Filter is http.Query { number: Code? = none }
+data Listed is Json, Row { id: Int, number: Code, issuing_bank: Code, currency: Currency }
+
+fn list_credits(clerk: Clerk, filter: Filter, paging: owned.Wanted<100>) -> Page<Listed> {
+  var rows = access.credits(clerk).read_only()
+  if filter.number is some(number) { rows = rows.where("number = {number}") }
+  db.page<Listed>(rows, "id desc", paging.page())
 }

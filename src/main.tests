@@ -3,7 +3,7 @@
 import json
 import keys { FakeKeys }
 import server/db { Schema }
-import server/scenarios { Reply, TestClient, anonymous, as_user }
+import server/scenarios { Reply, TestClient, anonymous, as_user, kill, start }
 import server/test_db
 import ./samples { tea_terms }
 import ./terms { Terms }
@@ -65,5 +65,25 @@ test "a credit is entered once, and only with terms that make sense" {
 
     expect ann.post("/credits", credit_body()).status() == 201
     expect refusal(ann.post("/credits", credit_body())) == "409 already_entered"
+  })
+}
+
+// Returns the new credit's path.
+fn add_credit(clerk: TestClient, asked: Terms = tea_terms(), number: Str = "LC-1") -> Text {
+  "/credits/{clerk.post("/credits", credit_body(asked, number)).int_at("id")}"
+}
+
+test "every clerk can find and read a credit, even after a restart" {
+  with_server(() => {
+    (ann, bo) = (add_clerk("ann"), add_clerk("bo"))
+    credit = add_credit(ann)
+    _ = add_credit(ann, number: "LC-2")
+    kill()
+    start([])
+
+    expect bo.get(credit).json_at("original_terms") == json.encode(tea_terms())
+    expect bo.get("/credits").text_at("items.0.number") == "LC-2"
+    expect bo.get("/credits?number=LC-1").int_at("items.size") == 1
+    expect bo.get("/credits/99").status() == 404
   })
 }
