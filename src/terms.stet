@@ -50,13 +50,16 @@ pub data Terms {
 
 pub Terms is Json { is_saved = true }
 
-// A way in which terms can contradict themselves.
+// A way in which terms, or an amendment to them, can make no sense.
 pub table Flaw         | message: Literal {
   no_goods             | "The credit needs at least one line of goods."
   repeated_goods       | "Each line of goods needs a code of its own."
   no_window            | "The credit needs at least one shipment window."
   windows_out_of_order | "Each window has to open after the last one closes, and before it closes."
   window_after_expiry  | "A shipment window can't close after the credit expires."
+  unknown_goods        | "The amendment changes goods that aren't in the credit."
+  too_many_goods       | "A credit can have at most 100 lines of goods."
+  amount_out_of_range  | "The credit's amount would be negative, or too large."
 }
 
 pub fn Terms.flaw(self) -> Flaw? {
