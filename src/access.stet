@@ -18,6 +18,10 @@ pub Role is Row
 
 pub type Clerk = SignedIn<Text>
 
+pub fn account_id(clerk: Clerk) -> Int {
+  clerk.id.to_int() else panic("sign_in only gives out accounts' ids")
+}
+
 // The first migration adds this account.
 const admin_id: Str = "1"
 
@@ -51,3 +55,12 @@ pub type Credits {}
 Credits is tables.Shared { name = "credit" }
 
 pub fn credits(_: Clerk) -> Writable<Credits, Everyone> { Credits.rows() }
+
+pub type Amendments {}
+
+Amendments is tables.Shared {
+  name = "amendment"
+  fixed = ["credit_id", "number", "changes"]
+}
+
+pub fn amendments(_: Clerk) -> Writable<Amendments, Everyone> { Amendments.rows() }

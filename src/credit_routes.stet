@@ -40,6 +40,7 @@ data CreditView is Json {
   number: Code,
   issuing_bank: Code,
   currency: Currency,
+  terms: Terms,  // With the accepted amendments.
   original_terms: Terms,
 }
 
@@ -50,6 +51,7 @@ fn show_credit(clerk: Clerk, edit tx: Tx, credit_id: Int) -> CreditView {
     number: credit.number,
     issuing_bank: credit.issuing_bank,
     currency: credit.currency,
+    terms: credit.terms(),
     original_terms: credit.original_terms,
   }
 }

@@ -1,4 +1,5 @@
 // A letter of credit, with all that has been entered under it.
+import ./amendments { Amendment, terms_in_force }
 import ./terms { Terms }
 import ./values { Code, Currency }
 
@@ -8,4 +9,21 @@ pub data Credit {
   issuing_bank: Code,
   currency: Currency,
   original_terms: Terms,
+  amendments: List<Amendment> = [],
+}
+
+// The terms that documents are checked against.
+pub fn Credit.terms(self) -> Terms {
+  terms_in_force(@original_terms, @amendments) catch _ {
+    panic("terms are only saved, and amendments accepted, if the result has no flaw")
+  }
+}
+
+// Fails with the Flaw that keeps this amendment from being accepted.
+pub fn Credit.terms_on_accepting(self, amendment_id: Int) -> Terms {
+  supposed = @amendments.map(each => {
+    Amendment { ..copy each, status: if each.id == amendment_id { :accepted } else { each.status } }
+  })
+
+  terms_in_force(@original_terms, supposed)
 }

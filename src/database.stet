@@ -1,5 +1,6 @@
 // The tables, and the rules that the database itself keeps.
 import server/db
+import server/db_rules
 import server/idempotency_sql
 
 pub type Migrations {}
@@ -35,5 +36,28 @@ pub Migrations is db.Schema {
           constraint credit_entered_once unique (number, issuing_bank))
         """,
     ),
+    db.step(
+      "create_amendment",
+      """
+        create table amendment (
+          id bigserial primary key,
+          credit_id bigint not null references credit,
+          number integer not null,
+          changes jsonb not null,
+          status text not null default 'pending'
+            check (status in ('pending', 'accepted', 'rejected')),
+          notice text,
+          answered_at timestamptz,
+          recorded_by bigint references account,
+          constraint amendment_entered_once unique (credit_id, number),
+          constraint answer_has_notice check ((status = 'pending') = (notice is null)))
+        """,
+    ),
+    db_rules.on_update(
+      "amendment_is_answered_once_and_whole",
+      "amendment",
+      "old.status = 'pending' and new.changes = old.changes",
+    ),
+    db_rules.on_delete("answered_amendment_is_kept", "amendment", "old.status = 'pending'"),
   ]
 }

@@ -10,12 +10,14 @@ import server/db { Db, Tx }
 import server/http
 import ./access { Role }
 import ./accounts
+import ./amendment_routes
 import ./credit_routes
 import ./database
 
 fn add_routes(edit router: http.Router<Text>) {
   accounts.add_routes(edit router)
   credit_routes.add_routes(edit router)
+  amendment_routes.add_routes(edit router)
   router.health("/healthz", () => true)
 }
 

@@ -2,6 +2,7 @@
 // clock starts on 2027-03-01, at 17:00 in Singapore.
 import json
 import keys { FakeKeys }
+import tasks
 import server/db { Schema }
 import server/scenarios { Reply, TestClient, anonymous, as_user, kill, start }
 import server/test_db
@@ -85,5 +86,61 @@ test "every clerk can find and read a credit, even after a restart" {
     expect bo.get("/credits").text_at("items.0.number") == "LC-2"
     expect bo.get("/credits?number=LC-1").int_at("items.size") == 1
     expect bo.get("/credits/99").status() == 404
+  })
+}
+
+// ## Amendments
+
+const notice: Str = `{"notice":"Mr Tan's email"}`
+
+// Returns the new amendment's path.
+fn add_amendment(clerk: TestClient, credit: Str, number: Int, changes: Str) -> Text {
+  body = "\{\"number\":{number},\"changes\":{changes}}"
+  "/amendments/{clerk.post("{credit}/amendments", body).int_at("id")}"
+}
+
+test "an amendment changes nothing until all of it is accepted" {
+  with_server(() => {
+    ann = add_clerk("ann")
+    credit = add_credit(ann)
+    amendment = add_amendment(ann, credit, 1, `{"amount_change":500,"consignee":null}`)
+    part = `{"notice":"Mr Tan's email","changes":{"amount_change":500}}`
+    expect ann.post("{amendment}/accept", part).status() == 400
+    expect ann.get(credit).json_at("terms") == json.encode(tea_terms())
+
+    expect ann.post("{amendment}/accept", notice).int_at("recorded_by") == 2
+    wanted = Terms { ..tea_terms(), amount: 12_500, consignee: none }
+    expect ann.get(credit).json_at("terms") == json.encode(wanted)
+    expect ann.get("{credit}/amendments").text_at("items.0.status") == "accepted"
+    expect refusal(ann.post("{amendment}/reject", notice)) == "409 already_answered"
+    expect refusal(ann.delete(amendment)) == "409 already_answered"
+  })
+}
+
+test "an amendment that's rejected, deleted or doesn't fit the credit can't be accepted" {
+  with_server(() => {
+    ann = add_clerk("ann")
+    credit = add_credit(ann)
+    rejected = add_amendment(ann, credit, 1, `{"amount_change":1}`)
+    deleted = add_amendment(ann, credit, 2, `{"amount_change":2}`)
+    expect ann.post("{rejected}/reject", notice).text_at("status") == "rejected"
+    expect ann.delete(deleted).status() == 204
+    unfit = add_amendment(ann, credit, 2, `{"amount_change":3,"goods":[{"code":"RICE"}]}`)
+
+    expect refusal(ann.post("{rejected}/accept", notice)) == "409 already_answered"
+    expect ann.post("{deleted}/accept", notice).status() == 404
+    expect refusal(ann.post("{unfit}/accept", notice)) == "409 bad_terms"
+    expect ann.get(credit).json_at("terms") == json.encode(tea_terms())
+  })
+}
+
+test "of two amendments that contradict each other, only one is accepted, even at once" {
+  with_server(() => {
+    clerks = [add_clerk("ann"), add_clerk("bo")]
+    credit = add_credit(clerks[0])
+    cuts = [1, 2].map(number => add_amendment(admin(), credit, number, `{"amount_change":-7000}`))
+    statuses = tasks.map_index(2, i => clerks[i].post("{cuts[i]}/accept", notice).status())
+    expect statuses.sorted() == [200, 409]
+    expect admin().get(credit).json_at("terms.amount") == "5000.000"
   })
 }

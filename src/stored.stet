@@ -1,10 +1,11 @@
 // Reads a credit from its rows.
 import error
-import json { AsText }
+import json { AsText, Json }
 import sql { Row }
 import server/db { Tx }
 import server/http
 import ./access { Clerk }
+import ./amendments { Amendment, Changes }
 import ./credits { Credit }
 import ./terms { Terms }
 import ./values { Code, Currency }
@@ -23,6 +24,21 @@ data CreditRow is Row {
   terms: AsText<Terms>,
 }
 
+pub data AmendmentRow is Json, Row {
+  id: Int,
+  credit_id: Int,
+  number: Int,
+  changes: AsText<Changes>,
+  status: amendments.Status,
+  notice: Text?,
+  answered_at: Moment?,
+  recorded_by: Int?,
+}
+
+pub fn check_credit_exists(clerk: Clerk, edit tx: Tx, id: Int) {
+  _ = error.found(tx.one<Int>("select id from {access.credits(clerk)} where id = {id}"))
+}
+
 // Fails with 404 if there's no such credit.
 pub fn credit(clerk: Clerk, edit tx: Tx, id: Int) -> Credit {
   found = error.found(tx.find<CreditRow>(access.credits(clerk), id))
@@ -32,5 +48,15 @@ pub fn credit(clerk: Clerk, edit tx: Tx, id: Int) -> Credit {
     issuing_bank: found.issuing_bank,
     currency: found.currency,
     original_terms: found.terms.value,
+    amendments: amendments_of(clerk, edit tx, id),
   }
+}
+
+fn amendments_of(clerk: Clerk, edit tx: Tx, credit_id: Int) -> List<Amendment> {
+  rows = tx.all<AmendmentRow>(
+    "select * from {access.amendments(clerk)} where credit_id = {credit_id} order by number"
+  )
+  rows.map(row => {
+    Amendment { id: row.id, number: row.number, changes: row.changes.value, status: row.status }
+  })
 }
