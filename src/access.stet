@@ -64,3 +64,15 @@ Amendments is tables.Shared {
 }
 
 pub fn amendments(_: Clerk) -> Writable<Amendments, Everyone> { Amendments.rows() }
+
+pub type Shipments {}
+
+Shipments is tables.Shared {
+  name = "shipment"
+  fixed = ["credit_id"]
+}
+
+// A canceled shipment is kept, but counts for nothing and isn't shown.
+pub fn shipments(_: Clerk) -> Writable<Shipments, Everyone> {
+  Shipments.rows().where("canceled_at is null")
+}

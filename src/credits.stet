@@ -1,5 +1,6 @@
 // A letter of credit, with all that has been entered under it.
 import ./amendments { Amendment, terms_in_force }
+import ./shipments { Shipment }
 import ./terms { Terms }
 import ./values { Code, Currency }
 
@@ -10,6 +11,7 @@ pub data Credit {
   currency: Currency,
   original_terms: Terms,
   amendments: List<Amendment> = [],
+  shipments: List<Shipment> = [],
 }
 
 // The terms that documents are checked against.

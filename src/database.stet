@@ -59,5 +59,20 @@ pub Migrations is db.Schema {
       "old.status = 'pending' and new.changes = old.changes",
     ),
     db_rules.on_delete("answered_amendment_is_kept", "amendment", "old.status = 'pending'"),
+    db.step(
+      "create_shipment",
+      """
+        create table shipment (
+          id bigserial primary key,
+          credit_id bigint not null references credit,
+          reference text not null,
+          documents jsonb not null,
+          document_bytes integer not null
+            generated always as (octet_length(documents::text)) stored,
+          canceled_at timestamptz);
+        create unique index shipment_entered_once on shipment (credit_id, reference)
+          where canceled_at is null
+        """,
+    ),
   ]
 }

@@ -13,11 +13,13 @@ import ./accounts
 import ./amendment_routes
 import ./credit_routes
 import ./database
+import ./shipment_routes
 
 fn add_routes(edit router: http.Router<Text>) {
   accounts.add_routes(edit router)
   credit_routes.add_routes(edit router)
   amendment_routes.add_routes(edit router)
+  shipment_routes.add_routes(edit router)
   router.health("/healthz", () => true)
 }
 

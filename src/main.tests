@@ -6,7 +6,8 @@ import tasks
 import server/db { Schema }
 import server/scenarios { Reply, TestClient, anonymous, as_user, kill, start }
 import server/test_db
-import ./samples { tea_terms }
+import ./documents { Documents }
+import ./samples { tea_documents, tea_invoice, tea_terms }
 import ./terms { Terms }
 
 with scenarios
@@ -142,5 +143,54 @@ test "of two amendments that contradict each other, only one is accepted, even a
     statuses = tasks.map_index(2, i => clerks[i].post("{cuts[i]}/accept", notice).status())
     expect statuses.sorted() == [200, 409]
     expect admin().get(credit).json_at("terms.amount") == "5000.000"
+  })
+}
+
+// ## Shipments
+
+fn start_shipment(clerk: TestClient, credit: Str, reference: Str) -> Reply {
+  clerk.post("{credit}/shipments", json.object().put("reference", reference).finish())
+}
+
+// Returns the new shipment's path.
+fn add_shipment(clerk: TestClient, credit: Str, reference: Str, set: Documents) -> Text {
+  path = "/shipments/{start_shipment(clerk, credit, reference).int_at("id")}"
+  for (name, body) in document_bodies(set) {
+    expect clerk.put("{path}/{name}", body).status() == 200
+  }
+
+  path
+}
+
+fn document_bodies(set: Documents) -> List<(Text, Text)> {
+  var bodies = List<(Text, Text)>()
+  if set.invoice is some(invoice) { bodies.push(("invoice", json.encode(invoice))) }
+  if set.packing_list is some(list) { bodies.push(("packing-list", json.encode(list))) }
+  if set.transport_document is some(bill) { bodies.push(("transport-document", json.encode(bill))) }
+  bodies
+}
+
+test "documents that several clerks enter at once are all kept" {
+  with_server(() => {
+    clerks = [add_clerk("ann"), add_clerk("bo"), add_clerk("cy")]
+    shipment = add_shipment(admin(), add_credit(admin()), "S1", Documents {})
+    bodies = document_bodies(tea_documents())
+    _ = tasks.map_index(3, i => clerks[i].put("{shipment}/{bodies[i].0}", bodies[i].1).status())
+    expect admin().get(shipment).json_at("documents") == json.encode(tea_documents())
+  })
+}
+
+test "a shipment's reference is its own until it's canceled" {
+  with_server(() => {
+    ann = add_clerk("ann")
+    credit = add_credit(ann)
+    shipment = add_shipment(ann, credit, "S1", tea_documents())
+    expect refusal(start_shipment(ann, credit, "S1")) == "409 already_entered"
+    expect start_shipment(ann, "/credits/99", "S1").status() == 404
+
+    expect ann.delete(shipment).status() == 204
+    expect ann.get(shipment).status() == 404
+    expect ann.put("{shipment}/invoice", json.encode(tea_invoice())).status() == 404
+    expect start_shipment(ann, credit, "S1").status() == 201
   })
 }

@@ -1,6 +1,8 @@
-// A credit for tea and pepper, which the tests start from.
+// A credit for tea and pepper and documents that meet it, which the tests start from.
 import time { Date }
+import ./documents { Documents, Invoice, InvoiceLine, Line, PackingList, TransportDocument }
 import ./terms { Goods, Terms, Tolerance, Window }
+import ./values { Amount, Quantity }
 
 // Takes a month and a day in 2027, such as "03-01".
 pub fn on(month_and_day: Str) -> Date {
@@ -40,5 +42,66 @@ pub fn tea_terms() -> Terms {
     consignee: "To order of Elbe Bank",
     notify_party: "Hansa Tee GmbH",
     freight: :prepaid,
+  }
+}
+
+pub fn tea_invoice(kilos: Quantity = 400) -> Invoice {
+  amount = Amount.units(kilos.units * 10)
+  Invoice {
+    number: "INV-1",
+    issued_on: on("02-01"),
+    seller: "Merlion Exports Pte Ltd",
+    buyer: "Hansa Tee GmbH",
+    credit_number: "LC-1",
+    currency: "USD",
+    incoterm: "CFR Hamburg",
+    lines: [
+      InvoiceLine {
+        goods: "TEA",
+        description: "Black tea, grade OP",
+        quantity: kilos,
+        unit: "KG",
+        unit_price: 10,
+        amount,
+      },
+    ],
+    total: amount,
+  }
+}
+
+pub fn tea_packing_list(kilos: Quantity = 400) -> PackingList {
+  PackingList {
+    issued_on: on("02-01"),
+    invoice_number: "INV-1",
+    lines: [Line { goods: "TEA", quantity: kilos, unit: "KG" }],
+    packages: 20,
+    gross_weight_kg: 450,
+    marks: "HANSA 1-20",
+  }
+}
+
+pub fn tea_bill(shipped: Str = "02-25") -> TransportDocument {
+  TransportDocument {
+    kind: :bill_of_lading,
+    number: "BL-1",
+    shipped_on: on(shipped),
+    consignee: "To order of Elbe Bank",
+    notify_party: "Hansa Tee GmbH",
+    port_of_loading: "Singapore",
+    port_of_discharge: "Hamburg",
+    is_transhipped: false,
+    is_claused: false,
+    freight: :prepaid,
+    packages: 20,
+    gross_weight_kg: 450,
+    marks: "HANSA 1-20",
+  }
+}
+
+pub fn tea_documents(kilos: Quantity = 400, shipped: Str = "02-25") -> Documents {
+  Documents {
+    invoice: tea_invoice(kilos),
+    packing_list: tea_packing_list(kilos),
+    transport_document: tea_bill(shipped),
   }
 }

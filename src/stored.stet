@@ -7,6 +7,8 @@ import server/http
 import ./access { Clerk }
 import ./amendments { Amendment, Changes }
 import ./credits { Credit }
+import ./documents { Documents }
+import ./shipments { Shipment }
 import ./terms { Terms }
 import ./values { Code, Currency }
 
@@ -35,6 +37,13 @@ pub data AmendmentRow is Json, Row {
   recorded_by: Int?,
 }
 
+pub data ShipmentRow is Row {
+  id: Int,
+  credit_id: Int,
+  reference: Code,
+  documents: AsText<Documents>,
+}
+
 pub fn check_credit_exists(clerk: Clerk, edit tx: Tx, id: Int) {
   _ = error.found(tx.one<Int>("select id from {access.credits(clerk)} where id = {id}"))
 }
@@ -49,7 +58,17 @@ pub fn credit(clerk: Clerk, edit tx: Tx, id: Int) -> Credit {
     currency: found.currency,
     original_terms: found.terms.value,
     amendments: amendments_of(clerk, edit tx, id),
+    shipments: shipments_of(clerk, edit tx, id),
   }
+}
+
+// Returns a shipment along with its credit, since it's checked against the credit's others.
+pub fn shipment(clerk: Clerk, edit tx: Tx, id: Int) -> (Credit, Shipment)? {
+  credit_id = try tx.one<Int>("select credit_id from {access.shipments(clerk)} where id = {id}")
+  whole = credit(clerk, edit tx, credit_id)
+  found = copy whole.shipments.first_where(each => each.id == id)
+    else panic("it was read in the same transaction")
+  (whole, found)
 }
 
 fn amendments_of(clerk: Clerk, edit tx: Tx, credit_id: Int) -> List<Amendment> {
@@ -59,4 +78,11 @@ fn amendments_of(clerk: Clerk, edit tx: Tx, credit_id: Int) -> List<Amendment> {
   rows.map(row => {
     Amendment { id: row.id, number: row.number, changes: row.changes.value, status: row.status }
   })
+}
+
+fn shipments_of(clerk: Clerk, edit tx: Tx, credit_id: Int) -> List<Shipment> {
+  rows = tx.all<ShipmentRow>(
+    "select * from {access.shipments(clerk)} where credit_id = {credit_id} order by id"
+  )
+  rows.map(row => Shipment { id: row.id, reference: row.reference, documents: row.documents.value })
 }

@@ -1,0 +1,73 @@
+// A shipment's documents, as a clerk copies them in. They may say anything that a paper could.
+import json { Json }
+import time { Date }
+import ./terms { Freight, TransportKind }
+import ./values { Amount, Code, Currency, Name, Prose, Quantity, UnitPrice }
+
+// Several lines may be for the same goods, as when they're in several containers.
+pub data Line { goods: Code, quantity: Quantity, unit: Name }
+pub type Lines = List<Line> where it.size <= 200
+
+pub data InvoiceLine {
+  goods: Code,
+  description: Prose,
+  quantity: Quantity,
+  unit: Name,
+  unit_price: UnitPrice,
+  amount: Amount,
+}
+
+pub type InvoiceLines = List<InvoiceLine> where 1 <= it.size <= 200
+
+pub data Invoice is Json {
+  number: Name,
+  issued_on: Date,
+  seller: Name,
+  buyer: Name,
+  credit_number: Name? = none,
+  currency: Currency,
+  incoterm: Name? = none,
+  lines: InvoiceLines,
+  charges: Amount = 0,  // Such as freight and insurance, if they're shown apart from the lines.
+  discount: Amount = 0,
+  total: Amount,
+}
+
+pub type Packages = Int where it >= 1
+pub type PackedLines = List<Line> where 1 <= it.size <= 200
+
+pub data PackingList is Json {
+  issued_on: Date,
+  invoice_number: Name? = none,
+  credit_number: Name? = none,
+  lines: PackedLines,
+  packages: Packages? = none,
+  gross_weight_kg: Quantity? = none,
+  marks: Prose? = none,
+}
+
+pub data TransportDocument is Json {
+  kind: TransportKind,
+  number: Name,
+  shipped_on: Date,
+  credit_number: Name? = none,
+  consignee: Name,
+  notify_party: Name? = none,
+  port_of_loading: Name,
+  port_of_discharge: Name,
+  is_transhipped: Bool,
+  is_claused: Bool,  // It says that the goods or their packing are defective.
+  freight: Freight? = none,
+  lines: Lines = [],
+  packages: Packages? = none,
+  gross_weight_kg: Quantity? = none,
+  marks: Prose? = none,
+}
+
+pub data Documents {
+  invoice: Invoice? = none,
+  packing_list: PackingList? = none,
+  transport_document: TransportDocument? = none,
+}
+
+pub Documents is Json { is_saved = true }

@@ -1,0 +1,101 @@
+// The routes for entering shipments and their documents.
+import error
+import json { AsText, Json }
+import server/db { Tx }
+import server/http { Created }
+import server/row
+import server/verbs { Verbs }
+import ./access { Clerk }
+import ./documents { Documents, Invoice, PackingList, TransportDocument }
+import ./stored { Saved, ShipmentRow, saved }
+import ./values { Code }
+
+pub fn add_routes(edit router: http.Router<Text>) {
+  router.change_then("POST /credits/:credit_id/shipments", add_shipment, show_added)
+  router.query("GET /shipments/:id", show_shipment)
+  router.change("DELETE /shipments/:id", cancel)
+  router.change_then("PUT /shipments/:id/invoice", put_invoice, show)
+  router.change_then("PUT /shipments/:id/packing-list", put_packing_list, show)
+  router.change_then("PUT /shipments/:id/transport-document", put_transport_document, show)
+}
+
+// A check reads all of a credit's shipments, so these limit its work.
+const max_shipments = 500
+const max_document_bytes = 8_000_000
+
+data NewShipment is Json { reference: Code }
+
+fn add_shipment(clerk: Clerk, edit tx: Tx, credit_id: Int, new: NewShipment) -> Saved<Int> {
+  stored.check_credit_exists(clerk, edit tx, credit_id)
+  rows = access.shipments(clerk)
+  count = row.required(tx.one<Int>("select count(*) from {rows} where credit_id = {credit_id}"))
+  if count >= max_shipments {
+    fail error.conflict("A credit can have at most 500 shipments.", code: "credit_full")
+  }
+
+  id = tx.execute_one<Int>("""
+    insert into {rows} (credit_id, reference, documents)
+    values ({credit_id}, {new.reference}, {AsText(Documents {})})
+    on conflict (credit_id, reference) where canceled_at is null do nothing returning id
+    """)
+    else fail error.conflict("That shipment is already entered.", code: "already_entered")
+  saved(id)
+}
+
+fn cancel(clerk: Clerk, edit tx: Tx, id: Int) {
+  tx.must_change("update {access.shipments(clerk)} set canceled_at = now() where id = {id}")
+}
+
+fn put_invoice(clerk: Clerk, edit tx: Tx, id: Int, invoice: Invoice) -> Saved<Int> {
+  change_documents(clerk, edit tx, id, set => set.invoice = invoice)
+}
+
+fn put_packing_list(clerk: Clerk, edit tx: Tx, id: Int, list: PackingList) -> Saved<Int> {
+  change_documents(clerk, edit tx, id, set => set.packing_list = list)
+}
+
+fn put_transport_document(
+  clerk: Clerk,
+  edit tx: Tx,
+  id: Int,
+  document: TransportDocument,
+) -> Saved<Int> {
+  change_documents(clerk, edit tx, id, set => set.transport_document = document)
+}
+
+fn change_documents(clerk: Clerk, edit tx: Tx, id: Int, change: fn(edit Documents)) -> Saved<Int> {
+  rows = access.shipments(clerk)
+  shipment = error.found(tx.find<ShipmentRow>(rows, id))
+  var set = shipment.documents.value
+  change(edit set)
+  tx.must_change("update {rows} set documents = {AsText(set)} where id = {id}")
+
+  bytes = row.required(tx.one<Int>("""
+    select coalesce(sum(document_bytes), 0) from {rows} where credit_id = {shipment.credit_id}
+    """))
+  if bytes > max_document_bytes {
+    fail error.conflict("A credit's documents can take at most 8 MB.", code: "credit_full")
+  }
+
+  saved(id)
+}
+
+data ShipmentView is Json { id: Int, credit_id: Int, reference: Code, documents: Documents }
+
+fn show_shipment(clerk: Clerk, edit tx: Tx, id: Int) -> ShipmentView {
+  error.found(show(clerk, edit tx, id))
+}
+
+fn show_added(clerk: Clerk, edit tx: Tx, id: Int) -> Created<ShipmentView>? {
+  Created(try show(clerk, edit tx, id))
+}
+
+fn show(clerk: Clerk, edit tx: Tx, id: Int) -> ShipmentView? {
+  (credit, shipment) = try stored.shipment(clerk, edit tx, id)
+  ShipmentView {
+    id,
+    credit_id: credit.id,
+    reference: shipment.reference,
+    documents: shipment.documents,
+  }
+}
