@@ -33,6 +33,10 @@ pub data Invoice is Json {
   total: Amount,
 }
 
+pub fn Invoice.goods_lines(self) -> List<Line> {
+  @lines.map(line => Line { goods: line.goods, quantity: line.quantity, unit: line.unit })
+}
+
 pub type Packages = Int where it >= 1
 pub type PackedLines = List<Line> where 1 <= it.size <= 200
 

@@ -194,3 +194,16 @@ test "a shipment's reference is its own until it's canceled" {
     expect start_shipment(ann, credit, "S1").status() == 201
   })
 }
+
+test "documents are checked against an amendment only once it's accepted" {
+  with_server(() => {
+    ann = add_clerk("ann")
+    credit = add_credit(ann)
+    shipment = add_shipment(ann, credit, "S1", samples.mistyped("Singapore", "Port Klang"))
+    amendment = add_amendment(ann, credit, 1, `{"ports_of_loading":["Port Klang"]}`)
+    expect ann.get(shipment).text_at("discrepancies.0.expected") == "Singapore"
+    expect ann.get(shipment).text_at("discrepancies.0.found") == "Port Klang"
+    _ = ann.post("{amendment}/accept", notice)
+    expect ann.get(shipment).int_at("discrepancies.size") == 0
+  })
+}

@@ -1,6 +1,10 @@
 // A credit for tea and pepper and documents that meet it, which the tests start from.
+import json
 import time { Date }
+import ./credits { Credit }
+import ./discrepancies { Discrepancy }
 import ./documents { Documents, Invoice, InvoiceLine, Line, PackingList, TransportDocument }
+import ./shipments { Shipment }
 import ./terms { Goods, Terms, Tolerance, Window }
 import ./values { Amount, Quantity }
 
@@ -42,6 +46,17 @@ pub fn tea_terms() -> Terms {
     consignee: "To order of Elbe Bank",
     notify_party: "Hansa Tee GmbH",
     freight: :prepaid,
+  }
+}
+
+pub fn tea_credit(take shipments: List<Shipment> = [], take asked: Terms = tea_terms()) -> Credit {
+  Credit {
+    id: 1,
+    number: "LC-1",
+    issuing_bank: "ELBEDEHH",
+    currency: "USD",
+    original_terms: asked,
+    shipments,
   }
 }
 
@@ -104,4 +119,22 @@ pub fn tea_documents(kilos: Quantity = 400, shipped: Str = "02-25") -> Documents
     packing_list: tea_packing_list(kilos),
     transport_document: tea_bill(shipped),
   }
+}
+
+// Returns the usual documents, with the first `from` in their JSON changed to `to`.
+pub fn mistyped(from: Str, to: Str) -> Documents {
+  text = json.encode(tea_documents())
+  (before, after) = text.cut_text(from)
+  json.decode_strict<Documents>("{before}{to}{after else panic("it isn't in the documents")}")
+}
+
+// Returns a short line for each, such as "differs_from_credit invoice seller".
+pub fn outline(found: [Discrepancy]) -> List<Text> {
+  found.map(each => {
+    var line = "{each.kind.name}"
+    if each.document is some(document) { line += " {document.name}" }
+    if each.field is some(field) { line += " {field}" }
+    if each.goods is some(goods) { line += " {goods}" }
+    line
+  })
 }

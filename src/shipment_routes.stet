@@ -6,6 +6,8 @@ import server/http { Created }
 import server/row
 import server/verbs { Verbs }
 import ./access { Clerk }
+import ./checks
+import ./discrepancies { Discrepancy }
 import ./documents { Documents, Invoice, PackingList, TransportDocument }
 import ./stored { Saved, ShipmentRow, saved }
 import ./values { Code }
@@ -80,7 +82,13 @@ fn change_documents(clerk: Clerk, edit tx: Tx, id: Int, change: fn(edit Document
   saved(id)
 }
 
-data ShipmentView is Json { id: Int, credit_id: Int, reference: Code, documents: Documents }
+data ShipmentView is Json {
+  id: Int,
+  credit_id: Int,
+  reference: Code,
+  discrepancies: List<Discrepancy>,
+  documents: Documents,
+}
 
 fn show_shipment(clerk: Clerk, edit tx: Tx, id: Int) -> ShipmentView {
   error.found(show(clerk, edit tx, id))
@@ -96,6 +104,7 @@ fn show(clerk: Clerk, edit tx: Tx, id: Int) -> ShipmentView? {
     id,
     credit_id: credit.id,
     reference: shipment.reference,
+    discrepancies: checks.discrepancies_of(credit, shipment),
     documents: shipment.documents,
   }
 }

@@ -50,6 +50,10 @@ pub data Terms {
 
 pub Terms is Json { is_saved = true }
 
+pub fn Terms.goods_of(self, code: Str) -> read Goods? {
+  @goods.first_where(goods => goods.code == code)
+}
+
 // A way in which terms, or an amendment to them, can make no sense.
 pub table Flaw         | message: Literal {
   no_goods             | "The credit needs at least one line of goods."

@@ -22,6 +22,11 @@ pub type Prose = Text where is_written(it, 2_000), "must have 1 to 2000 characte
 pub type Code = Text where is_code(it), "must have 1 to 40 capitals, digits or any of - _ . /"
 pub type Currency = Text where is_currency(it), "must be three capitals, such as USD"
 
+// Banks read closely, so only case and spacing may differ.
+pub fn same_words(a: Str, b: Str) -> Bool { a == b or plain_words(a) == plain_words(b) }
+
+fn plain_words(text: Str) -> Text { unicode.name_key(text).words().list().join(" ") }
+
 fn is_written(text: Str, most: Int) -> Bool {
   not unicode.trim(text).is_empty() and text.char_count() <= most
 }

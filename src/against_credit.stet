@@ -1,0 +1,114 @@
+// Compares each document with the credit's terms.
+import ./credits { Credit }
+import ./discrepancies { Discrepancy, Listing, Paper }
+import ./documents { Documents, Invoice, InvoiceLine, Line, PackingList, TransportDocument }
+import ./terms { Terms }
+import ./values { Code, Name, same_words }
+
+pub fn discrepancies(credit: Credit, asked: Terms, set: Documents) -> List<Discrepancy> {
+  var found = List<Discrepancy>()
+  match set.invoice {
+    some(invoice) => found += in_invoice(credit, asked, invoice)
+    none => found.push(missing(:invoice))
+  }
+
+  match set.packing_list {
+    some(list) => found += in_packing_list(credit, asked, list)
+    none => if asked.requires_packing_list { found.push(missing(:packing_list)) }
+  }
+
+  match set.transport_document {
+    some(document) => found += in_transport_document(credit, asked, document)
+    none => found.push(missing(:transport_document))
+  }
+
+  found
+}
+
+fn missing(document: Paper) -> Discrepancy {
+  Discrepancy { kind: :missing_document, document, expected: "the document", found: "nothing" }
+}
+
+fn in_invoice(credit: Credit, asked: Terms, invoice: Invoice) -> List<Discrepancy> {
+  var listing = Listing { document: :invoice }
+  check_credit_number(edit listing, credit, invoice.credit_number)
+  check_words(edit listing, "seller", asked.beneficiary, invoice.seller)
+  check_words(edit listing, "buyer", asked.applicant, invoice.buyer)
+  check_words(edit listing, "currency", credit.currency, invoice.currency)
+  check_words(edit listing, "incoterm", asked.incoterm, invoice.incoterm)
+  check_lines(edit listing, asked, invoice.goods_lines())
+  for index, line in invoice.lines { check_invoice_line(edit listing, asked, index, line) }
+  listing.items
+}
+
+fn check_invoice_line(edit listing: Listing, asked: Terms, index: Int, line: InvoiceLine) {
+  goods = asked.goods_of(line.goods) else return  // check_lines has listed these.
+  field = "lines.{index}"
+  check_words(edit listing, "{field}.description", goods.description, line.description, line.goods)
+  if goods.unit_price is some(price) and price != line.unit_price {
+    (expected, found) = ("{price}", "{line.unit_price}")
+    listing.add(:differs_from_credit, "{field}.unit_price", expected, found, line.goods)
+  }
+}
+
+fn in_packing_list(credit: Credit, asked: Terms, list: PackingList) -> List<Discrepancy> {
+  var listing = Listing { document: :packing_list }
+  check_credit_number(edit listing, credit, list.credit_number)
+  check_lines(edit listing, asked, list.lines)
+  listing.items
+}
+
+fn in_transport_document(
+  credit: Credit,
+  asked: Terms,
+  bill: TransportDocument,
+) -> List<Discrepancy> {
+  var listing = Listing { document: :transport_document }
+  check_credit_number(edit listing, credit, bill.credit_number)
+  check_words(edit listing, "kind", asked.transport_kind.name, bill.kind.name)
+  check_words(edit listing, "consignee", asked.consignee, bill.consignee)
+  check_words(edit listing, "notify_party", asked.notify_party, bill.notify_party)
+  check_words(edit listing, "freight", asked.freight?.name, bill.freight?.name)
+  check_place(edit listing, "port_of_loading", asked.ports_of_loading, bill.port_of_loading)
+  check_place(edit listing, "port_of_discharge", asked.ports_of_discharge, bill.port_of_discharge)
+  check_lines(edit listing, asked, bill.lines)
+  if bill.is_transhipped and not asked.allows_transhipment {
+    listing.add(:transhipped, "is_transhipped", "no transhipment", "{bill.number} is transhipped")
+  }
+
+  if bill.is_claused {
+    listing.add(:claused, "is_claused", "no clause", "{bill.number} is claused")
+  }
+
+  listing.items
+}
+
+// A document needn't quote the credit's number, but mustn't quote another.
+fn check_credit_number(edit listing: Listing, credit: Credit, quoted: Str?) {
+  if quoted is not none {
+    check_words(edit listing, "credit_number", credit.number, quoted)
+  }
+}
+
+// If the credit asks for something, the document has to say it.
+fn check_words(edit listing: Listing, field: Str, asked: Str?, said: Str?, goods: Code? = none) {
+  expected = asked else return
+  if said is some(found) and same_words(expected, found) { return }
+  listing.add(:differs_from_credit, field, expected, said else "nothing", goods)
+}
+
+fn check_place(edit listing: Listing, field: Str, allowed: [Name], said: Str) {
+  if allowed.is_empty() or allowed.any(place => same_words(place, said)) { return }
+  listing.add(:differs_from_credit, field, allowed.join(" or "), said)
+}
+
+fn check_lines(edit listing: Listing, asked: Terms, lines: [Line]) {
+  for index, line in lines {
+    if asked.goods_of(line.goods) is some(goods) {
+      check_words(edit listing, "lines.{index}.unit", goods.unit, line.unit, line.goods)
+    } else {
+      found = "{line.quantity} {line.unit} of {line.goods}"
+      listing.add(:unknown_goods, "lines.{index}.goods", "goods in the credit", found, line.goods)
+    }
+  }
+}

@@ -1,0 +1,9 @@
+// Checks a shipment's set of documents.
+import ./against_credit
+import ./credits { Credit }
+import ./discrepancies { Discrepancy }
+import ./shipments { Shipment }
+
+pub fn discrepancies_of(credit: Credit, shipment: Shipment) -> List<Discrepancy> {
+  against_credit.discrepancies(credit, credit.terms(), shipment.documents)
+}
