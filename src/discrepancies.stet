@@ -2,7 +2,14 @@
 import json { Json }
 import ./values { Code }
 
-pub type Kind = missing_document | differs_from_credit | unknown_goods | transhipped | claused
+pub type Kind =
+  | missing_document
+  | differs_from_credit
+  | unknown_goods
+  | transhipped
+  | claused
+  | wrong_arithmetic
+  | documents_conflict
 
 pub type Paper = invoice | packing_list | transport_document
 

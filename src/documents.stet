@@ -2,11 +2,18 @@
 import json { Json }
 import time { Date }
 import ./terms { Freight, TransportKind }
-import ./values { Amount, Code, Currency, Name, Prose, Quantity, UnitPrice }
+import ./values { Amount, Code, Currency, Name, Prose, Quantity, UnitPrice, Units }
 
 // Several lines may be for the same goods, as when they're in several containers.
 pub data Line { goods: Code, quantity: Quantity, unit: Name }
 pub type Lines = List<Line> where it.size <= 200
+
+// Adds up the lines for each of the goods.
+pub fn totals(lines: [Line]) -> Map<Code, Units> {
+  var sums = Map<Code, Units>()
+  for line in lines { sums.get_or_insert(line.goods, 0) += line.quantity }
+  sums
+}
 
 pub data InvoiceLine {
   goods: Code,

@@ -22,6 +22,16 @@ pub type Prose = Text where is_written(it, 2_000), "must have 1 to 2000 characte
 pub type Code = Text where is_code(it), "must have 1 to 40 capitals, digits or any of - _ . /"
 pub type Currency = Text where is_currency(it), "must be three capitals, such as USD"
 
+// How many places a currency's smallest coin has, by ISO 4217.
+pub fn decimal_places(currency: Str) -> Int {
+  match currency {
+    "BIF" | "CLP" | "DJF" | "GNF" | "ISK" | "JPY" | "KMF" | "KRW" => 0
+    "PYG" | "RWF" | "UGX" | "VND" | "VUV" | "XAF" | "XOF" | "XPF" => 0
+    "BHD" | "IQD" | "JOD" | "KWD" | "LYD" | "OMR" | "TND" => 3
+    else => 2
+  }
+}
+
 // Banks read closely, so only case and spacing may differ.
 pub fn same_words(a: Str, b: Str) -> Bool { a == b or plain_words(a) == plain_words(b) }
 
