@@ -10,6 +10,10 @@ pub type Kind =
   | claused
   | wrong_arithmetic
   | documents_conflict
+  | postdated
+  | shipped_outside_windows
+  | late_presentation
+  | credit_expired
 
 pub type Paper = invoice | packing_list | transport_document
 

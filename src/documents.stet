@@ -82,3 +82,5 @@ pub data Documents {
 }
 
 pub Documents is Json { is_saved = true }
+
+pub fn Documents.shipped_on(self) -> Date? { @transport_document?.shipped_on }

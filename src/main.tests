@@ -4,7 +4,7 @@ import json
 import keys { FakeKeys }
 import tasks
 import server/db { Schema }
-import server/scenarios { Reply, TestClient, anonymous, as_user, kill, start }
+import server/scenarios { Reply, TestClient, anonymous, as_user, kill, start, wait }
 import server/test_db
 import ./documents { Documents }
 import ./samples { tea_documents, tea_invoice, tea_terms }
@@ -205,5 +205,24 @@ test "documents are checked against an amendment only once it's accepted" {
     expect ann.get(shipment).text_at("discrepancies.0.found") == "Port Klang"
     _ = ann.post("{amendment}/accept", notice)
     expect ann.get(shipment).int_at("discrepancies.size") == 0
+  })
+}
+
+// Time passes quickest while the server is off.
+fn skip(time: Duration) {
+  kill()
+  wait(time)
+  start([])
+}
+
+test "a clean set becomes late at midnight in Singapore" {
+  with_server(() => {
+    ann = add_clerk("ann")
+    shipment = add_shipment(ann, add_credit(ann), "S1", tea_documents(shipped: "02-08"))
+    skip(6h + 50m)
+    expect ann.get(shipment).text_at("verdict") == "clean"
+    skip(20m)
+    expect ann.get(shipment).text_at("verdict") == "discrepant"
+    expect ann.get(shipment).text_at("discrepancies.0.kind") == "late_presentation"
   })
 }

@@ -6,7 +6,8 @@ import server/http { Created }
 import server/row
 import server/verbs { Verbs }
 import ./access { Clerk }
-import ./checks
+import ./calendar
+import ./checks { Verdict }
 import ./discrepancies { Discrepancy }
 import ./documents { Documents, Invoice, PackingList, TransportDocument }
 import ./stored { Saved, ShipmentRow, saved }
@@ -86,6 +87,7 @@ data ShipmentView is Json {
   id: Int,
   credit_id: Int,
   reference: Code,
+  verdict: Verdict,
   discrepancies: List<Discrepancy>,
   documents: Documents,
 }
@@ -100,11 +102,13 @@ fn show_added(clerk: Clerk, edit tx: Tx, id: Int) -> Created<ShipmentView>? {
 
 fn show(clerk: Clerk, edit tx: Tx, id: Int) -> ShipmentView? {
   (credit, shipment) = try stored.shipment(clerk, edit tx, id)
+  found = checks.discrepancies_of(credit, shipment, calendar.today())
   ShipmentView {
     id,
     credit_id: credit.id,
     reference: shipment.reference,
-    discrepancies: checks.discrepancies_of(credit, shipment),
+    verdict: checks.verdict(found),
+    discrepancies: found,
     documents: shipment.documents,
   }
 }

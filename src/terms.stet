@@ -18,6 +18,8 @@ pub data Goods {
 // The days on which goods may be shipped, including the first and the last.
 pub data Window { opens_on: Date? = none, closes_on: Date }
 
+pub fn Window.has(self, day: Date) -> Bool { (@opens_on else day) <= day <= @closes_on }
+
 pub type TransportKind = bill_of_lading | sea_waybill | air_waybill | multimodal | road_or_rail
 pub type Freight = prepaid | collect
 pub type Days = Int where 0 <= it <= 3_650
@@ -52,6 +54,10 @@ pub Terms is Json { is_saved = true }
 
 pub fn Terms.goods_of(self, code: Str) -> read Goods? {
   @goods.first_where(goods => goods.code == code)
+}
+
+pub fn Terms.window_of(self, day: Date) -> read Window? {
+  @windows.first_where(window => window.has(day))
 }
 
 // A way in which terms, or an amendment to them, can make no sense.

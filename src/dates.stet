@@ -1,0 +1,56 @@
+// Checks a set's dates, for documents that reach the bank on a given day.
+import time { Date }
+import ./discrepancies { Discrepancy, Kind, Paper }
+import ./documents { Documents }
+import ./terms { Terms }
+
+pub fn discrepancies(asked: Terms, set: Documents, day: Date) -> List<Discrepancy> {
+  var found = List<Discrepancy>()
+  if set.invoice is some(invoice) { found += if_postdated(:invoice, invoice.issued_on, day) }
+  if set.packing_list is some(list) { found += if_postdated(:packing_list, list.issued_on, day) }
+  if set.shipped_on() is some(shipped_on) {
+    found += if_postdated(:transport_document, shipped_on, day)
+    if asked.window_of(shipped_on) is none { found.push(outside_windows(asked, shipped_on)) }
+    if period_end(asked, shipped_on) is some(last_day) and day > last_day {
+      found.push(too_late(:late_presentation, last_day))
+    }
+  }
+
+  if day > asked.expires_on { found.push(too_late(:credit_expired, asked.expires_on)) }
+  found
+}
+
+// Returns none if the period runs past the calendar's last year.
+fn period_end(asked: Terms, shipped_on: Date) -> Date? {
+  shipped_on.plus_days(asked.presentation_days)
+}
+
+// None of these quotes the day of the check, so that a discrepancy is the same one tomorrow.
+
+fn if_postdated(document: Paper, dated: Date, day: Date) -> List<Discrepancy> {
+  if dated <= day { return [] }
+  expected = "a date no later than the presentation"
+  [Discrepancy { kind: :postdated, document, expected, found: "{dated}" }]
+}
+
+fn outside_windows(asked: Terms, shipped_on: Date) -> Discrepancy {
+  spans = asked.windows.map(window => {
+    if window.opens_on is some(opens_on) {
+      "{opens_on} to {window.closes_on}"
+    } else {
+      "by {window.closes_on}"
+    }
+  })
+
+  Discrepancy {
+    kind: :shipped_outside_windows,
+    document: :transport_document,
+    field: "shipped_on",
+    expected: spans.join(", or "),
+    found: "{shipped_on}",
+  }
+}
+
+fn too_late(kind: Kind, last_day: Date) -> Discrepancy {
+  Discrepancy { kind, expected: "presentation by {last_day}", found: "a later presentation" }
+}
