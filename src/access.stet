@@ -76,3 +76,22 @@ Shipments is tables.Shared {
 pub fn shipments(_: Clerk) -> Writable<Shipments, Everyone> {
   Shipments.rows().where("canceled_at is null")
 }
+
+pub type Presentations {}
+Presentations is tables.Shared { name = "presentation" }
+
+pub fn presentations(_: Clerk) -> Writable<Presentations, Everyone> { Presentations.rows() }
+
+// Those that the bank hasn't returned. A shipment has at most one.
+pub fn live_presentations(_: Clerk) -> Writable<Presentations, Everyone> {
+  Presentations.rows().where("returned_at is null")
+}
+
+// This includes those of canceled shipments.
+pub fn presentations_under(_: Clerk, credit_id: Int) -> sql.Rows<Presentations> {
+  Presentations.rows()
+    .where(
+      "shipment_id in (select shipment.id from {Shipments.rows()} where shipment.credit_id = {credit_id})"
+    )
+    .read_only()
+}

@@ -7,6 +7,7 @@ import server/owned
 import server/verbs { Verbs }
 import ./access { Clerk }
 import ./amendments { Changes, Status }
+import ./checks
 import ./credits { Credit }
 import ./stored { AmendmentRow, Saved, saved }
 import ./terms { Flaw }
@@ -77,8 +78,14 @@ data Answer is Json { notice: Name }
 fn accept(clerk: Clerk, edit tx: Tx, id: Int, answer: Answer) -> Saved<Int> {
   amendment = pending_amendment(clerk, edit tx, id)
   credit = stored.credit(clerk, edit tx, amendment.credit_id)
-  _ = credit.terms_on_accepting(id) catch Flaw(flaw) {
+  amended = credit.terms_on_accepting(id) catch Flaw(flaw) {
     fail error.conflict("{flaw.message}", code: "bad_terms")
+  }
+
+  if credit.shipments.any(each => {
+    each.is_presented() and not checks.can_be_counted(credit.currency, amended, each.documents)
+  }) {
+    fail error.conflict("Its new goods were presented in another unit.", code: "uncountable")
   }
 
   record_answer(clerk, edit tx, id, :accepted, answer)

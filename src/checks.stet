@@ -6,7 +6,10 @@ import ./between_documents
 import ./credits { Credit }
 import ./dates
 import ./discrepancies { Discrepancy }
+import ./documents { Documents }
 import ./shipments { Shipment }
+import ./terms { Terms }
+import ./values { same_words }
 
 // Returns every discrepancy that a bank would find if the set reached it on `day`.
 pub fn discrepancies_of(credit: Credit, shipment: Shipment, day: Date) -> List<Discrepancy> {
@@ -14,6 +17,16 @@ pub fn discrepancies_of(credit: Credit, shipment: Shipment, day: Date) -> List<D
   against_credit.discrepancies(credit, asked, shipment.documents)
     + between_documents.discrepancies(shipment.documents)
     + dates.discrepancies(asked, shipment.documents, day)
+}
+
+// A presented set counts against the credit for good, and nothing here converts its figures. Pounds
+// that were counted as kilos would hide what it has used.
+pub fn can_be_counted(currency: Str, asked: Terms, set: Documents) -> Bool {
+  invoice = set.invoice else return false
+  invoice.currency == currency and invoice.lines.all(line => {
+    goods = asked.goods_of(line.goods) else return true
+    same_words(goods.unit, line.unit)
+  })
 }
 
 pub type Verdict = clean | discrepant

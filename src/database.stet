@@ -74,5 +74,36 @@ pub Migrations is db.Schema {
           where canceled_at is null
         """,
     ),
+    db.step(
+      "create_presentation",
+      """
+        create table presentation (
+          id bigserial primary key,
+          shipment_id bigint not null references shipment,
+          presented_on date not null,
+          documents jsonb not null,
+          discrepancies jsonb not null,
+          recorded_by bigint not null references account,
+          recorded_at timestamptz not null default now(),
+          returned_at timestamptz);
+        create index presentation_by_shipment on presentation (shipment_id);
+        create unique index presented_once on presentation (shipment_id) where returned_at is null
+        """,
+    ),
+    db_rules.on_update(
+      "presented_shipment_is_frozen",
+      "shipment",
+      "not exists (select 1 from presentation where shipment_id = new.id and returned_at is null)",
+    ),
+    db_rules.on_update(
+      "presentation_is_only_returned",
+      "presentation",
+      """
+        old.returned_at is null and new.returned_at is not null
+          and new.shipment_id = old.shipment_id and new.presented_on = old.presented_on
+          and new.documents = old.documents and new.discrepancies = old.discrepancies
+        """,
+    ),
+    db_rules.on_delete("presentation_is_kept", "presentation", "false"),
   ]
 }

@@ -1,5 +1,7 @@
 // What a check can find wrong with a set of documents.
+import codec
 import json { Json }
+import sha256
 import ./values { Code }
 
 pub type Kind =
@@ -28,6 +30,13 @@ pub data Discrepancy {
 }
 
 pub Discrepancy is Json { is_saved = true }
+
+// A name for clerks to refer to it by, which changes if any of its facts do.
+pub fn Discrepancy.id(self) -> Text { codec.hex(sha256.sha256(json.encode(self))[..8]) }
+
+// A check's result, as it's saved.
+pub data Discrepancies { items: List<Discrepancy> }
+pub Discrepancies is Json { is_saved = true }
 
 // Collects the discrepancies in one document.
 pub data Listing { document: Paper, items: List<Discrepancy> = [] }

@@ -13,6 +13,7 @@ import ./accounts
 import ./amendment_routes
 import ./credit_routes
 import ./database
+import ./presentation_routes
 import ./shipment_routes
 
 fn add_routes(edit router: http.Router<Text>) {
@@ -20,6 +21,7 @@ fn add_routes(edit router: http.Router<Text>) {
   credit_routes.add_routes(edit router)
   amendment_routes.add_routes(edit router)
   shipment_routes.add_routes(edit router)
+  presentation_routes.add_routes(edit router)
   router.health("/healthz", () => true)
 }
 

@@ -226,3 +226,82 @@ test "a clean set becomes late at midnight in Singapore" {
     expect ann.get(shipment).text_at("discrepancies.0.kind") == "late_presentation"
   })
 }
+
+// ## Presenting
+
+// Presents the set despite whatever is wrong with it.
+fn force_presentation(clerk: TestClient, shipment: Str) -> Reply {
+  shown = clerk.get(shipment)
+  ids = List.filled_by(
+    shown.int_at("discrepancies.size"),
+    i => shown.text_at("discrepancies.{i}.id"),
+  )
+  clerk.post("{shipment}/present", json.object().put("despite", ids).finish())
+}
+
+test "a presented set can't be changed, and keeps its verdict through time and amendments" {
+  with_server(() => {
+    ann = add_clerk("ann")
+    credit = add_credit(ann)
+    shipment = add_shipment(ann, credit, "S1", tea_documents())
+    presented = ann.post("{shipment}/present", `{}`)
+    expect presented.text_at("presented_on") == "2027-03-01"
+    expect presented.text_at("verdict") == "clean"
+
+    invoice = json.encode(tea_invoice(1))
+    expect refusal(ann.put("{shipment}/invoice", invoice)) == "409 already_presented"
+    expect refusal(ann.delete(shipment)) == "409 already_presented"
+    expect refusal(ann.post("{shipment}/present", `{}`)) == "409 already_presented"
+    _ = ann.post("{add_amendment(ann, credit, 1, `{"freight":"collect"}`)}/accept", notice)
+    skip(24h * 90)
+    expect ann.get(shipment).body == presented.body
+  })
+}
+
+test "a discrepant set only goes knowingly, and stays on record when it comes back" {
+  with_server(() => {
+    ann = add_clerk("ann")
+    credit = add_credit(ann)
+    shipment = add_shipment(ann, credit, "S1", samples.mistyped("Pte Ltd", "Ltd"))
+    expect refusal(ann.post("{shipment}/present", `{"despite":["other"]}`)) == "409 discrepant"
+    expect refusal(ann.post("{shipment}/reopen", "")) == "409 not_presented"
+    expect force_presentation(ann, shipment).text_at("verdict") == "discrepant"
+
+    expect ann.post("{shipment}/reopen", "").status() == 200
+    expect ann.put("{shipment}/invoice", json.encode(tea_invoice())).text_at("verdict") == "clean"
+    expect ann.delete(shipment).status() == 204
+    history = ann.get("{credit}/presentations")
+    expect history.text_at("items.0.documents.invoice.seller") == "Merlion Exports Ltd"
+    expect history.text_at("items.0.discrepancies.items.0.field") == "seller"
+  })
+}
+
+test "a set is judged for the day that it reached the bank, which can't be in the future" {
+  with_server(() => {
+    ann = add_clerk("ann")
+    shipment = add_shipment(ann, add_credit(ann), "S1", tea_documents(shipped: "02-05"))
+    expect ann.get(shipment).text_at("verdict") == "discrepant"
+    expect ann.get("{shipment}?on=2027-02-26").text_at("verdict") == "clean"
+    path = "{shipment}/present"
+    expect refusal(ann.post(path, `{"presented_on":"2027-03-02"}`)) == "400 future_date"
+    expect ann.post(path, `{"presented_on":"2027-02-26"}`).text_at("verdict") == "clean"
+  })
+}
+
+test "no presented set is in a currency or a unit that can't be counted" {
+  with_server(() => {
+    ann = add_clerk("ann")
+    credit = add_credit(ann)
+    sets = [Documents {}, samples.mistyped("USD", "SGD"), samples.mistyped("KG", "LB")]
+    for index, set in sets {
+      shipment = add_shipment(ann, credit, "S{index}", set)
+      expect refusal(force_presentation(ann, shipment)) == "409 uncountable"
+    }
+
+    with_rice = add_shipment(ann, credit, "RICE", samples.mistyped("TEA", "RICE"))
+    expect force_presentation(ann, with_rice).status() == 200
+    rice = `{"new_goods":[{"code":"RICE","description":"Rice","unit":"G","quantity":9}]}`
+    amendment = add_amendment(ann, credit, 1, rice)
+    expect refusal(ann.post("{amendment}/accept", notice)) == "409 uncountable"
+  })
+}

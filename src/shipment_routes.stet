@@ -1,16 +1,16 @@
 // The routes for entering shipments and their documents.
 import error
 import json { AsText, Json }
+import time { Date }
 import server/db { Tx }
 import server/http { Created }
 import server/row
 import server/verbs { Verbs }
 import ./access { Clerk }
 import ./calendar
-import ./checks { Verdict }
-import ./discrepancies { Discrepancy }
 import ./documents { Documents, Invoice, PackingList, TransportDocument }
-import ./stored { Saved, ShipmentRow, saved }
+import ./shipment_views { ShipmentView, show }
+import ./stored { Saved, saved }
 import ./values { Code }
 
 pub fn add_routes(edit router: http.Router<Text>) {
@@ -46,6 +46,7 @@ fn add_shipment(clerk: Clerk, edit tx: Tx, credit_id: Int, new: NewShipment) -> 
 }
 
 fn cancel(clerk: Clerk, edit tx: Tx, id: Int) {
+  _ = stored.open_shipment_row(clerk, edit tx, id)
   tx.must_change("update {access.shipments(clerk)} set canceled_at = now() where id = {id}")
 }
 
@@ -68,7 +69,7 @@ fn put_transport_document(
 
 fn change_documents(clerk: Clerk, edit tx: Tx, id: Int, change: fn(edit Documents)) -> Saved<Int> {
   rows = access.shipments(clerk)
-  shipment = error.found(tx.find<ShipmentRow>(rows, id))
+  shipment = stored.open_shipment_row(clerk, edit tx, id)
   var set = shipment.documents.value
   change(edit set)
   tx.must_change("update {rows} set documents = {AsText(set)} where id = {id}")
@@ -83,32 +84,13 @@ fn change_documents(clerk: Clerk, edit tx: Tx, id: Int, change: fn(edit Document
   saved(id)
 }
 
-data ShipmentView is Json {
-  id: Int,
-  credit_id: Int,
-  reference: Code,
-  verdict: Verdict,
-  discrepancies: List<Discrepancy>,
-  documents: Documents,
-}
+// `on` asks what a bank would find if an open set reached it on another day than today.
+data Supposing is http.Query { on: Date? = none }
 
-fn show_shipment(clerk: Clerk, edit tx: Tx, id: Int) -> ShipmentView {
-  error.found(show(clerk, edit tx, id))
+fn show_shipment(clerk: Clerk, edit tx: Tx, id: Int, supposing: Supposing) -> ShipmentView {
+  error.found(shipment_views.show_on(clerk, edit tx, id, supposing.on else calendar.today()))
 }
 
 fn show_added(clerk: Clerk, edit tx: Tx, id: Int) -> Created<ShipmentView>? {
   Created(try show(clerk, edit tx, id))
-}
-
-fn show(clerk: Clerk, edit tx: Tx, id: Int) -> ShipmentView? {
-  (credit, shipment) = try stored.shipment(clerk, edit tx, id)
-  found = checks.discrepancies_of(credit, shipment, calendar.today())
-  ShipmentView {
-    id,
-    credit_id: credit.id,
-    reference: shipment.reference,
-    verdict: checks.verdict(found),
-    discrepancies: found,
-    documents: shipment.documents,
-  }
 }

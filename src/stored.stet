@@ -2,11 +2,15 @@
 import error
 import json { AsText, Json }
 import sql { Row }
+import time { Date }
 import server/db { Tx }
 import server/http
+import server/row
 import ./access { Clerk }
 import ./amendments { Amendment, Changes }
+import ./checks
 import ./credits { Credit }
+import ./discrepancies { Discrepancies, Discrepancy }
 import ./documents { Documents }
 import ./shipments { Shipment }
 import ./terms { Terms }
@@ -42,6 +46,7 @@ pub data ShipmentRow is Row {
   credit_id: Int,
   reference: Code,
   documents: AsText<Documents>,
+  presented_on: Date?,
 }
 
 pub fn check_credit_exists(clerk: Clerk, edit tx: Tx, id: Int) {
@@ -75,14 +80,56 @@ fn amendments_of(clerk: Clerk, edit tx: Tx, credit_id: Int) -> List<Amendment> {
   rows = tx.all<AmendmentRow>(
     "select * from {access.amendments(clerk)} where credit_id = {credit_id} order by number"
   )
-  rows.map(row => {
-    Amendment { id: row.id, number: row.number, changes: row.changes.value, status: row.status }
+  rows.map(each => {
+    Amendment { id: each.id, number: each.number, changes: each.changes.value, status: each.status }
   })
 }
 
 fn shipments_of(clerk: Clerk, edit tx: Tx, credit_id: Int) -> List<Shipment> {
   rows = tx.all<ShipmentRow>(
-    "select * from {access.shipments(clerk)} where credit_id = {credit_id} order by id"
+    "select * from {shipment_rows(clerk)} where credit_id = {credit_id} order by id"
   )
-  rows.map(row => Shipment { id: row.id, reference: row.reference, documents: row.documents.value })
+  rows.map(each => Shipment {
+    id: each.id,
+    reference: each.reference,
+    documents: each.documents.value,
+    presented_on: each.presented_on,
+  })
+}
+
+fn shipment_rows(clerk: Clerk) -> sql.Rows<ShipmentRow> {
+  """
+    select shipment.id, credit_id, reference, shipment.documents, presented_on
+    from {access.shipments(clerk)}
+      left join {access.live_presentations(clerk)} on shipment_id = shipment.id
+    """
+}
+
+pub fn shipment_row(clerk: Clerk, edit tx: Tx, id: Int) -> ShipmentRow? {
+  tx.find<ShipmentRow>(shipment_rows(clerk), id)
+}
+
+// Fails with 404 if there's no such shipment, or 409 if it's with the bank.
+pub fn open_shipment_row(clerk: Clerk, edit tx: Tx, id: Int) -> ShipmentRow {
+  found = error.found(shipment_row(clerk, edit tx, id))
+  if found.presented_on is not none { fail already_presented() }
+  found
+}
+
+pub fn already_presented() -> error.Error {
+  error.conflict("That set is with the bank.", code: "already_presented")
+}
+
+// A presented set keeps what was found when it went. An open one is checked afresh, for `day`.
+pub fn discrepancies_of(
+  clerk: Clerk,
+  edit tx: Tx,
+  credit: Credit,
+  shipment: Shipment,
+  day: Date,
+) -> List<Discrepancy> {
+  if not shipment.is_presented() { return checks.discrepancies_of(credit, shipment, day) }
+  row.required(tx.one<AsText<Discrepancies>>("""
+    select discrepancies from {access.live_presentations(clerk)} where shipment_id = {shipment.id}
+    """)).value.items
 }

@@ -1,0 +1,90 @@
+// The routes for recording that a set has gone to the bank, or has come back from it.
+import error
+import json { AsText, Json }
+import sql { Row }
+import time { Date }
+import server/db { Page, Tx }
+import server/http
+import server/owned
+import server/verbs { Verbs }
+import ./access { Clerk }
+import ./calendar
+import ./checks
+import ./discrepancies { Discrepancies }
+import ./documents { Documents }
+import ./shipment_views { show }
+import ./stored { Saved, saved }
+
+pub fn add_routes(edit router: http.Router<Text>) {
+  router.change_then("POST /shipments/:id/present", present, show)
+  router.change_then("POST /shipments/:id/reopen", reopen, show)
+  router.query("GET /credits/:credit_id/presentations", list_presentations)
+}
+
+// A discrepant set only goes if the clerk names the id of each discrepancy that it goes despite.
+data Presenting is Json { presented_on: Date? = none, despite: Set<Text> = Set() }
+
+fn present(clerk: Clerk, edit tx: Tx, id: Int, sent: Presenting) -> Saved<Int> {
+  (credit, shipment) = error.found(stored.shipment(clerk, edit tx, id))
+  if shipment.is_presented() { fail stored.already_presented() }
+
+  today = calendar.today()
+  day = sent.presented_on else today
+  if day > today {
+    fail error.bad_request("That day hasn't come yet.", code: "future_date")
+  }
+
+  if not checks.can_be_counted(credit.currency, credit.terms(), shipment.documents) {
+    fail error.conflict(
+      "It needs an invoice in the credit's currency and units.",
+      code: "uncountable",
+    )
+  }
+
+  found = checks.discrepancies_of(credit, shipment, day)
+  if found.any(each => not sent.despite.has(each.id())) {
+    fail error.conflict("It has discrepancies that `despite` doesn't name.", code: "discrepant")
+  }
+
+  tx.execute("""
+    insert into {access.presentations(clerk)}
+      (shipment_id, presented_on, documents, discrepancies, recorded_by)
+    values ({id}, {day}, {AsText(shipment.documents)}, {AsText(Discrepancies { items: found })},
+      {access.account_id(clerk)})
+    """)
+  saved(id)
+}
+
+// The bank has returned the set, so it can be corrected and presented again, or canceled.
+fn reopen(clerk: Clerk, edit tx: Tx, id: Int) -> Saved<Int> {
+  _ = error.found(stored.shipment_row(clerk, edit tx, id))
+  changed = tx.execute_and_count(
+    "update {access.live_presentations(clerk)} set returned_at = now() where shipment_id = {id}"
+  )
+  if changed == 0 {
+    fail error.conflict("It isn't with the bank.", code: "not_presented")
+  }
+
+  saved(id)
+}
+
+data Presentation is Json, Row {
+  id: Int,
+  shipment_id: Int,
+  presented_on: Date,
+  recorded_by: Int,
+  recorded_at: Moment,
+  returned_at: Moment?,
+  discrepancies: AsText<Discrepancies>,
+  documents: AsText<Documents>,
+}
+
+fn list_presentations(
+  clerk: Clerk,
+  edit tx: Tx,
+  credit_id: Int,
+  paging: owned.Wanted<10>,
+) -> Page<Presentation> {
+  stored.check_credit_exists(clerk, edit tx, credit_id)
+  tx.page<Presentation>(access.presentations_under(clerk, credit_id), "id", paging.page())
+}
