@@ -7,16 +7,22 @@ import ./credits { Credit }
 import ./dates
 import ./discrepancies { Discrepancy }
 import ./documents { Documents }
+import ./limits
 import ./shipments { Shipment }
 import ./terms { Terms }
 import ./values { same_words }
 
 // Returns every discrepancy that a bank would find if the set reached it on `day`.
 pub fn discrepancies_of(credit: Credit, shipment: Shipment, day: Date) -> List<Discrepancy> {
+  claim if result.is_empty() {
+    limits.is_within_tolerances(credit.terms(), credit.shipments, shipment)
+  }
+
   asked = credit.terms()
   against_credit.discrepancies(credit, asked, shipment.documents)
     + between_documents.discrepancies(shipment.documents)
     + dates.discrepancies(asked, shipment.documents, day)
+    + limits.discrepancies(asked, credit.shipments, shipment)
 }
 
 // A presented set counts against the credit for good, and nothing here converts its figures. Pounds

@@ -16,6 +16,8 @@ pub type Kind =
   | shipped_outside_windows
   | late_presentation
   | credit_expired
+  | over_value
+  | over_quantity
 
 pub type Paper = invoice | packing_list | transport_document
 

@@ -10,9 +10,17 @@ pub type Lines = List<Line> where it.size <= 200
 
 // Adds up the lines for each of the goods.
 pub fn totals(lines: [Line]) -> Map<Code, Units> {
+  claim every code: Code { (result.get(code) else 0) == listed(lines, code) }
+
   var sums = Map<Code, Units>()
   for line in lines { sums.get_or_insert(line.goods, 0) += line.quantity }
   sums
+}
+
+pub spec fn listed(lines: [Line], code: Code) -> Units {
+  claim result >= 0
+
+  lines.sum(line => if line.goods == code { line.quantity } else { 0 })
 }
 
 pub data InvoiceLine {

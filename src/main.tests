@@ -305,3 +305,22 @@ test "no presented set is in a currency or a unit that can't be counted" {
     expect refusal(ann.post("{amendment}/accept", notice)) == "409 uncountable"
   })
 }
+
+test "when clerks enter and present sets at once, only as many are clean as the credit covers" {
+  with_server(() => {
+    clerks = [add_clerk("ann"), add_clerk("bo"), add_clerk("cy")]
+    credit = add_credit(admin())
+    sets = [1, 2, 3].map(n => add_shipment(admin(), credit, "S{n}", Documents {}))
+    _ = tasks.map_index(3, i => {
+      for (name, body) in document_bodies(tea_documents(700)) {
+        expect clerks[i].put("{sets[i]}/{name}", body).status() == 200
+      }
+
+      clerks[i].post("{sets[i]}/present", `{}`).status()
+    })
+
+    verdicts = sets.map(path => admin().get(path).text_at("verdict"))
+    expect verdicts.count(verdict => verdict == "clean") == 1
+    expect admin().get("{credit}/presentations").int_at("items.size") == 1
+  })
+}

@@ -121,6 +121,14 @@ pub fn tea_documents(kilos: Quantity = 400, shipped: Str = "02-25") -> Documents
   }
 }
 
+pub fn open_set(id: Int, kilos: Quantity, shipped: Str = "02-25") -> Shipment {
+  Shipment { id, reference: "S{id}", documents: tea_documents(kilos, shipped) }
+}
+
+pub fn presented_set(id: Int, kilos: Quantity, shipped: Str = "02-25") -> Shipment {
+  Shipment { ..open_set(id, kilos, shipped), presented_on: on(shipped) }
+}
+
 // Returns the usual documents, with the first `from` in their JSON changed to `to`.
 pub fn mistyped(from: Str, to: Str) -> Documents {
   text = json.encode(tea_documents())

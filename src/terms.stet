@@ -1,10 +1,17 @@
 // What a letter of credit asks for.
 import json { Json }
 import time { Date }
-import ./values { Amount, Code, Name, Percent, Prose, Quantity, UnitPrice }
+import ./values { Amount, Code, Money, Name, Percent, Prose, Quantity, UnitPrice }
 
 // How far above and below a figure the credit lets the exporter go, in percent.
 pub data Tolerance { plus: Percent = 0, minus: Percent = 0 }
+
+// Takes money or a quantity. It rounds down, so the limit is never wider than what was entered.
+pub fn Tolerance.most<D: Decimal>(self, figure: D) -> D {
+  claim result.units * 10_000 <= figure.units * (10_000 + @plus.units) < (result.units + 1) * 10_000
+
+  figure.mul_div(10_000 + @plus.units, 10_000, :floor) else panic("twice a figure fits")
+}
 
 pub data Goods {
   code: Code,  // The clerks' own label, which ties a document's lines to these goods.
@@ -51,6 +58,8 @@ pub data Terms {
 }
 
 pub Terms is Json { is_saved = true }
+
+pub fn Terms.most_value(self) -> Money { @amount_tolerance.most(@amount) }
 
 pub fn Terms.goods_of(self, code: Str) -> read Goods? {
   @goods.first_where(goods => goods.code == code)

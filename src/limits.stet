@@ -1,0 +1,53 @@
+// Checks a set against what the credit has left, once the sets ahead of it are counted.
+import ./discrepancies { Discrepancy }
+import ./shipments { Shipment }
+import ./terms { Terms, Tolerance }
+import ./usage { quantity_in, value_in }
+
+pub fn discrepancies(asked: Terms, all: [Shipment], shipment: Shipment) -> List<Discrepancy> {
+  claim result.is_empty() == is_within_tolerances(asked, all, shipment)
+
+  ahead = usage.of_all(all.filter(other => other.is_ahead_of(shipment)))
+  own = usage.of_set(shipment.documents)
+  var found = List<Discrepancy>()
+
+  value = ahead.value + own.value
+  if value > asked.most_value() {
+    expected = "at most {asked.most_value()} in all"
+    found.push(Discrepancy { kind: :over_value, expected, found: "{value} in all" })
+  }
+
+  for goods in asked.goods {
+    quantity = ahead.quantity(goods.code) + own.quantity(goods.code)
+    most = goods.tolerance.most(goods.quantity)
+    if own.quantity(goods.code) > 0 and quantity > most {
+      found.push(Discrepancy {
+        kind: :over_quantity,
+        goods: goods.code,
+        expected: "at most {most} in all",
+        found: "{quantity} in all",
+      })
+    }
+  }
+
+  found
+}
+
+// The rule, in exact arithmetic on the documents' own figures.
+pub spec fn is_within_tolerances(asked: Terms, all: [Shipment], shipment: Shipment) -> Bool {
+  earlier = all.filter(other => {
+    other.id != shipment.id and (other.presented_on is not none or other.id < shipment.id)
+  })
+
+  value = earlier.sum(other => value_in(other.documents)) + value_in(shipment.documents)
+  is_within(value.units, asked.amount.units, asked.amount_tolerance)
+    and every goods in asked.goods {
+      own = quantity_in(shipment.documents, goods.code)
+      quantity = earlier.sum(other => quantity_in(other.documents, goods.code)) + own
+      own == 0 or is_within(quantity.units, goods.quantity.units, goods.tolerance)
+    }
+}
+
+spec fn is_within(used: Int, figure: Int, tolerance: Tolerance) -> Bool {
+  used * 10_000 <= figure * (10_000 + tolerance.plus.units)
+}
