@@ -8,6 +8,7 @@ import ./dates
 import ./discrepancies { Discrepancy }
 import ./documents { Documents }
 import ./limits
+import ./schedule
 import ./shipments { Shipment }
 import ./terms { Terms }
 import ./values { same_words }
@@ -23,6 +24,7 @@ pub fn discrepancies_of(credit: Credit, shipment: Shipment, day: Date) -> List<D
     + between_documents.discrepancies(shipment.documents)
     + dates.discrepancies(asked, shipment.documents, day)
     + limits.discrepancies(asked, credit.shipments, shipment)
+    + schedule.discrepancies(asked, credit.shipments, shipment)
 }
 
 // A presented set counts against the credit for good, and nothing here converts its figures. Pounds

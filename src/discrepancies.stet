@@ -18,6 +18,11 @@ pub type Kind =
   | credit_expired
   | over_value
   | over_quantity
+  | under_value
+  | short_shipment
+  | partial_shipment
+  | over_instalment
+  | missed_instalment
 
 pub type Paper = invoice | packing_list | transport_document
 

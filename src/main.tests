@@ -324,3 +324,14 @@ test "when clerks enter and present sets at once, only as many are clean as the 
     expect admin().get("{credit}/presentations").int_at("items.size") == 1
   })
 }
+
+test "an instalment waits on the one before it" {
+  with_server(() => {
+    ann = add_clerk("ann")
+    credit = add_credit(ann, samples.instalment_terms())
+    march = add_shipment(ann, credit, "S2", tea_documents(600, "03-01"))
+    expect ann.get(march).text_at("discrepancies.0.kind") == "missed_instalment"
+    _ = add_shipment(ann, credit, "S1", tea_documents(400, "02-20"))
+    expect ann.get(march).text_at("verdict") == "clean"
+  })
+}

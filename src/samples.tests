@@ -49,6 +49,18 @@ pub fn tea_terms() -> Terms {
   }
 }
 
+// It asks for 400 kg of tea in February, and 600 kg in March.
+pub fn instalment_terms() -> Terms {
+  Terms {
+    ..tea_terms(),
+    goods: [tea_terms().goods[0]],
+    windows: [
+      Window { ..window("02-01", "02-28"), instalment: Map.of_pairs([("TEA", 400)]) },
+      Window { ..window("03-01", "03-31"), instalment: Map.of_pairs([("TEA", 600)]) },
+    ],
+  }
+}
+
 pub fn tea_credit(take shipments: List<Shipment> = [], take asked: Terms = tea_terms()) -> Credit {
   Credit {
     id: 1,

@@ -13,6 +13,11 @@ pub fn Tolerance.most<D: Decimal>(self, figure: D) -> D {
   figure.mul_div(10_000 + @plus.units, 10_000, :floor) else panic("twice a figure fits")
 }
 
+// This rounds up, for the same reason.
+pub fn Tolerance.least<D: Decimal>(self, figure: D) -> D {
+  figure.mul_div(10_000 - @minus.units, 10_000, :ceiling) else panic("a part of a figure fits")
+}
+
 pub data Goods {
   code: Code,  // The clerks' own label, which ties a document's lines to these goods.
   description: Prose,
@@ -23,7 +28,13 @@ pub data Goods {
 }
 
 // The days on which goods may be shipped, including the first and the last.
-pub data Window { opens_on: Date? = none, closes_on: Date }
+pub data Window {
+  opens_on: Date? = none,
+  closes_on: Date,
+  instalment: Map<Code, Quantity> = Map(),  // What has to be shipped in it, if the credit says.
+}
+
+pub fn Window.due(self, code: Code) -> Quantity { @instalment.get(code) else 0 }
 
 pub fn Window.has(self, day: Date) -> Bool { (@opens_on else day) <= day <= @closes_on }
 
@@ -61,6 +72,10 @@ pub Terms is Json { is_saved = true }
 
 pub fn Terms.most_value(self) -> Money { @amount_tolerance.most(@amount) }
 
+pub fn Terms.has_instalments(self) -> Bool {
+  @windows.any(window => not window.instalment.is_empty())
+}
+
 pub fn Terms.goods_of(self, code: Str) -> read Goods? {
   @goods.first_where(goods => goods.code == code)
 }
@@ -76,7 +91,8 @@ pub table Flaw         | message: Literal {
   no_window            | "The credit needs at least one shipment window."
   windows_out_of_order | "Each window has to open after the last one closes, and before it closes."
   window_after_expiry  | "A shipment window can't close after the credit expires."
-  unknown_goods        | "The amendment changes goods that aren't in the credit."
+  missing_instalment   | "If one window has an instalment, they all need one."
+  unknown_goods        | "An instalment or a change names goods that aren't in the credit."
   too_many_goods       | "A credit can have at most 100 lines of goods."
   amount_out_of_range  | "The credit's amount would be negative, or too large."
 }
@@ -87,6 +103,14 @@ pub fn Terms.flaw(self) -> Flaw? {
   if @windows.is_empty() { return :no_window }
   if not are_in_order(@windows) { return :windows_out_of_order }
   if @windows.any(window => window.closes_on > @expires_on) { return :window_after_expiry }
+  if @has_instalments() and @windows.any(window => window.instalment.is_empty()) {
+    return :missing_instalment
+  }
+
+  if @windows.any(window => window.instalment.any((code, _) => @goods_of(code) is none)) {
+    return :unknown_goods
+  }
+
   none
 }
 

@@ -18,3 +18,10 @@ test "windows follow one another, and close by the expiry" {
   expect flaw_with([march, until_march]) == :windows_out_of_order
   expect flaw_with([window("03-01", "05-01")]) == :window_after_expiry
 }
+
+test "instalments are in every window or none, and are of the credit's goods" {
+  (february, march) = (samples.instalment_terms().windows[0], window("03-01", "03-31"))
+  expect samples.instalment_terms().flaw() is none
+  expect flaw_with([february, march]) == :missing_instalment
+  expect flaw_with([Window { ..march, instalment: Map.of_pairs([("RICE", 1)]) }]) == :unknown_goods
+}

@@ -1,11 +1,16 @@
 // How much of a credit some shipments use up.
 import ./documents { Documents, Line, listed, totals }
 import ./shipments { Shipment }
+import ./terms { Window }
 import ./values { Code, Money, Units }
 
 pub data Usage { value: Money = 0, quantities: Map<Code, Units> = Map() }
 
 pub fn Usage.quantity(self, code: Code) -> Units { @quantities.get(code) else 0 }
+
+pub fn Usage.is_empty(self) -> Bool {
+  @value == 0 and @quantities.all((_, quantity) => quantity == 0)
+}
 
 // If a set's documents disagree, the largest quantity counts.
 pub fn of_set(set: Documents) -> Usage {
@@ -42,6 +47,10 @@ pub fn of_all(shipments: [Shipment]) -> Usage {
   var used = Usage {}
   for shipment in shipments { used.add(of_set(shipment.documents)) }
   used
+}
+
+pub fn in_window(shipments: [Shipment], window: Window) -> Usage {
+  of_all(shipments.filter(each => each.documents.shipped_on() is some(day) and window.has(day)))
 }
 
 fn Usage.add(edit self, more: Usage) {

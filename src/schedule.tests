@@ -1,0 +1,50 @@
+import ./documents { Documents }
+import ./samples { instalment_terms, open_set, outline, presented_set, tea_terms }
+
+// Checks the last of them.
+fn found_in(asked: Terms, all: [Shipment]) -> List<Text> {
+  outline(discrepancies(asked, all, all[all.size - 1]))
+}
+
+test "without partial shipments, one set carries everything, within the tolerances" {
+  asked = Terms {
+    ..tea_terms(),
+    amount: 10_600,
+    goods: [tea_terms().goods[0]],
+    allows_partial_shipments: false,
+  }
+
+  empty = Shipment { ..open_set(1, 0), documents: Documents {} }
+  expect found_in(asked, [empty, open_set(2, 954)]).is_empty()
+  expect found_in(asked, [open_set(1, 950)]) == ["under_value"]
+  expect found_in(asked, [open_set(1, 949.999)]) == ["short_shipment TEA", "under_value"]
+  expect found_in(asked, [open_set(1, 1), open_set(2, 1_000)]) == ["partial_shipment"]
+}
+
+test "goods that are left out altogether are short too" {
+  asked = Terms { ..tea_terms(), allows_partial_shipments: false }
+  expect found_in(asked, [open_set(1, 1_100)]) == ["short_shipment PEPPER"]
+  expect found_in(tea_terms(), [open_set(1, 1)]).is_empty()
+}
+
+test "an instalment's sets add up to no more than its quantity and tolerance" {
+  first = presented_set(1, 300, "02-01")
+  expect found_in(instalment_terms(), [first, open_set(2, 140, "02-28")]).is_empty()
+  expect found_in(instalment_terms(), [first, open_set(2, 140.001, "02-28")])
+    == ["over_instalment TEA"]
+}
+
+test "a missed instalment is a discrepancy in later ones, in whatever order they were entered" {
+  march = open_set(2, 600, "03-01")
+  expect found_in(instalment_terms(), [open_set(3, 380, "02-28"), march]).is_empty()
+  expect found_in(instalment_terms(), [open_set(1, 379.999), march]) == ["missed_instalment TEA"]
+  expect found_in(instalment_terms(), [open_set(1, 400, "01-31"), march])
+    == ["missed_instalment TEA"]
+}
+
+test "without partial shipments, each instalment goes in one set" {
+  asked = Terms { ..instalment_terms(), allows_partial_shipments: false }
+  expect found_in(asked, [presented_set(1, 400), open_set(2, 570, "03-01")]).is_empty()
+  expect found_in(asked, [presented_set(1, 400), open_set(2, 10)])
+    == ["partial_shipment", "short_shipment TEA"]
+}
