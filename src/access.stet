@@ -95,3 +95,8 @@ pub fn presentations_under(_: Clerk, credit_id: Int) -> sql.Rows<Presentations> 
     )
     .read_only()
 }
+
+pub type Waivers {}
+Waivers is tables.Shared { name = "waiver" }
+
+pub fn waivers(_: Clerk) -> Writable<Waivers, Everyone> { Waivers.rows() }

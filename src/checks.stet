@@ -1,5 +1,4 @@
-// Checks a shipment's set of documents, and gives the verdict.
-import json { Json }
+// Checks a shipment's set of documents.
 import time { Date }
 import ./against_credit
 import ./between_documents
@@ -35,11 +34,4 @@ pub fn can_be_counted(currency: Str, asked: Terms, set: Documents) -> Bool {
     goods = asked.goods_of(line.goods) else return true
     same_words(goods.unit, line.unit)
   })
-}
-
-pub type Verdict = clean | discrepant
-pub Verdict is Json
-
-pub fn verdict(found: [Discrepancy]) -> Verdict {
-  if found.is_empty() { :clean } else { :discrepant }
 }

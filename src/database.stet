@@ -105,5 +105,20 @@ pub Migrations is db.Schema {
         """,
     ),
     db_rules.on_delete("presentation_is_kept", "presentation", "false"),
+    db.step(
+      "create_waiver",
+      """
+        create table waiver (
+          id bigserial primary key,
+          shipment_id bigint not null references shipment,
+          discrepancy_id text not null,
+          discrepancy jsonb not null,
+          notice text not null,
+          recorded_by bigint not null references account,
+          recorded_at timestamptz not null default now(),
+          constraint waived_once unique (shipment_id, discrepancy_id))
+        """,
+    ),
+    db_rules.on_update("waiver_is_never_reworded", "waiver", "false"),
   ]
 }

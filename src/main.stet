@@ -15,6 +15,7 @@ import ./credit_routes
 import ./database
 import ./presentation_routes
 import ./shipment_routes
+import ./waiver_routes
 
 fn add_routes(edit router: http.Router<Text>) {
   accounts.add_routes(edit router)
@@ -22,6 +23,7 @@ fn add_routes(edit router: http.Router<Text>) {
   amendment_routes.add_routes(edit router)
   shipment_routes.add_routes(edit router)
   presentation_routes.add_routes(edit router)
+  waiver_routes.add_routes(edit router)
   router.health("/healthz", () => true)
 }
 

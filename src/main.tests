@@ -155,11 +155,14 @@ fn start_shipment(clerk: TestClient, credit: Str, reference: Str) -> Reply {
 // Returns the new shipment's path.
 fn add_shipment(clerk: TestClient, credit: Str, reference: Str, set: Documents) -> Text {
   path = "/shipments/{start_shipment(clerk, credit, reference).int_at("id")}"
-  for (name, body) in document_bodies(set) {
-    expect clerk.put("{path}/{name}", body).status() == 200
-  }
-
+  put_documents(clerk, path, set)
   path
+}
+
+fn put_documents(clerk: TestClient, shipment: Str, set: Documents) {
+  for (name, body) in document_bodies(set) {
+    expect clerk.put("{shipment}/{name}", body).status() == 200
+  }
 }
 
 fn document_bodies(set: Documents) -> List<(Text, Text)> {
@@ -312,10 +315,7 @@ test "when clerks enter and present sets at once, only as many are clean as the 
     credit = add_credit(admin())
     sets = [1, 2, 3].map(n => add_shipment(admin(), credit, "S{n}", Documents {}))
     _ = tasks.map_index(3, i => {
-      for (name, body) in document_bodies(tea_documents(700)) {
-        expect clerks[i].put("{sets[i]}/{name}", body).status() == 200
-      }
-
+      put_documents(clerks[i], sets[i], tea_documents(700))
       clerks[i].post("{sets[i]}/present", `{}`).status()
     })
 
@@ -333,5 +333,65 @@ test "an instalment waits on the one before it" {
     expect ann.get(march).text_at("discrepancies.0.kind") == "missed_instalment"
     _ = add_shipment(ann, credit, "S1", tea_documents(400, "02-20"))
     expect ann.get(march).text_at("verdict") == "clean"
+  })
+}
+
+// ## Waivers
+
+fn waive(clerk: TestClient, shipment: Str, discrepancy_id: Str) -> Reply {
+  body = json.object().put("discrepancy_id", discrepancy_id).put("notice", "Hansa's fax").finish()
+  clerk.post("{shipment}/waivers", body)
+}
+
+fn waive_first(clerk: TestClient, shipment: Str) -> Reply {
+  waive(clerk, shipment, clerk.get(shipment).text_at("discrepancies.0.id"))
+}
+
+test "a waiver doesn't cover the same discrepancy on another shipment" {
+  with_server(() => {
+    ann = add_clerk("ann")
+    credit = add_credit(ann)
+    sets =
+      ["S1", "S2"].map(name => add_shipment(ann, credit, name, samples.mistyped("Pte Ltd", "Ltd")))
+    expect refusal(waive(ann, sets[0], "anything")) == "409 no_such_discrepancy"
+    waiver_id = waive_first(ann, sets[0]).int_at("id")
+    expect refusal(waive_first(ann, sets[0])) == "409 already_entered"
+
+    expect ann.get(sets[0]).int_at("discrepancies.0.waiver_id") == waiver_id
+    expect sets.map(path => ann.get(path).text_at("verdict")) == ["waived", "discrepant"]
+    expect refusal(ann.post("{sets[1]}/present", `{}`)) == "409 discrepant"
+    expect ann.delete("/waivers/{waiver_id}").status() == 204
+    expect ann.get(sets[0]).text_at("verdict") == "discrepant"
+  })
+}
+
+test "waiving an excess doesn't make a set clean, cover a larger one, or raise the limit" {
+  with_server(() => {
+    ann = add_clerk("ann")
+    credit = add_credit(ann)
+    shipment = add_shipment(ann, credit, "S1", tea_documents(1_110))
+    _ = waive_first(ann, shipment)
+    expect ann.get(shipment).text_at("verdict") == "waived"
+
+    put_documents(ann, shipment, tea_documents(1_120))
+    expect ann.get(shipment).text_at("verdict") == "discrepant"
+    expect ann.get("{shipment}/waivers").text_at("items.0.discrepancy.found") == "1110.000 in all"
+    _ = waive_first(ann, shipment)
+    expect ann.post("{shipment}/present", `{}`).text_at("verdict") == "waived"
+
+    next = add_shipment(ann, credit, "S2", tea_documents(1))
+    expect ann.get(next).text_at("discrepancies.0.kind") == "over_quantity"
+  })
+}
+
+test "the buyer may waive after the set has gone, one discrepancy at a time" {
+  with_server(() => {
+    ann = add_clerk("ann")
+    shipment = add_shipment(ann, add_credit(ann), "S1", tea_documents(1_110, "02-05"))
+    shown = force_presentation(ann, shipment)
+    _ = waive(ann, shipment, shown.text_at("discrepancies.0.id"))
+    expect ann.get(shipment).text_at("verdict") == "discrepant"
+    _ = waive(ann, shipment, shown.text_at("discrepancies.1.id"))
+    expect ann.get(shipment).text_at("verdict") == "waived"
   })
 }

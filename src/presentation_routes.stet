@@ -14,6 +14,7 @@ import ./discrepancies { Discrepancies }
 import ./documents { Documents }
 import ./shipment_views { show }
 import ./stored { Saved, saved }
+import ./waivers
 
 pub fn add_routes(edit router: http.Router<Text>) {
   router.change_then("POST /shipments/:id/present", present, show)
@@ -21,7 +22,7 @@ pub fn add_routes(edit router: http.Router<Text>) {
   router.query("GET /credits/:credit_id/presentations", list_presentations)
 }
 
-// A discrepant set only goes if the clerk names the id of each discrepancy that it goes despite.
+// A discrepant set only goes if the clerk names the id of each discrepancy that isn't waived.
 data Presenting is Json { presented_on: Date? = none, despite: Set<Text> = Set() }
 
 fn present(clerk: Clerk, edit tx: Tx, id: Int, sent: Presenting) -> Saved<Int> {
@@ -42,8 +43,12 @@ fn present(clerk: Clerk, edit tx: Tx, id: Int, sent: Presenting) -> Saved<Int> {
   }
 
   found = checks.discrepancies_of(credit, shipment, day)
-  if found.any(each => not sent.despite.has(each.id())) {
-    fail error.conflict("It has discrepancies that `despite` doesn't name.", code: "discrepant")
+  unnamed = found.filter(each => not sent.despite.has(each.id()))
+  if waivers.verdict(id, unnamed, stored.waivers_of(clerk, edit tx, id, unnamed)) == :discrepant {
+    fail error.conflict(
+      "It has unwaived discrepancies that `despite` doesn't name.",
+      code: "discrepant",
+    )
   }
 
   tx.execute("""

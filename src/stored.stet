@@ -15,6 +15,7 @@ import ./documents { Documents }
 import ./shipments { Shipment }
 import ./terms { Terms }
 import ./values { Code, Currency }
+import ./waivers { Waiver }
 
 // What a write returns: the ids from which its reply is made. A repeated request then gets a fresh
 // reply, and never a verdict that has gone stale.
@@ -47,6 +48,16 @@ pub data ShipmentRow is Row {
   reference: Code,
   documents: AsText<Documents>,
   presented_on: Date?,
+}
+
+pub data WaiverRow is Json, Row {
+  id: Int,
+  shipment_id: Int,
+  discrepancy_id: Text,
+  discrepancy: AsText<Discrepancy>,
+  notice: Text,
+  recorded_by: Int,
+  recorded_at: Moment,
 }
 
 pub fn check_credit_exists(clerk: Clerk, edit tx: Tx, id: Int) {
@@ -132,4 +143,22 @@ pub fn discrepancies_of(
   row.required(tx.one<AsText<Discrepancies>>("""
     select discrepancies from {access.live_presentations(clerk)} where shipment_id = {shipment.id}
     """)).value.items
+}
+
+// Returns the shipment's waivers that name any of `found`.
+pub fn waivers_of(
+  clerk: Clerk,
+  edit tx: Tx,
+  shipment_id: Int,
+  found: [Discrepancy],
+) -> List<Waiver> {
+  if found.is_empty() { return [] }
+  ids = found.map(each => each.id())
+  rows = tx.all<WaiverRow>("""
+    select * from {access.waivers(clerk)}
+    where shipment_id = {shipment_id} and discrepancy_id = any({ids})
+    """)
+  rows.map(each => {
+    Waiver { id: each.id, shipment_id: each.shipment_id, discrepancy: each.discrepancy.value }
+  })
 }

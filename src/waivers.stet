@@ -1,0 +1,27 @@
+// A buyer's waivers, and the verdict on a set.
+import json { Json }
+import ./discrepancies { Discrepancy }
+
+// It holds the discrepancy's facts, so it doesn't cover one that has since changed.
+pub data Waiver { id: Int, shipment_id: Int, discrepancy: Discrepancy }
+
+pub fn covering(waivers: [Waiver], shipment_id: Int, found: Discrepancy) -> read Waiver? {
+  waivers.first_where(waiver => waiver.shipment_id == shipment_id and waiver.discrepancy == found)
+}
+
+// A waiver never makes a set clean. The bank still finds the discrepancy, and needn't honor it.
+pub type Verdict = clean | waived | discrepant
+pub Verdict is Json
+
+pub fn verdict(shipment_id: Int, found: [Discrepancy], waivers: [Waiver]) -> Verdict {
+  claim (result == :clean) == found.is_empty()
+  claim (result != :discrepant) == every each in found {
+    any waiver in waivers {
+      waiver.shipment_id == shipment_id and waiver.discrepancy == each
+    }
+  }
+
+  if found.is_empty() { return :clean }
+  is_waived = found.all(each => covering(waivers, shipment_id, each) is not none)
+  if is_waived { :waived } else { :discrepant }
+}
