@@ -69,9 +69,12 @@ pub fn terms_in_force(original: Terms, amendments: [Amendment]) -> Terms {
 
 // Whatever is pending or rejected, and however much of it, the terms come out the same.
 pub proof fn only_accepted_amendments_count(original: Terms, a: [Amendment], b: [Amendment]) {
-  require a.filter(each => each.status == :accepted) == b.filter(each => each.status == :accepted)
+  require identical(
+    a.filter(each => each.status == :accepted),
+    b.filter(each => each.status == :accepted),
+  )
 
-  claim terms_or_none(original, a) == terms_or_none(original, b)
+  claim identical(terms_or_none(original, a), terms_or_none(original, b))
 }
 
 fn terms_or_none(original: Terms, amendments: [Amendment]) -> Terms? {
