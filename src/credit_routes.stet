@@ -7,6 +7,8 @@ import server/http { Created }
 import server/owned
 import server/verbs { Verbs }
 import ./access { Clerk }
+import ./balances { Balance }
+import ./calendar
 import ./stored { Saved, saved }
 import ./terms { Terms }
 import ./values { Code, Currency }
@@ -15,6 +17,7 @@ pub fn add_routes(edit router: http.Router<Text>) {
   router.change_then("POST /credits", add_credit, show_added)
   router.read("GET /credits", list_credits)
   router.query("GET /credits/:credit_id", show_credit)
+  router.query("GET /credits/:credit_id/balance", show_balance)
 }
 
 // The bank goes by its BIC, or another code that the clerks agree on.
@@ -54,6 +57,11 @@ fn show_credit(clerk: Clerk, edit tx: Tx, credit_id: Int) -> CreditView {
     terms: credit.terms(),
     original_terms: credit.original_terms,
   }
+}
+
+fn show_balance(clerk: Clerk, edit tx: Tx, credit_id: Int) -> Balance {
+  credit = stored.credit(clerk, edit tx, credit_id)
+  balances.balance(credit.terms(), credit.shipments, calendar.today())
 }
 
 data Filter is http.Query { number: Code? = none }

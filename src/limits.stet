@@ -19,7 +19,7 @@ pub fn discrepancies(asked: Terms, all: [Shipment], shipment: Shipment) -> List<
 
   for goods in asked.goods {
     quantity = ahead.quantity(goods.code) + own.quantity(goods.code)
-    most = goods.tolerance.most(goods.quantity)
+    most = goods.most()
     if own.quantity(goods.code) > 0 and quantity > most {
       found.push(Discrepancy {
         kind: :over_quantity,

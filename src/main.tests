@@ -395,3 +395,20 @@ test "the buyer may waive after the set has gone, one discrepancy at a time" {
     expect ann.get(shipment).text_at("verdict") == "waived"
   })
 }
+
+// ## What's left
+
+test "the balance follows shipments, cancellations and accepted amendments" {
+  with_server(() => {
+    ann = add_clerk("ann")
+    credit = add_credit(ann)
+    _ = ann.post("{add_shipment(ann, credit, "S1", tea_documents(400))}/present", `{}`)
+    second = add_shipment(ann, credit, "S2", tea_documents(250))
+    amendment = add_amendment(ann, credit, 1, `{"goods":[{"code":"TEA","quantity":500}]}`)
+    expect ann.get("{credit}/balance").json_at("goods.0.can_ship") == "450.000"
+    _ = ann.post("{amendment}/accept", notice)
+    expect ann.get("{credit}/balance").json_at("goods.0.can_ship") == "0.000"
+    _ = ann.delete(second)
+    expect ann.get("{credit}/balance").json_at("goods.0.can_ship") == "150.000"
+  })
+}
