@@ -9,6 +9,7 @@ import server/verbs { Verbs }
 import ./access { Clerk }
 import ./balances { Balance }
 import ./calendar
+import ./deadlines { Deadlines }
 import ./stored { Saved, saved }
 import ./terms { Terms }
 import ./values { Code, Currency }
@@ -18,6 +19,7 @@ pub fn add_routes(edit router: http.Router<Text>) {
   router.read("GET /credits", list_credits)
   router.query("GET /credits/:credit_id", show_credit)
   router.query("GET /credits/:credit_id/balance", show_balance)
+  router.query("GET /credits/:credit_id/deadlines", show_deadlines)
 }
 
 // The bank goes by its BIC, or another code that the clerks agree on.
@@ -62,6 +64,11 @@ fn show_credit(clerk: Clerk, edit tx: Tx, credit_id: Int) -> CreditView {
 fn show_balance(clerk: Clerk, edit tx: Tx, credit_id: Int) -> Balance {
   credit = stored.credit(clerk, edit tx, credit_id)
   balances.balance(credit.terms(), credit.shipments, calendar.today())
+}
+
+fn show_deadlines(clerk: Clerk, edit tx: Tx, credit_id: Int) -> Deadlines {
+  credit = stored.credit(clerk, edit tx, credit_id)
+  deadlines.deadlines(credit.terms(), credit.shipments, calendar.today())
 }
 
 data Filter is http.Query { number: Code? = none }

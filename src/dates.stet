@@ -20,6 +20,16 @@ pub fn discrepancies(asked: Terms, set: Documents, day: Date) -> List<Discrepanc
   found
 }
 
+// The last day on which the set can reach the bank in time.
+pub fn present_by(asked: Terms, set: Documents) -> Date {
+  shipped_on = set.shipped_on() else return asked.expires_on
+  if period_end(asked, shipped_on) is some(last_day) and last_day < asked.expires_on {
+    return last_day
+  }
+
+  asked.expires_on
+}
+
 // Returns none if the period runs past the calendar's last year.
 fn period_end(asked: Terms, shipped_on: Date) -> Date? {
   shipped_on.plus_days(asked.presentation_days)

@@ -412,3 +412,18 @@ test "the balance follows shipments, cancellations and accepted amendments" {
     expect ann.get("{credit}/balance").json_at("goods.0.can_ship") == "150.000"
   })
 }
+
+test "the next deadline moves on when a set is presented or an extension is accepted" {
+  with_server(() => {
+    ann = add_clerk("ann")
+    credit = add_credit(ann)
+    shipment = add_shipment(ann, credit, "S1", tea_documents())
+    extension = add_amendment(ann, credit, 1, `{"windows":[{"closes_on":"2027-04-25"}]}`)
+    expect ann.get("{credit}/deadlines").json_at("next")
+      == `{"kind":"present","on":"2027-03-18","shipment_id":1}`
+    _ = ann.post("{shipment}/present", `{}`)
+    expect ann.get("{credit}/deadlines").json_at("next") == `{"kind":"ship","on":"2027-04-15"}`
+    _ = ann.post("{extension}/accept", notice)
+    expect ann.get("{credit}/deadlines").text_at("next.on") == "2027-04-25"
+  })
+}

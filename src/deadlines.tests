@@ -1,0 +1,41 @@
+import ./documents { Documents }
+import ./samples { instalment_terms, on, open_set, presented_set, tea_documents, tea_terms }
+
+fn outline(list: [Deadline]) -> List<Text> { list.map(each => "{each.kind.name} {each.on}") }
+
+test "the earliest deadline comes next, up to and including its day" {
+  sets = [open_set(1, 100, "02-25"), open_set(2, 100, "02-10"), presented_set(3, 100, "02-09")]
+  found = deadlines(tea_terms(), sets, on("03-03"))
+  expect found.next == Deadline { kind: :present, on: on("03-03"), shipment_id: 2 }
+  expect outline(found.upcoming)
+    == ["present 2027-03-03", "present 2027-03-18", "ship 2027-04-15", "expiry 2027-04-30"]
+  expect found.overdue.is_empty()
+
+  later = deadlines(tea_terms(), sets, on("03-04"))
+  expect later.next?.on == on("03-18") and outline(later.overdue) == ["present 2027-03-03"]
+}
+
+test "no set is due after the expiry, and nothing comes after that" {
+  sets = [open_set(1, 100, "04-15")]
+  expect outline(deadlines(tea_terms(), sets, on("04-16")).upcoming)
+    == ["present 2027-04-30", "expiry 2027-04-30"]
+  expect deadlines(tea_terms(), sets, on("05-01")).next is none
+}
+
+test "a full window stops mattering, unless goods are still to leave" {
+  full = presented_set(1, 440)
+  expect deadlines(instalment_terms(), [full], on("02-26")).next?.on == on("03-31")
+
+  invoiced = Documents { ..tea_documents(660), transport_document: none }
+  waiting = Shipment { ..open_set(2, 0), documents: invoiced }
+  expect outline(deadlines(instalment_terms(), [full, waiting], on("03-02")).upcoming)[0]
+    == "ship 2027-03-31"
+}
+
+test "a set is in time on its deadline, and late the day after" (days: terms.Days) {
+  asked = Terms { ..tea_terms(), presentation_days: days }
+  last_day = dates.present_by(asked, tea_documents())
+  day_after = last_day.plus_days(1) else panic("it's within the calendar")
+  expect dates.discrepancies(asked, tea_documents(), last_day).is_empty()
+  expect not dates.discrepancies(asked, tea_documents(), day_after).is_empty()
+}
