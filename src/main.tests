@@ -427,3 +427,19 @@ test "the next deadline moves on when a set is presented or an extension is acce
     expect ann.get("{credit}/deadlines").text_at("next.on") == "2027-04-25"
   })
 }
+
+test "a credit's shipments are listed with their verdicts, a page at a time" {
+  with_server(() => {
+    ann = add_clerk("ann")
+    credit = add_credit(ann)
+    _ = add_shipment(ann, add_credit(ann, number: "LC-2"), "OTHER", tea_documents(700))
+    sets = [1, 2, 3].map(n => add_shipment(ann, credit, "S{n}", tea_documents(600)))
+    _ = waive_first(ann, sets[1])
+
+    first = ann.get("{credit}/shipments?limit=2")
+    rest = ann.get("{credit}/shipments?after={first.text_at("next")}")
+    expect [0, 1].map(at => first.text_at("items.{at}.verdict")) == ["clean", "waived"]
+    expect rest.json_at("items")
+      == `[{"id":4,"reference":"S3","verdict":"discrepant","discrepancy_count":2}]`
+  })
+}

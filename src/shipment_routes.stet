@@ -2,19 +2,21 @@
 import error
 import json { AsText, Json }
 import time { Date }
-import server/db { Tx }
+import server/db { Page, Tx }
 import server/http { Created }
+import server/owned
 import server/row
 import server/verbs { Verbs }
 import ./access { Clerk }
 import ./calendar
 import ./documents { Documents, Invoice, PackingList, TransportDocument }
-import ./shipment_views { ShipmentView, show }
+import ./shipment_views { ShipmentView, Summary, show }
 import ./stored { Saved, saved }
 import ./values { Code }
 
 pub fn add_routes(edit router: http.Router<Text>) {
   router.change_then("POST /credits/:credit_id/shipments", add_shipment, show_added)
+  router.query("GET /credits/:credit_id/shipments", list_shipments)
   router.query("GET /shipments/:id", show_shipment)
   router.change("DELETE /shipments/:id", cancel)
   router.change_then("PUT /shipments/:id/invoice", put_invoice, show)
@@ -93,4 +95,13 @@ fn show_shipment(clerk: Clerk, edit tx: Tx, id: Int, supposing: Supposing) -> Sh
 
 fn show_added(clerk: Clerk, edit tx: Tx, id: Int) -> Created<ShipmentView>? {
   Created(try show(clerk, edit tx, id))
+}
+
+fn list_shipments(
+  clerk: Clerk,
+  edit tx: Tx,
+  credit_id: Int,
+  paging: owned.Wanted<20>,
+) -> Page<Summary> {
+  shipment_views.summaries(clerk, edit tx, credit_id, paging.page())
 }
