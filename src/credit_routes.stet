@@ -16,6 +16,7 @@ import ./values { Code, Currency }
 
 pub fn add_routes(edit router: http.Router<Text>) {
   router.change_then("POST /credits", add_credit, show_added)
+  router.change_then("PUT /credits/:credit_id", correct_credit, show_corrected)
   router.read("GET /credits", list_credits)
   router.query("GET /credits/:credit_id", show_credit)
   router.query("GET /credits/:credit_id/balance", show_balance)
@@ -26,14 +27,48 @@ pub fn add_routes(edit router: http.Router<Text>) {
 data NewCredit is Json { number: Code, issuing_bank: Code, currency: Currency, terms: Terms }
 
 fn add_credit(clerk: Clerk, edit tx: Tx, new: NewCredit) -> Saved<Int> {
-  if new.terms.flaw() is some(flaw) { fail error.bad_request("{flaw.message}", code: "bad_terms") }
+  check_terms(new.terms)
   id = tx.execute_one<Int>("""
     insert into {access.credits(clerk)} (number, issuing_bank, currency, terms)
     values ({new.number}, {new.issuing_bank}, {new.currency}, {AsText(new.terms)})
     on conflict (number, issuing_bank) do nothing returning id
     """)
-    else fail error.conflict("That bank's credit is already entered.", code: "already_entered")
+    else fail already_entered()
   saved(id)
+}
+
+// This is for a clerk's typing mistakes.
+fn correct_credit(clerk: Clerk, edit tx: Tx, credit_id: Int, new: NewCredit) -> Saved<Int> {
+  check_terms(new.terms)
+  if stored.credit(clerk, edit tx, credit_id).is_in_use() {
+    fail error.conflict("Only an amendment can change it now.", code: "credit_in_use")
+  }
+
+  rows = access.credits(clerk)
+  holder = tx.one<Int>(
+    "select id from {rows} where number = {new.number} and issuing_bank = {new.issuing_bank}"
+  )
+  if holder is some(id) and id != credit_id { fail already_entered() }
+
+  tx.must_change("""
+    update {rows}
+    set number = {new.number}, issuing_bank = {new.issuing_bank}, currency = {new.currency},
+      terms = {AsText(new.terms)}
+    where id = {credit_id}
+    """)
+  saved(credit_id)
+}
+
+fn check_terms(entered: Terms) {
+  if entered.flaw() is some(flaw) { fail error.bad_request("{flaw.message}", code: "bad_terms") }
+}
+
+fn already_entered() -> error.Error {
+  error.conflict("That bank's credit is already entered.", code: "already_entered")
+}
+
+fn show_corrected(clerk: Clerk, edit tx: Tx, credit_id: Int) -> CreditView? {
+  show_credit(clerk, edit tx, credit_id)
 }
 
 fn show_added(clerk: Clerk, edit tx: Tx, credit_id: Int) -> Created<CreditView>? {

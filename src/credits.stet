@@ -21,6 +21,11 @@ pub fn Credit.terms(self) -> Terms {
   }
 }
 
+// Once it's in use, only an amendment can change its terms.
+pub fn Credit.is_in_use(self) -> Bool {
+  @amendments.any(each => each.status == :accepted) or @shipments.any(each => each.is_presented())
+}
+
 // Fails with the Flaw that keeps this amendment from being accepted.
 pub fn Credit.terms_on_accepting(self, amendment_id: Int) -> Terms {
   supposed = @amendments.map(each => {

@@ -120,5 +120,15 @@ pub Migrations is db.Schema {
         """,
     ),
     db_rules.on_update("waiver_is_never_reworded", "waiver", "false"),
+    db_rules.on_update(
+      "credit_in_use_is_only_amended",
+      "credit",
+      """
+        not exists (select 1 from amendment where credit_id = new.id and status = 'accepted')
+          and not exists (
+            select 1 from shipment join presentation on presentation.shipment_id = shipment.id
+            where shipment.credit_id = new.id and presentation.returned_at is null)
+        """,
+    ),
   ]
 }

@@ -336,6 +336,22 @@ test "an instalment waits on the one before it" {
   })
 }
 
+test "a mistyped credit can be corrected, until a set is presented or an amendment accepted" {
+  with_server(() => {
+    ann = add_clerk("ann")
+    (presented, amended) = (add_credit(ann), add_credit(ann, number: "LC-2"))
+    corrected = credit_body(Terms { ..tea_terms(), amount: 21_000 })
+    expect ann.put(presented, corrected).json_at("terms.amount") == "21000.000"
+    expect refusal(ann.put(amended, corrected)) == "409 already_entered"
+
+    _ = ann.post("{add_shipment(ann, presented, "S1", tea_documents())}/present", `{}`)
+    _ = ann.post("{add_amendment(ann, amended, 1, `{}`)}/accept", notice)
+    for credit in [presented, amended] {
+      expect refusal(ann.put(credit, credit_body(number: "LC-3"))) == "409 credit_in_use"
+    }
+  })
+}
+
 // ## Waivers
 
 fn waive(clerk: TestClient, shipment: Str, discrepancy_id: Str) -> Reply {
