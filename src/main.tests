@@ -3,6 +3,7 @@
 import json
 import keys { FakeKeys }
 import tasks
+import server/access_test { Customer }
 import server/db { Schema }
 import server/scenarios { Reply, TestClient, anonymous, as_user, kill, start, wait }
 import server/test_db
@@ -26,10 +27,13 @@ fn with_token(name: Str, token: Str) -> TestClient {
 
 fn admin() -> TestClient { with_token("admin", admin_token) }
 
-fn add_clerk(name: Str) -> TestClient {
+fn add_account(name: Str) -> Int {
   body = json.object().text("name", name).text("role", "clerk").finish()
-  id = admin().post("/accounts", body).int_at("id")
-  with_token(name, admin().post("/accounts/{id}/token", "").text_at("token"))
+  admin().post("/accounts", body).int_at("id")
+}
+
+fn add_clerk(name: Str) -> TestClient {
+  with_token(name, admin().post("/accounts/{add_account(name)}/token", "").text_at("token"))
 }
 
 // Returns a reply's status and its error's code, as in "409 already_entered".
@@ -53,6 +57,15 @@ test "only admins hand out tokens, and a new token ends the last one" {
     expect ann.post("/accounts/2/token", "").status() == 403
     expect admin().post("/accounts/2/token", "").status() == 201
     expect ann.post("/credits", credit_body()).status() == 401
+  })
+}
+
+test "a clerk whose token is revoked is shut out" {
+  with_server(() => {
+    ann = add_clerk("ann")
+    expect ann.delete("/accounts/2/token").status() == 403
+    expect admin().delete("/accounts/2/token").status() == 204
+    expect ann.get("/credits").status() == 401
   })
 }
 
@@ -458,4 +471,26 @@ test "a credit's shipments are listed with their verdicts, a page at a time" {
     expect rest.json_at("items")
       == `[{"id":4,"reference":"S3","verdict":"discrepant","discrepancy_count":2}]`
   })
+}
+
+// ## Every route
+
+// Leaves something in each state, for a test to work from.
+fn set_up_clerks(name: Str) -> Customer {
+  clerk = add_clerk(name)
+  credit = add_credit(clerk, number: name.upper_ascii())
+  _ = clerk.post("{add_amendment(clerk, credit, 1, `{"amount_change":1}`)}/accept", notice)
+  _ = clerk.post("{add_amendment(clerk, credit, 2, `{"amount_change":2}`)}/reject", notice)
+  _ = add_amendment(clerk, credit, 3, `{"amount_change":-12000}`)
+  sets = ["S1", "S2"].map(reference => add_shipment(clerk, credit, reference, tea_documents(700)))
+  _ = waive_first(clerk, sets[0])
+  _ = clerk.post("{sets[0]}/present", `{}`)
+  _ = waive_first(clerk, sets[1])
+  Customer { people: [clerk], staff: [admin()], staff_only: ["/accounts/*"] }
+}
+
+// The clerks share every credit, so this is about strangers, forged tokens and the admins' routes.
+test "each route refuses those who may not call it" {
+  set_time_limit(5m)
+  access_test.run(with_server, set_up_clerks, [:shared("/*")])
 }
