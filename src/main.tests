@@ -1,7 +1,9 @@
 // These tests run the real server beside an empty database, on a simulated network and clock. The
 // clock starts on 2027-03-01, at 17:00 in Singapore.
+import error
 import json
 import keys { FakeKeys }
+import sql
 import tasks
 import server/access_test { Customer }
 import server/db { Schema }
@@ -493,4 +495,58 @@ fn set_up_clerks(name: Str) -> Customer {
 test "each route refuses those who may not call it" {
   set_time_limit(5m)
   access_test.run(with_server, set_up_clerks, [:shared("/*")])
+}
+
+// No route sends these, so they stand for one that's added later, or for another program.
+test "the database itself refuses to rewrite what has been settled" {
+  with_server(() => {
+    _ = set_up_clerks("ann")
+    statements: List<Sql> = [
+      "update amendment set status = 'accepted' where status = 'rejected'",
+      "update amendment set changes = '\{}' where status = 'pending'",
+      "delete from amendment where status = 'accepted'",
+      "update credit set currency = 'SGD'",
+      "update shipment set documents = '\{}' where reference = 'S1'",
+      "update shipment set canceled_at = now() where reference = 'S1'",
+      "update presentation set discrepancies = '\{}', returned_at = now()",
+      "delete from presentation",
+      "update waiver set discrepancy = '\{}'",
+    ]
+
+    with db.Pool = db.new_pool(), db.Db = test_db.of_scene() {
+      expect db.execute(db.unchecked("update shipment set documents = '\{}' where id = 2")) == 1
+
+      // That code is for a broken rule, so a statement can't pass by being misspelled.
+      for statement in statements {
+        expect db.execute(db.unchecked(statement)) fails error.Error { code: "23R01", .. }
+      }
+    }
+  })
+}
+
+test "a retry doesn't present a set twice, even if a reply is lost" {
+  with_server(() => {
+    ann = add_clerk("ann")
+    credit = add_credit(ann)
+    path = "{add_shipment(ann, credit, "S1", tea_documents())}/present"
+    retrying = ann.with_header("idempotency-key", "k")
+    _ = simulate(only: [:lost_reply], () => retrying.post(path, `{}`))
+    expect retrying.post(path, `{}`).text_at("verdict") == "clean"
+    expect ann.get("{credit}/presentations").int_at("items.size") == 1
+  })
+}
+
+test "a set that's changed as it's presented goes as it was checked, or not at all" {
+  with_server(() => {
+    (ann, bo) = (add_clerk("ann"), add_clerk("bo"))
+    shipment = add_shipment(ann, add_credit(ann), "S1", tea_documents())
+    statuses = simulate(only: [], () => tasks.map_index(2, i => {
+      if i == 0 { return ann.post("{shipment}/present", `{}`).status() }
+      bo.put("{shipment}/invoice", json.encode(tea_invoice(2_000))).status()
+    }))
+
+    expect statuses.sorted() == [200, 409]
+    expect ann.get(shipment).text_at("verdict")
+      == if statuses[0] == 200 { "clean" } else { "discrepant" }
+  })
 }
