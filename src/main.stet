@@ -19,11 +19,16 @@ import ./waiver_routes
 
 fn add_routes(edit router: http.Router<Text>) {
   accounts.add_routes(edit router)
-  credit_routes.add_routes(edit router)
-  amendment_routes.add_routes(edit router)
-  shipment_routes.add_routes(edit router)
-  presentation_routes.add_routes(edit router)
-  waiver_routes.add_routes(edit router)
+
+  // Most of these read a whole credit, which takes seconds if it's at all of its limits.
+  router.with(http.Options { cpu: 20s }, group => {
+    credit_routes.add_routes(edit group)
+    amendment_routes.add_routes(edit group)
+    shipment_routes.add_routes(edit group)
+    presentation_routes.add_routes(edit group)
+    waiver_routes.add_routes(edit group)
+  })
+
   router.health("/healthz", () => true)
 }
 

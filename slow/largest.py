@@ -1,0 +1,66 @@
+#!/usr/bin/env python3
+"""Fills a credit to every limit, and then sends each route through it.
+
+It takes a few minutes. Set PROGRAM to the built service, PORT to a free port and DATABASE_URL to an
+empty database.
+"""
+import pathlib
+import sys
+import time
+
+sys.path.append(str(pathlib.Path(__file__).resolve().parent.parent / "test"))
+from service import credit, day, documents, running
+
+GOODS = [
+    {"code": f"G{n}", "description": "x", "unit": "KG", "quantity": 1_000_000, "unit_price": 1}
+    for n in range(100)
+]
+
+# No instalment is met, so that a set in the last window has thousands of discrepancies.
+WINDOWS = [
+    {"opens_on": day(n), "closes_on": day(n), "instalment": {each["code"]: 9999 for each in GOODS}}
+    for n in range(-60, 0)
+]
+
+
+def timed(method, path, body=None):
+    started = time.monotonic()
+    reply = service.ok(method, path, body)
+    print(f"{time.monotonic() - started:5.2f} s  {method} {path}")
+    return reply
+
+
+with running() as service:
+    path = f"/credits/{timed('POST', '/credits', credit('LC-1', GOODS, windows=WINDOWS))['id']}"
+    ids = [service.ok("POST", f"{path}/shipments", {"reference": f"S{n}"})["id"] for n in range(500)]
+    assert service.send("POST", f"{path}/shipments", {"reference": "X"})[1]["code"] == "credit_full"
+
+    refusals = (
+        service.send("PUT", f"/shipments/{id}/{name}", body)
+        for id in reversed(ids)
+        for name, body in documents(GOODS * 2, 1, day(-1)).items()
+    )
+    assert next(reply for status, reply in refusals if status != 200)["code"] == "credit_full"
+
+    changes = {"windows": WINDOWS, "goods": [{"code": each["code"], "description": "y" * 1500} for each in GOODS]}
+    amendments = [
+        service.ok("POST", f"{path}/amendments", {"number": n, "changes": changes})["id"]
+        for n in range(1, 100)
+    ]
+    for id in amendments[:-1]:
+        service.ok("POST", f"/amendments/{id}/accept", {"notice": "email"})
+    timed("POST", f"/amendments/{amendments[-1]}/accept", {"notice": "email"})
+
+    shipment = f"/shipments/{ids[-1]}"
+    found = [each["id"] for each in timed("GET", shipment)["discrepancies"]]
+    assert len(found) == 59 * 100 + 200, len(found)
+    timed("POST", f"{shipment}/waivers", {"discrepancy_id": found[0], "notice": "email"})
+    assert timed("POST", f"{shipment}/present", {"despite": found[1:]})["verdict"] == "discrepant"
+    for view in ["", "/amendments", "/presentations", "/balance", "/deadlines"]:
+        timed("GET", path + view)
+
+    page = timed("GET", f"{path}/shipments")
+    while "next" in page:
+        page = timed("GET", f"{path}/shipments?after={page['next']}")
+    timed("POST", f"{shipment}/reopen")
+    timed("DELETE", shipment)
