@@ -14,3 +14,31 @@
 5. What went to the bank stays on record as it was checked.
 6. We're never told that we can ship more than the credit has left, and the next deadline never skips an earlier one.
 7. Only the forwarder's own clerks can see or change a credit.
+
+## Other rules
+**Credits and amendments**
+- All clerks share all credits. A bank's credit number is entered once.
+- A credit can be corrected only while no amendment is accepted and no set is with the bank.
+- The exporter's answer is final. Accepting a part is recorded as a rejection.
+- Accepted amendments apply in the order of their numbers, and count from when the acceptance is recorded, even for a presentation that's dated earlier.
+- An amendment can't be accepted if the terms would then contradict themselves, or if it adds goods that were already presented in another unit. It can lower the credit below what has been used.
+- An amendment raises or lowers the amount, changes goods field by field, and replaces a tolerance, a list of ports or the windows as a whole. Goods keep their code and unit, and are dropped by a quantity of 0.
+- Windows don't overlap, and close by the expiry. Either all have an instalment or none do.
+
+**Checks**
+- Days are Singapore's, and a deadline includes its last day. Documents are due 21 days after shipment unless the credit says otherwise, and never after the expiry.
+- Words have to match, apart from case and spacing. A document needn't quote the credit's number, and documents only conflict on what both of them say.
+- An invoice's line may be rounded either way to the currency's smallest coin. Its total has to be exact.
+- A set's value is its invoice's total. Its quantity is the largest that any of its documents gives.
+- Currencies and units are never converted, so a set can only be presented with an invoice in the credit's own.
+- A `plus` tolerance limits the totals, and the goods' also limits each instalment. A `minus` only applies to an instalment, or where partial shipments aren't allowed.
+- Where partial shipments aren't allowed, one set carries the whole credit or the whole instalment. A second set is a discrepancy, even after an amendment has raised the quantity.
+- An instalment that's short when its window closes is a discrepancy in every later shipment, and nothing more is offered for shipping, until an amendment changes the windows.
+- A waiver stops applying if its discrepancy's facts change, as when the excess grows. One for lateness covers any later day, for that shipment and that deadline.
+- A reopened set still uses up the credit until it's canceled.
+- `can_ship` is for each line of goods by itself, since they share the remaining value.
+- A window's deadline is left out once nothing can be shipped in it, unless an open set has no transport document yet.
+
+**Sizes**
+- A credit has up to 100 lines of goods, 60 windows, 99 amendments, 500 shipments and 8 MB of documents. A document has up to 200 lines, and a request up to 256 KiB.
+- Amounts are under a trillion, and quantities under ten billion, with three decimal places. Unit prices have six.
