@@ -1,10 +1,7 @@
 # Notes
 
 ## Open questions for the owner
-- **May a waiver cover going beyond a tolerance?** We assume so, but the set is then marked `waived`, and never `clean`. The limit stays where it was for every later set.
-- **Do sets that haven't gone to the bank use up the credit?** We assume so, or two clerks could each be told that their set is clean. A set is counted after every presented set, and after the open sets that were entered before it.
-- **Should UCP 600's own allowances apply,** such as 5% on bulk quantities, or an expiry that moves past a bank holiday? We assume not, which errs toward a discrepancy. Only the tolerances and dates that a clerk entered count.
-- **Can a shipment have several invoices, packing lists or transport documents?** We assume one of each. Certificates and insurance documents aren't entered or checked.
+There are none.
 
 ## Rules that must always hold
 1. An amendment has no effect until the exporter accepts all of it.
@@ -26,6 +23,9 @@
 - Windows don't overlap, and close by the expiry. Either all have an instalment or none do.
 
 **Checks**
+- A shipment has one invoice, one packing list and one transport document. Certificates and insurance documents aren't entered or checked.
+- Only the tolerances and dates that a clerk entered count. UCP 600's own allowances don't, such as 5% on bulk quantities, or an expiry that moves past a bank holiday.
+- Open sets use up the credit. A set is counted after every presented set, and after the open sets that were entered before it.
 - Days are Singapore's, and a deadline includes its last day. Documents are due 21 days after shipment unless the credit says otherwise, and never after the expiry.
 - Words have to match, apart from case and spacing. A document needn't quote the credit's number, and documents only conflict on what both of them say.
 - An invoice's line may be rounded either way to the currency's smallest coin. Its total has to be exact.
@@ -34,6 +34,7 @@
 - A `plus` tolerance limits the totals, and the goods' also limits each instalment. A `minus` only applies to an instalment, or where partial shipments aren't allowed.
 - Where partial shipments aren't allowed, one set carries the whole credit or the whole instalment. A second set is a discrepancy, even after an amendment has raised the quantity.
 - An instalment that's short when its window closes is a discrepancy in every later shipment, and nothing more is offered for shipping, until an amendment changes the windows.
+- A set whose excess over a tolerance is waived is marked `waived`, and never `clean`. The limit stays where it was for every later set.
 - A waiver stops applying if its discrepancy's facts change, as when the excess grows. One for lateness covers any later day, for that shipment and that deadline.
 - A reopened set still uses up the credit until it's canceled.
 - `can_ship` is for each line of goods by itself, since they share the remaining value.
