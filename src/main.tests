@@ -1,7 +1,7 @@
 // These tests run the real server beside an empty database, on a simulated network and clock. The
 // clock starts on 2027-03-01, at 17:00 in Singapore.
 import error
-import json
+import json { AsText }
 import keys { FakeKeys }
 import sql
 import tasks
@@ -9,9 +9,11 @@ import server/access_test { Customer }
 import server/db { Schema }
 import server/scenarios { Reply, TestClient, anonymous, as_user, kill, start, wait }
 import server/test_db
+import ./discrepancies { Discrepancies, Discrepancy }
 import ./documents { Documents }
-import ./samples { tea_documents, tea_invoice, tea_terms }
-import ./terms { Terms }
+import ./samples { pepper, pepper_documents, pepper_terms, tea_documents, tea_invoice, tea_terms }
+import ./terms { Terms, Window }
+import ./values { Quantity }
 
 with scenarios
 
@@ -472,6 +474,153 @@ test "a credit's shipments are listed with their verdicts, a page at a time" {
     expect [0, 1].map(at => first.text_at("items.{at}.verdict")) == ["clean", "waived"]
     expect rest.json_at("items")
       == `[{"id":4,"reference":"S3","verdict":"discrepant","discrepancy_count":2}]`
+  })
+}
+
+// ## Units
+
+// Returns a line for each of the set's discrepancies.
+fn findings(clerk: TestClient, shipment: Str) -> List<Text> {
+  found = json.decode<List<Discrepancy>>(clerk.get(shipment).json_at("discrepancies"))
+  found.map(each => {
+    place = if each.document is some(document) { " on {document.name}" } else { "" }
+    "{each.kind.name}{place}: {each.found}, not {each.expected}"
+  })
+}
+
+fn pepper_left(clerk: TestClient, credit: Str) -> Text {
+  left = clerk.get("{credit}/balance")
+  ["presented", "open", "remaining", "can_ship"]
+    .map(name => "{left.json_at("goods.0.{name}")} {name}")
+    .join(", ")
+}
+
+fn in_tonnes(tonnes: Quantity, shipped: Str = "02-25") -> Documents {
+  pepper_documents(pepper(tonnes, "MT"), [pepper(tonnes, "MT")], shipped: shipped)
+}
+
+fn packed_in_kilos() -> Documents { pepper_documents(pepper(15, "MT"), [pepper(15_000, "KG")]) }
+
+test "a packing list in kilos is one discrepancy, and leaves the rest of the tonnes to ship" {
+  with_server(() => {
+    ann = add_clerk("ann")
+    credit = add_credit(ann, pepper_terms())
+    first = add_shipment(ann, credit, "S1", packed_in_kilos())
+    expect findings(ann, first) == ["differs_from_credit on packing_list: KG, not MT"]
+    expect ann.get(first).text_at("discrepancies.0.field") == "lines.0.unit"
+    expect force_presentation(ann, first).status() == 200
+    expect pepper_left(ann, credit)
+      == "15.000 presented, 0.000 open, 37.500 remaining, 37.500 can_ship"
+    expect ann.get("{credit}/deadlines").json_at("next") == `{"kind":"ship","on":"2027-04-15"}`
+
+    second = add_shipment(ann, credit, "S2", in_tonnes(37.5))
+    expect ann.get(second).text_at("verdict") == "clean"
+    put_documents(ann, second, in_tonnes(37.501))
+    expect findings(ann, second) == [
+      "over_value: 210004.000 in all, not at most 210000.000 in all",
+      "over_quantity: 52.501 in all, not at most 52.500 in all",
+    ]
+  })
+}
+
+test "two documents in kilos are compared with each other, but not with an invoice in tonnes" {
+  with_server(() => {
+    ann = add_clerk("ann")
+    credit = add_credit(ann, pepper_terms())
+    set = pepper_documents(pepper(15, "MT"), [pepper(15_000, "KG")], [pepper(14_000, "KG")])
+    expect findings(ann, add_shipment(ann, credit, "S1", set)) == [
+      "differs_from_credit on packing_list: KG, not MT",
+      "differs_from_credit on transport_document: KG, not MT",
+      "documents_conflict on transport_document: 14000.000, not 15000.000 (on the packing_list)",
+    ]
+
+    expect pepper_left(ann, credit)
+      == "0.000 presented, 15.000 open, 37.500 remaining, 37.500 can_ship"
+  })
+}
+
+test "of a packing list in tonnes and bags, the tonnes count, and nothing is compared" {
+  with_server(() => {
+    ann = add_clerk("ann")
+    credit = add_credit(ann, pepper_terms())
+    set = pepper_documents(pepper(15, "MT"), [pepper(16, "MT"), pepper(600, "BAGS")])
+    shipment = add_shipment(ann, credit, "S1", set)
+    expect findings(ann, shipment) == ["differs_from_credit on packing_list: BAGS, not MT"]
+    expect ann.get(shipment).text_at("discrepancies.0.field") == "lines.1.unit"
+    expect pepper_left(ann, credit)
+      == "0.000 presented, 16.000 open, 36.500 remaining, 36.500 can_ship"
+  })
+}
+
+test "a set that's all in kilos uses up value but no tonnes, and can't be presented" {
+  with_server(() => {
+    ann = add_clerk("ann")
+    credit = add_credit(ann, pepper_terms())
+    set = pepper_documents(pepper(15_000, "KG"), [pepper(15_000, "KG")], unit_price: 4)
+    shipment = add_shipment(ann, credit, "S1", set)
+    expect findings(ann, shipment) == [
+      "differs_from_credit on invoice: KG, not MT",
+      "differs_from_credit on invoice: 4.000000, not 4000.000000",
+      "differs_from_credit on packing_list: KG, not MT",
+    ]
+
+    expect refusal(force_presentation(ann, shipment)) == "409 uncountable"
+    expect ann.get("{credit}/balance").json_at("value.open") == "60000.000"
+    expect pepper_left(ann, credit)
+      == "0.000 presented, 0.000 open, 52.500 remaining, 37.500 can_ship"
+  })
+}
+
+test "a unit in another case is the same unit" {
+  with_server(() => {
+    ann = add_clerk("ann")
+    set = pepper_documents(pepper(15, "MT"), [pepper(60, "mt")])
+    expect findings(ann, add_shipment(ann, add_credit(ann, pepper_terms()), "S1", set)) == [
+      "documents_conflict on packing_list: 60.000, not 15.000 (on the invoice)",
+      "over_quantity: 60.000 in all, not at most 52.500 in all",
+    ]
+  })
+}
+
+test "kilos neither overfill an instalment in tonnes, nor make up what it's short of" {
+  with_server(() => {
+    ann = add_clerk("ann")
+    windows = [
+      Window { ..samples.window("02-01", "02-24"), instalment: Map.of_pairs([("PEPPER", 15)]) },
+      Window { ..samples.window("02-25", "04-15"), instalment: Map.of_pairs([("PEPPER", 35)]) },
+    ]
+
+    credit = add_credit(ann, Terms { ..pepper_terms(), windows })
+    set = pepper_documents(pepper(10, "MT"), [pepper(10_000, "KG")], shipped: "02-20")
+    expect findings(ann, add_shipment(ann, credit, "S1", set))
+      == ["differs_from_credit on packing_list: KG, not MT"]
+    expect findings(ann, add_shipment(ann, credit, "S2", in_tonnes(20, "02-28")))
+      == ["missed_instalment: 10.000, not at least 14.250 in the window that closed on 2027-02-24"]
+  })
+}
+
+test "a presented set is counted from its documents, whatever was recorded against it" {
+  with_server(() => {
+    ann = add_clerk("ann")
+    credit = add_credit(ann, pepper_terms())
+    shipment = add_shipment(ann, credit, "S1", packed_in_kilos())
+    excess = Discrepancy {
+      kind: :over_quantity,
+      expected: "at most 52.500",
+      found: "15000.000 in all",
+    }
+
+    with db.Pool = db.new_pool(), db.Db = test_db.of_scene() {
+      _ = db.execute(db.unchecked("""
+        insert into presentation (shipment_id, presented_on, documents, discrepancies, recorded_by)
+        select id, '2027-02-26', documents, {AsText(Discrepancies { items: [excess] })}, 1
+        from shipment
+        """))
+    }
+
+    expect findings(ann, shipment) == ["over_quantity: 15000.000 in all, not at most 52.500"]
+    expect pepper_left(ann, credit)
+      == "15.000 presented, 0.000 open, 37.500 remaining, 37.500 can_ship"
   })
 }
 

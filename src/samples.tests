@@ -1,4 +1,4 @@
-// A credit for tea and pepper and documents that meet it, which the tests start from.
+// Credits and documents that meet them, which the tests start from.
 import json
 import time { Date }
 import ./credits { Credit }
@@ -6,7 +6,7 @@ import ./discrepancies { Discrepancy }
 import ./documents { Documents, Invoice, InvoiceLine, Line, PackingList, TransportDocument }
 import ./shipments { Shipment }
 import ./terms { Goods, Terms, Tolerance, Window }
-import ./values { Amount, Quantity }
+import ./values { Amount, Name, Quantity, UnitPrice }
 
 // Takes a month and a day in 2027, such as "03-01".
 pub fn on(month_and_day: Str) -> Date {
@@ -139,6 +139,53 @@ pub fn open_set(id: Int, kilos: Quantity, shipped: Str = "02-25") -> Shipment {
 
 pub fn presented_set(id: Int, kilos: Quantity, shipped: Str = "02-25") -> Shipment {
   Shipment { ..open_set(id, kilos, shipped), presented_on: on(shipped) }
+}
+
+// It allows up to 52.5 tonnes of pepper and 210,000 dollars.
+pub fn pepper_terms() -> Terms {
+  Terms {
+    ..tea_terms(),
+    amount: 200_000,
+    amount_tolerance: Tolerance { plus: 5, minus: 5 },
+    goods: [
+      Goods {
+        code: "PEPPER",
+        description: "White pepper",
+        unit: "MT",
+        quantity: 50,
+        tolerance: Tolerance { plus: 5, minus: 5 },
+        unit_price: 4_000,
+      },
+    ],
+  }
+}
+
+pub fn pepper(quantity: Quantity, take unit: Name) -> Line {
+  Line { goods: "PEPPER", quantity, unit }
+}
+
+pub fn pepper_documents(
+  invoiced: Line,
+  packed: [Line],
+  carried: [Line] = [],
+  unit_price: UnitPrice = 4_000,
+  shipped: Str = "02-25",
+) -> Documents {
+  amount = Amount.units(invoiced.quantity.units * unit_price.units / 1_000_000)
+  line = InvoiceLine {
+    goods: invoiced.goods,
+    description: "White pepper",
+    quantity: invoiced.quantity,
+    unit: invoiced.unit,
+    unit_price,
+    amount,
+  }
+
+  Documents {
+    invoice: Invoice { ..tea_invoice(), lines: [line], total: amount },
+    packing_list: PackingList { ..tea_packing_list(), lines: copy packed },
+    transport_document: TransportDocument { ..tea_bill(shipped), lines: copy carried },
+  }
 }
 
 // Returns the usual documents, with the first `from` in their JSON changed to `to`.
