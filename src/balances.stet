@@ -43,6 +43,7 @@ pub fn balance(asked: Terms, all: [Shipment], today: Date) -> Balance {
     or all.sum(each => value_in(each.documents)) + result.value.remaining <= asked.most_value()
   claim result.goods.size == asked.goods.size
     and every at in 0..asked.goods.size { fits(all, asked.goods[at], result.goods[at].can_ship) }
+  claim every at in 0..asked.goods.size { adds_up(all, asked.goods[at], result.goods[at]) }
 
   used = usage.of_all(all)
   presented = usage.of_all(all.filter(each => each.is_presented()))
@@ -68,9 +69,18 @@ pub fn balance(asked: Terms, all: [Shipment], today: Date) -> Balance {
 }
 
 spec fn fits(all: [Shipment], goods: Goods, offered: Units) -> Bool {
-  total = all.sum(each => quantity_in(each.documents, goods.code)) + offered
+  total = all.sum(each => quantity_in(each.documents, goods)) + offered
   offered <= 0
     or total.units * 10_000 <= goods.quantity.units * (10_000 + goods.tolerance.plus.units)
+}
+
+// What's shown as presented, open and remaining is just what the documents give in the goods' unit.
+spec fn adds_up(all: [Shipment], goods: Goods, left: GoodsLeft) -> Bool {
+  total = all.sum(each => quantity_in(each.documents, goods))
+  with_bank = all.filter(each => each.presented_on is not none)
+  left.presented == with_bank.sum(each => quantity_in(each.documents, goods))
+    and left.presented + left.open == total
+    and left.remaining == max(goods.most() - total, 0)
 }
 
 fn stop(asked: Terms, all: [Shipment], used: Usage, today: Date) -> Stop? {

@@ -1,4 +1,6 @@
-import ./samples { mistyped, outline, tea_bill, tea_documents, tea_invoice, tea_packing_list }
+import ./samples {
+  DrawnLine, DrawnLines, mistyped, outline, tea_bill, tea_documents, tea_invoice, tea_packing_list,
+}
 import ./values { Amount, Code, Currency, Quantity, UnitPrice }
 
 fn line(take goods: Code, quantity: Quantity) -> Line { Line { goods, quantity, unit: "KG" } }
@@ -39,6 +41,39 @@ test "quantities are compared between each pair of documents, for goods on eithe
     "PEPPER 400.000, not 0.000 (on the invoice)",
     "TEA 399.000, not 0.000 (on the packing_list)",
   ]
+}
+
+// Returns the conflicts that two documents should have, without looking at how a unit is spelled.
+fn conflicts(paper: Str, ours: [DrawnLine], other: Str, theirs: [DrawnLine]) -> List<Text> {
+  if ours.is_empty() or theirs.is_empty() { return [] }
+  [(true, "TEA"), (false, "PEPPER")].filter_map(((is_tea, code)) => {
+    (a, b) =
+      (ours.filter(each => each.is_tea == is_tea), theirs.filter(each => each.is_tea == is_tea))
+    (found, expected) = (a.sum(each => Int(each.quantity)), b.sum(each => Int(each.quantity)))
+    both = a + b
+    if found == expected or both.any(each => each.spelling.unit != both[0].spelling.unit) {
+      return none
+    }
+
+    "{paper} {code} {found}.000, not {expected}.000 (on the {other})"
+  })
+}
+
+test "quantities are compared just when both documents' lines for the goods are in one unit" (
+  invoiced: DrawnLines,
+  packed: DrawnLines,
+  carried: DrawnLines,
+) {
+  lines = [invoiced, packed, carried].map(drawn => drawn.map(each => each.line()))
+  found = discrepancies(samples.with_lines(lines[0], lines[1], lines[2]))
+    .filter(each => each.kind == :documents_conflict)
+    .map(
+      each => "{each.document?.name else "?"} {each.goods else "?"} {each.found}, not {each.expected}"
+    )
+  wanted = conflicts("packing_list", packed, "invoice", invoiced)
+    + conflicts("transport_document", carried, "invoice", invoiced)
+    + conflicts("transport_document", carried, "packing_list", packed)
+  expect found.sorted() == wanted.sorted()
 }
 
 fn is_right(take currency: Currency, quantity: Quantity, price: UnitPrice, amount: Amount) -> Bool {

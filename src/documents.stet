@@ -1,8 +1,8 @@
 // A shipment's documents, as a clerk copies them in. They may say anything that a paper could.
 import json { Json }
 import time { Date }
-import ./terms { Freight, TransportKind }
-import ./values { Amount, Code, Currency, Name, Prose, Quantity, UnitPrice, Units }
+import ./terms { Freight, Goods, TransportKind }
+import ./values { Amount, Code, Currency, Name, Prose, Quantity, UnitPrice, Units, same_words }
 
 // Several lines may be for the same goods, as when they're in several containers.
 pub data Line { goods: Code, quantity: Quantity, unit: Name }
@@ -10,17 +10,22 @@ pub type Lines = List<Line> where it.size <= 200
 
 // Adds up the lines for each of the goods.
 pub fn totals(lines: [Line]) -> Map<Code, Units> {
-  claim every code: Code { (result.get(code) else 0) == listed(lines, code) }
+  claim every goods: Goods { (result.get(goods.code) else 0) == listed(lines, goods) }
 
   var sums = Map<Code, Units>()
   for line in lines { sums.get_or_insert(line.goods, 0) += line.quantity }
   sums
 }
 
-pub spec fn listed(lines: [Line], code: Code) -> Units {
+// How much of the goods the lines give in the credit's unit for them.
+pub spec fn listed(lines: [Line], goods: Goods) -> Units {
   claim result >= 0
 
-  lines.sum(line => if line.goods == code { line.quantity } else { 0 })
+  lines.sum(line => if counts_for(goods, line.goods, line.unit) { line.quantity } else { 0 })
+}
+
+pub spec fn counts_for(goods: Goods, code: Code, unit: Name) -> Bool {
+  code == goods.code and same_words(unit, goods.unit)
 }
 
 pub data InvoiceLine {

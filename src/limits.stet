@@ -42,8 +42,8 @@ pub spec fn is_within_tolerances(asked: Terms, all: [Shipment], shipment: Shipme
   value = earlier.sum(other => value_in(other.documents)) + value_in(shipment.documents)
   is_within(value.units, asked.amount.units, asked.amount_tolerance)
     and every goods in asked.goods {
-      own = quantity_in(shipment.documents, goods.code)
-      quantity = earlier.sum(other => quantity_in(other.documents, goods.code)) + own
+      own = quantity_in(shipment.documents, goods)
+      quantity = earlier.sum(other => quantity_in(other.documents, goods)) + own
       own == 0 or is_within(quantity.units, goods.quantity.units, goods.tolerance)
     }
 }

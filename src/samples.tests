@@ -188,6 +188,52 @@ pub fn pepper_documents(
   }
 }
 
+// Three units, as a clerk might type them.
+pub table Spelling | written: Str  | unit: Str {
+  tonnes           | "MT"          | "MT"
+  small_tonnes     | " mt"         | "MT"
+  kilos            | "KG"          | "KG"
+  bags             | "JUTE BAGS"   | "JUTE BAGS"
+  spaced_bags      | "Jute  bags " | "JUTE BAGS"
+}
+
+// A line for tests to generate. There are so few that they often have the same goods and figures.
+pub data DrawnLine { is_tea: Bool, quantity: Few, spelling: Spelling }
+pub type Few = Int where 0 <= it <= 3
+pub type DrawnLines = List<DrawnLine> where it.size <= 4
+
+pub fn DrawnLine.line(self) -> Line {
+  goods = if @is_tea { "TEA" } else { "PEPPER" }
+  Line { goods, quantity: Quantity(@quantity), unit: @spelling.written }
+}
+
+// An invoice or a packing list is left out if it has no lines.
+pub fn with_lines(
+  invoiced: [Line],
+  packed: [Line],
+  carried: [Line],
+  shipped: Str = "02-25",
+) -> Documents {
+  bill = TransportDocument { ..tea_bill(shipped), lines: copy carried }
+  var set = Documents { transport_document: bill }
+  if not packed.is_empty() {
+    set.packing_list = PackingList { ..tea_packing_list(), lines: copy packed }
+  }
+
+  if not invoiced.is_empty() {
+    lines = invoiced.map(each => InvoiceLine {
+      ..tea_invoice().lines[0],
+      goods: each.goods,
+      quantity: each.quantity,
+      unit: each.unit,
+    })
+
+    set.invoice = Invoice { ..tea_invoice(), lines }
+  }
+
+  set
+}
+
 // Returns the usual documents, with the first `from` in their JSON changed to `to`.
 pub fn mistyped(from: Str, to: Str) -> Documents {
   text = json.encode(tea_documents())

@@ -1,7 +1,7 @@
 // How much of a credit some shipments use up.
-import ./documents { Documents, Line, listed, totals }
+import ./documents { Documents, Line, counts_for, listed, totals }
 import ./shipments { Shipment }
-import ./terms { Window }
+import ./terms { Goods, Window }
 import ./values { Code, Money, Units }
 
 pub data Usage { value: Money = 0, quantities: Map<Code, Units> = Map() }
@@ -15,7 +15,7 @@ pub fn Usage.is_empty(self) -> Bool {
 // If a set's documents disagree, the largest quantity counts.
 pub fn of_set(set: Documents) -> Usage {
   claim result.value == value_in(set)
-  claim every code: Code { result.quantity(code) == quantity_in(set, code) }
+  claim every goods: Goods { result.quantity(goods.code) == quantity_in(set, goods) }
 
   var used = Usage {}
   if set.invoice is some(invoice) {
@@ -29,9 +29,9 @@ pub fn of_set(set: Documents) -> Usage {
 
 fn Usage.raise_to(edit self, lines: [Line]) {
   claim @value == old @value
-  claim every code: Code {
-    if (old self).quantity(code) >= 0 {
-      @quantity(code) == max((old self).quantity(code), listed(lines, code))
+  claim every goods: Goods {
+    if (old self).quantity(goods.code) >= 0 {
+      @quantity(goods.code) == max((old self).quantity(goods.code), listed(lines, goods))
     }
   }
 
@@ -40,8 +40,8 @@ fn Usage.raise_to(edit self, lines: [Line]) {
 
 pub fn of_all(shipments: [Shipment]) -> Usage {
   claim result.value == shipments.sum(each => value_in(each.documents))
-  claim every code: Code {
-    result.quantity(code) == shipments.sum(each => quantity_in(each.documents, code))
+  claim every goods: Goods {
+    result.quantity(goods.code) == shipments.sum(each => quantity_in(each.documents, goods))
   }
 
   var used = Usage {}
@@ -67,13 +67,15 @@ fn Usage.add(edit self, more: Usage) {
 
 pub spec fn value_in(set: Documents) -> Money { set.invoice?.total else 0 }
 
-pub spec fn quantity_in(set: Documents, code: Code) -> Units {
+pub spec fn quantity_in(set: Documents, goods: Goods) -> Units {
   invoiced = match set.invoice {
-    some(invoice) => invoice.lines.sum(line => if line.goods == code { line.quantity } else { 0 })
+    some(invoice) => invoice.lines.sum(line => {
+      if counts_for(goods, line.goods, line.unit) { line.quantity } else { 0 }
+    })
     none => 0
   }
 
-  packed = if set.packing_list is some(list) { listed(list.lines, code) } else { 0 }
-  carried = if set.transport_document is some(bill) { listed(bill.lines, code) } else { 0 }
+  packed = if set.packing_list is some(list) { listed(list.lines, goods) } else { 0 }
+  carried = if set.transport_document is some(bill) { listed(bill.lines, goods) } else { 0 }
   max(invoiced, max(packed, carried))
 }
