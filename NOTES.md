@@ -1,7 +1,8 @@
 # Notes
 
 ## Open questions for the owner
-There are none.
+- **Is a currency a unit, for rule 8?** We assume not. An open set whose invoice is in another currency has a discrepancy and can't be presented, but its total uses up the credit's value as it stands, until it's corrected or canceled.
+- **Should a price per KG be compared with the credit's price per MT?** The ticket's case 5 lists that as a discrepancy, so we compare unit prices whatever the line's unit, and take rule 8 to be about quantities.
 
 ## Rules that must always hold
 1. An amendment has no effect until the exporter accepts all of it.
@@ -11,6 +12,7 @@ There are none.
 5. What went to the bank stays on record as it was checked.
 6. We're never told that we can ship more than the credit has left, and the next deadline never skips an earlier one.
 7. Only the forwarder's own clerks can see or change a credit.
+8. A figure in one unit is never counted as, or compared with, a figure in another.
 
 ## Other rules
 **Credits and amendments**
@@ -18,7 +20,7 @@ There are none.
 - A credit can be corrected only while no amendment is accepted and no set is with the bank.
 - The exporter's answer is final. Accepting a part is recorded as a rejection.
 - Accepted amendments apply in the order of their numbers, and count from when the acceptance is recorded, even for a presentation that's dated earlier.
-- An amendment can't be accepted if the terms would then contradict themselves, or if it adds goods that were already presented in another unit. It can lower the credit below what has been used.
+- An amendment can't be accepted if the terms would then contradict themselves, or if it adds goods that a presented invoice gives in another unit. It can lower the credit below what has been used.
 - An amendment raises or lowers the amount, changes goods field by field, and replaces a tolerance, a list of ports or the windows as a whole. Goods keep their code and unit, and are dropped by a quantity of 0.
 - Windows don't overlap, and close by the expiry. Either all have an instalment or none do.
 
@@ -29,10 +31,12 @@ There are none.
 - Days are Singapore's, and a deadline includes its last day. Documents are due 21 days after shipment unless the credit says otherwise, and never after the expiry.
 - Words have to match, apart from case and spacing. A document needn't quote the credit's number, and documents only conflict on what both of them say.
 - An invoice's line may be rounded either way to the currency's smallest coin. Its total has to be exact.
-- A set's value is its invoice's total. Its quantity is the largest that any of its documents gives.
+- A set's value is its invoice's total. Its quantity of some goods is the largest that any of its documents gives in the credit's unit. That holds for a presented set too, whatever discrepancies were recorded.
+- Units match apart from case and spacing. A line in another unit than the credit's is a discrepancy, and adds nothing to a total, an instalment, a short shipment, the balance or the deadlines.
+- Two documents' quantities of some goods are compared only when all their lines for those goods are in one unit, whichever it is.
 - Currencies and units are never converted, so a set can only be presented with an invoice in the credit's own.
 - A `plus` tolerance limits the totals, and the goods' also limits each instalment. A `minus` only applies to an instalment, or where partial shipments aren't allowed.
-- Where partial shipments aren't allowed, one set carries the whole credit or the whole instalment. A second set is a discrepancy, even after an amendment has raised the quantity.
+- Where partial shipments aren't allowed, one set carries the whole credit or the whole instalment. A second set is a discrepancy, even after an amendment has raised the quantity. An earlier set with no value, and only the credit's goods in other units, doesn't count as a first.
 - An instalment that's short when its window closes is a discrepancy in every later shipment, and nothing more is offered for shipping, until an amendment changes the windows.
 - A set whose excess over a tolerance is waived is marked `waived`, and never `clean`. The limit stays where it was for every later set.
 - A waiver stops applying if its discrepancy's facts change, as when the excess grows. One for lateness covers any later day, for that shipment and that deadline.

@@ -2,6 +2,8 @@
 
 An HTTP service on Postgres that checks each partial shipment's documents against a letter of credit and its accepted amendments, before they go to the bank. It lists every discrepancy, what can still be shipped and which deadline comes next. It checks what clerks type in, for an invoice, a packing list and a transport document. NOTES.md has the open questions and the finer rules.
 
+Units are never converted. A line in another unit than the credit's is a discrepancy, and adds to no quantity. So if no document gives some goods in the credit's unit, the set counts for none of them, and the balance may offer goods that it has already shipped. Its value still counts, and it can't be presented with such an invoice.
+
 ## Running it
 It needs Postgres 14 or later to be installed.
 
@@ -67,8 +69,9 @@ A verdict is `clean` (no discrepancies), `waived` (the buyer has waived each one
 
 ## What's proved
 - Amendments that are pending or rejected make no difference to the terms in force. That an accepted one makes all of its changes is only tested.
-- If a check finds no discrepancy, the set's value, and its quantity of each of the credit's goods that it carries, are within the tolerances in force. That counts every other presented set, and every open set entered before it.
+- If a check finds no discrepancy, the set's value, and its quantity of each of the credit's goods that it carries, are within the tolerances in force. That counts every other presented set, and every open set entered before it. A set's quantity is the largest that any of its documents gives in the credit's unit.
 - A verdict is `clean` exactly when no discrepancy was found. Otherwise it's `waived` exactly when each has a waiver for that same shipment, with the same facts.
+- The balance's `presented`, `open` and `remaining` quantities count every set in that way, so a line in another unit adds nothing to them. That two spellings are the same unit just when they differ in case or spacing is only tested.
 - The value that's shown as remaining, and each line of goods' `can_ship`, fit within the credit's tolerances on top of all of its shipments. That they're no smaller than they should be, and each window's share, are only tested.
 - Of the deadlines that were found, the list of those upcoming drops none that hasn't passed, and starts with the earliest. Finding them is only tested.
 
@@ -76,4 +79,5 @@ A verdict is `clean` (no discrepancies), `waived` (the buyer has waived each one
 - The database refuses to change an answered amendment, a presented set, the record of a presentation, the wording of a waiver, or a credit that's in use. Transactions are serializable.
 - That a presented set keeps the result of its check, whatever is amended later, is tested.
 - Finding every other kind of discrepancy is tested, as are instalments, and that the routes load the right rows and show what the proved functions return.
+- That a line in another unit changes no instalment or deadline, and that documents' quantities are only compared in one unit, are tested on generated sets.
 - Sign-in, a lost reply, and clerks who act at once are tested in src/main.tests. test/two_copies.py races two real copies, and slow/largest.py fills a credit to its limits, where a check takes about a second.

@@ -5,7 +5,7 @@ import ./schedule
 import ./shipments { Shipment }
 import ./terms { Goods, Terms, Window }
 import ./usage { Usage, quantity_in, value_in }
-import ./values { Code, Money, Name, Rate, Units }
+import ./values { Code, Measure, Money, Name, Rate, Units }
 
 // Why nothing more can be shipped cleanly, whatever is left.
 pub type Stop =
@@ -62,7 +62,10 @@ pub fn balance(asked: Terms, all: [Shipment], today: Date) -> Balance {
   windows = List.filled_by(coming.size, at => WindowLeft {
     opens_on: coming[at].opens_on,
     closes_on: coming[at].closes_on,
-    can_ship: Map.of(goods, left => (left.code, min(left.can_ship, rooms[at].quantity(left.code)))),
+    can_ship: Map.of(
+      goods,
+      left => (left.code, min(left.can_ship, rooms[at].quantity(Measure(left.code, left.unit)))),
+    ),
   })
 
   Balance { stopped_by, value, goods, windows }
@@ -87,7 +90,9 @@ fn stop(asked: Terms, all: [Shipment], used: Usage, today: Date) -> Stop? {
   if today > asked.expires_on { return :credit_expired }
   if asked.windows.all(window => window.closes_on < today) { return :windows_closed }
   if not schedule.missed_instalments(asked, all, today).is_empty() { return :instalment_missed }
-  if not asked.allows_partial_shipments and not asked.has_instalments() and not used.is_empty() {
+  if not asked.allows_partial_shipments
+      and not asked.has_instalments()
+      and not used.is_empty(asked) {
     return :no_partial_shipments
   }
 
@@ -97,15 +102,15 @@ fn stop(asked: Terms, all: [Shipment], used: Usage, today: Date) -> Stop? {
 // Returns the quantities that the window itself has room for, whatever the credit's totals leave.
 fn room_in(asked: Terms, all: [Shipment], window: Window) -> Usage {
   if not asked.has_instalments() {
-    return Usage { quantities: Map.of(asked.goods, goods => (goods.code, goods.most())) }
+    return Usage { quantities: Map.of(asked.goods, goods => (goods.measure(), goods.most())) }
   }
 
   shipped = usage.in_window(all, window)
-  if not asked.allows_partial_shipments and not shipped.is_empty() { return Usage {} }
+  if not asked.allows_partial_shipments and not shipped.is_empty(asked) { return Usage {} }
   Usage {
     quantities: Map.of(asked.goods, goods => {
       most: Units = goods.tolerance.most(window.due(goods.code))
-      (goods.code, max(most - shipped.quantity(goods.code), 0))
+      (goods.measure(), max(most - shipped.quantity(goods.measure()), 0))
     }),
   }
 }
@@ -117,17 +122,18 @@ fn goods_left(
   value: Money,
   rooms: [Usage],
 ) -> GoodsLeft {
-  claim result.can_ship <= max(goods.most() - used.quantity(goods.code), 0)
+  claim result.can_ship <= max(goods.most() - used.quantity(goods.measure()), 0)
 
-  remaining = max(goods.most() - used.quantity(goods.code), 0)
-  var can_ship = min(remaining, rooms.sum(room => room.quantity(goods.code)))
+  measure = goods.measure()
+  remaining = max(goods.most() - used.quantity(measure), 0)
+  var can_ship = min(remaining, rooms.sum(room => room.quantity(measure)))
   if most_for(value, goods) is some(most) { can_ship = min(can_ship, most) }
   GoodsLeft {
     code: goods.code,
     unit: goods.unit,
     most: goods.most(),
-    presented: presented.quantity(goods.code),
-    open: used.quantity(goods.code) - presented.quantity(goods.code),
+    presented: presented.quantity(measure),
+    open: used.quantity(measure) - presented.quantity(measure),
     remaining,
     can_ship,
   }

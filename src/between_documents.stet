@@ -80,8 +80,10 @@ fn compare(edit listing: Listing, field: Str, said: Str?, other: Paper, other_sa
 fn compare_quantities(edit listing: Listing, lines: [Line], other: Paper, other_lines: [Line]) {
   if lines.is_empty() { return }
   (ours, theirs) = (totals(lines), totals(other_lines))
-  for code in Set.of(theirs.keys() + ours.keys()) {
-    (found, expected) = (ours.get(code) else Units(0), theirs.get(code) else Units(0))
+  by_goods = Set.of(theirs.keys() + ours.keys()).keys().group_by(measure => measure.goods)
+  for code, measures in by_goods {
+    [measure] = measures else continue  // Goods that are given in several units can't be compared.
+    (found, expected) = (ours.get(measure) else Units(0), theirs.get(measure) else Units(0))
     if found != expected {
       listing.add(:documents_conflict, "lines", "{expected} (on the {other.name})", "{found}", code)
     }

@@ -26,8 +26,8 @@ pub fn discrepancies_of(credit: Credit, shipment: Shipment, day: Date) -> List<D
     + schedule.discrepancies(asked, credit.shipments, shipment)
 }
 
-// A presented set counts against the credit for good, and nothing here converts its figures. Pounds
-// that were counted as kilos would hide what it has used.
+// A presented set counts against the credit for good, and nothing here converts its figures. An
+// invoice in pounds counts for no kilos, which could hide what the set has used.
 pub fn can_be_counted(currency: Str, asked: Terms, set: Documents) -> Bool {
   invoice = set.invoice else return false
   invoice.currency == currency and invoice.lines.all(line => {

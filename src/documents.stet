@@ -2,18 +2,23 @@
 import json { Json }
 import time { Date }
 import ./terms { Freight, Goods, TransportKind }
-import ./values { Amount, Code, Currency, Name, Prose, Quantity, UnitPrice, Units, same_words }
+import ./values {
+  Amount, Code, Currency, Measure, Name, Prose, Quantity, UnitPrice, Units, same_words,
+}
 
 // Several lines may be for the same goods, as when they're in several containers.
 pub data Line { goods: Code, quantity: Quantity, unit: Name }
 pub type Lines = List<Line> where it.size <= 200
 
-// Adds up the lines for each of the goods.
-pub fn totals(lines: [Line]) -> Map<Code, Units> {
-  claim every goods: Goods { (result.get(goods.code) else 0) == listed(lines, goods) }
+// Adds up the lines for each of the goods, in each unit.
+pub fn totals(lines: [Line]) -> Map<Measure, Units> {
+  claim every goods: Goods { (result.get(goods.measure()) else 0) == listed(lines, goods) }
 
-  var sums = Map<Code, Units>()
-  for line in lines { sums.get_or_insert(line.goods, 0) += line.quantity }
+  var sums = Map<Measure, Units>()
+  for line in lines {
+    sums.get_or_insert(Measure(line.goods, line.unit), 0) += line.quantity
+  }
+
   sums
 }
 

@@ -18,9 +18,9 @@ pub fn discrepancies(asked: Terms, all: [Shipment], shipment: Shipment) -> List<
   }
 
   for goods in asked.goods {
-    quantity = ahead.quantity(goods.code) + own.quantity(goods.code)
-    most = goods.most()
-    if own.quantity(goods.code) > 0 and quantity > most {
+    (measure, most) = (goods.measure(), goods.most())
+    quantity = ahead.quantity(measure) + own.quantity(measure)
+    if own.quantity(measure) > 0 and quantity > most {
       found.push(Discrepancy {
         kind: :over_quantity,
         goods: goods.code,

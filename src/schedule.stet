@@ -38,12 +38,12 @@ fn if_partial(
   due: fn(Goods) -> Quantity,
 ) -> List<Discrepancy> {
   var found = List<Discrepancy>()
-  if not earlier.is_empty() {
+  if not earlier.is_empty(asked) {
     found.push(Discrepancy { kind: :partial_shipment, expected: "one shipment", found: "another" })
   }
 
   for goods in asked.goods {
-    (least, quantity) = (goods.tolerance.least(due(goods)), own.quantity(goods.code))
+    (least, quantity) = (goods.tolerance.least(due(goods)), own.quantity(goods.measure()))
     if quantity < least {
       found.push(Discrepancy {
         kind: :short_shipment,
@@ -71,8 +71,9 @@ fn if_over_instalment(
 ) -> List<Discrepancy> {
   asked.goods.filter_map(goods => {
     most = goods.tolerance.most(window.due(goods.code))
-    quantity = earlier.quantity(goods.code) + own.quantity(goods.code)
-    if own.quantity(goods.code) == 0 or quantity <= most { return none }
+    measure = goods.measure()
+    quantity = earlier.quantity(measure) + own.quantity(measure)
+    if own.quantity(measure) == 0 or quantity <= most { return none }
     Discrepancy {
       kind: :over_instalment,
       goods: goods.code,
@@ -89,12 +90,13 @@ pub fn missed_instalments(asked: Terms, all: [Shipment], day: Date) -> List<Disc
     shipped = usage.in_window(all, window)
     asked.goods.filter_map(goods => {
       least = goods.tolerance.least(window.due(goods.code))
-      if shipped.quantity(goods.code) >= least { return none }
+      quantity = shipped.quantity(goods.measure())
+      if quantity >= least { return none }
       Discrepancy {
         kind: :missed_instalment,
         goods: goods.code,
         expected: "at least {least} in the window that closed on {window.closes_on}",
-        found: "{shipped.quantity(goods.code)}",
+        found: "{quantity}",
       }
     })
   })

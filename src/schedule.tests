@@ -1,5 +1,6 @@
-import ./documents { Documents }
+import ./documents { Documents, Line }
 import ./samples { instalment_terms, open_set, outline, presented_set, tea_terms }
+import ./values { Code }
 
 // Checks the last of them.
 fn found_in(asked: Terms, all: [Shipment]) -> List<Text> {
@@ -25,6 +26,18 @@ test "goods that are left out altogether are short too" {
   asked = Terms { ..tea_terms(), allows_partial_shipments: false }
   expect found_in(asked, [open_set(1, 1_100)]) == ["short_shipment PEPPER"]
   expect found_in(tea_terms(), [open_set(1, 1)]).is_empty()
+}
+
+// It has no invoice yet, and so no value.
+fn packed_in_pounds(take goods: Code) -> Shipment {
+  line = Line { goods, quantity: 1, unit: "LB" }
+  Shipment { ..open_set(1, 0), documents: samples.with_lines([], [line], []) }
+}
+
+test "goods in another unit aren't an earlier shipment, but goods that the credit lacks are" {
+  asked = Terms { ..tea_terms(), goods: [tea_terms().goods[0]], allows_partial_shipments: false }
+  expect found_in(asked, [packed_in_pounds("TEA"), open_set(2, 1_100)]).is_empty()
+  expect found_in(asked, [packed_in_pounds("RICE"), open_set(2, 1_100)]) == ["partial_shipment"]
 }
 
 test "an instalment's sets add up to no more than its quantity and tolerance" {

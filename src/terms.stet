@@ -1,7 +1,7 @@
 // What a letter of credit asks for.
 import json { Json }
 import time { Date }
-import ./values { Amount, Code, Money, Name, Percent, Prose, Quantity, UnitPrice, Units }
+import ./values { Amount, Code, Measure, Money, Name, Percent, Prose, Quantity, UnitPrice, Units }
 
 // How far above and below a figure the credit lets the exporter go, in percent.
 pub data Tolerance { plus: Percent = 0, minus: Percent = 0 }
@@ -26,6 +26,8 @@ pub data Goods {
   tolerance: Tolerance = Tolerance {},
   unit_price: UnitPrice? = none,
 }
+
+pub fn Goods.measure(self) -> Measure { Measure(@code, @unit) }
 
 pub fn Goods.most(self) -> Units { @tolerance.most(@quantity) }
 

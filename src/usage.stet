@@ -1,47 +1,51 @@
 // How much of a credit some shipments use up.
-import ./documents { Documents, Line, counts_for, listed, totals }
+import ./documents { Documents, counts_for, listed, totals }
 import ./shipments { Shipment }
-import ./terms { Goods, Window }
-import ./values { Code, Money, Units }
+import ./terms { Goods, Terms, Window }
+import ./values { Measure, Money, Units }
 
-pub data Usage { value: Money = 0, quantities: Map<Code, Units> = Map() }
+pub data Usage { value: Money = 0, quantities: Map<Measure, Units> = Map() }
 
-pub fn Usage.quantity(self, code: Code) -> Units { @quantities.get(code) else 0 }
+pub fn Usage.quantity(self, measure: Measure) -> Units { @quantities.get(measure) else 0 }
 
-pub fn Usage.is_empty(self) -> Bool {
-  @value == 0 and @quantities.all((_, quantity) => quantity == 0)
+// The credit's goods in another unit count for nothing, but goods that it doesn't name are still
+// a shipment.
+pub fn Usage.is_empty(self, asked: Terms) -> Bool {
+  @value == 0 and @quantities.all((measure, quantity) => {
+    quantity == 0 or (asked.goods_of(measure.goods) is some(goods) and goods.measure() != measure)
+  })
 }
 
-// If a set's documents disagree, the largest quantity counts.
+// If a set's documents disagree, the largest quantity in each unit counts.
 pub fn of_set(set: Documents) -> Usage {
   claim result.value == value_in(set)
-  claim every goods: Goods { result.quantity(goods.code) == quantity_in(set, goods) }
+  claim every goods: Goods { result.quantity(goods.measure()) == quantity_in(set, goods) }
 
   var used = Usage {}
   if set.invoice is some(invoice) {
     used = Usage { value: invoice.total, quantities: totals(invoice.goods_lines()) }
   }
 
-  if set.packing_list is some(list) { used.raise_to(list.lines) }
-  if set.transport_document is some(bill) { used.raise_to(bill.lines) }
+  if set.packing_list is some(list) { used.raise_to(totals(list.lines)) }
+  if set.transport_document is some(bill) { used.raise_to(totals(bill.lines)) }
   used
 }
 
-fn Usage.raise_to(edit self, lines: [Line]) {
+fn Usage.raise_to(edit self, sums: Map<Measure, Units>) {
   claim @value == old @value
-  claim every goods: Goods {
-    if (old self).quantity(goods.code) >= 0 {
-      @quantity(goods.code) == max((old self).quantity(goods.code), listed(lines, goods))
+  claim every measure: Measure {
+    if (old self).quantity(measure) >= 0 {
+      @quantity(measure) == max((old self).quantity(measure), sums.get(measure) else 0)
     }
   }
 
-  for code, quantity in totals(lines) { @quantities[code] = max(@quantity(code), quantity) }
+  for measure, quantity in sums { @quantities[measure] = max(@quantity(measure), quantity) }
 }
 
 pub fn of_all(shipments: [Shipment]) -> Usage {
   claim result.value == shipments.sum(each => value_in(each.documents))
   claim every goods: Goods {
-    result.quantity(goods.code) == shipments.sum(each => quantity_in(each.documents, goods))
+    result.quantity(goods.measure()) == shipments.sum(each => quantity_in(each.documents, goods))
   }
 
   var used = Usage {}
@@ -55,12 +59,12 @@ pub fn in_window(shipments: [Shipment], window: Window) -> Usage {
 
 fn Usage.add(edit self, more: Usage) {
   claim @value == old @value + more.value
-  claim every code: Code {
-    @quantity(code) == (old self).quantity(code) + more.quantity(code)
+  claim every measure: Measure {
+    @quantity(measure) == (old self).quantity(measure) + more.quantity(measure)
   }
 
   @value += more.value
-  for code, quantity in more.quantities { @quantities[code] = @quantity(code) + quantity }
+  for measure, quantity in more.quantities { @quantities[measure] = @quantity(measure) + quantity }
 }
 
 // ## The same figures, straight from the documents, for claims

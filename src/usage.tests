@@ -1,5 +1,6 @@
 import ./balances
 import ./deadlines
+import ./documents { Line }
 import ./limits
 import ./samples { DrawnLine, DrawnLines, Spelling, on, tea_terms }
 import ./schedule

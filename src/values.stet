@@ -37,6 +37,14 @@ pub fn same_words(a: Str, b: Str) -> Bool { a == b or plain_words(a) == plain_wo
 
 fn plain_words(text: Str) -> Text { unicode.name_key(text).words().list().join(" ") }
 
+// Some goods in some unit. Quantities are added up by this, and never by a code alone, so that
+// figures in different units can't meet.
+pub type Measure { pub readonly goods: Code, unit: Text }
+
+pub fn Measure.new(take goods: Code, unit: Str) -> Measure {
+  Measure { goods, unit: plain_words(unit) }
+}
+
 fn is_written(text: Str, most: Int) -> Bool {
   not unicode.trim(text).is_empty() and text.char_count() <= most
 }
