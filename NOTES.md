@@ -22,6 +22,7 @@
 - Accepted amendments apply in the order of their numbers, and count from when the acceptance is recorded, even for a presentation that's dated earlier.
 - An amendment can't be accepted if the terms would then contradict themselves, or if it adds goods that a presented invoice gives in another unit. It can lower the credit below what has been used.
 - An amendment raises or lowers the amount, changes goods field by field, and replaces a tolerance, a list of ports or the windows as a whole. Goods keep their code and unit, and are dropped by a quantity of 0.
+- If one amendment gives the same field of some goods twice, the later one counts.
 - Windows don't overlap, and close by the expiry. Either all have an instalment or none do.
 
 **Checks**

@@ -62,6 +62,9 @@ pub data Amendment { id: Int, number: Int, changes: Changes, status: Status }
 // Fails if they contradict the credit or one another.
 pub fn terms_in_force(original: Terms, amendments: [Amendment]) -> Terms {
   claim if succeeds and amendments.all(each => each.status != :accepted) { result == original }
+  claim if succeeds {
+    is_in_force(original, amendments, result) and result.flaw() is none
+  }
 
   accepted = amendments.filter(each => each.status == :accepted)
   with_all(original, accepted.sorted_by(each => each.number))
@@ -82,14 +85,26 @@ fn terms_or_none(original: Terms, amendments: [Amendment]) -> Terms? {
 }
 
 fn with_all(original: Terms, amendments: [Amendment]) -> Terms {
+  claim if succeeds {
+    follows_from(original, amendments, result) and result.flaw() is none
+  }
+
   var current = original
-  for amendment in amendments { current = amended(current, amendment.changes) }
+  for at, amendment in amendments {
+    invariant follows_from(original, amendments[..at], current)
+
+    current = amended(current, amendment.changes)
+  }
+
   if current.flaw() is some(flaw) { fail flaw }
   current
 }
 
 // Makes every one of the changes, or fails.
 fn amended(take before: Terms, changes: Changes) -> Terms {
+  claim succeeds == can_be_made(old before, changes)
+  claim if succeeds { has_changes(old before, changes, result) }
+
   Terms {
     applicant: changes.applicant else before.applicant,
     beneficiary: changes.beneficiary else before.beneficiary,
@@ -113,8 +128,18 @@ fn amended(take before: Terms, changes: Changes) -> Terms {
 }
 
 fn amended_goods(before: [Goods], changes: Changes) -> GoodsList {
+  claim succeeds == goods_fit(before + changes.new_goods, changes.goods)
+  claim if succeeds {
+    has_goods_changes(before + changes.new_goods, changes.goods, result)
+  }
+
   var lines = before + changes.new_goods
-  for change in changes.goods {
+  for at, change in changes.goods {
+    invariant has_goods_changes(before + changes.new_goods, changes.goods[..at], lines)
+    invariant every done in changes.goods[..at] {
+      (before + changes.new_goods).any(each => each.code == done.code)
+    }
+
     edit goods = lines.first_where(each => each.code == change.code) else fail Flaw.unknown_goods
     if change.description is some(description) { goods.description = description }
     if change.quantity is some(quantity) { goods.quantity = quantity }
@@ -123,4 +148,113 @@ fn amended_goods(before: [Goods], changes: Changes) -> GoodsList {
   }
 
   GoodsList.of(lines) else fail Flaw.too_many_goods
+}
+
+// ## What it is to make an amendment, for claims
+
+// `now` is the original with each accepted amendment made, from the lowest number to the highest.
+pub spec fn is_in_force(original: Terms, amendments: [Amendment], now: Terms) -> Bool {
+  any accepted: List<Amendment> {
+    follows_from(original, accepted, now)
+      and is_permutation(accepted, amendments.filter(each => each.status == :accepted))
+      and every at in 1..accepted.size { accepted[at - 1].number <= accepted[at].number }
+  }
+}
+
+spec fn follows_from(original: Terms, amendments: [Amendment], now: Terms) -> Bool {
+  last = amendments.last() else return identical(now, original)
+  any before: Terms {
+    has_changes(before, last.changes, now)
+      and follows_from(original, amendments[..amendments.size - 1], before)
+  }
+}
+
+// Every change has been made, and no other. A new kind of change won't compile until it's here.
+spec fn has_changes(before: Terms, changes: Changes, after: Terms) -> Bool {
+  Changes {
+    applicant,
+    beneficiary,
+    amount_change,
+    amount_tolerance,
+    expires_on,
+    presentation_days,
+    goods,
+    new_goods,
+    windows,
+    allows_partial_shipments,
+    allows_transhipment,
+    requires_packing_list,
+    incoterm,
+    transport_kind,
+    ports_of_loading,
+    ports_of_discharge,
+    consignee,
+    notify_party,
+    freight,
+  } = changes
+
+  after.amount - before.amount == amount_change
+    and has_goods_changes(before.goods + new_goods, goods, after.goods)
+    and became(before.applicant, applicant, after.applicant)
+    and became(before.beneficiary, beneficiary, after.beneficiary)
+    and became(before.amount_tolerance, amount_tolerance, after.amount_tolerance)
+    and became(before.expires_on, expires_on, after.expires_on)
+    and became(before.presentation_days, presentation_days, after.presentation_days)
+    and became(before.windows, windows, after.windows)
+    and became(
+      before.allows_partial_shipments, allows_partial_shipments, after.allows_partial_shipments,
+    )
+    and became(before.allows_transhipment, allows_transhipment, after.allows_transhipment)
+    and became(before.requires_packing_list, requires_packing_list, after.requires_packing_list)
+    and became(before.incoterm, incoterm, after.incoterm)
+    and became(before.transport_kind, transport_kind, after.transport_kind)
+    and became(before.ports_of_loading, ports_of_loading, after.ports_of_loading)
+    and became(before.ports_of_discharge, ports_of_discharge, after.ports_of_discharge)
+    and became(before.consignee, consignee, after.consignee)
+    and became(before.notify_party, notify_party, after.notify_party)
+    and became(before.freight, freight, after.freight)
+}
+
+spec fn became<T: Exact>(before: T, change: T?, after: T) -> Bool {
+  match change {
+    some(wanted) => identical(after, wanted)
+    none => identical(after, before)
+  }
+}
+
+// Terms that repeat a code have a flaw, so only the first line with each code matters.
+spec fn has_goods_changes(before: [Goods], changes: [GoodsChange], after: [Goods]) -> Bool {
+  after.size == before.size and every at in 0..before.size {
+    after[at].code == before[at].code
+      and after[at].unit == before[at].unit
+      and if every earlier in 0..at { before[earlier].code != before[at].code } {
+        after[at] == changed(before[at], changes)
+      }
+  }
+}
+
+// If an amendment gives a field of the same goods twice, the later one counts.
+spec fn changed(goods: Goods, changes: [GoodsChange]) -> Goods {
+  claim result.code == goods.code and result.unit == goods.unit
+
+  GoodsChange { code, description, quantity, tolerance, unit_price } =
+    changes.last() else return goods
+  so_far = changed(goods, changes[..changes.size - 1])
+  if code != goods.code { return so_far }
+  Goods {
+    ..so_far,
+    description: description else so_far.description,
+    quantity: quantity else so_far.quantity,
+    tolerance: tolerance else so_far.tolerance,
+    unit_price: unit_price else so_far.unit_price,
+  }
+}
+
+spec fn can_be_made(before: Terms, changes: Changes) -> Bool {
+  0 <= before.amount + changes.amount_change < 1_000_000_000_000
+    and goods_fit(before.goods + changes.new_goods, changes.goods)
+}
+
+spec fn goods_fit(lines: [Goods], changes: [GoodsChange]) -> Bool {
+  lines.size <= 100 and every change in changes { lines.any(goods => goods.code == change.code) }
 }

@@ -72,3 +72,20 @@ test "an amendment that can't be applied in full fails" {
   expect after([amendment(1, :accepted, `{"amount_change":-12001}`)]) fails :amount_out_of_range
   expect after([amendment(1, :accepted, `{"expires_on":"2027-04-14"}`)]) fails :window_after_expiry
 }
+
+test "if an amendment gives a field of the same goods twice, the later one counts" {
+  twice = `{"goods":[{"code":"TEA","quantity":5,"unit_price":2},{"code":"TEA","quantity":7}]}`
+  expect after([amendment(1, :accepted, twice)]).goods[0]
+    == Goods { ..tea_terms().goods[0], quantity: 7, unit_price: 2 }
+}
+
+fn adding(codes: [Text]) -> Amendment {
+  new_goods = codes.map(code => Goods { ..tea_terms().goods[0], code })
+  Amendment { id: 1, number: 1, status: :accepted, changes: Changes { new_goods } }
+}
+
+test "new goods can't take a code that's in use, or make more than 100 lines" {
+  expect after([adding(["TEA"])]) fails :repeated_goods
+  expect after([adding(List.filled_by(98, n => "G{n}"))]).goods.size == 100
+  expect after([adding(List.filled_by(99, n => "G{n}"))]) fails :too_many_goods
+}

@@ -1,5 +1,5 @@
 // A letter of credit, with all that has been entered under it.
-import ./amendments { Amendment, terms_in_force }
+import ./amendments { Amendment, is_in_force, terms_in_force }
 import ./shipments { Shipment }
 import ./terms { Terms }
 import ./values { Code, Currency }
@@ -16,6 +16,8 @@ pub data Credit {
 
 // The terms that documents are checked against.
 pub fn Credit.terms(self) -> Terms {
+  claim is_in_force(@original_terms, @amendments, result) and result.flaw() is none
+
   terms_in_force(@original_terms, @amendments) catch _ {
     panic("terms are only saved, and amendments accepted, if the result has no flaw")
   }

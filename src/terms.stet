@@ -102,6 +102,8 @@ pub table Flaw         | message: Literal {
 }
 
 pub fn Terms.flaw(self) -> Flaw? {
+  claim if result is none { @is_unambiguous() }
+
   if @goods.is_empty() { return :no_goods }
   if has_repeats(@goods.map(goods => goods.code)) { return :repeated_goods }
   if @windows.is_empty() { return :no_window }
@@ -118,11 +120,31 @@ pub fn Terms.flaw(self) -> Flaw? {
   none
 }
 
+// No code is on two lines of goods, and no day is in two windows.
+pub spec fn Terms.is_unambiguous(self) -> Bool {
+  @goods.all_distinct(goods => goods.code) and are_apart(@windows)
+}
+
+spec fn are_apart(windows: [Window]) -> Bool {
+  every later in 0..windows.size {
+    every earlier in 0..later {
+      windows[later].opens_on is some(opens_on) and windows[earlier].closes_on < opens_on
+    }
+  }
+}
+
 fn has_repeats(codes: [Code]) -> Bool { Set.of(codes).size < codes.size }
 
 // Only the first window may be without an opening day.
 fn are_in_order(windows: [Window]) -> Bool {
+  claim if result { are_apart(windows) }
+
   for index, window in windows {
+    invariant are_apart(windows[..index])
+    invariant every earlier in 0..index {
+      windows[earlier].closes_on <= windows[index - 1].closes_on
+    }
+
     if window.opens_on is some(opens_on) {
       if opens_on > window.closes_on { return false }
       if index > 0 and opens_on <= windows[index - 1].closes_on { return false }
