@@ -6,6 +6,8 @@ import ./terms { Terms }
 import ./values { Code, Name, same_words }
 
 pub fn discrepancies(credit: Credit, asked: Terms, set: Documents) -> List<Discrepancy> {
+  claim result.is_empty() == meets_terms(credit, asked, set)
+
   var found = List<Discrepancy>()
   match set.invoice {
     some(invoice) => found += in_invoice(credit, asked, invoice)
@@ -30,11 +32,13 @@ fn missing(document: Paper) -> Discrepancy {
 }
 
 fn in_invoice(credit: Credit, asked: Terms, invoice: Invoice) -> List<Discrepancy> {
+  claim result.is_empty() == invoice_meets(credit, asked, invoice)
+
   var listing = Listing { document: :invoice }
   check_credit_number(edit listing, credit, invoice.credit_number)
   check_words(edit listing, "seller", asked.beneficiary, invoice.seller)
   check_words(edit listing, "buyer", asked.applicant, invoice.buyer)
-  check_words(edit listing, "currency", credit.currency, invoice.currency)
+  check_exactly(edit listing, "currency", credit.currency, invoice.currency)
   check_words(edit listing, "incoterm", asked.incoterm, invoice.incoterm)
   check_lines(edit listing, asked, invoice.goods_lines())
   for index, line in invoice.lines { check_invoice_line(edit listing, asked, index, line) }
@@ -52,6 +56,8 @@ fn check_invoice_line(edit listing: Listing, asked: Terms, index: Int, line: Inv
 }
 
 fn in_packing_list(credit: Credit, asked: Terms, list: PackingList) -> List<Discrepancy> {
+  claim result.is_empty() == packing_list_meets(credit, asked, list)
+
   var listing = Listing { document: :packing_list }
   check_credit_number(edit listing, credit, list.credit_number)
   check_lines(edit listing, asked, list.lines)
@@ -63,12 +69,14 @@ fn in_transport_document(
   asked: Terms,
   bill: TransportDocument,
 ) -> List<Discrepancy> {
+  claim result.is_empty() == transport_document_meets(credit, asked, bill)
+
   var listing = Listing { document: :transport_document }
   check_credit_number(edit listing, credit, bill.credit_number)
-  check_words(edit listing, "kind", asked.transport_kind.name, bill.kind.name)
+  check_exactly(edit listing, "kind", asked.transport_kind.name, bill.kind.name)
   check_words(edit listing, "consignee", asked.consignee, bill.consignee)
   check_words(edit listing, "notify_party", asked.notify_party, bill.notify_party)
-  check_words(edit listing, "freight", asked.freight?.name, bill.freight?.name)
+  check_exactly(edit listing, "freight", asked.freight?.name, bill.freight?.name)
   check_place(edit listing, "port_of_loading", asked.ports_of_loading, bill.port_of_loading)
   check_place(edit listing, "port_of_discharge", asked.ports_of_discharge, bill.port_of_discharge)
   check_lines(edit listing, asked, bill.lines)
@@ -97,12 +105,22 @@ fn check_words(edit listing: Listing, field: Str, asked: Str?, said: Str?, goods
   listing.add(:differs_from_credit, field, expected, said else "nothing", goods)
 }
 
+// This is for what's chosen from a list, and so has only one spelling.
+fn check_exactly(edit listing: Listing, field: Str, asked: Str?, said: Str?) {
+  if asked is some(expected) and said != asked {
+    listing.add(:differs_from_credit, field, expected, said else "nothing")
+  }
+}
+
 fn check_place(edit listing: Listing, field: Str, allowed: [Name], said: Str) {
   if allowed.is_empty() or allowed.any(place => same_words(place, said)) { return }
   listing.add(:differs_from_credit, field, allowed.join(" or "), said)
 }
 
 fn check_lines(edit listing: Listing, asked: Terms, lines: [Line]) {
+  claim listing.items.is_empty()
+    == ((old listing).items.is_empty() and are_of_the_goods(asked, lines))
+
   for index, line in lines {
     if asked.goods_of(line.goods) is some(goods) {
       check_words(edit listing, "lines.{index}.unit", goods.unit, line.unit, line.goods)
@@ -111,4 +129,68 @@ fn check_lines(edit listing: Listing, asked: Terms, lines: [Line]) {
       listing.add(:unknown_goods, "lines.{index}.goods", "goods in the credit", found, line.goods)
     }
   }
+}
+
+// ## What the credit asks of each document, for claims
+
+pub spec fn meets_terms(credit: Credit, asked: Terms, set: Documents) -> Bool {
+  is_packed = match set.packing_list {
+    some(list) => packing_list_meets(credit, asked, list)
+    none => not asked.requires_packing_list
+  }
+
+  is_packed
+    and set.invoice is some(invoice)
+    and invoice_meets(credit, asked, invoice)
+    and set.transport_document is some(bill)
+    and transport_document_meets(credit, asked, bill)
+}
+
+spec fn invoice_meets(credit: Credit, asked: Terms, invoice: Invoice) -> Bool {
+  quotes_no_other(credit, invoice.credit_number)
+    and same_words(asked.beneficiary, invoice.seller)
+    and same_words(asked.applicant, invoice.buyer)
+    and invoice.currency == credit.currency
+    and says(asked.incoterm, invoice.incoterm)
+    and every line in invoice.lines {
+      asked.goods_of(line.goods) is some(goods)
+        and same_words(goods.unit, line.unit)
+        and same_words(goods.description, line.description)
+        and (goods.unit_price is none or goods.unit_price == line.unit_price)
+    }
+}
+
+spec fn packing_list_meets(credit: Credit, asked: Terms, list: PackingList) -> Bool {
+  quotes_no_other(credit, list.credit_number) and are_of_the_goods(asked, list.lines)
+}
+
+spec fn transport_document_meets(credit: Credit, asked: Terms, bill: TransportDocument) -> Bool {
+  quotes_no_other(credit, bill.credit_number)
+    and bill.kind == asked.transport_kind
+    and says(asked.consignee, bill.consignee)
+    and says(asked.notify_party, bill.notify_party)
+    and (asked.freight is none or bill.freight == asked.freight)
+    and is_allowed(asked.ports_of_loading, bill.port_of_loading)
+    and is_allowed(asked.ports_of_discharge, bill.port_of_discharge)
+    and are_of_the_goods(asked, bill.lines)
+    and (asked.allows_transhipment or not bill.is_transhipped)
+    and not bill.is_claused
+}
+
+spec fn are_of_the_goods(asked: Terms, lines: [Line]) -> Bool {
+  every line in lines {
+    asked.goods_of(line.goods) is some(goods) and same_words(goods.unit, line.unit)
+  }
+}
+
+spec fn quotes_no_other(credit: Credit, quoted: Name?) -> Bool {
+  if quoted is some(number) { same_words(credit.number, number) }
+}
+
+spec fn says(asked: Name?, said: Name?) -> Bool {
+  if asked is some(wanted) { said is some(words) and same_words(wanted, words) }
+}
+
+spec fn is_allowed(places: [Name], said: Name) -> Bool {
+  places.size == 0 or any place in places { same_words(place, said) }
 }

@@ -81,6 +81,9 @@ pub fn Terms.has_instalments(self) -> Bool {
 }
 
 pub fn Terms.goods_of(self, code: Str) -> read Goods? {
+  claim (result is none) == every goods in @goods { goods.code != code }
+  claim if result is some(goods) { goods.code == code and @goods.has(goods) }
+
   @goods.first_where(goods => goods.code == code)
 }
 
