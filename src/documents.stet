@@ -13,6 +13,18 @@ pub type Lines = List<Line> where it.size <= 200
 // Adds up the lines for each of the goods, in each unit.
 pub fn totals(lines: [Line]) -> Map<Measure, Units> {
   claim every goods: Goods { (result.get(goods.measure()) else 0) == listed(lines, goods) }
+  claim every line in lines { Measure(line.goods, line.unit) returns _ }
+  claim every measure: Measure {
+    result.has(measure) == any line in lines { Measure(line.goods, line.unit) == measure }
+  }
+
+  claim every measure: Measure {
+    (result.get(measure) else 0) == lines.sum(line => if Measure(line.goods, line.unit) == measure {
+      line.quantity
+    } else {
+      0
+    })
+  }
 
   var sums = Map<Measure, Units>()
   for line in lines {
@@ -59,6 +71,12 @@ pub data Invoice is Json {
 }
 
 pub fn Invoice.goods_lines(self) -> List<Line> {
+  claim result.size == @lines.size and every at, line in @lines {
+    result[at].goods == line.goods
+      and result[at].quantity == line.quantity
+      and result[at].unit == line.unit
+  }
+
   @lines.map(line => Line { goods: line.goods, quantity: line.quantity, unit: line.unit })
 }
 
