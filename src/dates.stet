@@ -2,9 +2,11 @@
 import time { Date }
 import ./discrepancies { Discrepancy, Kind, Paper }
 import ./documents { Documents }
-import ./terms { Terms }
+import ./terms { Terms, is_in }
 
 pub fn discrepancies(asked: Terms, set: Documents, day: Date) -> List<Discrepancy> {
+  claim result.is_empty() == is_in_time(asked, set, day)
+
   var found = List<Discrepancy>()
   if set.invoice is some(invoice) { found += if_postdated(:invoice, invoice.issued_on, day) }
   if set.packing_list is some(list) { found += if_postdated(:packing_list, list.issued_on, day) }
@@ -22,6 +24,8 @@ pub fn discrepancies(asked: Terms, set: Documents, day: Date) -> List<Discrepanc
 
 // The last day on which the set can reach the bank in time.
 pub fn present_by(asked: Terms, set: Documents) -> Date {
+  claim every day: Date { is_late(asked, set, day) == (day > result) }
+
   shipped_on = set.shipped_on() else return asked.expires_on
   if period_end(asked, shipped_on) is some(last_day) and last_day < asked.expires_on {
     return last_day
@@ -63,4 +67,22 @@ fn outside_windows(asked: Terms, shipped_on: Date) -> Discrepancy {
 
 fn too_late(kind: Kind, last_day: Date) -> Discrepancy {
   Discrepancy { kind, expected: "presentation by {last_day}", found: "a later presentation" }
+}
+
+// ## What the credit asks of the dates, for claims
+
+pub spec fn is_in_time(asked: Terms, set: Documents, day: Date) -> Bool {
+  not is_late(asked, set, day)
+    and (if set.invoice is some(invoice) { invoice.issued_on <= day })
+    and (if set.packing_list is some(list) { list.issued_on <= day })
+    and (if set.transport_document is some(bill) {
+      bill.shipped_on <= day and any window in asked.windows { is_in(window, bill.shipped_on) }
+    })
+}
+
+pub spec fn is_late(asked: Terms, set: Documents, day: Date) -> Bool {
+  day > asked.expires_on
+    or (set.transport_document is some(bill)
+      and bill.shipped_on.plus_days(asked.presentation_days) is some(last_day)
+      and day > last_day)
 }

@@ -12,6 +12,14 @@ test "a window includes its first and last days, and nothing outside them" {
   expect found_on("04-20", "04-15").is_empty() and found_on("04-20", "04-16") == [outside]
 }
 
+test "a window with no opening day takes any day until it closes" {
+  asked = Terms { ..tea_terms(), windows: [terms.Window { closes_on: on("02-28") }] }
+  expect discrepancies(asked, tea_documents(shipped: "01-20"), on("02-01")).is_empty()
+  expect discrepancies(asked, tea_documents(shipped: "03-01"), on("03-01"))
+      .map(each => each.expected)
+    == ["by 2027-02-28"]
+}
+
 test "documents are due within the presentation period, and by the expiry" {
   expect found_on("03-03", "02-10").is_empty()
   expect found_on("03-04", "02-10") == ["late_presentation"]

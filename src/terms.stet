@@ -40,7 +40,15 @@ pub data Window {
 
 pub fn Window.due(self, code: Code) -> Quantity { @instalment.get(code) else 0 }
 
-pub fn Window.has(self, day: Date) -> Bool { (@opens_on else day) <= day <= @closes_on }
+pub fn Window.has(self, day: Date) -> Bool {
+  claim result == is_in(self, day)
+
+  (@opens_on else day) <= day <= @closes_on
+}
+
+pub spec fn is_in(window: Window, day: Date) -> Bool {
+  not (day > window.closes_on or (window.opens_on is some(opens_on) and day < opens_on))
+}
 
 pub type TransportKind = bill_of_lading | sea_waybill | air_waybill | multimodal | road_or_rail
 pub type Freight = prepaid | collect
