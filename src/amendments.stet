@@ -63,7 +63,7 @@ pub data Amendment { id: Int, number: Int, changes: Changes, status: Status }
 pub fn terms_in_force(original: Terms, amendments: [Amendment]) -> Terms {
   claim if succeeds and amendments.all(each => each.status != :accepted) { result == original }
   claim if succeeds {
-    is_in_force(original, amendments, result) and result.flaw() is none
+    is_in_force(original, amendments, result) and result.flaw() is none and result.is_unambiguous()
   }
 
   accepted = amendments.filter(each => each.status == :accepted)
@@ -86,7 +86,7 @@ fn terms_or_none(original: Terms, amendments: [Amendment]) -> Terms? {
 
 fn with_all(original: Terms, amendments: [Amendment]) -> Terms {
   claim if succeeds {
-    follows_from(original, amendments, result) and result.flaw() is none
+    follows_from(original, amendments, result) and result.flaw() is none and result.is_unambiguous()
   }
 
   var current = original

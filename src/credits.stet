@@ -16,7 +16,9 @@ pub data Credit {
 
 // The terms that documents are checked against.
 pub fn Credit.terms(self) -> Terms {
-  claim is_in_force(@original_terms, @amendments, result) and result.flaw() is none
+  claim is_in_force(@original_terms, @amendments, result)
+    and result.flaw() is none
+    and result.is_unambiguous()
 
   terms_in_force(@original_terms, @amendments) catch _ {
     panic("terms are only saved, and amendments accepted, if the result has no flaw")

@@ -1,7 +1,7 @@
 // Checks a set against what the credit has left, once the sets ahead of it are counted.
 import ./discrepancies { Discrepancy }
 import ./shipments { Shipment }
-import ./terms { Terms, Tolerance }
+import ./terms { Terms }
 import ./usage { quantity_in, value_in }
 
 pub fn discrepancies(asked: Terms, all: [Shipment], shipment: Shipment) -> List<Discrepancy> {
@@ -35,19 +35,17 @@ pub fn discrepancies(asked: Terms, all: [Shipment], shipment: Shipment) -> List<
 
 // The rule, in exact arithmetic on the documents' own figures.
 pub spec fn is_within_tolerances(asked: Terms, all: [Shipment], shipment: Shipment) -> Bool {
-  earlier = all.filter(other => {
-    other.id != shipment.id and (other.presented_on is not none or other.id < shipment.id)
-  })
-
+  earlier = counted_before(all, shipment)
   value = earlier.sum(other => value_in(other.documents)) + value_in(shipment.documents)
-  is_within(value.units, asked.amount.units, asked.amount_tolerance)
-    and every goods in asked.goods {
-      own = quantity_in(shipment.documents, goods)
-      quantity = earlier.sum(other => quantity_in(other.documents, goods)) + own
-      own == 0 or is_within(quantity.units, goods.quantity.units, goods.tolerance)
-    }
+  asked.amount_tolerance.is_within(value.units, asked.amount.units) and every goods in asked.goods {
+    own = quantity_in(shipment.documents, goods)
+    quantity = earlier.sum(other => quantity_in(other.documents, goods)) + own
+    own == 0 or goods.tolerance.is_within(quantity.units, goods.quantity.units)
+  }
 }
 
-spec fn is_within(used: Int, figure: Int, tolerance: Tolerance) -> Bool {
-  used * 10_000 <= figure * (10_000 + tolerance.plus.units)
+pub spec fn counted_before(all: [Shipment], shipment: Shipment) -> [Shipment] {
+  all.filter(other => {
+    other.id != shipment.id and (other.presented_on is not none or other.id < shipment.id)
+  })
 }

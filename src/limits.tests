@@ -20,6 +20,7 @@ test "a set may reach a tolerance exactly, but not pass it" {
 
 test "a limit is never rounded in the exporter's favor" {
   expect Tolerance { plus: 10 }.most(Quantity.units(19)) == 0.020
+  expect Tolerance { minus: 10 }.least(Quantity.units(19)) == 0.018
 }
 
 test "an open set comes after every presented set, and after the open sets entered before it" {

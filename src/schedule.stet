@@ -2,12 +2,24 @@
 // partial shipments.
 import time { Date }
 import ./discrepancies { Discrepancy }
+import ./documents { Documents }
+import ./limits { counted_before }
 import ./shipments { Shipment }
-import ./terms { Goods, Terms, Window }
-import ./usage { Usage }
+import ./terms { Goods, Terms, Window, is_in }
+import ./usage { Usage, quantity_in, shipped_in, total_of, value_in }
 import ./values { Quantity }
 
 pub fn discrepancies(asked: Terms, all: [Shipment], shipment: Shipment) -> List<Discrepancy> {
+  proved require asked.is_unambiguous()
+  claim if result.is_empty() { keeps_to_instalments(asked, all, shipment) }
+  claim if result.is_empty() and not asked.allows_partial_shipments {
+    is_whole(asked, all, shipment)
+  }
+
+  claim if asked.allows_partial_shipments and keeps_to_instalments(asked, all, shipment) {
+    result.is_empty()
+  }
+
   ahead = all.filter(other => other.is_ahead_of(shipment))
   own = usage.of_set(shipment.documents)
   if not asked.has_instalments() {
@@ -37,6 +49,15 @@ fn if_partial(
   own: Usage,
   due: fn(Goods) -> Quantity,
 ) -> List<Discrepancy> {
+  proved require asked.is_unambiguous()
+  claim every goods in asked.goods { goods.measure() returns _ }
+  claim if result.is_empty() {
+    earlier.value == 0 and every goods in asked.goods {
+      earlier.quantity(goods.measure()) == 0
+        and goods.tolerance.is_enough(own.quantity(goods.measure()).units, due(goods).units)
+    }
+  }
+
   var found = List<Discrepancy>()
   if not earlier.is_empty(asked) {
     found.push(Discrepancy { kind: :partial_shipment, expected: "one shipment", found: "another" })
@@ -69,6 +90,14 @@ fn if_over_instalment(
   earlier: Usage,
   own: Usage,
 ) -> List<Discrepancy> {
+  claim result.is_empty() == every goods in asked.goods {
+    own.quantity(goods.measure()) == 0
+      or goods.tolerance.is_within(
+        earlier.quantity(goods.measure()).units + own.quantity(goods.measure()).units,
+        window.due(goods.code).units,
+      )
+  }
+
   asked.goods.filter_map(goods => {
     most = goods.tolerance.most(window.due(goods.code))
     measure = goods.measure()
@@ -86,18 +115,99 @@ fn if_over_instalment(
 // Returns what was short in the windows that closed before `day`. By UCP 600 article 32, that ends
 // the credit for every later instalment.
 pub fn missed_instalments(asked: Terms, all: [Shipment], day: Date) -> List<Discrepancy> {
-  asked.windows.filter(window => window.closes_on < day).flat_map(window => {
-    shipped = usage.in_window(all, window)
-    asked.goods.filter_map(goods => {
-      least = goods.tolerance.least(window.due(goods.code))
-      quantity = shipped.quantity(goods.measure())
-      if quantity >= least { return none }
-      Discrepancy {
-        kind: :missed_instalment,
-        goods: goods.code,
-        expected: "at least {least} in the window that closed on {window.closes_on}",
-        found: "{quantity}",
-      }
-    })
+  claim result.is_empty() == has_missed_none(asked, all, day)
+
+  var found = List<Discrepancy>()
+  for window in asked.windows {
+    if window.closes_on < day { found += if_short(asked, all, window) }
+  }
+
+  found
+}
+
+fn if_short(asked: Terms, all: [Shipment], window: Window) -> List<Discrepancy> {
+  claim result.is_empty() == is_met(asked, all, window)
+
+  shipped = usage.in_window(all, window)
+  asked.goods.filter_map(goods => {
+    least = goods.tolerance.least(window.due(goods.code))
+    quantity = shipped.quantity(goods.measure())
+    if quantity >= least { return none }
+    Discrepancy {
+      kind: :missed_instalment,
+      goods: goods.code,
+      expected: "at least {least} in the window that closed on {window.closes_on}",
+      found: "{quantity}",
+    }
   })
+}
+
+// ## What the credit asks of the schedule, for claims
+
+// The set doesn't take its instalment past the tolerance, and no earlier instalment was short.
+pub spec fn keeps_to_instalments(asked: Terms, all: [Shipment], shipment: Shipment) -> Bool {
+  if is_by_instalments(asked) and shipment.documents.transport_document is some(bill) {
+    has_missed_none(asked, all, bill.shipped_on) and every window in asked.windows {
+      if is_in(window, bill.shipped_on) {
+        fits_instalment(
+          asked,
+          window,
+          shipped_in(window, counted_before(all, shipment)),
+          shipment.documents,
+        )
+      }
+    }
+  }
+}
+
+pub spec fn is_by_instalments(asked: Terms) -> Bool {
+  any window in asked.windows { window.instalment.size > 0 }
+}
+
+spec fn fits_instalment(asked: Terms, window: Window, earlier: [Shipment], set: Documents) -> Bool {
+  every goods in asked.goods {
+    own = quantity_in(set, goods)
+    own == 0
+      or goods.tolerance.is_within((total_of(earlier, goods) + own).units, due_in(window, goods))
+  }
+}
+
+pub spec fn has_missed_none(asked: Terms, all: [Shipment], day: Date) -> Bool {
+  every window in asked.windows { window.closes_on >= day or is_met(asked, all, window) }
+}
+
+spec fn is_met(asked: Terms, all: [Shipment], window: Window) -> Bool {
+  every goods in asked.goods {
+    goods.tolerance.is_enough(total_of(shipped_in(window, all), goods).units, due_in(window, goods))
+  }
+}
+
+// In thousandths.
+pub spec fn due_in(window: Window, goods: Goods) -> Int {
+  window.instalment.get(goods.code)?.units else 0
+}
+
+// The set carries the whole credit or its whole instalment, and none before it carried any of that.
+pub spec fn is_whole(asked: Terms, all: [Shipment], shipment: Shipment) -> Bool {
+  (set, earlier) = (shipment.documents, counted_before(all, shipment))
+  if not is_by_instalments(asked) {
+    return carry_nothing(asked, earlier)
+      and asked.amount_tolerance.is_enough(value_in(set).units, asked.amount.units)
+      and every goods in asked.goods {
+        goods.tolerance.is_enough(quantity_in(set, goods).units, goods.quantity.units)
+      }
+  }
+
+  every window in asked.windows {
+    if set.transport_document is some(bill) and is_in(window, bill.shipped_on) {
+      carry_nothing(asked, shipped_in(window, earlier)) and every goods in asked.goods {
+        goods.tolerance.is_enough(quantity_in(set, goods).units, due_in(window, goods))
+      }
+    }
+  }
+}
+
+spec fn carry_nothing(asked: Terms, shipments: [Shipment]) -> Bool {
+  shipments.sum(each => value_in(each.documents)) == 0
+    and every goods in asked.goods { total_of(shipments, goods) == 0 }
 }

@@ -55,6 +55,11 @@ test "a missed instalment is a discrepancy in later ones, in whatever order they
     == ["missed_instalment TEA"]
 }
 
+test "a set that's shipped after every window fills no instalment, but has missed the short ones" {
+  expect found_in(instalment_terms(), [open_set(1, 400), open_set(2, 700, "04-01")])
+    == ["missed_instalment TEA"]
+}
+
 test "without partial shipments, each instalment goes in one set" {
   asked = Terms { ..instalment_terms(), allows_partial_shipments: false }
   expect found_in(asked, [presented_set(1, 400), open_set(2, 570, "03-01")]).is_empty()

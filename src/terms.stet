@@ -15,7 +15,20 @@ pub fn Tolerance.most<D: Decimal>(self, figure: D) -> D {
 
 // This rounds up, for the same reason.
 pub fn Tolerance.least<D: Decimal>(self, figure: D) -> D {
+  claim (result.units - 1) * 10_000
+    < figure.units * (10_000 - @minus.units)
+    <= result.units * 10_000
+
   figure.mul_div(10_000 - @minus.units, 10_000, :ceiling) else panic("a part of a figure fits")
+}
+
+// The same two limits for claims, in exact arithmetic.
+pub spec fn Tolerance.is_within(self, used: Int, figure: Int) -> Bool {
+  used * 10_000 <= figure * (10_000 + @plus.units)
+}
+
+pub spec fn Tolerance.is_enough(self, used: Int, figure: Int) -> Bool {
+  used * 10_000 >= figure * (10_000 - @minus.units)
 }
 
 pub data Goods {
@@ -96,6 +109,14 @@ pub fn Terms.goods_of(self, code: Str) -> read Goods? {
 }
 
 pub fn Terms.window_of(self, day: Date) -> read Window? {
+  claim (result is none) == every window in @windows { not is_in(window, day) }
+  claim if result is some(found) { is_in(found, day) and @windows.has(found) }
+  claim if @is_unambiguous() {
+    every window in @windows {
+      if is_in(window, day) { result is some(found) and identical(found, window) }
+    }
+  }
+
   @windows.first_where(window => window.has(day))
 }
 

@@ -1,7 +1,7 @@
 // How much of a credit some shipments use up.
 import ./documents { Documents, counts_for, listed, totals }
 import ./shipments { Shipment }
-import ./terms { Goods, Terms, Window }
+import ./terms { Goods, Terms, Window, is_in }
 import ./values { Measure, Money, Units }
 
 pub data Usage { value: Money = 0, quantities: Map<Measure, Units> = Map() }
@@ -11,6 +11,12 @@ pub fn Usage.quantity(self, measure: Measure) -> Units { @quantities.get(measure
 // The credit's goods in another unit count for nothing, but goods that it doesn't name are still
 // a shipment.
 pub fn Usage.is_empty(self, asked: Terms) -> Bool {
+  claim if result and asked.is_unambiguous() {
+    @value == 0 and every goods in asked.goods {
+      if goods.measure() returns measure { @quantity(measure) == 0 }
+    }
+  }
+
   @value == 0 and @quantities.all((measure, quantity) => {
     quantity == 0 or (asked.goods_of(measure.goods) is some(goods) and goods.measure() != measure)
   })
@@ -54,6 +60,11 @@ pub fn of_all(shipments: [Shipment]) -> Usage {
 }
 
 pub fn in_window(shipments: [Shipment], window: Window) -> Usage {
+  claim result.value == shipped_in(window, shipments).sum(each => value_in(each.documents))
+  claim every goods: Goods {
+    result.quantity(goods.measure()) == total_of(shipped_in(window, shipments), goods)
+  }
+
   of_all(shipments.filter(each => each.documents.shipped_on() is some(day) and window.has(day)))
 }
 
@@ -82,4 +93,14 @@ pub spec fn quantity_in(set: Documents, goods: Goods) -> Units {
   packed = if set.packing_list is some(list) { listed(list.lines, goods) } else { 0 }
   carried = if set.transport_document is some(bill) { listed(bill.lines, goods) } else { 0 }
   max(invoiced, max(packed, carried))
+}
+
+pub spec fn total_of(shipments: [Shipment], goods: Goods) -> Units {
+  shipments.sum(each => quantity_in(each.documents, goods))
+}
+
+pub spec fn shipped_in(window: Window, shipments: [Shipment]) -> [Shipment] {
+  shipments.filter(
+    each => each.documents.transport_document is some(bill) and is_in(window, bill.shipped_on)
+  )
 }
