@@ -14,8 +14,12 @@ import ./values { same_words }
 
 // Returns every discrepancy that a bank would find if the set reached it on `day`.
 pub fn discrepancies_of(credit: Credit, shipment: Shipment, day: Date) -> List<Discrepancy> {
-  claim if result.is_empty() {
-    limits.is_within_tolerances(credit.terms(), credit.shipments, shipment)
+  claim if result.is_empty() { is_clean(credit, credit.terms(), shipment, day) }
+
+  // Nothing is made up. Where partial shipments aren't allowed, that's only tested.
+  claim if credit.terms().allows_partial_shipments
+      and is_clean(credit, credit.terms(), shipment, day) {
+    result.is_empty()
   }
 
   asked = credit.terms()
@@ -26,9 +30,26 @@ pub fn discrepancies_of(credit: Credit, shipment: Shipment, day: Date) -> List<D
     + schedule.discrepancies(asked, credit.shipments, shipment)
 }
 
+// All that has to be true of a set that's called clean, under the terms `asked`.
+pub spec fn is_clean(credit: Credit, asked: Terms, shipment: Shipment, day: Date) -> Bool {
+  against_credit.meets_terms(credit, asked, shipment.documents)
+    and between_documents.agree(shipment.documents)
+    and dates.is_in_time(asked, shipment.documents, day)
+    and limits.is_within_tolerances(asked, credit.shipments, shipment)
+    and schedule.keeps_to_instalments(asked, credit.shipments, shipment)
+    and (asked.allows_partial_shipments or schedule.is_whole(asked, credit.shipments, shipment))
+}
+
 // A presented set counts against the credit for good, and nothing here converts its figures. An
 // invoice in pounds counts for no kilos, which could hide what the set has used.
 pub fn can_be_counted(currency: Str, asked: Terms, set: Documents) -> Bool {
+  claim result
+    == (set.invoice is some(invoice)
+      and invoice.currency == currency
+      and every line in invoice.lines {
+        if asked.goods_of(line.goods) is some(goods) { same_words(goods.unit, line.unit) }
+      })
+
   invoice = set.invoice else return false
   invoice.currency == currency and invoice.lines.all(line => {
     goods = asked.goods_of(line.goods) else return true

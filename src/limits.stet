@@ -1,7 +1,7 @@
 // Checks a set against what the credit has left, once the sets ahead of it are counted.
 import ./discrepancies { Discrepancy }
 import ./shipments { Shipment }
-import ./terms { Terms }
+import ./terms { Goods, Terms }
 import ./usage { quantity_in, value_in }
 
 pub fn discrepancies(asked: Terms, all: [Shipment], shipment: Shipment) -> List<Discrepancy> {
@@ -48,4 +48,86 @@ pub spec fn counted_before(all: [Shipment], shipment: Shipment) -> [Shipment] {
   all.filter(other => {
     other.id != shipment.id and (other.presented_on is not none or other.id < shipment.id)
   })
+}
+
+// ## The harm
+// Each set is checked by itself, but the bank may be sent all of those that passed. So if any open
+// set passes, then all that pass, and all that are with the bank already, fit in the credit
+// together.
+
+pub proof fn passing_sets_fit_the_value(asked: Terms, all: [Shipment], one: Shipment) {
+  require all.all_distinct(each => each.id), all.has(one), passes(asked, all, one)
+  claim asked.amount_tolerance.is_within(
+    bound_for_bank(asked, all).sum(each => value_in(each.documents)).units,
+    asked.amount.units,
+  )
+
+  decreases all.count(each => each.id > one.id)
+
+  if all.first_where(each => each.id > one.id and passes(asked, all, each)) is some(later) {
+    passing_sets_fit_the_value(asked, all, later)
+  } else {
+    adds_up_to_no_more(asked, all, one, each => value_in(each.documents).units)
+  }
+}
+
+pub proof fn passing_sets_fit_the_quantity(
+  asked: Terms,
+  all: [Shipment],
+  one: Shipment,
+  goods: Goods,
+) {
+  require all.all_distinct(each => each.id), all.has(one), passes(asked, all, one)
+  require asked.goods.has(goods), quantity_in(one.documents, goods) > 0
+  claim goods.tolerance.is_within(
+    bound_for_bank(asked, all).sum(each => quantity_in(each.documents, goods)).units,
+    goods.quantity.units,
+  )
+
+  decreases all.count(each => each.id > one.id)
+
+  if all.first_where(
+    each => each.id > one.id and passes(asked, all, each) and quantity_in(each.documents, goods) > 0
+  ) is some(later) {
+    passing_sets_fit_the_quantity(asked, all, later, goods)
+  } else {
+    adds_up_to_no_more(asked, all, one, each => quantity_in(each.documents, goods).units)
+  }
+}
+
+spec fn passes(asked: Terms, all: [Shipment], shipment: Shipment) -> Bool {
+  shipment.presented_on is none and is_within_tolerances(asked, all, shipment)
+}
+
+spec fn bound_for_bank(asked: Terms, all: [Shipment]) -> [Shipment] {
+  all.filter(each => each.presented_on is not none or passes(asked, all, each))
+}
+
+// The check of the last set that passes has counted all the others.
+proof fn adds_up_to_no_more(
+  asked: Terms,
+  all: [Shipment],
+  last: Shipment,
+  size: fn(Shipment) -> Int,
+) {
+  require all.all_distinct(each => each.id), all.has(last)
+  require every each in all { size(each) >= 0 }
+  require every each in all {
+    each.id <= last.id or not passes(asked, all, each) or size(each) == 0
+  }
+
+  claim bound_for_bank(asked, all).sum(size) <= counted_before(all, last).sum(size) + size(last)
+
+  prove all.count(each => each.id == last.id) == 1
+  prove all.sum(each => if each.id == last.id { size(each) } else { 0 }) == size(last)
+
+  sum_le(
+    all,
+    each => if each.presented_on is not none or passes(asked, all, each) { size(each) } else { 0 },
+    each => (if each.id != last.id and (each.presented_on is not none or each.id < last.id) {
+      size(each)
+    } else {
+      0
+    }) + (if each.id == last.id { size(each) } else { 0 }),
+  )
 }

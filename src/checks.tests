@@ -1,0 +1,77 @@
+import ./documents { Invoice, Line, PackingList, TransportDocument }
+import ./samples {
+  on, open_set, outline, presented_set, tea_bill, tea_credit, tea_invoice, tea_packing_list,
+}
+
+// Each of these causes one discrepancy, whichever others are made with it.
+table Mistake     | listed: Str {
+  seller          | "differs_from_credit invoice seller"
+  buyer           | "differs_from_credit invoice buyer"
+  incoterm        | "differs_from_credit invoice incoterm"
+  description     | "differs_from_credit invoice lines.0.description TEA"
+  charges         | "wrong_arithmetic invoice total"
+  invoice_date    | "postdated invoice"
+  credit_number   | "differs_from_credit packing_list credit_number"
+  invoice_number  | "documents_conflict packing_list invoice_number"
+  packed_quantity | "documents_conflict packing_list lines TEA"
+  packing_date    | "postdated packing_list"
+  kind            | "differs_from_credit transport_document kind"
+  freight         | "differs_from_credit transport_document freight"
+  port            | "differs_from_credit transport_document port_of_loading"
+  transhipped     | "transhipped transport_document is_transhipped"
+  claused         | "claused transport_document is_claused"
+  packages        | "documents_conflict transport_document packages"
+  weight          | "documents_conflict transport_document gross_weight_kg"
+  marks           | "documents_conflict transport_document marks"
+  late            | "late_presentation"
+  tea_used_up     | "over_quantity TEA"
+  value_used_up   | "over_value"
+}
+
+fn found_with(mistakes: [Mistake]) -> List<Text> {
+  var invoice = tea_invoice(), list = tea_packing_list(), bill = tea_bill()
+  var earlier = tea_invoice(1)
+  for mistake in mistakes {
+    match mistake {
+      :seller => invoice.seller = "Other"
+      :buyer => invoice.buyer = "Other"
+      :incoterm => invoice.incoterm = none
+      :description => invoice.lines[0].description = "Green tea"
+      :charges => invoice.charges = 1
+      :invoice_date => invoice.issued_on = on("03-02")
+      :credit_number => list.credit_number = "LC-2"
+      :invoice_number => list.invoice_number = "INV-2"
+      :packed_quantity => list.lines[0].quantity = 399
+      :packing_date => list.issued_on = on("03-02")
+      :kind => bill.kind = :sea_waybill
+      :freight => bill.freight = :collect
+      :port => bill.port_of_loading = "Port Klang"
+      :transhipped => bill.is_transhipped = true
+      :claused => bill.is_claused = true
+      :packages => bill.packages = 21
+      :weight => bill.gross_weight_kg = 451
+      :marks => bill.marks = "Other"
+      :late => bill.shipped_on = on("02-07")
+      :tea_used_up => earlier.lines[0].quantity = 701
+      :value_used_up => earlier.total = 9_201
+    }
+  }
+
+  first = Shipment { ..presented_set(1, 1), documents: Documents { invoice: earlier } }
+  set = Shipment {
+    ..open_set(2, 400),
+    documents: Documents { invoice, packing_list: list, transport_document: bill },
+  }
+
+  outline(discrepancies_of(tea_credit([first, set]), set, on("03-01")))
+}
+
+// The claims only say whether there's any discrepancy, so they'd let one hide another.
+test "each mistake is listed once, whatever else is wrong" (mistakes: List<Mistake>) {
+  expect found_with(mistakes).sorted()
+    == Set.of(mistakes).keys().map(each => copy each.listed).sorted()
+}
+
+test "no mistake hides another" {
+  expect found_with(Mistake.all).sorted() == Mistake.all.map(each => copy each.listed).sorted()
+}
