@@ -23,6 +23,19 @@ test "no more can be shipped than the remaining value pays for" {
   expect left.goods[0].remaining == 700 and left.goods[0].can_ship == 150
 }
 
+test "what the value pays for is rounded down, and goods that cost nothing aren't limited by it" {
+  (price, kilos) = each((values.UnitPrice(3), Units(333.333)), (values.UnitPrice(0), Units(1_100)))
+  var asked = Terms { ..tea_terms(), amount: 1_000, amount_tolerance: terms.Tolerance {} }
+  asked.goods[0].unit_price = price
+  expect balance(asked, [], on("03-01")).goods[0].can_ship == kilos
+}
+
+test "without partial shipments, an instalment that has a set has no more room" {
+  asked = Terms { ..instalment_terms(), allows_partial_shipments: false }
+  left = balance(asked, [open_set(1, 380)], on("02-28"))
+  expect left.windows.map(window => window.can_ship["TEA"]) == [0, 660]
+}
+
 test "each instalment has its own room, and what a closed one left is lost" {
   february = balance(instalment_terms(), [open_set(1, 380)], on("02-28"))
   expect february.windows.map(window => window.can_ship["TEA"]) == [60, 660]

@@ -18,6 +18,8 @@ pub data Deadlines is Json {
 }
 
 pub fn deadlines(asked: Terms, all: [Shipment], today: Date) -> Deadlines {
+  proved require asked.is_unambiguous()
+
   for_sets = all.filter(each => not each.is_presented()).map(each => {
     Deadline { kind: :present, on: dates.present_by(asked, each.documents), shipment_id: each.id }
   })
@@ -42,6 +44,8 @@ fn upcoming(all: [Deadline], today: Date) -> List<Deadline> {
 
 // A window matters while it has room, or while a set has been entered whose goods haven't left.
 fn for_shipping(asked: Terms, all: [Shipment], today: Date) -> List<Deadline> {
+  proved require asked.is_unambiguous()
+
   is_waiting = all.any(each => not each.is_presented() and each.documents.shipped_on() is none)
   balances.balance(asked, all, today).windows
     .filter(window => is_waiting or window.can_ship.any((_, quantity) => quantity > 0))

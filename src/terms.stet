@@ -42,7 +42,12 @@ pub data Goods {
 
 pub fn Goods.measure(self) -> Measure { Measure(@code, @unit) }
 
-pub fn Goods.most(self) -> Units { @tolerance.most(@quantity) }
+pub fn Goods.most(self) -> Units {
+  claim @tolerance.is_within(result.units, @quantity.units)
+  claim not @tolerance.is_within(result.units + 1, @quantity.units)
+
+  @tolerance.most(@quantity)
+}
 
 // The days on which goods may be shipped, including the first and the last.
 pub data Window {
@@ -95,7 +100,12 @@ pub data Terms {
 
 pub Terms is Json { is_saved = true }
 
-pub fn Terms.most_value(self) -> Money { @amount_tolerance.most(@amount) }
+pub fn Terms.most_value(self) -> Money {
+  claim @amount_tolerance.is_within(result.units, @amount.units)
+  claim not @amount_tolerance.is_within(result.units + 1, @amount.units)
+
+  @amount_tolerance.most(@amount)
+}
 
 pub fn Terms.has_instalments(self) -> Bool {
   @windows.any(window => not window.instalment.is_empty())

@@ -83,6 +83,10 @@ fn Usage.add(edit self, more: Usage) {
 pub spec fn value_in(set: Documents) -> Money { set.invoice?.total else 0 }
 
 pub spec fn quantity_in(set: Documents, goods: Goods) -> Units {
+  opaque
+
+  claim result >= 0
+
   invoiced = match set.invoice {
     some(invoice) => invoice.lines.sum(line => {
       if counts_for(goods, line.goods, line.unit) { line.quantity } else { 0 }
