@@ -32,6 +32,33 @@ test "a full window stops mattering, unless goods are still to leave" {
     == "ship 2027-03-31"
 }
 
+// The claims only know of room where partial shipments are allowed.
+test "without partial shipments, a window is due until its one set has been entered" {
+  whole = Terms { ..tea_terms(), allows_partial_shipments: false }
+  expect outline(deadlines(whole, [], on("03-01")).upcoming)
+    == ["ship 2027-04-15", "expiry 2027-04-30"]
+  expect outline(deadlines(whole, [presented_set(1, 950)], on("03-01")).upcoming)
+    == ["expiry 2027-04-30"]
+
+  monthly = Terms { ..instalment_terms(), allows_partial_shipments: false }
+  expect deadlines(monthly, [], on("02-26")).next?.on == on("02-28")
+  expect deadlines(monthly, [presented_set(1, 380)], on("02-26")).next?.on == on("03-31")
+}
+
+test "deadlines on the same day are all listed, and the overdue ones start with the earliest" {
+  asked = Terms { ..tea_terms(), expires_on: on("04-15") }
+  sets = [
+    open_set(1, 1, "04-10"),
+    open_set(2, 1, "04-12"),
+    open_set(3, 1, "03-02"),
+    open_set(4, 1, "03-01"),
+  ]
+  found = deadlines(asked, sets, on("04-15"))
+  expect outline(found.upcoming)
+    == ["ship", "present", "present", "expiry"].map(kind => "{kind} 2027-04-15")
+  expect outline(found.overdue) == ["present 2027-03-22", "present 2027-03-23"]
+}
+
 test "a set is in time on its deadline, and late the day after" (days: terms.Days) {
   asked = Terms { ..tea_terms(), presentation_days: days }
   last_day = dates.present_by(asked, tea_documents())
