@@ -1,6 +1,7 @@
 // Checks a shipment's set of documents.
 import time { Date }
 import ./against_credit
+import ./amendments { is_in_force }
 import ./between_documents
 import ./credits { Credit }
 import ./dates
@@ -15,6 +16,7 @@ import ./values { same_words }
 // Returns every discrepancy that a bank would find if the set reached it on `day`.
 pub fn discrepancies_of(credit: Credit, shipment: Shipment, day: Date) -> List<Discrepancy> {
   claim if result.is_empty() { is_clean(credit, credit.terms(), shipment, day) }
+  claim if result.is_empty() { may_be_called_clean(credit, shipment, day) }
 
   // Nothing is made up. Where partial shipments aren't allowed, that's only tested.
   claim if credit.terms().allows_partial_shipments
@@ -23,11 +25,28 @@ pub fn discrepancies_of(credit: Credit, shipment: Shipment, day: Date) -> List<D
   }
 
   asked = credit.terms()
+  prove is_in_force(credit.original_terms, credit.amendments, asked)
+  prove if is_clean(credit, asked, shipment, day) {
+    may_be_called_clean(credit, shipment, day)
+  } by {
+    unfold may_be_called_clean(credit, shipment, day)
+  }
+
   against_credit.discrepancies(credit, asked, shipment.documents)
     + between_documents.discrepancies(shipment.documents)
     + dates.discrepancies(asked, shipment.documents, day)
     + limits.discrepancies(asked, credit.shipments, shipment)
     + schedule.discrepancies(asked, credit.shipments, shipment)
+}
+
+// It's clean under the credit's original terms with its accepted amendments, and no others.
+pub spec fn may_be_called_clean(credit: Credit, shipment: Shipment, day: Date) -> Bool {
+  opaque
+
+  any asked: Terms {
+    is_in_force(credit.original_terms, credit.amendments, asked)
+      and is_clean(credit, asked, shipment, day)
+  }
 }
 
 // All that has to be true of a set that's called clean, under the terms `asked`.

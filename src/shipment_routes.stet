@@ -90,10 +90,21 @@ fn change_documents(clerk: Clerk, edit tx: Tx, id: Int, change: fn(edit Document
 data Supposing is http.Query { on: Date? = none }
 
 fn show_shipment(clerk: Clerk, edit tx: Tx, id: Int, supposing: Supposing) -> ShipmentView {
+  claim if succeeds {
+    match supposing.on {
+      some(day) => result.is_true_of(id, day)
+      none => any calendar.today returned today { result.is_true_of(id, today) }
+    }
+  }
+
   error.found(shipment_views.show_on(clerk, edit tx, id, supposing.on else calendar.today()))
 }
 
 fn show_added(clerk: Clerk, edit tx: Tx, id: Int) -> Created<ShipmentView>? {
+  claim if succeeds and result is some(reply) {
+    any show(_, _, shown) returned some(view) { shown == id and identical(reply, Created(view)) }
+  }
+
   Created(try show(clerk, edit tx, id))
 }
 
@@ -103,5 +114,9 @@ fn list_shipments(
   credit_id: Int,
   paging: owned.Wanted<20>,
 ) -> Page<Summary> {
+  claim if succeeds {
+    every item in result.items { item.is_true_under(credit_id) }
+  }
+
   shipment_views.summaries(clerk, edit tx, credit_id, paging.page())
 }

@@ -1,4 +1,5 @@
-// What a clerk is shown of a shipment.
+// What a clerk is shown of a shipment. The fields are private, so a route can only show a verdict
+// that it got from here.
 import format { Flat }
 import json { Json }
 import sql { Row }
@@ -14,9 +15,9 @@ import ./stored
 import ./values { Code }
 import ./waivers { Verdict }
 
-pub data Finding is Json { id: Text, discrepancy: Flat<Discrepancy>, waiver_id: Int? }
+data Finding { id: Text, discrepancy: Flat<Discrepancy>, waiver_id: Int? }
 
-pub data ShipmentView is Json {
+pub type ShipmentView {
   id: Int,
   credit_id: Int,
   reference: Code,
@@ -26,36 +27,62 @@ pub data ShipmentView is Json {
   documents: Documents,
 }
 
+pub ShipmentView is Json
+
 pub fn show(clerk: Clerk, edit tx: Tx, id: Int) -> ShipmentView? {
+  claim if succeeds and result is some(view) {
+    any calendar.today returned today { view.is_true_of(id, today) }
+  }
+
   show_on(clerk, edit tx, id, calendar.today())
 }
 
 pub fn show_on(clerk: Clerk, edit tx: Tx, id: Int, day: Date) -> ShipmentView? {
+  claim if succeeds and result is some(view) { view.is_true_of(id, day) }
+
+  // A discrepancy is only shown beside a waiver that names it and this shipment.
+  claim if succeeds and result is some(view) {
+    any stored.waivers_of returned given {
+      every each in view.discrepancies {
+        each.waiver_id is none or any waiver in given {
+          each.waiver_id == waiver.id
+            and waiver.shipment_id == id
+            and waiver.discrepancy == each.discrepancy.value
+        }
+      }
+    }
+  }
+
   (credit, shipment) = try stored.shipment(clerk, edit tx, id)
   found = stored.discrepancies_of(clerk, edit tx, credit, shipment, day)
   given = stored.waivers_of(clerk, edit tx, id, found)
+  findings = found.map(each => Finding {
+    id: each.id(),
+    discrepancy: Flat(each),
+    waiver_id: waivers.covering(given, id, each)?.id,
+  })
+
+  prove identical(findings.map(each => each.discrepancy.value), found)
   ShipmentView {
     id,
     credit_id: credit.id,
     reference: shipment.reference,
     presented_on: shipment.presented_on,
     verdict: waivers.verdict(id, found, given),
-    discrepancies: found.map(each => Finding {
-      id: each.id(),
-      discrepancy: Flat(each),
-      waiver_id: waivers.covering(given, id, each)?.id,
-    }),
+    discrepancies: findings,
     documents: shipment.documents,
   }
 }
 
-pub data Summary is Json {
+pub type Summary {
   id: Int,
   reference: Code,
   presented_on: Date?,
   verdict: Verdict,
   discrepancy_count: Int,
 }
+
+pub Summary is Json
 
 data Key is Row { id: Int }
 
@@ -65,10 +92,18 @@ pub fn summaries(
   credit_id: Int,
   wanted: db.PageRequest,
 ) -> Page<Summary> {
+  claim if succeeds {
+    every item in result.items { item.is_true_under(credit_id) }
+  }
+
   credit = stored.credit(clerk, edit tx, credit_id)
   keys = tx.page<Key>(access.shipments(clerk).where("credit_id = {credit_id}"), "id", wanted)
   var items = List<Summary>()
   for shipment in credit.shipments {
+    invariant every item in items {
+      any set in credit.shipments { item.is_true_of(credit, set) }
+    }
+
     if keys.items.has(Key { id: shipment.id }) {
       items.push(summary(clerk, edit tx, credit, shipment))
     }
@@ -78,6 +113,8 @@ pub fn summaries(
 }
 
 fn summary(clerk: Clerk, edit tx: Tx, credit: Credit, shipment: Shipment) -> Summary {
+  claim if succeeds { result.is_true_of(credit, shipment) }
+
   found = stored.discrepancies_of(clerk, edit tx, credit, shipment, calendar.today())
   given = stored.waivers_of(clerk, edit tx, shipment.id, found)
   Summary {
@@ -86,5 +123,42 @@ fn summary(clerk: Clerk, edit tx: Tx, credit: Credit, shipment: Shipment) -> Sum
     presented_on: shipment.presented_on,
     verdict: waivers.verdict(shipment.id, found, given),
     discrepancy_count: found.size,
+  }
+}
+
+// ## What a view has to say, for claims
+
+pub spec fn ShipmentView.is_true_of(self, id: Int, day: Date) -> Bool {
+  found = @discrepancies.map(each => each.discrepancy.value)
+  any stored.shipment returned some((credit, shipment)) {
+    stored.was_read(credit, shipment)
+      and @id == id
+      and shipment.id == id
+      and @presented_on == shipment.presented_on
+      and identical(@documents, shipment.documents)
+      and stored.are_discrepancies_of(credit, shipment, day, found)
+      and is_verdict_on(id, found, @verdict)
+  }
+}
+
+pub spec fn Summary.is_true_under(self, credit_id: Int) -> Bool {
+  any stored.credit(_, _, id) returned credit {
+    id == credit_id and any shipment in credit.shipments { @is_true_of(credit, shipment) }
+  }
+}
+
+spec fn Summary.is_true_of(self, credit: Credit, shipment: Shipment) -> Bool {
+  @id == shipment.id and any calendar.today returned today {
+    any stored.discrepancies_of returned found {
+      stored.are_discrepancies_of(credit, shipment, today, found)
+        and @discrepancy_count == found.size
+        and is_verdict_on(shipment.id, found, @verdict)
+    }
+  }
+}
+
+spec fn is_verdict_on(shipment_id: Int, found: [Discrepancy], verdict: Verdict) -> Bool {
+  (verdict == :clean) == (found.size == 0) and any stored.waivers_of returned given {
+    (verdict != :discrepant) == every each in found { waivers.is_waived(given, shipment_id, each) }
   }
 }

@@ -80,11 +80,19 @@ pub fn credit(clerk: Clerk, edit tx: Tx, id: Int) -> Credit {
 
 // Returns a shipment along with its credit, since it's checked against the credit's others.
 pub fn shipment(clerk: Clerk, edit tx: Tx, id: Int) -> (Credit, Shipment)? {
+  claim if succeeds and result is some((whole, found)) { found.id == id and was_read(whole, found) }
+
   credit_id = try tx.one<Int>("select credit_id from {access.shipments(clerk)} where id = {id}")
   whole = credit(clerk, edit tx, credit_id)
   found = copy whole.shipments.first_where(each => each.id == id)
     else panic("it was read in the same transaction")
   (whole, found)
+}
+
+// The credit is just as it was read from the database, and the shipment is one of its own.
+pub spec fn was_read(whole: Credit, set: Shipment) -> Bool {
+  (any credit returned read_now { identical(read_now, whole) })
+    and any each in whole.shipments { identical(each, set) }
 }
 
 fn amendments_of(clerk: Clerk, edit tx: Tx, credit_id: Int) -> List<Amendment> {
@@ -139,9 +147,33 @@ pub fn discrepancies_of(
   shipment: Shipment,
   day: Date,
 ) -> List<Discrepancy> {
-  if not shipment.is_presented() { return checks.discrepancies_of(credit, shipment, day) }
+  claim if succeeds { are_discrepancies_of(credit, shipment, day, result) }
+
+  if shipment.is_presented() { return recorded_discrepancies(clerk, edit tx, shipment.id) }
+  checks.discrepancies_of(credit, shipment, day)
+}
+
+pub spec fn are_discrepancies_of(
+  credit: Credit,
+  shipment: Shipment,
+  day: Date,
+  found: [Discrepancy],
+) -> Bool {
+  if shipment.presented_on is none {
+    (found.size > 0 or checks.may_be_called_clean(credit, shipment, day))
+      and any checks.discrepancies_of(whole, set, on) returned listed {
+        identical(whole, credit) and identical(set, shipment) and on == day and listed == found
+      }
+  } else {
+    any recorded_discrepancies(_, _, id) returned recorded {
+      id == shipment.id and recorded == found
+    }
+  }
+}
+
+fn recorded_discrepancies(clerk: Clerk, edit tx: Tx, shipment_id: Int) -> List<Discrepancy> {
   row.required(tx.one<AsText<Discrepancies>>("""
-    select discrepancies from {access.live_presentations(clerk)} where shipment_id = {shipment.id}
+    select discrepancies from {access.live_presentations(clerk)} where shipment_id = {shipment_id}
     """)).value.items
 }
 

@@ -6,6 +6,11 @@ import ./discrepancies { Discrepancy }
 pub data Waiver { id: Int, shipment_id: Int, discrepancy: Discrepancy }
 
 pub fn covering(waivers: [Waiver], shipment_id: Int, found: Discrepancy) -> read Waiver? {
+  claim (result is not none) == is_waived(waivers, shipment_id, found)
+  claim if result is some(waiver) {
+    waivers.has(waiver) and waiver.shipment_id == shipment_id and waiver.discrepancy == found
+  }
+
   waivers.first_where(waiver => waiver.shipment_id == shipment_id and waiver.discrepancy == found)
 }
 
@@ -15,13 +20,15 @@ pub Verdict is Json
 
 pub fn verdict(shipment_id: Int, found: [Discrepancy], waivers: [Waiver]) -> Verdict {
   claim (result == :clean) == found.is_empty()
-  claim (result != :discrepant) == every each in found {
-    any waiver in waivers {
-      waiver.shipment_id == shipment_id and waiver.discrepancy == each
-    }
-  }
+  claim (result != :discrepant) == every each in found { is_waived(waivers, shipment_id, each) }
 
   if found.is_empty() { return :clean }
-  is_waived = found.all(each => covering(waivers, shipment_id, each) is not none)
-  if is_waived { :waived } else { :discrepant }
+  are_covered = found.all(each => covering(waivers, shipment_id, each) is not none)
+  if are_covered { :waived } else { :discrepant }
+}
+
+pub spec fn is_waived(waivers: [Waiver], shipment_id: Int, found: Discrepancy) -> Bool {
+  any waiver in waivers {
+    waiver.shipment_id == shipment_id and waiver.discrepancy == found
+  }
 }
