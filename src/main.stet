@@ -11,11 +11,33 @@ import server/http
 import ./access { Role }
 import ./accounts
 import ./amendment_routes
+import ./checks
 import ./credit_routes
 import ./database
 import ./presentation_routes
 import ./shipment_routes
+import ./stored
 import ./waiver_routes
+
+// Whichever route records a presentation, it's of an open set that was read in the same
+// transaction, with just what its check found for that day, and with an invoice that can be
+// counted.
+claim before stored.add_presentation(_, _, set, day, found) inside db.change {
+  set.presented_on is none and any stored.shipment returned some((credit, _)) {
+    stored.was_read(credit, set)
+      and stored.are_discrepancies_of(credit, set, day, found)
+      and checks.can_be_counted(credit.currency, credit.terms(), set.documents)
+  }
+}
+
+// There's no other way to add one.
+claim never uses access.presentations except [stored.add_presentation]
+
+claim never uses access.live_presentations except [
+  stored.return_presentation,
+  stored.recorded_discrepancies,
+  stored.shipment_rows,
+]
 
 fn add_routes(edit router: http.Router<Text>) {
   accounts.add_routes(edit router)

@@ -26,6 +26,17 @@ pub fn add_routes(edit router: http.Router<Text>) {
 data Presenting is Json { presented_on: Date? = none, despite: Set<Text> = Set() }
 
 fn present(clerk: Clerk, edit tx: Tx, id: Int, sent: Presenting) -> Saved<Int> {
+  // It's the set that was asked for, and the clerk has named each discrepancy that isn't waived.
+  claim before stored.add_presentation(_, _, set, _, listed) {
+    set.id == id and any stored.waivers_of returned given {
+      every each in listed {
+        sent.despite.has(each.id()) or waivers.is_waived(given, id, each)
+      }
+    }
+  }
+
+  claim if succeeds { stored.add_presentation returned _ }
+
   (credit, shipment) = error.found(stored.shipment(clerk, edit tx, id))
   if shipment.is_presented() { fail stored.already_presented() }
 
@@ -51,22 +62,14 @@ fn present(clerk: Clerk, edit tx: Tx, id: Int, sent: Presenting) -> Saved<Int> {
     )
   }
 
-  tx.execute("""
-    insert into {access.presentations(clerk)}
-      (shipment_id, presented_on, documents, discrepancies, recorded_by)
-    values ({id}, {day}, {AsText(shipment.documents)}, {AsText(Discrepancies { items: found })},
-      {access.account_id(clerk)})
-    """)
+  stored.add_presentation(clerk, edit tx, shipment, day, found)
   saved(id)
 }
 
 // The bank has returned the set, so it can be corrected and presented again, or canceled.
 fn reopen(clerk: Clerk, edit tx: Tx, id: Int) -> Saved<Int> {
   _ = error.found(stored.shipment_row(clerk, edit tx, id))
-  changed = tx.execute_and_count(
-    "update {access.live_presentations(clerk)} set returned_at = now() where shipment_id = {id}"
-  )
-  if changed == 0 {
+  if not stored.return_presentation(clerk, edit tx, id) {
     fail error.conflict("It isn't with the bank.", code: "not_presented")
   }
 

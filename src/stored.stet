@@ -1,4 +1,4 @@
-// Reads a credit from its rows.
+// Reads a credit from its rows, and saves what a check has found.
 import error
 import json { AsText, Json }
 import sql { Row }
@@ -175,6 +175,47 @@ fn recorded_discrepancies(clerk: Clerk, edit tx: Tx, shipment_id: Int) -> List<D
   row.required(tx.one<AsText<Discrepancies>>("""
     select discrepancies from {access.live_presentations(clerk)} where shipment_id = {shipment_id}
     """)).value.items
+}
+
+// A claim in main.stet says what may be saved here.
+pub fn add_presentation(
+  clerk: Clerk,
+  edit tx: Tx,
+  shipment: Shipment,
+  day: Date,
+  found: [Discrepancy],
+) {
+  tx.execute("""
+    insert into {access.presentations(clerk)}
+      (shipment_id, presented_on, documents, discrepancies, recorded_by)
+    values ({shipment.id}, {day}, {AsText(shipment.documents)},
+      {AsText(Discrepancies { items: copy found })}, {access.account_id(clerk)})
+    """)
+}
+
+// Returns false if the set isn't with the bank.
+pub fn return_presentation(clerk: Clerk, edit tx: Tx, shipment_id: Int) -> Bool {
+  changed = tx.execute_and_count("""
+    update {access.live_presentations(clerk)} set returned_at = now()
+    where shipment_id = {shipment_id}
+    """)
+  changed > 0
+}
+
+// Returns the waiver's id, or none if it's already entered.
+pub fn add_waiver(
+  clerk: Clerk,
+  edit tx: Tx,
+  shipment_id: Int,
+  waived: Discrepancy,
+  notice: Str,
+) -> Int? {
+  tx.execute_one<Int>("""
+    insert into {access.waivers(clerk)}
+      (shipment_id, discrepancy_id, discrepancy, notice, recorded_by)
+    values ({shipment_id}, {waived.id()}, {AsText(waived)}, {notice}, {access.account_id(clerk)})
+    on conflict (shipment_id, discrepancy_id) do nothing returning id
+    """)
 }
 
 // Returns the shipment's waivers that name any of `found`.

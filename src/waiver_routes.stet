@@ -20,18 +20,21 @@ pub fn add_routes(edit router: http.Router<Text>) {
 data NewWaiver is Json { discrepancy_id: Name, notice: Name }
 
 fn add_waiver(clerk: Clerk, edit tx: Tx, shipment_id: Int, new: NewWaiver) -> Saved<Int> {
+  // What's waived is the discrepancy that the request names, on the shipment that it names.
+  claim before stored.add_waiver(_, _, saved_for, waived, _) {
+    saved_for == shipment_id
+      and waived.id() == new.discrepancy_id
+      and any stored.discrepancies_of(_, _, _, set, _) returned listed {
+        set.id == shipment_id and listed.has(waived)
+      }
+  }
+
   (credit, shipment) = error.found(stored.shipment(clerk, edit tx, shipment_id))
   found = stored.discrepancies_of(clerk, edit tx, credit, shipment, calendar.today())
   named = found.first_where(each => each.id() == new.discrepancy_id)
     else fail error.conflict("That set has no such discrepancy.", code: "no_such_discrepancy")
 
-  id = tx.execute_one<Int>("""
-    insert into {access.waivers(clerk)}
-      (shipment_id, discrepancy_id, discrepancy, notice, recorded_by)
-    values ({shipment_id}, {new.discrepancy_id}, {AsText(named)}, {new.notice},
-      {access.account_id(clerk)})
-    on conflict (shipment_id, discrepancy_id) do nothing returning id
-    """)
+  id = stored.add_waiver(clerk, edit tx, shipment_id, named, new.notice)
     else fail error.conflict("That waiver is already entered.", code: "already_entered")
   saved(id)
 }
