@@ -76,6 +76,11 @@ fn delete_amendment(clerk: Clerk, edit tx: Tx, id: Int) {
 data Answer is Json { notice: Name }
 
 fn accept(clerk: Clerk, edit tx: Tx, id: Int, answer: Answer) -> Saved<Int> {
+  // Nothing is accepted that would leave the credit without terms.
+  claim before record_answer(_, _, answered, _, _) {
+    answered == id and Credit.terms_on_accepting(amendment_id: id) returned _
+  }
+
   amendment = pending_amendment(clerk, edit tx, id)
   credit = stored.credit(clerk, edit tx, amendment.credit_id)
   amended = credit.terms_on_accepting(id) catch Flaw(flaw) {

@@ -2,14 +2,17 @@
 import error
 import json { AsText, Json }
 import sql { Row }
+import time { Date }
 import server/db { Page, Tx }
 import server/http { Created }
 import server/owned
 import server/verbs { Verbs }
 import ./access { Clerk }
+import ./amendments { is_in_force }
 import ./balances { Balance }
 import ./calendar
 import ./deadlines { Deadlines }
+import ./shipments { Shipment }
 import ./stored { Saved, saved }
 import ./terms { Terms }
 import ./values { Code, Currency }
@@ -85,6 +88,14 @@ data CreditView is Json {
 }
 
 fn show_credit(clerk: Clerk, edit tx: Tx, credit_id: Int) -> CreditView {
+  claim if succeeds {
+    any stored.credit(_, _, id) returned credit {
+      id == credit_id
+        and identical(result.original_terms, credit.original_terms)
+        and is_in_force(credit.original_terms, credit.amendments, result.terms)
+    }
+  }
+
   credit = stored.credit(clerk, edit tx, credit_id)
   CreditView {
     id: credit.id,
@@ -97,13 +108,35 @@ fn show_credit(clerk: Clerk, edit tx: Tx, credit_id: Int) -> CreditView {
 }
 
 fn show_balance(clerk: Clerk, edit tx: Tx, credit_id: Int) -> Balance {
+  claim if succeeds {
+    any balances.balance(asked, all, day) returned left {
+      identical(result, left) and is_current(credit_id, asked, all, day)
+    }
+  }
+
   credit = stored.credit(clerk, edit tx, credit_id)
   balances.balance(credit.terms(), credit.shipments, calendar.today())
 }
 
 fn show_deadlines(clerk: Clerk, edit tx: Tx, credit_id: Int) -> Deadlines {
+  claim if succeeds {
+    any deadlines.deadlines(asked, all, day) returned due {
+      identical(result, due) and is_current(credit_id, asked, all, day)
+    }
+  }
+
   credit = stored.credit(clerk, edit tx, credit_id)
   deadlines.deadlines(credit.terms(), credit.shipments, calendar.today())
+}
+
+// They're this credit's terms in force, all of its shipments, and today's date.
+spec fn is_current(credit_id: Int, asked: Terms, all: [Shipment], day: Date) -> Bool {
+  (any calendar.today returned today { day == today })
+    and any stored.credit(_, _, id) returned credit {
+      id == credit_id
+        and is_in_force(credit.original_terms, credit.amendments, asked)
+        and identical(all, credit.shipments)
+    }
 }
 
 data Filter is http.Query { number: Code? = none }

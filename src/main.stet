@@ -40,6 +40,10 @@ claim never uses access.live_presentations except [
 ]
 
 fn add_routes(edit router: http.Router<Text>) {
+  claim before http.Router.adds(_, route, _) {
+    route.entry is :credential | :staff or route.text == "GET /healthz"
+  }
+
   accounts.add_routes(edit router)
 
   // Most of these read a whole credit, which takes seconds if it's at all of its limits.
