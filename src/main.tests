@@ -699,3 +699,195 @@ test "a set that's changed as it's presented goes as it was checked, or not at a
       == if statuses[0] == 200 { "clean" } else { "discrepant" }
   })
 }
+
+// ## Against a plain model
+// A proof can't see which rows a statement reads or changes, so this follows two credits through
+// whatever the clerks might do. The model knows of two discrepancies: an excess of tea, and a typo.
+
+type Slot = Int where 0 <= it < 4
+type Load = Int where 1 <= it <= 4  // In units of 200 kg.
+
+type Action =
+  | enter(Slot, Load, Bool)
+  | present(Slot)
+  | force(Slot)
+  | reopen(Slot)
+  | cancel(Slot)
+  | waive(Slot)
+  | amend(Bool, Load, Answer)
+
+type Answer = accept | reject | none_yet
+type Actions = List<Action> where it.size <= 12
+
+data ModelSet {
+  id: Int,
+  credit: Int,
+  kilos: Int,
+  has_typo: Bool,
+  recorded: List<Text>? = none,
+  waived: List<Text> = [],
+}
+
+fn ModelSet.path(self) -> Text { "/shipments/{@id}" }
+
+// `sets` is in the order in which they were entered.
+data Model { limits: List<Int> = [1_100, 1_100], sets: List<ModelSet> = [], actions: Int = 0 }
+
+fn Model.faults(self, at: Int) -> List<Text> {
+  set = @sets[at]
+  if set.recorded is some(faults) { return copy faults }
+
+  var total = 0
+  for index, other in @sets {
+    if other.credit == set.credit and (index <= at or other.recorded is not none) {
+      total += other.kilos
+    }
+  }
+
+  var faults = List<Text>()
+  if set.has_typo { faults.push("typo") }
+  if total > @limits[set.credit] { faults.push("{total} kg of {@limits[set.credit]}") }
+  faults
+}
+
+fn Model.verdict(self, at: Int) -> Text {
+  faults = @faults(at)
+  if faults.is_empty() { return "clean" }
+  if faults.all(fault => @sets[at].waived.has(fault)) { "waived" } else { "discrepant" }
+}
+
+fn modeled_documents(kilos: Int, has_typo: Bool) -> Documents {
+  var invoice = tea_invoice(Quantity(kilos))
+  invoice.credit_number = if has_typo { "LC-9" } else { none }
+  Documents { ..tea_documents(Quantity(kilos)), invoice }
+}
+
+fn Model.add_set(edit self, clerk: TestClient, credit: Int) {
+  @actions += 1
+  id = start_shipment(clerk, "/credits/{credit + 1}", "S{@actions}").int_at("id")
+  put_documents(clerk, "/shipments/{id}", modeled_documents(600, false))
+  @sets.push(ModelSet { id, credit, kilos: 600, has_typo: false })
+}
+
+fn Model.act(edit self, clerk: TestClient, action: Action) {
+  @actions += 1
+  match action {
+    :enter(at, load, has_typo) => {
+      is_open = @sets[at].recorded is none
+      for (name, body) in document_bodies(modeled_documents(load * 200, has_typo)) {
+        expect clerk.put("{@sets[at].path()}/{name}", body).status()
+          == if is_open { 200 } else { 409 }
+      }
+
+      if is_open {
+        @sets[at] = ModelSet { ..copy @sets[at], kilos: load * 200, has_typo }
+      }
+    }
+    :present(at) | :force(at) => {
+      (path, is_forced) = (@sets[at].path(), action is :force(_))
+      goes = @sets[at].recorded is none and (is_forced or @verdict(at) != "discrepant")
+      reply = if is_forced {
+        force_presentation(clerk, path)
+      } else {
+        clerk.post("{path}/present", `{}`)
+      }
+
+      expect reply.status() == if goes { 200 } else { 409 }
+      if goes { @sets[at].recorded = @faults(at) }
+    }
+    :reopen(at) => {
+      expect clerk.post("{@sets[at].path()}/reopen", "").status()
+        == if @sets[at].recorded is none { 409 } else { 200 }
+      @sets[at].recorded = none
+    }
+    :cancel(at) => {
+      is_open = @sets[at].recorded is none
+      expect clerk.delete(@sets[at].path()).status() == if is_open { 204 } else { 409 }
+      if is_open {
+        canceled = @sets.remove(at)
+        @add_set(clerk, canceled.credit)
+      }
+    }
+    :waive(at) => {
+      faults = @faults(at)
+      fault = faults.first() else return
+      expect waive_first(clerk, @sets[at].path()).status()
+        == if @sets[at].waived.has(fault) { 409 } else { 201 }
+      @sets[at].waived.push(fault)
+    }
+    :amend(is_second, load, answer) => {
+      credit = if is_second { 1 } else { 0 }
+      changes = "\{\"goods\":[\{\"code\":\"TEA\",\"quantity\":{load * 500}}]}"
+      path = add_amendment(clerk, "/credits/{credit + 1}", @actions, changes)
+      if answer != :none_yet {
+        expect clerk.post("{path}/{answer.name}", notice).status() == 200
+      }
+
+      if answer == :accept { @limits[credit] = load * 550 }
+    }
+  }
+}
+
+fn Model.compare(self, clerk: TestClient) {
+  for credit, limit in @limits {
+    listed = clerk.get("/credits/{credit + 1}/shipments")
+    shown = List.filled_by(listed.int_at("items.size"), n => {
+      (
+        listed.int_at("items.{n}.id"),
+        listed.text_at("items.{n}.verdict"),
+        listed.int_at("items.{n}.discrepancy_count"),
+      )
+    })
+
+    own = List.filled_by(@sets.size, at => at).filter(at => @sets[at].credit == credit)
+    expect shown == own.map(at => (@sets[at].id, @verdict(at), @faults(at).size))
+
+    left = clerk.get("/credits/{credit + 1}/balance")
+    presented = own.filter(at => @sets[at].recorded is not none).sum(at => @sets[at].kilos)
+    expect left.json_at("goods.0.presented") == "{presented}.000"
+    expect left.json_at("goods.0.can_ship")
+      == "{max(limit - own.sum(at => @sets[at].kilos), 0)}.000"
+  }
+}
+
+fn follow(actions: [Action]) {
+  with_server(() => {
+    ann = add_clerk("ann")
+    for number in ["LC-1", "LC-2"] {
+      _ = add_credit(ann, Terms { ..tea_terms(), amount: 100_000 }, number)
+    }
+
+    var model = Model {}
+    for credit in [1, 0, 0, 0] { model.add_set(ann, credit) }
+    for action in actions {
+      model.act(ann, action)
+      model.compare(ann)
+    }
+  })
+}
+
+test "verdicts and balances agree with a plain model, whatever the clerks do" (actions: Actions) {
+  set_time_limit(5m)
+  follow(actions)
+}
+
+// Generated runs seldom get this far with one set.
+test "a set that comes back and goes again is judged on its latest presentation alone" {
+  follow([
+    :force(2),
+    :waive(2),
+    :amend(false, 4, :none_yet),
+    :amend(false, 4, :reject),
+    :reopen(2),
+    :enter(2, 1, true),
+    :force(2),
+    :amend(true, 1, :accept),
+    :waive(2),
+    :reopen(2),
+    :enter(2, 1, false),
+    :present(2),
+    :cancel(1),
+    :amend(false, 1, :accept),
+    :cancel(2),
+  ])
+}
