@@ -130,5 +130,17 @@ pub Migrations is db.Schema {
             where shipment.credit_id = new.id and presentation.returned_at is null)
         """,
     ),
+
+    // Amendments apply in the order of their numbers, so another number would change their effect.
+    db_rules.on_update(
+      "amendment_keeps_its_place",
+      "amendment",
+      "new.credit_id = old.credit_id and new.number = old.number",
+    ),
+    db_rules.on_update(
+      "presentation_keeps_who_and_when",
+      "presentation",
+      "new.recorded_by = old.recorded_by and new.recorded_at = old.recorded_at",
+    ),
   ]
 }

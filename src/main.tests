@@ -653,11 +653,14 @@ test "the database itself refuses to rewrite what has been settled" {
     statements: List<Sql> = [
       "update amendment set status = 'accepted' where status = 'rejected'",
       "update amendment set changes = '\{}' where status = 'pending'",
+      "update amendment set number = 9, status = 'accepted', notice = '' where status = 'pending'",
       "delete from amendment where status = 'accepted'",
       "update credit set currency = 'SGD'",
       "update shipment set documents = '\{}' where reference = 'S1'",
       "update shipment set canceled_at = now() where reference = 'S1'",
       "update presentation set discrepancies = '\{}', returned_at = now()",
+      "update presentation set recorded_by = 1, returned_at = now()",
+      "update presentation set recorded_at = now() - interval '1 day', returned_at = now()",
       "delete from presentation",
       "update waiver set discrepancy = '\{}'",
     ]
