@@ -41,11 +41,24 @@ fn in_invoice(credit: Credit, asked: Terms, invoice: Invoice) -> List<Discrepanc
   check_exactly(edit listing, "currency", credit.currency, invoice.currency)
   check_words(edit listing, "incoterm", asked.incoterm, invoice.incoterm)
   check_lines(edit listing, asked, invoice.goods_lines())
+
+  // Without this step, the proof needs a long search.
+  prove are_of_the_goods(asked, invoice.goods_lines()) == every line in invoice.lines {
+    asked.goods_of(line.goods) is some(goods) and same_words(goods.unit, line.unit)
+  }
+
   for index, line in invoice.lines { check_invoice_line(edit listing, asked, index, line) }
   listing.items
 }
 
 fn check_invoice_line(edit listing: Listing, asked: Terms, index: Int, line: InvoiceLine) {
+  claim listing.items.is_empty()
+    == ((old listing).items.is_empty()
+      and if asked.goods_of(line.goods) is some(goods) {
+        same_words(goods.description, line.description)
+          and (goods.unit_price is none or goods.unit_price == line.unit_price)
+      })
+
   goods = asked.goods_of(line.goods) else return  // check_lines has listed these.
   field = "lines.{index}"
   check_words(edit listing, "{field}.description", goods.description, line.description, line.goods)

@@ -91,6 +91,7 @@ fn with_all(original: Terms, amendments: [Amendment]) -> Terms {
 
   var current = original
   for at, amendment in amendments {
+    // The terms so far are the `before` that `follows_from` asks for next.
     invariant follows_from(original, amendments[..at], current)
 
     current = amended(current, amendment.changes)
@@ -136,9 +137,6 @@ fn amended_goods(before: [Goods], changes: Changes) -> GoodsList {
   var lines = before + changes.new_goods
   for at, change in changes.goods {
     invariant has_goods_changes(before + changes.new_goods, changes.goods[..at], lines)
-    invariant every done in changes.goods[..at] {
-      (before + changes.new_goods).any(each => each.code == done.code)
-    }
 
     edit goods = lines.first_where(each => each.code == change.code) else fail Flaw.unknown_goods
     if change.description is some(description) { goods.description = description }

@@ -112,6 +112,8 @@ fn compare_quantities(edit listing: Listing, lines: [Line], other: Paper, other_
   measures = Set.of(theirs.keys() + ours.keys()).keys()
   comparable = in_one_unit(measures)
 
+  // These steps go from measures back to lines: a comparable measure is that of a line whose goods
+  // are all in one unit, and its total is then the total of those goods.
   spec both = lines + other_lines
   prove every measure: Measure {
     measures.has(measure) == (ours.has(measure) or theirs.has(measure))
@@ -168,12 +170,9 @@ fn in_one_unit(measures: [Measure]) -> List<Measure> {
       == every other in measures { other.goods != measure.goods or other == measure }
   } by {
     spec group = by_goods[measure.goods]
-    prove group.has(measure) and group.all_distinct(each => each)
     prove if group.size > 1 {
       group[0] != group[1] and measures.has(group[0]) and measures.has(group[1])
     }
-
-    prove every other in measures { other.goods != measure.goods or group.has(other) }
   }
 
   measures.filter(measure => by_goods[measure.goods].size == 1)
@@ -269,10 +268,5 @@ proof fn one_measure_is_one_unit(lines: [Line], measures: [Measure], line: Line)
 
   claim is_in_one_unit(lines, line) == every other in measures {
     other.goods != line.goods or other == Measure(line.goods, line.unit)
-  }
-
-  prove every each in lines {
-    (Measure(each.goods, each.unit) == Measure(line.goods, line.unit))
-      == (each.goods == line.goods and same_words(each.unit, line.unit))
   }
 }

@@ -76,19 +76,9 @@ fn for_presenting(asked: Terms, all: [Shipment]) -> List<Deadline> {
     set.presented_on is not none or any each in result { is_for(asked, set, each) }
   }
 
-  open = all.filter(each => not each.is_presented())
-  found = open.map(each => Deadline {
-    kind: :present,
-    on: dates.present_by(asked, each.documents),
-    shipment_id: each.id,
+  all.filter(each => not each.is_presented()).map(each => {
+    Deadline { kind: :present, on: dates.present_by(asked, each.documents), shipment_id: each.id }
   })
-
-  prove every at, set in open { is_for(asked, set, found[at]) }
-  prove every set in all {
-    set.presented_on is not none or any other in open { identical(other, set) }
-  }
-
-  found
 }
 
 // A window matters while it has room, or while a set has been entered whose goods haven't left.

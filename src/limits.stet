@@ -118,16 +118,6 @@ proof fn adds_up_to_no_more(
 
   claim bound_for_bank(asked, all).sum(size) <= counted_before(all, last).sum(size) + size(last)
 
+  // The sets before it leave out only itself, since no other has its id.
   prove all.count(each => each.id == last.id) == 1
-  prove all.sum(each => if each.id == last.id { size(each) } else { 0 }) == size(last)
-
-  sum_le(
-    all,
-    each => if each.presented_on is not none or passes(asked, all, each) { size(each) } else { 0 },
-    each => (if each.id != last.id and (each.presented_on is not none or each.id < last.id) {
-      size(each)
-    } else {
-      0
-    }) + (if each.id == last.id { size(each) } else { 0 }),
-  )
 }

@@ -100,10 +100,6 @@ pub fn summaries(
   keys = tx.page<Key>(access.shipments(clerk).where("credit_id = {credit_id}"), "id", wanted)
   var items = List<Summary>()
   for shipment in credit.shipments {
-    invariant every item in items {
-      any set in credit.shipments { item.is_true_of(credit, set) }
-    }
-
     if keys.items.has(Key { id: shipment.id }) {
       items.push(summary(clerk, edit tx, credit, shipment))
     }

@@ -182,11 +182,6 @@ fn are_in_order(windows: [Window]) -> Bool {
   claim if result { are_apart(windows) }
 
   for index, window in windows {
-    invariant are_apart(windows[..index])
-    invariant every earlier in 0..index {
-      windows[earlier].closes_on <= windows[index - 1].closes_on
-    }
-
     if window.opens_on is some(opens_on) {
       if opens_on > window.closes_on { return false }
       if index > 0 and opens_on <= windows[index - 1].closes_on { return false }
