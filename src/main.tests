@@ -894,3 +894,7 @@ test "a set that comes back and goes again is judged on its latest presentation 
     :cancel(2),
   ])
 }
+
+test "reopening or canceling one set leaves those before and after it with the bank" {
+  follow([:force(0), :force(1), :force(2), :force(3), :reopen(2), :cancel(2), :reopen(0)])
+}
