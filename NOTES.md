@@ -3,6 +3,7 @@
 ## Open questions for the owner
 - **Is a currency a unit, for rule 8?** We assume not. An open set whose invoice is in another currency has a discrepancy and can't be presented, but its total uses up the credit's value as it stands, until it's corrected or canceled.
 - **Should a price per KG be compared with the credit's price per MT?** The ticket's case 5 lists that as a discrepancy, so we compare unit prices whatever the line's unit, and take rule 8 to be about quantities.
+- **Should an amendment that gives the same field of some goods twice be refused?** It may be a mistyped code. Today it's taken, and the later one counts.
 
 ## Rules that must always hold
 1. An amendment has no effect until the exporter accepts all of it.
@@ -17,12 +18,12 @@
 ## Other rules
 **Credits and amendments**
 - All clerks share all credits. A bank's credit number is entered once.
+- Revoking or replacing the first admin's token by a route leaves ADMIN_TOKEN working. Only changing that setting ends it.
 - A credit can be corrected only while no amendment is accepted and no set is with the bank.
 - The exporter's answer is final. Accepting a part is recorded as a rejection.
 - Accepted amendments apply in the order of their numbers, and count from when the acceptance is recorded, even for a presentation that's dated earlier.
 - An amendment can't be accepted if the terms would then contradict themselves, or if it adds goods that a presented invoice gives in another unit. It can lower the credit below what has been used.
 - An amendment raises or lowers the amount, changes goods field by field, and replaces a tolerance, a list of ports or the windows as a whole. Goods keep their code and unit, and are dropped by a quantity of 0.
-- If one amendment gives the same field of some goods twice, the later one counts.
 - Windows don't overlap, and close by the expiry. Either all have an instalment or none do.
 
 **Checks**
@@ -38,6 +39,7 @@
 - Currencies and units are never converted, so a set can only be presented with an invoice in the credit's own.
 - A `plus` tolerance limits the totals, and the goods' also limits each instalment. A `minus` only applies to an instalment, or where partial shipments aren't allowed.
 - Where partial shipments aren't allowed, one set carries the whole credit or the whole instalment. A second set is a discrepancy, even after an amendment has raised the quantity. An earlier set with no value, and only the credit's goods in other units, doesn't count as a first.
+- A set only counts toward an instalment once its transport document gives a day in that window. Until then it uses up the credit's totals alone.
 - An instalment that's short when its window closes is a discrepancy in every later shipment, and nothing more is offered for shipping, until an amendment changes the windows.
 - A set whose excess over a tolerance is waived is marked `waived`, and never `clean`. The limit stays where it was for every later set.
 - A waiver stops applying if its discrepancy's facts change, as when the excess grows. One for lateness covers any later day, for that shipment and that deadline.

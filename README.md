@@ -68,16 +68,37 @@ The last reply has `"verdict":"discrepant"`, with an `over_quantity` that expect
 A verdict is `clean` (no discrepancies), `waived` (the buyer has waived each one) or `discrepant`. All but `GET /healthz` need a token. Lists take `limit` and `after`, which is the last page's `next`. A write may have an `Idempotency-Key`. A refusal has an `error`, and a `code` if it's one of this service's rules.
 
 ## What's proved
-- Amendments that are pending or rejected make no difference to the terms in force. That an accepted one makes all of its changes is only tested.
-- If a check finds no discrepancy, the set's value, and its quantity of each of the credit's goods that it carries, are within the tolerances in force. That counts every other presented set, and every open set entered before it. A set's quantity is the largest that any of its documents gives in the credit's unit.
-- A verdict is `clean` exactly when no discrepancy was found. Otherwise it's `waived` exactly when each has a waiver for that same shipment, with the same facts.
-- The balance's `presented`, `open` and `remaining` quantities count every set in that way, so a line in another unit adds nothing to them. That two spellings are the same unit just when they differ in case or spacing is only tested.
-- The value that's shown as remaining, and each line of goods' `can_ship`, fit within the credit's tolerances on top of all of its shipments. That they're no smaller than they should be, and each window's share, are only tested.
-- Of the deadlines that were found, the list of those upcoming drops none that hasn't passed, and starts with the earliest. Finding them is only tested.
+The proofs are about the rows that were read, and what's handed over to be shown or saved. They can't see what SQL does. They take it on trust that two phrases or units are the same just when they differ in case or spacing, and how small each currency's coin is. Those are only tested.
+
+**Amendments**
+- The terms in force are the original with every change of each accepted amendment made, in the order of their numbers, and no other change. Those that are pending or rejected make no difference.
+- They have no code on two lines of goods, and no day in two windows. Refusing other flawed terms, and taking sound ones, is only tested.
+
+**A check that finds no discrepancy**
+- The documents that the credit needs are there, and each says what the terms in force ask for. They agree with one another, the invoice adds up, and the dates are in time.
+- The set's value, and its quantity of each of the credit's goods that it carries, are within the tolerances in force. That counts every other presented set, and every open set entered before it. A set's quantity is the largest that any of its documents gives in the credit's unit.
+- For the goods that it carries, its instalment is within the tolerance too, counting those of the same sets that were shipped in that window. No earlier instalment was short. Where partial shipments aren't allowed, it carries all that's due, and none of those sets carried any.
+- If an open set is within the tolerances, then all such sets and all presented ones fit together, in value and in the goods that it carries.
+- Where partial shipments are allowed, a set that meets all of that has no discrepancy. Where they aren't, that's only tested. So are the wording of each discrepancy, and that a set with several has them all listed.
+
+**Verdicts and waivers**
+- A shipment's verdict, alone or in a list, comes from that check if it's open, and from what was recorded if it's with the bank. It's `clean` exactly when no discrepancy was found. Otherwise it's `waived` exactly when each has a waiver for that same shipment, with the same facts.
+- Whichever route records a presentation, it's of an open set that was read in the same transaction, with just what its check found for that day, and an invoice in the credit's currency and units. `POST /shipments/:id/present` records one only if `despite` names each unwaived discrepancy.
+- The waiver that's saved is for the shipment and the discrepancy that the request names.
+
+**The balance and the deadlines**
+- Their routes work from the terms in force, all of the credit's shipments and today's date.
+- The `presented`, `open` and `remaining` value and quantities count every set, and a line in another unit adds to no quantity.
+- Each line of goods' `can_ship` fits within the quantity's tolerance on top of all shipments, and what it costs at the credit's price fits the remaining value. Each line is taken by itself, and goods with no price cost nothing. Each window's share is no more than that, and fits its instalment's tolerance.
+- Nothing is offered after the expiry or a missed instalment. Otherwise, while there's value left and partial shipments are allowed, each window's share is the most that fits. What's offered where they aren't allowed, how `can_ship` adds up several instalments, and `stopped_by` are only tested.
+- Every open set's last day for presentation is listed as upcoming or overdue. So is the expiry until it passes, and so is each window that hasn't closed, if it has room for more or an open set has no transport document. `next` is the earliest that hasn't passed. Where partial shipments aren't allowed, finding the windows that have room is only tested, and so is leaving out a full one.
+
+**Access**
+- Every route but `GET /healthz` asks for a token, and those for accounts ask for an admin's. Checking the token is only tested.
 
 ## What's checked at run time, or only tested
-- The database refuses to change an answered amendment, a presented set, the record of a presentation, the wording of a waiver, or a credit that's in use. Transactions are serializable.
-- That a presented set keeps the result of its check, whatever is amended later, is tested.
-- Finding every other kind of discrepancy is tested, as are instalments, and that the routes load the right rows and show what the proved functions return.
-- That a line in another unit changes no instalment or deadline, and that documents' quantities are only compared in one unit, are tested on generated sets.
+- The database refuses to change an answered amendment, an amendment's number or changes, a presented set, the record of a presentation, the wording of a waiver, or a credit that's in use. Transactions are serializable.
+- Terms in force are checked for flaws each time that they're worked out, and a flaw fails the request.
+- That the statements read and write the right rows is tested, in part against a plain model of two credits under generated actions. That includes a presented set keeping the result of its check, whatever is amended later. Each route's path and JSON, and Singapore's date, are tested too.
+- That a line in another unit changes no discrepancy in an instalment, and no deadline, is tested on generated sets.
 - Sign-in, a lost reply, and clerks who act at once are tested in src/main.tests. test/two_copies.py races two real copies, and slow/largest.py fills a credit to its limits, where a check takes about a second.

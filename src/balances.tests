@@ -39,6 +39,7 @@ test "without partial shipments, an instalment that has a set has no more room" 
 test "each instalment has its own room, and what a closed one left is lost" {
   february = balance(instalment_terms(), [open_set(1, 380)], on("02-28"))
   expect february.windows.map(window => window.can_ship["TEA"]) == [60, 660]
+  expect february.goods[0].can_ship == 720
   march = balance(instalment_terms(), [open_set(1, 380)], on("03-01"))
   expect march.windows.size == 1
     and march.goods[0].remaining == 720
