@@ -40,24 +40,36 @@ fn in_invoice(credit: Credit, asked: Terms, invoice: Invoice) -> List<Discrepanc
   check_words(edit listing, "buyer", asked.applicant, invoice.buyer)
   check_exactly(edit listing, "currency", credit.currency, invoice.currency)
   check_words(edit listing, "incoterm", asked.incoterm, invoice.incoterm)
-  check_lines(edit listing, asked, invoice.goods_lines())
+  check_invoice_lines(edit listing, asked, invoice)
+  listing.items
+}
 
-  // Without this step, the proof needs a long search.
-  prove are_of_the_goods(asked, invoice.goods_lines()) == every line in invoice.lines {
-    asked.goods_of(line.goods) is some(goods) and same_words(goods.unit, line.unit)
+fn check_invoice_lines(edit listing: Listing, asked: Terms, invoice: Invoice) {
+  claim listing.items.is_empty()
+    == ((old listing).items.is_empty() and every line in invoice.lines {
+      is_in_unit(asked, line.goods, line.unit) and is_as_described(asked, line)
+    })
+
+  lines = invoice.goods_lines()
+  check_lines(edit listing, asked, lines)
+
+  // Without these steps, the proof needs a long search.
+  prove every at, line in invoice.lines {
+    is_in_unit(asked, lines[at].goods, lines[at].unit) == is_in_unit(asked, line.goods, line.unit)
   }
 
-  for index, line in invoice.lines { check_invoice_line(edit listing, asked, index, line) }
-  listing.items
+  spec was_empty = listing.items.is_empty()
+  for index, line in invoice.lines {
+    invariant listing.items.is_empty()
+      == (was_empty and every done in invoice.lines[..index] { is_as_described(asked, done) })
+
+    check_invoice_line(edit listing, asked, index, line)
+  }
 }
 
 fn check_invoice_line(edit listing: Listing, asked: Terms, index: Int, line: InvoiceLine) {
   claim listing.items.is_empty()
-    == ((old listing).items.is_empty()
-      and if asked.goods_of(line.goods) is some(goods) {
-        same_words(goods.description, line.description)
-          and (goods.unit_price is none or goods.unit_price == line.unit_price)
-      })
+    == ((old listing).items.is_empty() and is_as_described(asked, line))
 
   goods = asked.goods_of(line.goods) else return  // check_lines has listed these.
   field = "lines.{index}"
@@ -166,11 +178,17 @@ spec fn invoice_meets(credit: Credit, asked: Terms, invoice: Invoice) -> Bool {
     and invoice.currency == credit.currency
     and says(asked.incoterm, invoice.incoterm)
     and every line in invoice.lines {
-      asked.goods_of(line.goods) is some(goods)
-        and same_words(goods.unit, line.unit)
-        and same_words(goods.description, line.description)
-        and (goods.unit_price is none or goods.unit_price == line.unit_price)
+      is_in_unit(asked, line.goods, line.unit) and is_as_described(asked, line)
     }
+}
+
+spec fn is_as_described(asked: Terms, line: InvoiceLine) -> Bool {
+  opaque
+
+  if asked.goods_of(line.goods) is some(goods) {
+    same_words(goods.description, line.description)
+      and (goods.unit_price is none or goods.unit_price == line.unit_price)
+  }
 }
 
 spec fn packing_list_meets(credit: Credit, asked: Terms, list: PackingList) -> Bool {
@@ -191,9 +209,14 @@ spec fn transport_document_meets(credit: Credit, asked: Terms, bill: TransportDo
 }
 
 spec fn are_of_the_goods(asked: Terms, lines: [Line]) -> Bool {
-  every line in lines {
-    asked.goods_of(line.goods) is some(goods) and same_words(goods.unit, line.unit)
-  }
+  every line in lines { is_in_unit(asked, line.goods, line.unit) }
+}
+
+// The credit has these goods, and in this unit.
+spec fn is_in_unit(asked: Terms, code: Code, unit: Name) -> Bool {
+  opaque
+
+  asked.goods_of(code) is some(goods) and same_words(goods.unit, unit)
 }
 
 spec fn quotes_no_other(credit: Credit, quoted: Name?) -> Bool {
