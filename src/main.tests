@@ -582,6 +582,20 @@ test "a unit in another case is the same unit" {
   })
 }
 
+test "a unit with a no-break space is the same unit" {
+  with_server(() => {
+    ann = add_clerk("ann")
+    var asked = pepper_terms()
+    asked.goods[0].unit = "METRIC TONS"
+    credit = add_credit(ann, asked)
+    set = pepper_documents(pepper(15, "METRIC TONS"), [pepper(60, "METRIC\u{a0}TONS")])
+    expect findings(ann, add_shipment(ann, credit, "S1", set)) == [
+      "documents_conflict on packing_list: 60.000, not 15.000 (on the invoice)",
+      "over_quantity: 60.000 in all, not at most 52.500 in all",
+    ]
+  })
+}
+
 test "kilos neither overfill an instalment in tonnes, nor make up what it's short of" {
   with_server(() => {
     ann = add_clerk("ann")

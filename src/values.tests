@@ -11,6 +11,13 @@ test same_words {
   "M²", "M³"                              => false
 }
 
+// Text that's pasted from a PDF or typed on a Chinese keyboard has other spaces than ASCII's.
+test "any kind of space parts two words" {
+  space = each("\u{a0}", "\u{202f}", "\u{2009}", "\u{3000}", "\u{2028}", " \u{a0}")
+  expect same_words("Metric tons", "METRIC{space}TONS")
+  expect Measure("TEA", "Metric tons") == Measure("TEA", "METRIC{space}TONS")
+}
+
 type Word = tea | tee | t | ea | kg | kg2
 data Typed { word: Word, is_in_capitals: Bool, is_spaced: Bool }
 
