@@ -73,6 +73,14 @@ test "a clerk whose token is revoked is shut out" {
   })
 }
 
+test "no route says that it has ended ADMIN_TOKEN, which only its setting can do" {
+  with_server(() => {
+    expect admin().delete("/accounts/1/token").status() == 409
+    expect refusal(admin().post("/accounts/1/token", "")) == "409 token_is_a_setting"
+    expect admin().get("/credits").status() == 200
+  })
+}
+
 test "a credit is entered once, and only with terms that make sense" {
   with_server(() => {
     ann = add_clerk("ann")
