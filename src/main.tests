@@ -81,6 +81,45 @@ test "no route says that it has ended ADMIN_TOKEN, which only its setting can do
   })
 }
 
+type AccountId = Int where 1 <= it <= 3
+type TokenChange = replace(AccountId) | revoke(AccountId)
+type TokenChanges = List<TokenChange> where it.size <= 4
+
+data Issued { account: Int, token: Text, is_live: Bool = true }
+
+test "a token works until an admin is told that it has ended, and never after" (
+  changes: TokenChanges,
+) {
+  with_server(() => {
+    _ = admin().post("/accounts", `{"name":"ann","role":"admin"}`)
+    _ = add_account("bo")
+    _ = admin().post("/accounts", `{"name":"cy","role":"admin"}`)
+    boss = with_token("cy", admin().post("/accounts/4/token", "").text_at("token"))
+
+    var issued: List<Issued> = [Issued { account: 1, token: admin_token }]
+    for change in changes {
+      (account, reply) = match change {
+        :replace(id) => (id, boss.post("/accounts/{id}/token", ""))
+        :revoke(id) => (id, boss.delete("/accounts/{id}/token"))
+      }
+
+      expect reply.status() < 300 or account == 1
+      for edit each in issued {
+        if each.account == account and reply.status() < 300 { each.is_live = false }
+      }
+
+      if reply.status() == 201 {
+        issued.push(Issued { account, token: reply.text_at("token") })
+      }
+
+      for each in issued {
+        expect with_token("holder", each.token).get("/credits").status()
+          == if each.is_live { 200 } else { 401 }
+      }
+    }
+  })
+}
+
 test "a credit is entered once, and only with terms that make sense" {
   with_server(() => {
     ann = add_clerk("ann")
