@@ -18,7 +18,7 @@
 ## Other rules
 **Credits and amendments**
 - All clerks share all credits. A bank's credit number is entered once.
-- Revoking or replacing the first admin's token by a route leaves ADMIN_TOKEN working. Only changing that setting ends it.
+- The first admin's only token is ADMIN_TOKEN. No route replaces or revokes it, so change that setting to end it.
 - A credit can be corrected only while no amendment is accepted and no set is with the bank.
 - The exporter's answer is final. Accepting a part is recorded as a rejection.
 - Accepted amendments apply in the order of their numbers, and count from when the acceptance is recorded, even for a presentation that's dated earlier.

@@ -1,4 +1,5 @@
 // Admins add accounts, and hand out their tokens.
+import error
 import json { Json }
 import sql { Row }
 import server/auth
@@ -32,6 +33,7 @@ fn add_account(staff: Staff<Text>, edit tx: Tx, new: NewAccount) -> Created<Adde
 
 // The account's last token stops working. `must_change` fails with 404 if no row matches.
 fn replace_token(staff: Staff<Text>, edit tx: Tx, id: Int) -> http.Response {
+  check_token_can_end(id)
   token = auth.new_token()
   tx.must_change("update {access.accounts(staff)} set token_hash = {token.hash} where id = {id}")
   http.json_with_token(201, "token", token)
@@ -39,5 +41,15 @@ fn replace_token(staff: Staff<Text>, edit tx: Tx, id: Int) -> http.Response {
 
 // For a clerk who has left. The account stays, since what they recorded names it.
 fn revoke_token(staff: Staff<Text>, edit tx: Tx, id: Int) {
+  check_token_can_end(id)
   tx.must_change("update {access.accounts(staff)} set token_hash = null where id = {id}")
+}
+
+fn check_token_can_end(id: Int) {
+  if id == access.first_admin {
+    fail error.conflict(
+      "That account's token is ADMIN_TOKEN. Change that setting to end it.",
+      code: "token_is_a_setting",
+    )
+  }
 }

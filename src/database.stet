@@ -142,5 +142,15 @@ pub Migrations is db.Schema {
       "presentation",
       "new.recorded_by = old.recorded_by and new.recorded_at = old.recorded_at",
     ),
+
+    // No route can end that account's token, so one that was stored would outlast ADMIN_TOKEN.
+    db.step(
+      "first_admin_has_no_stored_token",
+      """
+        update account set token_hash = null where id = 1;
+        alter table account add constraint first_admin_has_no_stored_token
+          check (id <> 1 or token_hash is null)
+        """,
+    ),
   ]
 }

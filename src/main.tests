@@ -81,6 +81,13 @@ test "no route says that it has ended ADMIN_TOKEN, which only its setting can do
   })
 }
 
+test "a token that an earlier version stored for the first admin is ended" {
+  inserts: List<Sql> = ["update account set token_hash = sha256('old') where id = 1"]
+  test_db.run(main, database.Migrations.steps[..17], inserts: inserts, () => {
+    expect test_db.rows("select id from account where token_hash is not null").is_empty()
+  })
+}
+
 type AccountId = Int where 1 <= it <= 3
 type TokenChange = replace(AccountId) | revoke(AccountId)
 type TokenChanges = List<TokenChange> where it.size <= 4
