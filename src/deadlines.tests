@@ -32,6 +32,13 @@ test "a full window stops mattering, unless goods are still to leave" {
     == "ship 2027-03-31"
 }
 
+test "goods whose transport document is dated after today are still to leave" {
+  // It's a carrier's draft, for a sailing inside the window or one that has slipped past it.
+  draft = open_set(1, 1_320, each("04-14", "04-18"))
+  expect deadlines(tea_terms(), [draft], on("04-10")).next
+    == Deadline { kind: :ship, on: on("04-15") }
+}
+
 // The claims only know of room where partial shipments are allowed.
 test "without partial shipments, a window is due until its one set has been entered" {
   whole = Terms { ..tea_terms(), allows_partial_shipments: false }
