@@ -117,13 +117,15 @@ spec fn is_for(asked: Terms, set: Shipment, deadline: Deadline) -> Bool {
 
 // The window hasn't closed, and either a set's goods are still to leave or there's room for more.
 spec fn is_needed(asked: Terms, all: [Shipment], window: Window, today: Date) -> Bool {
-  is_waiting = any set in all {
-    set.presented_on is none and set.documents.transport_document is none
-  }
+  is_waiting = any set in all { set.presented_on is none and not has_left(set, today) }
 
   can_take_more = is_running(asked, all, today)
     and any goods in asked.goods { has_room(asked, all, window, goods, 1) }
   window.closes_on >= today and (is_waiting or can_take_more)
+}
+
+spec fn has_left(set: Shipment, today: Date) -> Bool {
+  set.documents.transport_document is some(bill) and bill.shipped_on <= today
 }
 
 spec fn misses_nothing(asked: Terms, all: [Shipment], today: Date, until: Date) -> Bool {
