@@ -45,7 +45,7 @@
 - A waiver stops applying if its discrepancy's facts change, as when the excess grows. One for lateness covers any later day, for that shipment and that deadline.
 - A reopened set still uses up the credit until it's canceled.
 - `can_ship` is for each line of goods by itself, since they share the remaining value.
-- A window's deadline is left out once nothing can be shipped in it, unless an open set has no transport document yet.
+- A window's deadline is left out once nothing can be shipped in it, unless an open set's goods haven't left: it has no transport document yet, or one that's dated after today.
 
 **Sizes**
 - A credit has up to 100 lines of goods, 60 windows, 99 amendments, 500 shipments and 8 MB of documents. A document has up to 200 lines, and a request up to 256 KiB.

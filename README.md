@@ -91,7 +91,7 @@ The proofs are about the rows that were read, and what's handed over to be shown
 - The `presented`, `open` and `remaining` value and quantities count every set, and a line in another unit adds to no quantity.
 - Each line of goods' `can_ship` fits within the quantity's tolerance on top of all shipments, and what it costs at the credit's price fits the remaining value. Each line is taken by itself, and goods with no price cost nothing. Each window's share is no more than that, and fits its instalment's tolerance.
 - Nothing is offered after the expiry or a missed instalment. Otherwise, while there's value left and partial shipments are allowed, each window's share is the most that fits. What's offered where they aren't allowed, how `can_ship` adds up several instalments, and `stopped_by` are only tested.
-- Every open set's last day for presentation is listed as upcoming or overdue. So is the expiry until it passes, and so is each window that hasn't closed, if it has room for more or an open set has no transport document. `next` is the earliest that hasn't passed. Where partial shipments aren't allowed, finding the windows that have room is only tested, and so is leaving out a full one.
+- Every open set's last day for presentation is listed as upcoming or overdue. So is the expiry until it passes, and so is each window that hasn't closed, if it has room for more or an open set's goods haven't left. `next` is the earliest that hasn't passed. Where partial shipments aren't allowed, finding the windows that have room is only tested, and so is leaving out a full one.
 
 **Access**
 - Every route but `GET /healthz` asks for a token, and those for accounts ask for an admin's. Checking the token is only tested.

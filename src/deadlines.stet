@@ -92,7 +92,7 @@ fn for_shipping(asked: Terms, all: [Shipment], today: Date) -> List<Deadline> {
     }
   }
 
-  is_waiting = all.any(each => not each.is_presented() and each.documents.shipped_on() is none)
+  is_waiting = all.any(each => not each.is_presented() and not each.documents.is_shipped_by(today))
   balances.balance(asked, all, today).windows
     .filter(window => is_waiting or window.can_ship.any((_, quantity) => quantity > 0))
     .map(window => Deadline { kind: :ship, on: window.closes_on })

@@ -37,6 +37,7 @@ test "goods whose transport document is dated after today are still to leave" {
   draft = open_set(1, 1_320, each("04-14", "04-18"))
   expect deadlines(tea_terms(), [draft], on("04-10")).next
     == Deadline { kind: :ship, on: on("04-15") }
+  expect deadlines(tea_terms(), [open_set(1, 1_320, "04-10")], on("04-10")).next?.kind == :present
 }
 
 // The claims only know of room where partial shipments are allowed.

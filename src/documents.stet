@@ -120,3 +120,8 @@ pub data Documents {
 pub Documents is Json { is_saved = true }
 
 pub fn Documents.shipped_on(self) -> Date? { @transport_document?.shipped_on }
+
+// A transport document that's dated later is only a draft.
+pub fn Documents.is_shipped_by(self, day: Date) -> Bool {
+  @shipped_on() is some(shipped_on) and shipped_on <= day
+}
