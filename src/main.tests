@@ -9,6 +9,7 @@ import server/access_test { Customer }
 import server/db { Schema }
 import server/scenarios { Reply, TestClient, anonymous, as_user, kill, start, wait }
 import server/test_db
+import ./amendments { Changes, GoodsChange }
 import ./discrepancies { Discrepancies, Discrepancy }
 import ./documents { Documents }
 import ./samples { pepper, pepper_documents, pepper_terms, tea_documents, tea_invoice, tea_terms }
@@ -404,6 +405,28 @@ test "an instalment waits on the one before it" {
     expect ann.get(march).text_at("discrepancies.0.kind") == "missed_instalment"
     _ = add_shipment(ann, credit, "S1", tea_documents(400, "02-20"))
     expect ann.get(march).text_at("verdict") == "clean"
+  })
+}
+
+test "terms can't ask for more in instalments than they allow in all" {
+  with_server(() => {
+    ann = add_clerk("ann")
+    var asked = samples.instalment_terms()
+    asked.goods.push(tea_terms().goods[1])
+    asked.windows[0].instalment["PEPPER"] = 100
+    credit = add_credit(ann, asked)
+
+    dropped = Changes { goods: [GoodsChange { code: "PEPPER", quantity: 0 }] }
+    in_part = add_amendment(ann, credit, 1, json.encode(dropped))
+    expect ann.post("{in_part}/accept", notice).status() == 409
+
+    asked.windows[1].instalment["PEPPER"] = 0.001
+    expect refusal(ann.post("/credits", credit_body(asked, "LC-2"))) == "400 bad_terms"
+    expect refusal(ann.put(credit, credit_body(asked))) == "400 bad_terms"
+
+    with_windows = Changes { ..dropped, windows: samples.instalment_terms().windows }
+    in_full = add_amendment(ann, credit, 2, json.encode(with_windows))
+    expect ann.post("{in_full}/accept", notice).status() == 200
   })
 }
 
