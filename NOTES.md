@@ -25,6 +25,7 @@
 - An amendment can't be accepted if the terms would then contradict themselves, or if it adds goods that a presented invoice gives in another unit. It can lower the credit below what has been used.
 - An amendment raises or lowers the amount, changes goods field by field, and replaces a tolerance, a list of ports or the windows as a whole. Goods keep their code and unit, and are dropped by a quantity of 0.
 - Windows don't overlap, and close by the expiry. Either all have an instalment or none do.
+- The least that the instalments allow of some goods has to fit their quantity and its tolerance. So an amendment that cuts or drops goods may have to give the windows too. A credit that's already saved is only held to this when it's next corrected or amended.
 
 **Checks**
 - A shipment has one invoice, one packing list and one transport document. Certificates and insurance documents aren't entered or checked.

@@ -63,7 +63,9 @@ fn correct_credit(clerk: Clerk, edit tx: Tx, credit_id: Int, new: NewCredit) -> 
 }
 
 fn check_terms(entered: Terms) {
-  if entered.flaw() is some(flaw) { fail error.bad_request("{flaw.message}", code: "bad_terms") }
+  if entered.flaw_if_new() is some(flaw) {
+    fail error.bad_request("{flaw.message}", code: "bad_terms")
+  }
 }
 
 fn already_entered() -> error.Error {

@@ -36,5 +36,7 @@ pub fn Credit.terms_on_accepting(self, amendment_id: Int) -> Terms {
     Amendment { ..copy each, status: if each.id == amendment_id { :accepted } else { each.status } }
   })
 
-  terms_in_force(@original_terms, supposed)
+  amended = terms_in_force(@original_terms, supposed)
+  if amended.flaw_if_new() is some(flaw) { fail flaw }
+  amended
 }

@@ -139,6 +139,7 @@ pub table Flaw         | message: Literal {
   window_after_expiry  | "A shipment window can't close after the credit expires."
   missing_instalment   | "If one window has an instalment, they all need one."
   unknown_goods        | "An instalment or a change names goods that aren't in the credit."
+  excess_instalments   | "The instalments ask for more of some goods than the credit allows in all."
   too_many_goods       | "A credit can have at most 100 lines of goods."
   amount_out_of_range  | "The credit's amount would be negative, or too large."
 }
@@ -160,6 +161,19 @@ pub fn Terms.flaw(self) -> Flaw? {
   }
 
   none
+}
+
+// New terms also have to be possible to meet. That's left out of `flaw`, since some that were saved
+// earlier aren't, and documents can still be checked against those.
+pub fn Terms.flaw_if_new(self) -> Flaw? {
+  if @flaw() is some(flaw) { return flaw }
+  if @goods.any(goods => @least_in_instalments(goods) > goods.most()) { return :excess_instalments }
+
+  none
+}
+
+fn Terms.least_in_instalments(self, goods: Goods) -> Units {
+  @windows.sum(window => goods.tolerance.least<Units>(window.due(goods.code)))
 }
 
 // No code is on two lines of goods, and no day is in two windows.
