@@ -648,6 +648,35 @@ test "a set that's all in kilos uses up value but no tonnes, and can't be presen
   })
 }
 
+test "an invoice in rupiah uses up its goods, but none of a credit's dollars" {
+  with_server(() => {
+    ann = add_clerk("ann")
+    credit = add_credit(ann, pepper_terms())
+    var set = pepper_documents(pepper(15, "MT"), [pepper(15, "MT")], unit_price: 64_000_000)
+    if edit set.invoice is some(invoice) { invoice.currency = "IDR" }
+    shipment = add_shipment(ann, credit, "S1", set)
+    expect ann.get("{credit}/balance").json_at("value.open") == "0.000"
+    expect pepper_left(ann, credit)
+      == "0.000 presented, 15.000 open, 37.500 remaining, 37.500 can_ship"
+    expect ann.get("{credit}/deadlines").json_at("upcoming.1")
+      == `{"kind":"ship","on":"2027-04-15"}`
+    expect findings(ann, shipment) == [
+      "differs_from_credit on invoice: IDR, not USD",
+      "differs_from_credit on invoice: 64000000.000000, not 4000.000000",
+    ]
+
+    second = add_shipment(ann, credit, "S2", in_tonnes(37.5))
+    expect ann.post("{second}/present", `{}`).text_at("verdict") == "clean"
+
+    // Once it's in dollars it counts, on top of what has gone to the bank meanwhile.
+    put_documents(ann, shipment, pepper_documents(pepper(15, "MT"), [pepper(15, "MT")], [], 4_001))
+    expect findings(ann, shipment) == [
+      "differs_from_credit on invoice: 4001.000000, not 4000.000000",
+      "over_value: 210015.000 in all, not at most 210000.000 in all",
+    ]
+  })
+}
+
 test "a unit in another case is the same unit" {
   with_server(() => {
     ann = add_clerk("ann")
