@@ -2,9 +2,10 @@ import ./balances
 import ./deadlines
 import ./documents { Line }
 import ./limits
-import ./samples { DrawnLine, DrawnLines, Spelling, on, tea_terms }
+import ./samples { DrawnLine, DrawnLines, Few, Spelling, on, tea_terms }
 import ./schedule
 import ./terms { Terms }
+import ./values { Amount }
 
 data DrawnCredit { tea: Spelling, pepper: Spelling, has_instalments: Bool, allows_partial: Bool }
 
@@ -57,6 +58,38 @@ fn shipments_of(sets: [DrawnSet], line: fn(DrawnLine) -> Line) -> List<Shipment>
     presented_on = if set.is_presented { some(on(shipped)) } else { none }
     Shipment { id, reference: "S{id}", documents, presented_on }
   })
+}
+
+// The invoices of the sets at these positions are in yen.
+fn in_yen(take all: List<Shipment>, positions: [Few], total: Amount) -> List<Shipment> {
+  for edit each in all {
+    if positions.any(at => at == each.id) and edit each.documents.invoice is some(invoice) {
+      invoice.currency = "JPY"
+      invoice.total = total
+    }
+  }
+
+  all
+}
+
+test "how much an invoice in another currency is for changes no limit, balance or deadline" (
+  credit: DrawnCredit,
+  sets: DrawnSets,
+  positions: List<Few>,
+) {
+  asked = credit.terms()
+  all = shipments_of(sets, drawn => drawn.line())
+  (small, large) = (in_yen(all, positions, 1), in_yen(all, positions, 1_000_000))
+  for at in 0..sets.size {
+    expect limits.discrepancies(asked, small, small[at])
+      == limits.discrepancies(asked, large, large[at])
+    expect schedule.discrepancies(asked, small, small[at])
+      == schedule.discrepancies(asked, large, large[at])
+  }
+
+  today = on("02-26")
+  expect balances.balance(asked, small, today) == balances.balance(asked, large, today)
+  expect deadlines.deadlines(asked, small, today) == deadlines.deadlines(asked, large, today)
 }
 
 test "a line in another unit adds nothing to any total, instalment, balance or deadline" (
