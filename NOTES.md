@@ -1,7 +1,6 @@
 # Notes
 
 ## Open questions for the owner
-- **Is a currency a unit, for rule 8?** We assume not. An open set whose invoice is in another currency has a discrepancy and can't be presented, but its total uses up the credit's value as it stands, until it's corrected or canceled.
 - **Should a price per KG be compared with the credit's price per MT?** The ticket's case 5 lists that as a discrepancy, so we compare unit prices whatever the line's unit, and take rule 8 to be about quantities.
 - **Should an amendment that gives the same field of some goods twice be refused?** It may be a mistyped code. Today it's taken, and the later one counts.
 
@@ -13,7 +12,7 @@
 5. What went to the bank stays on record as it was checked.
 6. We're never told that we can ship more than the credit has left, and the next deadline never skips an earlier one.
 7. Only the forwarder's own clerks can see or change a credit.
-8. A figure in one unit is never counted as, or compared with, a figure in another.
+8. A figure in one unit is never counted as, or compared with, a figure in another. That goes for totals in a currency too.
 
 ## Other rules
 **Credits and amendments**
@@ -34,12 +33,12 @@
 - Days are Singapore's, and a deadline includes its last day. Documents are due 21 days after shipment unless the credit says otherwise, and never after the expiry.
 - Words have to match, apart from case and spacing. A document needn't quote the credit's number, and documents only conflict on what both of them say.
 - An invoice's line may be rounded either way to the currency's smallest coin. Its total has to be exact.
-- A set's value is its invoice's total. Its quantity of some goods is the largest that any of its documents gives in the credit's unit. That holds for a presented set too, whatever discrepancies were recorded.
+- A set's value is its invoice's total, or nothing if that's in another currency than the credit's. Its quantity of some goods is the largest that any of its documents gives in the credit's unit. That holds for a presented set too, whatever discrepancies were recorded.
 - Units match apart from case and spacing. A line in another unit than the credit's is a discrepancy, and adds nothing to a total, an instalment, a short shipment, the balance or the deadlines.
 - Two documents' quantities of some goods are compared only when all their lines for those goods are in one unit, whichever it is.
 - Currencies and units are never converted, so a set can only be presented with an invoice in the credit's own.
 - A `plus` tolerance limits the totals, and the goods' also limits each instalment. A `minus` only applies to an instalment, or where partial shipments aren't allowed.
-- Where partial shipments aren't allowed, one set carries the whole credit or the whole instalment. A second set is a discrepancy, even after an amendment has raised the quantity. An earlier set with no value, and only the credit's goods in other units, doesn't count as a first.
+- Where partial shipments aren't allowed, one set carries the whole credit or the whole instalment. A second set is a discrepancy, even after an amendment has raised the quantity. An earlier set that's invoiced for nothing, and has only the credit's goods in other units, doesn't count as a first.
 - A set only counts toward an instalment once its transport document gives a day in that window. Until then it uses up the credit's totals alone.
 - An instalment that's short when its window closes is a discrepancy in every later shipment, and nothing more is offered for shipping, until an amendment changes the windows.
 - A set whose excess over a tolerance is waived is marked `waived`, and never `clean`. The limit stays where it was for every later set.

@@ -2,7 +2,7 @@
 
 An HTTP service on Postgres that checks each partial shipment's documents against a letter of credit and its accepted amendments, before they go to the bank. It lists every discrepancy, what can still be shipped and which deadline comes next. It checks what clerks type in, for an invoice, a packing list and a transport document. NOTES.md has the open questions and the finer rules.
 
-Units are never converted. A line in another unit than the credit's is a discrepancy, and adds to no quantity. So if no document gives some goods in the credit's unit, the set counts for none of them, and the balance may offer goods that it has already shipped. Its value still counts, and it can't be presented with such an invoice.
+Units are never converted. A line in another unit than the credit's is a discrepancy, and adds to no quantity. So if no document gives some goods in the credit's unit, the set counts for none of them, and the balance may offer goods that it has already shipped. Its value still counts, and it can't be presented with such an invoice. Currencies go likewise: an invoice in another one uses up its goods but none of the credit's value, and can't be presented.
 
 ## Running it
 It needs Postgres 14 or later to be installed.
@@ -88,7 +88,7 @@ The proofs are about the rows that were read, and what's handed over to be shown
 
 **The balance and the deadlines**
 - Their routes work from the terms in force, all of the credit's shipments and today's date.
-- The `presented`, `open` and `remaining` value and quantities count every set, and a line in another unit adds to no quantity.
+- The `presented`, `open` and `remaining` value and quantities count every set, but a line in another unit adds to no quantity, and an invoice in another currency to no value.
 - Each line of goods' `can_ship` fits within the quantity's tolerance on top of all shipments, and what it costs at the credit's price fits the remaining value. Each line is taken by itself, and goods with no price cost nothing. Each window's share is no more than that, and fits its instalment's tolerance.
 - Nothing is offered after the expiry or a missed instalment. Otherwise, while there's value left and partial shipments are allowed, each window's share is the most that fits. What's offered where they aren't allowed, how `can_ship` adds up several instalments, and `stopped_by` are only tested.
 - Every open set's last day for presentation is listed as upcoming or overdue. So is the expiry until it passes, and so is each window that hasn't closed, if it has room for more or an open set's goods haven't left. `next` is the earliest that hasn't passed. Where partial shipments aren't allowed, finding the windows that have room is only tested, and so is leaving out a full one.

@@ -5,7 +5,7 @@ import ./schedule { due_in, has_missed_none, is_by_instalments }
 import ./shipments { Shipment }
 import ./terms { Goods, Terms, Window }
 import ./usage { Usage, quantity_in, shipped_in, total_of, value_in }
-import ./values { Code, Measure, Money, Name, Rate, Units }
+import ./values { Code, Currency, Measure, Money, Name, Rate, Units }
 
 // Why nothing more can be shipped cleanly, whatever is left.
 pub type Stop =
@@ -37,21 +37,23 @@ pub data Balance is Json {
   windows: List<WindowLeft>,  // Those that haven't closed.
 }
 
-pub fn balance(asked: Terms, all: [Shipment], today: Date) -> Balance {
+pub fn balance(asked: Terms, currency: Currency, all: [Shipment], today: Date) -> Balance {
   proved require asked.is_unambiguous()
 
   // The value on offer, and each quantity, fits within its tolerance on top of every shipment.
   claim result.value.remaining == 0
-    or all.sum(each => value_in(each.documents)) + result.value.remaining <= asked.most_value()
+    or all.sum(each => value_in(each.documents, currency)) + result.value.remaining
+      <= asked.most_value()
   claim result.goods.size == asked.goods.size
     and every at in 0..asked.goods.size { fits(all, asked.goods[at], result.goods[at].can_ship) }
   claim every at in 0..asked.goods.size { adds_up(all, asked.goods[at], result.goods[at]) }
-  claim value_adds_up(asked, all, result.value)
+  claim value_adds_up(asked, currency, all, result.value)
 
   // What each quantity on offer would cost fits within the value's tolerance too.
   claim every at in 0..asked.goods.size {
     offered = result.goods[at].can_ship
-    offered == 0 or (offered > 0 and is_paid_for(asked, all, asked.goods[at], offered.units))
+    offered == 0
+      or (offered > 0 and is_paid_for(asked, currency, all, asked.goods[at], offered.units))
   }
 
   // Each window that hasn't closed is shown, and its share fits within its instalment's tolerance.
@@ -65,20 +67,22 @@ pub fn balance(asked: Terms, all: [Shipment], today: Date) -> Balance {
   }
 
   // Nothing is held back: a thousandth more than a window's share would break a limit.
-  claim if is_running(asked, all, today) {
-    every at, window in open_windows { offers_all(asked, all, window, result.windows[at]) }
+  claim if is_running(asked, currency, all, today) {
+    every at, window in open_windows {
+      offers_all(asked, currency, all, window, result.windows[at])
+    }
   }
 
   used = usage.of_all(all)
   presented = usage.of_all(all.filter(each => each.is_presented()))
   value = ValueLeft {
     most: asked.most_value(),
-    presented: presented.value,
-    open: used.value - presented.value,
-    remaining: max(asked.most_value() - used.value, 0),
+    presented: presented.value(currency),
+    open: used.value(currency) - presented.value(currency),
+    remaining: max(asked.most_value() - used.value(currency), 0),
   }
 
-  stopped_by = stop(asked, all, used, today)
+  stopped_by = stop(asked, currency, all, used, today)
   coming = asked.windows.filter(window => window.closes_on >= today)
   rooms =
     coming.map(window => if stopped_by is none { room_in(asked, all, window) } else { Usage {} })
@@ -94,25 +98,26 @@ pub fn balance(asked: Terms, all: [Shipment], today: Date) -> Balance {
   prove identical(coming, open_windows)
   prove every at in 0..coming.size {
     shows(asked, all, goods, coming[at], windows[at])
-      and (not is_running(asked, all, today) or offers_all(asked, all, coming[at], windows[at]))
+      and (not is_running(asked, currency, all, today)
+        or offers_all(asked, currency, all, coming[at], windows[at]))
   } by {
     prove every line, each in asked.goods {
       windows[at].can_ship.get(each.code) is some(share)
         and share <= goods[line].can_ship
         and (share == 0 or (share > 0 and fits_window(asked, all, coming[at], each, share.units)))
-        and not (is_running(asked, all, today)
-          and has_room(asked, all, coming[at], each, share.units + 1))
+        and not (is_running(asked, currency, all, today)
+          and has_room(asked, currency, all, coming[at], each, share.units + 1))
     } by {
       spec (left, room) = (goods[line], rooms[at].quantity(each.measure()))
       prove goods.has(left) and Measure(left.code, left.unit) == each.measure()
       prove windows[at].can_ship.get(each.code) == min(left.can_ship, room)
       prove left.can_ship >= 0 and room >= 0
       prove stopped_by is not none or is_room(asked, all, coming[at], each, room.units)
-      prove if is_running(asked, all, today) { stopped_by is none }
+      prove if is_running(asked, currency, all, today) { stopped_by is none }
       prove left.remaining == max(each.most() - total_of(all, each), 0)
       prove left.can_ship == left.remaining
         or room <= left.can_ship
-        or not is_paid_for(asked, all, each, left.can_ship.units + 1)
+        or not is_paid_for(asked, currency, all, each, left.can_ship.units + 1)
     }
   }
 
@@ -134,19 +139,26 @@ spec fn adds_up(all: [Shipment], goods: Goods, left: GoodsLeft) -> Bool {
     and left.remaining == max(goods.most() - total, 0)
 }
 
-spec fn value_adds_up(asked: Terms, all: [Shipment], left: ValueLeft) -> Bool {
-  total = all.sum(each => value_in(each.documents))
-  left.presented
-      == all.filter(each => each.presented_on is not none).sum(each => value_in(each.documents))
+spec fn value_adds_up(asked: Terms, currency: Currency, all: [Shipment], left: ValueLeft) -> Bool {
+  total = all.sum(each => value_in(each.documents, currency))
+  left.presented == all
+      .filter(each => each.presented_on is not none)
+      .sum(each => value_in(each.documents, currency))
     and left.presented + left.open == total
     and left.remaining == max(asked.most_value() - total, 0)
 }
 
 // Whether the value has room for this many thousandths of the goods, at the credit's price. The
 // cost is in billionths, so nothing is rounded.
-spec fn is_paid_for(asked: Terms, all: [Shipment], goods: Goods, thousandths: Int) -> Bool {
+spec fn is_paid_for(
+  asked: Terms,
+  currency: Currency,
+  all: [Shipment],
+  goods: Goods,
+  thousandths: Int,
+) -> Bool {
   cost = thousandths * (goods.unit_price?.units else 0)
-  all.sum(each => value_in(each.documents)).units * 1_000_000 + cost
+  all.sum(each => value_in(each.documents, currency)).units * 1_000_000 + cost
     <= asked.most_value().units * 1_000_000
 }
 
@@ -178,10 +190,16 @@ spec fn fits_window(
   not is_by_instalments(asked) or goods.tolerance.is_within(total, due_in(window, goods))
 }
 
-spec fn offers_all(asked: Terms, all: [Shipment], window: Window, left: WindowLeft) -> Bool {
+spec fn offers_all(
+  asked: Terms,
+  currency: Currency,
+  all: [Shipment],
+  window: Window,
+  left: WindowLeft,
+) -> Bool {
   every goods in asked.goods {
     left.can_ship.get(goods.code) is some(share)
-      and not has_room(asked, all, window, goods, share.units + 1)
+      and not has_room(asked, currency, all, window, goods, share.units + 1)
   }
 }
 
@@ -189,33 +207,34 @@ spec fn offers_all(asked: Terms, all: [Shipment], window: Window, left: WindowLe
 // limit.
 pub spec fn has_room(
   asked: Terms,
+  currency: Currency,
   all: [Shipment],
   window: Window,
   goods: Goods,
   thousandths: Int,
 ) -> Bool {
   goods.tolerance.is_within(total_of(all, goods).units + thousandths, goods.quantity.units)
-    and is_paid_for(asked, all, goods, thousandths)
+    and is_paid_for(asked, currency, all, goods, thousandths)
     and fits_window(asked, all, window, goods, thousandths)
 }
 
 // The credit can take one more partial shipment, if a window has room for it.
-pub spec fn is_running(asked: Terms, all: [Shipment], today: Date) -> Bool {
+pub spec fn is_running(asked: Terms, currency: Currency, all: [Shipment], today: Date) -> Bool {
   asked.allows_partial_shipments
     and today <= asked.expires_on
     and has_missed_none(asked, all, today)
-    and all.sum(each => value_in(each.documents)) < asked.most_value()
+    and all.sum(each => value_in(each.documents, currency)) < asked.most_value()
 }
 
-fn stop(asked: Terms, all: [Shipment], used: Usage, today: Date) -> Stop? {
-  proved require used.value == all.sum(each => value_in(each.documents))
+fn stop(asked: Terms, currency: Currency, all: [Shipment], used: Usage, today: Date) -> Stop? {
+  proved require used.value(currency) == all.sum(each => value_in(each.documents, currency))
   claim if result is none {
     today <= asked.expires_on
       and has_missed_none(asked, all, today)
-      and used.value < asked.most_value()
+      and used.value(currency) < asked.most_value()
   }
 
-  claim if is_running(asked, all, today)
+  claim if is_running(asked, currency, all, today)
       and asked.windows.any(window => window.closes_on >= today) {
     result is none
   }
@@ -229,7 +248,7 @@ fn stop(asked: Terms, all: [Shipment], used: Usage, today: Date) -> Stop? {
     return :no_partial_shipments
   }
 
-  if used.value >= asked.most_value() { :value_used_up } else { none }
+  if used.value(currency) >= asked.most_value() { :value_used_up } else { none }
 }
 
 // Returns the quantities that the window itself has room for, whatever the credit's totals leave.

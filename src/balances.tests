@@ -3,7 +3,7 @@ import ./samples { instalment_terms, on, open_set, presented_set, tea_credit, te
 import ./values { Quantity }
 
 test "open and presented sets both use up the credit" {
-  left = balance(tea_terms(), [presented_set(1, 400), open_set(2, 250)], on("03-01"))
+  left = balance(tea_terms(), "USD", [presented_set(1, 400), open_set(2, 250)], on("03-01"))
   expect left.value == ValueLeft { most: 13_200, presented: 4_000, open: 2_500, remaining: 6_700 }
   expect left.goods[0] == GoodsLeft {
     code: "TEA",
@@ -19,7 +19,7 @@ test "open and presented sets both use up the credit" {
 }
 
 test "no more can be shipped than the remaining value pays for" {
-  left = balance(Terms { ..tea_terms(), amount: 5_000 }, [open_set(1, 400)], on("03-01"))
+  left = balance(Terms { ..tea_terms(), amount: 5_000 }, "USD", [open_set(1, 400)], on("03-01"))
   expect left.goods[0].remaining == 700 and left.goods[0].can_ship == 150
 }
 
@@ -27,20 +27,20 @@ test "what the value pays for is rounded down, and goods that cost nothing aren'
   (price, kilos) = each((values.UnitPrice(3), Units(333.333)), (values.UnitPrice(0), Units(1_100)))
   var asked = Terms { ..tea_terms(), amount: 1_000, amount_tolerance: terms.Tolerance {} }
   asked.goods[0].unit_price = price
-  expect balance(asked, [], on("03-01")).goods[0].can_ship == kilos
+  expect balance(asked, "USD", [], on("03-01")).goods[0].can_ship == kilos
 }
 
 test "without partial shipments, an instalment that has a set has no more room" {
   asked = Terms { ..instalment_terms(), allows_partial_shipments: false }
-  left = balance(asked, [open_set(1, 380)], on("02-28"))
+  left = balance(asked, "USD", [open_set(1, 380)], on("02-28"))
   expect left.windows.map(window => window.can_ship["TEA"]) == [0, 660]
 }
 
 test "each instalment has its own room, and what a closed one left is lost" {
-  february = balance(instalment_terms(), [open_set(1, 380)], on("02-28"))
+  february = balance(instalment_terms(), "USD", [open_set(1, 380)], on("02-28"))
   expect february.windows.map(window => window.can_ship["TEA"]) == [60, 660]
   expect february.goods[0].can_ship == 720
-  march = balance(instalment_terms(), [open_set(1, 380)], on("03-01"))
+  march = balance(instalment_terms(), "USD", [open_set(1, 380)], on("03-01"))
   expect march.windows.size == 1
     and march.goods[0].remaining == 720
     and march.goods[0].can_ship == 660
@@ -59,7 +59,7 @@ test "nothing can be shipped once something has stopped the credit" {
     ),
     (tea_terms(), Quantity(1_400), "03-01", Stop.value_used_up),
   )
-  left = balance(asked, [presented_set(1, kilos)], on(today))
+  left = balance(asked, "USD", [presented_set(1, kilos)], on(today))
   expect left.stopped_by == wanted and left.goods.all(goods => goods.can_ship == 0)
 }
 
@@ -75,7 +75,7 @@ test "what's offered can be shipped cleanly, and a kilo more can't" (
   base = if is_by_instalments { instalment_terms() } else { tea_terms() }
   asked = Terms { ..base, amount: values.Amount(amount * 100) }
   earlier = [presented_set(1, Quantity(february)), open_set(2, Quantity(march), "03-01")]
-  offered = balance(asked, earlier, on("03-05")).goods[0].can_ship
+  offered = balance(asked, "USD", earlier, on("03-05")).goods[0].can_ship
   for extra in [0, 1] {
     next = open_set(3, offered + Units(extra), "03-05")
     found = checks.discrepancies_of(tea_credit(earlier + [next], asked), next, on("03-05"))

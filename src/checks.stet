@@ -35,8 +35,8 @@ pub fn discrepancies_of(credit: Credit, shipment: Shipment, day: Date) -> List<D
   against_credit.discrepancies(credit, asked, shipment.documents)
     + between_documents.discrepancies(shipment.documents)
     + dates.discrepancies(asked, shipment.documents, day)
-    + limits.discrepancies(asked, credit.shipments, shipment)
-    + schedule.discrepancies(asked, credit.shipments, shipment)
+    + limits.discrepancies(asked, credit.currency, credit.shipments, shipment)
+    + schedule.discrepancies(asked, credit.currency, credit.shipments, shipment)
 }
 
 // It's clean under the credit's original terms with its accepted amendments, and no others.
@@ -54,9 +54,10 @@ pub spec fn is_clean(credit: Credit, asked: Terms, shipment: Shipment, day: Date
   against_credit.meets_terms(credit, asked, shipment.documents)
     and between_documents.agree(shipment.documents)
     and dates.is_in_time(asked, shipment.documents, day)
-    and limits.is_within_tolerances(asked, credit.shipments, shipment)
+    and limits.is_within_tolerances(asked, credit.currency, credit.shipments, shipment)
     and schedule.keeps_to_instalments(asked, credit.shipments, shipment)
-    and (asked.allows_partial_shipments or schedule.is_whole(asked, credit.shipments, shipment))
+    and (asked.allows_partial_shipments
+      or schedule.is_whole(asked, credit.currency, credit.shipments, shipment))
 }
 
 // A presented set counts against the credit for good, and nothing here converts its figures. An

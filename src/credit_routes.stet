@@ -111,32 +111,39 @@ fn show_credit(clerk: Clerk, edit tx: Tx, credit_id: Int) -> CreditView {
 
 fn show_balance(clerk: Clerk, edit tx: Tx, credit_id: Int) -> Balance {
   claim if succeeds {
-    any balances.balance(asked, all, day) returned left {
-      identical(result, left) and is_current(credit_id, asked, all, day)
+    any balances.balance(asked, currency, all, day) returned left {
+      identical(result, left) and is_current(credit_id, asked, currency, all, day)
     }
   }
 
   credit = stored.credit(clerk, edit tx, credit_id)
-  balances.balance(credit.terms(), credit.shipments, calendar.today())
+  balances.balance(credit.terms(), credit.currency, credit.shipments, calendar.today())
 }
 
 fn show_deadlines(clerk: Clerk, edit tx: Tx, credit_id: Int) -> Deadlines {
   claim if succeeds {
-    any deadlines.deadlines(asked, all, day) returned due {
-      identical(result, due) and is_current(credit_id, asked, all, day)
+    any deadlines.deadlines(asked, currency, all, day) returned due {
+      identical(result, due) and is_current(credit_id, asked, currency, all, day)
     }
   }
 
   credit = stored.credit(clerk, edit tx, credit_id)
-  deadlines.deadlines(credit.terms(), credit.shipments, calendar.today())
+  deadlines.deadlines(credit.terms(), credit.currency, credit.shipments, calendar.today())
 }
 
-// They're this credit's terms in force, all of its shipments, and today's date.
-spec fn is_current(credit_id: Int, asked: Terms, all: [Shipment], day: Date) -> Bool {
+// They're this credit's terms in force, its currency, all of its shipments, and today's date.
+spec fn is_current(
+  credit_id: Int,
+  asked: Terms,
+  currency: Currency,
+  all: [Shipment],
+  day: Date,
+) -> Bool {
   (any calendar.today returned today { day == today })
     and any stored.credit(_, _, id) returned credit {
       id == credit_id
         and is_in_force(credit.original_terms, credit.amendments, asked)
+        and currency == credit.currency
         and identical(all, credit.shipments)
     }
 }

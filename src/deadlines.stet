@@ -5,6 +5,7 @@ import ./balances { has_room, is_running }
 import ./dates { is_late }
 import ./shipments { Shipment }
 import ./terms { Terms, Window }
+import ./values { Currency }
 
 pub type Kind = ship | present | expiry
 
@@ -17,7 +18,7 @@ pub data Deadlines is Json {
   overdue: List<Deadline>,   // Open sets that are already late.
 }
 
-pub fn deadlines(asked: Terms, all: [Shipment], today: Date) -> Deadlines {
+pub fn deadlines(asked: Terms, currency: Currency, all: [Shipment], today: Date) -> Deadlines {
   proved require asked.is_unambiguous()
 
   // None is left out, and none is made up.
@@ -31,7 +32,7 @@ pub fn deadlines(asked: Terms, all: [Shipment], today: Date) -> Deadlines {
   }
 
   claim every window in asked.windows {
-    if is_needed(asked, all, window, today) {
+    if is_needed(asked, currency, all, window, today) {
       result.upcoming.has(Deadline { kind: :ship, on: window.closes_on })
     }
   }
@@ -44,13 +45,13 @@ pub fn deadlines(asked: Terms, all: [Shipment], today: Date) -> Deadlines {
 
   // The harm: a clerk who waits until the next deadline's day has missed nothing by waiting.
   claim match result.next {
-    some(next) => misses_nothing(asked, all, today, next.on)
+    some(next) => misses_nothing(asked, currency, all, today, next.on)
     none => today > asked.expires_on
   }
 
   for_sets = for_presenting(asked, all)
   expiry = Deadline { kind: :expiry, on: asked.expires_on }
-  coming = upcoming(for_shipping(asked, all, today) + for_sets + [expiry], today)
+  coming = upcoming(for_shipping(asked, currency, all, today) + for_sets + [expiry], today)
   overdue = for_sets.filter(each => each.on < today).sorted_by(each => each.on)
   prove every each in for_sets {
     if each.on < today { overdue.has(each) } else { coming.has(each) and coming[0].on <= each.on }
@@ -82,18 +83,29 @@ fn for_presenting(asked: Terms, all: [Shipment]) -> List<Deadline> {
 }
 
 // A window matters while it has room, or while a set has been entered whose goods haven't left.
-fn for_shipping(asked: Terms, all: [Shipment], today: Date) -> List<Deadline> {
+fn for_shipping(asked: Terms, currency: Currency, all: [Shipment], today: Date) -> List<Deadline> {
   proved require asked.is_unambiguous()
 
   claim every each in result { each.kind == :ship and is_real(asked, all, each) }
   claim every window in asked.windows {
-    if is_needed(asked, all, window, today) {
+    if is_needed(asked, currency, all, window, today) {
       result.has(Deadline { kind: :ship, on: window.closes_on })
     }
   }
 
   is_waiting = all.any(each => not each.is_presented() and not each.documents.is_shipped_by(today))
-  balances.balance(asked, all, today).windows
+  left = balances.balance(asked, currency, all, today)
+
+  // Each window that's needed has its place in the balance, which shows any room that it has.
+  spec coming = asked.windows.filter(window => window.closes_on >= today)
+  prove every at, window in coming {
+    if is_needed(asked, currency, all, window, today) {
+      left.windows[at].closes_on == window.closes_on
+        and (is_waiting or left.windows[at].can_ship.any((_, quantity) => quantity > 0))
+    }
+  }
+
+  left.windows
     .filter(window => is_waiting or window.can_ship.any((_, quantity) => quantity > 0))
     .map(window => Deadline { kind: :ship, on: window.closes_on })
 }
@@ -116,11 +128,17 @@ spec fn is_for(asked: Terms, set: Shipment, deadline: Deadline) -> Bool {
 }
 
 // The window hasn't closed, and either a set's goods are still to leave or there's room for more.
-spec fn is_needed(asked: Terms, all: [Shipment], window: Window, today: Date) -> Bool {
+spec fn is_needed(
+  asked: Terms,
+  currency: Currency,
+  all: [Shipment],
+  window: Window,
+  today: Date,
+) -> Bool {
   is_waiting = any set in all { set.presented_on is none and not has_left(set, today) }
 
-  can_take_more = is_running(asked, all, today)
-    and any goods in asked.goods { has_room(asked, all, window, goods, 1) }
+  can_take_more = is_running(asked, currency, all, today)
+    and any goods in asked.goods { has_room(asked, currency, all, window, goods, 1) }
   window.closes_on >= today and (is_waiting or can_take_more)
 }
 
@@ -128,10 +146,16 @@ spec fn has_left(set: Shipment, today: Date) -> Bool {
   set.documents.transport_document is some(bill) and bill.shipped_on <= today
 }
 
-spec fn misses_nothing(asked: Terms, all: [Shipment], today: Date, until: Date) -> Bool {
+spec fn misses_nothing(
+  asked: Terms,
+  currency: Currency,
+  all: [Shipment],
+  today: Date,
+  until: Date,
+) -> Bool {
   (today > asked.expires_on or until <= asked.expires_on)
     and (every window in asked.windows {
-      not is_needed(asked, all, window, today) or until <= window.closes_on
+      not is_needed(asked, currency, all, window, today) or until <= window.closes_on
     })
     and every set in all {
       if set.presented_on is none and not is_late(asked, set.documents, today) {

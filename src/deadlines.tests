@@ -5,52 +5,53 @@ fn outline(list: [Deadline]) -> List<Text> { list.map(each => "{each.kind.name} 
 
 test "the earliest deadline comes next, up to and including its day" {
   sets = [open_set(1, 100, "02-25"), open_set(2, 100, "02-10"), presented_set(3, 100, "02-09")]
-  found = deadlines(tea_terms(), sets, on("03-03"))
+  found = deadlines(tea_terms(), "USD", sets, on("03-03"))
   expect found.next == Deadline { kind: :present, on: on("03-03"), shipment_id: 2 }
   expect outline(found.upcoming)
     == ["present 2027-03-03", "present 2027-03-18", "ship 2027-04-15", "expiry 2027-04-30"]
   expect found.overdue.is_empty()
 
-  later = deadlines(tea_terms(), sets, on("03-04"))
+  later = deadlines(tea_terms(), "USD", sets, on("03-04"))
   expect later.next?.on == on("03-18") and outline(later.overdue) == ["present 2027-03-03"]
 }
 
 test "no set is due after the expiry, and nothing comes after that" {
   sets = [open_set(1, 100, "04-15")]
-  expect outline(deadlines(tea_terms(), sets, on("04-16")).upcoming)
+  expect outline(deadlines(tea_terms(), "USD", sets, on("04-16")).upcoming)
     == ["present 2027-04-30", "expiry 2027-04-30"]
-  expect deadlines(tea_terms(), sets, on("05-01")).next is none
+  expect deadlines(tea_terms(), "USD", sets, on("05-01")).next is none
 }
 
 test "a full window stops mattering, unless goods are still to leave" {
   full = presented_set(1, 440)
-  expect deadlines(instalment_terms(), [full], on("02-26")).next?.on == on("03-31")
+  expect deadlines(instalment_terms(), "USD", [full], on("02-26")).next?.on == on("03-31")
 
   invoiced = Documents { ..tea_documents(660), transport_document: none }
   waiting = Shipment { ..open_set(2, 0), documents: invoiced }
-  expect outline(deadlines(instalment_terms(), [full, waiting], on("03-02")).upcoming)[0]
+  expect outline(deadlines(instalment_terms(), "USD", [full, waiting], on("03-02")).upcoming)[0]
     == "ship 2027-03-31"
 }
 
 test "goods whose transport document is dated after today are still to leave" {
   // It's a carrier's draft, for a sailing inside the window or one that has slipped past it.
   draft = open_set(1, 1_320, each("04-14", "04-18"))
-  expect deadlines(tea_terms(), [draft], on("04-10")).next
+  expect deadlines(tea_terms(), "USD", [draft], on("04-10")).next
     == Deadline { kind: :ship, on: on("04-15") }
-  expect deadlines(tea_terms(), [open_set(1, 1_320, "04-10")], on("04-10")).next?.kind == :present
+  expect deadlines(tea_terms(), "USD", [open_set(1, 1_320, "04-10")], on("04-10")).next?.kind
+    == :present
 }
 
 // The claims only know of room where partial shipments are allowed.
 test "without partial shipments, a window is due until its one set has been entered" {
   whole = Terms { ..tea_terms(), allows_partial_shipments: false }
-  expect outline(deadlines(whole, [], on("03-01")).upcoming)
+  expect outline(deadlines(whole, "USD", [], on("03-01")).upcoming)
     == ["ship 2027-04-15", "expiry 2027-04-30"]
-  expect outline(deadlines(whole, [presented_set(1, 950)], on("03-01")).upcoming)
+  expect outline(deadlines(whole, "USD", [presented_set(1, 950)], on("03-01")).upcoming)
     == ["expiry 2027-04-30"]
 
   monthly = Terms { ..instalment_terms(), allows_partial_shipments: false }
-  expect deadlines(monthly, [], on("02-26")).next?.on == on("02-28")
-  expect deadlines(monthly, [presented_set(1, 380)], on("02-26")).next?.on == on("03-31")
+  expect deadlines(monthly, "USD", [], on("02-26")).next?.on == on("02-28")
+  expect deadlines(monthly, "USD", [presented_set(1, 380)], on("02-26")).next?.on == on("03-31")
 }
 
 test "deadlines on the same day are all listed, and the overdue ones start with the earliest" {
@@ -61,7 +62,7 @@ test "deadlines on the same day are all listed, and the overdue ones start with 
     open_set(3, 1, "03-02"),
     open_set(4, 1, "03-01"),
   ]
-  found = deadlines(asked, sets, on("04-15"))
+  found = deadlines(asked, "USD", sets, on("04-15"))
   expect outline(found.upcoming)
     == ["ship", "present", "present", "expiry"].map(kind => "{kind} 2027-04-15")
   expect outline(found.overdue) == ["present 2027-03-22", "present 2027-03-23"]

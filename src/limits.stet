@@ -3,15 +3,21 @@ import ./discrepancies { Discrepancy }
 import ./shipments { Shipment }
 import ./terms { Goods, Terms }
 import ./usage { quantity_in, value_in }
+import ./values { Currency }
 
-pub fn discrepancies(asked: Terms, all: [Shipment], shipment: Shipment) -> List<Discrepancy> {
-  claim result.is_empty() == is_within_tolerances(asked, all, shipment)
+pub fn discrepancies(
+  asked: Terms,
+  currency: Currency,
+  all: [Shipment],
+  shipment: Shipment,
+) -> List<Discrepancy> {
+  claim result.is_empty() == is_within_tolerances(asked, currency, all, shipment)
 
   ahead = usage.of_all(all.filter(other => other.is_ahead_of(shipment)))
   own = usage.of_set(shipment.documents)
   var found = List<Discrepancy>()
 
-  value = ahead.value + own.value
+  value = ahead.value(currency) + own.value(currency)
   if value > asked.most_value() {
     expected = "at most {asked.most_value()} in all"
     found.push(Discrepancy { kind: :over_value, expected, found: "{value} in all" })
@@ -34,9 +40,15 @@ pub fn discrepancies(asked: Terms, all: [Shipment], shipment: Shipment) -> List<
 }
 
 // The rule, in exact arithmetic on the documents' own figures.
-pub spec fn is_within_tolerances(asked: Terms, all: [Shipment], shipment: Shipment) -> Bool {
+pub spec fn is_within_tolerances(
+  asked: Terms,
+  currency: Currency,
+  all: [Shipment],
+  shipment: Shipment,
+) -> Bool {
   earlier = counted_before(all, shipment)
-  value = earlier.sum(other => value_in(other.documents)) + value_in(shipment.documents)
+  value = earlier.sum(other => value_in(other.documents, currency))
+    + value_in(shipment.documents, currency)
   asked.amount_tolerance.is_within(value.units, asked.amount.units) and every goods in asked.goods {
     own = quantity_in(shipment.documents, goods)
     quantity = earlier.sum(other => quantity_in(other.documents, goods)) + own
@@ -55,57 +67,67 @@ pub spec fn counted_before(all: [Shipment], shipment: Shipment) -> [Shipment] {
 // set passes, then all that pass, and all that are with the bank already, fit in the credit
 // together.
 
-pub proof fn passing_sets_fit_the_value(asked: Terms, all: [Shipment], one: Shipment) {
-  require all.all_distinct(each => each.id), all.has(one), passes(asked, all, one)
+pub proof fn passing_sets_fit_the_value(
+  asked: Terms,
+  currency: Currency,
+  all: [Shipment],
+  one: Shipment,
+) {
+  require all.all_distinct(each => each.id), all.has(one), passes(asked, currency, all, one)
   claim asked.amount_tolerance.is_within(
-    bound_for_bank(asked, all).sum(each => value_in(each.documents)).units,
+    bound_for_bank(asked, currency, all).sum(each => value_in(each.documents, currency)).units,
     asked.amount.units,
   )
 
   decreases all.count(each => each.id > one.id)
 
-  if all.first_where(each => each.id > one.id and passes(asked, all, each)) is some(later) {
-    passing_sets_fit_the_value(asked, all, later)
+  if all.first_where(each => each.id > one.id and passes(asked, currency, all, each))
+      is some(later) {
+    passing_sets_fit_the_value(asked, currency, all, later)
   } else {
-    adds_up_to_no_more(asked, all, one, each => value_in(each.documents).units)
+    adds_up_to_no_more(asked, currency, all, one, each => value_in(each.documents, currency).units)
   }
 }
 
 pub proof fn passing_sets_fit_the_quantity(
   asked: Terms,
+  currency: Currency,
   all: [Shipment],
   one: Shipment,
   goods: Goods,
 ) {
-  require all.all_distinct(each => each.id), all.has(one), passes(asked, all, one)
+  require all.all_distinct(each => each.id), all.has(one), passes(asked, currency, all, one)
   require asked.goods.has(goods), quantity_in(one.documents, goods) > 0
   claim goods.tolerance.is_within(
-    bound_for_bank(asked, all).sum(each => quantity_in(each.documents, goods)).units,
+    bound_for_bank(asked, currency, all).sum(each => quantity_in(each.documents, goods)).units,
     goods.quantity.units,
   )
 
   decreases all.count(each => each.id > one.id)
 
   if all.first_where(
-    each => each.id > one.id and passes(asked, all, each) and quantity_in(each.documents, goods) > 0
+    each => each.id > one.id
+      and passes(asked, currency, all, each)
+      and quantity_in(each.documents, goods) > 0
   ) is some(later) {
-    passing_sets_fit_the_quantity(asked, all, later, goods)
+    passing_sets_fit_the_quantity(asked, currency, all, later, goods)
   } else {
-    adds_up_to_no_more(asked, all, one, each => quantity_in(each.documents, goods).units)
+    adds_up_to_no_more(asked, currency, all, one, each => quantity_in(each.documents, goods).units)
   }
 }
 
-spec fn passes(asked: Terms, all: [Shipment], shipment: Shipment) -> Bool {
-  shipment.presented_on is none and is_within_tolerances(asked, all, shipment)
+spec fn passes(asked: Terms, currency: Currency, all: [Shipment], shipment: Shipment) -> Bool {
+  shipment.presented_on is none and is_within_tolerances(asked, currency, all, shipment)
 }
 
-spec fn bound_for_bank(asked: Terms, all: [Shipment]) -> [Shipment] {
-  all.filter(each => each.presented_on is not none or passes(asked, all, each))
+spec fn bound_for_bank(asked: Terms, currency: Currency, all: [Shipment]) -> [Shipment] {
+  all.filter(each => each.presented_on is not none or passes(asked, currency, all, each))
 }
 
 // The check of the last set that passes has counted all the others.
 proof fn adds_up_to_no_more(
   asked: Terms,
+  currency: Currency,
   all: [Shipment],
   last: Shipment,
   size: fn(Shipment) -> Int,
@@ -113,10 +135,11 @@ proof fn adds_up_to_no_more(
   require all.all_distinct(each => each.id), all.has(last)
   require every each in all { size(each) >= 0 }
   require every each in all {
-    each.id <= last.id or not passes(asked, all, each) or size(each) == 0
+    each.id <= last.id or not passes(asked, currency, all, each) or size(each) == 0
   }
 
-  claim bound_for_bank(asked, all).sum(size) <= counted_before(all, last).sum(size) + size(last)
+  claim bound_for_bank(asked, currency, all).sum(size)
+    <= counted_before(all, last).sum(size) + size(last)
 
   // The sets before it leave out only itself, since no other has its id.
   prove all.count(each => each.id == last.id) == 1

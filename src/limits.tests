@@ -6,7 +6,7 @@ import ./terms { Tolerance }
 import ./values { Quantity }
 
 fn found_in(all: [Shipment], index: Int, asked: Terms = tea_terms()) -> List<Text> {
-  outline(discrepancies(asked, all, all[index]))
+  outline(discrepancies(asked, "USD", all, all[index]))
 }
 
 test "a set may reach a tolerance exactly, but not pass it" {

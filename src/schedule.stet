@@ -7,13 +7,18 @@ import ./limits { counted_before }
 import ./shipments { Shipment }
 import ./terms { Goods, Terms, Window, is_in }
 import ./usage { Usage, quantity_in, shipped_in, total_of, value_in }
-import ./values { Quantity }
+import ./values { Currency, Quantity }
 
-pub fn discrepancies(asked: Terms, all: [Shipment], shipment: Shipment) -> List<Discrepancy> {
+pub fn discrepancies(
+  asked: Terms,
+  currency: Currency,
+  all: [Shipment],
+  shipment: Shipment,
+) -> List<Discrepancy> {
   proved require asked.is_unambiguous()
   claim if result.is_empty() { keeps_to_instalments(asked, all, shipment) }
   claim if result.is_empty() and not asked.allows_partial_shipments {
-    is_whole(asked, all, shipment)
+    is_whole(asked, currency, all, shipment)
   }
 
   claim if asked.allows_partial_shipments and keeps_to_instalments(asked, all, shipment) {
@@ -25,7 +30,7 @@ pub fn discrepancies(asked: Terms, all: [Shipment], shipment: Shipment) -> List<
   if not asked.has_instalments() {
     if asked.allows_partial_shipments { return [] }
     return if_partial(asked, usage.of_all(ahead), own, goods => goods.quantity)
-      + if_under_value(asked, own)
+      + if_under_value(asked, currency, own)
   }
 
   // Without a date or a window, the set has a discrepancy already, and belongs to no instalment.
@@ -52,7 +57,11 @@ fn if_partial(
   proved require asked.is_unambiguous()
   claim every goods in asked.goods { goods.measure() returns _ }
   claim if result.is_empty() {
-    earlier.value == 0 and every goods in asked.goods {
+    every currency: Currency { earlier.value(currency) == 0 }
+  }
+
+  claim if result.is_empty() {
+    every goods in asked.goods {
       earlier.quantity(goods.measure()) == 0
         and goods.tolerance.is_enough(own.quantity(goods.measure()).units, due(goods).units)
     }
@@ -78,10 +87,10 @@ fn if_partial(
   found
 }
 
-fn if_under_value(asked: Terms, own: Usage) -> List<Discrepancy> {
-  least = asked.amount_tolerance.least(asked.amount)
-  if own.value >= least { return [] }
-  [Discrepancy { kind: :under_value, expected: "at least {least}", found: "{own.value}" }]
+fn if_under_value(asked: Terms, currency: Currency, own: Usage) -> List<Discrepancy> {
+  (least, value) = (asked.amount_tolerance.least(asked.amount), own.value(currency))
+  if value >= least { return [] }
+  [Discrepancy { kind: :under_value, expected: "at least {least}", found: "{value}" }]
 }
 
 fn if_over_instalment(
@@ -188,11 +197,16 @@ pub spec fn due_in(window: Window, goods: Goods) -> Int {
 }
 
 // The set carries the whole credit or its whole instalment, and none before it carried any of that.
-pub spec fn is_whole(asked: Terms, all: [Shipment], shipment: Shipment) -> Bool {
+pub spec fn is_whole(
+  asked: Terms,
+  currency: Currency,
+  all: [Shipment],
+  shipment: Shipment,
+) -> Bool {
   (set, earlier) = (shipment.documents, counted_before(all, shipment))
   if not is_by_instalments(asked) {
-    return carry_nothing(asked, earlier)
-      and asked.amount_tolerance.is_enough(value_in(set).units, asked.amount.units)
+    return carry_nothing(asked, currency, earlier)
+      and asked.amount_tolerance.is_enough(value_in(set, currency).units, asked.amount.units)
       and every goods in asked.goods {
         goods.tolerance.is_enough(quantity_in(set, goods).units, goods.quantity.units)
       }
@@ -200,14 +214,14 @@ pub spec fn is_whole(asked: Terms, all: [Shipment], shipment: Shipment) -> Bool 
 
   every window in asked.windows {
     if set.transport_document is some(bill) and is_in(window, bill.shipped_on) {
-      carry_nothing(asked, shipped_in(window, earlier)) and every goods in asked.goods {
+      carry_nothing(asked, currency, shipped_in(window, earlier)) and every goods in asked.goods {
         goods.tolerance.is_enough(quantity_in(set, goods).units, due_in(window, goods))
       }
     }
   }
 }
 
-spec fn carry_nothing(asked: Terms, shipments: [Shipment]) -> Bool {
-  shipments.sum(each => value_in(each.documents)) == 0
+spec fn carry_nothing(asked: Terms, currency: Currency, shipments: [Shipment]) -> Bool {
+  shipments.sum(each => value_in(each.documents, currency)) == 0
     and every goods in asked.goods { total_of(shipments, goods) == 0 }
 }

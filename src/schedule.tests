@@ -4,7 +4,7 @@ import ./values { Code }
 
 // Checks the last of them.
 fn found_in(asked: Terms, all: [Shipment]) -> List<Text> {
-  outline(discrepancies(asked, all, all[all.size - 1]))
+  outline(discrepancies(asked, "USD", all, all[all.size - 1]))
 }
 
 test "without partial shipments, one set carries everything, within the tolerances" {

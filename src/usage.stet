@@ -2,34 +2,42 @@
 import ./documents { Documents, counts_for, listed, totals }
 import ./shipments { Shipment }
 import ./terms { Goods, Terms, Window, is_in }
-import ./values { Measure, Money, Units }
+import ./values { Currency, Measure, Money, Units }
 
-pub data Usage { value: Money = 0, quantities: Map<Measure, Units> = Map() }
+// No figure can be read without naming its currency or its unit.
+pub data Usage { amounts: Map<Currency, Money> = Map(), quantities: Map<Measure, Units> = Map() }
+
+pub fn Usage.value(self, currency: Currency) -> Money { @amounts.get(currency) else 0 }
 
 pub fn Usage.quantity(self, measure: Measure) -> Units { @quantities.get(measure) else 0 }
 
 // The credit's goods in another unit count for nothing, but goods that it doesn't name are still
 // a shipment.
 pub fn Usage.is_empty(self, asked: Terms) -> Bool {
+  claim if result {
+    every currency: Currency { @value(currency) == 0 }
+  }
+
   claim if result and asked.is_unambiguous() {
-    @value == 0 and every goods in asked.goods {
+    every goods in asked.goods {
       if goods.measure() returns measure { @quantity(measure) == 0 }
     }
   }
 
-  @value == 0 and @quantities.all((measure, quantity) => {
+  @amounts.all((_, amount) => amount == 0) and @quantities.all((measure, quantity) => {
     quantity == 0 or (asked.goods_of(measure.goods) is some(goods) and goods.measure() != measure)
   })
 }
 
 // If a set's documents disagree, the largest quantity in each unit counts.
 pub fn of_set(set: Documents) -> Usage {
-  claim result.value == value_in(set)
+  claim every currency: Currency { result.value(currency) == value_in(set, currency) }
   claim every goods: Goods { result.quantity(goods.measure()) == quantity_in(set, goods) }
 
   var used = Usage {}
   if set.invoice is some(invoice) {
-    used = Usage { value: invoice.total, quantities: totals(invoice.goods_lines()) }
+    used.amounts[invoice.currency] = invoice.total
+    used.quantities = totals(invoice.goods_lines())
   }
 
   if set.packing_list is some(list) { used.raise_to(totals(list.lines)) }
@@ -38,7 +46,7 @@ pub fn of_set(set: Documents) -> Usage {
 }
 
 fn Usage.raise_to(edit self, sums: Map<Measure, Units>) {
-  claim @value == old @value
+  claim identical(@amounts, old @amounts)
   claim every measure: Measure {
     if (old self).quantity(measure) >= 0 {
       @quantity(measure) == max((old self).quantity(measure), sums.get(measure) else 0)
@@ -49,7 +57,10 @@ fn Usage.raise_to(edit self, sums: Map<Measure, Units>) {
 }
 
 pub fn of_all(shipments: [Shipment]) -> Usage {
-  claim result.value == shipments.sum(each => value_in(each.documents))
+  claim every currency: Currency {
+    result.value(currency) == shipments.sum(each => value_in(each.documents, currency))
+  }
+
   claim every goods: Goods {
     result.quantity(goods.measure()) == shipments.sum(each => quantity_in(each.documents, goods))
   }
@@ -60,7 +71,11 @@ pub fn of_all(shipments: [Shipment]) -> Usage {
 }
 
 pub fn in_window(shipments: [Shipment], window: Window) -> Usage {
-  claim result.value == shipped_in(window, shipments).sum(each => value_in(each.documents))
+  claim every currency: Currency {
+    result.value(currency)
+      == shipped_in(window, shipments).sum(each => value_in(each.documents, currency))
+  }
+
   claim every goods: Goods {
     result.quantity(goods.measure()) == total_of(shipped_in(window, shipments), goods)
   }
@@ -69,18 +84,23 @@ pub fn in_window(shipments: [Shipment], window: Window) -> Usage {
 }
 
 fn Usage.add(edit self, more: Usage) {
-  claim @value == old @value + more.value
+  claim every currency: Currency {
+    @value(currency) == (old self).value(currency) + more.value(currency)
+  }
+
   claim every measure: Measure {
     @quantity(measure) == (old self).quantity(measure) + more.quantity(measure)
   }
 
-  @value += more.value
+  for currency, amount in more.amounts { @amounts[currency] = @value(currency) + amount }
   for measure, quantity in more.quantities { @quantities[measure] = @quantity(measure) + quantity }
 }
 
 // ## The same figures, straight from the documents, for claims
 
-pub spec fn value_in(set: Documents) -> Money { set.invoice?.total else 0 }
+pub spec fn value_in(set: Documents, currency: Currency) -> Money {
+  if set.invoice is some(invoice) and invoice.currency == currency { invoice.total } else { 0 }
+}
 
 pub spec fn quantity_in(set: Documents, goods: Goods) -> Units {
   opaque

@@ -81,15 +81,17 @@ test "how much an invoice in another currency is for changes no limit, balance o
   all = shipments_of(sets, drawn => drawn.line())
   (small, large) = (in_yen(all, positions, 1), in_yen(all, positions, 1_000_000))
   for at in 0..sets.size {
-    expect limits.discrepancies(asked, small, small[at])
-      == limits.discrepancies(asked, large, large[at])
-    expect schedule.discrepancies(asked, small, small[at])
-      == schedule.discrepancies(asked, large, large[at])
+    expect limits.discrepancies(asked, "USD", small, small[at])
+      == limits.discrepancies(asked, "USD", large, large[at])
+    expect schedule.discrepancies(asked, "USD", small, small[at])
+      == schedule.discrepancies(asked, "USD", large, large[at])
   }
 
   today = on("02-26")
-  expect balances.balance(asked, small, today) == balances.balance(asked, large, today)
-  expect deadlines.deadlines(asked, small, today) == deadlines.deadlines(asked, large, today)
+  expect balances.balance(asked, "USD", small, today)
+    == balances.balance(asked, "USD", large, today)
+  expect deadlines.deadlines(asked, "USD", small, today)
+    == deadlines.deadlines(asked, "USD", large, today)
 }
 
 test "a line in another unit adds nothing to any total, instalment, balance or deadline" (
@@ -100,14 +102,16 @@ test "a line in another unit adds nothing to any total, instalment, balance or d
   typed = shipments_of(sets, drawn => drawn.line())
   counted = shipments_of(sets, drawn => credit.counted(drawn))
   for at in 0..sets.size {
-    expect limits.discrepancies(asked, typed, typed[at])
-      == limits.discrepancies(asked, counted, counted[at])
-    expect schedule.discrepancies(asked, typed, typed[at])
-      == schedule.discrepancies(asked, counted, counted[at])
+    expect limits.discrepancies(asked, "USD", typed, typed[at])
+      == limits.discrepancies(asked, "USD", counted, counted[at])
+    expect schedule.discrepancies(asked, "USD", typed, typed[at])
+      == schedule.discrepancies(asked, "USD", counted, counted[at])
   }
 
   for today in [on("02-26"), on("03-02")] {
-    expect balances.balance(asked, typed, today) == balances.balance(asked, counted, today)
-    expect deadlines.deadlines(asked, typed, today) == deadlines.deadlines(asked, counted, today)
+    expect balances.balance(asked, "USD", typed, today)
+      == balances.balance(asked, "USD", counted, today)
+    expect deadlines.deadlines(asked, "USD", typed, today)
+      == deadlines.deadlines(asked, "USD", counted, today)
   }
 }
