@@ -494,6 +494,20 @@ test "waiving an excess doesn't make a set clean, cover a larger one, or raise t
   })
 }
 
+test "waiving a conflict of one kilo doesn't cover a conflict of one tonne" {
+  with_server(() => {
+    ann = add_clerk("ann")
+    in_kilos = pepper_documents(pepper(15, "KG"), [pepper(14, "KG")])
+    shipment = add_shipment(ann, add_credit(ann, pepper_terms()), "S1", in_kilos)
+    expect ann.get(shipment).text_at("discrepancies.2.kind") == "documents_conflict"
+    expect waive(ann, shipment, ann.get(shipment).text_at("discrepancies.2.id")).status() == 201
+
+    put_documents(ann, shipment, pepper_documents(pepper(15, "MT"), [pepper(14, "MT")]))
+    expect ann.get(shipment).text_at("verdict") == "discrepant"
+    expect refusal(ann.post("{shipment}/present", `{}`)) == "409 discrepant"
+  })
+}
+
 test "the buyer may waive after the set has gone, one discrepancy at a time" {
   with_server(() => {
     ann = add_clerk("ann")
