@@ -1,7 +1,9 @@
+import json
 import ./documents { Invoice, Line, PackingList, TransportDocument }
 import ./samples {
   on, open_set, outline, presented_set, tea_bill, tea_credit, tea_invoice, tea_packing_list,
 }
+import ./values { Amount, Currency, Quantity, UnitPrice }
 
 // Each of these causes one discrepancy, whichever others are made with it.
 table Mistake     | listed: Str {
@@ -74,4 +76,48 @@ test "each mistake is listed once, whatever else is wrong" (mistakes: List<Mista
 
 test "no mistake hides another" {
   expect found_with(Mistake.all).sorted() == Mistake.all.map(each => copy each.listed).sorted()
+}
+
+type Figure = Int where 0 <= it <= 3
+
+// In steps of 400 kg, 10 dollars a kilo and 5,000 dollars.
+data Figures { invoiced: Figure, packed: Figure, carried: Figure, price: Figure, total: Figure }
+
+fn Figures.documents(self) -> Documents {
+  var invoice = tea_invoice(Quantity(@invoiced * 400)), bill = tea_bill("03-01")
+  invoice.lines[0].unit_price = UnitPrice(@price * 10)
+  invoice.total = Amount(@total * 5_000)
+  bill.lines = [Line { goods: "TEA", quantity: Quantity(@carried * 400), unit: "KG" }]
+  Documents {
+    invoice,
+    packing_list: tea_packing_list(Quantity(@packed * 400)),
+    transport_document: bill,
+  }
+}
+
+// Checks the set with this unit and currency on the credit and on every document.
+fn found_in(asked: Terms, set: Documents, unit: Str, take currency: Currency) -> List<Discrepancy> {
+  relabeled = json.encode(set).replace("KG", unit).replace("USD", currency)
+  shipment = Shipment { ..open_set(1, 0), documents: json.decode<Documents>(relabeled) }
+  terms_in_unit = json.decode<Terms>(json.encode(asked).replace("KG", unit))
+  credit = Credit { ..tea_credit([shipment], terms_in_unit), currency }
+  discrepancies_of(credit, shipment, on("03-01"))
+}
+
+// A waiver covers an equal discrepancy. Here all of them are about a quantity, money or a price.
+test "a discrepancy in its figures is another one in another unit or currency" (
+  figures: Figures,
+  has_instalments: Bool,
+  allows_partial_shipments: Bool,
+) {
+  base = if has_instalments { samples.instalment_terms() } else { samples.tea_terms() }
+  (asked, set) = (Terms { ..base, allows_partial_shipments }, figures.documents())
+  in_tonnes = found_in(asked, set, "MT", "USD")
+  in_euros = found_in(asked, set, "KG", "EUR")
+  for each in found_in(asked, set, "KG", "USD") {
+    is_price = each.field == "lines.0.unit_price"
+    is_money = each.kind is :over_value | :under_value | :wrong_arithmetic
+    expect in_tonnes.has(each) == is_money
+    expect in_euros.has(each) == not (is_money or is_price)
+  }
 }
