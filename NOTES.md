@@ -42,7 +42,7 @@
 - A set only counts toward an instalment once its transport document gives a day in that window. Until then it uses up the credit's totals alone.
 - An instalment that's short when its window closes is a discrepancy in every later shipment, and nothing more is offered for shipping, until an amendment changes the windows.
 - A set whose excess over a tolerance is waived is marked `waived`, and never `clean`. The limit stays where it was for every later set.
-- A waiver stops applying if its discrepancy's facts change, as when the excess grows. One for lateness covers any later day, for that shipment and that deadline.
+- A waiver stops applying if its discrepancy's facts change, as when the excess grows, or the `unit` of its figures is another. One for lateness covers any later day, for that shipment and that deadline.
 - A reopened set still uses up the credit until it's canceled.
 - `can_ship` is for each line of goods by itself, since they share the remaining value.
 - A window's deadline is left out once nothing can be shipped in it, unless an open set's goods haven't left: it has no transport document yet, or one that's dated after today.

@@ -63,11 +63,17 @@ fn check_invoice_lines(edit listing: Listing, asked: Terms, invoice: Invoice) {
     invariant listing.items.is_empty()
       == (was_empty and every done in invoice.lines[..index] { is_as_described(asked, done) })
 
-    check_invoice_line(edit listing, asked, index, line)
+    check_invoice_line(edit listing, asked, invoice.currency, index, line)
   }
 }
 
-fn check_invoice_line(edit listing: Listing, asked: Terms, index: Int, line: InvoiceLine) {
+fn check_invoice_line(
+  edit listing: Listing,
+  asked: Terms,
+  currency: Str,
+  index: Int,
+  line: InvoiceLine,
+) {
   claim listing.items.is_empty()
     == ((old listing).items.is_empty() and is_as_described(asked, line))
 
@@ -75,8 +81,8 @@ fn check_invoice_line(edit listing: Listing, asked: Terms, index: Int, line: Inv
   field = "lines.{index}"
   check_words(edit listing, "{field}.description", goods.description, line.description, line.goods)
   if goods.unit_price is some(price) and price != line.unit_price {
-    (expected, found) = ("{price}", "{line.unit_price}")
-    listing.add(:differs_from_credit, "{field}.unit_price", expected, found, line.goods)
+    (expected, found, unit) = ("{price}", "{line.unit_price}", "{currency} per {line.unit}")
+    listing.add(:differs_from_credit, "{field}.unit_price", expected, found, line.goods, unit)
   }
 }
 

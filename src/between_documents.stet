@@ -27,13 +27,13 @@ fn in_arithmetic(invoice: Invoice) -> List<Discrepancy> {
   for index, line in invoice.lines {
     if not multiplies_out(line, values.decimal_places(invoice.currency)) {
       (field, expected) = ("lines.{index}.amount", "{line.quantity} x {line.unit_price}")
-      listing.add(:wrong_arithmetic, field, expected, "{line.amount}", line.goods)
+      listing.add(:wrong_arithmetic, field, expected, "{line.amount}", line.goods, invoice.currency)
     }
   }
 
   total = invoice.lines.sum(line => line.amount) + invoice.charges - invoice.discount
   if total != invoice.total {
-    listing.add(:wrong_arithmetic, "total", "{total}", "{invoice.total}")
+    listing.add(:wrong_arithmetic, "total", "{total}", "{invoice.total}", unit: invoice.currency)
   }
 
   listing.items
@@ -95,11 +95,12 @@ fn add_conflict(
   found: Str,
   other: Paper,
   expected: Str,
-  goods: Code? = none,
+  measure: Measure? = none,
 ) {
   claim not listing.items.is_empty()
 
-  listing.add(:documents_conflict, field, "{expected} (on the {other.name})", found, goods)
+  on_other = "{expected} (on the {other.name})"
+  listing.add(:documents_conflict, field, on_other, found, measure?.goods, measure?.unit)
 }
 
 // A document that lists any goods has to list them all, though it may split them into other lines.
@@ -150,7 +151,7 @@ fn compare_quantities(edit listing: Listing, lines: [Line], other: Paper, other_
 
     (found, expected) = (ours.get(measure) else Units(0), theirs.get(measure) else Units(0))
     if found != expected {
-      add_conflict(edit listing, "lines", "{found}", other, "{expected}", measure.goods)
+      add_conflict(edit listing, "lines", "{found}", other, "{expected}", measure)
     }
   }
 }

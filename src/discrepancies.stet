@@ -34,6 +34,7 @@ pub data Discrepancy {
   goods: Code? = none,
   expected: Text,
   found: Text,
+  unit: Text? = none,  // The unit or the currency of the figure that was found.
 }
 
 pub Discrepancy is Json { is_saved = true }
@@ -55,6 +56,7 @@ pub fn Listing.add(
   expected: Str,
   found: Str,
   take goods: Code? = none,
+  take unit: Text? = none,
 ) {
-  @items.push(Discrepancy { kind, document: @document, field, goods, expected, found })
+  @items.push(Discrepancy { kind, document: @document, field, goods, expected, found, unit })
 }

@@ -20,7 +20,7 @@ pub fn discrepancies(
   value = ahead.value(currency) + own.value(currency)
   if value > asked.most_value() {
     expected = "at most {asked.most_value()} in all"
-    found.push(Discrepancy { kind: :over_value, expected, found: "{value} in all" })
+    found.push(Discrepancy { kind: :over_value, expected, found: "{value} in all", unit: currency })
   }
 
   for goods in asked.goods {
@@ -32,6 +32,7 @@ pub fn discrepancies(
         goods: goods.code,
         expected: "at most {most} in all",
         found: "{quantity} in all",
+        unit: goods.unit,
       })
     }
   }

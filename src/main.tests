@@ -508,6 +508,27 @@ test "waiving a conflict of one kilo doesn't cover a conflict of one tonne" {
   })
 }
 
+test "a waiver still covers what was recorded before discrepancies had units" {
+  with_server(() => {
+    ann = add_clerk("ann")
+    shipment = add_shipment(ann, add_credit(ann), "S1", tea_documents(1_110))
+    with db.Pool = db.new_pool(), db.Db = test_db.of_scene() {
+      _ = db.execute(db.unchecked("""
+        insert into waiver (shipment_id, discrepancy_id, discrepancy, notice, recorded_by)
+        values (1, '924bf1b8438905e2', '\{"kind":"over_quantity","expected":"1","found":"2"}', 'fax', 1)
+        """))
+      _ = db.execute(db.unchecked("""
+        insert into presentation (shipment_id, presented_on, documents, discrepancies, recorded_by)
+        select 1, '2027-02-26', documents,
+          jsonb_build_object('items', jsonb_build_array(discrepancy)), 1
+        from shipment, waiver
+        """))
+    }
+
+    expect ann.get(shipment).text_at("verdict") == "waived"
+  })
+}
+
 test "the buyer may waive after the set has gone, one discrepancy at a time" {
   with_server(() => {
     ann = add_clerk("ann")

@@ -80,6 +80,7 @@ fn if_partial(
         goods: goods.code,
         expected: "at least {least}",
         found: "{quantity}",
+        unit: goods.unit,
       })
     }
   }
@@ -90,7 +91,14 @@ fn if_partial(
 fn if_under_value(asked: Terms, currency: Currency, own: Usage) -> List<Discrepancy> {
   (least, value) = (asked.amount_tolerance.least(asked.amount), own.value(currency))
   if value >= least { return [] }
-  [Discrepancy { kind: :under_value, expected: "at least {least}", found: "{value}" }]
+  [
+    Discrepancy {
+      kind: :under_value,
+      expected: "at least {least}",
+      found: "{value}",
+      unit: currency,
+    },
+  ]
 }
 
 fn if_over_instalment(
@@ -117,6 +125,7 @@ fn if_over_instalment(
       goods: goods.code,
       expected: "at most {most} in the window that closes on {window.closes_on}",
       found: "{quantity}",
+      unit: goods.unit,
     }
   })
 }
@@ -147,6 +156,7 @@ fn if_short(asked: Terms, all: [Shipment], window: Window) -> List<Discrepancy> 
       goods: goods.code,
       expected: "at least {least} in the window that closed on {window.closes_on}",
       found: "{quantity}",
+      unit: goods.unit,
     }
   })
 }

@@ -39,7 +39,7 @@ fn plain_words(text: Str) -> Text { unicode.words(unicode.name_key(text)).join("
 
 // Some goods in some unit. Quantities are added up by this, and never by a code alone, so that
 // figures in different units can't meet.
-pub type Measure { pub readonly goods: Code, unit: Text }
+pub type Measure { pub readonly goods: Code, pub readonly unit: Text }
 
 pub fn Measure.new(take goods: Code, unit: Str) -> Measure {
   Measure { goods, unit: plain_words(unit) }
