@@ -3,6 +3,13 @@
 ## Open questions for the owner
 - **Should a price per KG be compared with the credit's price per MT?** The ticket's case 5 lists that as a discrepancy, so we compare unit prices whatever the line's unit, and take rule 8 to be about quantities.
 - **Should an amendment that gives the same field of some goods twice be refused?** It may be a mistyped code. Today it's taken, and the later one counts.
+- **Should a waiver end when its document is replaced?** Today it lasts while its own discrepancy is the same. So one for "KG, not MT" still holds when that line goes from 15,000 to 150,000 KG, which nothing else flags, and one for a price holds for any quantity. Ending it would mean entering it again after every correction.
+- **Should a set be refused at presentation if its invoice has goods that the credit lacks?** Today it can go, and counts for none of the credit's goods. So after 900 kg under a mistyped code, another 900 kg is clean under a credit for 1,000.
+- **Should the same invoice or transport document in two shipments be a discrepancy?** Today both sets are clean, and both count.
+- **Should a backdated presentation be limited?** Today it's clean under an amendment that was accepted after its day, and a late set that came back can be recorded again on an earlier day, as clean. The exporter's own day of acceptance isn't entered.
+- **Where partial shipments aren't allowed, should `can_ship` be 0 if it's less than the one set has to carry?** Today it's the most that fits. If the value left pays for 560 kg and at least 570 are due, it says 560, and that set is short. A discount or an amendment could still get 570 through.
+- **Should a set with no transport document hold room in an instalment?** Today a window for 400 kg still offers 400 while such a set has 400, since its window isn't known.
+- **Should waiving a missed instalment bring back the later windows?** Today it covers that one shipment, so nothing is offered and their deadlines are left out until an amendment.
 
 ## Rules that must always hold
 1. An amendment has no effect until the exporter accepts all of it.
@@ -31,7 +38,7 @@
 - Only the tolerances and dates that a clerk entered count. UCP 600's own allowances don't, such as 5% on bulk quantities, or an expiry that moves past a bank holiday.
 - Open sets use up the credit. A set is counted after every presented set, and after the open sets that were entered before it.
 - Days are Singapore's, and a deadline includes its last day. Documents are due 21 days after shipment unless the credit says otherwise, and never after the expiry.
-- Words have to match, apart from case and spacing. A document needn't quote the credit's number, and documents only conflict on what both of them say.
+- Words have to match, apart from case and spacing. The Turkish İ and ı aren't the same letter as i or I. A document needn't quote the credit's number, and documents only conflict on what both of them say.
 - An invoice's line may be rounded either way to the currency's smallest coin. Its total has to be exact.
 - A set's value is its invoice's total, or nothing if that's in another currency than the credit's. Its quantity of some goods is the largest that any of its documents gives in the credit's unit. That holds for a presented set too, whatever discrepancies were recorded.
 - Units match apart from case and spacing. A line in another unit than the credit's is a discrepancy, and adds nothing to a total, an instalment, a short shipment, the balance or the deadlines.

@@ -63,7 +63,7 @@ The last reply has `"verdict":"discrepant"`, with an `over_quantity` that expect
 | `POST /shipments/:id/present` | Records that the set went to the bank, today or `presented_on` an earlier day. `despite` has to list the id of each unwaived discrepancy |
 | `POST /shipments/:id/reopen`, `DELETE /shipments/:id` | Records that the bank returned a set, or cancels one that isn't with the bank |
 | `GET /credits/:id/presentations` | Every set that has gone to the bank, as it went |
-| `POST /accounts`, `POST`, `DELETE /accounts/:id/token` | For an `admin`: adds a `clerk` or an `admin`, and issues or revokes their token |
+| `POST /accounts`, `POST`, `DELETE /accounts/:id/token` | For an `admin`: adds a `clerk` or an `admin`, and issues or revokes their token. The first admin's is ADMIN_TOKEN, which no route changes |
 
 A verdict is `clean` (no discrepancies), `waived` (the buyer has waived each one) or `discrepant`. All but `GET /healthz` need a token. Lists take `limit` and `after`, which is the last page's `next`. A write may have an `Idempotency-Key`. A refusal has an `error`, and a `code` if it's one of this service's rules.
 
@@ -76,21 +76,21 @@ The proofs are about the rows that were read, and what's handed over to be shown
 
 **A check that finds no discrepancy**
 - The documents that the credit needs are there, and each says what the terms in force ask for. They agree with one another, the invoice adds up, and the dates are in time.
-- The set's value, and its quantity of each of the credit's goods that it carries, are within the tolerances in force. That counts every other presented set, and every open set entered before it. A set's quantity is the largest that any of its documents gives in the credit's unit.
+- The set's value, and its quantity of each of the credit's goods that it carries, are within the tolerances in force. That counts every other presented set, and every open set entered before it. A set's quantity is the largest that any of its documents gives in the credit's unit, and its value is its invoice's total if that's in the credit's currency.
 - For the goods that it carries, its instalment is within the tolerance too, counting those of the same sets that were shipped in that window. No earlier instalment was short. Where partial shipments aren't allowed, it carries all that's due, and none of those sets carried any.
 - If an open set is within the tolerances, then all such sets and all presented ones fit together, in value and in the goods that it carries.
 - Where partial shipments are allowed, a set that meets all of that has no discrepancy. Where they aren't, that's only tested. So are the wording of each discrepancy, and that a set with several has them all listed.
 
 **Verdicts and waivers**
-- A shipment's verdict, alone or in a list, comes from that check if it's open, and from what was recorded if it's with the bank. It's `clean` exactly when no discrepancy was found. Otherwise it's `waived` exactly when each has a waiver for that same shipment, with the same facts.
-- Whichever route records a presentation, it's of an open set that was read in the same transaction, with just what its check found for that day, and an invoice in the credit's currency and units. `POST /shipments/:id/present` records one only if `despite` names each unwaived discrepancy.
+- A shipment's verdict, alone or in a list, comes from that check if it's open, and from what was recorded if it's with the bank. It's `clean` exactly when no discrepancy was found. Otherwise it's `waived` exactly when each has a waiver for that same shipment, with the same facts. Which facts a discrepancy holds, such as its figures and their unit, is only tested.
+- Whichever route records a presentation, it's of an open set that was read in the same transaction, with just what its check found for that day, and an invoice in the credit's currency and units. `POST /shipments/:id/present` records one only if `despite` names each unwaived discrepancy. That the day is the one asked for, and isn't in the future, is only tested.
 - The waiver that's saved is for the shipment and the discrepancy that the request names.
 
 **The balance and the deadlines**
 - Their routes work from the terms in force, all of the credit's shipments and today's date.
 - The `presented`, `open` and `remaining` value and quantities count every set, but a line in another unit adds to no quantity, and an invoice in another currency to no value.
 - Each line of goods' `can_ship` fits within the quantity's tolerance on top of all shipments, and what it costs at the credit's price fits the remaining value. Each line is taken by itself, and goods with no price cost nothing. Each window's share is no more than that, and fits its instalment's tolerance.
-- Nothing is offered after the expiry or a missed instalment. Otherwise, while there's value left and partial shipments are allowed, each window's share is the most that fits. What's offered where they aren't allowed, how `can_ship` adds up several instalments, and `stopped_by` are only tested.
+- Nothing is offered after the expiry or a missed instalment. Otherwise, while there's value left and partial shipments are allowed, each window's share is the most that fits. What's offered where they aren't allowed (which may be less than the one set has to carry), how `can_ship` adds up several instalments, and `stopped_by` are only tested.
 - Every open set's last day for presentation is listed as upcoming or overdue. So is the expiry until it passes, and so is each window that hasn't closed, if it has room for more or an open set's goods haven't left. `next` is the earliest that hasn't passed. Where partial shipments aren't allowed, finding the windows that have room is only tested, and so is leaving out a full one.
 
 **Access**
@@ -98,7 +98,7 @@ The proofs are about the rows that were read, and what's handed over to be shown
 
 ## What's checked at run time, or only tested
 - The database refuses to change an answered amendment, an amendment's number or changes, a presented set, the record of a presentation, the wording of a waiver, or a credit that's in use. Transactions are serializable.
-- Terms in force are checked for flaws each time that they're worked out, and a flaw fails the request.
+- Terms in force are checked for flaws each time that they're worked out, and a flaw fails the request. That the instalments fit the quantities is only checked as a credit is entered, corrected or amended.
 - That the statements read and write the right rows is tested, in part against a plain model of two credits under generated actions. That includes a presented set keeping the result of its check, whatever is amended later. Each route's path and JSON, and Singapore's date, are tested too.
 - That a line in another unit changes no discrepancy in an instalment, and no deadline, is tested on generated sets.
 - Sign-in, a lost reply, and clerks who act at once are tested in src/main.tests. test/two_copies.py races two real copies, and slow/largest.py fills a credit to its limits, where a check takes about a second.
