@@ -11,8 +11,11 @@ import server/scenarios { Reply, TestClient, anonymous, as_user, kill, start, wa
 import server/test_db
 import ./amendments { Changes, GoodsChange }
 import ./discrepancies { Discrepancies, Discrepancy }
-import ./documents { Documents }
-import ./samples { pepper, pepper_documents, pepper_terms, tea_documents, tea_invoice, tea_terms }
+import ./documents { Documents, Line }
+import ./samples {
+  black_pepper, black_pepper_terms, on, pepper, pepper_documents, pepper_terms, tea_documents,
+  tea_invoice, tea_terms,
+}
 import ./terms { Terms, Window }
 import ./values { Quantity }
 
@@ -505,6 +508,44 @@ test "waiving a conflict of one kilo doesn't cover a conflict of one tonne" {
     put_documents(ann, shipment, pepper_documents(pepper(15, "MT"), [pepper(14, "MT")]))
     expect ann.get(shipment).text_at("verdict") == "discrepant"
     expect refusal(ann.post("{shipment}/present", `{}`)) == "409 discrepant"
+  })
+}
+
+test "waiving the price of one tonne doesn't cover forty, and outlasts another correction" {
+  with_server(() => {
+    ann = add_clerk("ann")
+    var set = black_pepper(1, 4_100)
+    shipment = add_shipment(ann, add_credit(ann, black_pepper_terms()), "S1", set)
+    _ = waive_first(ann, shipment)
+    expect ann.get(shipment).text_at("verdict") == "waived"
+
+    if edit set.invoice is some(invoice) { invoice.issued_on = on("02-26") }
+    put_documents(ann, shipment, set)
+    expect ann.get(shipment).text_at("verdict") == "waived"
+
+    put_documents(ann, shipment, black_pepper(40, 4_100))
+    expect ann.get(shipment).text_at("verdict") == "discrepant"
+    expect findings(ann, shipment)
+      == ["differs_from_credit on invoice: 4100.000000, not 4000.000000"]
+    expect not ann.get(shipment).contains("waiver_id")
+  })
+}
+
+test "waiving a packing list's unit doesn't cover ten times as many kilos" {
+  with_server(() => {
+    ann = add_clerk("ann")
+    var set = black_pepper(15)
+    if edit set.packing_list is some(list) {
+      list.lines = [Line { goods: "PEP", quantity: 15_000, unit: "KG" }]
+    }
+
+    shipment = add_shipment(ann, add_credit(ann, black_pepper_terms()), "S1", set)
+    _ = waive_first(ann, shipment)
+    expect ann.get(shipment).text_at("verdict") == "waived"
+
+    if edit set.packing_list is some(list) { list.lines[0].quantity = 150_000 }
+    put_documents(ann, shipment, set)
+    expect ann.get(shipment).text_at("verdict") == "discrepant"
   })
 }
 

@@ -188,6 +188,35 @@ pub fn pepper_documents(
   }
 }
 
+// The same tonnes and dollars, for black pepper that can be shipped on any day up to 30 April.
+pub fn black_pepper_terms() -> Terms {
+  Terms {
+    ..pepper_terms(),
+    expires_on: on("05-15"),
+    goods: [
+      Goods { ..pepper_terms().goods[0], code: "PEP", description: "Black pepper FAQ 550 g/l" },
+    ],
+    windows: [Window { closes_on: on("04-30") }],
+  }
+}
+
+// Every document is dated on the day of shipment.
+pub fn black_pepper(
+  tonnes: Quantity,
+  unit_price: UnitPrice = 4_000,
+  shipped: Str = "02-27",
+) -> Documents {
+  line = Line { goods: "PEP", quantity: tonnes, unit: "MT" }
+  var set = pepper_documents(line, [line], [], unit_price, shipped)
+  if edit set.packing_list is some(list) { list.issued_on = on(shipped) }
+  if edit set.invoice is some(invoice) {
+    invoice.issued_on = on(shipped)
+    invoice.lines[0].description = "Black pepper FAQ 550 g/l"
+  }
+
+  set
+}
+
 // Three units, as a clerk might type them.
 pub table Spelling | written: Str  | unit: Str {
   tonnes           | "MT"          | "MT"
