@@ -13,8 +13,8 @@ import ./amendments { Changes, GoodsChange }
 import ./discrepancies { Discrepancies, Discrepancy }
 import ./documents { Documents, Line }
 import ./samples {
-  black_pepper, black_pepper_terms, on, pepper, pepper_documents, pepper_terms, tea_documents,
-  tea_invoice, tea_terms,
+  DrawnLine, Spelling, black_pepper, black_pepper_terms, on, pepper, pepper_documents, pepper_terms,
+  tea_documents, tea_invoice, tea_terms,
 }
 import ./terms { Terms, Window }
 import ./values { Quantity }
@@ -546,6 +546,50 @@ test "waiving a packing list's unit doesn't cover ten times as many kilos" {
     if edit set.packing_list is some(list) { list.lines[0].quantity = 150_000 }
     put_documents(ann, shipment, set)
     expect ann.get(shipment).text_at("verdict") == "discrepant"
+  })
+}
+
+data Finding is json.Json { id: Text, field: Text = "", waiver_id: Int? = none }
+
+fn findings_on_lines(clerk: TestClient, shipment: Str) -> List<Finding> {
+  found = json.decode<List<Finding>>(clerk.get(shipment).json_at("discrepancies"))
+  found.filter(each => each.field.starts_with("lines."))
+}
+
+// Each document has this one line. The credit has no tea, and the invoice's description, price and
+// amount are wrong, so between them the cases have every discrepancy that a line can.
+fn with_only(drawn: DrawnLine) -> Documents {
+  samples.with_lines([drawn.line()], [drawn.line()], [drawn.line()])
+}
+
+test "a waiver on a line covers no other quantity, and lasts while the quantity and unit do" {
+  waived = DrawnLine { is_tea: each(false, true), quantity: 2, spelling: each(Spelling.all) }
+  with_server(() => {
+    ann = add_clerk("ann")
+    shipment = add_shipment(ann, add_credit(ann, pepper_terms()), "S1", with_only(waived))
+    for found in findings_on_lines(ann, shipment) {
+      expect waive(ann, shipment, found.id).status() == 201
+    }
+
+    for quantity in 1..=3 {
+      for spelling in Spelling.all {
+        var set = with_only(DrawnLine { ..waived, quantity, spelling })
+        if edit set.invoice is some(invoice) {
+          invoice.buyer = "Other"
+          invoice.lines[0].description = invoice.lines[0].description.upper_ascii()
+        }
+
+        put_documents(ann, shipment, set)
+        is_same = quantity == waived.quantity and spelling.unit == waived.spelling.unit
+        for found in findings_on_lines(ann, shipment) {
+          is_covered = found.waiver_id is not none
+          expect quantity == waived.quantity or not is_covered
+          if found.field is "lines.0.unit" | "lines.0.description" | "lines.0.unit_price" {
+            expect is_covered == is_same
+          }
+        }
+      }
+    }
   })
 }
 
