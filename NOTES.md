@@ -3,7 +3,6 @@
 ## Open questions for the owner
 - **Should a price per KG be compared with the credit's price per MT?** The ticket's case 5 lists that as a discrepancy, so we compare unit prices whatever the line's unit, and take rule 8 to be about quantities.
 - **Should an amendment that gives the same field of some goods twice be refused?** It may be a mistyped code. Today it's taken, and the later one counts.
-- **Should a waiver end when its document is replaced?** Today it lasts while its own discrepancy is the same. So one for "KG, not MT" still holds when that line goes from 15,000 to 150,000 KG, which nothing else flags, and one for a price holds for any quantity. Ending it would mean entering it again after every correction.
 - **Should a set be refused at presentation if its invoice has goods that the credit lacks?** Today it can go, and counts for none of the credit's goods. So after 900 kg under a mistyped code, another 900 kg is clean under a credit for 1,000.
 - **Should the same invoice or transport document in two shipments be a discrepancy?** Today both sets are clean, and both count.
 - **Should a backdated presentation be limited?** Today it's clean under an amendment that was accepted after its day, and a late set that came back can be recorded again on an earlier day, as clean. The exporter's own day of acceptance isn't entered.
@@ -20,6 +19,7 @@
 6. We're never told that we can ship more than the credit has left, and the next deadline never skips an earlier one.
 7. Only the forwarder's own clerks can see or change a credit.
 8. A figure in one unit is never counted as, or compared with, a figure in another. That goes for totals in a currency too.
+9. A waiver of something on a line never covers another quantity on that line.
 
 ## Other rules
 **Credits and amendments**
@@ -50,6 +50,8 @@
 - An instalment that's short when its window closes is a discrepancy in every later shipment, and nothing more is offered for shipping, until an amendment changes the windows.
 - A set whose excess over a tolerance is waived is marked `waived`, and never `clean`. The limit stays where it was for every later set.
 - A waiver stops applying if its discrepancy's facts change, as when the excess grows, or the `unit` of its figures is another. One for lateness covers any later day, for that shipment and that deadline.
+- A waiver of a line's unit, description or unit price holds only while that line has the same quantity in the same unit, which the discrepancy shows in `line_quantity` and `unit`. Other corrections don't end it, and nor does typing the line in another case or spacing. A line is known by its position in its document.
+- A discrepancy of those three kinds that was recorded without a `line_quantity` keeps its waiver for as long as the set is with the bank. On an open set, such a waiver has to be entered again.
 - A reopened set still uses up the credit until it's canceled.
 - `can_ship` is for each line of goods by itself, since they share the remaining value.
 - A window's deadline is left out once nothing can be shipped in it, unless an open set's goods haven't left: it has no transport document yet, or one that's dated after today.

@@ -82,7 +82,7 @@ The proofs are about the rows that were read, and what's handed over to be shown
 - Where partial shipments are allowed, a set that meets all of that has no discrepancy. Where they aren't, that's only tested. So are the wording of each discrepancy, and that a set with several has them all listed.
 
 **Verdicts and waivers**
-- A shipment's verdict, alone or in a list, comes from that check if it's open, and from what was recorded if it's with the bank. It's `clean` exactly when no discrepancy was found. Otherwise it's `waived` exactly when each has a waiver for that same shipment, with the same facts. Which facts a discrepancy holds, such as its figures and their unit, is only tested.
+- A shipment's verdict, alone or in a list, comes from that check if it's open, and from what was recorded if it's with the bank. It's `clean` exactly when no discrepancy was found. Otherwise it's `waived` exactly when each has a waiver for that same shipment, with the same facts. Which facts a discrepancy holds, such as its figures, their unit and its line's quantity, is only tested. So it's only tested that a waiver on a line covers no other quantity.
 - Whichever route records a presentation, it's of an open set that was read in the same transaction, with just what its check found for that day, and an invoice in the credit's currency and units. `POST /shipments/:id/present` records one only if `despite` names each unwaived discrepancy. That the day is the one asked for, and isn't in the future, is only tested.
 - The waiver that's saved is for the shipment and the discrepancy that the request names.
 

@@ -78,12 +78,41 @@ fn check_invoice_line(
     == ((old listing).items.is_empty() and is_as_described(asked, line))
 
   goods = asked.goods_of(line.goods) else return  // check_lines has listed these.
-  field = "lines.{index}"
-  check_words(edit listing, "{field}.description", goods.description, line.description, line.goods)
+  (field, goods_line) = ("lines.{index}", line.goods_line())
+  if not same_words(goods.description, line.description) {
+    add_on_line(
+      edit listing,
+      goods_line,
+      "{field}.description",
+      goods.description,
+      line.description,
+    )
+  }
+
   if goods.unit_price is some(price) and price != line.unit_price {
     (expected, found, unit) = ("{price}", "{line.unit_price}", "{currency} per {line.unit}")
-    listing.add(:differs_from_credit, "{field}.unit_price", expected, found, line.goods, unit)
+    add_on_line(edit listing, goods_line, "{field}.unit_price", expected, found, unit)
   }
+}
+
+// It holds the line's quantity and unit, so that a waiver of it covers no other.
+fn add_on_line(
+  edit listing: Listing,
+  line: Line,
+  field: Str,
+  expected: Str,
+  found: Str,
+  unit: Str? = none,
+) {
+  listing.add(
+    :differs_from_credit,
+    field,
+    expected,
+    found,
+    line.goods,
+    unit else line.unit,
+    line.quantity,
+  )
 }
 
 fn in_packing_list(credit: Credit, asked: Terms, list: PackingList) -> List<Discrepancy> {
@@ -130,10 +159,10 @@ fn check_credit_number(edit listing: Listing, credit: Credit, quoted: Str?) {
 }
 
 // If the credit asks for something, the document has to say it.
-fn check_words(edit listing: Listing, field: Str, asked: Str?, said: Str?, goods: Code? = none) {
+fn check_words(edit listing: Listing, field: Str, asked: Str?, said: Str?) {
   expected = asked else return
   if said is some(found) and same_words(expected, found) { return }
-  listing.add(:differs_from_credit, field, expected, said else "nothing", goods)
+  listing.add(:differs_from_credit, field, expected, said else "nothing")
 }
 
 // This is for what's chosen from a list, and so has only one spelling.
@@ -154,7 +183,9 @@ fn check_lines(edit listing: Listing, asked: Terms, lines: [Line]) {
 
   for index, line in lines {
     if asked.goods_of(line.goods) is some(goods) {
-      check_words(edit listing, "lines.{index}.unit", goods.unit, line.unit, line.goods)
+      if not same_words(goods.unit, line.unit) {
+        add_on_line(edit listing, line, "lines.{index}.unit", goods.unit, line.unit)
+      }
     } else {
       found = "{line.quantity} {line.unit} of {line.goods}"
       listing.add(:unknown_goods, "lines.{index}.goods", "goods in the credit", found, line.goods)

@@ -2,7 +2,7 @@
 import codec
 import json { Json }
 import sha256
-import ./values { Code }
+import ./values { Code, Quantity, plain_words }
 
 pub type Kind =
   | missing_document
@@ -26,7 +26,7 @@ pub type Kind =
 
 pub type Paper = invoice | packing_list | transport_document
 
-// Two discrepancies are the same only if all of these are.
+// Two discrepancies are the same only if all of their `facts` are.
 pub data Discrepancy {
   kind: Kind,
   document: Paper? = none,  // It's none for one that's about the whole set.
@@ -34,13 +34,20 @@ pub data Discrepancy {
   goods: Code? = none,
   expected: Text,
   found: Text,
-  unit: Text? = none,  // The unit or the currency of the figure that was found.
+  line_quantity: Quantity? = none,  // For one in a line's unit, description or unit price.
+  unit: Text? = none,               // The unit or the currency of its figures.
 }
 
 pub Discrepancy is Json { is_saved = true }
 
+// What a waiver has to match. A line that's typed again in another case or spacing is the same.
+pub fn Discrepancy.facts(self) -> Discrepancy {
+  if @line_quantity is none { return self }
+  Discrepancy { ..self, found: plain_words(@found), unit: @unit.map(unit => plain_words(unit)) }
+}
+
 // A name for clerks to refer to it by, which changes if any of its facts do.
-pub fn Discrepancy.id(self) -> Text { codec.hex(sha256.sha256(json.encode(self))[..8]) }
+pub fn Discrepancy.id(self) -> Text { codec.hex(sha256.sha256(json.encode(@facts()))[..8]) }
 
 // A check's result, as it's saved.
 pub data Discrepancies { items: List<Discrepancy> }
@@ -57,6 +64,16 @@ pub fn Listing.add(
   found: Str,
   take goods: Code? = none,
   take unit: Text? = none,
+  line_quantity: Quantity? = none,
 ) {
-  @items.push(Discrepancy { kind, document: @document, field, goods, expected, found, unit })
+  @items.push(Discrepancy {
+    kind,
+    document: @document,
+    field,
+    goods,
+    expected,
+    found,
+    line_quantity,
+    unit,
+  })
 }

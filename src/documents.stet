@@ -54,6 +54,10 @@ pub data InvoiceLine {
   amount: Amount,
 }
 
+pub fn InvoiceLine.goods_line(self) -> Line {
+  Line { goods: @goods, quantity: @quantity, unit: @unit }
+}
+
 pub type InvoiceLines = List<InvoiceLine> where 1 <= it.size <= 200
 
 pub data Invoice is Json {
@@ -77,7 +81,7 @@ pub fn Invoice.goods_lines(self) -> List<Line> {
       and result[at].unit == line.unit
   }
 
-  @lines.map(line => Line { goods: line.goods, quantity: line.quantity, unit: line.unit })
+  @lines.map(line => line.goods_line())
 }
 
 pub type Packages = Int where it >= 1

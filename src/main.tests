@@ -614,6 +614,31 @@ test "a waiver still covers what was recorded before discrepancies had units" {
   })
 }
 
+test "a waiver from before a line's quantity was recorded only covers a set that's with the bank" {
+  with_server(() => {
+    ann = add_clerk("ann")
+    credit = add_credit(ann, black_pepper_terms())
+    shipment = add_shipment(ann, credit, "S1", black_pepper(1, 4_100))
+    price = `{"kind":"differs_from_credit","document":"invoice","field":"lines.0.unit_price",`
+      + `"goods":"PEP","expected":"4000.000000","found":"4100.000000","unit":"USD per MT"}`
+    with db.Pool = db.new_pool(), db.Db = test_db.of_scene() {
+      _ = db.execute(db.unchecked("""
+        insert into waiver (shipment_id, discrepancy_id, discrepancy, notice, recorded_by)
+        values (1, '62677cc9a892a999', {price}::text::jsonb, 'fax', 1)
+        """))
+      _ = db.execute(db.unchecked("""
+        insert into presentation (shipment_id, presented_on, documents, discrepancies, recorded_by)
+        select 1, '2027-03-01', documents,
+          jsonb_build_object('items', jsonb_build_array(discrepancy)), 1
+        from shipment, waiver
+        """))
+    }
+
+    expect ann.get(shipment).text_at("verdict") == "waived"
+    expect ann.post("{shipment}/reopen", "").text_at("verdict") == "discrepant"
+  })
+}
+
 test "the buyer may waive after the set has gone, one discrepancy at a time" {
   with_server(() => {
     ann = add_clerk("ann")

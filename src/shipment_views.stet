@@ -47,7 +47,7 @@ pub fn show_on(clerk: Clerk, edit tx: Tx, id: Int, day: Date) -> ShipmentView? {
         each.waiver_id is none or any waiver in given {
           each.waiver_id == waiver.id
             and waiver.shipment_id == id
-            and waiver.discrepancy == each.discrepancy.value
+            and waiver.facts == each.discrepancy.value.facts()
         }
       }
     }

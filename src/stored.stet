@@ -232,6 +232,6 @@ pub fn waivers_of(
     where shipment_id = {shipment_id} and discrepancy_id = any({ids})
     """)
   rows.map(each => {
-    Waiver { id: each.id, shipment_id: each.shipment_id, discrepancy: each.discrepancy.value }
+    Waiver { id: each.id, shipment_id: each.shipment_id, facts: each.discrepancy.value.facts() }
   })
 }

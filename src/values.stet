@@ -35,7 +35,7 @@ pub fn decimal_places(currency: Str) -> Int {
 // Banks read closely, so only case and spacing may differ.
 pub fn same_words(a: Str, b: Str) -> Bool { a == b or plain_words(a) == plain_words(b) }
 
-fn plain_words(text: Str) -> Text { unicode.words(unicode.name_key(text)).join(" ") }
+pub fn plain_words(text: Str) -> Text { unicode.words(unicode.name_key(text)).join(" ") }
 
 // Some goods in some unit. Quantities are added up by this, and never by a code alone, so that
 // figures in different units can't meet.

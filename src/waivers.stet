@@ -3,15 +3,16 @@ import json { Json }
 import ./discrepancies { Discrepancy }
 
 // It holds the discrepancy's facts, so it doesn't cover one that has since changed.
-pub data Waiver { id: Int, shipment_id: Int, discrepancy: Discrepancy }
+pub data Waiver { id: Int, shipment_id: Int, facts: Discrepancy }
 
 pub fn covering(waivers: [Waiver], shipment_id: Int, found: Discrepancy) -> read Waiver? {
   claim (result is not none) == is_waived(waivers, shipment_id, found)
   claim if result is some(waiver) {
-    waivers.has(waiver) and waiver.shipment_id == shipment_id and waiver.discrepancy == found
+    waivers.has(waiver) and waiver.shipment_id == shipment_id and waiver.facts == found.facts()
   }
 
-  waivers.first_where(waiver => waiver.shipment_id == shipment_id and waiver.discrepancy == found)
+  facts = found.facts()
+  waivers.first_where(waiver => waiver.shipment_id == shipment_id and waiver.facts == facts)
 }
 
 // A waiver never makes a set clean. The bank still finds the discrepancy, and needn't honor it.
@@ -29,6 +30,6 @@ pub fn verdict(shipment_id: Int, found: [Discrepancy], waivers: [Waiver]) -> Ver
 
 pub spec fn is_waived(waivers: [Waiver], shipment_id: Int, found: Discrepancy) -> Bool {
   any waiver in waivers {
-    waiver.shipment_id == shipment_id and waiver.discrepancy == found
+    waiver.shipment_id == shipment_id and waiver.facts == found.facts()
   }
 }
