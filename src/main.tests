@@ -11,7 +11,7 @@ import server/scenarios { Reply, TestClient, anonymous, as_user, kill, start, wa
 import server/test_db
 import ./amendments { Changes, GoodsChange }
 import ./discrepancies { Discrepancies, Discrepancy }
-import ./documents { Documents, Line }
+import ./documents { Documents, InvoiceLine, Line }
 import ./samples {
   DrawnLine, Spelling, black_pepper, black_pepper_terms, on, pepper, pepper_documents, pepper_terms,
   tea_documents, tea_invoice, tea_terms,
@@ -381,6 +381,51 @@ test "no presented set is in a currency or a unit that can't be counted" {
     rice = `{"new_goods":[{"code":"RICE","description":"Rice","unit":"G","quantity":9}]}`
     amendment = add_amendment(ann, credit, 1, rice)
     expect refusal(ann.post("{amendment}/accept", notice)) == "409 uncountable"
+  })
+}
+
+// Its invoice and packing list give 45 tonnes of the credit's pepper, but as PPE.
+fn miscoded(description: Str) -> Documents {
+  text = json.encode(black_pepper(45)).replace("PEP", "PPE")
+  json.decode<Documents>(text.replace("Black pepper FAQ 550 g/l", description))
+}
+
+test "the credit's goods can't be presented under a mistyped code, knowingly or with waivers" {
+  with_server(() => {
+    ann = add_clerk("ann")
+    credit = add_credit(ann, black_pepper_terms())
+    shipment = add_shipment(ann, credit, "S1", miscoded("BLACK PEPPER  FAQ 550 g/l"))
+    expect force_presentation(ann, shipment).status() == 409
+    expect refusal(force_presentation(ann, shipment)) == "409 uncountable"
+
+    for found in findings_on_lines(ann, shipment) { _ = waive(ann, shipment, found.id) }
+    expect ann.get(shipment).text_at("verdict") == "waived"
+    expect refusal(ann.post("{shipment}/present", `{}`)) == "409 uncountable"
+
+    put_documents(ann, shipment, black_pepper(45))
+    expect ann.post("{shipment}/present", `{}`).text_at("verdict") == "clean"
+    expect ann.get("{credit}/balance").json_at("goods.0.remaining") == "7.500"
+  })
+}
+
+test "samples that the credit doesn't name can still be presented" {
+  with_server(() => {
+    ann = add_clerk("ann")
+    var set = black_pepper(15)
+    if edit set.invoice is some(invoice) {
+      invoice.lines.push(InvoiceLine {
+        goods: "SAMPLE",
+        description: "White pepper samples",
+        quantity: 2,
+        unit: "KG",
+        unit_price: 0,
+        amount: 0,
+      })
+    }
+
+    shipment = add_shipment(ann, add_credit(ann, black_pepper_terms()), "S1", set)
+    expect force_presentation(ann, shipment).text_at("verdict") == "discrepant"
+    expect ann.get(shipment).text_at("presented_on") == "2027-03-01"
   })
 }
 
