@@ -6,7 +6,7 @@ import ./between_documents
 import ./credits { Credit }
 import ./dates
 import ./discrepancies { Discrepancy }
-import ./documents { Documents }
+import ./documents { Documents, counts_for }
 import ./limits
 import ./schedule
 import ./shipments { Shipment }
@@ -75,4 +75,15 @@ pub fn can_be_counted(currency: Str, asked: Terms, set: Documents) -> Bool {
     goods = asked.goods_of(line.goods) else return true
     same_words(goods.unit, line.unit)
   })
+}
+
+// Each invoice line that describes any of the credit's goods is counted against the credit.
+pub spec fn hides_no_goods(asked: Terms, set: Documents) -> Bool {
+  if set.invoice is some(invoice) {
+    every line in invoice.lines {
+      if any goods in asked.goods { same_words(goods.description, line.description) } {
+        any goods in asked.goods { counts_for(goods, line.goods, line.unit) }
+      }
+    }
+  }
 }

@@ -30,6 +30,13 @@ claim before stored.add_presentation(_, _, set, day, found) inside db.change {
   }
 }
 
+// No invoice line that describes the credit's goods goes to the bank and counts for none of them.
+claim before stored.add_presentation(_, _, set, _, _) inside db.change {
+  any stored.shipment returned some((credit, _)) {
+    stored.was_read(credit, set) and checks.hides_no_goods(credit.terms(), set.documents)
+  }
+}
+
 // There's no other way to add one.
 claim never uses access.presentations except [stored.add_presentation]
 
