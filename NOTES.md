@@ -3,7 +3,6 @@
 ## Open questions for the owner
 - **Should a price per KG be compared with the credit's price per MT?** The ticket's case 5 lists that as a discrepancy, so we compare unit prices whatever the line's unit, and take rule 8 to be about quantities.
 - **Should an amendment that gives the same field of some goods twice be refused?** It may be a mistyped code. Today it's taken, and the later one counts.
-- **Should a set be refused at presentation if its invoice has goods that the credit lacks?** Today it can go, and counts for none of the credit's goods. So after 900 kg under a mistyped code, another 900 kg is clean under a credit for 1,000.
 - **Should the same invoice or transport document in two shipments be a discrepancy?** Today both sets are clean, and both count.
 - **Should a backdated presentation be limited?** Today it's clean under an amendment that was accepted after its day, and a late set that came back can be recorded again on an earlier day, as clean. The exporter's own day of acceptance isn't entered.
 - **Where partial shipments aren't allowed, should `can_ship` be 0 if it's less than the one set has to carry?** Today it's the most that fits. If the value left pays for 560 kg and at least 570 are due, it says 560, and that set is short. A discount or an amendment could still get 570 through.
@@ -44,6 +43,7 @@
 - Units match apart from case and spacing. A line in another unit than the credit's is a discrepancy, and adds nothing to a total, an instalment, a short shipment, the balance or the deadlines.
 - Two documents' quantities of some goods are compared only when all their lines for those goods are in one unit, whichever it is.
 - Currencies and units are never converted, so a set can only be presented with an invoice in the credit's own.
+- A set can't be presented (409 `uncountable`) if an invoice line has a code that the terms in force lack, and the description of goods that they have. Neither a waiver nor `despite` gets past that. It changes no set that's with the bank, and holds up no amendment. Other goods that the credit lacks, such as samples, are just a discrepancy.
 - A `plus` tolerance limits the totals, and the goods' also limits each instalment. A `minus` only applies to an instalment, or where partial shipments aren't allowed.
 - Where partial shipments aren't allowed, one set carries the whole credit or the whole instalment. A second set is a discrepancy, even after an amendment has raised the quantity. An earlier set that's invoiced for nothing, and has only the credit's goods in other units, doesn't count as a first.
 - A set only counts toward an instalment once its transport document gives a day in that window. Until then it uses up the credit's totals alone.

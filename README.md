@@ -4,6 +4,8 @@ An HTTP service on Postgres that checks each partial shipment's documents agains
 
 Units are never converted. A line in another unit than the credit's is a discrepancy, and adds to no quantity. So if no document gives some goods in the credit's unit, the set counts for none of them, and the balance may offer goods that it has already shipped. Its value still counts, and it can't be presented with such an invoice. Currencies go likewise: an invoice in another one uses up its goods but none of the credit's value, and can't be presented.
 
+A line counts for the goods whose code it has. A set can't be presented if its invoice describes the credit's goods under a code that the credit lacks. But a line with a wrong code and other wording still counts for none of the credit's goods, so if it's presented, later sets can be clean beyond what was really shipped.
+
 ## Running it
 It needs Postgres 14 or later to be installed.
 
@@ -83,7 +85,7 @@ The proofs are about the rows that were read, and what's handed over to be shown
 
 **Verdicts and waivers**
 - A shipment's verdict, alone or in a list, comes from that check if it's open, and from what was recorded if it's with the bank. It's `clean` exactly when no discrepancy was found. Otherwise it's `waived` exactly when each has a waiver for that same shipment, with the same facts. Which facts a discrepancy holds, such as its figures, their unit and its line's quantity, is only tested. So it's only tested that a waiver on a line covers no other quantity.
-- Whichever route records a presentation, it's of an open set that was read in the same transaction, with just what its check found for that day, and an invoice in the credit's currency and units. `POST /shipments/:id/present` records one only if `despite` names each unwaived discrepancy. That the day is the one asked for, and isn't in the future, is only tested.
+- Whichever route records a presentation, it's of an open set that was read in the same transaction, with just what its check found for that day, and an invoice in the credit's currency and units. Each line of that invoice that has the description of any of the credit's goods counts for some of the credit's goods. `POST /shipments/:id/present` records one only if `despite` names each unwaived discrepancy. That the day is the one asked for, and isn't in the future, is only tested.
 - The waiver that's saved is for the shipment and the discrepancy that the request names.
 
 **The balance and the deadlines**

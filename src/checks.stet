@@ -11,7 +11,7 @@ import ./limits
 import ./schedule
 import ./shipments { Shipment }
 import ./terms { Terms }
-import ./values { same_words }
+import ./values { plain_words, same_words }
 
 // Returns every discrepancy that a bank would find if the set reached it on `day`.
 pub fn discrepancies_of(credit: Credit, shipment: Shipment, day: Date) -> List<Discrepancy> {
@@ -74,6 +74,22 @@ pub fn can_be_counted(currency: Str, asked: Terms, set: Documents) -> Bool {
   invoice.currency == currency and invoice.lines.all(line => {
     goods = asked.goods_of(line.goods) else return true
     same_words(goods.unit, line.unit)
+  })
+}
+
+// The credit's goods would count for nothing under a code that it lacks. Unlike `can_be_counted`,
+// this is only asked of a set as it goes to the bank, and never holds up an amendment.
+pub fn has_mistyped_code(asked: Terms, set: Documents) -> Bool {
+  claim result
+    == (set.invoice is some(invoice) and any line in invoice.lines {
+      asked.goods_of(line.goods) is none
+        and any goods in asked.goods { same_words(goods.description, line.description) }
+    })
+
+  invoice = set.invoice else return false
+  described = Set.of(asked.goods.map(goods => plain_words(goods.description)))
+  invoice.lines.any(line => {
+    asked.goods_of(line.goods) is none and described.has(plain_words(line.description))
   })
 }
 

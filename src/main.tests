@@ -376,7 +376,9 @@ test "no presented set is in a currency or a unit that can't be counted" {
       expect refusal(force_presentation(ann, shipment)) == "409 uncountable"
     }
 
-    with_rice = add_shipment(ann, credit, "RICE", samples.mistyped("TEA", "RICE"))
+    only_rice =
+      samples.mistyped(`"TEA","description":"Black tea, grade OP"`, `"RICE","description":"Rice"`)
+    with_rice = add_shipment(ann, credit, "RICE", only_rice)
     expect force_presentation(ann, with_rice).status() == 200
     rice = `{"new_goods":[{"code":"RICE","description":"Rice","unit":"G","quantity":9}]}`
     amendment = add_amendment(ann, credit, 1, rice)
@@ -395,7 +397,6 @@ test "the credit's goods can't be presented under a mistyped code, knowingly or 
     ann = add_clerk("ann")
     credit = add_credit(ann, black_pepper_terms())
     shipment = add_shipment(ann, credit, "S1", miscoded("BLACK PEPPER  FAQ 550 g/l"))
-    expect force_presentation(ann, shipment).status() == 409
     expect refusal(force_presentation(ann, shipment)) == "409 uncountable"
 
     for found in findings_on_lines(ann, shipment) { _ = waive(ann, shipment, found.id) }
@@ -405,6 +406,21 @@ test "the credit's goods can't be presented under a mistyped code, knowingly or 
     put_documents(ann, shipment, black_pepper(45))
     expect ann.post("{shipment}/present", `{}`).text_at("verdict") == "clean"
     expect ann.get("{credit}/balance").json_at("goods.0.remaining") == "7.500"
+  })
+}
+
+test "a mistyped code is told by the terms in force, and holds up no amendment" {
+  with_server(() => {
+    ann = add_clerk("ann")
+    credit = add_credit(ann, black_pepper_terms())
+    sets = ["S1", "S2"].map(reference => add_shipment(ann, credit, reference, miscoded("Pepper")))
+    reworded = add_amendment(ann, credit, 1, `{"goods":[{"code":"PEP","description":"Pepper"}]}`)
+    presented = force_presentation(ann, sets[0])
+    expect presented.status() == 200
+
+    expect ann.post("{reworded}/accept", notice).status() == 200
+    expect ann.get(sets[0]).body == presented.body
+    expect refusal(force_presentation(ann, sets[1])) == "409 uncountable"
   })
 }
 

@@ -46,9 +46,17 @@ fn present(clerk: Clerk, edit tx: Tx, id: Int, sent: Presenting) -> Saved<Int> {
     fail error.bad_request("That day hasn't come yet.", code: "future_date")
   }
 
-  if not checks.can_be_counted(credit.currency, credit.terms(), shipment.documents) {
+  asked = credit.terms()
+  if not checks.can_be_counted(credit.currency, asked, shipment.documents) {
     fail error.conflict(
       "It needs an invoice in the credit's currency and units.",
+      code: "uncountable",
+    )
+  }
+
+  if checks.has_mistyped_code(asked, shipment.documents) {
+    fail error.conflict(
+      "Its invoice has the credit's goods under a code that the credit lacks.",
       code: "uncountable",
     )
   }
