@@ -38,7 +38,7 @@ with running() as service:
     refusals = (
         service.send("PUT", f"/shipments/{id}/{name}", body)
         for id in reversed(ids)
-        for name, body in documents(GOODS * 2, 1, day(-1)).items()
+        for name, body in documents(id, GOODS * 2, 1, day(-1)).items()
     )
     assert next(reply for status, reply in refusals if status != 200)["code"] == "credit_full"
 

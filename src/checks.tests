@@ -32,7 +32,7 @@ table Mistake     | listed: Str {
 
 fn found_with(mistakes: [Mistake]) -> List<Text> {
   var invoice = tea_invoice(), list = tea_packing_list(), bill = tea_bill()
-  var earlier = tea_invoice(1)
+  var earlier = Invoice { ..tea_invoice(1), number: "INV-0" }
   for mistake in mistakes {
     match mistake {
       :seller => invoice.seller = "Other"

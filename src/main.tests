@@ -13,8 +13,8 @@ import ./amendments { Changes, GoodsChange }
 import ./discrepancies { Discrepancies, Discrepancy }
 import ./documents { Documents, InvoiceLine, Line }
 import ./samples {
-  DrawnLine, Spelling, black_pepper, black_pepper_terms, on, pepper, pepper_documents, pepper_terms,
-  tea_documents, tea_invoice, tea_terms,
+  DrawnLine, Spelling, black_pepper, black_pepper_terms, numbered, on, pepper, pepper_documents,
+  pepper_terms, tea_documents, tea_invoice, tea_terms,
 }
 import ./terms { Terms, Window }
 import ./values { Quantity }
@@ -234,7 +234,13 @@ fn add_shipment(clerk: TestClient, credit: Str, reference: Str, set: Documents) 
   path
 }
 
+// Gives the documents numbers of their own, such as INV-1 and BL-1 for the first shipment.
 fn put_documents(clerk: TestClient, shipment: Str, set: Documents) {
+  id = shipment.trim_prefix("/shipments/")
+  put_exactly(clerk, shipment, numbered(set, "INV-{id}", "BL-{id}"))
+}
+
+fn put_exactly(clerk: TestClient, shipment: Str, set: Documents) {
   for (name, body) in document_bodies(set) {
     expect clerk.put("{shipment}/{name}", body).status() == 200
   }
@@ -1103,7 +1109,9 @@ fn Model.act(edit self, clerk: TestClient, action: Action) {
   match action {
     :enter(at, load, has_typo) => {
       is_open = @sets[at].recorded is none
-      for (name, body) in document_bodies(modeled_documents(load * 200, has_typo)) {
+      id = @sets[at].id
+      set = numbered(modeled_documents(load * 200, has_typo), "INV-{id}", "BL-{id}")
+      for (name, body) in document_bodies(set) {
         expect clerk.put("{@sets[at].path()}/{name}", body).status()
           == if is_open { 200 } else { 409 }
       }

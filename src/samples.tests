@@ -133,8 +133,16 @@ pub fn tea_documents(kilos: Quantity = 400, shipped: Str = "02-25") -> Documents
   }
 }
 
+pub fn numbered(take set: Documents, invoice_number: Name, bill_number: Name) -> Documents {
+  if edit set.invoice is some(invoice) { invoice.number = invoice_number }
+  if edit set.packing_list is some(list) { list.invoice_number = invoice_number }
+  if edit set.transport_document is some(bill) { bill.number = bill_number }
+  set
+}
+
 pub fn open_set(id: Int, kilos: Quantity, shipped: Str = "02-25") -> Shipment {
-  Shipment { id, reference: "S{id}", documents: tea_documents(kilos, shipped) }
+  set = numbered(tea_documents(kilos, shipped), "INV-{id}", "BL-{id}")
+  Shipment { id, reference: "S{id}", documents: set }
 }
 
 pub fn presented_set(id: Int, kilos: Quantity, shipped: Str = "02-25") -> Shipment {

@@ -70,7 +70,7 @@ def credit(number, goods, **terms):
     }
 
 
-def documents(goods, quantity, shipped_on):
+def documents(number, goods, quantity, shipped_on):
     """Returns a set that has a line for each of `goods`, by the name of each document's route."""
     lines = [{"goods": each["code"], "quantity": quantity, "unit": each["unit"]} for each in goods]
     priced = [
@@ -79,12 +79,12 @@ def documents(goods, quantity, shipped_on):
     ]
     return {
         "invoice": {
-            "number": "I", "issued_on": shipped_on, "seller": "Seller", "buyer": "Buyer",
+            "number": f"I{number}", "issued_on": shipped_on, "seller": "Seller", "buyer": "Buyer",
             "currency": "USD", "lines": priced, "total": quantity * len(goods),
         },
         "packing-list": {"issued_on": shipped_on, "lines": lines},
         "transport-document": {
-            "kind": "bill_of_lading", "number": "B", "shipped_on": shipped_on, "lines": lines,
+            "kind": "bill_of_lading", "number": f"B{number}", "shipped_on": shipped_on, "lines": lines,
             "consignee": "Buyer", "port_of_loading": "Singapore", "port_of_discharge": "Hamburg",
             "is_transhipped": False, "is_claused": False,
         },

@@ -12,7 +12,7 @@ with running(0) as first, running(1) as second:
 
     def enter_and_present(id):
         service = [first, second][id % 2]
-        for name, body in documents(TEA, 300, day(-1)).items():
+        for name, body in documents(id, TEA, 300, day(-1)).items():
             service.ok("PUT", f"/shipments/{id}/{name}", body)
         return service.send("POST", f"/shipments/{id}/present", {})[0]
 
