@@ -17,7 +17,7 @@ import ./samples {
   pepper_terms, tea_documents, tea_invoice, tea_terms,
 }
 import ./terms { Terms, Window }
-import ./values { Quantity }
+import ./values { Name, Quantity }
 
 with scenarios
 
@@ -715,6 +715,64 @@ test "the buyer may waive after the set has gone, one discrepancy at a time" {
     expect ann.get(shipment).text_at("verdict") == "discrepant"
     _ = waive(ann, shipment, shown.text_at("discrepancies.1.id"))
     expect ann.get(shipment).text_at("verdict") == "waived"
+  })
+}
+
+// ## Repeated documents
+
+// Enters 15 tonnes with the bill of lading BL-1, and returns the new shipment's path.
+fn add_on_first_bill(clerk: TestClient, credit: Str, reference: Str, invoice_number: Name) -> Text {
+  shipment = add_shipment(clerk, credit, reference, Documents {})
+  put_exactly(clerk, shipment, numbered(black_pepper(15), invoice_number, "BL-1"))
+  shipment
+}
+
+test "of two sets with the same papers, the one that's counted later isn't clean" {
+  with_server(() => {
+    ann = add_clerk("ann")
+    credit = add_credit(ann, black_pepper_terms())
+    a = add_on_first_bill(ann, credit, "A", "INV-1")
+    b = add_on_first_bill(ann, credit, "B", "inv-1")
+    expect [a, b].map(path => ann.get(path).text_at("verdict")) == ["clean", "discrepant"]
+    expect findings(ann, b) == [
+      "repeated_document on invoice: inv-1, not a number that isn't in shipment A",
+      "repeated_document on transport_document: BL-1, not a number that isn't in shipment A",
+    ]
+
+    expect ann.get("{credit}/balance").json_at("goods.0.remaining") == "22.500"
+    expect refusal(ann.post("{b}/present", `{}`)) == "409 discrepant"
+    expect force_presentation(ann, b).text_at("verdict") == "discrepant"
+    expect findings(ann, a) == [
+      "repeated_document on invoice: INV-1, not a number that isn't in shipment B",
+      "repeated_document on transport_document: BL-1, not a number that isn't in shipment B",
+    ]
+
+    other = add_on_first_bill(ann, add_credit(ann, black_pepper_terms(), "LC-2"), "A", "INV-1")
+    expect ann.get(other).text_at("verdict") == "clean"
+  })
+}
+
+test "a canceled set's papers can be used again" {
+  with_server(() => {
+    ann = add_clerk("ann")
+    credit = add_credit(ann, black_pepper_terms())
+    a = add_on_first_bill(ann, credit, "A", "INV-1")
+    b = add_on_first_bill(ann, credit, "B", "inv-1")
+    expect ann.delete(a).status() == 204
+    expect ann.get(b).text_at("verdict") == "clean"
+  })
+}
+
+test "when clerks enter and present the same papers at once, only one set goes" {
+  with_server(() => {
+    clerks = [add_clerk("ann"), add_clerk("bo"), add_clerk("cy")]
+    credit = add_credit(admin(), black_pepper_terms())
+    statuses = tasks.map_index(3, i => {
+      shipment = add_on_first_bill(clerks[i], credit, "S{i}", "INV-1")
+      clerks[i].post("{shipment}/present", `{}`).status()
+    })
+
+    expect statuses.sorted() == [200, 409, 409]
   })
 }
 
