@@ -8,6 +8,7 @@ import ./dates
 import ./discrepancies { Discrepancy }
 import ./documents { Documents, counts_for }
 import ./limits
+import ./repeats
 import ./schedule
 import ./shipments { Shipment }
 import ./terms { Terms }
@@ -54,6 +55,7 @@ pub spec fn is_clean(credit: Credit, asked: Terms, shipment: Shipment, day: Date
   against_credit.meets_terms(credit, asked, shipment.documents)
     and between_documents.agree(shipment.documents)
     and dates.is_in_time(asked, shipment.documents, day)
+    and repeats.has_own_numbers(credit.shipments, shipment)
     and limits.is_within_tolerances(asked, credit.currency, credit.shipments, shipment)
     and schedule.keeps_to_instalments(asked, credit.shipments, shipment)
     and (asked.allows_partial_shipments

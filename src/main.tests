@@ -1095,13 +1095,16 @@ test "a set that's changed as it's presented goes as it was checked, or not at a
 
 // ## Against a plain model
 // A proof can't see which rows a statement reads or changes, so this follows two credits through
-// whatever the clerks might do. The model knows of two discrepancies: an excess of tea, and a typo.
+// whatever the clerks might do. The model knows of three discrepancies: a typo, an excess of tea,
+// and a repeated document.
 
 type Slot = Int where 0 <= it < 4
-type Load = Int where 1 <= it <= 4  // In units of 200 kg.
+type Load = Int where 1 <= it <= 4    // In units of 200 kg.
+type Serial = Int where 1 <= it <= 3  // The first sets start with these, so they're often taken.
 
 type Action =
   | enter(Slot, Load, Bool)
+  | renumber(Slot, Serial, Serial)
   | present(Slot)
   | force(Slot)
   | reopen(Slot)
@@ -1117,6 +1120,7 @@ data ModelSet {
   credit: Int,
   kilos: Int,
   has_typo: Bool,
+  serials: [Int; 2],  // In the invoice's number, and in the bill of lading's.
   recorded: List<Text>? = none,
   waived: List<Text> = [],
 }
@@ -1140,6 +1144,16 @@ fn Model.faults(self, at: Int) -> List<Text> {
   var faults = List<Text>()
   if set.has_typo { faults.push("typo") }
   if total > @limits[set.credit] { faults.push("{total} kg of {@limits[set.credit]}") }
+  for paper in 0..2 {
+    for index, other in @sets {
+      is_ahead = other.credit == set.credit and (index < at or other.recorded is not none)
+      if is_ahead and other.serials[paper] == set.serials[paper] {
+        faults.push("paper {paper} has {set.serials[paper]}, as in set {other.id}")
+        break
+      }
+    }
+  }
+
   faults
 }
 
@@ -1149,34 +1163,41 @@ fn Model.verdict(self, at: Int) -> Text {
   if faults.all(fault => @sets[at].waived.has(fault)) { "waived" } else { "discrepant" }
 }
 
-fn modeled_documents(kilos: Int, has_typo: Bool) -> Documents {
-  var invoice = tea_invoice(Quantity(kilos))
-  invoice.credit_number = if has_typo { "LC-9" } else { none }
-  Documents { ..tea_documents(Quantity(kilos)), invoice }
+fn ModelSet.documents(self) -> Documents {
+  var invoice = tea_invoice(Quantity(@kilos))
+  invoice.credit_number = if @has_typo { "LC-9" } else { none }
+  set = Documents { ..tea_documents(Quantity(@kilos)), invoice }
+
+  // An invoice may have the number of a bill of lading, and sets differ in case and spacing.
+  prefix = ["NO ", "no ", " No  "][@id % 3]
+  numbered(set, "{prefix}{@serials[0]}", "{prefix}{@serials[1]}")
 }
 
 fn Model.add_set(edit self, clerk: TestClient, credit: Int) {
   @actions += 1
   id = start_shipment(clerk, "/credits/{credit + 1}", "S{@actions}").int_at("id")
-  put_documents(clerk, "/shipments/{id}", modeled_documents(600, false))
-  @sets.push(ModelSet { id, credit, kilos: 600, has_typo: false })
+  set = ModelSet { id, credit, kilos: 600, has_typo: false, serials: [id, id] }
+  put_exactly(clerk, set.path(), set.documents())
+  @sets.push(set)
+}
+
+fn Model.enter(edit self, clerk: TestClient, at: Int, take changed: ModelSet) {
+  is_open = changed.recorded is none
+  for (name, body) in document_bodies(changed.documents()) {
+    expect clerk.put("{changed.path()}/{name}", body).status() == if is_open { 200 } else { 409 }
+  }
+
+  if is_open { @sets[at] = changed }
 }
 
 fn Model.act(edit self, clerk: TestClient, action: Action) {
   @actions += 1
   match action {
     :enter(at, load, has_typo) => {
-      is_open = @sets[at].recorded is none
-      id = @sets[at].id
-      set = numbered(modeled_documents(load * 200, has_typo), "INV-{id}", "BL-{id}")
-      for (name, body) in document_bodies(set) {
-        expect clerk.put("{@sets[at].path()}/{name}", body).status()
-          == if is_open { 200 } else { 409 }
-      }
-
-      if is_open {
-        @sets[at] = ModelSet { ..copy @sets[at], kilos: load * 200, has_typo }
-      }
+      @enter(clerk, at, ModelSet { ..copy @sets[at], kilos: load * 200, has_typo })
+    }
+    :renumber(at, invoice, bill) => {
+      @enter(clerk, at, ModelSet { ..copy @sets[at], serials: [invoice, bill] })
     }
     :present(at) | :force(at) => {
       (path, is_forced) = (@sets[at].path(), action is :force(_))
@@ -1289,4 +1310,19 @@ test "a set that comes back and goes again is judged on its latest presentation 
 
 test "reopening or canceling one set leaves those before and after it with the bank" {
   follow([:force(0), :force(1), :force(2), :force(3), :reopen(2), :cancel(2), :reopen(0)])
+}
+
+test "a waiver of a repeated document covers just that document, and the set that it names" {
+  follow([
+    :enter(3, 1, false),
+    :amend(false, 4, :accept),
+    :renumber(2, 2, 1),
+    :renumber(3, 2, 1),
+    :waive(3),
+    :present(3),
+    :renumber(3, 2, 3),
+    :present(3),
+    :cancel(1),
+    :reopen(2),
+  ])
 }
