@@ -3,7 +3,6 @@
 ## Open questions for the owner
 - **Should a price per KG be compared with the credit's price per MT?** The ticket's case 5 lists that as a discrepancy, so we compare unit prices whatever the line's unit, and take rule 8 to be about quantities.
 - **Should an amendment that gives the same field of some goods twice be refused?** It may be a mistyped code. Today it's taken, and the later one counts.
-- **Should the same invoice or transport document in two shipments be a discrepancy?** Today both sets are clean, and both count.
 - **Should a backdated presentation be limited?** Today it's clean under an amendment that was accepted after its day, and a late set that came back can be recorded again on an earlier day, as clean. The exporter's own day of acceptance isn't entered.
 - **Where partial shipments aren't allowed, should `can_ship` be 0 if it's less than the one set has to carry?** Today it's the most that fits. If the value left pays for 560 kg and at least 570 are due, it says 560, and that set is short. A discount or an amendment could still get 570 through.
 - **Should a set with no transport document hold room in an instalment?** Today a window for 400 kg still offers 400 while such a set has 400, since its window isn't known.
@@ -19,6 +18,7 @@
 7. Only the forwarder's own clerks can see or change a credit.
 8. A figure in one unit is never counted as, or compared with, a figure in another. That goes for totals in a currency too.
 9. A waiver of something on a line never covers another quantity on that line.
+10. A set is never marked clean if a set counted ahead of it has the same invoice number or transport document number. By rule 5, one that's with the bank keeps what was found when it went.
 
 ## Other rules
 **Credits and amendments**
@@ -36,6 +36,7 @@
 - A shipment has one invoice, one packing list and one transport document. Certificates and insurance documents aren't entered or checked.
 - Only the tolerances and dates that a clerk entered count. UCP 600's own allowances don't, such as 5% on bulk quantities, or an expiry that moves past a bank holiday.
 - Open sets use up the credit. A set is counted after every presented set, and after the open sets that were entered before it.
+- An invoice whose number is on an invoice in a set counted ahead of it is a `repeated_document`, and likewise a transport document of any kind. Numbers match apart from case and spacing, and only under the same credit. Each repeated document is listed once, with its number and the reference of the earliest entered such set. It can be waived or named in `despite`, and both sets still use up the credit.
 - Days are Singapore's, and a deadline includes its last day. Documents are due 21 days after shipment unless the credit says otherwise, and never after the expiry.
 - Words have to match, apart from case and spacing. The Turkish İ and ı aren't the same letter as i or I. A document needn't quote the credit's number, and documents only conflict on what both of them say.
 - An invoice's line may be rounded either way to the currency's smallest coin. Its total has to be exact.

@@ -81,6 +81,7 @@ The proofs are about the rows that were read, and what's handed over to be shown
 - The set's value, and its quantity of each of the credit's goods that it carries, are within the tolerances in force. That counts every other presented set, and every open set entered before it. A set's quantity is the largest that any of its documents gives in the credit's unit, and its value is its invoice's total if that's in the credit's currency.
 - For the goods that it carries, its instalment is within the tolerance too, counting those of the same sets that were shipped in that window. No earlier instalment was short. Where partial shipments aren't allowed, it carries all that's due, and none of those sets carried any.
 - If an open set is within the tolerances, then all such sets and all presented ones fit together, in value and in the goods that it carries.
+- None of those sets has an invoice with its invoice's number, or a transport document with its transport document's. So a set that passes shares no such number with another that passes, or with one that's with the bank. Which set a `repeated_document` names is only tested.
 - Where partial shipments are allowed, a set that meets all of that has no discrepancy. Where they aren't, that's only tested. So are the wording of each discrepancy, and that a set with several has them all listed.
 
 **Verdicts and waivers**

@@ -38,6 +38,7 @@ pub fn discrepancies_of(credit: Credit, shipment: Shipment, day: Date) -> List<D
     + dates.discrepancies(asked, shipment.documents, day)
     + limits.discrepancies(asked, credit.currency, credit.shipments, shipment)
     + schedule.discrepancies(asked, credit.currency, credit.shipments, shipment)
+    + repeats.discrepancies(credit.shipments, shipment)
 }
 
 // It's clean under the credit's original terms with its accepted amendments, and no others.

@@ -28,11 +28,14 @@ table Mistake     | listed: Str {
   late            | "late_presentation"
   tea_used_up     | "over_quantity TEA"
   value_used_up   | "over_value"
+  invoice_used    | "repeated_document invoice number"
+  bill_used       | "repeated_document transport_document number"
 }
 
 fn found_with(mistakes: [Mistake]) -> List<Text> {
   var invoice = tea_invoice(), list = tea_packing_list(), bill = tea_bill()
   var earlier = Invoice { ..tea_invoice(1), number: "INV-0" }
+  var earlier_bill = TransportDocument { ..tea_bill(), number: "BL-0" }
   for mistake in mistakes {
     match mistake {
       :seller => invoice.seller = "Other"
@@ -56,10 +59,16 @@ fn found_with(mistakes: [Mistake]) -> List<Text> {
       :late => bill.shipped_on = on("02-07")
       :tea_used_up => earlier.lines[0].quantity = 701
       :value_used_up => earlier.total = 9_201
+      :invoice_used => earlier.number = "INV-1"
+      :bill_used => earlier_bill.number = "BL-1"
     }
   }
 
-  first = Shipment { ..presented_set(1, 1), documents: Documents { invoice: earlier } }
+  first = Shipment {
+    ..presented_set(1, 1),
+    documents: Documents { invoice: earlier, transport_document: earlier_bill },
+  }
+
   set = Shipment {
     ..open_set(2, 400),
     documents: Documents { invoice, packing_list: list, transport_document: bill },

@@ -23,6 +23,7 @@ pub type Kind =
   | partial_shipment
   | over_instalment
   | missed_instalment
+  | repeated_document
 
 pub type Paper = invoice | packing_list | transport_document
 

@@ -1,8 +1,37 @@
 // Checks that a set's invoice and transport document aren't in a set that's counted ahead of it.
+import ./discrepancies { Discrepancy, Paper }
 import ./documents { Documents }
 import ./limits { counted_before }
 import ./shipments { Shipment }
 import ./values { same_words }
+
+pub fn discrepancies(all: [Shipment], shipment: Shipment) -> List<Discrepancy> {
+  claim result.is_empty() == has_own_numbers(all, shipment)
+
+  if_repeated(all, shipment, :invoice) + if_repeated(all, shipment, :transport_document)
+}
+
+// It names the earliest entered of the sets that have the document.
+fn if_repeated(all: [Shipment], shipment: Shipment, document: Paper) -> List<Discrepancy> {
+  number = number_of(shipment.documents, document) else return []
+  holders = all.filter(other => {
+    other.is_ahead_of(shipment)
+      and number_of(other.documents, document) is some(theirs)
+      and same_words(number, theirs)
+  })
+
+  first = holders.min_by(other => other.id) else return []
+  expected = "a number that isn't in shipment {first.reference}"
+  [Discrepancy { kind: :repeated_document, document, field: "number", expected, found: number }]
+}
+
+fn number_of(set: Documents, document: Paper) -> Text? {
+  match document {
+    :invoice => set.invoice?.number
+    :packing_list => none
+    :transport_document => set.transport_document?.number
+  }
+}
 
 // ## What it is for a set's documents to be its own, for claims
 

@@ -208,7 +208,7 @@ pub fn black_pepper_terms() -> Terms {
   }
 }
 
-// Every document is dated on the day of shipment.
+// Every document is dated on the day of shipment, and none quotes a credit's number.
 pub fn black_pepper(
   tonnes: Quantity,
   unit_price: UnitPrice = 4_000,
@@ -219,6 +219,7 @@ pub fn black_pepper(
   if edit set.packing_list is some(list) { list.issued_on = on(shipped) }
   if edit set.invoice is some(invoice) {
     invoice.issued_on = on(shipped)
+    invoice.credit_number = none
     invoice.lines[0].description = "Black pepper FAQ 550 g/l"
   }
 
