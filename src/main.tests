@@ -372,6 +372,29 @@ test "a set is judged for the day that it reached the bank, which can't be in th
   })
 }
 
+fn present_on(clerk: TestClient, shipment: Str, day: Str) -> Reply {
+  clerk.post("{shipment}/present", json.object().put("presented_on", on(day)).finish())
+}
+
+test "a late set that comes back can't be recorded again as on time" {
+  with_server(() => {
+    ann = add_clerk("ann")
+    credit = add_credit(ann, black_pepper_terms())
+    late = add_shipment(ann, credit, "S1", black_pepper(15, shipped: "01-30"))
+    expect force_presentation(ann, late).text_at("discrepancies.0.kind") == "late_presentation"
+    expect ann.post("{late}/reopen", "").status() == 200
+
+    backdated = present_on(ann, late, "02-09")
+    expect backdated.status() == 409
+    expect backdated.text_at("code") == "before_last_presentation"
+    expect ann.get("{credit}/presentations").int_at("items.size") == 1
+    expect force_presentation(ann, late).text_at("verdict") == "discrepant"
+
+    other = add_shipment(ann, credit, "S2", black_pepper(15, shipped: "01-30"))
+    expect present_on(ann, other, "02-09").text_at("verdict") == "clean"
+  })
+}
+
 test "no presented set is in a currency or a unit that can't be counted" {
   with_server(() => {
     ann = add_clerk("ann")
