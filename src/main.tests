@@ -395,6 +395,25 @@ test "a late set that comes back can't be recorded again as on time" {
   })
 }
 
+test "a set is taken on just those days that aren't before any of its own presentations" {
+  with_server(() => {
+    ann = add_clerk("ann")
+    credit = add_credit(ann, black_pepper_terms())
+
+    // Each set tries one of the 27 ways to pick three days in turn, out of three.
+    for way in 0..27 {
+      shipment = add_shipment(ann, credit, "S{way}", black_pepper(1, shipped: "02-01"))
+      var taken = List<Int>()
+      for day in [10 + way / 9, 10 + way / 3 % 3, 10 + way % 3] {
+        goes_back = taken.any(earlier => earlier > day)
+        expect present_on(ann, shipment, "02-{day}").status() == if goes_back { 409 } else { 200 }
+        expect ann.post("{shipment}/reopen", "").status() == if goes_back { 409 } else { 200 }
+        if not goes_back { taken.push(day) }
+      }
+    }
+  })
+}
+
 test "no presented set is in a currency or a unit that can't be counted" {
   with_server(() => {
     ann = add_clerk("ann")
@@ -1075,6 +1094,11 @@ test "the database itself refuses to rewrite what has been settled" {
       "update presentation set recorded_by = 1, returned_at = now()",
       "update presentation set recorded_at = now() - interval '1 day', returned_at = now()",
       "delete from presentation",
+      """
+        insert into presentation
+          (shipment_id, presented_on, documents, discrepancies, recorded_by, returned_at)
+        select shipment_id, presented_on - 1, documents, discrepancies, 1, now() from presentation
+        """,
       "update waiver set discrepancy = '\{}'",
     ]
 
