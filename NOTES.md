@@ -3,7 +3,6 @@
 ## Open questions for the owner
 - **Should a price per KG be compared with the credit's price per MT?** The ticket's case 5 lists that as a discrepancy, so we compare unit prices whatever the line's unit, and take rule 8 to be about quantities.
 - **Should an amendment that gives the same field of some goods twice be refused?** It may be a mistyped code. Today it's taken, and the later one counts.
-- **Should a backdated presentation be limited?** Today it's clean under an amendment that was accepted after its day, and a late set that came back can be recorded again on an earlier day, as clean. The exporter's own day of acceptance isn't entered.
 - **Where partial shipments aren't allowed, should `can_ship` be 0 if it's less than the one set has to carry?** Today it's the most that fits. If the value left pays for 560 kg and at least 570 are due, it says 560, and that set is short. A discount or an amendment could still get 570 through.
 - **Should a set with no transport document hold room in an instalment?** Today a window for 400 kg still offers 400 while such a set has 400, since its window isn't known.
 - **Should waiving a missed instalment bring back the later windows?** Today it covers that one shipment, so nothing is offered and their deadlines are left out until an amendment.
@@ -19,6 +18,7 @@
 8. A figure in one unit is never counted as, or compared with, a figure in another. That goes for totals in a currency too.
 9. A waiver of something on a line never covers another quantity on that line.
 10. A set is never marked clean if a set counted ahead of it has the same invoice number or transport document number. By rule 5, one that's with the bank keeps what was found when it went.
+11. A set's presentations never go back in time.
 
 ## Other rules
 **Credits and amendments**
@@ -54,6 +54,7 @@
 - A waiver of a line's unit, description or unit price holds only while that line has the same quantity in the same unit, which the discrepancy shows in `line_quantity` and `unit`. Other corrections don't end it, and nor does typing the line in another case or spacing. A line is known by its position in its document.
 - A discrepancy of those three kinds that was recorded without a `line_quantity` keeps its waiver for as long as the set is with the bank. On an open set, such a waiver has to be entered again.
 - A reopened set still uses up the credit until it's canceled.
+- A set that has come back can't be presented for a day before the latest on its record (409 `before_last_presentation`). The same day is allowed.
 - `can_ship` is for each line of goods by itself, since they share the remaining value.
 - A window's deadline is left out once nothing can be shipped in it, unless an open set's goods haven't left: it has no transport document yet, or one that's dated after today.
 

@@ -62,7 +62,7 @@ The last reply has `"verdict":"discrepant"`, with an `over_quantity` that expect
 | `PUT /shipments/:id/invoice`, `/packing-list`, `/transport-document` | Enters or replaces a document, and checks the set. src/documents.stet lists the fields |
 | `GET /shipments/:id?on=` | The verdict and every discrepancy, if the set reached the bank today or on the day given |
 | `POST`, `GET /shipments/:id/waivers`, `DELETE /waivers/:id` | Records the buyer's waiver of one `discrepancy_id`, with a `notice`, or lists or removes waivers |
-| `POST /shipments/:id/present` | Records that the set went to the bank, today or `presented_on` an earlier day. `despite` has to list the id of each unwaived discrepancy |
+| `POST /shipments/:id/present` | Records that the set went to the bank, today or `presented_on` an earlier day, though not one before its last presentation. `despite` has to list the id of each unwaived discrepancy |
 | `POST /shipments/:id/reopen`, `DELETE /shipments/:id` | Records that the bank returned a set, or cancels one that isn't with the bank |
 | `GET /credits/:id/presentations` | Every set that has gone to the bank, as it went |
 | `POST /accounts`, `POST`, `DELETE /accounts/:id/token` | For an `admin`: adds a `clerk` or an `admin`, and issues or revokes their token. The first admin's is ADMIN_TOKEN, which no route changes |
@@ -100,7 +100,7 @@ The proofs are about the rows that were read, and what's handed over to be shown
 - Every route but `GET /healthz` asks for a token, and those for accounts ask for an admin's. Checking the token is only tested.
 
 ## What's checked at run time, or only tested
-- The database refuses to change an answered amendment, an amendment's number or changes, a presented set, the record of a presentation, the wording of a waiver, or a credit that's in use. Transactions are serializable.
+- The database refuses to change an answered amendment, an amendment's number or changes, a presented set, the record of a presentation, the wording of a waiver, or a credit that's in use. It also refuses a presentation that's dated before another of the same set. Transactions are serializable.
 - Terms in force are checked for flaws each time that they're worked out, and a flaw fails the request. That the instalments fit the quantities is only checked as a credit is entered, corrected or amended.
 - That the statements read and write the right rows is tested, in part against a plain model of two credits under generated actions. That includes a presented set keeping the result of its check, whatever is amended later. Each route's path and JSON, and Singapore's date, are tested too.
 - That a line in another unit changes no discrepancy in an instalment, and no deadline, is tested on generated sets.

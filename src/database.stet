@@ -152,5 +152,14 @@ pub Migrations is db.Schema {
           check (id <> 1 or token_hash is null)
         """,
     ),
+    db_rules.on_insert(
+      "presentations_never_go_back",
+      "presentation",
+      """
+        not exists (
+          select 1 from presentation other
+          where other.shipment_id = new.shipment_id and other.presented_on > new.presented_on)
+        """,
+    ),
   ]
 }

@@ -384,9 +384,7 @@ test "a late set that comes back can't be recorded again as on time" {
     expect force_presentation(ann, late).text_at("discrepancies.0.kind") == "late_presentation"
     expect ann.post("{late}/reopen", "").status() == 200
 
-    backdated = present_on(ann, late, "02-09")
-    expect backdated.status() == 409
-    expect backdated.text_at("code") == "before_last_presentation"
+    expect refusal(present_on(ann, late, "02-09")) == "409 before_last_presentation"
     expect ann.get("{credit}/presentations").int_at("items.size") == 1
     expect force_presentation(ann, late).text_at("verdict") == "discrepant"
 
@@ -411,6 +409,30 @@ test "a set is taken on just those days that aren't before any of its own presen
         if not goes_back { taken.push(day) }
       }
     }
+  })
+}
+
+test "a set that an earlier version let go back in time is held to its latest day" {
+  inserts: List<Sql> = [
+    """
+      insert into credit (number, issuing_bank, currency, terms)
+      values ('LC-1', 'ELBEDEHH', 'USD', {AsText(black_pepper_terms())})
+      """,
+    """
+      insert into shipment (credit_id, reference, documents)
+      values (1, 'S1', {AsText(black_pepper(15, shipped: "02-01"))})
+      """,
+    """
+      insert into presentation
+        (shipment_id, presented_on, documents, discrepancies, recorded_by, returned_at)
+      select id, day, documents, '\{"items":[]}', 1, now()
+      from shipment, unnest(array['2027-02-20', '2027-02-10']::date[]) day
+      """,
+  ]
+
+  test_db.run(main, database.Migrations.steps[..18], inserts: inserts, () => {
+    expect refusal(present_on(admin(), "/shipments/1", "02-19")) == "409 before_last_presentation"
+    expect present_on(admin(), "/shipments/1", "02-20").status() == 200
   })
 }
 

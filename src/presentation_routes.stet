@@ -46,6 +46,13 @@ fn present(clerk: Clerk, edit tx: Tx, id: Int, sent: Presenting) -> Saved<Int> {
     fail error.bad_request("That day hasn't come yet.", code: "future_date")
   }
 
+  if stored.was_presented_after(clerk, edit tx, credit.id, id, day) {
+    fail error.conflict(
+      "That day is before the set's last presentation.",
+      code: "before_last_presentation",
+    )
+  }
+
   asked = credit.terms()
   if not checks.can_be_counted(credit.currency, asked, shipment.documents) {
     fail error.conflict(

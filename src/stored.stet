@@ -177,6 +177,21 @@ fn recorded_discrepancies(clerk: Clerk, edit tx: Tx, shipment_id: Int) -> List<D
     """)).value.items
 }
 
+// This includes the presentations that the bank has returned.
+pub fn was_presented_after(
+  clerk: Clerk,
+  edit tx: Tx,
+  credit_id: Int,
+  shipment_id: Int,
+  day: Date,
+) -> Bool {
+  row.required(tx.one<Bool>("""
+    select exists (
+      select 1 from {access.presentations_under(clerk, credit_id)}
+      where shipment_id = {shipment_id} and presented_on > {day})
+    """))
+}
+
 // A claim in main.stet says what may be saved here.
 pub fn add_presentation(
   clerk: Clerk,
