@@ -169,10 +169,13 @@ test "every clerk can find and read a credit, even after a restart" {
 
 const notice: Str = `{"notice":"Mr Tan's email"}`
 
+fn post_amendment(clerk: TestClient, credit: Str, number: Int, changes: Str) -> Reply {
+  clerk.post("{credit}/amendments", "\{\"number\":{number},\"changes\":{changes}}")
+}
+
 // Returns the new amendment's path.
 fn add_amendment(clerk: TestClient, credit: Str, number: Int, changes: Str) -> Text {
-  body = "\{\"number\":{number},\"changes\":{changes}}"
-  "/amendments/{clerk.post("{credit}/amendments", body).int_at("id")}"
+  "/amendments/{post_amendment(clerk, credit, number, changes).int_at("id")}"
 }
 
 test "an amendment changes nothing until all of it is accepted" {
@@ -207,6 +210,25 @@ test "an amendment that's rejected, deleted or doesn't fit the credit can't be a
     expect ann.post("{deleted}/accept", notice).status() == 404
     expect refusal(ann.post("{unfit}/accept", notice)) == "409 bad_terms"
     expect ann.get(credit).json_at("terms") == json.encode(tea_terms())
+  })
+}
+
+test "an amendment can't give some goods two quantities, but can give a quantity and a price" {
+  with_server(() => {
+    ann = add_clerk("ann")
+    credit = add_credit(ann, black_pepper_terms())
+    for twice in [
+      `{"goods":[{"code":"PEP","quantity":60},{"code":"PEP","quantity":90}]}`,
+      `{"goods":[{"code":"PEP","quantity":60},{"code":"PEP","quantity":60}]}`,
+    ] {
+      expect post_amendment(ann, credit, 1, twice).status() == 400
+      expect ann.get("{credit}/amendments").int_at("items.size") == 0
+    }
+
+    both = `{"goods":[{"code":"PEP","quantity":60},{"code":"PEP","unit_price":3900}]}`
+    expect ann.post("{add_amendment(ann, credit, 1, both)}/accept", notice).status() == 200
+    expect ann.get(credit).json_at("terms.goods.0.quantity") == "60.000"
+    expect ann.get(credit).json_at("terms.goods.0.unit_price") == "3900.000000"
   })
 }
 
