@@ -232,6 +232,54 @@ test "an amendment can't give some goods two quantities, but can give a quantity
   })
 }
 
+// Each field that an amendment can give for some goods, with its default too where it has one.
+table Given     | field: Str    | value: Str {
+  description   | "description" | `"Rice"`
+  quantity      | "quantity"    | "9"
+  tolerance     | "tolerance"   | `{"plus":5}`
+  no_tolerance  | "tolerance"   | `{}`
+  unit_price    | "unit_price"  | "2"
+  no_unit_price | "unit_price"  | "null"
+}
+
+fn Given.member(self) -> Text { "\"{@field}\":{@value}" }
+
+fn Given.entry(self, code: Str) -> Text { "\{\"code\":\"{code}\",{@member()}}" }
+
+test "an amendment is refused just when it gives a field of the same goods twice, in any way" {
+  first = each(Given.all)
+  with_server(() => {
+    ann = add_clerk("ann")
+    credit = add_credit(ann)
+
+    // New goods always give a description and a quantity.
+    needed = [Given.description, Given.quantity]
+    in_full = if needed.has(first) { copy needed[..] } else { needed[..] + [first] }
+    rice = "\{\"code\":\"RICE\",\"unit\":\"KG\",{in_full.map(each => each.member()).join(",")}}"
+
+    var cases: List<(Text, Bool)> = [("\"new_goods\":[{rice},{rice}]", true)]
+    for second in Given.all {
+      is_same = first.field == second.field
+      apart = [first.entry("TEA"), second.entry("PEPPER"), second.entry("TEA")]
+      cases += [
+        ("\"goods\":[{apart.join(",")}]", is_same),
+        ("\"goods\":[\{\"code\":\"TEA\",{first.member()},{second.member()}}]", is_same),
+        ("\"new_goods\":[{rice}],\"goods\":[{second.entry("TEA")}]", false),
+        (
+          "\"new_goods\":[{rice}],\"goods\":[{second.entry("RICE")}]",
+          in_full.any(each => each.field == second.field),
+        ),
+      ]
+    }
+
+    for at, case in cases {
+      (changes, is_twice) = case
+      expect post_amendment(ann, credit, at + 1, "\{{changes}}").status()
+        == if is_twice { 400 } else { 201 }
+    }
+  })
+}
+
 test "of two amendments that contradict each other, only one is accepted, even at once" {
   with_server(() => {
     clerks = [add_clerk("ann"), add_clerk("bo")]
