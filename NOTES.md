@@ -2,7 +2,6 @@
 
 ## Open questions for the owner
 - **Should a price per KG be compared with the credit's price per MT?** The ticket's case 5 lists that as a discrepancy, so we compare unit prices whatever the line's unit, and take rule 8 to be about quantities.
-- **Should an amendment that gives the same field of some goods twice be refused?** It may be a mistyped code. Today it's taken, and the later one counts.
 - **Where partial shipments aren't allowed, should `can_ship` be 0 if it's less than the one set has to carry?** Today it's the most that fits. If the value left pays for 560 kg and at least 570 are due, it says 560, and that set is short. A discount or an amendment could still get 570 through.
 - **Should a set with no transport document hold room in an instalment?** Today a window for 400 kg still offers 400 while such a set has 400, since its window isn't known.
 - **Should waiving a missed instalment bring back the later windows?** Today it covers that one shipment, so nothing is offered and their deadlines are left out until an amendment.
@@ -29,6 +28,7 @@
 - Accepted amendments apply in the order of their numbers, and count from when the acceptance is recorded, even for a presentation that's dated earlier.
 - An amendment can't be accepted if the terms would then contradict themselves, or if it adds goods that a presented invoice gives in another unit. It can lower the credit below what has been used.
 - An amendment raises or lowers the amount, changes goods field by field, and replaces a tolerance, a list of ports or the windows as a whole. Goods keep their code and unit, and are dropped by a quantity of 0.
+- An amendment that gives the same field of the same goods twice is refused as it's entered (400 `repeated_field`), even with equal values. That includes a field that's given in `new_goods` and again there or in `goods`. In one that's already saved, the later one counts.
 - Windows don't overlap, and close by the expiry. Either all have an instalment or none do.
 - The least that the instalments allow of some goods has to fit their quantity and its tolerance. So an amendment that cuts or drops goods may have to give the windows too. A credit that's already saved is only held to this when it's next corrected or amended.
 

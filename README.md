@@ -74,7 +74,7 @@ The proofs are about the rows that were read, and what's handed over to be shown
 
 **Amendments**
 - The terms in force are the original with every change of each accepted amendment made, in the order of their numbers, and no other change. Those that are pending or rejected make no difference.
-- They have no code on two lines of goods, and no day in two windows. Refusing other flawed terms, and taking sound ones, is only tested.
+- They have no code on two lines of goods, and no day in two windows. Refusing other flawed terms, or an amendment that gives a field twice, is only tested. So is taking sound ones.
 
 **A check that finds no discrepancy**
 - The documents that the credit needs are there, and each says what the terms in force ask for. They agree with one another, the invoice adds up, and the dates are in time.

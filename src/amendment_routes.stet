@@ -26,7 +26,18 @@ type Number = Int where 1 <= it <= 99
 
 data NewAmendment is Json { number: Number, changes: Changes }
 
-fn add_amendment(clerk: Clerk, edit tx: Tx, credit_id: Int, new: NewAmendment) -> Saved<Int> {
+fn add_amendment(
+  clerk: Clerk,
+  edit tx: Tx,
+  credit_id: Int,
+  written: http.Later<json.Doc>,
+  body: http.Later<NewAmendment>,
+) -> Saved<Int> {
+  new = body.read()
+  if gives_a_field_twice(written.read().at("changes")) {
+    fail error.bad_request("It gives a field of the same goods twice.", code: "repeated_field")
+  }
+
   stored.check_credit_exists(clerk, edit tx, credit_id)
   id = tx.execute_one<Int>("""
     insert into {access.amendments(clerk)} (credit_id, number, changes)
@@ -35,6 +46,22 @@ fn add_amendment(clerk: Clerk, edit tx: Tx, credit_id: Int, new: NewAmendment) -
     """)
     else fail error.conflict("That amendment is already entered.", code: "already_entered")
   saved(id)
+}
+
+// This reads the JSON of valid Changes, since new goods don't remember whether a field that has
+// its default was given. It's no rule of that type, as some that are saved do give one twice.
+fn gives_a_field_twice(changes: json.Node) -> Bool {
+  var given = Set<(Text, Text)>()
+  for list in ["new_goods", "goods"] {
+    for entry in changes.at(list).as_list() else continue {
+      code = entry.at("code").text()
+      for field in entry.entries() {
+        if field.name != "code" and not given.add((code, field.name)) { return true }
+      }
+    }
+  }
+
+  false
 }
 
 fn show(clerk: Clerk, edit tx: Tx, id: Int) -> AmendmentRow? {

@@ -231,7 +231,7 @@ spec fn has_goods_changes(before: [Goods], changes: [GoodsChange], after: [Goods
   }
 }
 
-// If an amendment gives a field of the same goods twice, the later one counts.
+// If a saved amendment gives a field of the same goods twice, the later one counts.
 spec fn changed(goods: Goods, changes: [GoodsChange]) -> Goods {
   claim result.code == goods.code and result.unit == goods.unit
 

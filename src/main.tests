@@ -221,7 +221,7 @@ test "an amendment can't give some goods two quantities, but can give a quantity
       `{"goods":[{"code":"PEP","quantity":60},{"code":"PEP","quantity":90}]}`,
       `{"goods":[{"code":"PEP","quantity":60},{"code":"PEP","quantity":60}]}`,
     ] {
-      expect post_amendment(ann, credit, 1, twice).status() == 400
+      expect refusal(post_amendment(ann, credit, 1, twice)) == "400 repeated_field"
       expect ann.get("{credit}/amendments").int_at("items.size") == 0
     }
 
@@ -229,6 +229,26 @@ test "an amendment can't give some goods two quantities, but can give a quantity
     expect ann.post("{add_amendment(ann, credit, 1, both)}/accept", notice).status() == 200
     expect ann.get(credit).json_at("terms.goods.0.quantity") == "60.000"
     expect ann.get(credit).json_at("terms.goods.0.unit_price") == "3900.000000"
+  })
+}
+
+test "an amendment that was saved with a field twice can be accepted, and the later one counts" {
+  with_server(() => {
+    ann = add_clerk("ann")
+    credit = add_credit(ann, black_pepper_terms())
+    goods: List<GoodsChange> = [
+      GoodsChange { code: "PEP", quantity: 60 },
+      GoodsChange { code: "PEP", quantity: 90 },
+    ]
+    with db.Pool = db.new_pool(), db.Db = test_db.of_scene() {
+      _ = db.execute(db.unchecked("""
+        insert into amendment (credit_id, number, changes)
+        values (1, 1, {AsText(Changes { goods })})
+        """))
+    }
+
+    expect ann.post("/amendments/1/accept", notice).status() == 200
+    expect ann.get(credit).json_at("terms.goods.0.quantity") == "90.000"
   })
 }
 
