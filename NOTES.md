@@ -1,10 +1,8 @@
 # Notes
 
 ## Open questions for the owner
-- **Should a price per KG be compared with the credit's price per MT?** The ticket's case 5 lists that as a discrepancy, so we compare unit prices whatever the line's unit, and take rule 8 to be about quantities.
-- **Where partial shipments aren't allowed, should `can_ship` be 0 if it's less than the one set has to carry?** Today it's the most that fits. If the value left pays for 560 kg and at least 570 are due, it says 560, and that set is short. A discount or an amendment could still get 570 through.
-- **Should a set with no transport document hold room in an instalment?** Today a window for 400 kg still offers 400 while such a set has 400, since its window isn't known.
-- **Should waiving a missed instalment bring back the later windows?** Today it covers that one shipment, so nothing is offered and their deadlines are left out until an amendment.
+- **Should a canceled set's presentations hold back a new set with the same papers?** Rule 11 is for each set by itself. So a late set that comes back can be canceled, entered as a new shipment, and presented for an earlier day, as clean. Both presentations stay on the credit's record.
+- **Should a waiver of a line's wrong amount end when only the line's unit changes?** Today it ends with the line's figures or the currency. So one for 15 KG at 4,000 holds for 15 MT at 4,000, where the amount is out by the same sum.
 
 ## Rules that must always hold
 1. An amendment has no effect until the exporter accepts all of it.
@@ -42,13 +40,14 @@
 - An invoice's line may be rounded either way to the currency's smallest coin. Its total has to be exact.
 - A set's value is its invoice's total, or nothing if that's in another currency than the credit's. Its quantity of some goods is the largest that any of its documents gives in the credit's unit. That holds for a presented set too, whatever discrepancies were recorded.
 - Units match apart from case and spacing. A line in another unit than the credit's is a discrepancy, and adds nothing to a total, an instalment, a short shipment, the balance or the deadlines.
+- Unit prices are compared whatever the line's unit, since rule 8 is about quantities and totals.
 - Two documents' quantities of some goods are compared only when all their lines for those goods are in one unit, whichever it is.
 - Currencies and units are never converted, so a set can only be presented with an invoice in the credit's own.
 - A set can't be presented (409 `uncountable`) if an invoice line has a code that the terms in force lack, and the description of goods that they have. Neither a waiver nor `despite` gets past that. It changes no set that's with the bank, and holds up no amendment. Other goods that the credit lacks, such as samples, are just a discrepancy.
 - A `plus` tolerance limits the totals, and the goods' also limits each instalment. A `minus` only applies to an instalment, or where partial shipments aren't allowed.
 - Where partial shipments aren't allowed, one set carries the whole credit or the whole instalment. A second set is a discrepancy, even after an amendment has raised the quantity. An earlier set that's invoiced for nothing, and has only the credit's goods in other units, doesn't count as a first.
-- A set only counts toward an instalment once its transport document gives a day in that window. Until then it uses up the credit's totals alone.
-- An instalment that's short when its window closes is a discrepancy in every later shipment, and nothing more is offered for shipping, until an amendment changes the windows.
+- A set only counts toward an instalment once its transport document gives a day in that window. Until then it uses up the credit's totals alone, so a set with no transport document holds no room in an instalment.
+- An instalment that's short when its window closes is a discrepancy in every later shipment, and nothing more is offered for shipping, until an amendment changes the windows. Waiving it covers that one shipment, and brings back no later window or its deadline.
 - A set whose excess over a tolerance is waived is marked `waived`, and never `clean`. The limit stays where it was for every later set.
 - A waiver stops applying if its discrepancy's facts change, as when the excess grows, or the `unit` of its figures is another. One for lateness covers any later day, for that shipment and that deadline.
 - A waiver of a line's unit, description or unit price holds only while that line has the same quantity in the same unit, which the discrepancy shows in `line_quantity` and `unit`. Other corrections don't end it, and nor does typing the line in another case or spacing. A line is known by its position in its document.
@@ -56,6 +55,7 @@
 - A reopened set still uses up the credit until it's canceled.
 - A set that has come back can't be presented for a day before the latest on its record (409 `before_last_presentation`). The same day is allowed.
 - `can_ship` is for each line of goods by itself, since they share the remaining value.
+- Where partial shipments aren't allowed, `can_ship` is still the most that fits, even if that's less than the one set has to carry.
 - A window's deadline is left out once nothing can be shipped in it, unless an open set's goods haven't left: it has no transport document yet, or one that's dated after today.
 
 **Sizes**
