@@ -23,6 +23,11 @@ WINDOWS = [
 ]
 
 
+def number(id):
+    """Returns a number that's slow to compare with the others, of 300 characters with its prefix."""
+    return "É " * 147 + f"{id:05}"
+
+
 def timed(method, path, body=None):
     started = time.monotonic()
     reply = service.ok(method, path, body)
@@ -38,15 +43,16 @@ with running() as service:
     refusals = (
         service.send("PUT", f"/shipments/{id}/{name}", body)
         for id in reversed(ids)
-        for name, body in documents(id, GOODS * 2, 1, day(-1)).items()
+        for name, body in documents(number(id), GOODS * 2, 1, day(-1)).items()
     )
     assert next(reply for status, reply in refusals if status != 200)["code"] == "credit_full"
 
     changes = {"windows": WINDOWS, "goods": [{"code": each["code"], "description": "y" * 1500} for each in GOODS]}
     amendments = [
         service.ok("POST", f"{path}/amendments", {"number": n, "changes": changes})["id"]
-        for n in range(1, 100)
+        for n in range(1, 99)
     ]
+    amendments.append(timed("POST", f"{path}/amendments", {"number": 99, "changes": changes})["id"])
     for id in amendments[:-1]:
         service.ok("POST", f"/amendments/{id}/accept", {"notice": "email"})
     timed("POST", f"/amendments/{amendments[-1]}/accept", {"notice": "email"})
@@ -64,3 +70,13 @@ with running() as service:
         page = timed("GET", f"{path}/shipments?after={page['next']}")
     timed("POST", f"{shipment}/reopen")
     timed("DELETE", shipment)
+
+    # This makes room for a larger invoice.
+    for id in ids[-8:-2]:
+        service.ok("DELETE", f"/shipments/{id}")
+
+    # Each line has a code that the credit lacks, so its words are compared with all of the goods'.
+    others = [{"code": f"X{n}", "description": f"{'y' * 1000}{n}", "unit": "KG"} for n in range(200)]
+    shipment = f"/shipments/{ids[-2]}"
+    shown = timed("PUT", f"{shipment}/invoice", documents(number(ids[-2]), others, 1, day(-1))["invoice"])
+    timed("POST", f"{shipment}/present", {"despite": [each["id"] for each in shown["discrepancies"]]})
