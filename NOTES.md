@@ -1,8 +1,7 @@
 # Notes
 
 ## Open questions for the owner
-- **Should a canceled set's presentations hold back a new set with the same papers?** Rule 11 is for each set by itself. So a late set that comes back can be canceled, entered as a new shipment, and presented for an earlier day, as clean. Both presentations stay on the credit's record.
-- **Should a waiver of a line's wrong amount end when only the line's unit changes?** Today it ends with the line's figures or the currency. So one for 15 KG at 4,000 holds for 15 MT at 4,000, where the amount is out by the same sum.
+- **Should a waiver of an insurance document's currency end when its amount changes?** Amounts in different currencies aren't compared, so that discrepancy holds only the two currencies. A waiver that was given for EUR 60,000 still holds for EUR 1,000, and the set is `waived`.
 
 ## Rules that must always hold
 1. An amendment has no effect until the exporter accepts all of it.
@@ -14,8 +13,11 @@
 7. Only the forwarder's own clerks can see or change a credit.
 8. A figure in one unit is never counted as, or compared with, a figure in another. That goes for totals in a currency too.
 9. A waiver of something on a line never covers another quantity on that line.
-10. A set is never marked clean if a set counted ahead of it has the same invoice number or transport document number. By rule 5, one that's with the bank keeps what was found when it went.
+10. A set is never marked clean if a set counted ahead of it has the same invoice number or transport document number, or where insurance is required, the same insurance number. By rule 5, one that's with the bank keeps what was found when it went.
 11. A set's presentations never go back in time.
+12. A set is never marked clean without every document that the terms in force require.
+13. Where insurance is required, a set is never marked clean unless it's insured for enough, in the credit's currency, against every required risk, from the day of shipment or earlier. For this and rule 12, a set that's with the bank is held to the terms that were in force when it went.
+14. Insurance and certificates never change the balance or the deadlines.
 
 ## Other rules
 **Credits and amendments**
@@ -25,16 +27,16 @@
 - The exporter's answer is final. Accepting a part is recorded as a rejection.
 - Accepted amendments apply in the order of their numbers, and count from when the acceptance is recorded, even for a presentation that's dated earlier.
 - An amendment can't be accepted if the terms would then contradict themselves, or if it adds goods that a presented invoice gives in another unit. It can lower the credit below what has been used.
-- An amendment raises or lowers the amount, changes goods field by field, and replaces a tolerance, a list of ports or the windows as a whole. Goods keep their code and unit, and are dropped by a quantity of 0.
+- An amendment raises or lowers the amount, changes goods field by field, and replaces a tolerance, a list of ports, the windows, `insurance` or `certificates` as a whole. Null removes `insurance`, and an empty list removes `certificates`. Goods keep their code and unit, and are dropped by a quantity of 0.
 - An amendment that gives the same field of the same goods twice is refused as it's entered (400 `repeated_field`), even with equal values. That includes a field that's given in `new_goods` and again there or in `goods`. In one that's already saved, the later one counts.
 - Windows don't overlap, and close by the expiry. Either all have an instalment or none do.
 - The least that the instalments allow of some goods has to fit their quantity and its tolerance. So an amendment that cuts or drops goods may have to give the windows too. A credit that's already saved is only held to this when it's next corrected or amended.
 
 **Checks**
-- A shipment has one invoice, one packing list and one transport document. Certificates and insurance documents aren't entered or checked.
+- A shipment has one invoice, one packing list, one transport document, one insurance document, and one certificate for each code.
 - Only the tolerances and dates that a clerk entered count. UCP 600's own allowances don't, such as 5% on bulk quantities, or an expiry that moves past a bank holiday.
 - Open sets use up the credit. A set is counted after every presented set, and after the open sets that were entered before it.
-- An invoice whose number is on an invoice in a set counted ahead of it is a `repeated_document`, and likewise a transport document of any kind. Numbers match apart from case and spacing, and only under the same credit. Each repeated document is listed once, with its number and the reference of the earliest entered such set. It can be waived or named in `despite`, and both sets still use up the credit.
+- An invoice whose number is on an invoice in a set counted ahead of it is a `repeated_document`, and likewise a transport document or a required insurance document of any kind. Numbers match apart from case and spacing, and only under the same credit. Each repeated document is listed once, with its number and the reference of the earliest entered such set. It can be waived or named in `despite`, and both sets still use up the credit.
 - Days are Singapore's, and a deadline includes its last day. Documents are due 21 days after shipment unless the credit says otherwise, and never after the expiry.
 - Words have to match, apart from case and spacing. The Turkish İ and ı aren't the same letter as i or I. A document needn't quote the credit's number, and documents only conflict on what both of them say.
 - An invoice's line may be rounded either way to the currency's smallest coin. Its total has to be exact.
@@ -51,13 +53,26 @@
 - A set whose excess over a tolerance is waived is marked `waived`, and never `clean`. The limit stays where it was for every later set.
 - A waiver stops applying if its discrepancy's facts change, as when the excess grows, or the `unit` of its figures is another. One for lateness covers any later day, for that shipment and that deadline.
 - A waiver of a line's unit, description or unit price holds only while that line has the same quantity in the same unit, which the discrepancy shows in `line_quantity` and `unit`. Other corrections don't end it, and nor does typing the line in another case or spacing. A line is known by its position in its document.
+- A waiver of a line's wrong amount survives a change of only that line's unit, since the amount is out by the same sum.
 - A discrepancy of those three kinds that was recorded without a `line_quantity` keeps its waiver for as long as the set is with the bank. On an open set, such a waiver has to be entered again.
 - A reopened set still uses up the credit until it's canceled.
-- A set that has come back can't be presented for a day before the latest on its record (409 `before_last_presentation`). The same day is allowed.
+- A set that has come back can't be presented for a day before the latest on its record (409 `before_last_presentation`). The same day is allowed. A canceled set's presentations hold back no new set, even one with the same papers.
 - `can_ship` is for each line of goods by itself, since they share the remaining value.
 - Where partial shipments aren't allowed, `can_ship` is still the most that fits, even if that's less than the one set has to carry.
 - A window's deadline is left out once nothing can be shipped in it, unless an open set's goods haven't left: it has no transport document yet, or one that's dated after today.
 
+**Insurance and certificates**
+- A credit or an amendment gets 400 if it gives a certificate's code twice, or a risk twice apart from case and spacing.
+- Each required document that's absent is a `missing_document`. One that the terms in force don't require is kept and shown, but not checked. A required one is checked for `postdated` and `credit_number` like any other, and a comparison with an absent document is skipped.
+- A cover note, or insurance in another currency than the credit's, is `differs_from_credit`.
+- Insurance is `under_insured` below `cover_percent` of the invoice's total plus its discount, rounded up to the currency's smallest coin. That's compared only when both documents are in the credit's currency.
+- It's `late_insurance` if cover starts after the day of shipment. Cover starts on `effective_on` if that's given, and otherwise on `issued_on`.
+- Each required risk that it doesn't list is an `uncovered_risk`. Only the same words count, so wider cover doesn't stand in for narrower.
+- Where the credit gives a certificate's issuer or origin, another or none is `differs_from_credit`. With `by_shipment`, one that's issued after the day of shipment is `late_certificate`.
+- A certificate's invoice number and lines are checked against the credit and the invoice as a packing list's are. Its lines use up none of the credit, since it may describe a whole lot.
+- None of these discrepancies makes a set `uncountable`. A waiver of one ends when its figures or either of its dates change, and one for a certificate or a risk covers no other.
+
 **Sizes**
 - A credit has up to 100 lines of goods, 60 windows, 99 amendments, 500 shipments and 8 MB of documents. A document has up to 200 lines, and a request up to 256 KiB.
+- A credit requires up to 20 risks and 20 certificates, and a `cover_percent` of 100 to 200. An insurance document lists up to 50 risks. A set holds up to 20 certificates, and another gets 409 `shipment_full`.
 - Amounts are under a trillion, and quantities under ten billion, with three decimal places. Unit prices have six.
