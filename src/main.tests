@@ -483,6 +483,23 @@ test "a late set that comes back can't be recorded again as on time" {
   })
 }
 
+test "a canceled set's presentations hold back no new set, even with the same papers" {
+  with_server(() => {
+    ann = add_clerk("ann")
+    credit = add_credit(ann, black_pepper_terms())
+    set = black_pepper(15, shipped: "01-30")
+    late = add_shipment(ann, credit, "S1", set)
+    expect force_presentation(ann, late).text_at("verdict") == "discrepant"
+    expect ann.post("{late}/reopen", "").status() == 200
+    expect ann.delete(late).status() == 204
+
+    again = add_shipment(ann, credit, "S1", Documents {})
+    put_exactly(ann, again, set)
+    expect present_on(ann, again, "02-09").text_at("verdict") == "clean"
+    expect ann.get("{credit}/presentations").int_at("items.size") == 2
+  })
+}
+
 test "a set is taken on just those days that aren't before any of its own presentations" {
   with_server(() => {
     ann = add_clerk("ann")
@@ -811,6 +828,19 @@ test "a waiver on a line covers no other quantity, and lasts while the quantity 
         }
       }
     }
+  })
+}
+
+test "a waiver of a line's wrong amount survives a change of only its unit" {
+  with_server(() => {
+    ann = add_clerk("ann")
+    set = samples.with_lines([pepper(15, "MT")], [], [])
+    shipment = add_shipment(ann, add_credit(ann, pepper_terms()), "S1", set)
+    for found in findings_on_lines(ann, shipment) { _ = waive(ann, shipment, found.id) }
+
+    put_documents(ann, shipment, samples.with_lines([pepper(15, "KG")], [], []))
+    covered = findings_on_lines(ann, shipment).filter(each => each.waiver_id is not none)
+    expect covered.map(each => each.field) == ["lines.0.amount"]
   })
 }
 
