@@ -115,10 +115,25 @@ pub data TransportDocument is Json {
   marks: Prose? = none,
 }
 
+pub type InsuranceKind = policy | certificate | cover_note
+pub type CoveredRisks = List<Name> where it.size <= 50
+
+pub data InsuranceDocument is Json {
+  kind: InsuranceKind,
+  number: Name,
+  issued_on: Date,
+  effective_on: Date? = none,
+  credit_number: Name? = none,
+  currency: Currency,
+  amount: Amount,
+  risks: CoveredRisks = [],
+}
+
 pub data Documents {
   invoice: Invoice? = none,
   packing_list: PackingList? = none,
   transport_document: TransportDocument? = none,
+  insurance: InsuranceDocument? = none,
 }
 
 pub Documents is Json { is_saved = true }

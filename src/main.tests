@@ -11,10 +11,10 @@ import server/scenarios { Reply, TestClient, anonymous, as_user, kill, start, wa
 import server/test_db
 import ./amendments { Changes, GoodsChange }
 import ./discrepancies { Discrepancies, Discrepancy }
-import ./documents { Documents, InvoiceLine, Line }
+import ./documents { Documents, InsuranceDocument, InvoiceLine, Line }
 import ./samples {
-  DrawnLine, Spelling, black_pepper, black_pepper_terms, numbered, on, pepper, pepper_documents,
-  pepper_terms, tea_documents, tea_invoice, tea_terms,
+  DrawnLine, Spelling, black_pepper, black_pepper_terms, cif_documents, numbered, on, pepper,
+  pepper_documents, pepper_terms, policy, tea_documents, tea_invoice, tea_terms,
 }
 import ./terms { Terms, Window }
 import ./values { Name, Quantity }
@@ -341,6 +341,7 @@ fn document_bodies(set: Documents) -> List<(Text, Text)> {
   if set.invoice is some(invoice) { bodies.push(("invoice", json.encode(invoice))) }
   if set.packing_list is some(list) { bodies.push(("packing-list", json.encode(list))) }
   if set.transport_document is some(bill) { bodies.push(("transport-document", json.encode(bill))) }
+  if set.insurance is some(cover) { bodies.push(("insurance", json.encode(cover))) }
   bodies
 }
 
@@ -957,6 +958,51 @@ test "when clerks enter and present the same papers at once, only one set goes" 
     })
 
     expect statuses.sorted() == [200, 409, 409]
+  })
+}
+
+// ## Insurance and certificates
+
+fn put_insurance(clerk: TestClient, shipment: Str, cover: InsuranceDocument) -> Reply {
+  clerk.put("{shipment}/insurance", json.encode(cover))
+}
+
+test "insurance that the credit doesn't require is kept unchecked, until it's deleted" {
+  with_server(() => {
+    ann = add_clerk("ann")
+    shipment = add_shipment(ann, add_credit(ann, black_pepper_terms()), "S1", black_pepper(15))
+    without = ann.get(shipment).body
+    note = InsuranceDocument {
+      ..policy(1),
+      kind: :cover_note,
+      issued_on: on("03-02"),
+      credit_number: "LC-9",
+    }
+
+    shown = put_insurance(ann, shipment, note)
+    expect shown.json_at("documents.insurance") == json.encode(note)
+    expect shown.text_at("verdict") == "clean"
+
+    expect ann.delete("{shipment}/insurance").status() == 204
+    expect ann.get(shipment).body == without
+    expect ann.delete("{shipment}/insurance").status() == 404
+    expect ann.delete("/shipments/99/insurance").status() == 404
+  })
+}
+
+test "insurance can't change while it's with the bank, and stays on record as it went" {
+  with_server(() => {
+    ann = add_clerk("ann")
+    credit = add_credit(ann, black_pepper_terms())
+    shipment = add_shipment(ann, credit, "S1", cif_documents())
+    expect ann.post("{shipment}/present", `{}`).text_at("verdict") == "clean"
+    expect refusal(put_insurance(ann, shipment, policy(70_000))) == "409 already_presented"
+    expect refusal(ann.delete("{shipment}/insurance")) == "409 already_presented"
+
+    expect ann.post("{shipment}/reopen", "").status() == 200
+    expect put_insurance(ann, shipment, policy(70_000)).status() == 200
+    expect ann.get("{credit}/presentations").json_at("items.0.documents")
+      == json.encode(cif_documents())
   })
 }
 

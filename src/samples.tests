@@ -3,7 +3,9 @@ import json
 import time { Date }
 import ./credits { Credit }
 import ./discrepancies { Discrepancy }
-import ./documents { Documents, Invoice, InvoiceLine, Line, PackingList, TransportDocument }
+import ./documents {
+  Documents, InsuranceDocument, Invoice, InvoiceLine, Line, PackingList, TransportDocument,
+}
 import ./shipments { Shipment }
 import ./terms { Goods, Terms, Tolerance, Window }
 import ./values { Amount, Name, Quantity, UnitPrice }
@@ -224,6 +226,22 @@ pub fn black_pepper(
   }
 
   set
+}
+
+pub fn policy(amount: Amount = 66_000) -> InsuranceDocument {
+  InsuranceDocument {
+    kind: :policy,
+    number: "MC-1",
+    issued_on: on("02-24"),
+    currency: "USD",
+    amount,
+    risks: ["Institute Cargo Clauses (A)", "Institute War Clauses"],
+  }
+}
+
+// It's for 15 tonnes and 60,000 dollars, and every document is dated 24 February.
+pub fn cif_documents() -> Documents {
+  Documents { ..black_pepper(15, shipped: "02-24"), insurance: policy() }
 }
 
 // Three units, as a clerk might type them.

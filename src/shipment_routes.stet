@@ -9,7 +9,7 @@ import server/row
 import server/verbs { Verbs }
 import ./access { Clerk }
 import ./calendar
-import ./documents { Documents, Invoice, PackingList, TransportDocument }
+import ./documents { Documents, InsuranceDocument, Invoice, PackingList, TransportDocument }
 import ./shipment_views { ShipmentView, Summary, show }
 import ./stored { Saved, saved }
 import ./values { Code }
@@ -22,6 +22,8 @@ pub fn add_routes(edit router: http.Router<Text>) {
   router.change_then("PUT /shipments/:id/invoice", put_invoice, show)
   router.change_then("PUT /shipments/:id/packing-list", put_packing_list, show)
   router.change_then("PUT /shipments/:id/transport-document", put_transport_document, show)
+  router.change_then("PUT /shipments/:id/insurance", put_insurance, show)
+  router.change("DELETE /shipments/:id/insurance", delete_insurance)
 }
 
 // A check reads all of a credit's shipments, so these limit its work.
@@ -53,11 +55,11 @@ fn cancel(clerk: Clerk, edit tx: Tx, id: Int) {
 }
 
 fn put_invoice(clerk: Clerk, edit tx: Tx, id: Int, invoice: Invoice) -> Saved<Int> {
-  change_documents(clerk, edit tx, id, set => set.invoice = invoice)
+  enter_document(clerk, edit tx, id, set => set.invoice = invoice)
 }
 
 fn put_packing_list(clerk: Clerk, edit tx: Tx, id: Int, list: PackingList) -> Saved<Int> {
-  change_documents(clerk, edit tx, id, set => set.packing_list = list)
+  enter_document(clerk, edit tx, id, set => set.packing_list = list)
 }
 
 fn put_transport_document(
@@ -66,24 +68,47 @@ fn put_transport_document(
   id: Int,
   document: TransportDocument,
 ) -> Saved<Int> {
-  change_documents(clerk, edit tx, id, set => set.transport_document = document)
+  enter_document(clerk, edit tx, id, set => set.transport_document = document)
 }
 
-fn change_documents(clerk: Clerk, edit tx: Tx, id: Int, change: fn(edit Documents)) -> Saved<Int> {
-  rows = access.shipments(clerk)
-  shipment = stored.open_shipment_row(clerk, edit tx, id)
-  var set = shipment.documents.value
-  change(edit set)
-  tx.must_change("update {rows} set documents = {AsText(set)} where id = {id}")
+fn put_insurance(clerk: Clerk, edit tx: Tx, id: Int, document: InsuranceDocument) -> Saved<Int> {
+  enter_document(clerk, edit tx, id, set => set.insurance = document)
+}
 
+fn delete_insurance(clerk: Clerk, edit tx: Tx, id: Int) {
+  _ = change_documents(clerk, edit tx, id, set => { _ = error.found(set.insurance.take()) })
+}
+
+fn enter_document<E>(
+  clerk: Clerk,
+  edit tx: Tx,
+  id: Int,
+  enter: fn(edit Documents) fails E,
+) -> Saved<Int> {
+  rows = access.shipments(clerk)
+  credit_id = change_documents(clerk, edit tx, id, enter)
   bytes = row.required(tx.one<Int>("""
-    select coalesce(sum(document_bytes), 0) from {rows} where credit_id = {shipment.credit_id}
+    select coalesce(sum(document_bytes), 0) from {rows} where credit_id = {credit_id}
     """))
   if bytes > max_document_bytes {
     fail error.conflict("A credit's documents can take at most 8 MB.", code: "credit_full")
   }
 
   saved(id)
+}
+
+// Returns the id of the set's credit. Its size isn't checked, so a full credit can lose a document.
+fn change_documents<E>(
+  clerk: Clerk,
+  edit tx: Tx,
+  id: Int,
+  change: fn(edit Documents) fails E,
+) -> Int {
+  shipment = stored.open_shipment_row(clerk, edit tx, id)
+  var set = shipment.documents.value
+  change(edit set)
+  tx.must_change("update {access.shipments(clerk)} set documents = {AsText(set)} where id = {id}")
+  shipment.credit_id
 }
 
 // `on` asks what a bank would find if an open set reached it on another day than today.
