@@ -3,7 +3,8 @@ import json { Json }
 import sql { Row }
 import time { Date }
 import ./terms {
-  Days, Flaw, Freight, Goods, GoodsList, Places, Terms, Tolerance, TransportKind, Windows,
+  Days, Flaw, Freight, Goods, GoodsList, Places, RequiredInsurance, Terms, Tolerance, TransportKind,
+  Windows,
 }
 import ./values { Amount, Code, Money, Name, Prose, Quantity, UnitPrice }
 
@@ -43,6 +44,7 @@ pub data Changes {
   consignee: Name?? = none,
   notify_party: Name?? = none,
   freight: Freight?? = none,
+  insurance: RequiredInsurance?? = none,
 }
 
 pub Changes is Json {
@@ -125,6 +127,7 @@ fn amended(take before: Terms, changes: Changes) -> Terms {
     consignee: changes.consignee else before.consignee,
     notify_party: changes.notify_party else before.notify_party,
     freight: changes.freight else before.freight,
+    insurance: changes.insurance else before.insurance,
   }
 }
 
@@ -189,6 +192,7 @@ spec fn has_changes(before: Terms, changes: Changes, after: Terms) -> Bool {
     consignee,
     notify_party,
     freight,
+    insurance,
   } = changes
 
   after.amount - before.amount == amount_change
@@ -211,6 +215,7 @@ spec fn has_changes(before: Terms, changes: Changes, after: Terms) -> Bool {
     and became(before.consignee, consignee, after.consignee)
     and became(before.notify_party, notify_party, after.notify_party)
     and became(before.freight, freight, after.freight)
+    and became(before.insurance, insurance, after.insurance)
 }
 
 spec fn became<T: Exact>(before: T, change: T?, after: T) -> Bool {

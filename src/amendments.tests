@@ -34,6 +34,7 @@ test "accepting an amendment makes all of its changes" (wanted: Terms) {
     consignee: some(wanted.consignee),
     notify_party: some(wanted.notify_party),
     freight: some(wanted.freight),
+    insurance: some(wanted.insurance),
   }
 
   expect json.decode<Changes>(json.encode(changes)) == changes

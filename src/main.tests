@@ -1006,6 +1006,58 @@ test "insurance can't change while it's with the bank, and stays on record as it
   })
 }
 
+// Returns the usual credit's JSON, with these members added to its terms.
+fn credit_with(members: Str) -> Text {
+  credit_body(black_pepper_terms()).replace(`"applicant"`, "{members},\"applicant\"")
+}
+
+fn with_risks(count: Int) -> Text {
+  "\"insurance\":\{\"risks\":{json.encode(List.filled_by(count, n => "Risk {n}"))}}"
+}
+
+test "neither a credit nor an amendment takes a term that's out of range or repeats itself" {
+  with_server(() => {
+    ann = add_clerk("ann")
+    credit = add_credit(ann, number: "LC-0")
+    bad_terms: List<Text> = [
+      `"insurance":{"cover_percent":99.99}`,
+      `"insurance":{"cover_percent":200.01}`,
+      `"insurance":{"cover_percent":110.001}`,
+      `"insurance":{"risks":["War","WAR"]}`,
+      `"insurance":{"risks":["War risks","Strikes"," war  risks"]}`,
+      with_risks(21),
+    ]
+
+    for term in bad_terms {
+      expect ann.post("/credits", credit_with(term)).status() == 400
+      expect post_amendment(ann, credit, 1, "\{{term}}").status() == 400
+    }
+
+    expect ann.get("{credit}/amendments").int_at("items.size") == 0
+    good_terms: List<Text> = [
+      `"insurance":{"cover_percent":100}`,
+      `"insurance":{"cover_percent":200}`,
+      with_risks(20),
+    ]
+
+    for at, term in good_terms {
+      expect ann.post("/credits", credit_with(term).replace("LC-1", "LC-{at + 1}")).status() == 201
+      expect post_amendment(ann, credit, at + 1, "\{{term}}").status() == 201
+    }
+  })
+}
+
+test "an amendment replaces the insurance term whole, and null removes it" {
+  with_server(() => {
+    ann = add_clerk("ann")
+    _ = ann.post("/credits", credit_with(`"insurance":{"cover_percent":120,"risks":["War"]}`))
+    _ = ann.post("{add_amendment(ann, "/credits/1", 1, `{"insurance":{}}`)}/accept", notice)
+    expect ann.get("/credits/1").json_at("terms.insurance") == `{"cover_percent":110.00,"risks":[]}`
+    _ = ann.post("{add_amendment(ann, "/credits/1", 2, `{"insurance":null}`)}/accept", notice)
+    expect ann.get("/credits/1").json_at("terms") == json.encode(black_pepper_terms())
+  })
+}
+
 // ## What's left
 
 test "the balance follows shipments, cancellations and accepted amendments" {

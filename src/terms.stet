@@ -1,7 +1,10 @@
 // What a letter of credit asks for.
 import json { Json }
 import time { Date }
-import ./values { Amount, Code, Measure, Money, Name, Percent, Prose, Quantity, UnitPrice, Units }
+import ./values {
+  Amount, Code, Hundredths, Measure, Money, Name, Percent, Prose, Quantity, UnitPrice, Units,
+  plain_words,
+}
 
 // How far above and below a figure the credit lets the exporter go, in percent.
 pub data Tolerance { plus: Percent = 0, minus: Percent = 0 }
@@ -76,6 +79,14 @@ pub type GoodsList = List<Goods> where it.size <= 100
 pub type Windows = List<Window> where it.size <= 60
 pub type Places = List<Name> where it.size <= 50
 
+pub type CoverPercent = Hundredths where 100 <= it <= 200
+
+pub type Risks = List<Name>
+  where it.size <= 20 and not has_repeats(it.map(risk => plain_words(risk))),
+    "must have up to 20 risks, each given once"
+
+pub data RequiredInsurance { cover_percent: CoverPercent = 110, risks: Risks = [] }
+
 // An optional term that's none, or an empty list of places, asks for nothing.
 pub data Terms {
   applicant: Name,    // The buyer.
@@ -96,6 +107,7 @@ pub data Terms {
   consignee: Name? = none,
   notify_party: Name? = none,
   freight: Freight? = none,
+  insurance: RequiredInsurance? = none,
 }
 
 pub Terms is Json { is_saved = true }
@@ -189,7 +201,7 @@ spec fn are_apart(windows: [Window]) -> Bool {
   }
 }
 
-fn has_repeats(codes: [Code]) -> Bool { Set.of(codes).size < codes.size }
+fn has_repeats(names: [Text]) -> Bool { Set.of(names).size < names.size }
 
 // Only the first window may be without an opening day.
 fn are_in_order(windows: [Window]) -> Bool {
