@@ -27,7 +27,7 @@ pub fn discrepancies(credit: Credit, asked: Terms, set: Documents) -> List<Discr
   found
 }
 
-fn missing(document: Paper) -> Discrepancy {
+pub fn missing(document: Paper) -> Discrepancy {
   Discrepancy { kind: :missing_document, document, expected: "the document", found: "nothing" }
 }
 
@@ -152,7 +152,7 @@ fn in_transport_document(
 }
 
 // A document needn't quote the credit's number, but mustn't quote another.
-fn check_credit_number(edit listing: Listing, credit: Credit, quoted: Str?) {
+pub fn check_credit_number(edit listing: Listing, credit: Credit, quoted: Str?) {
   if quoted is not none {
     check_words(edit listing, "credit_number", credit.number, quoted)
   }
@@ -166,7 +166,7 @@ fn check_words(edit listing: Listing, field: Str, asked: Str?, said: Str?) {
 }
 
 // This is for what's chosen from a list, and so has only one spelling.
-fn check_exactly(edit listing: Listing, field: Str, asked: Str?, said: Str?) {
+pub fn check_exactly(edit listing: Listing, field: Str, asked: Str?, said: Str?) {
   if asked is some(expected) and said != asked {
     listing.add(:differs_from_credit, field, expected, said else "nothing")
   }
@@ -256,7 +256,7 @@ spec fn is_in_unit(asked: Terms, code: Code, unit: Name) -> Bool {
   asked.goods_of(code) is some(goods) and same_words(goods.unit, unit)
 }
 
-spec fn quotes_no_other(credit: Credit, quoted: Name?) -> Bool {
+pub spec fn quotes_no_other(credit: Credit, quoted: Name?) -> Bool {
   if quoted is some(number) { same_words(credit.number, number) }
 }
 

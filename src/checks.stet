@@ -7,6 +7,7 @@ import ./credits { Credit }
 import ./dates
 import ./discrepancies { Discrepancy }
 import ./documents { Documents, counts_for }
+import ./insurance
 import ./limits
 import ./repeats
 import ./schedule
@@ -36,6 +37,7 @@ pub fn discrepancies_of(credit: Credit, shipment: Shipment, day: Date) -> List<D
   against_credit.discrepancies(credit, asked, shipment.documents)
     + between_documents.discrepancies(shipment.documents)
     + dates.discrepancies(asked, shipment.documents, day)
+    + insurance.discrepancies(credit, asked, shipment.documents, day)
     + limits.discrepancies(asked, credit.currency, credit.shipments, shipment)
     + schedule.discrepancies(asked, credit.currency, credit.shipments, shipment)
     + repeats.discrepancies(credit.shipments, shipment)
@@ -56,6 +58,7 @@ pub spec fn is_clean(credit: Credit, asked: Terms, shipment: Shipment, day: Date
   against_credit.meets_terms(credit, asked, shipment.documents)
     and between_documents.agree(shipment.documents)
     and dates.is_in_time(asked, shipment.documents, day)
+    and insurance.is_insured(credit, asked, shipment.documents, day)
     and repeats.has_own_numbers(credit.shipments, shipment)
     and limits.is_within_tolerances(asked, credit.currency, credit.shipments, shipment)
     and schedule.keeps_to_instalments(asked, credit.shipments, shipment)

@@ -1,5 +1,5 @@
 import json
-import ./documents { Invoice, Line, PackingList, TransportDocument }
+import ./documents { InsuranceDocument, Invoice, Line, PackingList, TransportDocument }
 import ./samples {
   on, open_set, outline, presented_set, tea_bill, tea_credit, tea_invoice, tea_packing_list,
 }
@@ -30,12 +30,19 @@ table Mistake     | listed: Str {
   value_used_up   | "over_value"
   invoice_used    | "repeated_document invoice number"
   bill_used       | "repeated_document transport_document number"
+  cover_note      | "differs_from_credit insurance kind"
+  insured_credit  | "differs_from_credit insurance credit_number"
+  insured_amount  | "under_insured insurance amount"
+  cover_start     | "late_insurance insurance effective_on"
+  insurance_date  | "postdated insurance"
+  risk            | "uncovered_risk insurance risks"
 }
 
 fn found_with(mistakes: [Mistake]) -> List<Text> {
   var invoice = tea_invoice(), list = tea_packing_list(), bill = tea_bill()
   var earlier = Invoice { ..tea_invoice(1), number: "INV-0" }
   var earlier_bill = TransportDocument { ..tea_bill(), number: "BL-0" }
+  var insurance = InsuranceDocument { ..samples.policy(4_400), effective_on: on("02-01") }
   for mistake in mistakes {
     match mistake {
       :seller => invoice.seller = "Other"
@@ -61,6 +68,12 @@ fn found_with(mistakes: [Mistake]) -> List<Text> {
       :value_used_up => earlier.total = 9_201
       :invoice_used => earlier.number = "INV-1"
       :bill_used => earlier_bill.number = "BL-1"
+      :cover_note => insurance.kind = :cover_note
+      :insured_credit => insurance.credit_number = "LC-2"
+      :insured_amount => insurance.amount = 4_399.99
+      :cover_start => insurance.effective_on = on("02-26")
+      :insurance_date => insurance.issued_on = on("03-02")
+      :risk => insurance.risks[1] = "Institute Strikes Clauses"
     }
   }
 
@@ -71,10 +84,11 @@ fn found_with(mistakes: [Mistake]) -> List<Text> {
 
   set = Shipment {
     ..open_set(2, 400),
-    documents: Documents { invoice, packing_list: list, transport_document: bill },
+    documents: Documents { invoice, packing_list: list, transport_document: bill, insurance },
   }
 
-  outline(discrepancies_of(tea_credit([first, set]), set, on("03-01")))
+  asked = Terms { ..samples.tea_terms(), insurance: samples.cif_terms().insurance }
+  outline(discrepancies_of(tea_credit([first, set], asked), set, on("03-01")))
 }
 
 // The claims only say whether there's any discrepancy, so they'd let one hide another.

@@ -41,7 +41,7 @@ fn period_end(asked: Terms, shipped_on: Date) -> Date? {
 
 // None of these quotes the day of the check, so that a discrepancy is the same one tomorrow.
 
-fn if_postdated(document: Paper, dated: Date, day: Date) -> List<Discrepancy> {
+pub fn if_postdated(document: Paper, dated: Date, day: Date) -> List<Discrepancy> {
   if dated <= day { return [] }
   expected = "a date no later than the presentation"
   [Discrepancy { kind: :postdated, document, expected, found: "{dated}" }]

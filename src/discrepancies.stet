@@ -24,8 +24,11 @@ pub type Kind =
   | over_instalment
   | missed_instalment
   | repeated_document
+  | under_insured
+  | late_insurance
+  | uncovered_risk
 
-pub type Paper = invoice | packing_list | transport_document
+pub type Paper = invoice | packing_list | transport_document | insurance
 
 // Two discrepancies are the same only if all of their `facts` are.
 pub data Discrepancy {

@@ -13,8 +13,8 @@ import ./amendments { Changes, GoodsChange }
 import ./discrepancies { Discrepancies, Discrepancy }
 import ./documents { Documents, InsuranceDocument, InvoiceLine, Line }
 import ./samples {
-  DrawnLine, Spelling, black_pepper, black_pepper_terms, cif_documents, numbered, on, pepper,
-  pepper_documents, pepper_terms, policy, tea_documents, tea_invoice, tea_terms,
+  DrawnLine, Spelling, black_pepper, black_pepper_terms, cif_documents, cif_terms, numbered, on,
+  pepper, pepper_documents, pepper_terms, policy, tea_documents, tea_invoice, tea_terms,
 }
 import ./terms { Terms, Window }
 import ./values { Name, Quantity }
@@ -1055,6 +1055,77 @@ test "an amendment replaces the insurance term whole, and null removes it" {
     expect ann.get("/credits/1").json_at("terms.insurance") == `{"cover_percent":110.00,"risks":[]}`
     _ = ann.post("{add_amendment(ann, "/credits/1", 2, `{"insurance":null}`)}/accept", notice)
     expect ann.get("/credits/1").json_at("terms") == json.encode(black_pepper_terms())
+  })
+}
+
+test "too little insurance shows both figures, and its waiver ends when the invoice grows" {
+  with_server(() => {
+    ann = add_clerk("ann")
+    shipment = add_shipment(ann, add_credit(ann, cif_terms()), "S1", cif_documents())
+    expect ann.get(shipment).text_at("verdict") == "clean"
+    _ = put_insurance(ann, shipment, policy(65_000))
+    expect findings(ann, shipment)
+      == ["under_insured on insurance: 65000.000, not at least 66000.000"]
+    _ = waive_first(ann, shipment)
+    expect ann.get(shipment).text_at("verdict") == "waived"
+
+    put_documents(ann, shipment, black_pepper(16, shipped: "02-24"))
+    expect ann.get(shipment).text_at("verdict") == "discrepant"
+    expect findings(ann, shipment)
+      == ["under_insured on insurance: 65000.000, not at least 70400.000"]
+  })
+}
+
+test "a policy in euros is one discrepancy, and can be presented despite it" {
+  with_server(() => {
+    ann = add_clerk("ann")
+    shipment = add_shipment(ann, add_credit(ann, cif_terms()), "S1", cif_documents())
+    _ = put_insurance(ann, shipment, InsuranceDocument { ..policy(1_000), currency: "EUR" })
+    expect findings(ann, shipment) == ["differs_from_credit on insurance: EUR, not USD"]
+    expect refusal(ann.post("{shipment}/present", `{}`)) == "409 discrepant"
+    expect force_presentation(ann, shipment).text_at("presented_on") == "2027-03-01"
+  })
+}
+
+test "a waiver of one risk covers no other, and lasts whatever else is listed" {
+  with_server(() => {
+    ann = add_clerk("ann")
+    shipment = add_shipment(ann, add_credit(ann, cif_terms()), "S1", cif_documents())
+    cargo_only = InsuranceDocument { ..policy(), risks: ["institute cargo  clauses (a)"] }
+    shown = put_insurance(ann, shipment, InsuranceDocument { ..cargo_only, kind: :cover_note })
+    expect findings(ann, shipment) == [
+      "differs_from_credit on insurance: cover_note, not policy or certificate",
+      "uncovered_risk on insurance: nothing, not Institute War Clauses",
+    ]
+
+    _ = waive(ann, shipment, shown.text_at("discrepancies.1.id"))
+    with_theft = InsuranceDocument { ..cargo_only, risks: cargo_only.risks + ["Theft"] }
+    war_only = InsuranceDocument { ..policy(), risks: ["Institute War Clauses"] }
+    expect put_insurance(ann, shipment, with_theft).text_at("verdict") == "waived"
+    expect put_insurance(ann, shipment, war_only).text_at("verdict") == "discrepant"
+  })
+}
+
+test "insurance counts once an amendment that asks for it is accepted, and not for a set that's gone" {
+  with_server(() => {
+    ann = add_clerk("ann")
+    credit = add_credit(ann, black_pepper_terms())
+    uninsured = black_pepper(15, shipped: "02-24")
+    a = add_shipment(ann, credit, "A", uninsured)
+    expect ann.post("{a}/present", `{}`).text_at("verdict") == "clean"
+    b = add_shipment(ann, credit, "B", Documents { ..uninsured, insurance: policy() })
+    expect ann.get(b).text_at("verdict") == "clean"
+
+    amendment = add_amendment(ann, credit, 1, `{"insurance":{"cover_percent":120}}`)
+    expect ann.get(b).text_at("verdict") == "clean"
+    _ = ann.post("{amendment}/accept", notice)
+    expect findings(ann, b) == ["under_insured on insurance: 66000.000, not at least 72000.000"]
+    expect ann.get(a).text_at("verdict") == "clean"
+    _ = ann.post("{a}/reopen", "")
+    expect findings(ann, a) == ["missing_document on insurance: nothing, not the document"]
+
+    _ = ann.post("{add_amendment(ann, credit, 2, `{"insurance":null}`)}/accept", notice)
+    expect [a, b].map(path => ann.get(path).text_at("verdict")) == ["clean", "clean"]
   })
 }
 

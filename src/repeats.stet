@@ -28,7 +28,7 @@ fn if_repeated(all: [Shipment], shipment: Shipment, document: Paper) -> List<Dis
 fn number_of(set: Documents, document: Paper) -> Text? {
   match document {
     :invoice => set.invoice?.number
-    :packing_list => none
+    :packing_list | :insurance => none
     :transport_document => set.transport_document?.number
   }
 }

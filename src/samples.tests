@@ -7,7 +7,7 @@ import ./documents {
   Documents, InsuranceDocument, Invoice, InvoiceLine, Line, PackingList, TransportDocument,
 }
 import ./shipments { Shipment }
-import ./terms { Goods, Terms, Tolerance, Window }
+import ./terms { Goods, RequiredInsurance, Terms, Tolerance, Window }
 import ./values { Amount, Name, Quantity, UnitPrice }
 
 // Takes a month and a day in 2027, such as "03-01".
@@ -226,6 +226,11 @@ pub fn black_pepper(
   }
 
   set
+}
+
+pub fn cif_terms() -> Terms {
+  risks: List<Name> = ["Institute Cargo Clauses (A)", "Institute War Clauses"]
+  Terms { ..black_pepper_terms(), insurance: RequiredInsurance { risks } }
 }
 
 pub fn policy(amount: Amount = 66_000) -> InsuranceDocument {

@@ -1,0 +1,113 @@
+// Checks a set's insurance document, where the credit requires one.
+import time { Date }
+import ./against_credit { check_credit_number, check_exactly, missing, quotes_no_other }
+import ./credits { Credit }
+import ./dates { if_postdated }
+import ./discrepancies { Discrepancy, Listing }
+import ./documents { Documents, InsuranceDocument, Invoice }
+import ./terms { RequiredInsurance, Terms }
+import ./values { Money, Name, Rate, plain_words, same_words }
+
+pub fn discrepancies(credit: Credit, asked: Terms, set: Documents, day: Date) -> List<Discrepancy> {
+  claim result.is_empty() == is_insured(credit, asked, set, day)
+
+  required = asked.insurance else return []
+  cover = set.insurance else return [missing(:insurance)]
+
+  var listing = Listing { document: :insurance }
+  check_credit_number(edit listing, credit, cover.credit_number)
+  if cover.kind == :cover_note {
+    listing.add(:differs_from_credit, "kind", "policy or certificate", cover.kind.name)
+  }
+
+  check_exactly(edit listing, "currency", credit.currency, cover.currency)
+  if set.invoice is some(invoice)
+      and invoice.currency == credit.currency
+      and cover.currency == credit.currency {
+    check_amount(edit listing, required, invoice, cover)
+  }
+
+  if set.shipped_on() is some(shipped_on) { check_start(edit listing, shipped_on, cover) }
+  check_risks(edit listing, required.risks, cover.risks)
+  listing.items + if_postdated(:insurance, cover.issued_on, day)
+}
+
+fn check_amount(
+  edit listing: Listing,
+  required: RequiredInsurance,
+  invoice: Invoice,
+  cover: InsuranceDocument,
+) {
+  claim listing.items.is_empty()
+    == ((old listing).items.is_empty() and is_enough(required, invoice, cover.amount))
+
+  value: Money = invoice.total + invoice.discount
+  share = Rate.units(required.cover_percent.units * 100)  // So 110.00 percent is 1.100000.
+  least = value.mul_to_places(share, values.decimal_places(invoice.currency), :up)
+    else panic("four times an amount fits")
+  if cover.amount < least {
+    (expected, found) = ("at least {least}", "{cover.amount}")
+    listing.add(:under_insured, "amount", expected, found, unit: cover.currency)
+  }
+}
+
+fn check_start(edit listing: Listing, shipped_on: Date, cover: InsuranceDocument) {
+  starts_on = cover.effective_on else cover.issued_on
+  if starts_on > shipped_on {
+    field = if cover.effective_on is none { "issued_on" } else { "effective_on" }
+    listing.add(:late_insurance, field, "cover from {shipped_on} or earlier", "{starts_on}")
+  }
+}
+
+// Each discrepancy names its own risk and no other, so a waiver of it covers just that one.
+fn check_risks(edit listing: Listing, required: [Name], listed: [Name]) {
+  claim listing.items.is_empty() == ((old listing).items.is_empty() and lists_all(required, listed))
+
+  covered = Set.of(listed.map(risk => plain_words(risk)))
+  for risk in required {
+    if not covered.has(plain_words(risk)) { listing.add(:uncovered_risk, "risks", risk, "nothing") }
+  }
+}
+
+// ## What the credit asks of the insurance, for claims
+
+pub spec fn is_insured(credit: Credit, asked: Terms, set: Documents, day: Date) -> Bool {
+  if asked.insurance is some(required) {
+    set.insurance is some(cover)
+      and cover.kind is :policy | :certificate
+      and quotes_no_other(credit, cover.credit_number)
+      and cover.issued_on <= day
+      and cover.currency == credit.currency
+      and lists_all(required.risks, cover.risks)
+      and (if set.invoice is some(invoice) and invoice.currency == credit.currency {
+        is_enough(required, invoice, cover.amount)
+      })
+      and (if set.transport_document is some(bill) { has_started(cover, bill.shipped_on) })
+  }
+}
+
+// The share and the coin are in ten-millionths.
+spec fn is_enough(required: RequiredInsurance, invoice: Invoice, amount: Money) -> Bool {
+  share = (invoice.total.units + invoice.discount.units) * required.cover_percent.units
+  coin = match values.decimal_places(invoice.currency) {
+    0 => 10_000_000
+    1 => 1_000_000
+    2 => 100_000
+    else => 10_000
+  }
+
+  amount.units * 10_000 >= share.ceil_div(coin) * coin
+}
+
+spec fn has_started(cover: InsuranceDocument, day: Date) -> Bool {
+  match cover.effective_on {
+    some(effective_on) => effective_on <= day
+    none => cover.issued_on <= day
+  }
+}
+
+spec fn lists_all(required: [Name], listed: [Name]) -> Bool {
+  every risk in required {
+    any each in listed { same_words(risk, each) }
+  }
+}
