@@ -40,7 +40,7 @@ pub fn discrepancies_of(credit: Credit, shipment: Shipment, day: Date) -> List<D
     + insurance.discrepancies(credit, asked, shipment.documents, day)
     + limits.discrepancies(asked, credit.currency, credit.shipments, shipment)
     + schedule.discrepancies(asked, credit.currency, credit.shipments, shipment)
-    + repeats.discrepancies(credit.shipments, shipment)
+    + repeats.discrepancies(asked, credit.shipments, shipment)
 }
 
 // It's clean under the credit's original terms with its accepted amendments, and no others.
@@ -59,7 +59,7 @@ pub spec fn is_clean(credit: Credit, asked: Terms, shipment: Shipment, day: Date
     and between_documents.agree(shipment.documents)
     and dates.is_in_time(asked, shipment.documents, day)
     and insurance.is_insured(credit, asked, shipment.documents, day)
-    and repeats.has_own_numbers(credit.shipments, shipment)
+    and repeats.has_own_numbers(asked, credit.shipments, shipment)
     and limits.is_within_tolerances(asked, credit.currency, credit.shipments, shipment)
     and schedule.keeps_to_instalments(asked, credit.shipments, shipment)
     and (asked.allows_partial_shipments

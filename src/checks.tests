@@ -36,6 +36,7 @@ table Mistake     | listed: Str {
   cover_start     | "late_insurance insurance effective_on"
   insurance_date  | "postdated insurance"
   risk            | "uncovered_risk insurance risks"
+  policy_used     | "repeated_document insurance number"
 }
 
 fn found_with(mistakes: [Mistake]) -> List<Text> {
@@ -43,6 +44,7 @@ fn found_with(mistakes: [Mistake]) -> List<Text> {
   var earlier = Invoice { ..tea_invoice(1), number: "INV-0" }
   var earlier_bill = TransportDocument { ..tea_bill(), number: "BL-0" }
   var insurance = InsuranceDocument { ..samples.policy(4_400), effective_on: on("02-01") }
+  var earlier_cover = InsuranceDocument { ..samples.policy(), number: "MC-0" }
   for mistake in mistakes {
     match mistake {
       :seller => invoice.seller = "Other"
@@ -74,12 +76,17 @@ fn found_with(mistakes: [Mistake]) -> List<Text> {
       :cover_start => insurance.effective_on = on("02-26")
       :insurance_date => insurance.issued_on = on("03-02")
       :risk => insurance.risks[1] = "Institute Strikes Clauses"
+      :policy_used => earlier_cover.number = "MC-1"
     }
   }
 
   first = Shipment {
     ..presented_set(1, 1),
-    documents: Documents { invoice: earlier, transport_document: earlier_bill },
+    documents: Documents {
+      invoice: earlier,
+      transport_document: earlier_bill,
+      insurance: earlier_cover,
+    },
   }
 
   set = Shipment {

@@ -327,7 +327,9 @@ fn add_shipment(clerk: TestClient, credit: Str, reference: Str, set: Documents) 
 // Gives the documents numbers of their own, such as INV-1 and BL-1 for the first shipment.
 fn put_documents(clerk: TestClient, shipment: Str, set: Documents) {
   id = shipment.trim_prefix("/shipments/")
-  put_exactly(clerk, shipment, numbered(set, "INV-{id}", "BL-{id}"))
+  var own = numbered(set, "INV-{id}", "BL-{id}")
+  if edit own.insurance is some(cover) { cover.number = "MC-{id}" }
+  put_exactly(clerk, shipment, own)
 }
 
 fn put_exactly(clerk: TestClient, shipment: Str, set: Documents) {
@@ -1126,6 +1128,23 @@ test "insurance counts once an amendment that asks for it is accepted, and not f
 
     _ = ann.post("{add_amendment(ann, credit, 2, `{"insurance":null}`)}/accept", notice)
     expect [a, b].map(path => ann.get(path).text_at("verdict")) == ["clean", "clean"]
+  })
+}
+
+test "a policy's number is repeated only while the credit requires insurance" {
+  with_server(() => {
+    ann = add_clerk("ann")
+    credit = add_credit(ann, cif_terms())
+    sets = ["A", "B"].map(reference => add_shipment(ann, credit, reference, cif_documents()))
+    expect sets.map(path => ann.get(path).text_at("verdict")) == ["clean", "clean"]
+
+    _ = put_insurance(ann, sets[1], InsuranceDocument { ..policy(), number: "mc-1" })
+    expect ann.get(sets[0]).text_at("verdict") == "clean"
+    expect findings(ann, sets[1])
+      == ["repeated_document on insurance: mc-1, not a number that isn't in shipment A"]
+
+    _ = ann.post("{add_amendment(ann, credit, 1, `{"insurance":null}`)}/accept", notice)
+    expect ann.get(sets[1]).text_at("verdict") == "clean"
   })
 }
 

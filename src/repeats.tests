@@ -1,4 +1,4 @@
-import ./samples { numbered, on, open_set, tea_documents }
+import ./samples { numbered, on, open_set, tea_documents, tea_terms }
 import ./values { Name }
 
 fn with_numbers(id: Int, invoice_number: Name, bill_number: Name) -> Shipment {
@@ -17,11 +17,11 @@ test "each repeated document names the earliest entered of the sets that are cou
     with_numbers(1, "BL", "INV 7"),
   ]
 
-  expect discrepancies(all, all[3]).map(each => "{each.found}: {each.expected}")
+  expect discrepancies(tea_terms(), all, all[3]).map(each => "{each.found}: {each.expected}")
     == ["Inv 7: a number that isn't in shipment S2", "BL: a number that isn't in shipment S5"]
 }
 
 test "two sets don't repeat a document that neither has" {
   all = [1, 2].map(id => Shipment { ..open_set(id, 1), documents: Documents {} })
-  expect discrepancies(all, all[1]).is_empty()
+  expect discrepancies(samples.cif_terms(), all, all[1]).is_empty()
 }
