@@ -63,6 +63,7 @@
 
 **Insurance and certificates**
 - A credit or an amendment gets 400 if it gives a certificate's code twice, or a risk twice apart from case and spacing.
+- A `/` in a certificate's code is sent as `%2F` in a path. No path can hold a code that's `.` or `..`, or has one of those as a part between slashes (400 `odd_path`).
 - Each required document that's absent is a `missing_document`. One that the terms in force don't require is kept and shown, but not checked. A required one is checked for `postdated` and `credit_number` like any other, and a comparison with an absent document is skipped.
 - A cover note, or insurance in another currency than the credit's, is `differs_from_credit`.
 - Insurance is `under_insured` below `cover_percent` of the invoice's total plus its discount, rounded up to the currency's smallest coin. That's compared only when both documents are in the credit's currency.

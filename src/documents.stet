@@ -129,14 +129,27 @@ pub data InsuranceDocument is Json {
   risks: CoveredRisks = [],
 }
 
+pub data Certificate is Json {
+  issued_on: Date,
+  issuer: Name,
+  origin: Name? = none,
+  invoice_number: Name? = none,
+  credit_number: Name? = none,
+  lines: Lines = [],  // They may describe a whole lot, so they use up none of the credit.
+}
+
 pub data Documents {
   invoice: Invoice? = none,
   packing_list: PackingList? = none,
   transport_document: TransportDocument? = none,
   insurance: InsuranceDocument? = none,
+  certificates: Map<Code, Certificate> = Map(),
 }
 
-pub Documents is Json { is_saved = true }
+pub Documents is Json {
+  is_saved = true
+  omits_defaults = true
+}
 
 pub fn Documents.shipped_on(self) -> Date? { @transport_document?.shipped_on }
 

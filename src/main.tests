@@ -11,13 +11,13 @@ import server/scenarios { Reply, TestClient, anonymous, as_user, kill, start, wa
 import server/test_db
 import ./amendments { Changes, GoodsChange }
 import ./discrepancies { Discrepancies, Discrepancy }
-import ./documents { Documents, InsuranceDocument, InvoiceLine, Line }
+import ./documents { Certificate, Documents, InsuranceDocument, InvoiceLine, Line }
 import ./samples {
   DrawnLine, Spelling, black_pepper, black_pepper_terms, cif_documents, cif_terms, numbered, on,
-  pepper, pepper_documents, pepper_terms, policy, tea_documents, tea_invoice, tea_terms,
+  origin, pepper, pepper_documents, pepper_terms, policy, tea_documents, tea_invoice, tea_terms,
 }
 import ./terms { Terms, Window }
-import ./values { Name, Quantity }
+import ./values { Code, Name, Quantity }
 
 with scenarios
 
@@ -344,6 +344,10 @@ fn document_bodies(set: Documents) -> List<(Text, Text)> {
   if set.packing_list is some(list) { bodies.push(("packing-list", json.encode(list))) }
   if set.transport_document is some(bill) { bodies.push(("transport-document", json.encode(bill))) }
   if set.insurance is some(cover) { bodies.push(("insurance", json.encode(cover))) }
+  for code, certificate in set.certificates {
+    bodies.push(("certificates/{code}", json.encode(certificate)))
+  }
+
   bodies
 }
 
@@ -969,6 +973,10 @@ fn put_insurance(clerk: TestClient, shipment: Str, cover: InsuranceDocument) -> 
   clerk.put("{shipment}/insurance", json.encode(cover))
 }
 
+fn put_certificate(clerk: TestClient, shipment: Str, code: Str, certificate: Certificate) -> Reply {
+  clerk.put("{shipment}/certificates/{code}", json.encode(certificate))
+}
+
 test "insurance that the credit doesn't require is kept unchecked, until it's deleted" {
   with_server(() => {
     ann = add_clerk("ann")
@@ -992,7 +1000,7 @@ test "insurance that the credit doesn't require is kept unchecked, until it's de
   })
 }
 
-test "insurance can't change while it's with the bank, and stays on record as it went" {
+test "insurance and certificates can't change with the bank, and stay on record as they went" {
   with_server(() => {
     ann = add_clerk("ann")
     credit = add_credit(ann, black_pepper_terms())
@@ -1000,11 +1008,51 @@ test "insurance can't change while it's with the bank, and stays on record as it
     expect ann.post("{shipment}/present", `{}`).text_at("verdict") == "clean"
     expect refusal(put_insurance(ann, shipment, policy(70_000))) == "409 already_presented"
     expect refusal(ann.delete("{shipment}/insurance")) == "409 already_presented"
+    expect refusal(put_certificate(ann, shipment, "ORIGIN", origin())) == "409 already_presented"
+    expect refusal(ann.delete("{shipment}/certificates/ORIGIN")) == "409 already_presented"
 
     expect ann.post("{shipment}/reopen", "").status() == 200
     expect put_insurance(ann, shipment, policy(70_000)).status() == 200
+    expect ann.delete("{shipment}/certificates/ORIGIN").status() == 204
     expect ann.get("{credit}/presentations").json_at("items.0.documents")
       == json.encode(cif_documents())
+  })
+}
+
+test "a certificate is kept until it's deleted, under any code that a path can hold" {
+  with_server(() => {
+    ann = add_clerk("ann")
+    shipment = add_shipment(ann, add_credit(ann), "S1", Documents {})
+    for code in ["ORIGIN", "EUR.1", "C/O", "/", "A//B", "A..B", "..."] {
+      in_path = code.replace("/", "%2F")
+      expect put_certificate(ann, shipment, in_path, origin()).json_at("documents.certificates")
+        == json.object().put(code, origin()).finish()
+      expect ann.delete("{shipment}/certificates/{in_path}").status() == 204
+      expect ann.delete("{shipment}/certificates/{in_path}").status() == 404
+    }
+
+    for in_path in ["A%2F..%2FB", "..%2FA", "%2E", "%2E%2E"] {
+      expect refusal(put_certificate(ann, shipment, in_path, origin())) == "400 odd_path"
+    }
+
+    expect put_certificate(ann, shipment, "origin", origin()).status() == 404
+    expect ann.get(shipment).json_at("documents") == `{}`
+  })
+}
+
+test "a set holds 20 certificates, even if clerks add the last at once, and they can be replaced" {
+  with_server(() => {
+    clerks = [add_clerk("ann"), add_clerk("bo")]
+    certificates = Map.of(List.filled_by(19, n => n), n => (Code("C{n}"), origin()))
+    shipment = add_shipment(admin(), add_credit(admin()), "S1", Documents { certificates })
+    statuses =
+      tasks.map_index(2, i => put_certificate(clerks[i], shipment, "LAST{i}", origin()).status())
+    expect statuses.sorted() == [200, 409]
+    expect refusal(put_certificate(admin(), shipment, "MORE", origin())) == "409 shipment_full"
+
+    shown = put_certificate(admin(), shipment, "C0", samples.inspection())
+    expect shown.text_at("documents.certificates.C0.issuer") == "Straits Survey"
+    expect json.decode<Documents>(shown.json_at("documents")).certificates.size == 20
   })
 }
 

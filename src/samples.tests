@@ -4,7 +4,8 @@ import time { Date }
 import ./credits { Credit }
 import ./discrepancies { Discrepancy }
 import ./documents {
-  Documents, InsuranceDocument, Invoice, InvoiceLine, Line, PackingList, TransportDocument,
+  Certificate, Documents, InsuranceDocument, Invoice, InvoiceLine, Line, PackingList,
+  TransportDocument,
 }
 import ./shipments { Shipment }
 import ./terms { Goods, RequiredInsurance, Terms, Tolerance, Window }
@@ -244,9 +245,21 @@ pub fn policy(amount: Amount = 66_000) -> InsuranceDocument {
   }
 }
 
+pub fn origin() -> Certificate {
+  Certificate { issued_on: on("02-24"), issuer: "Chamber of Commerce", origin: "Vietnam" }
+}
+
+pub fn inspection() -> Certificate {
+  Certificate { issued_on: on("02-24"), issuer: "Straits Survey" }
+}
+
 // It's for 15 tonnes and 60,000 dollars, and every document is dated 24 February.
 pub fn cif_documents() -> Documents {
-  Documents { ..black_pepper(15, shipped: "02-24"), insurance: policy() }
+  Documents {
+    ..black_pepper(15, shipped: "02-24"),
+    insurance: policy(),
+    certificates: Map.of_pairs([("ORIGIN", origin()), ("INSPECTION", inspection())]),
+  }
 }
 
 // Three units, as a clerk might type them.

@@ -3,13 +3,15 @@ import error
 import json { AsText, Json }
 import time { Date }
 import server/db { Page, Tx }
-import server/http { Created }
+import server/http { Created, WithSlashes }
 import server/owned
 import server/row
 import server/verbs { Verbs }
 import ./access { Clerk }
 import ./calendar
-import ./documents { Documents, InsuranceDocument, Invoice, PackingList, TransportDocument }
+import ./documents {
+  Certificate, Documents, InsuranceDocument, Invoice, PackingList, TransportDocument,
+}
 import ./shipment_views { ShipmentView, Summary, show }
 import ./stored { Saved, saved }
 import ./values { Code }
@@ -24,10 +26,13 @@ pub fn add_routes(edit router: http.Router<Text>) {
   router.change_then("PUT /shipments/:id/transport-document", put_transport_document, show)
   router.change_then("PUT /shipments/:id/insurance", put_insurance, show)
   router.change("DELETE /shipments/:id/insurance", delete_insurance)
+  router.change_then("PUT /shipments/:id/certificates/:code*", put_certificate, show)
+  router.change("DELETE /shipments/:id/certificates/:code*", delete_certificate)
 }
 
 // A check reads all of a credit's shipments, so these limit its work.
 const max_shipments = 500
+const max_certificates = 20
 const max_document_bytes = 8_000_000
 
 data NewShipment is Json { reference: Code }
@@ -77,6 +82,29 @@ fn put_insurance(clerk: Clerk, edit tx: Tx, id: Int, document: InsuranceDocument
 
 fn delete_insurance(clerk: Clerk, edit tx: Tx, id: Int) {
   _ = change_documents(clerk, edit tx, id, set => { _ = error.found(set.insurance.take()) })
+}
+
+fn put_certificate(
+  clerk: Clerk,
+  edit tx: Tx,
+  id: Int,
+  code: WithSlashes,
+  certificate: Certificate,
+) -> Saved<Int> {
+  key = error.found(Code.of(code.text))
+  enter_document(clerk, edit tx, id, set => {
+    set.certificates[key] = certificate
+    if set.certificates.size > max_certificates {
+      fail error.conflict("A set can have at most 20 certificates.", code: "shipment_full")
+    }
+  })
+}
+
+fn delete_certificate(clerk: Clerk, edit tx: Tx, id: Int, code: WithSlashes) {
+  key = error.found(Code.of(code.text))
+  _ = change_documents(clerk, edit tx, id, set => {
+    _ = error.found(set.certificates.swap_remove(key))
+  })
 }
 
 fn enter_document<E>(
