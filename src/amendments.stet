@@ -3,8 +3,8 @@ import json { Json }
 import sql { Row }
 import time { Date }
 import ./terms {
-  Days, Flaw, Freight, Goods, GoodsList, Places, RequiredInsurance, Terms, Tolerance, TransportKind,
-  Windows,
+  Days, Flaw, Freight, Goods, GoodsList, Places, RequiredCertificates, RequiredInsurance, Terms,
+  Tolerance, TransportKind, Windows,
 }
 import ./values { Amount, Code, Money, Name, Prose, Quantity, UnitPrice }
 
@@ -45,6 +45,7 @@ pub data Changes {
   notify_party: Name?? = none,
   freight: Freight?? = none,
   insurance: RequiredInsurance?? = none,
+  certificates: RequiredCertificates? = none,
 }
 
 pub Changes is Json {
@@ -128,6 +129,7 @@ fn amended(take before: Terms, changes: Changes) -> Terms {
     notify_party: changes.notify_party else before.notify_party,
     freight: changes.freight else before.freight,
     insurance: changes.insurance else before.insurance,
+    certificates: changes.certificates else before.certificates,
   }
 }
 
@@ -193,6 +195,7 @@ spec fn has_changes(before: Terms, changes: Changes, after: Terms) -> Bool {
     notify_party,
     freight,
     insurance,
+    certificates,
   } = changes
 
   after.amount - before.amount == amount_change
@@ -216,6 +219,7 @@ spec fn has_changes(before: Terms, changes: Changes, after: Terms) -> Bool {
     and became(before.notify_party, notify_party, after.notify_party)
     and became(before.freight, freight, after.freight)
     and became(before.insurance, insurance, after.insurance)
+    and identical(after.certificates, certificates else before.certificates)
 }
 
 spec fn became<T: Exact>(before: T, change: T?, after: T) -> Bool {

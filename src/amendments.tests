@@ -35,6 +35,7 @@ test "accepting an amendment makes all of its changes" (wanted: Terms) {
     notify_party: some(wanted.notify_party),
     freight: some(wanted.freight),
     insurance: some(wanted.insurance),
+    certificates: wanted.certificates,
   }
 
   expect json.decode<Changes>(json.encode(changes)) == changes

@@ -1065,6 +1065,11 @@ fn with_risks(count: Int) -> Text {
   "\"insurance\":\{\"risks\":{json.encode(List.filled_by(count, n => "Risk {n}"))}}"
 }
 
+fn with_certificates(count: Int) -> Text {
+  entries = List.filled_by(count, n => json.object().put("code", "C{n}").finish())
+  "\"certificates\":[{entries.join(",")}]"
+}
+
 test "neither a credit nor an amendment takes a term that's out of range or repeats itself" {
   with_server(() => {
     ann = add_clerk("ann")
@@ -1076,6 +1081,9 @@ test "neither a credit nor an amendment takes a term that's out of range or repe
       `"insurance":{"risks":["War","WAR"]}`,
       `"insurance":{"risks":["War risks","Strikes"," war  risks"]}`,
       with_risks(21),
+      `"certificates":[{"code":"ORIGIN"},{"code":"X"},{"code":"ORIGIN","origin":"Vietnam"}]`,
+      `"certificates":[{"code":"origin"}]`,
+      with_certificates(21),
     ]
 
     for term in bad_terms {
@@ -1088,6 +1096,7 @@ test "neither a credit nor an amendment takes a term that's out of range or repe
       `"insurance":{"cover_percent":100}`,
       `"insurance":{"cover_percent":200}`,
       with_risks(20),
+      with_certificates(20),
     ]
 
     for at, term in good_terms {
@@ -1105,6 +1114,25 @@ test "an amendment replaces the insurance term whole, and null removes it" {
     expect ann.get("/credits/1").json_at("terms.insurance") == `{"cover_percent":110.00,"risks":[]}`
     _ = ann.post("{add_amendment(ann, "/credits/1", 2, `{"insurance":null}`)}/accept", notice)
     expect ann.get("/credits/1").json_at("terms") == json.encode(black_pepper_terms())
+  })
+}
+
+test "an amendment replaces the list of certificates whole, or leaves it alone" {
+  with_server(() => {
+    ann = add_clerk("ann")
+    _ = ann.post(
+      "/credits",
+      credit_with(`"certificates":[{"code":"A","issuer":"SGS"},{"code":"B"}]`),
+    )
+    for at, case in [
+      (`{"certificates":[{"code":"A"}]}`, `[{"code":"A","by_shipment":false}]`),
+      (`{"insurance":{}}`, `[{"code":"A","by_shipment":false}]`),
+      (`{"certificates":[]}`, `[]`),
+    ] {
+      (changes, in_force) = case
+      _ = ann.post("{add_amendment(ann, "/credits/1", at + 1, changes)}/accept", notice)
+      expect ann.get("/credits/1").json_at("terms.certificates") == in_force
+    }
   })
 }
 

@@ -87,6 +87,17 @@ pub type Risks = List<Name>
 
 pub data RequiredInsurance { cover_percent: CoverPercent = 110, risks: Risks = [] }
 
+pub data RequiredCertificate {
+  code: Code,  // The clerks' own label, under which a set's certificate is entered.
+  issuer: Name? = none,
+  origin: Name? = none,
+  by_shipment: Bool = false,  // It has to be issued by the day of shipment.
+}
+
+pub type RequiredCertificates = List<RequiredCertificate>
+  where it.size <= 20 and not has_repeats(it.map(each => each.code)),
+    "must have up to 20 certificates, each with a code of its own"
+
 // An optional term that's none, or an empty list of places, asks for nothing.
 pub data Terms {
   applicant: Name,    // The buyer.
@@ -108,6 +119,7 @@ pub data Terms {
   notify_party: Name? = none,
   freight: Freight? = none,
   insurance: RequiredInsurance? = none,
+  certificates: RequiredCertificates? = none,
 }
 
 pub Terms is Json { is_saved = true }
