@@ -159,7 +159,7 @@ pub fn check_credit_number(edit listing: Listing, credit: Credit, quoted: Str?) 
 }
 
 // If the credit asks for something, the document has to say it.
-fn check_words(edit listing: Listing, field: Str, asked: Str?, said: Str?) {
+pub fn check_words(edit listing: Listing, field: Str, asked: Str?, said: Str?) {
   expected = asked else return
   if said is some(found) and same_words(expected, found) { return }
   listing.add(:differs_from_credit, field, expected, said else "nothing")
@@ -177,7 +177,7 @@ fn check_place(edit listing: Listing, field: Str, allowed: [Name], said: Str) {
   listing.add(:differs_from_credit, field, allowed.join(" or "), said)
 }
 
-fn check_lines(edit listing: Listing, asked: Terms, lines: [Line]) {
+pub fn check_lines(edit listing: Listing, asked: Terms, lines: [Line]) {
   claim listing.items.is_empty()
     == ((old listing).items.is_empty() and are_of_the_goods(asked, lines))
 
@@ -245,7 +245,7 @@ spec fn transport_document_meets(credit: Credit, asked: Terms, bill: TransportDo
     and not bill.is_claused
 }
 
-spec fn are_of_the_goods(asked: Terms, lines: [Line]) -> Bool {
+pub spec fn are_of_the_goods(asked: Terms, lines: [Line]) -> Bool {
   every line in lines { is_in_unit(asked, line.goods, line.unit) }
 }
 
@@ -260,7 +260,7 @@ pub spec fn quotes_no_other(credit: Credit, quoted: Name?) -> Bool {
   if quoted is some(number) { same_words(credit.number, number) }
 }
 
-spec fn says(asked: Name?, said: Name?) -> Bool {
+pub spec fn says(asked: Name?, said: Name?) -> Bool {
   if asked is some(wanted) { said is some(words) and same_words(wanted, words) }
 }
 

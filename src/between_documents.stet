@@ -83,7 +83,7 @@ fn bill_against_list(bill: TransportDocument, list: PackingList) -> List<Discrep
 }
 
 // Documents only conflict on what both of them say.
-fn compare(edit listing: Listing, field: Str, said: Str?, other: Paper, other_said: Str?) {
+pub fn compare(edit listing: Listing, field: Str, said: Str?, other: Paper, other_said: Str?) {
   if said is some(found) and other_said is some(expected) and not same_words(expected, found) {
     add_conflict(edit listing, field, found, other, expected)
   }
@@ -104,7 +104,7 @@ fn add_conflict(
 }
 
 // A document that lists any goods has to list them all, though it may split them into other lines.
-fn compare_quantities(edit listing: Listing, lines: [Line], other: Paper, other_lines: [Line]) {
+pub fn compare_quantities(edit listing: Listing, lines: [Line], other: Paper, other_lines: [Line]) {
   claim listing.items.is_empty()
     == ((old listing).items.is_empty() and have_same_quantities(lines, other_lines))
 
@@ -220,12 +220,12 @@ spec fn is_rounded_product(line: InvoiceLine, places: Int) -> Bool {
   product.floor_div(coin) * coin <= line.amount.units * 1_000_000 <= product.ceil_div(coin) * coin
 }
 
-spec fn are_alike(said: Str?, other_said: Str?) -> Bool {
+pub spec fn are_alike(said: Str?, other_said: Str?) -> Bool {
   if said is some(words) and other_said is some(other_words) { same_words(other_words, words) }
 }
 
 // For each of the goods that the two documents give in just one unit, they give the same total.
-spec fn have_same_quantities(lines: [Line], other_lines: [Line]) -> Bool {
+pub spec fn have_same_quantities(lines: [Line], other_lines: [Line]) -> Bool {
   both = lines + other_lines
   lines.size == 0 or every line in both {
     if is_in_one_unit(both, line) {

@@ -3,6 +3,7 @@ import time { Date }
 import ./against_credit
 import ./amendments { is_in_force }
 import ./between_documents
+import ./certificates
 import ./credits { Credit }
 import ./dates
 import ./discrepancies { Discrepancy }
@@ -38,6 +39,7 @@ pub fn discrepancies_of(credit: Credit, shipment: Shipment, day: Date) -> List<D
     + between_documents.discrepancies(shipment.documents)
     + dates.discrepancies(asked, shipment.documents, day)
     + insurance.discrepancies(credit, asked, shipment.documents, day)
+    + certificates.discrepancies(credit, asked, shipment.documents, day)
     + limits.discrepancies(asked, credit.currency, credit.shipments, shipment)
     + schedule.discrepancies(asked, credit.currency, credit.shipments, shipment)
     + repeats.discrepancies(asked, credit.shipments, shipment)
@@ -59,6 +61,7 @@ pub spec fn is_clean(credit: Credit, asked: Terms, shipment: Shipment, day: Date
     and between_documents.agree(shipment.documents)
     and dates.is_in_time(asked, shipment.documents, day)
     and insurance.is_insured(credit, asked, shipment.documents, day)
+    and certificates.is_certified(credit, asked, shipment.documents, day)
     and repeats.has_own_numbers(asked, credit.shipments, shipment)
     and limits.is_within_tolerances(asked, credit.currency, credit.shipments, shipment)
     and schedule.keeps_to_instalments(asked, credit.shipments, shipment)

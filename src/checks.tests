@@ -1,5 +1,5 @@
 import json
-import ./documents { InsuranceDocument, Invoice, Line, PackingList, TransportDocument }
+import ./documents { Certificate, InsuranceDocument, Invoice, Line, PackingList, TransportDocument }
 import ./samples {
   on, open_set, outline, presented_set, tea_bill, tea_credit, tea_invoice, tea_packing_list,
 }
@@ -37,6 +37,14 @@ table Mistake     | listed: Str {
   insurance_date  | "postdated insurance"
   risk            | "uncovered_risk insurance risks"
   policy_used     | "repeated_document insurance number"
+  origin          | "differs_from_credit certificate ORIGIN origin"
+  origin_credit   | "differs_from_credit certificate ORIGIN credit_number"
+  origin_invoice  | "documents_conflict certificate ORIGIN invoice_number"
+  origin_quantity | "documents_conflict certificate ORIGIN lines TEA"
+  origin_date     | "postdated certificate ORIGIN"
+  inspector       | "differs_from_credit certificate INSPECTION issuer"
+  inspected_unit  | "differs_from_credit certificate INSPECTION lines.0.unit TEA"
+  inspection_date | "late_certificate certificate INSPECTION issued_on"
 }
 
 fn found_with(mistakes: [Mistake]) -> List<Text> {
@@ -45,6 +53,8 @@ fn found_with(mistakes: [Mistake]) -> List<Text> {
   var earlier_bill = TransportDocument { ..tea_bill(), number: "BL-0" }
   var insurance = InsuranceDocument { ..samples.policy(4_400), effective_on: on("02-01") }
   var earlier_cover = InsuranceDocument { ..samples.policy(), number: "MC-0" }
+  var origin = samples.origin()
+  var inspection = Certificate { ..samples.inspection(), issued_on: on("02-01") }
   for mistake in mistakes {
     match mistake {
       :seller => invoice.seller = "Other"
@@ -77,6 +87,14 @@ fn found_with(mistakes: [Mistake]) -> List<Text> {
       :insurance_date => insurance.issued_on = on("03-02")
       :risk => insurance.risks[1] = "Institute Strikes Clauses"
       :policy_used => earlier_cover.number = "MC-1"
+      :origin => origin.origin = none
+      :origin_credit => origin.credit_number = "LC-2"
+      :origin_invoice => origin.invoice_number = "INV-2"
+      :origin_quantity => origin.lines = tea_packing_list(2_000).lines
+      :origin_date => origin.issued_on = on("03-02")
+      :inspector => inspection.issuer = "Other"
+      :inspected_unit => inspection.lines = [Line { goods: "TEA", quantity: 882, unit: "LB" }]
+      :inspection_date => inspection.issued_on = on("02-26")
     }
   }
 
@@ -91,10 +109,17 @@ fn found_with(mistakes: [Mistake]) -> List<Text> {
 
   set = Shipment {
     ..open_set(2, 400),
-    documents: Documents { invoice, packing_list: list, transport_document: bill, insurance },
+    documents: Documents {
+      invoice,
+      packing_list: list,
+      transport_document: bill,
+      insurance,
+      certificates: Map.of_pairs([("ORIGIN", origin), ("INSPECTION", inspection)]),
+    },
   }
 
-  asked = Terms { ..samples.tea_terms(), insurance: samples.cif_terms().insurance }
+  cif = samples.cif_terms()
+  asked = Terms { ..samples.tea_terms(), insurance: cif.insurance, certificates: cif.certificates }
   outline(discrepancies_of(tea_credit([first, set], asked), set, on("03-01")))
 }
 

@@ -27,13 +27,15 @@ pub type Kind =
   | under_insured
   | late_insurance
   | uncovered_risk
+  | late_certificate
 
-pub type Paper = invoice | packing_list | transport_document | insurance
+pub type Paper = invoice | packing_list | transport_document | insurance | certificate
 
 // Two discrepancies are the same only if all of their `facts` are.
 pub data Discrepancy {
   kind: Kind,
   document: Paper? = none,  // It's none for one that's about the whole set.
+  certificate: Code? = none,
   field: Text? = none,
   goods: Code? = none,
   expected: Text,

@@ -977,6 +977,12 @@ fn put_certificate(clerk: TestClient, shipment: Str, code: Str, certificate: Cer
   clerk.put("{shipment}/certificates/{code}", json.encode(certificate))
 }
 
+// Says for each of the set's discrepancies whether it's waived.
+fn are_waived(clerk: TestClient, shipment: Str) -> List<Bool> {
+  found = json.decode<List<Finding>>(clerk.get(shipment).json_at("discrepancies"))
+  found.map(each => each.waiver_id is not none)
+}
+
 test "insurance that the credit doesn't require is kept unchecked, until it's deleted" {
   with_server(() => {
     ann = add_clerk("ann")
@@ -1003,7 +1009,7 @@ test "insurance that the credit doesn't require is kept unchecked, until it's de
 test "insurance and certificates can't change with the bank, and stay on record as they went" {
   with_server(() => {
     ann = add_clerk("ann")
-    credit = add_credit(ann, black_pepper_terms())
+    credit = add_credit(ann, cif_terms())
     shipment = add_shipment(ann, credit, "S1", cif_documents())
     expect ann.post("{shipment}/present", `{}`).text_at("verdict") == "clean"
     expect refusal(put_insurance(ann, shipment, policy(70_000))) == "409 already_presented"
@@ -1221,6 +1227,51 @@ test "a policy's number is repeated only while the credit requires insurance" {
 
     _ = ann.post("{add_amendment(ann, credit, 1, `{"insurance":null}`)}/accept", notice)
     expect ann.get(sets[1]).text_at("verdict") == "clean"
+  })
+}
+
+test "each required document is missing by itself, and is waived by itself" {
+  with_server(() => {
+    ann = add_clerk("ann")
+    credit = add_credit(ann, cif_terms())
+    shipment = add_shipment(ann, credit, "S1", black_pepper(15, shipped: "02-24"))
+    shown = ann.get(shipment)
+    expect samples.outline(json.decode<List<Discrepancy>>(shown.json_at("discrepancies"))) == [
+      "missing_document insurance",
+      "missing_document certificate ORIGIN",
+      "missing_document certificate INSPECTION",
+    ]
+
+    _ = waive(ann, shipment, shown.text_at("discrepancies.1.id"))
+    expect are_waived(ann, shipment) == [false, true, false]
+    put_documents(ann, shipment, cif_documents())
+    expect ann.get(shipment).text_at("verdict") == "clean"
+
+    expect ann.delete("{shipment}/certificates/INSPECTION").status() == 204
+    expect ann.get(shipment).text_at("verdict") == "discrepant"
+    expect ann.get(shipment).text_at("discrepancies.0.certificate") == "INSPECTION"
+    expect are_waived(ann, shipment) == [false]
+    expect ann.delete("{shipment}/certificates/INSPECTION").status() == 404
+    expect force_presentation(ann, shipment).status() == 200
+  })
+}
+
+test "a certificate's lines use up nothing, and one that isn't required is only kept" {
+  with_server(() => {
+    ann = add_clerk("ann")
+    credit = add_credit(ann, cif_terms())
+    shipment = add_shipment(ann, credit, "S1", cif_documents())
+    lot = Line { goods: "PEP", quantity: 99, unit: "MT" }
+    fumigation = Certificate { issued_on: on("03-02"), issuer: "Pest Control", lines: [lot] }
+    shown = put_certificate(ann, shipment, "FUMIGATION", fumigation)
+    expect shown.json_at("documents.certificates.FUMIGATION") == json.encode(fumigation)
+    expect shown.text_at("verdict") == "clean"
+
+    for_more = Certificate { ..origin(), lines: [Line { ..lot, quantity: 16 }] }
+    _ = put_certificate(ann, shipment, "ORIGIN", for_more)
+    expect findings(ann, shipment)
+      == ["documents_conflict on certificate: 16.000, not 15.000 (on the invoice)"]
+    expect ann.get("{credit}/balance").json_at("goods.0.remaining") == "37.500"
   })
 }
 

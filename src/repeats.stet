@@ -32,7 +32,7 @@ fn if_repeated(all: [Shipment], shipment: Shipment, document: Paper) -> List<Dis
 fn number_of(set: Documents, document: Paper) -> Text? {
   match document {
     :invoice => set.invoice?.number
-    :packing_list => none
+    :packing_list | :certificate => none
     :transport_document => set.transport_document?.number
     :insurance => set.insurance?.number
   }

@@ -8,7 +8,7 @@ import ./documents {
   TransportDocument,
 }
 import ./shipments { Shipment }
-import ./terms { Goods, RequiredInsurance, Terms, Tolerance, Window }
+import ./terms { Goods, RequiredCertificate, RequiredInsurance, Terms, Tolerance, Window }
 import ./values { Amount, Name, Quantity, UnitPrice }
 
 // Takes a month and a day in 2027, such as "03-01".
@@ -231,7 +231,14 @@ pub fn black_pepper(
 
 pub fn cif_terms() -> Terms {
   risks: List<Name> = ["Institute Cargo Clauses (A)", "Institute War Clauses"]
-  Terms { ..black_pepper_terms(), insurance: RequiredInsurance { risks } }
+  Terms {
+    ..black_pepper_terms(),
+    insurance: RequiredInsurance { risks },
+    certificates: [
+      RequiredCertificate { code: "ORIGIN", origin: "Vietnam" },
+      RequiredCertificate { code: "INSPECTION", issuer: "Straits Survey", by_shipment: true },
+    ],
+  }
 }
 
 pub fn policy(amount: Amount = 66_000) -> InsuranceDocument {
@@ -320,6 +327,7 @@ pub fn outline(found: [Discrepancy]) -> List<Text> {
   found.map(each => {
     var line = "{each.kind.name}"
     if each.document is some(document) { line += " {document.name}" }
+    if each.certificate is some(code) { line += " {code}" }
     if each.field is some(field) { line += " {field}" }
     if each.goods is some(goods) { line += " {goods}" }
     line
