@@ -69,6 +69,44 @@ pub spec fn is_clean(credit: Credit, asked: Terms, shipment: Shipment, day: Date
       or schedule.is_whole(asked, credit.currency, credit.shipments, shipment))
 }
 
+// The harm is a set that the bank refuses for want of a paper.
+pub proof fn a_clean_set_lacks_nothing(
+  credit: Credit,
+  asked: Terms,
+  shipment: Shipment,
+  day: Date,
+) {
+  require is_clean(credit, asked, shipment, day)
+
+  spec set = shipment.documents
+  claim set.invoice is not none and set.transport_document is not none
+  claim if asked.requires_packing_list { set.packing_list is not none }
+  claim if asked.insurance is not none { set.insurance is not none }
+  claim if asked.certificates is some(all) {
+    every required in all { set.certificates.has(required.code) }
+  }
+}
+
+// The harm is a cargo that's lost on its first day, and that the insurer won't pay for in full. No
+// comparison is skipped here, and nothing is rounded.
+pub proof fn a_clean_set_is_covered(credit: Credit, asked: Terms, shipment: Shipment, day: Date) {
+  require is_clean(credit, asked, shipment, day)
+
+  spec set = shipment.documents
+  claim if asked.insurance is some(required) {
+    set.insurance is some(cover)
+      and set.invoice is some(invoice)
+      and set.transport_document is some(bill)
+      and cover.currency == credit.currency
+      and invoice.currency == credit.currency
+      and cover.amount >= invoice.lines.sum(line => line.amount) + invoice.charges
+      and cover.amount.units * 10_000
+        >= (invoice.total.units + invoice.discount.units) * required.cover_percent.units
+      and (cover.effective_on else cover.issued_on) <= bill.shipped_on
+      and every risk in required.risks { cover.risks.any(each => same_words(risk, each)) }
+  }
+}
+
 // A presented set counts against the credit for good, and nothing here converts its figures. An
 // invoice in pounds counts for no kilos, which could hide what the set has used.
 pub fn can_be_counted(currency: Str, asked: Terms, set: Documents) -> Bool {

@@ -3,6 +3,7 @@ import ./documents { Certificate, InsuranceDocument, Invoice, Line, PackingList,
 import ./samples {
   on, open_set, outline, presented_set, tea_bill, tea_credit, tea_invoice, tea_packing_list,
 }
+import ./terms { RequiredCertificate }
 import ./values { Amount, Currency, Quantity, UnitPrice }
 
 // Each of these causes one discrepancy, whichever others are made with it.
@@ -175,4 +176,41 @@ test "a discrepancy in its figures is another one in another unit or currency" (
     expect in_tonnes.has(each) == is_money
     expect in_euros.has(each) == not (is_money or is_price)
   }
+}
+
+// The policy and the inspection are late whichever days are picked.
+fn late_ids(shipped: Str, issued: Str) -> List<Text> {
+  var set = Documents { ..samples.cif_documents(), transport_document: tea_bill(shipped) }
+  set.insurance = InsuranceDocument { ..samples.policy(), issued_on: on(issued) }
+  set.certificates["INSPECTION"].issued_on = on(issued)
+  ids_under(samples.cif_terms(), set)
+}
+
+fn ids_under(asked: Terms, take set: Documents) -> List<Text> {
+  shipment = Shipment { ..open_set(1, 0), documents: set }
+  discrepancies_of(tea_credit([shipment], asked), shipment, on("03-01")).map(each => each.id())
+}
+
+test "late insurance or a late certificate is another discrepancy if either date changes" {
+  waived = late_ids("02-24", "02-26")
+  now = late_ids(each("02-23", "02-24", "02-25"), "02-27")
+    + late_ids(each("02-23", "02-25"), "02-26")
+  expect waived.size == 2 and now.size == 4
+  expect not now.any(id => waived.has(id))
+}
+
+test "the same mistakes on two certificates are different discrepancies" {
+  wrong = Certificate {
+    issued_on: on("03-02"),
+    issuer: "Other",
+    invoice_number: "INV-2",
+    credit_number: "LC-2",
+    lines: [Line { goods: "PEP", quantity: 1, unit: "KG" }, samples.pepper(1, "MT")],
+  }
+
+  var asked = samples.black_pepper_terms(), set = samples.black_pepper(15)
+  required = RequiredCertificate { code: "A", issuer: "SGS", origin: "Laos", by_shipment: true }
+  asked.certificates = [required, RequiredCertificate { ..required, code: "B" }]
+  set.certificates = Map.of_pairs([("A", wrong), ("B", wrong)])
+  expect Set.of(ids_under(asked, set)).size == 2 * 9
 }

@@ -45,6 +45,16 @@ pub fn of_set(set: Documents) -> Usage {
   used
 }
 
+pub proof fn insurance_and_certificates_use_nothing(set: Documents, other: Documents) {
+  require identical(other, Documents {
+    ..set,
+    insurance: other.insurance,
+    certificates: other.certificates,
+  })
+
+  claim identical(of_set(set), of_set(other))
+}
+
 fn Usage.raise_to(edit self, sums: Map<Measure, Units>) {
   claim identical(@amounts, old @amounts)
   claim every measure: Measure {

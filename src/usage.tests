@@ -1,6 +1,6 @@
 import ./balances
 import ./deadlines
-import ./documents { Line }
+import ./documents { Certificate, InsuranceDocument, Line }
 import ./limits
 import ./samples { DrawnLine, DrawnLines, Few, Spelling, on, tea_terms }
 import ./schedule
@@ -113,5 +113,44 @@ test "a line in another unit adds nothing to any total, instalment, balance or d
       == balances.balance(asked, "USD", counted, today)
     expect deadlines.deadlines(asked, "USD", typed, today)
       == deadlines.deadlines(asked, "USD", counted, today)
+  }
+}
+
+test "insurance and certificates change no limit, balance or deadline, required or not" (
+  credit: DrawnCredit,
+  sets: DrawnSets,
+  cover: InsuranceDocument,
+  certified: DrawnLines,
+  is_required: Bool,
+) {
+  (asked, cif) = (credit.terms(), samples.cif_terms())
+  asking = if is_required {
+    Terms { ..asked, insurance: cif.insurance, certificates: cif.certificates }
+  } else {
+    asked
+  }
+
+  bare = shipments_of(sets, drawn => drawn.line())
+  var full = copy bare
+  for edit each in full {
+    each.documents.insurance = InsuranceDocument { ..copy cover, currency: "USD" }
+    each.documents.certificates["ORIGIN"] = Certificate {
+      ..samples.origin(),
+      lines: certified.map(drawn => drawn.line()),
+    }
+  }
+
+  for at in 0..sets.size {
+    expect limits.discrepancies(asking, "USD", full, full[at])
+      == limits.discrepancies(asked, "USD", bare, bare[at])
+    expect schedule.discrepancies(asking, "USD", full, full[at])
+      == schedule.discrepancies(asked, "USD", bare, bare[at])
+  }
+
+  for today in [on("02-26"), on("03-02")] {
+    expect balances.balance(asking, "USD", full, today)
+      == balances.balance(asked, "USD", bare, today)
+    expect deadlines.deadlines(asking, "USD", full, today)
+      == deadlines.deadlines(asked, "USD", bare, today)
   }
 }
