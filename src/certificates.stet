@@ -57,6 +57,8 @@ fn in_certificate(
 // ## What the credit asks of the certificates, for claims
 
 pub spec fn is_certified(credit: Credit, asked: Terms, set: Documents, day: Date) -> Bool {
+  opaque
+
   if asked.certificates is some(all) {
     every required in all { has_certificate(credit, asked, required, set, day) }
   }

@@ -32,7 +32,7 @@ pub fn discrepancies_of(credit: Credit, shipment: Shipment, day: Date) -> List<D
   prove if is_clean(credit, asked, shipment, day) {
     may_be_called_clean(credit, shipment, day)
   } by {
-    unfold may_be_called_clean(credit, shipment, day)
+    is_clean_under(credit, asked, shipment, day)
   }
 
   against_credit.discrepancies(credit, asked, shipment.documents)
@@ -53,6 +53,12 @@ pub spec fn may_be_called_clean(credit: Credit, shipment: Shipment, day: Date) -
     is_in_force(credit.original_terms, credit.amendments, asked)
       and is_clean(credit, asked, shipment, day)
   }
+}
+
+proof fn is_clean_under(credit: Credit, asked: Terms, shipment: Shipment, day: Date) {
+  require is_in_force(credit.original_terms, credit.amendments, asked)
+  require is_clean(credit, asked, shipment, day)
+  claim may_be_called_clean(credit, shipment, day)
 }
 
 // All that has to be true of a set that's called clean, under the terms `asked`.

@@ -5,7 +5,7 @@ import ./credits { Credit }
 import ./dates { if_postdated }
 import ./discrepancies { Discrepancy, Listing }
 import ./documents { Documents, InsuranceDocument, Invoice }
-import ./terms { RequiredInsurance, Terms }
+import ./terms { CoverPercent, RequiredInsurance, Terms }
 import ./values { Money, Name, Rate, plain_words, same_words }
 
 pub fn discrepancies(credit: Credit, asked: Terms, set: Documents, day: Date) -> List<Discrepancy> {
@@ -41,14 +41,20 @@ fn check_amount(
   claim listing.items.is_empty()
     == ((old listing).items.is_empty() and is_enough(required, invoice, cover.amount))
 
-  value: Money = invoice.total + invoice.discount
-  share = Rate.units(required.cover_percent.units * 100)  // So 110.00 percent is 1.100000.
-  least = value.mul_to_places(share, values.decimal_places(invoice.currency), :up)
-    else panic("four times an amount fits")
+  places = values.decimal_places(invoice.currency)
+  least = share_of(invoice.total + invoice.discount, required.cover_percent, places)
   if cover.amount < least {
     (expected, found) = ("at least {least}", "{cover.amount}")
     listing.add(:under_insured, "amount", expected, found, unit: cover.currency)
   }
+}
+
+fn share_of(value: Money, percent: CoverPercent, places: Int) -> Money {
+  proved require value >= 0, 0 <= places <= 3
+  claim result.units == rounded_share(value.units, percent, places)
+
+  rate = Rate.units(percent.units * 100)  // So 110.00 percent is 1.100000.
+  value.mul_to_places(rate, places, :up) else panic("four times an amount fits")
 }
 
 fn check_start(edit listing: Listing, shipped_on: Date, cover: InsuranceDocument) {
@@ -72,6 +78,8 @@ fn check_risks(edit listing: Listing, required: [Name], listed: [Name]) {
 // ## What the credit asks of the insurance, for claims
 
 pub spec fn is_insured(credit: Credit, asked: Terms, set: Documents, day: Date) -> Bool {
+  opaque
+
   if asked.insurance is some(required) {
     set.insurance is some(cover)
       and cover.kind is :policy | :certificate
@@ -86,17 +94,21 @@ pub spec fn is_insured(credit: Credit, asked: Terms, set: Documents, day: Date) 
   }
 }
 
-// The share and the coin are in ten-millionths.
 spec fn is_enough(required: RequiredInsurance, invoice: Invoice, amount: Money) -> Bool {
-  share = (invoice.total.units + invoice.discount.units) * required.cover_percent.units
-  coin = match values.decimal_places(invoice.currency) {
-    0 => 10_000_000
-    1 => 1_000_000
-    2 => 100_000
-    else => 10_000
-  }
+  value = invoice.total.units + invoice.discount.units
+  amount.units
+    >= rounded_share(value, required.cover_percent, values.decimal_places(invoice.currency))
+}
 
-  amount.units * 10_000 >= share.ceil_div(coin) * coin
+// The value and the result are in thousandths.
+spec fn rounded_share(value: Int, percent: CoverPercent, places: Int) -> Int {
+  share = value * percent.units
+  match places {
+    0 => share.ceil_div(10_000_000) * 1_000
+    1 => share.ceil_div(1_000_000) * 100
+    2 => share.ceil_div(100_000) * 10
+    else => share.ceil_div(10_000)
+  }
 }
 
 spec fn has_started(cover: InsuranceDocument, day: Date) -> Bool {

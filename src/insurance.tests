@@ -1,5 +1,4 @@
 import ./samples { cif_documents, cif_terms, on, outline, policy, tea_credit }
-import ./terms { CoverPercent }
 import ./values { Amount, Currency }
 
 fn found_in(set: Documents) -> List<Text> {
