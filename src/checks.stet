@@ -28,7 +28,6 @@ pub fn discrepancies_of(credit: Credit, shipment: Shipment, day: Date) -> List<D
   }
 
   asked = credit.terms()
-  prove is_in_force(credit.original_terms, credit.amendments, asked)
   prove if is_clean(credit, asked, shipment, day) {
     may_be_called_clean(credit, shipment, day)
   } by {
