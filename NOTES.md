@@ -40,7 +40,7 @@
 - Days are Singapore's, and a deadline includes its last day. Documents are due 21 days after shipment unless the credit says otherwise, and never after the expiry.
 - Words have to match, apart from case and spacing. The Turkish İ and ı aren't the same letter as i or I. A document needn't quote the credit's number, and documents only conflict on what both of them say.
 - An invoice's line may be rounded either way to the currency's smallest coin. Its total has to be exact.
-- A set's value is its invoice's total, or nothing if that's in another currency than the credit's. Its quantity of some goods is the largest that any of its documents gives in the credit's unit. That holds for a presented set too, whatever discrepancies were recorded.
+- A set's value is its invoice's total, or nothing if that's in another currency than the credit's. Its quantity of some goods is the largest that its invoice, packing list or transport document gives in the credit's unit. That holds for a presented set too, whatever discrepancies were recorded.
 - Units match apart from case and spacing. A line in another unit than the credit's is a discrepancy, and adds nothing to a total, an instalment, a short shipment, the balance or the deadlines.
 - Unit prices are compared whatever the line's unit, since rule 8 is about quantities and totals.
 - Two documents' quantities of some goods are compared only when all their lines for those goods are in one unit, whichever it is.
@@ -71,7 +71,7 @@
 - Each required risk that it doesn't list is an `uncovered_risk`. Only the same words count, so wider cover doesn't stand in for narrower.
 - Where the credit gives a certificate's issuer or origin, another or none is `differs_from_credit`. With `by_shipment`, one that's issued after the day of shipment is `late_certificate`.
 - A certificate's invoice number and lines are checked against the credit and the invoice as a packing list's are. Its lines use up none of the credit, since it may describe a whole lot.
-- None of these discrepancies makes a set `uncountable`. A waiver of one ends when its figures or either of its dates change, and one for a certificate or a risk covers no other.
+- None of these discrepancies makes a set `uncountable`. A waiver of one ends when its figures or dates change, including the day of shipment for one that's late, and one for a certificate or a risk covers no other.
 
 **Sizes**
 - A credit has up to 100 lines of goods, 60 windows, 99 amendments, 500 shipments and 8 MB of documents. A document has up to 200 lines, and a request up to 256 KiB.

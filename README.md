@@ -1,8 +1,10 @@
 # Letter of Credit Checker
 
-An HTTP service on Postgres that checks each partial shipment's documents against a letter of credit and its accepted amendments, before they go to the bank. It lists every discrepancy, what can still be shipped and which deadline comes next. It checks what clerks type in, for an invoice, a packing list and a transport document. NOTES.md has the open questions and the finer rules.
+An HTTP service on Postgres that checks each partial shipment's documents against a letter of credit and its accepted amendments, before they go to the bank. It lists every discrepancy, what can still be shipped and which deadline comes next. It checks what clerks type in, for an invoice, a packing list, a transport document, and any insurance and certificates that the credit requires. NOTES.md has the open questions and the finer rules.
 
-Units are never converted. A line in another unit than the credit's is a discrepancy, and adds to no quantity. So if no document gives some goods in the credit's unit, the set counts for none of them, and the balance may offer goods that it has already shipped. Its value still counts, and it can't be presented with such an invoice. Currencies go likewise: an invoice in another one uses up its goods but none of the credit's value, and can't be presented.
+Clerks still check by hand whatever they don't type in. That includes signatures, endorsements, and the number of originals and copies. For insurance it includes the insured voyage and goods, who issued it, who is insured, any exclusions or excess, when cover ends, and where claims are payable. For a certificate it includes its title and what it certifies, such as an inspection's result.
+
+Units are never converted. A line in another unit than the credit's is a discrepancy, and adds to no quantity. So if no invoice, packing list or transport document gives some goods in the credit's unit, the set counts for none of them, and the balance may offer goods that it has already shipped. Its value still counts, and it can't be presented with such an invoice. Currencies go likewise: an invoice in another one uses up its goods but none of the credit's value, and can't be presented.
 
 A line counts for the goods whose code it has. A set can't be presented if its invoice describes the credit's goods under a code that the credit lacks. But a line with a wrong code and other wording still counts for none of the credit's goods, so if it's presented, later sets can be clean beyond what was really shipped.
 
@@ -48,6 +50,20 @@ The last reply has `"verdict":"discrepant"`, with an `over_quantity` that expect
     api GET /credits/1/balance            # "can_ship":300.000, since only 3,000 dollars are left
     api GET /credits/1/deadlines          # the next is to ship by 2035-04-15
 
+A credit can also require `insurance` and `certificates`, from the start or by an amendment. Each that a set lacks is a `missing_document`:
+
+    api POST /credits/1/amendments '{"number": 2, "changes": {
+      "insurance": {"cover_percent": 110, "risks": ["Institute Cargo Clauses (A)"]},
+      "certificates": [{"code": "ORIGIN", "origin": "Sri Lanka"}]}}'
+    api POST /amendments/2/accept '{"notice": "Email from Mr Tan"}'
+    api POST /shipments/1/reopen
+    api PUT /shipments/1/certificates/ORIGIN '{"issued_on": "2027-01-04",
+      "issuer": "Ceylon Chamber of Commerce", "origin": "Sri Lanka"}'
+    api PUT /shipments/1/insurance '{"kind": "policy", "number": "MC-1", "issued_on": "2027-01-04",
+      "currency": "USD", "amount": 12000, "risks": ["Institute Cargo Clauses (A)"]}'
+
+That leaves an `under_insured`, which expected `at least 13200.000`.
+
 ## Routes
 | Route | What it does |
 |-|-|
@@ -60,6 +76,7 @@ The last reply has `"verdict":"discrepant"`, with an `over_quantity` that expect
 | `DELETE /amendments/:id` | Deletes one that's still pending |
 | `POST`, `GET /credits/:id/shipments` | Starts a shipment, or lists them with their verdicts |
 | `PUT /shipments/:id/invoice`, `/packing-list`, `/transport-document` | Enters or replaces a document, and checks the set. src/documents.stet lists the fields |
+| `PUT`, `DELETE /shipments/:id/insurance`, `/certificates/:code` | The same for the insurance document or a certificate, or removes it (204) |
 | `GET /shipments/:id?on=` | The verdict and every discrepancy, if the set reached the bank today or on the day given |
 | `POST`, `GET /shipments/:id/waivers`, `DELETE /waivers/:id` | Records the buyer's waiver of one `discrepancy_id`, with a `notice`, or lists or removes waivers |
 | `POST /shipments/:id/present` | Records that the set went to the bank, today or `presented_on` an earlier day, though not one before its last presentation. `despite` has to list the id of each unwaived discrepancy |
@@ -74,24 +91,27 @@ The proofs are about the rows that were read, and what's handed over to be shown
 
 **Amendments**
 - The terms in force are the original with every change of each accepted amendment made, in the order of their numbers, and no other change. Those that are pending or rejected make no difference.
-- They have no code on two lines of goods, and no day in two windows. Refusing other flawed terms, or an amendment that gives a field twice, is only tested. So is taking sound ones.
+- They have no code on two lines of goods, and no day in two windows. Refusing other flawed terms, an amendment that gives a field twice, or a term that repeats a risk or a certificate's code, is only tested. So is taking sound ones.
 
 **A check that finds no discrepancy**
 - The documents that the credit needs are there, and each says what the terms in force ask for. They agree with one another, the invoice adds up, and the dates are in time.
-- The set's value, and its quantity of each of the credit's goods that it carries, are within the tolerances in force. That counts every other presented set, and every open set entered before it. A set's quantity is the largest that any of its documents gives in the credit's unit, and its value is its invoice's total if that's in the credit's currency.
+- Where insurance is required, there's a policy or an insurance certificate in the credit's currency. It lists every required risk, starts by the day of shipment, and is for at least `cover_percent` of the invoice's total plus its discount, rounded up to a coin.
+- Each required certificate is there, with the issuer and origin that the credit gives, and with `by_shipment`, issued by the day of shipment. Any invoice number or lines that it gives agree with the invoice, and the lines are of the credit's goods and units.
+- The set's value, and its quantity of each of the credit's goods that it carries, are within the tolerances in force. That counts every other presented set, and every open set entered before it. A set's quantity is the largest that its invoice, packing list or transport document gives in the credit's unit, and its value is its invoice's total if that's in the credit's currency.
 - For the goods that it carries, its instalment is within the tolerance too, counting those of the same sets that were shipped in that window. No earlier instalment was short. Where partial shipments aren't allowed, it carries all that's due, and none of those sets carried any.
 - If an open set is within the tolerances, then all such sets and all presented ones fit together, in value and in the goods that it carries.
-- None of those sets has an invoice with its invoice's number, or a transport document with its transport document's. So a set that passes shares no such number with another that passes, or with one that's with the bank. Which set a `repeated_document` names is only tested.
+- None of those sets has an invoice with its invoice's number, or a transport document with its transport document's, or where insurance is required, insurance with its insurance's. So a set that passes shares no such number with another that passes, or with one that's with the bank. Which set a `repeated_document` names is only tested.
 - Where partial shipments are allowed, a set that meets all of that has no discrepancy. Where they aren't, that's only tested. So are the wording of each discrepancy, and that a set with several has them all listed.
 
 **Verdicts and waivers**
-- A shipment's verdict, alone or in a list, comes from that check if it's open, and from what was recorded if it's with the bank. It's `clean` exactly when no discrepancy was found. Otherwise it's `waived` exactly when each has a waiver for that same shipment, with the same facts. Which facts a discrepancy holds, such as its figures, their unit and its line's quantity, is only tested. So it's only tested that a waiver on a line covers no other quantity.
+- A shipment's verdict, alone or in a list, comes from that check if it's open, and from what was recorded if it's with the bank. It's `clean` exactly when no discrepancy was found. Otherwise it's `waived` exactly when each has a waiver for that same shipment, with the same facts. Which facts a discrepancy holds, such as its figures and dates, their unit, its line's quantity and its certificate or risk, is only tested. So it's only tested that a waiver covers no other quantity, date, certificate or risk.
 - Whichever route records a presentation, it's of an open set that was read in the same transaction, with just what its check found for that day, and an invoice in the credit's currency and units. Each line of that invoice that has the description of any of the credit's goods counts for some of the credit's goods. `POST /shipments/:id/present` records one only if `despite` names each unwaived discrepancy. That the day is the one asked for, and isn't in the future, is only tested.
 - The waiver that's saved is for the shipment and the discrepancy that the request names.
 
 **The balance and the deadlines**
 - Their routes work from the terms in force, all of the credit's shipments and today's date.
 - The `presented`, `open` and `remaining` value and quantities count every set, but a line in another unit adds to no quantity, and an invoice in another currency to no value.
+- A set uses up the same value and quantities whatever its insurance and certificates are. That they change nothing else in the balance, and no deadline, is tested on generated sets.
 - Each line of goods' `can_ship` fits within the quantity's tolerance on top of all shipments, and what it costs at the credit's price fits the remaining value. Each line is taken by itself, and goods with no price cost nothing. Each window's share is no more than that, and fits its instalment's tolerance.
 - Nothing is offered after the expiry or a missed instalment. Otherwise, while there's value left and partial shipments are allowed, each window's share is the most that fits. What's offered where they aren't allowed (which may be less than the one set has to carry), how `can_ship` adds up several instalments, and `stopped_by` are only tested.
 - Every open set's last day for presentation is listed as upcoming or overdue. So is the expiry until it passes, and so is each window that hasn't closed, if it has room for more or an open set's goods haven't left. `next` is the earliest that hasn't passed. Where partial shipments aren't allowed, finding the windows that have room is only tested, and so is leaving out a full one.
@@ -104,4 +124,4 @@ The proofs are about the rows that were read, and what's handed over to be shown
 - Terms in force are checked for flaws each time that they're worked out, and a flaw fails the request. That the instalments fit the quantities is only checked as a credit is entered, corrected or amended.
 - That the statements read and write the right rows is tested, in part against a plain model of two credits under generated actions. That includes a presented set keeping the result of its check, whatever is amended later. Each route's path and JSON, and Singapore's date, are tested too.
 - That a line in another unit changes no discrepancy in an instalment, and no deadline, is tested on generated sets.
-- Sign-in, a lost reply, and clerks who act at once are tested in src/main.tests. test/two_copies.py races two real copies, and slow/largest.py fills a credit to its limits, where a check takes about a second.
+- Sign-in, a lost reply, and clerks who act at once are tested in src/main.tests. test/two_copies.py races two real copies, and slow/largest.py fills a credit to its limits, where a check takes about a second. test/largest_certificates.py does that with insurance and certificates.
