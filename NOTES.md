@@ -1,23 +1,26 @@
 # Notes
 
 ## Open questions for the owner
-- **Should a waiver of an insurance document's currency end when its amount changes?** Amounts in different currencies aren't compared, so that discrepancy holds only the two currencies. A waiver that was given for EUR 60,000 still holds for EUR 1,000, and the set is `waived`.
+- **Should a set's waivers follow it to another credit of the same buyer?** They don't now. The new credit may have another buyer, who has waived nothing, so by rule 3 a waiver only counts under the credit that it was given under. A clerk has to enter it again, even if the buyer is the same.
 
 ## Rules that must always hold
 1. An amendment has no effect until the exporter accepts all of it.
 2. A set of documents is never marked clean if it takes cumulative quantity or value beyond the entered tolerance.
-3. A buyer's waiver covers only the discrepancy and shipment it names.
+3. A buyer's waiver covers only the discrepancy and shipment it names, and only under the credit that it was given under.
 4. Every discrepancy is listed, and a set that has one is never marked clean.
-5. What went to the bank stays on record as it was checked.
+5. What went to the bank stays on record as it was checked, under the credit that it went under.
 6. We're never told that we can ship more than the credit has left, and the next deadline never skips an earlier one.
 7. Only the forwarder's own clerks can see or change a credit.
 8. A figure in one unit is never counted as, or compared with, a figure in another. That goes for totals in a currency too.
 9. A waiver of something on a line never covers another quantity on that line.
 10. A set is never marked clean if a set counted ahead of it has the same invoice number or transport document number, or where insurance is required, the same insurance number. By rule 5, one that's with the bank keeps what was found when it went.
-11. A set's presentations never go back in time.
+11. A set's presentations never go back in time, whichever credits they're under.
 12. A set is never marked clean without every document that the terms in force require.
 13. Where insurance is required, a set is never marked clean unless it's insured for enough, in the credit's currency, against every required risk, from the day of shipment or earlier. For this and rule 12, a set that's with the bank is held to the terms that were in force when it went.
 14. Insurance and certificates never change the balance or the deadlines.
+15. A set is under exactly one credit, and uses up only that one.
+16. A move changes none of a set's documents, and a refused move changes nothing.
+17. A waiver of an insurance document's currency never covers another amount.
 
 ## Other rules
 **Credits and amendments**
@@ -65,13 +68,21 @@
 - A credit or an amendment gets 400 if it gives a certificate's code twice, or a risk twice apart from case and spacing.
 - A `/` in a certificate's code is sent as `%2F` in a path. No path can hold a code that's `.` or `..`, or has one of those as a part between slashes (400 `odd_path`).
 - Each required document that's absent is a `missing_document`. One that the terms in force don't require is kept and shown, but not checked. A required one is checked for `postdated` and `credit_number` like any other, and a comparison with an absent document is skipped.
-- A cover note, or insurance in another currency than the credit's, is `differs_from_credit`.
+- A cover note, or insurance in another currency than the credit's, is `differs_from_credit`. The one for a currency shows the document's `amount`, and a waiver of it holds only while that's the same.
+- One for a currency that was recorded without an `amount` keeps its waiver for as long as the set is with the bank. On an open set, such a waiver has to be entered again.
 - Insurance is `under_insured` below `cover_percent` of the invoice's total plus its discount, rounded up to the currency's smallest coin. That's compared only when both documents are in the credit's currency.
 - It's `late_insurance` if cover starts after the day of shipment. Cover starts on `effective_on` if that's given, and otherwise on `issued_on`.
 - Each required risk that it doesn't list is an `uncovered_risk`. Only the same words count, so wider cover doesn't stand in for narrower.
 - Where the credit gives a certificate's issuer or origin, another or none is `differs_from_credit`. With `by_shipment`, one that's issued after the day of shipment is `late_certificate`.
 - A certificate's invoice number and lines are checked against the credit and the invoice as a packing list's are. Its lines use up none of the credit, since it may describe a whole lot.
 - None of these discrepancies makes a set `uncountable`. A waiver of one ends when its figures or dates change, including the day of shipment for one that's late, and one for a certificate or a risk covers no other.
+
+**Moving a set**
+- Any open set can be moved, including one that has come back from the bank, whatever the new credit's buyer, currency or goods. It keeps its id and reference, and among open sets it's counted by when it was first entered.
+- A move is refused for the first of these that applies: 404 for no such credit or set, or a canceled set; 409 `already_presented`; 409 `already_entered` if another of the new credit's sets has its reference; 409 `credit_full` past 500 shipments or 8 MB.
+- Moving an open set to its own credit gets 200 and changes nothing, even if that credit is full.
+- Its earlier presentations stay in the old credit's list, and aren't in the new one's.
+- Its waivers stay in its list, each with the `credit_id` that it was given under. They count again if the set is moved back, and the same discrepancy can be waived once under each credit.
 
 **Sizes**
 - A credit has up to 100 lines of goods, 60 windows, 99 amendments, 500 shipments and 8 MB of documents. A document has up to 200 lines, and a request up to 256 KiB.
