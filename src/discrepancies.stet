@@ -2,7 +2,7 @@
 import codec
 import json { Json }
 import sha256
-import ./values { Code, Quantity, plain_words }
+import ./values { Amount, Code, Quantity, plain_words }
 
 pub type Kind =
   | missing_document
@@ -41,6 +41,7 @@ pub data Discrepancy {
   expected: Text,
   found: Text,
   line_quantity: Quantity? = none,  // For one in a line's unit, description or unit price.
+  amount: Amount? = none,           // For one in an insurance document's currency.
   unit: Text? = none,               // The unit or the currency of its figures.
 }
 
@@ -71,6 +72,7 @@ pub fn Listing.add(
   take goods: Code? = none,
   take unit: Text? = none,
   line_quantity: Quantity? = none,
+  amount: Amount? = none,
 ) {
   @items.push(Discrepancy {
     kind,
@@ -80,6 +82,7 @@ pub fn Listing.add(
     expected,
     found,
     line_quantity,
+    amount,
     unit,
   })
 }

@@ -1,6 +1,6 @@
 // Checks a set's insurance document, where the credit requires one.
 import time { Date }
-import ./against_credit { check_credit_number, check_exactly, missing, quotes_no_other }
+import ./against_credit { check_credit_number, missing, quotes_no_other }
 import ./credits { Credit }
 import ./dates { if_postdated }
 import ./discrepancies { Discrepancy, Listing }
@@ -20,7 +20,7 @@ pub fn discrepancies(credit: Credit, asked: Terms, set: Documents, day: Date) ->
     listing.add(:differs_from_credit, "kind", "policy or certificate", cover.kind.name)
   }
 
-  check_exactly(edit listing, "currency", credit.currency, cover.currency)
+  check_currency(edit listing, credit.currency, cover)
   if set.invoice is some(invoice)
       and invoice.currency == credit.currency
       and cover.currency == credit.currency {
@@ -30,6 +30,20 @@ pub fn discrepancies(credit: Credit, asked: Terms, set: Documents, day: Date) ->
   if set.shipped_on() is some(shipped_on) { check_start(edit listing, shipped_on, cover) }
   check_risks(edit listing, required.risks, cover.risks)
   listing.items + if_postdated(:insurance, cover.issued_on, day)
+}
+
+// An amount in another currency isn't compared with the invoice. So the discrepancy holds it, and
+// a waiver of the currency covers no other.
+fn check_currency(edit listing: Listing, currency: Str, cover: InsuranceDocument) {
+  if cover.currency == currency { return }
+  listing.add(
+    :differs_from_credit,
+    "currency",
+    currency,
+    cover.currency,
+    unit: cover.currency,
+    amount: cover.amount,
+  )
 }
 
 fn check_amount(

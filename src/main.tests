@@ -16,8 +16,8 @@ import ./samples {
   DrawnLine, Spelling, black_pepper, black_pepper_terms, cif_documents, cif_terms, numbered, on,
   origin, pepper, pepper_documents, pepper_terms, policy, tea_documents, tea_invoice, tea_terms,
 }
-import ./terms { Terms, Window }
-import ./values { Code, Name, Quantity }
+import ./terms { RequiredInsurance, Terms, Window }
+import ./values { Amount, Code, Name, Quantity }
 
 with scenarios
 
@@ -1168,6 +1168,72 @@ test "a policy in euros is one discrepancy, and can be presented despite it" {
     expect findings(ann, shipment) == ["differs_from_credit on insurance: EUR, not USD"]
     expect refusal(ann.post("{shipment}/present", `{}`)) == "409 discrepant"
     expect force_presentation(ann, shipment).text_at("presented_on") == "2027-03-01"
+  })
+}
+
+fn insured_terms() -> Terms {
+  Terms { ..black_pepper_terms(), insurance: RequiredInsurance {} }
+}
+
+fn insured_in_euros(amount: Amount) -> Documents {
+  insurance = InsuranceDocument { ..policy(amount), currency: "EUR" }
+  Documents { ..black_pepper(15, shipped: "02-24"), insurance }
+}
+
+test "waiving a policy for 60,000 euros doesn't cover 1,000, and outlasts another correction" {
+  with_server(() => {
+    ann = add_clerk("ann")
+    var set = insured_in_euros(60_000)
+    shipment = add_shipment(ann, add_credit(ann, insured_terms()), "S1", set)
+    expect ann.get(shipment).json_at("discrepancies.0.amount") == "60000.000"
+    _ = waive_first(ann, shipment)
+    expect ann.get(shipment).text_at("verdict") == "waived"
+
+    if edit set.insurance is some(cover) { cover.issued_on = on("02-20") }
+    put_documents(ann, shipment, set)
+    expect ann.get(shipment).text_at("verdict") == "waived"
+
+    others: List<Amount> = [1_000, 59_999.999, 60_000.001]
+    for amount in others {
+      put_documents(ann, shipment, insured_in_euros(amount))
+      expect ann.get(shipment).text_at("verdict") == "discrepant"
+      expect findings(ann, shipment) == ["differs_from_credit on insurance: EUR, not USD"]
+      expect ann.get(shipment).json_at("discrepancies.0.amount") == "{amount}"
+      expect are_waived(ann, shipment) == [false]
+      expect refusal(ann.post("{shipment}/present", `{}`)) == "409 discrepant"
+    }
+  })
+}
+
+test "a waiver from before a policy's amount was recorded only covers a set that's with the bank" {
+  currency = `{"kind":"differs_from_credit","document":"insurance","field":"currency",`
+    + `"expected":"USD","found":"EUR"}`
+  inserts: List<Sql> = [
+    """
+      insert into credit (number, issuing_bank, currency, terms)
+      values ('LC-1', 'ELBEDEHH', 'USD', {AsText(insured_terms())})
+      """,
+    """
+      insert into shipment (credit_id, reference, documents)
+      values (1, 'S1', {AsText(insured_in_euros(60_000))})
+      """,
+    """
+      insert into waiver (shipment_id, discrepancy_id, discrepancy, notice, recorded_by)
+      values (1, '4a244f5a75cf77a5', {currency}::text::jsonb, 'fax', 1)
+      """,
+    """
+      insert into presentation (shipment_id, presented_on, documents, discrepancies, recorded_by)
+      select 1, '2027-02-26', documents,
+        jsonb_build_object('items', jsonb_build_array(discrepancy)), 1
+      from shipment, waiver
+      """,
+  ]
+
+  test_db.run(main, database.Migrations.steps[..19], inserts: inserts, () => {
+    expect admin().get("/shipments/1").text_at("verdict") == "waived"
+    expect admin().post("/shipments/1/reopen", "").text_at("verdict") == "discrepant"
+    expect waive_first(admin(), "/shipments/1").status() == 201
+    expect admin().get("/shipments/1").text_at("verdict") == "waived"
   })
 }
 
