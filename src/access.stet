@@ -87,13 +87,14 @@ pub fn live_presentations(_: Clerk) -> Writable<Presentations, Everyone> {
   Presentations.rows().where("returned_at is null")
 }
 
-// This includes those of canceled shipments.
+// This includes those of shipments that have since been canceled, or moved to another credit.
 pub fn presentations_under(_: Clerk, credit_id: Int) -> sql.Rows<Presentations> {
-  Presentations.rows()
-    .where(
-      "shipment_id in (select shipment.id from {Shipments.rows()} where shipment.credit_id = {credit_id})"
-    )
-    .read_only()
+  Presentations.rows().where("credit_id = {credit_id}").read_only()
+}
+
+// This includes those that the bank has returned, whichever credit they were under.
+pub fn presentations_of(_: Clerk, shipment_id: Int) -> sql.Rows<Presentations> {
+  Presentations.rows().where("shipment_id = {shipment_id}").read_only()
 }
 
 pub type Waivers {}

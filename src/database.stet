@@ -161,5 +161,31 @@ pub Migrations is db.Schema {
           where other.shipment_id = new.shipment_id and other.presented_on > new.presented_on)
         """,
     ),
+
+    // A set can move, but its record stays with the credit that it went under. The table's rules
+    // refuse such an update, so they're off for this one transaction, which has the table locked.
+    // An older build would list a moved set's record under its new credit.
+    db.step(
+      "add_presentation_credit",
+      """
+        alter table presentation add column credit_id bigint references credit;
+        alter table presentation disable trigger user;
+        update presentation set credit_id = shipment.credit_id
+          from shipment where shipment.id = presentation.shipment_id;
+        alter table presentation enable trigger user;
+        alter table presentation alter column credit_id set not null;
+        create index presentation_by_credit on presentation (credit_id, id)
+        """,
+    ).block_rollback(),
+    db_rules.on_insert(
+      "set_is_presented_under_its_credit",
+      "presentation",
+      "new.credit_id = (select credit_id from shipment where id = new.shipment_id)",
+    ),
+    db_rules.on_update(
+      "presentation_keeps_its_credit",
+      "presentation",
+      "new.credit_id = old.credit_id",
+    ),
   ]
 }

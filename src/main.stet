@@ -20,18 +20,19 @@ import ./stored
 import ./waiver_routes
 
 // Whichever route records a presentation, it's of an open set that was read in the same
-// transaction, with just what its check found for that day, and with an invoice that can be
-// counted.
-claim before stored.add_presentation(_, _, set, day, found) inside db.change {
+// transaction, under that set's credit, with just what its check found for that day, and with an
+// invoice that can be counted.
+claim before stored.add_presentation(_, _, credit_id, set, day, found) inside db.change {
   set.presented_on is none and any stored.shipment returned some((credit, _)) {
     stored.was_read(credit, set)
+      and credit_id == credit.id
       and stored.are_discrepancies_of(credit, set, day, found)
       and checks.can_be_counted(credit.currency, credit.terms(), set.documents)
   }
 }
 
 // No invoice line that describes the credit's goods goes to the bank and counts for none of them.
-claim before stored.add_presentation(_, _, set, _, _) inside db.change {
+claim before stored.add_presentation(_, _, _, set, _, _) inside db.change {
   any stored.shipment returned some((credit, _)) {
     stored.was_read(credit, set) and checks.hides_no_goods(credit.terms(), set.documents)
   }

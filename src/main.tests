@@ -550,6 +550,48 @@ test "a set that an earlier version let go back in time is held to its latest da
   })
 }
 
+// Each of two credits has one set, which is for too much tea. The first set is under the second
+// credit, and the second is under the first.
+fn two_old_sets() -> List<Sql> {
+  [
+    """
+      insert into credit (number, issuing_bank, currency, terms)
+      select 'LC-1', bank, 'USD', {AsText(tea_terms())} from unnest(array['A', 'B']) bank
+      """,
+    """
+      insert into shipment (credit_id, reference, documents)
+      select credit_id, 'S1', {AsText(tea_documents(1_110))} from unnest(array[2, 1]) credit_id
+      """,
+  ]
+}
+
+test "presentations that an earlier version recorded stay under their sets' credits" {
+  presentations: List<Sql> = [
+    """
+      insert into presentation
+        (shipment_id, presented_on, documents, discrepancies, recorded_by, returned_at)
+      select id, '2027-02-26', documents, '\{"items":[]}', 1, case when id = 2 then now() end
+      from shipment
+      """,
+    "update shipment set canceled_at = now() where id = 2",
+  ]
+
+  test_db.run(
+    main,
+    database.Migrations.steps[..19],
+    inserts: two_old_sets() + presentations,
+    () => {
+      for (credit, shipment_id) in [(1, 2), (2, 1)] {
+        listed = admin().get("/credits/{credit}/presentations")
+        expect listed.int_at("items.size") == 1
+        expect listed.int_at("items.0.shipment_id") == shipment_id
+      }
+
+      expect admin().post("/shipments/1/reopen", "").status() == 200
+    },
+  )
+}
+
 test "no presented set is in a currency or a unit that can't be counted" {
   with_server(() => {
     ann = add_clerk("ann")
@@ -861,8 +903,9 @@ test "a waiver still covers what was recorded before discrepancies had units" {
         values (1, '924bf1b8438905e2', '\{"kind":"over_quantity","expected":"1","found":"2"}', 'fax', 1)
         """))
       _ = db.execute(db.unchecked("""
-        insert into presentation (shipment_id, presented_on, documents, discrepancies, recorded_by)
-        select 1, '2027-02-26', documents,
+        insert into presentation
+          (credit_id, shipment_id, presented_on, documents, discrepancies, recorded_by)
+        select 1, 1, '2027-02-26', documents,
           jsonb_build_object('items', jsonb_build_array(discrepancy)), 1
         from shipment, waiver
         """))
@@ -885,8 +928,9 @@ test "a waiver from before a line's quantity was recorded only covers a set that
         values (1, '62677cc9a892a999', {price}::text::jsonb, 'fax', 1)
         """))
       _ = db.execute(db.unchecked("""
-        insert into presentation (shipment_id, presented_on, documents, discrepancies, recorded_by)
-        select 1, '2027-03-01', documents,
+        insert into presentation
+          (credit_id, shipment_id, presented_on, documents, discrepancies, recorded_by)
+        select 1, 1, '2027-03-01', documents,
           jsonb_build_object('items', jsonb_build_array(discrepancy)), 1
         from shipment, waiver
         """))
@@ -1567,8 +1611,9 @@ test "a presented set is counted from its documents, whatever was recorded again
 
     with db.Pool = db.new_pool(), db.Db = test_db.of_scene() {
       _ = db.execute(db.unchecked("""
-        insert into presentation (shipment_id, presented_on, documents, discrepancies, recorded_by)
-        select id, '2027-02-26', documents, {AsText(Discrepancies { items: [excess] })}, 1
+        insert into presentation
+          (credit_id, shipment_id, presented_on, documents, discrepancies, recorded_by)
+        select 1, id, '2027-02-26', documents, {AsText(Discrepancies { items: [excess] })}, 1
         from shipment
         """))
     }
@@ -1605,6 +1650,7 @@ test "each route refuses those who may not call it" {
 test "the database itself refuses to rewrite what has been settled" {
   with_server(() => {
     _ = set_up_clerks("ann")
+    _ = add_credit(admin(), number: "LC-2")
     statements: List<Sql> = [
       "update amendment set status = 'accepted' where status = 'rejected'",
       "update amendment set changes = '\{}' where status = 'pending'",
@@ -1616,11 +1662,17 @@ test "the database itself refuses to rewrite what has been settled" {
       "update presentation set discrepancies = '\{}', returned_at = now()",
       "update presentation set recorded_by = 1, returned_at = now()",
       "update presentation set recorded_at = now() - interval '1 day', returned_at = now()",
+      "update presentation set credit_id = 2, returned_at = now()",
       "delete from presentation",
       """
         insert into presentation
-          (shipment_id, presented_on, documents, discrepancies, recorded_by, returned_at)
-        select shipment_id, presented_on - 1, documents, discrepancies, 1, now() from presentation
+          (credit_id, shipment_id, presented_on, documents, discrepancies, recorded_by, returned_at)
+        select 1, shipment_id, presented_on - 1, documents, discrepancies, 1, now() from presentation
+        """,
+      """
+        insert into presentation
+          (credit_id, shipment_id, presented_on, documents, discrepancies, recorded_by, returned_at)
+        select 2, shipment_id, presented_on, documents, discrepancies, 1, now() from presentation
         """,
       "update waiver set discrepancy = '\{}'",
     ]

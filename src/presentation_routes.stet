@@ -27,7 +27,7 @@ data Presenting is Json { presented_on: Date? = none, despite: Set<Text> = Set()
 
 fn present(clerk: Clerk, edit tx: Tx, id: Int, sent: Presenting) -> Saved<Int> {
   // It's the set that was asked for, and the clerk has named each discrepancy that isn't waived.
-  claim before stored.add_presentation(_, _, set, _, listed) {
+  claim before stored.add_presentation(_, _, _, set, _, listed) {
     set.id == id and any stored.waivers_of returned given {
       every each in listed {
         sent.despite.has(each.id()) or waivers.is_waived(given, id, each)
@@ -46,7 +46,7 @@ fn present(clerk: Clerk, edit tx: Tx, id: Int, sent: Presenting) -> Saved<Int> {
     fail error.bad_request("That day hasn't come yet.", code: "future_date")
   }
 
-  if stored.was_presented_after(clerk, edit tx, credit.id, id, day) {
+  if stored.was_presented_after(clerk, edit tx, id, day) {
     fail error.conflict(
       "That day is before the set's last presentation.",
       code: "before_last_presentation",
@@ -77,7 +77,7 @@ fn present(clerk: Clerk, edit tx: Tx, id: Int, sent: Presenting) -> Saved<Int> {
     )
   }
 
-  stored.add_presentation(clerk, edit tx, shipment, day, found)
+  stored.add_presentation(clerk, edit tx, credit.id, shipment, day, found)
   saved(id)
 }
 

@@ -118,7 +118,7 @@ fn shipments_of(clerk: Clerk, edit tx: Tx, credit_id: Int) -> List<Shipment> {
 
 fn shipment_rows(clerk: Clerk) -> sql.Rows<ShipmentRow> {
   """
-    select shipment.id, credit_id, reference, shipment.documents, presented_on
+    select shipment.id, shipment.credit_id, reference, shipment.documents, presented_on
     from {access.shipments(clerk)}
       left join {access.live_presentations(clerk)} on shipment_id = shipment.id
     """
@@ -177,18 +177,10 @@ fn recorded_discrepancies(clerk: Clerk, edit tx: Tx, shipment_id: Int) -> List<D
     """)).value.items
 }
 
-// This includes the presentations that the bank has returned.
-pub fn was_presented_after(
-  clerk: Clerk,
-  edit tx: Tx,
-  credit_id: Int,
-  shipment_id: Int,
-  day: Date,
-) -> Bool {
+pub fn was_presented_after(clerk: Clerk, edit tx: Tx, shipment_id: Int, day: Date) -> Bool {
   row.required(tx.one<Bool>("""
     select exists (
-      select 1 from {access.presentations_under(clerk, credit_id)}
-      where shipment_id = {shipment_id} and presented_on > {day})
+      select 1 from {access.presentations_of(clerk, shipment_id)} where presented_on > {day})
     """))
 }
 
@@ -196,14 +188,15 @@ pub fn was_presented_after(
 pub fn add_presentation(
   clerk: Clerk,
   edit tx: Tx,
+  credit_id: Int,
   shipment: Shipment,
   day: Date,
   found: [Discrepancy],
 ) {
   tx.execute("""
     insert into {access.presentations(clerk)}
-      (shipment_id, presented_on, documents, discrepancies, recorded_by)
-    values ({shipment.id}, {day}, {AsText(shipment.documents)},
+      (credit_id, shipment_id, presented_on, documents, discrepancies, recorded_by)
+    values ({credit_id}, {shipment.id}, {day}, {AsText(shipment.documents)},
       {AsText(Discrepancies { items: copy found })}, {access.account_id(clerk)})
     """)
 }
