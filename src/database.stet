@@ -187,5 +187,20 @@ pub Migrations is db.Schema {
       "presentation",
       "new.credit_id = old.credit_id",
     ),
+
+    // Likewise for a waiver, which an older build would apply under another buyer's credit.
+    db.step(
+      "add_waiver_credit",
+      """
+        alter table waiver add column credit_id bigint references credit;
+        alter table waiver disable trigger user;
+        update waiver set credit_id = shipment.credit_id
+          from shipment where shipment.id = waiver.shipment_id;
+        alter table waiver enable trigger user;
+        alter table waiver alter column credit_id set not null;
+        alter table waiver drop constraint waived_once;
+        alter table waiver add constraint waived_once unique (shipment_id, credit_id, discrepancy_id)
+        """,
+    ).block_rollback(),
   ]
 }

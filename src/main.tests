@@ -899,8 +899,8 @@ test "a waiver still covers what was recorded before discrepancies had units" {
     shipment = add_shipment(ann, add_credit(ann), "S1", tea_documents(1_110))
     with db.Pool = db.new_pool(), db.Db = test_db.of_scene() {
       _ = db.execute(db.unchecked("""
-        insert into waiver (shipment_id, discrepancy_id, discrepancy, notice, recorded_by)
-        values (1, '924bf1b8438905e2', '\{"kind":"over_quantity","expected":"1","found":"2"}', 'fax', 1)
+        insert into waiver (credit_id, shipment_id, discrepancy_id, discrepancy, notice, recorded_by)
+        values (1, 1, '924bf1b8438905e2', '\{"kind":"over_quantity","expected":"1","found":"2"}', 'fax', 1)
         """))
       _ = db.execute(db.unchecked("""
         insert into presentation
@@ -924,8 +924,8 @@ test "a waiver from before a line's quantity was recorded only covers a set that
       + `"goods":"PEP","expected":"4000.000000","found":"4100.000000","unit":"USD per MT"}`
     with db.Pool = db.new_pool(), db.Db = test_db.of_scene() {
       _ = db.execute(db.unchecked("""
-        insert into waiver (shipment_id, discrepancy_id, discrepancy, notice, recorded_by)
-        values (1, '62677cc9a892a999', {price}::text::jsonb, 'fax', 1)
+        insert into waiver (credit_id, shipment_id, discrepancy_id, discrepancy, notice, recorded_by)
+        values (1, 1, '62677cc9a892a999', {price}::text::jsonb, 'fax', 1)
         """))
       _ = db.execute(db.unchecked("""
         insert into presentation
@@ -938,6 +938,31 @@ test "a waiver from before a line's quantity was recorded only covers a set that
 
     expect ann.get(shipment).text_at("verdict") == "waived"
     expect ann.post("{shipment}/reopen", "").text_at("verdict") == "discrepant"
+  })
+}
+
+test "a waiver that an earlier version saved still counts, under its set's credit" {
+  excess = Discrepancy {
+    kind: :over_quantity,
+    goods: "TEA",
+    expected: "at most 1100.000 in all",
+    found: "1110.000 in all",
+    unit: "KG",
+  }
+
+  waivers: List<Sql> = [
+    """
+      insert into waiver (shipment_id, discrepancy_id, discrepancy, notice, recorded_by)
+      select id, {excess.id()}, {AsText(excess)}, 'fax', 1 from shipment
+      """,
+  ]
+
+  test_db.run(main, database.Migrations.steps[..19], inserts: two_old_sets() + waivers, () => {
+    for (credit_id, shipment) in [(1, "/shipments/2"), (2, "/shipments/1")] {
+      expect admin().get(shipment).text_at("verdict") == "waived"
+      expect admin().get("{shipment}/waivers").int_at("items.0.credit_id") == credit_id
+      expect refusal(waive_first(admin(), shipment)) == "409 already_entered"
+    }
   })
 }
 
@@ -1675,6 +1700,7 @@ test "the database itself refuses to rewrite what has been settled" {
         select 2, shipment_id, presented_on, documents, discrepancies, 1, now() from presentation
         """,
       "update waiver set discrepancy = '\{}'",
+      "update waiver set credit_id = 2",
     ]
 
     with db.Pool = db.new_pool(), db.Db = test_db.of_scene() {

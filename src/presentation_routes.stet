@@ -27,10 +27,10 @@ data Presenting is Json { presented_on: Date? = none, despite: Set<Text> = Set()
 
 fn present(clerk: Clerk, edit tx: Tx, id: Int, sent: Presenting) -> Saved<Int> {
   // It's the set that was asked for, and the clerk has named each discrepancy that isn't waived.
-  claim before stored.add_presentation(_, _, _, set, _, listed) {
+  claim before stored.add_presentation(_, _, credit_id, set, _, listed) {
     set.id == id and any stored.waivers_of returned given {
       every each in listed {
-        sent.despite.has(each.id()) or waivers.is_waived(given, id, each)
+        sent.despite.has(each.id()) or waivers.is_waived(given, credit_id, id, each)
       }
     }
   }
@@ -70,7 +70,8 @@ fn present(clerk: Clerk, edit tx: Tx, id: Int, sent: Presenting) -> Saved<Int> {
 
   found = checks.discrepancies_of(credit, shipment, day)
   unnamed = found.filter(each => not sent.despite.has(each.id()))
-  if waivers.verdict(id, unnamed, stored.waivers_of(clerk, edit tx, id, unnamed)) == :discrepant {
+  on_file = stored.waivers_of(clerk, edit tx, credit.id, id, unnamed)
+  if waivers.verdict(credit.id, id, unnamed, on_file) == :discrepant {
     fail error.conflict(
       "It has unwaived discrepancies that `despite` doesn't name.",
       code: "discrepant",

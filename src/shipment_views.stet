@@ -40,12 +40,13 @@ pub fn show(clerk: Clerk, edit tx: Tx, id: Int) -> ShipmentView? {
 pub fn show_on(clerk: Clerk, edit tx: Tx, id: Int, day: Date) -> ShipmentView? {
   claim if succeeds and result is some(view) { view.is_true_of(id, day) }
 
-  // A discrepancy is only shown beside a waiver that names it and this shipment.
+  // A discrepancy is only shown beside a waiver that names it, this shipment and its credit.
   claim if succeeds and result is some(view) {
     any stored.waivers_of returned given {
       every each in view.discrepancies {
         each.waiver_id is none or any waiver in given {
           each.waiver_id == waiver.id
+            and waiver.credit_id == view.credit_id
             and waiver.shipment_id == id
             and waiver.facts == each.discrepancy.value.facts()
         }
@@ -55,11 +56,11 @@ pub fn show_on(clerk: Clerk, edit tx: Tx, id: Int, day: Date) -> ShipmentView? {
 
   (credit, shipment) = try stored.shipment(clerk, edit tx, id)
   found = stored.discrepancies_of(clerk, edit tx, credit, shipment, day)
-  given = stored.waivers_of(clerk, edit tx, id, found)
+  given = stored.waivers_of(clerk, edit tx, credit.id, id, found)
   findings = found.map(each => Finding {
     id: each.id(),
     discrepancy: Flat(each),
-    waiver_id: waivers.covering(given, id, each)?.id,
+    waiver_id: waivers.covering(given, credit.id, id, each)?.id,
   })
 
   prove identical(findings.map(each => each.discrepancy.value), found)
@@ -68,7 +69,7 @@ pub fn show_on(clerk: Clerk, edit tx: Tx, id: Int, day: Date) -> ShipmentView? {
     credit_id: credit.id,
     reference: shipment.reference,
     presented_on: shipment.presented_on,
-    verdict: waivers.verdict(id, found, given),
+    verdict: waivers.verdict(credit.id, id, found, given),
     discrepancies: findings,
     documents: shipment.documents,
   }
@@ -112,12 +113,12 @@ fn summary(clerk: Clerk, edit tx: Tx, credit: Credit, shipment: Shipment) -> Sum
   claim if succeeds { result.is_true_of(credit, shipment) }
 
   found = stored.discrepancies_of(clerk, edit tx, credit, shipment, calendar.today())
-  given = stored.waivers_of(clerk, edit tx, shipment.id, found)
+  given = stored.waivers_of(clerk, edit tx, credit.id, shipment.id, found)
   Summary {
     id: shipment.id,
     reference: shipment.reference,
     presented_on: shipment.presented_on,
-    verdict: waivers.verdict(shipment.id, found, given),
+    verdict: waivers.verdict(credit.id, shipment.id, found, given),
     discrepancy_count: found.size,
   }
 }
@@ -130,10 +131,11 @@ pub spec fn ShipmentView.is_true_of(self, id: Int, day: Date) -> Bool {
     stored.was_read(credit, shipment)
       and @id == id
       and shipment.id == id
+      and @credit_id == credit.id
       and @presented_on == shipment.presented_on
       and identical(@documents, shipment.documents)
       and stored.are_discrepancies_of(credit, shipment, day, found)
-      and is_verdict_on(id, found, @verdict)
+      and is_verdict_on(credit.id, id, found, @verdict)
   }
 }
 
@@ -148,13 +150,19 @@ spec fn Summary.is_true_of(self, credit: Credit, shipment: Shipment) -> Bool {
     any stored.discrepancies_of returned found {
       stored.are_discrepancies_of(credit, shipment, today, found)
         and @discrepancy_count == found.size
-        and is_verdict_on(shipment.id, found, @verdict)
+        and is_verdict_on(credit.id, shipment.id, found, @verdict)
     }
   }
 }
 
-spec fn is_verdict_on(shipment_id: Int, found: [Discrepancy], verdict: Verdict) -> Bool {
+spec fn is_verdict_on(
+  credit_id: Int,
+  shipment_id: Int,
+  found: [Discrepancy],
+  verdict: Verdict,
+) -> Bool {
   (verdict == :clean) == (found.size == 0) and any stored.waivers_of returned given {
-    (verdict != :discrepant) == every each in found { waivers.is_waived(given, shipment_id, each) }
+    (verdict != :discrepant)
+      == every each in found { waivers.is_waived(given, credit_id, shipment_id, each) }
   }
 }

@@ -52,6 +52,7 @@ pub data ShipmentRow is Row {
 
 pub data WaiverRow is Json, Row {
   id: Int,
+  credit_id: Int,
   shipment_id: Int,
   discrepancy_id: Text,
   discrepancy: AsText<Discrepancy>,
@@ -214,22 +215,25 @@ pub fn return_presentation(clerk: Clerk, edit tx: Tx, shipment_id: Int) -> Bool 
 pub fn add_waiver(
   clerk: Clerk,
   edit tx: Tx,
+  credit_id: Int,
   shipment_id: Int,
   waived: Discrepancy,
   notice: Str,
 ) -> Int? {
   tx.execute_one<Int>("""
     insert into {access.waivers(clerk)}
-      (shipment_id, discrepancy_id, discrepancy, notice, recorded_by)
-    values ({shipment_id}, {waived.id()}, {AsText(waived)}, {notice}, {access.account_id(clerk)})
-    on conflict (shipment_id, discrepancy_id) do nothing returning id
+      (credit_id, shipment_id, discrepancy_id, discrepancy, notice, recorded_by)
+    values ({credit_id}, {shipment_id}, {waived.id()}, {AsText(waived)}, {notice},
+      {access.account_id(clerk)})
+    on conflict (shipment_id, credit_id, discrepancy_id) do nothing returning id
     """)
 }
 
-// Returns the shipment's waivers that name any of `found`.
+// Returns the shipment's waivers under that credit that name any of `found`.
 pub fn waivers_of(
   clerk: Clerk,
   edit tx: Tx,
+  credit_id: Int,
   shipment_id: Int,
   found: [Discrepancy],
 ) -> List<Waiver> {
@@ -237,9 +241,12 @@ pub fn waivers_of(
   ids = found.map(each => each.id())
   rows = tx.all<WaiverRow>("""
     select * from {access.waivers(clerk)}
-    where shipment_id = {shipment_id} and discrepancy_id = any({ids})
+    where shipment_id = {shipment_id} and credit_id = {credit_id} and discrepancy_id = any({ids})
     """)
-  rows.map(each => {
-    Waiver { id: each.id, shipment_id: each.shipment_id, facts: each.discrepancy.value.facts() }
+  rows.map(each => Waiver {
+    id: each.id,
+    credit_id: each.credit_id,
+    shipment_id: each.shipment_id,
+    facts: each.discrepancy.value.facts(),
   })
 }

@@ -20,12 +20,13 @@ pub fn add_routes(edit router: http.Router<Text>) {
 data NewWaiver is Json { discrepancy_id: Name, notice: Name }
 
 fn add_waiver(clerk: Clerk, edit tx: Tx, shipment_id: Int, new: NewWaiver) -> Saved<Int> {
-  // What's waived is the discrepancy that the request names, on the shipment that it names.
-  claim before stored.add_waiver(_, _, saved_for, waived, _) {
+  // What's waived is the discrepancy that the request names, on the shipment that it names, under
+  // the credit that it was checked against.
+  claim before stored.add_waiver(_, _, credit_id, saved_for, waived, _) {
     saved_for == shipment_id
       and waived.id() == new.discrepancy_id
-      and any stored.discrepancies_of(_, _, _, set, _) returned listed {
-        set.id == shipment_id and listed.has(waived)
+      and any stored.discrepancies_of(_, _, whole, set, _) returned listed {
+        whole.id == credit_id and set.id == shipment_id and listed.has(waived)
       }
   }
 
@@ -34,7 +35,7 @@ fn add_waiver(clerk: Clerk, edit tx: Tx, shipment_id: Int, new: NewWaiver) -> Sa
   named = found.first_where(each => each.id() == new.discrepancy_id)
     else fail error.conflict("That set has no such discrepancy.", code: "no_such_discrepancy")
 
-  id = stored.add_waiver(clerk, edit tx, shipment_id, named, new.notice)
+  id = stored.add_waiver(clerk, edit tx, credit.id, shipment_id, named, new.notice)
     else fail error.conflict("That waiver is already entered.", code: "already_entered")
   saved(id)
 }
@@ -43,7 +44,8 @@ fn show_added(clerk: Clerk, edit tx: Tx, id: Int) -> Created<WaiverRow>? {
   Created(try tx.find<WaiverRow>(access.waivers(clerk), id))
 }
 
-// This includes any whose discrepancy has since changed or gone.
+// This includes any whose discrepancy has since changed or gone, or that were given under another
+// credit.
 fn list_waivers(
   clerk: Clerk,
   edit tx: Tx,
