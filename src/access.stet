@@ -66,11 +66,7 @@ Amendments is tables.Shared {
 pub fn amendments(_: Clerk) -> Writable<Amendments, Everyone> { Amendments.rows() }
 
 pub type Shipments {}
-
-Shipments is tables.Shared {
-  name = "shipment"
-  fixed = ["credit_id"]
-}
+Shipments is tables.Shared { name = "shipment" }
 
 // A canceled shipment is kept, but counts for nothing and isn't shown.
 pub fn shipments(_: Clerk) -> Writable<Shipments, Everyone> {

@@ -202,5 +202,14 @@ pub Migrations is db.Schema {
         alter table waiver add constraint waived_once unique (shipment_id, credit_id, discrepancy_id)
         """,
     ).block_rollback(),
+    db_rules.on_update(
+      "move_changes_only_the_credit",
+      "shipment",
+      """
+        new.credit_id = old.credit_id
+          or (new.id = old.id and new.reference = old.reference and new.documents = old.documents
+            and old.canceled_at is null and new.canceled_at is null)
+        """,
+    ),
   ]
 }

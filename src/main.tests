@@ -1649,6 +1649,223 @@ test "a presented set is counted from its documents, whatever was recorded again
   })
 }
 
+// ## Moving a set
+
+fn move(clerk: TestClient, shipment: Str, credit: Str) -> Reply {
+  clerk.post("{shipment}/move", "\{\"credit_id\":{credit.trim_prefix("/credits/")}}")
+}
+
+// Returns the paths of two credits for black pepper, numbered X and Y.
+fn add_two_credits(clerk: TestClient, second: Terms = black_pepper_terms()) -> (Text, Text) {
+  (add_credit(clerk, black_pepper_terms(), "X"), add_credit(clerk, second, "Y"))
+}
+
+fn five_days_out(tonnes: Quantity = 15) -> Documents { black_pepper(tonnes, shipped: "02-24") }
+
+fn kinds(clerk: TestClient, shipment: Str) -> List<Text> {
+  found = json.decode<List<Discrepancy>>(clerk.get(shipment).json_at("discrepancies"))
+  found.map(each => "{each.kind.name}")
+}
+
+fn remaining(clerk: TestClient, credit: Str) -> Text {
+  left = clerk.get("{credit}/balance")
+  "{left.json_at("goods.0.remaining")} in goods, {left.json_at("value.remaining")} in value"
+}
+
+// Returns all that's shown of the credits' sets, to compare with what's shown later.
+fn views(clerk: TestClient, credits: [Text]) -> List<Text> {
+  credits.flat_map(credit => {
+    ["shipments", "balance", "deadlines", "presentations"].map(
+      view => clerk.get("{credit}/{view}").body
+    )
+  })
+}
+
+test "a moved set keeps its id, reference and documents, and counts only under its new credit" {
+  with_server(() => {
+    ann = add_clerk("ann")
+    (x, y) = add_two_credits(ann)
+    unused = views(ann, [x])
+    shipment = add_shipment(ann, x, "S1", five_days_out())
+    before = ann.get(shipment)
+
+    moved = move(ann, shipment, y)
+    expect moved.status() == 200
+    expect moved.body == before.body.replace(`"credit_id":1`, `"credit_id":2`)
+    expect moved.int_at("credit_id") == 2 and moved.text_at("verdict") == "clean"
+
+    expect views(ann, [x]) == unused
+    expect remaining(ann, x) == "52.500 in goods, 210000.000 in value"
+    expect remaining(ann, y) == "37.500 in goods, 150000.000 in value"
+    expect ann.get("{y}/shipments").json_at("items")
+      == `[{"id":1,"reference":"S1","verdict":"clean","discrepancy_count":0}]`
+    expect ann.get("{y}/deadlines").json_at("next")
+      == `{"kind":"present","on":"2027-03-17","shipment_id":1}`
+
+    expect ann.post("{shipment}/present", `{}`).status() == 200
+    expect ann.get("{y}/presentations").int_at("items.0.shipment_id") == 1
+    expect views(ann, [x]) == unused
+  })
+}
+
+test "a moved set is checked against its new credit's number, insurance and certificates" {
+  with_server(() => {
+    ann = add_clerk("ann")
+    asked = Terms {
+      ..insured_terms(),
+      certificates: [terms.RequiredCertificate { code: "ORIGIN" }],
+    }
+
+    (x, y) = add_two_credits(ann, asked)
+    certificates = Map.of_pairs([(Code("ORIGIN"), origin())])
+    var set = Documents { ..five_days_out(), insurance: policy(), certificates }
+    if edit set.invoice is some(invoice) { invoice.credit_number = "Y" }
+
+    first = add_shipment(ann, x, "S1", set)
+    expect kinds(ann, first) == ["differs_from_credit"]
+    expect move(ann, first, y).text_at("verdict") == "clean"
+    expect ann.get(first).json_at("documents") == json.encode(set)
+
+    second = add_shipment(ann, x, "S2", five_days_out())
+    expect ann.get(second).text_at("verdict") == "clean"
+    expect move(ann, second, y).status() == 200
+    expect kinds(ann, second) == ["missing_document", "missing_document"]
+  })
+}
+
+test "a set can move to a credit with another buyer, currency and goods" {
+  with_server(() => {
+    ann = add_clerk("ann")
+    shipment = add_shipment(ann, add_credit(ann, black_pepper_terms(), "X"), "S1", five_days_out())
+    other = credit_body(Terms { ..tea_terms(), applicant: "Baltic Spice" }).replace("USD", "EUR")
+    expect ann.post("/credits", other).status() == 201
+
+    expect move(ann, shipment, "/credits/2").status() == 200
+    expect findings(ann, shipment) == [
+      "differs_from_credit on invoice: Hansa Tee GmbH, not Baltic Spice",
+      "differs_from_credit on invoice: USD, not EUR",
+      "unknown_goods on invoice: 15.000 MT of PEP, not goods in the credit",
+      "unknown_goods on packing_list: 15.000 MT of PEP, not goods in the credit",
+    ]
+
+    expect remaining(ann, "/credits/2") == "1100.000 in goods, 13200.000 in value"
+    expect refusal(force_presentation(ann, shipment)) == "409 uncountable"
+  })
+}
+
+test "a moved set is counted by when it was first entered, and after those with the bank" {
+  with_server(() => {
+    ann = add_clerk("ann")
+    (x, y) = add_two_credits(ann)
+    a = add_shipment(ann, x, "A", five_days_out(30))
+    b = add_shipment(ann, y, "B", five_days_out(30))
+    expect [a, b].map(path => ann.get(path).text_at("verdict")) == ["clean", "clean"]
+
+    expect move(ann, a, y).text_at("verdict") == "clean"
+    expect kinds(ann, b) == ["over_value", "over_quantity"]
+    expect move(ann, a, x).text_at("verdict") == "clean"
+    expect ann.get(b).text_at("verdict") == "clean"
+
+    expect ann.post("{b}/present", `{}`).status() == 200
+    expect move(ann, a, y).status() == 200
+    expect ann.get(b).text_at("verdict") == "clean"
+    expect kinds(ann, a) == ["over_value", "over_quantity"]
+  })
+}
+
+test "a set can't move to a credit that has its reference, unless that's its own" {
+  with_server(() => {
+    ann = add_clerk("ann")
+    (x, y) = add_two_credits(ann)
+    ours = add_shipment(ann, x, "S1", five_days_out())
+    theirs = add_shipment(ann, y, "S1", five_days_out())
+    (shown, before) = (ann.get(ours).body, views(ann, [x, y]))
+
+    expect refusal(move(ann, ours, y)) == "409 already_entered"
+    expect views(ann, [x, y]) == before
+    expect move(ann, ours, x).status() == 200
+    expect move(ann, ours, x).body == shown
+    expect views(ann, [x, y]) == before
+
+    expect ann.delete(theirs).status() == 204
+    expect move(ann, ours, y).int_at("credit_id") == 2
+    expect start_shipment(ann, x, "S1").status() == 201
+  })
+}
+
+test "only an open set moves, and only to a credit that exists" {
+  with_server(() => {
+    ann = add_clerk("ann")
+    (x, y) = add_two_credits(ann)
+    presented = add_shipment(ann, x, "S1", five_days_out())
+    canceled = add_shipment(ann, x, "S2", five_days_out())
+    open = add_shipment(ann, x, "S3", five_days_out())
+    expect ann.post("{presented}/present", `{}`).status() == 200
+    expect ann.delete(canceled).status() == 204
+    before = views(ann, [x, y])
+
+    for credit in [x, y] {
+      expect refusal(move(ann, presented, credit)) == "409 already_presented"
+      expect move(ann, canceled, credit).status() == 404
+      expect move(ann, "/shipments/99", credit).status() == 404
+    }
+
+    expect move(ann, open, "/credits/99").status() == 404
+    expect move(ann, presented, "/credits/99").status() == 404
+    expect ann.post("{open}/move", `{}`).status() == 400
+    expect views(ann, [x, y]) == before
+  })
+}
+
+fn run_sql(statement: sql.Statement) {
+  with db.Pool = db.new_pool(), db.Db = test_db.of_scene() { _ = db.execute(statement) }
+}
+
+// Gives the second credit this many sets with no documents.
+fn add_empty_sets(count: Int) {
+  run_sql(db.unchecked("""
+    insert into shipment (credit_id, reference, documents)
+    select 2, 'E' || n, '\{}' from generate_series(1, {count}::int) n
+    """))
+}
+
+test "a set can be a credit's 500th, but not its 501st" {
+  with_server(() => {
+    ann = add_clerk("ann")
+    (x, y) = add_two_credits(ann)
+    sets = ["S1", "S2"].map(reference => add_shipment(ann, x, reference, five_days_out()))
+    add_empty_sets(499)
+    expect move(ann, sets[0], y).status() == 200
+    expect refusal(move(ann, sets[1], y)) == "409 credit_full"
+    expect ann.get(sets[1]).int_at("credit_id") == 1
+    expect move(ann, sets[0], y).status() == 200
+  })
+}
+
+// Pads the third set until all that there are take this many bytes. `{"pad": ""}` takes 11.
+fn pad_to(bytes: Int) {
+  run_sql(db.unchecked("""
+    update shipment set documents = jsonb_build_object('pad', repeat('x',
+      ({bytes} - 11 - (select sum(document_bytes) from shipment where id <> 3))::int))
+    where id = 3
+    """))
+}
+
+test "a set can take a credit to 8 MB, but not a byte past it" {
+  with_server(() => {
+    ann = add_clerk("ann")
+    (x, y) = add_two_credits(ann)
+    shipment = add_shipment(ann, x, "S1", five_days_out())
+    add_empty_sets(2)
+
+    pad_to(8_000_001)
+    expect refusal(move(ann, shipment, y)) == "409 credit_full"
+    expect ann.get(shipment).int_at("credit_id") == 1
+    pad_to(8_000_000)
+    expect move(ann, shipment, y).int_at("credit_id") == 2
+  })
+}
+
 // ## Every route
 
 // Leaves something in each state, for a test to work from.
@@ -1684,6 +1901,10 @@ test "the database itself refuses to rewrite what has been settled" {
       "update credit set currency = 'SGD'",
       "update shipment set documents = '\{}' where reference = 'S1'",
       "update shipment set canceled_at = now() where reference = 'S1'",
+      "update shipment set credit_id = 2 where reference = 'S1'",
+      "update shipment set credit_id = 2, documents = '\{\"certificates\":\{}}' where id = 2",
+      "update shipment set credit_id = 2, reference = 'S3' where id = 2",
+      "update shipment set credit_id = 2, canceled_at = now() where id = 2",
       "update presentation set discrepancies = '\{}', returned_at = now()",
       "update presentation set recorded_by = 1, returned_at = now()",
       "update presentation set recorded_at = now() - interval '1 day', returned_at = now()",

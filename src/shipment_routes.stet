@@ -1,4 +1,4 @@
-// The routes for entering shipments and their documents.
+// The routes for entering shipments and their documents, and for moving them between credits.
 import error
 import json { AsText, Json }
 import time { Date }
@@ -21,6 +21,7 @@ pub fn add_routes(edit router: http.Router<Text>) {
   router.query("GET /credits/:credit_id/shipments", list_shipments)
   router.query("GET /shipments/:id", show_shipment)
   router.change("DELETE /shipments/:id", cancel)
+  router.change_then("POST /shipments/:id/move", move, show)
   router.change_then("PUT /shipments/:id/invoice", put_invoice, show)
   router.change_then("PUT /shipments/:id/packing-list", put_packing_list, show)
   router.change_then("PUT /shipments/:id/transport-document", put_transport_document, show)
@@ -39,19 +40,58 @@ data NewShipment is Json { reference: Code }
 
 fn add_shipment(clerk: Clerk, edit tx: Tx, credit_id: Int, new: NewShipment) -> Saved<Int> {
   stored.check_credit_exists(clerk, edit tx, credit_id)
+  check_room_for_another(clerk, edit tx, credit_id)
+  id = tx.execute_one<Int>("""
+    insert into {access.shipments(clerk)} (credit_id, reference, documents)
+    values ({credit_id}, {new.reference}, {AsText(Documents {})})
+    on conflict (credit_id, reference) where canceled_at is null do nothing returning id
+    """)
+    else fail already_entered()
+  saved(id)
+}
+
+data Destination is Json { credit_id: Int }
+
+// The set keeps its id, and so its turn among open sets. Its presentations and waivers stay with
+// the credit that they were recorded under.
+fn move(clerk: Clerk, edit tx: Tx, id: Int, to: Destination) -> Saved<Int> {
+  stored.check_credit_exists(clerk, edit tx, to.credit_id)
+  shipment = stored.open_shipment_row(clerk, edit tx, id)
+  if shipment.credit_id == to.credit_id { return saved(id) }
+
+  rows = access.shipments(clerk)
+  holder = tx.one<Int>(
+    "select id from {rows} where credit_id = {to.credit_id} and reference = {shipment.reference}"
+  )
+  if holder is not none { fail already_entered() }
+
+  check_room_for_another(clerk, edit tx, to.credit_id)
+  tx.must_change("update {rows} set credit_id = {to.credit_id} where id = {id}")
+  check_document_bytes(clerk, edit tx, to.credit_id)
+  saved(id)
+}
+
+fn already_entered() -> error.Error {
+  error.conflict("That shipment is already entered.", code: "already_entered")
+}
+
+fn check_room_for_another(clerk: Clerk, edit tx: Tx, credit_id: Int) {
   rows = access.shipments(clerk)
   count = row.required(tx.one<Int>("select count(*) from {rows} where credit_id = {credit_id}"))
   if count >= max_shipments {
     fail error.conflict("A credit can have at most 500 shipments.", code: "credit_full")
   }
+}
 
-  id = tx.execute_one<Int>("""
-    insert into {rows} (credit_id, reference, documents)
-    values ({credit_id}, {new.reference}, {AsText(Documents {})})
-    on conflict (credit_id, reference) where canceled_at is null do nothing returning id
-    """)
-    else fail error.conflict("That shipment is already entered.", code: "already_entered")
-  saved(id)
+// This follows the write, which its failure rolls back.
+fn check_document_bytes(clerk: Clerk, edit tx: Tx, credit_id: Int) {
+  rows = access.shipments(clerk)
+  bytes = row.required(tx.one<Int>("""
+    select coalesce(sum(document_bytes), 0) from {rows} where credit_id = {credit_id}
+    """))
+  if bytes > max_document_bytes {
+    fail error.conflict("A credit's documents can take at most 8 MB.", code: "credit_full")
+  }
 }
 
 fn cancel(clerk: Clerk, edit tx: Tx, id: Int) {
@@ -113,15 +153,8 @@ fn enter_document<E>(
   id: Int,
   enter: fn(edit Documents) fails E,
 ) -> Saved<Int> {
-  rows = access.shipments(clerk)
   credit_id = change_documents(clerk, edit tx, id, enter)
-  bytes = row.required(tx.one<Int>("""
-    select coalesce(sum(document_bytes), 0) from {rows} where credit_id = {credit_id}
-    """))
-  if bytes > max_document_bytes {
-    fail error.conflict("A credit's documents can take at most 8 MB.", code: "credit_full")
-  }
-
+  check_document_bytes(clerk, edit tx, credit_id)
   saved(id)
 }
 
