@@ -1817,6 +1817,51 @@ test "only an open set moves, and only to a credit that exists" {
   })
 }
 
+test "a set that comes back and moves leaves its record behind, and still can't go back in time" {
+  with_server(() => {
+    ann = add_clerk("ann")
+    (x, y) = add_two_credits(ann)
+    shipment = add_shipment(ann, x, "S1", five_days_out())
+    expect present_on(ann, shipment, "02-27").status() == 200
+    expect ann.post("{shipment}/reopen", "").status() == 200
+    record = ann.get("{x}/presentations").body
+
+    expect move(ann, shipment, y).status() == 200
+    expect remaining(ann, x) == "52.500 in goods, 210000.000 in value"
+    expect ann.get("{y}/presentations").int_at("items.size") == 0
+    expect refusal(present_on(ann, shipment, "02-26")) == "409 before_last_presentation"
+
+    expect present_on(ann, shipment, "02-28").text_at("verdict") == "clean"
+    expect ann.get("{x}/presentations").body == record
+    expect ann.get("{y}/presentations").int_at("items.size") == 1
+    expect ann.get("{y}/presentations").text_at("items.0.presented_on") == "2027-02-28"
+  })
+}
+
+test "a waiver counts only under the credit that it was given under, and can be given under each" {
+  with_server(() => {
+    ann = add_clerk("ann")
+    (x, y) = add_two_credits(ann)
+    var set = five_days_out()
+    if edit set.transport_document is some(bill) { bill.is_claused = true }
+    shipment = add_shipment(ann, x, "S1", set)
+    claused = ann.get(shipment).text_at("discrepancies.0.id")
+    under_x = waive(ann, shipment, claused).int_at("id")
+    expect move(ann, shipment, x).text_at("verdict") == "waived"
+
+    expect move(ann, shipment, y).text_at("verdict") == "discrepant"
+    expect are_waived(ann, shipment) == [false]
+    expect ann.get("{y}/shipments").text_at("items.0.verdict") == "discrepant"
+    expect refusal(ann.post("{shipment}/present", `{}`)) == "409 discrepant"
+
+    under_y = waive(ann, shipment, claused).int_at("id")
+    expect ann.get(shipment).int_at("discrepancies.0.waiver_id") == under_y
+    expect move(ann, shipment, x).int_at("discrepancies.0.waiver_id") == under_x
+    listed = ann.get("{shipment}/waivers")
+    expect [0, 1].map(at => listed.int_at("items.{at}.credit_id")) == [1, 2]
+  })
+}
+
 fn run_sql(statement: sql.Statement) {
   with db.Pool = db.new_pool(), db.Db = test_db.of_scene() { _ = db.execute(statement) }
 }
@@ -1979,6 +2024,7 @@ type Action =
   | reopen(Slot)
   | cancel(Slot)
   | waive(Slot)
+  | move(Slot, Bool)
   | amend(Bool, Load, Answer)
 
 type Answer = accept | reject | none_yet
@@ -1991,13 +2037,20 @@ data ModelSet {
   has_typo: Bool,
   serials: [Int; 2],  // In the invoice's number, and in the bill of lading's.
   recorded: List<Text>? = none,
-  waived: List<Text> = [],
+  waived: List<(Int, Text)> = [],  // Each has the credit that it was given under.
 }
+
+fn ModelSet.has_waiver(self, fault: Str) -> Bool { @waived.has((@credit, fault)) }
 
 fn ModelSet.path(self) -> Text { "/shipments/{@id}" }
 
 // `sets` is in the order in which they were entered.
-data Model { limits: List<Int> = [1_100, 1_100], sets: List<ModelSet> = [], actions: Int = 0 }
+data Model {
+  limits: List<Int> = [1_100, 1_100],
+  sets: List<ModelSet> = [],
+  presentations: List<List<Int>> = [[], []],  // The ids of the sets that went under each credit.
+  actions: Int = 0,
+}
 
 fn Model.faults(self, at: Int) -> List<Text> {
   set = @sets[at]
@@ -2029,7 +2082,7 @@ fn Model.faults(self, at: Int) -> List<Text> {
 fn Model.verdict(self, at: Int) -> Text {
   faults = @faults(at)
   if faults.is_empty() { return "clean" }
-  if faults.all(fault => @sets[at].waived.has(fault)) { "waived" } else { "discrepant" }
+  if faults.all(fault => @sets[at].has_waiver(fault)) { "waived" } else { "discrepant" }
 }
 
 fn ModelSet.documents(self) -> Documents {
@@ -2078,7 +2131,10 @@ fn Model.act(edit self, clerk: TestClient, action: Action) {
       }
 
       expect reply.status() == if goes { 200 } else { 409 }
-      if goes { @sets[at].recorded = @faults(at) }
+      if goes {
+        @sets[at].recorded = @faults(at)
+        @presentations[@sets[at].credit].push(@sets[at].id)
+      }
     }
     :reopen(at) => {
       expect clerk.post("{@sets[at].path()}/reopen", "").status()
@@ -2097,8 +2153,14 @@ fn Model.act(edit self, clerk: TestClient, action: Action) {
       faults = @faults(at)
       fault = faults.first() else return
       expect waive_first(clerk, @sets[at].path()).status()
-        == if @sets[at].waived.has(fault) { 409 } else { 201 }
-      @sets[at].waived.push(fault)
+        == if @sets[at].has_waiver(fault) { 409 } else { 201 }
+      @sets[at].waived.push((@sets[at].credit, fault))
+    }
+    :move(at, is_second) => {
+      (credit, is_open) = (if is_second { 1 } else { 0 }, @sets[at].recorded is none)
+      expect move(clerk, @sets[at].path(), "/credits/{credit + 1}").status()
+        == if is_open { 200 } else { 409 }
+      if is_open { @sets[at].credit = credit }
     }
     :amend(is_second, load, answer) => {
       credit = if is_second { 1 } else { 0 }
@@ -2132,6 +2194,10 @@ fn Model.compare(self, clerk: TestClient) {
     expect left.json_at("goods.0.presented") == "{presented}.000"
     expect left.json_at("goods.0.can_ship")
       == "{max(limit - own.sum(at => @sets[at].kilos), 0)}.000"
+
+    record = clerk.get("/credits/{credit + 1}/presentations")
+    expect List.filled_by(record.int_at("items.size"), n => record.int_at("items.{n}.shipment_id"))
+      == @presentations[credit]
   }
 }
 
@@ -2193,5 +2259,23 @@ test "a waiver of a repeated document covers just that document, and the set tha
     :present(3),
     :cancel(1),
     :reopen(2),
+  ])
+}
+
+test "a set that goes back and forth is counted, waived and recorded under one credit at a time" {
+  follow([
+    :waive(2),
+    :present(2),
+    :move(2, true),
+    :reopen(2),
+    :move(2, true),
+    :present(2),
+    :renumber(1, 1, 2),
+    :force(2),
+    :reopen(2),
+    :move(2, false),
+    :move(0, false),
+    :move(1, true),
+    :present(2),
   ])
 }
