@@ -1911,6 +1911,65 @@ test "a set can take a credit to 8 MB, but not a byte past it" {
   })
 }
 
+test "a set that's moved as it's presented goes under just the credit that it ends up under" {
+  with_server(() => {
+    (ann, bo) = (add_clerk("ann"), add_clerk("bo"))
+    (x, y) = add_two_credits(ann)
+    shipment = add_shipment(ann, x, "S1", five_days_out())
+    statuses = simulate(only: [], () => tasks.map_index(2, i => {
+      if i == 0 { return ann.post("{shipment}/present", `{}`).status() }
+      move(bo, shipment, y).status()
+    }))
+
+    expect statuses == [200, 200] or statuses == [200, 409]
+    (under, other) = if statuses[1] == 200 { (y, x) } else { (x, y) }
+    expect ann.get("{under}/balance").json_at("goods.0.presented") == "15.000"
+    expect ann.get("{under}/presentations").int_at("items.size") == 1
+    expect remaining(ann, other) == "52.500 in goods, 210000.000 in value"
+    expect ann.get("{other}/presentations").int_at("items.size") == 0
+  })
+}
+
+test "a document that's entered as its set moves is kept" {
+  with_server(() => {
+    (ann, bo) = (add_clerk("ann"), add_clerk("bo"))
+    (x, y) = add_two_credits(ann)
+    shipment = add_shipment(ann, x, "S1", five_days_out())
+    statuses = simulate(only: [], () => tasks.map_index(2, i => {
+      if i == 0 { return put_insurance(ann, shipment, policy()).status() }
+      move(bo, shipment, y).status()
+    }))
+
+    expect statuses == [200, 200]
+    expect ann.get(shipment).int_at("credit_id") == 2
+    expect ann.get(shipment).json_at("documents")
+      == json.encode(Documents { ..five_days_out(), insurance: policy() })
+  })
+}
+
+test "when clerks move and start sets at once, only one gets a reference or a credit's last place" {
+  is_last_place = each(false, true)
+  with_server(() => {
+    clerks = [add_clerk("ann"), add_clerk("bo"), add_clerk("cy")]
+    (x, y) = add_two_credits(admin())
+    sources = [x, add_credit(admin(), number: "Z")]
+    references = [1, 2, 3].map(n => if is_last_place { "S{n}" } else { "S1" })
+    sets = [0, 1].map(i => add_shipment(admin(), sources[i], references[i], Documents {}))
+    if is_last_place { add_empty_sets(499) }
+
+    replies = simulate(only: [], () => tasks.map_index(3, i => {
+      if i == 2 { start_shipment(clerks[i], y, references[i]) } else { move(clerks[i], sets[i], y) }
+    }))
+
+    refused = if is_last_place { "409 credit_full" } else { "409 already_entered" }
+    expect replies.filter(reply => reply.status() > 201).map(refusal) == [refused, refused]
+    for i, shipment in sets {
+      expect "/credits/{admin().get(shipment).int_at("credit_id")}"
+        == if replies[i].status() == 200 { y } else { sources[i] }
+    }
+  })
+}
+
 // ## Every route
 
 // Leaves something in each state, for a test to work from.
