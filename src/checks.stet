@@ -15,11 +15,19 @@ import ./schedule
 import ./shipments { Shipment }
 import ./terms { Terms }
 import ./values { plain_words, same_words }
+import ./waivers { Waiver }
 
 // Returns every discrepancy that a bank would find if the set reached it on `day`.
 pub fn discrepancies_of(credit: Credit, shipment: Shipment, day: Date) -> List<Discrepancy> {
   claim if result.is_empty() { is_clean(credit, credit.terms(), shipment, day) }
   claim if result.is_empty() { may_be_called_clean(credit, shipment, day) }
+
+  // Insurance in another currency is listed with its amount.
+  claim if credit.terms().insurance is not none
+      and shipment.documents.insurance is some(cover)
+      and cover.currency != credit.currency {
+    any each in result { insurance.names_the_sum(each, cover) }
+  }
 
   // Nothing is made up. Where partial shipments aren't allowed, that's only tested.
   claim if credit.terms().allows_partial_shipments
@@ -109,6 +117,30 @@ pub proof fn a_clean_set_is_covered(credit: Credit, asked: Terms, shipment: Ship
         >= (invoice.total.units + invoice.discount.units) * required.cover_percent.units
       and (cover.effective_on else cover.issued_on) <= bill.shipped_on
       and every risk in required.risks { cover.risks.any(each => same_words(risk, each)) }
+  }
+}
+
+// The harm is a buyer who accepted cover of 60,000 euros, and is held to 1,000. So a set only gets
+// by with insurance in another currency if this credit's buyer has waived that very sum.
+pub proof fn a_waived_currency_covers_one_amount(
+  credit: Credit,
+  shipment: Shipment,
+  day: Date,
+  given: [Waiver],
+) {
+  claim if discrepancies_of(credit, shipment, day) returns found
+      and waivers.verdict(credit.id, shipment.id, found, given) returns verdict
+      and verdict != :discrepant
+      and credit.terms() returns asked
+      and asked.insurance is not none
+      and shipment.documents.insurance is some(cover)
+      and cover.currency != credit.currency {
+    any waiver in given {
+      waiver.credit_id == credit.id
+        and waiver.shipment_id == shipment.id
+        and waiver.facts.found == cover.currency
+        and waiver.facts.amount == some(cover.amount)
+    }
   }
 }
 

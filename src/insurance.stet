@@ -10,6 +10,11 @@ import ./values { Money, Name, Rate, plain_words, same_words }
 
 pub fn discrepancies(credit: Credit, asked: Terms, set: Documents, day: Date) -> List<Discrepancy> {
   claim result.is_empty() == is_insured(credit, asked, set, day)
+  claim if asked.insurance is not none
+      and set.insurance is some(cover)
+      and cover.currency != credit.currency {
+    any each in result { names_the_sum(each, cover) }
+  }
 
   required = asked.insurance else return []
   cover = set.insurance else return [missing(:insurance)]
@@ -106,6 +111,14 @@ pub spec fn is_insured(credit: Credit, asked: Terms, set: Documents, day: Date) 
       })
       and (if set.transport_document is some(bill) { has_started(cover, bill.shipped_on) })
   }
+}
+
+// The discrepancy is in this document's currency, and for just its amount.
+pub spec fn names_the_sum(found: Discrepancy, cover: InsuranceDocument) -> Bool {
+  found.document == some(:insurance)
+    and found.found == cover.currency
+    and found.amount == some(cover.amount)
+    and found.line_quantity is none
 }
 
 spec fn is_enough(required: RequiredInsurance, invoice: Invoice, amount: Money) -> Bool {
