@@ -68,7 +68,14 @@ with running() as service:
     page = timed("GET", f"{path}/shipments")
     while "next" in page:
         page = timed("GET", f"{path}/shipments?after={page['next']}")
-    timed("POST", f"{shipment}/reopen")
+    full = timed("POST", f"{shipment}/reopen")["credit_id"]
+
+    # The set goes to another credit and back, and then there's no room for one more.
+    other = service.ok("POST", "/credits", credit("LC-2", GOODS, windows=WINDOWS))["id"]
+    timed("POST", f"{shipment}/move", {"credit_id": other})
+    assert [each["id"] for each in timed("POST", f"{shipment}/move", {"credit_id": full})["discrepancies"]] == found
+    extra = service.ok("POST", f"/credits/{other}/shipments", {"reference": "X"})["id"]
+    assert service.send("POST", f"/shipments/{extra}/move", {"credit_id": full})[1]["code"] == "credit_full"
     timed("DELETE", shipment)
 
     # This makes room for a larger invoice.

@@ -71,5 +71,14 @@ with running() as service:
         timed("GET", path + view)
     assert timed("GET", f"{path}/balance")["goods"][0]["remaining"] == 1000 - 2 * len(ids)
 
+    # A set with the largest certificates leaves the full credit, and can't come back once it has grown.
+    full = timed("POST", f"{shipment}/reopen")["credit_id"]
+    other = service.ok("POST", "/credits", credit("LC-2", GOODS, **REQUIRED))["id"]
+    timed("POST", f"{shipment}/move", {"credit_id": other})
+    service.ok("PUT", f"{shipment}/packing-list", {"issued_on": day(-1), "lines": certificate(200)["lines"]})
+    assert service.send("POST", f"{shipment}/move", {"credit_id": full})[1]["code"] == "credit_full"
+    service.ok("DELETE", f"{shipment}/certificates/C0")
+    timed("POST", f"{shipment}/move", {"credit_id": full})
+
     timed("DELETE", f"/shipments/{ids[1]}/insurance")
     timed("DELETE", f"/shipments/{ids[1]}/certificates/C0")
