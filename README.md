@@ -14,7 +14,7 @@ It needs Postgres 14 or later to be installed.
     export ADMIN_TOKEN=$(openssl rand -hex 16)
     stet run    # builds it, and serves http://127.0.0.1:8080 on a development database
 
-`stet release` builds it into out/. That needs ADMIN_TOKEN and DATABASE_URL, and takes HOST, PORT and HOSTS (the names that it answers to). Several copies can share a database.
+`stet release` builds it into out/. That needs ADMIN_TOKEN and DATABASE_URL, and takes HOST, PORT and HOSTS (the names that it answers to). Several copies can share a database. Stop any from before sets could be moved as you deploy this one: once it has migrated, they can't record a presentation or a waiver, and won't start again.
 
 ## An example
 In another shell with the same ADMIN_TOKEN, add a clerk:
@@ -78,10 +78,11 @@ That leaves an `under_insured`, which expected `at least 13200.000`.
 | `PUT /shipments/:id/invoice`, `/packing-list`, `/transport-document` | Enters or replaces a document, and checks the set. src/documents.stet lists the fields |
 | `PUT`, `DELETE /shipments/:id/insurance`, `/certificates/:code` | The same for the insurance document or a certificate, or removes it (204) |
 | `GET /shipments/:id?on=` | The verdict and every discrepancy, if the set reached the bank today or on the day given |
+| `POST /shipments/:id/move` | Moves an open set, with its documents, to the credit `credit_id`, and checks it there. Its waivers and earlier presentations stay with the old credit |
 | `POST`, `GET /shipments/:id/waivers`, `DELETE /waivers/:id` | Records the buyer's waiver of one `discrepancy_id`, with a `notice`, or lists or removes waivers |
 | `POST /shipments/:id/present` | Records that the set went to the bank, today or `presented_on` an earlier day, though not one before its last presentation. `despite` has to list the id of each unwaived discrepancy |
 | `POST /shipments/:id/reopen`, `DELETE /shipments/:id` | Records that the bank returned a set, or cancels one that isn't with the bank |
-| `GET /credits/:id/presentations` | Every set that has gone to the bank, as it went |
+| `GET /credits/:id/presentations` | Every set that has gone to the bank under that credit, as it went |
 | `POST /accounts`, `POST`, `DELETE /accounts/:id/token` | For an `admin`: adds a `clerk` or an `admin`, and issues or revokes their token. The first admin's is ADMIN_TOKEN, which no route changes |
 
 A verdict is `clean` (no discrepancies), `waived` (the buyer has waived each one) or `discrepant`. All but `GET /healthz` need a token. Lists take `limit` and `after`, which is the last page's `next`. A write may have an `Idempotency-Key`. A refusal has an `error`, and a `code` if it's one of this service's rules.
@@ -104,9 +105,10 @@ The proofs are about the rows that were read, and what's handed over to be shown
 - Where partial shipments are allowed, a set that meets all of that has no discrepancy. Where they aren't, that's only tested. So are the wording of each discrepancy, and that a set with several has them all listed.
 
 **Verdicts and waivers**
-- A shipment's verdict, alone or in a list, comes from that check if it's open, and from what was recorded if it's with the bank. It's `clean` exactly when no discrepancy was found. Otherwise it's `waived` exactly when each has a waiver for that same shipment, with the same facts. Which facts a discrepancy holds, such as its figures and dates, their unit, its line's quantity and its certificate or risk, is only tested. So it's only tested that a waiver covers no other quantity, date, certificate or risk.
-- Whichever route records a presentation, it's of an open set that was read in the same transaction, with just what its check found for that day, and an invoice in the credit's currency and units. Each line of that invoice that has the description of any of the credit's goods counts for some of the credit's goods. `POST /shipments/:id/present` records one only if `despite` names each unwaived discrepancy. That the day is the one asked for, and isn't in the future, is only tested.
-- The waiver that's saved is for the shipment and the discrepancy that the request names.
+- A shipment's verdict, alone or in a list, comes from that check if it's open, and from what was recorded if it's with the bank. It's `clean` exactly when no discrepancy was found. Otherwise it's `waived` exactly when each has a waiver for that same shipment, under the credit that it's under now, with the same facts. Which facts a discrepancy holds, such as its figures and dates, their unit, its line's quantity and its certificate or risk, is only tested. So it's only tested that a waiver covers no other quantity, date, certificate or risk.
+- Where insurance is required, a check lists a document that's in another currency with its amount, and the set is `discrepant` unless it has a waiver of that very currency and amount. That older waivers, which have no amount, still hold for a set that's with the bank is only tested.
+- Whichever route records a presentation, it's of an open set that was read in the same transaction, under that set's credit, with just what its check found for that day, and an invoice in the credit's currency and units. Each line of that invoice that has the description of any of the credit's goods counts for some of the credit's goods. `POST /shipments/:id/present` records one only if `despite` names each unwaived discrepancy. That the day is the one asked for, and isn't in the future, is only tested.
+- The waiver that's saved is for the shipment and the discrepancy that the request names, under the credit that the set was checked against.
 
 **The balance and the deadlines**
 - Their routes work from the terms in force, all of the credit's shipments and today's date.
@@ -120,8 +122,9 @@ The proofs are about the rows that were read, and what's handed over to be shown
 - Every route but `GET /healthz` asks for a token, and those for accounts ask for an admin's. Checking the token is only tested.
 
 ## What's checked at run time, or only tested
-- The database refuses to change an answered amendment, an amendment's number or changes, a presented set, the record of a presentation, the wording of a waiver, or a credit that's in use. It also refuses a presentation that's dated before another of the same set. Transactions are serializable.
+- The database refuses to change an answered amendment, an amendment's number or changes, a presented set, the record of a presentation, the wording of a waiver, or a credit that's in use. It also refuses a presentation that's dated before another of the same set, or that's under another credit than its set's. A set's row names one credit, and the database refuses a move that also changes its id, reference or documents. Transactions are serializable.
 - Terms in force are checked for flaws each time that they're worked out, and a flaw fails the request. That the instalments fit the quantities is only checked as a credit is entered, corrected or amended.
 - That the statements read and write the right rows is tested, in part against a plain model of two credits under generated actions. That includes a presented set keeping the result of its check, whatever is amended later. Each route's path and JSON, and Singapore's date, are tested too.
+- Moving a set is tested, and not proved: that it then uses up only its new credit, each refusal, and that a refused move changes nothing. The plain model's actions include moves.
 - That a line in another unit changes no discrepancy in an instalment, and no deadline, is tested on generated sets.
 - Sign-in, a lost reply, and clerks who act at once are tested in src/main.tests. test/two_copies.py races two real copies, and slow/largest.py fills a credit to its limits, where a check takes about a second. test/largest_certificates.py does that with insurance and certificates.
