@@ -92,34 +92,42 @@ The proofs are about the rows that were read, and what's handed over to be shown
 
 **Amendments**
 - The terms in force are the original with every change of each accepted amendment made, in the order of their numbers, and no other change. Those that are pending or rejected make no difference.
-- They have no code on two lines of goods, and no day in two windows. Refusing other flawed terms, an amendment that gives a field twice, or a term that repeats a risk or a certificate's code, is only tested. So is taking sound ones.
+- They have no code on two lines of goods, and no day in two windows. That's checked each time that they're worked out.
+- It's only tested that sound terms are taken, and that other flaws are refused, such as a field, a risk or a certificate's code that's given twice.
 
 **A check that finds no discrepancy**
-- The documents that the credit needs are there, and each says what the terms in force ask for. They agree with one another, the invoice adds up, and the dates are in time.
+
+The sets *ahead* of a set are the same credit's other presented sets, and its open sets that were entered earlier. No set is compared with another credit's.
+- The documents that the credit needs are there, and each says what the terms in force ask for. The invoice adds up, and the dates are in time.
+- The invoice, packing list and transport document agree on the quantities, invoice number, packages, gross weight and marks, wherever two of them give one.
 - Where insurance is required, there's a policy or an insurance certificate in the credit's currency. It lists every required risk, starts by the day of shipment, and is for at least `cover_percent` of the invoice's total plus its discount, rounded up to a coin.
-- Each required certificate is there, with the issuer and origin that the credit gives, and with `by_shipment`, issued by the day of shipment. Any invoice number or lines that it gives agree with the invoice, and the lines are of the credit's goods and units.
-- The set's value, and its quantity of each of the credit's goods that it carries, are within the tolerances in force. That counts every other presented set, and every open set entered before it. A set's quantity is the largest that its invoice, packing list or transport document gives in the credit's unit, and its value is its invoice's total if that's in the credit's currency.
-- For the goods that it carries, its instalment is within the tolerance too, counting those of the same sets that were shipped in that window. No earlier instalment was short. Where partial shipments aren't allowed, it carries all that's due, and none of those sets carried any.
-- If an open set is within the tolerances, then all such sets and all presented ones fit together, in value and in the goods that it carries.
-- None of those sets has an invoice with its invoice's number, or a transport document with its transport document's, or where insurance is required, insurance with its insurance's. So a set that passes shares no such number with another that passes, or with one that's with the bank. Which set a `repeated_document` names is only tested.
+- Each required certificate is there, with the issuer and origin that the credit gives, and with `by_shipment`, issued by the day of shipment. Any invoice number or lines that it gives agree with the invoice, and the lines are of the credit's goods and units. Certificates aren't compared with one another.
+- The set's value, and its quantity of each of the credit's goods that it carries, are within the tolerances in force. That counts the sets ahead of it. A set's quantity is the largest that its invoice, packing list or transport document gives in the credit's unit, and its value is its invoice's total if that's in the credit's currency.
+- For the goods that it carries, its instalment is within the tolerance too, counting the sets ahead that were shipped in that window. No earlier instalment was short, counting every set that was shipped in it, even an open one that may never be presented.
+- Where partial shipments aren't allowed, it carries the whole credit or its whole instalment, less any `minus` tolerance, and no set ahead carried any of that.
+- The presented sets, together with all of the open ones that are within the tolerances, fit the credit's value, and its quantity of the goods that this set carries.
+- No set ahead has the same invoice number, transport document number or, where insurance is required, insurance number. So it shares none with another of the credit's sets that's clean or with the bank. Which set a `repeated_document` names is only tested.
 - Where partial shipments are allowed, a set that meets all of that has no discrepancy. Where they aren't, that's only tested. So are the wording of each discrepancy, and that a set with several has them all listed.
 
 **Verdicts and waivers**
-- A shipment's verdict, alone or in a list, comes from that check if it's open, and from what was recorded if it's with the bank. It's `clean` exactly when no discrepancy was found. Otherwise it's `waived` exactly when each has a waiver for that same shipment, under the credit that it's under now, with the same facts. Which facts a discrepancy holds, such as its figures and dates, their unit, its line's quantity and its certificate or risk, is only tested. So it's only tested that a waiver covers no other quantity, date, certificate or risk.
-- Where insurance is required, a check lists a document that's in another currency with its amount, and the set is `discrepant` unless it has a waiver of that very currency and amount. That older waivers, which have no amount, still hold for a set that's with the bank is only tested.
-- Whichever route records a presentation, it's of an open set that was read in the same transaction, under that set's credit, with just what its check found for that day, and an invoice in the credit's currency and units. Each line of that invoice that has the description of any of the credit's goods counts for some of the credit's goods. `POST /shipments/:id/present` records one only if `despite` names each unwaived discrepancy. That the day is the one asked for, and isn't in the future, is only tested.
+- A shipment's verdict, alone or in a list, comes from that check if it's open, and from what was recorded if it's with the bank. It's `clean` exactly when no discrepancy was found. Otherwise it's `waived` exactly when each has a waiver for that same shipment, under the credit that it's under now, with the same facts.
+- A waiver covers only the discrepancy that it names. Telling two discrepancies apart is only tested: that another quantity, unit, date, certificate or risk makes another discrepancy, with another id. A waiver outlasts any change that its discrepancy doesn't show, such as the description or price of goods that the credit lacks (see REVIEWS.md).
+- Where insurance is required, an open set that's insured in another currency is `discrepant` unless it has a waiver of that very currency and amount. Whether that amount is enough isn't checked, even if the invoice grows. That older waivers, which have no amount, still hold for a set that's with the bank is only tested.
+- Only an open set can be presented. It goes on record under its credit, with just what its check found for that day, and only if `despite` names each unwaived discrepancy. It's only tested that such a set is taken, and that the day is the one asked for and isn't in the future.
+- A presented invoice is in the credit's currency and units, and a line that has the description of the credit's goods has one of the credit's codes. That may be the code of other goods than it describes, and it then counts for those.
 - The waiver that's saved is for the shipment and the discrepancy that the request names, under the credit that the set was checked against.
 
 **The balance and the deadlines**
 - Their routes work from the terms in force, all of the credit's shipments and today's date.
-- The `presented`, `open` and `remaining` value and quantities count every set, but a line in another unit adds to no quantity, and an invoice in another currency to no value.
+- The `presented`, `open` and `remaining` value and quantities count every set, but a line in another unit adds to no quantity, and a set adds to no value until it has an invoice in the credit's currency.
 - A set uses up the same value and quantities whatever its insurance and certificates are. That they change nothing else in the balance, and no deadline, is tested on generated sets.
-- Each line of goods' `can_ship` fits within the quantity's tolerance on top of all shipments, and what it costs at the credit's price fits the remaining value. Each line is taken by itself, and goods with no price cost nothing. Each window's share is no more than that, and fits its instalment's tolerance.
+- Each line of goods' `can_ship` fits within the quantity's tolerance on top of all shipments, and what it costs at the credit's price fits the remaining value. Each line is taken by itself, and goods with no price cost nothing. Each window's share is no more than that, and fits its instalment's tolerance on top of the sets whose transport documents are dated in that window.
 - Nothing is offered after the expiry or a missed instalment. Otherwise, while there's value left and partial shipments are allowed, each window's share is the most that fits. What's offered where they aren't allowed (which may be less than the one set has to carry), how `can_ship` adds up several instalments, and `stopped_by` are only tested.
-- Every open set's last day for presentation is listed as upcoming or overdue. So is the expiry until it passes, and so is each window that hasn't closed, if it has room for more or an open set's goods haven't left. `next` is the earliest that hasn't passed. Where partial shipments aren't allowed, finding the windows that have room is only tested, and so is leaving out a full one.
+- Every open set's last day for presentation is listed as upcoming or overdue. Until its transport document is entered, the day that's listed is the expiry, though it may really be due much sooner.
+- The expiry is listed until it passes. So is each window that hasn't closed, if it has room for more or an open set's goods haven't left. `next` is the earliest that hasn't passed. Where partial shipments aren't allowed, finding the windows that have room is only tested, and so is leaving out a full one.
 
 **Access**
-- Every route but `GET /healthz` asks for a token, and those for accounts ask for an admin's. Checking the token is only tested.
+- Every route but `GET /healthz` asks for a token, and those for accounts ask for an admin's. Checking the token, and telling an admin's from a clerk's, are only tested.
 
 ## What's checked at run time, or only tested
 - The database refuses to change an answered amendment, an amendment's number or changes, a presented set, the record of a presentation, the wording of a waiver, or a credit that's in use. It also refuses a presentation that's dated before another of the same set, or that's under another credit than its set's. A set's row names one credit, and the database refuses a move that also changes its id, reference or documents. Transactions are serializable.
