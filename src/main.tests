@@ -17,7 +17,7 @@ import ./samples {
   origin, pepper, pepper_documents, pepper_terms, policy, tea_documents, tea_invoice, tea_terms,
 }
 import ./terms { RequiredInsurance, Terms, Window }
-import ./values { Amount, Code, Name, Quantity }
+import ./values { Amount, Code, Name, Quantity, UnitPrice }
 
 with scenarios
 
@@ -890,6 +890,50 @@ test "a waiver of a line's wrong amount survives a change of only its unit" {
     put_documents(ann, shipment, samples.with_lines([pepper(15, "KG")], [], []))
     covered = findings_on_lines(ann, shipment).filter(each => each.waiver_id is not none)
     expect covered.map(each => each.field) == ["lines.0.amount"]
+  })
+}
+
+fn unpacked_terms() -> Terms {
+  Terms { ..black_pepper_terms(), requires_packing_list: false }
+}
+
+// It has no packing list, and its invoice has a second line, for one box that the credit lacks.
+fn with_box(description: Name, price: Amount) -> Documents {
+  var set = Documents { ..five_days_out(), packing_list: none }
+  if edit set.invoice is some(invoice) {
+    invoice.total += price
+    invoice.lines.push(InvoiceLine {
+      goods: "X",
+      description,
+      quantity: 1,
+      unit: "BOX",
+      unit_price: UnitPrice.units(price.units * 1_000),
+      amount: price,
+    })
+  }
+
+  set
+}
+
+test "waiving a box of free samples doesn't cover a machine, or samples at a price" {
+  with_server(() => {
+    ann = add_clerk("ann")
+    shipment =
+      add_shipment(ann, add_credit(ann, unpacked_terms()), "S1", with_box("Free samples", 0))
+    expect kinds(ann, shipment) == ["unknown_goods"]
+    _ = waive_first(ann, shipment)
+    put_documents(ann, shipment, with_box("FREE  samples", 0))
+    expect ann.get(shipment).text_at("verdict") == "waived"
+
+    for set in [
+      with_box("Grinding machine", 100_000),
+      with_box("Grinding machine", 0),
+      with_box("Free samples", 100_000),
+    ] {
+      put_documents(ann, shipment, set)
+      expect ann.get(shipment).text_at("verdict") == "discrepant"
+      expect refusal(ann.post("{shipment}/present", `{}`)) == "409 discrepant"
+    }
   })
 }
 
