@@ -1,5 +1,7 @@
 import json
-import ./documents { Certificate, InsuranceDocument, Invoice, Line, PackingList, TransportDocument }
+import ./documents {
+  Certificate, InsuranceDocument, Invoice, InvoiceLine, Line, PackingList, TransportDocument,
+}
 import ./samples {
   on, open_set, outline, presented_set, tea_bill, tea_credit, tea_invoice, tea_packing_list,
 }
@@ -213,4 +215,63 @@ test "the same mistakes on two certificates are different discrepancies" {
   asked.certificates = [required, RequiredCertificate { ..required, code: "B" }]
   set.certificates = Map.of_pairs([("A", wrong), ("B", wrong)])
   expect Set.of(ids_under(asked, set)).size == 2 * 9
+}
+
+// Each thing that an invoice says of a line, and whether the line is the same once it's retyped.
+table Retyping        | is_same: Bool {
+  code                | false
+  description         | false
+  quantity            | false
+  unit                | false
+  unit_price          | false
+  amount              | false
+  currency            | false
+  description_case    | true
+  description_spacing | true
+  unit_case           | true
+  another_line        | true
+}
+
+// Returns what's found of an invoice's second line, which is for goods that the credit lacks.
+fn unknown_after(retypings: [Retyping]) -> Discrepancy {
+  var invoice = tea_invoice()
+  var line = InvoiceLine {
+    goods: "X",
+    description: "Free samples",
+    quantity: 1,
+    unit: "BOX",
+    unit_price: 0,
+    amount: 0,
+  }
+
+  for retyping in retypings {
+    match retyping {
+      :code => line.goods = "Y"
+      :description => line.description = "Grinding machine"
+      :quantity => line.quantity = 1.001
+      :unit => line.unit = "CRATE"
+      :unit_price => line.unit_price = 0.000001
+      :amount => line.amount = 0.001
+      :currency => invoice.currency = "EUR"
+      :description_case => line.description = line.description.upper_ascii()
+      :description_spacing => line.description = " {line.description.replace(" ", "\n ")}"
+      :unit_case => line.unit = line.unit.lower_ascii()
+      :another_line => invoice = Invoice { ..tea_invoice(300), currency: invoice.currency }
+    }
+  }
+
+  invoice.lines.push(line)
+  shipment = Shipment { ..open_set(1, 0), documents: Documents { invoice } }
+  found = discrepancies_of(tea_credit([shipment]), shipment, on("03-01"))
+  [unknown] = found.filter(each => each.kind == :unknown_goods) else panic("there's one such line")
+  unknown
+}
+
+test "a waiver of goods that the credit lacks lasts just while their invoice line is the same" {
+  (before, change) = (each(Retyping.all), each(Retyping.all))
+  (waived, now) = (unknown_after([before]), unknown_after([before, change]))
+  given = [Waiver { id: 1, credit_id: 1, shipment_id: 1, facts: waived.facts() }]
+  is_same = change.is_same or change == before
+  expect (waivers.verdict(1, 1, [now], given) == :waived) == is_same
+  expect (now.id() == waived.id()) == is_same
 }
