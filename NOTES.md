@@ -21,6 +21,7 @@
 15. A set is under exactly one credit, and uses up only that one.
 16. A move changes none of a set's documents, and a refused move changes nothing.
 17. A waiver of an insurance document's currency never covers another amount.
+18. A waiver of goods that the credit lacks never covers other goods, or another price, on that invoice line.
 
 ## Other rules
 **Credits and amendments**
@@ -58,6 +59,7 @@
 - A waiver of a line's unit, description or unit price holds only while that line has the same quantity in the same unit, which the discrepancy shows in `line_quantity` and `unit`. Other corrections don't end it, and nor does typing the line in another case or spacing. A line is known by its position in its document.
 - A waiver of a line's wrong amount survives a change of only that line's unit, since the amount is out by the same sum.
 - A discrepancy of those three kinds that was recorded without a `line_quantity` keeps its waiver for as long as the set is with the bank. On an open set, such a waiver has to be entered again.
+- An `unknown_goods` on an invoice also shows the line's `description`, `unit_price`, `amount` and `currency`. Its waiver ends if any of those changes, or the line's code, quantity or unit, apart from case and spacing. One that was recorded without a `description` keeps its waiver for as long as the set is with the bank. On an open set, such a waiver has to be entered again.
 - A reopened set still uses up the credit until it's canceled.
 - A set that has come back can't be presented for a day before the latest on its record (409 `before_last_presentation`). The same day is allowed. A canceled set's presentations hold back no new set, even one with the same papers.
 - `can_ship` is for each line of goods by itself, since they share the remaining value.

@@ -2,8 +2,8 @@
 import ./credits { Credit }
 import ./discrepancies { Discrepancy, Listing, Paper }
 import ./documents { Documents, Invoice, InvoiceLine, Line, PackingList, TransportDocument }
-import ./terms { Terms }
-import ./values { Code, Name, same_words }
+import ./terms { Goods, Terms }
+import ./values { Code, Currency, Name, same_words }
 
 pub fn discrepancies(credit: Credit, asked: Terms, set: Documents) -> List<Discrepancy> {
   claim result.is_empty() == meets_terms(credit, asked, set)
@@ -50,12 +50,11 @@ fn check_invoice_lines(edit listing: Listing, asked: Terms, invoice: Invoice) {
       is_in_unit(asked, line.goods, line.unit) and is_as_described(asked, line)
     })
 
-  lines = invoice.goods_lines()
-  check_lines(edit listing, asked, lines)
-
-  // Without these steps, the proof needs a long search.
-  prove every at, line in invoice.lines {
-    is_in_unit(asked, lines[at].goods, lines[at].unit) == is_in_unit(asked, line.goods, line.unit)
+  for index, line in invoice.lines {
+    match asked.goods_of(line.goods) {
+      some(goods) => check_unit(edit listing, goods, index, line.goods_line())
+      none => listing.items.push(unknown_on_invoice(invoice.currency, index, line))
+    }
   }
 
   spec was_empty = listing.items.is_empty()
@@ -64,6 +63,18 @@ fn check_invoice_lines(edit listing: Listing, asked: Terms, invoice: Invoice) {
       == (was_empty and every done in invoice.lines[..index] { is_as_described(asked, done) })
 
     check_invoice_line(edit listing, asked, invoice.currency, index, line)
+  }
+}
+
+// The credit has no words or price to hold this line to. So the discrepancy holds the line's own,
+// and a waiver of it covers no other goods and no other price.
+fn unknown_on_invoice(take currency: Currency, index: Int, line: InvoiceLine) -> Discrepancy {
+  Discrepancy {
+    ..unknown_goods(:invoice, index, line.goods_line()),
+    description: line.description,
+    unit_price: line.unit_price,
+    amount: line.amount,
+    currency,
   }
 }
 
@@ -77,7 +88,7 @@ fn check_invoice_line(
   claim listing.items.is_empty()
     == ((old listing).items.is_empty() and is_as_described(asked, line))
 
-  goods = asked.goods_of(line.goods) else return  // check_lines has listed these.
+  goods = asked.goods_of(line.goods) else return  // These are listed already.
   (field, goods_line) = ("lines.{index}", line.goods_line())
   if not same_words(goods.description, line.description) {
     add_on_line(
@@ -182,14 +193,27 @@ pub fn check_lines(edit listing: Listing, asked: Terms, lines: [Line]) {
     == ((old listing).items.is_empty() and are_of_the_goods(asked, lines))
 
   for index, line in lines {
-    if asked.goods_of(line.goods) is some(goods) {
-      if not same_words(goods.unit, line.unit) {
-        add_on_line(edit listing, line, "lines.{index}.unit", goods.unit, line.unit)
-      }
-    } else {
-      found = "{line.quantity} {line.unit} of {line.goods}"
-      listing.add(:unknown_goods, "lines.{index}.goods", "goods in the credit", found, line.goods)
+    match asked.goods_of(line.goods) {
+      some(goods) => check_unit(edit listing, goods, index, line)
+      none => listing.items.push(unknown_goods(listing.document, index, line))
     }
+  }
+}
+
+fn check_unit(edit listing: Listing, goods: Goods, index: Int, line: Line) {
+  if not same_words(goods.unit, line.unit) {
+    add_on_line(edit listing, line, "lines.{index}.unit", goods.unit, line.unit)
+  }
+}
+
+fn unknown_goods(document: Paper, index: Int, line: Line) -> Discrepancy {
+  Discrepancy {
+    kind: :unknown_goods,
+    document,
+    field: "lines.{index}.goods",
+    goods: line.goods,
+    expected: "goods in the credit",
+    found: "{line.quantity} {line.unit} of {line.goods}",
   }
 }
 

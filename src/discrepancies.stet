@@ -2,7 +2,7 @@
 import codec
 import json { Json }
 import sha256
-import ./values { Amount, Code, Quantity, plain_words }
+import ./values { Amount, Code, Currency, Quantity, UnitPrice, plain_words }
 
 pub type Kind =
   | missing_document
@@ -41,16 +41,26 @@ pub data Discrepancy {
   expected: Text,
   found: Text,
   line_quantity: Quantity? = none,  // For one in a line's unit, description or unit price.
-  amount: Amount? = none,           // For one in an insurance document's currency.
+  amount: Amount? = none,           // For one in an insurance document's currency, and see below.
   unit: Text? = none,               // The unit or the currency of its figures.
+
+  // An invoice's line for goods that the credit lacks has these, and its `amount`.
+  description: Text? = none,
+  unit_price: UnitPrice? = none,
+  currency: Currency? = none,
 }
 
 pub Discrepancy is Json { is_saved = true }
 
 // What a waiver has to match. A line that's typed again in another case or spacing is the same.
 pub fn Discrepancy.facts(self) -> Discrepancy {
-  if @line_quantity is none { return self }
-  Discrepancy { ..self, found: plain_words(@found), unit: @unit.map(unit => plain_words(unit)) }
+  if @line_quantity is none and @description is none { return self }
+  Discrepancy {
+    ..self,
+    found: plain_words(@found),
+    unit: @unit.map(unit => plain_words(unit)),
+    description: @description.map(description => plain_words(description)),
+  }
 }
 
 // A name for clerks to refer to it by, which changes if any of its facts do.

@@ -937,6 +937,43 @@ test "waiving a box of free samples doesn't cover a machine, or samples at a pri
   })
 }
 
+test "goods that the credit lacks are shown with all that the invoice says of them" {
+  with_server(() => {
+    ann = add_clerk("ann")
+    set = with_box("Grinding machine", 100_000)
+    shown = ann.get(add_shipment(ann, add_credit(ann, unpacked_terms()), "S1", set))
+    fields = ["found", "description", "unit_price", "amount", "currency"]
+    expect fields.map(name => shown.json_at("discrepancies.0.{name}"))
+      == [`"1.000 BOX of X"`, `"Grinding machine"`, "100000.000000", "100000.000", `"USD"`]
+  })
+}
+
+test "a waiver from before unknown goods were described only covers a set that's with the bank" {
+  with_server(() => {
+    ann = add_clerk("ann")
+    credit = add_credit(ann, unpacked_terms())
+    shipment = add_shipment(ann, credit, "S1", with_box("Free samples", 0))
+    unknown = `{"kind":"unknown_goods","document":"invoice","field":"lines.1.goods","goods":"X",`
+      + `"expected":"goods in the credit","found":"1.000 BOX of X"}`
+    run_sql(db.unchecked("""
+      insert into waiver (credit_id, shipment_id, discrepancy_id, discrepancy, notice, recorded_by)
+      values (1, 1, 'b76496d352c40152', {unknown}::text::jsonb, 'fax', 1)
+      """))
+    run_sql(db.unchecked("""
+      insert into presentation
+        (credit_id, shipment_id, presented_on, documents, discrepancies, recorded_by)
+      select 1, 1, '2027-03-01', documents,
+        jsonb_build_object('items', jsonb_build_array(discrepancy)), 1
+      from shipment, waiver
+      """))
+
+    expect ann.get(shipment).text_at("verdict") == "waived"
+    expect ann.post("{shipment}/reopen", "").text_at("verdict") == "discrepant"
+    expect waive_first(ann, shipment).status() == 201
+    expect ann.get(shipment).text_at("verdict") == "waived"
+  })
+}
+
 test "a waiver still covers what was recorded before discrepancies had units" {
   with_server(() => {
     ann = add_clerk("ann")
