@@ -1059,6 +1059,72 @@ test "the buyer may waive after the set has gone, one discrepancy at a time" {
   })
 }
 
+// Each window has an instalment of black pepper.
+fn by_instalments(
+  instalments: [(Window, Quantity)],
+  allows_partial_shipments: Bool = false,
+) -> Terms {
+  windows = instalments.map(((window, tonnes)) => {
+    Window { ..copy window, instalment: Map.of_pairs([("PEP", tonnes)]) }
+  })
+
+  Terms { ..black_pepper_terms(), windows, allows_partial_shipments }
+}
+
+fn in_halves(allows_partial_shipments: Bool) -> Terms {
+  (first, second) = (samples.window("02-19", "03-06"), samples.window("03-31", "04-30"))
+  by_instalments([(first, 25), (second, 25)], allows_partial_shipments)
+}
+
+fn a_day_early(tonnes: Quantity) -> Documents { black_pepper(tonnes, shipped: "02-18") }
+
+test "waiving a day early doesn't cover a part of an instalment, or twice as much" {
+  with_server(() => {
+    ann = add_clerk("ann")
+    shipment = add_shipment(ann, add_credit(ann, in_halves(false)), "S1", a_day_early(25))
+    expect kinds(ann, shipment) == ["shipped_outside_windows"]
+    _ = waive_first(ann, shipment)
+    expect ann.get(shipment).text_at("verdict") == "waived"
+
+    put_documents(ann, shipment, a_day_early(1))
+    expect are_waived(ann, shipment) == [true, false]
+    expect findings(ann, shipment)[1] == "short_shipment: 1.000, not at least 23.750"
+    expect refusal(ann.post("{shipment}/present", `{}`)) == "409 discrepant"
+
+    put_documents(ann, shipment, a_day_early(50))
+    expect are_waived(ann, shipment) == [true, false]
+    expect findings(ann, shipment)[1]
+      == "over_instalment: 50.000, not at most 26.250 in the window that closes on 2027-03-06"
+    expect refusal(ann.post("{shipment}/present", `{}`)) == "409 discrepant"
+  })
+}
+
+test "with partial shipments, a set that's a day early can be too large, but not too small" {
+  with_server(() => {
+    ann = add_clerk("ann")
+    shipment = add_shipment(ann, add_credit(ann, in_halves(true)), "S1", a_day_early(1))
+    expect kinds(ann, shipment) == ["shipped_outside_windows"]
+    put_documents(ann, shipment, a_day_early(50))
+    expect kinds(ann, shipment) == ["shipped_outside_windows", "over_instalment"]
+  })
+}
+
+test "a set between two windows is held to the nearer or the earlier, and makes up neither" {
+  with_server(() => {
+    ann = add_clerk("ann")
+    (first, second) = (samples.window("01-20", "02-09"), samples.window("02-19", "03-21"))
+    credit = add_credit(ann, by_instalments([(first, 20), (second, 30)]))
+    shipment = add_shipment(ann, credit, "S1", black_pepper(30, shipped: "02-14"))
+    expect kinds(ann, shipment)
+      == ["shipped_outside_windows", "missed_instalment", "over_instalment"]
+    expect ann.get("{credit}/balance").text_at("stopped_by") == "instalment_missed"
+
+    put_documents(ann, shipment, black_pepper(30, shipped: "02-15"))
+    expect kinds(ann, shipment) == ["shipped_outside_windows", "missed_instalment"]
+    expect ann.get("{credit}/balance").text_at("stopped_by") == "instalment_missed"
+  })
+}
+
 // ## Repeated documents
 
 // Enters 15 tonnes with the bill of lading BL-1, and returns the new shipment's path.
