@@ -66,3 +66,33 @@ test "without partial shipments, each instalment goes in one set" {
   expect found_in(asked, [presented_set(1, 400), open_set(2, 10)])
     == ["partial_shipment", "short_shipment TEA"]
 }
+
+// The gaps are of three days and of four, so that one of them has a tie.
+fn three_instalments(allows_partial_shipments: Bool) -> Terms {
+  spans = [("02-04", "02-06"), ("02-10", "02-10"), ("02-15", "02-17")]
+  windows = List.filled_by(3, at => {
+    instalment = Map.of_pairs([(Code("TEA"), Quantity(100 + at * 100))])
+    Window { ..samples.window(spans[at].0, spans[at].1), instalment }
+  })
+
+  Terms { ..instalment_terms(), windows, allows_partial_shipments }
+}
+
+test "whichever day a set is shipped, it's listed if it's the wrong size for its instalment" {
+  // The instalment for each day from 1 to 20 February, in hundreds of kilos.
+  hundreds = [1, 1, 1, 1, 1, 1, 1, 1, 2, 2, 2, 2, 3, 3, 3, 3, 3, 3, 3, 3]
+  (at, allows_partial) = (each(0..20), each(false, true))
+  (least, most) = (hundreds[at] * 95, hundreds[at] * 110)
+  for kilos in [0, 1, least - 1, least, most, most + 1, 1_000] {
+    set = open_set(1, Quantity(kilos), "02-{(at + 1).zero_pad(2)}")
+    found = found_in(three_instalments(allows_partial), [set])
+    expect found.has("over_instalment TEA") == (kilos > most)
+    expect found.has("short_shipment TEA") == (kilos < least and not allows_partial)
+  }
+}
+
+test "a set outside the windows is measured by itself, and holds no room in an instalment" {
+  asked = Terms { ..instalment_terms(), allows_partial_shipments: each(false, true) }
+  (first, second) = each(("01-31", "02-01"), ("02-01", "01-31"), ("01-31", "01-31"))
+  expect found_in(asked, [presented_set(1, 400, first), open_set(2, 400, second)]).is_empty()
+}
