@@ -22,6 +22,7 @@
 16. A move changes none of a set's documents, and a refused move changes nothing.
 17. A waiver of an insurance document's currency never covers another amount.
 18. A waiver of goods that the credit lacks never covers other goods, or another price, on that invoice line.
+19. A waived date never hides that a set is too small or too large for its instalment.
 
 ## Other rules
 **Credits and amendments**
@@ -53,6 +54,7 @@
 - A `plus` tolerance limits the totals, and the goods' also limits each instalment. A `minus` only applies to an instalment, or where partial shipments aren't allowed.
 - Where partial shipments aren't allowed, one set carries the whole credit or the whole instalment. A second set is a discrepancy, even after an amendment has raised the quantity. An earlier set that's invoiced for nothing, and has only the credit's goods in other units, doesn't count as a first.
 - A set only counts toward an instalment once its transport document gives a day in that window. Until then it uses up the credit's totals alone, so a set with no transport document holds no room in an instalment.
+- A set that's shipped outside every window is measured, by itself, against the instalment of the window that's fewest days away, or the earlier at a tie. Above that instalment's tolerance it's `over_instalment`. Below it, where partial shipments aren't allowed, it's `short_shipment`. It makes up no instalment and holds no room in one, even if its date is waived.
 - An instalment that's short when its window closes is a discrepancy in every later shipment, and nothing more is offered for shipping, until an amendment changes the windows. Waiving it covers that one shipment, and brings back no later window or its deadline.
 - A set whose excess over a tolerance is waived is marked `waived`, and never `clean`. The limit stays where it was for every later set.
 - A waiver stops applying if its discrepancy's facts change, as when the excess grows, or the `unit` of its figures is another. One for lateness covers any later day, for that shipment and that deadline.

@@ -33,12 +33,13 @@ pub fn discrepancies(
       + if_under_value(asked, currency, own)
   }
 
-  // Without a date or a window, the set has a discrepancy already, and belongs to no instalment.
+  // Without a date, the set has a discrepancy already, and belongs to no instalment.
   shipped_on = shipment.documents.shipped_on() else return []
   var found = missed_instalments(asked, all, shipped_on)
-  window = asked.window_of(shipped_on) else return found
 
-  earlier = usage.in_window(ahead, window)
+  // A set that's outside every window is measured by itself, since it's no part of an instalment.
+  window = asked.window_nearest(shipped_on)
+  earlier = if window.has(shipped_on) { usage.in_window(ahead, window) } else { Usage {} }
   found += if_over_instalment(asked, window, earlier, own)
   if not asked.allows_partial_shipments {
     found += if_partial(asked, earlier, own, goods => window.due(goods.code))

@@ -57,7 +57,7 @@ test "a missed instalment is a discrepancy in later ones, in whatever order they
 
 test "a set that's shipped after every window fills no instalment, but has missed the short ones" {
   expect found_in(instalment_terms(), [open_set(1, 400), open_set(2, 700, "04-01")])
-    == ["missed_instalment TEA"]
+    == ["missed_instalment TEA", "over_instalment TEA"]
 }
 
 test "without partial shipments, each instalment goes in one set" {

@@ -67,6 +67,13 @@ pub fn Window.has(self, day: Date) -> Bool {
   (@opens_on else day) <= day <= @closes_on
 }
 
+// How many days too early or too late a shipment on `day` would be.
+pub fn Window.days_from(self, day: Date) -> Int {
+  early = (@opens_on else day).day_number() - day.day_number()
+  late = day.day_number() - @closes_on.day_number()
+  max(max(early, late), 0)
+}
+
 pub spec fn is_in(window: Window, day: Date) -> Bool {
   not (day > window.closes_on or (window.opens_on is some(opens_on) and day < opens_on))
 }
@@ -152,6 +159,11 @@ pub fn Terms.window_of(self, day: Date) -> read Window? {
   }
 
   @windows.first_where(window => window.has(day))
+}
+
+// The window that has this day, or else the one that's fewest days away. At a tie it's the earlier.
+pub fn Terms.window_nearest(self, day: Date) -> read Window {
+  @windows.min_by(window => window.days_from(day)) else panic("terms with no flaw have a window")
 }
 
 // A way in which terms, or an amendment to them, can make no sense.
