@@ -2117,6 +2117,55 @@ test "when clerks move and start sets at once, only one gets a reference or a cr
   })
 }
 
+// ## A set that comes back
+
+fn send_and_return(clerk: TestClient, shipment: Str) {
+  expect clerk.post("{shipment}/present", `{}`).text_at("verdict") == "clean"
+  expect clerk.post("{shipment}/reopen", "").status() == 200
+}
+
+test "a set that comes back stays ahead of one that has never gone under this credit" {
+  was_moved_in = each(false, true)
+  with_server(() => {
+    ann = add_clerk("ann")
+    (x, y) = add_two_credits(ann)
+    a = add_shipment(ann, if was_moved_in { y } else { x }, "A", Documents {})
+    if was_moved_in {
+      put_documents(ann, a, five_days_out(30))
+      send_and_return(ann, a)
+    }
+
+    b = add_shipment(ann, x, "B", five_days_out(30))
+    send_and_return(ann, b)
+    expect move(ann, a, x).status() == 200
+    put_documents(ann, a, five_days_out(30))
+    expect ann.get(b).text_at("verdict") == "clean"
+    expect kinds(ann, a) == ["over_value", "over_quantity"]
+
+    expect ann.delete(b).status() == 204
+    expect ann.get(a).text_at("verdict") == "clean"
+  })
+}
+
+test "a set that comes back keeps its papers, until one that was entered earlier has gone too" {
+  with_server(() => {
+    ann = add_clerk("ann")
+    credit = add_credit(ann, black_pepper_terms())
+    a = add_shipment(ann, credit, "A", Documents {})
+    b = add_on_first_bill(ann, credit, "B", "INV-1")
+    send_and_return(ann, b)
+    put_exactly(ann, a, black_pepper(15))
+    repeated: List<Text> = ["repeated_document", "repeated_document"]
+    expect ann.get(b).text_at("verdict") == "clean"
+    expect kinds(ann, a) == repeated
+
+    expect force_presentation(ann, a).status() == 200
+    expect kinds(ann, b) == repeated
+    expect ann.post("{a}/reopen", "").text_at("verdict") == "clean"
+    expect kinds(ann, b) == repeated
+  })
+}
+
 // ## Every route
 
 // Leaves something in each state, for a test to work from.
