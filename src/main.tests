@@ -2307,15 +2307,20 @@ data Model {
   actions: Int = 0,
 }
 
+// Sets are counted from the lowest turn to the highest.
+fn Model.turn(self, at: Int) -> (Int, Int) {
+  set = @sets[at]
+  if set.recorded is not none { return (0, at) }
+  if @presentations[set.credit].has(set.id) { (1, at) } else { (2, at) }
+}
+
 fn Model.faults(self, at: Int) -> List<Text> {
   set = @sets[at]
   if set.recorded is some(faults) { return copy faults }
 
   var total = 0
   for index, other in @sets {
-    if other.credit == set.credit and (index <= at or other.recorded is not none) {
-      total += other.kilos
-    }
+    if other.credit == set.credit and @turn(index) <= @turn(at) { total += other.kilos }
   }
 
   var faults = List<Text>()
@@ -2323,7 +2328,7 @@ fn Model.faults(self, at: Int) -> List<Text> {
   if total > @limits[set.credit] { faults.push("{total} kg of {@limits[set.credit]}") }
   for paper in 0..2 {
     for index, other in @sets {
-      is_ahead = other.credit == set.credit and (index < at or other.recorded is not none)
+      is_ahead = other.credit == set.credit and @turn(index) < @turn(at)
       if is_ahead and other.serials[paper] == set.serials[paper] {
         faults.push("paper {paper} has {set.serials[paper]}, as in set {other.id}")
         break
@@ -2392,8 +2397,12 @@ fn Model.act(edit self, clerk: TestClient, action: Action) {
       }
     }
     :reopen(at) => {
+      // Whatever the order is, a return changes nothing for a set that has never gone.
+      unsent = @sets.filter(set => not @presentations[set.credit].has(set.id))
+      before = unsent.map(set => clerk.get(set.path()).body)
       expect clerk.post("{@sets[at].path()}/reopen", "").status()
         == if @sets[at].recorded is none { 409 } else { 200 }
+      expect unsent.map(set => clerk.get(set.path()).body) == before
       @sets[at].recorded = none
     }
     :cancel(at) => {
@@ -2500,6 +2509,23 @@ test "a set that comes back and goes again is judged on its latest presentation 
 
 test "reopening or canceling one set leaves those before and after it with the bank" {
   follow([:force(0), :force(1), :force(2), :force(3), :reopen(2), :cancel(2), :reopen(0)])
+}
+
+test "a set that has come back has its place under each credit that it went under, and no other" {
+  follow([
+    :force(3),
+    :reopen(3),
+    :force(2),
+    :reopen(2),
+    :move(3, true),
+    :force(3),
+    :reopen(3),
+    :move(2, true),
+    :move(3, false),
+    :force(1),
+    :reopen(1),
+    :move(2, false),
+  ])
 }
 
 test "a waiver of a repeated document covers just that document, and the set that it names" {
