@@ -23,6 +23,7 @@
 17. A waiver of an insurance document's currency never covers another amount.
 18. A waiver of goods that the credit lacks never covers other goods, or another price, on that invoice line.
 19. A waived date never hides that a set is too small or too large for its instalment.
+20. A set's return from the bank frees none of the credit for a set that has never been presented under it.
 
 ## Other rules
 **Credits and amendments**
@@ -40,7 +41,7 @@
 **Checks**
 - A shipment has one invoice, one packing list, one transport document, one insurance document, and one certificate for each code.
 - Only the tolerances and dates that a clerk entered count. UCP 600's own allowances don't, such as 5% on bulk quantities, or an expiry that moves past a bank holiday.
-- Open sets use up the credit. A set is counted after every presented set, and after the open sets that were entered before it.
+- Open sets use up the credit. Sets that are with the bank are counted first, then open sets that have been presented under this credit, and then the other open sets. In each open group, the first entered comes first. That's what "counted ahead" means, for totals, instalments, partial shipments and repeated documents alike.
 - An invoice whose number is on an invoice in a set counted ahead of it is a `repeated_document`, and likewise a transport document or a required insurance document of any kind. Numbers match apart from case and spacing, and only under the same credit. Each repeated document is listed once, with its number and the reference of the earliest entered such set. It can be waived or named in `despite`, and both sets still use up the credit.
 - Days are Singapore's, and a deadline includes its last day. Documents are due 21 days after shipment unless the credit says otherwise, and never after the expiry.
 - Words have to match, apart from case and spacing. The Turkish İ and ı aren't the same letter as i or I. A document needn't quote the credit's number, and documents only conflict on what both of them say.
@@ -82,7 +83,7 @@
 - None of these discrepancies makes a set `uncountable`. A waiver of one ends when its figures or dates change, including the day of shipment for one that's late, and one for a certificate or a risk covers no other.
 
 **Moving a set**
-- Any open set can be moved, including one that has come back from the bank, whatever the new credit's buyer, currency or goods. It keeps its id and reference, and among open sets it's counted by when it was first entered.
+- Any open set can be moved, including one that has come back from the bank, whatever the new credit's buyer, currency or goods. It keeps its id and reference, and in its group of open sets it's counted by when it was first entered. A presentation only puts it ahead under the credit that it went under, as it does again if the set is moved back there.
 - A move is refused for the first of these that applies: 404 for no such credit or set, or a canceled set; 409 `already_presented`; 409 `already_entered` if another of the new credit's sets has its reference; 409 `credit_full` past 500 shipments or 8 MB.
 - Moving an open set to its own credit gets 200 and changes nothing, even if that credit is full.
 - Its earlier presentations stay in the old credit's list, and aren't in the new one's.

@@ -59,8 +59,13 @@ pub spec fn is_within_tolerances(
 
 pub spec fn counted_before(all: [Shipment], shipment: Shipment) -> [Shipment] {
   all.filter(other => {
-    other.id != shipment.id and (other.presented_on is not none or other.id < shipment.id)
+    other.id != shipment.id and (other.presented_on is not none or turn(other) < turn(shipment))
   })
+}
+
+// Open sets are counted from the lowest turn to the highest.
+spec fn turn(set: Shipment) -> (Int, Int) {
+  (if set.has_come_back { 0 } else { 1 }, set.id)
 }
 
 // ## The harm
@@ -80,9 +85,9 @@ pub proof fn passing_sets_fit_the_value(
     asked.amount.units,
   )
 
-  decreases all.count(each => each.id > one.id)
+  decreases all.count(each => turn(each) > turn(one))
 
-  if all.first_where(each => each.id > one.id and passes(asked, currency, all, each))
+  if all.first_where(each => turn(each) > turn(one) and passes(asked, currency, all, each))
       is some(later) {
     passing_sets_fit_the_value(asked, currency, all, later)
   } else {
@@ -104,10 +109,10 @@ pub proof fn passing_sets_fit_the_quantity(
     goods.quantity.units,
   )
 
-  decreases all.count(each => each.id > one.id)
+  decreases all.count(each => turn(each) > turn(one))
 
   if all.first_where(
-    each => each.id > one.id
+    each => turn(each) > turn(one)
       and passes(asked, currency, all, each)
       and quantity_in(each.documents, goods) > 0
   ) is some(later) {
@@ -136,7 +141,7 @@ proof fn adds_up_to_no_more(
   require all.all_distinct(each => each.id), all.has(last)
   require every each in all { size(each) >= 0 }
   require every each in all {
-    each.id <= last.id or not passes(asked, currency, all, each) or size(each) == 0
+    turn(each) <= turn(last) or not passes(asked, currency, all, each) or size(each) == 0
   }
 
   claim bound_for_bank(asked, currency, all).sum(size)

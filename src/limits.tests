@@ -56,11 +56,11 @@ test "in whatever order the clerks work, the sets that pass never add up to too 
   for step in steps {
     match step {
       :enter(at, amount) => if not all[at].is_presented() {
-        all[at] = open_set(at, Quantity(amount))
+        all[at].documents = open_set(at, Quantity(amount)).documents
         kilos[at] = amount
       }
       :present(at) => if found_in(all, at).is_empty() { all[at].presented_on = on("03-01") }
-      :reopen(at) => all[at].presented_on = none
+      :reopen(at) => if all[at].presented_on.take() is not none { all[at].has_come_back = true }
     }
 
     passed = all.filter(each => each.is_presented() or found_in(all, each.id).is_empty())

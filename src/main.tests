@@ -2147,6 +2147,43 @@ test "a set that comes back stays ahead of one that has never gone under this cr
   })
 }
 
+test "a set that comes back keeps its instalment, and its place as the one shipment" {
+  whole = Terms { ..black_pepper_terms(), allows_partial_shipments: false }
+  (asked, tonnes, listed) = each(
+    (in_halves(true), 25, "over_instalment"),
+    (in_halves(false), 25, "partial_shipment"),
+    (whole, 50, "partial_shipment"),
+  )
+  with_server(() => {
+    ann = add_clerk("ann")
+    credit = add_credit(ann, asked)
+    a = add_shipment(ann, credit, "A", Documents {})
+    b = add_shipment(ann, credit, "B", five_days_out(Quantity(tonnes)))
+    send_and_return(ann, b)
+    put_documents(ann, a, five_days_out(Quantity(tonnes)))
+    expect ann.get(b).text_at("verdict") == "clean"
+    expect kinds(ann, a).has(listed)
+  })
+}
+
+test "a set that comes back as another is presented doesn't let that one in" {
+  with_server(() => {
+    (ann, bo) = (add_clerk("ann"), add_clerk("bo"))
+    credit = add_credit(ann, black_pepper_terms())
+    a = add_shipment(ann, credit, "A", Documents {})
+    b = add_shipment(ann, credit, "B", five_days_out(30))
+    expect ann.post("{b}/present", `{}`).status() == 200
+    put_documents(ann, a, five_days_out(30))
+    statuses = simulate(only: [], () => tasks.map_index(2, i => {
+      if i == 0 { return ann.post("{a}/present", `{}`).status() }
+      bo.post("{b}/reopen", "").status()
+    }))
+
+    expect statuses == [409, 200]
+    expect ann.get(b).text_at("verdict") == "clean"
+  })
+}
+
 test "a set that comes back keeps its papers, until one that was entered earlier has gone too" {
   with_server(() => {
     ann = add_clerk("ann")

@@ -52,8 +52,8 @@ fn add_shipment(clerk: Clerk, edit tx: Tx, credit_id: Int, new: NewShipment) -> 
 
 data Destination is Json { credit_id: Int }
 
-// The set keeps its id, and so its turn among open sets. Its presentations and waivers stay with
-// the credit that they were recorded under.
+// The set keeps its id, which says when it was first entered. Its presentations and waivers stay
+// with the credit that they were recorded under.
 fn move(clerk: Clerk, edit tx: Tx, id: Int, to: Destination) -> Saved<Int> {
   stored.check_credit_exists(clerk, edit tx, to.credit_id)
   shipment = stored.open_shipment_row(clerk, edit tx, id)

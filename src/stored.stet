@@ -109,11 +109,16 @@ fn shipments_of(clerk: Clerk, edit tx: Tx, credit_id: Int) -> List<Shipment> {
   rows = tx.all<ShipmentRow>(
     "select * from {shipment_rows(clerk)} where credit_id = {credit_id} order by id"
   )
+  returned = Set.of(tx.all<Int>("""
+    select distinct shipment_id from {access.presentations_under(clerk, credit_id)}
+    where returned_at is not null
+    """))
   rows.map(each => Shipment {
     id: each.id,
     reference: each.reference,
     documents: each.documents.value,
     presented_on: each.presented_on,
+    has_come_back: returned.has(each.id),
   })
 }
 
