@@ -1589,6 +1589,24 @@ test "the next deadline moves on when a set is presented or an extension is acce
   })
 }
 
+test "a set with no transport document is due when goods that left on the last day would be" {
+  (closed, listed, due) = each(
+    ("02-09", "next", "03-02"),
+    ("02-07", "overdue.0", "02-28"),
+    ("04-30", "upcoming.1", "05-15"),
+  )
+  with_server(() => {
+    ann = add_clerk("ann")
+    asked = Terms { ..black_pepper_terms(), windows: [Window { closes_on: on(closed) }] }
+    credit = add_credit(ann, asked)
+    shipment = add_shipment(ann, credit, "S1", Documents {})
+    shown = ann.get("{credit}/deadlines")
+    expect shown.int_at("overdue.size") == if listed == "overdue.0" { 1 } else { 0 }
+    expect shown.json_at(listed) == "\{\"kind\":\"present\",\"on\":\"{on(due)}\",\"shipment_id\":1}"
+    expect kinds(ann, shipment) == ["missing_document", "missing_document", "missing_document"]
+  })
+}
+
 test "a credit's shipments are listed with their verdicts, a page at a time" {
   with_server(() => {
     ann = add_clerk("ann")
