@@ -1,5 +1,7 @@
-import ./documents { Documents }
-import ./samples { instalment_terms, on, open_set, presented_set, tea_documents, tea_terms }
+import ./documents { Documents, TransportDocument }
+import ./samples {
+  instalment_terms, on, open_set, presented_set, tea_bill, tea_documents, tea_terms,
+}
 
 fn outline(list: [Deadline]) -> List<Text> { list.map(each => "{each.kind.name} {each.on}") }
 
@@ -66,6 +68,47 @@ test "deadlines on the same day are all listed, and the overdue ones start with 
   expect outline(found.upcoming)
     == ["ship", "present", "present", "expiry"].map(kind => "{kind} 2027-04-15")
   expect outline(found.overdue) == ["present 2027-03-22", "present 2027-03-23"]
+}
+
+fn due_on(asked: Terms, take set: Documents) -> Date {
+  found = deadlines(asked, "USD", [Shipment { ..open_set(1, 0), documents: set }], on("03-01"))
+  [due] = (found.upcoming + found.overdue).filter(each => each.kind == :present)
+    else panic("an open set has one deadline")
+  due.on
+}
+
+type Span = Int where 0 <= it <= 30
+type Spans = List<Span> where 1 <= it.size <= 3
+
+test "until its transport document comes, a set is due on the latest day that could be in time" (
+  lengths: Spans,
+  presentation_days: Span,
+  days_to_expiry: Span,
+) {
+  var windows = List<Window>(), day = on("01-20")
+  for length in lengths {
+    windows.push(Window { opens_on: later(day, 2), closes_on: later(day, 2 + length) })
+    day = later(day, 2 + length)
+  }
+
+  asked = Terms {
+    ..tea_terms(),
+    windows,
+    presentation_days,
+    expires_on: later(day, days_to_expiry),
+  }
+
+  in_time = on("01-01").through(on("06-30")).filter(each => asked.window_of(each) is not none)
+  once_entered = in_time.map(shipped_on => {
+    due_on(asked, Documents { transport_document: TransportDocument { ..tea_bill(), shipped_on } })
+  })
+
+  expect due_on(asked, Documents { ..tea_documents(), transport_document: none })
+    == once_entered.max()
+}
+
+fn later(day: Date, days: Int) -> Date {
+  day.plus_days(days) else panic("it's within the calendar")
 }
 
 test "a set is in time on its deadline, and late the day after" (days: terms.Days) {
