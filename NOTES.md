@@ -67,6 +67,7 @@
 - A set that has come back can't be presented for a day before the latest on its record (409 `before_last_presentation`). The same day is allowed. A canceled set's presentations hold back no new set, even one with the same papers.
 - `can_ship` is for each line of goods by itself, since they share the remaining value.
 - Where partial shipments aren't allowed, `can_ship` is still the most that fits, even if that's less than the one set has to carry.
+- Until its transport document is entered, a set is due on the last window's closing day plus the credit's days for presentation, or at the expiry if that's sooner. After that day it's `overdue`, which adds no discrepancy.
 - A window's deadline is left out once nothing can be shipped in it, unless an open set's goods haven't left: it has no transport document yet, or one that's dated after today.
 
 **Insurance and certificates**

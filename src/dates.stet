@@ -22,11 +22,14 @@ pub fn discrepancies(asked: Terms, set: Documents, day: Date) -> List<Discrepanc
   found
 }
 
-// The last day on which the set can reach the bank in time.
+// The last day on which the set can reach the bank in time. Until its transport document is
+// entered, its goods are taken to leave on the last day that they may.
 pub fn present_by(asked: Terms, set: Documents) -> Date {
-  claim every day: Date { is_late(asked, set, day) == (day > result) }
+  claim every day: Date { is_overdue(asked, set, day) == (day > result) }
 
-  shipped_on = set.shipped_on() else return asked.expires_on
+  shipped_on = set.shipped_on()
+    else asked.windows.map(window => window.closes_on).max()
+    else panic("terms with no flaw have a window")
   if period_end(asked, shipped_on) is some(last_day) and last_day < asked.expires_on {
     return last_day
   }
@@ -77,6 +80,14 @@ pub spec fn is_in_time(asked: Terms, set: Documents, day: Date) -> Bool {
     and (if set.packing_list is some(list) { list.issued_on <= day })
     and (if set.transport_document is some(bill) {
       bill.shipped_on <= day and any window in asked.windows { is_in(window, bill.shipped_on) }
+    })
+}
+
+// It's late, or its transport document will make it late, whichever window the goods left in.
+pub spec fn is_overdue(asked: Terms, set: Documents, day: Date) -> Bool {
+  is_late(asked, set, day)
+    or (set.transport_document is none and every window in asked.windows {
+      window.closes_on.plus_days(asked.presentation_days) is some(last_day) and day > last_day
     })
 }
 

@@ -2,7 +2,7 @@
 import json { Json }
 import time { Date }
 import ./balances { has_room, is_running }
-import ./dates { is_late }
+import ./dates { is_late, is_overdue }
 import ./shipments { Shipment }
 import ./terms { Terms, Window }
 import ./values { Currency }
@@ -15,7 +15,7 @@ pub data Deadline { kind: Kind, on: Date, shipment_id: Int? = none }
 pub data Deadlines is Json {
   next: Deadline?,
   upcoming: List<Deadline>,  // From today on, with the earliest first.
-  overdue: List<Deadline>,   // Open sets that are already late.
+  overdue: List<Deadline>,   // Open sets whose day has passed.
 }
 
 pub fn deadlines(asked: Terms, currency: Currency, all: [Shipment], today: Date) -> Deadlines {
@@ -120,11 +120,11 @@ spec fn is_real(asked: Terms, all: [Shipment], deadline: Deadline) -> Bool {
   }
 }
 
-// It's the last day on which a check wouldn't find the set late.
+// It's the last day on which the set could still be in time.
 spec fn is_for(asked: Terms, set: Shipment, deadline: Deadline) -> Bool {
   deadline.kind == :present
     and deadline.shipment_id == set.id
-    and every day: Date { is_late(asked, set.documents, day) == (day > deadline.on) }
+    and every day: Date { is_overdue(asked, set.documents, day) == (day > deadline.on) }
 }
 
 // The window hasn't closed, and either a set's goods are still to leave or there's room for more.
@@ -158,8 +158,10 @@ spec fn misses_nothing(
       not is_needed(asked, currency, all, window, today) or until <= window.closes_on
     })
     and every set in all {
-      if set.presented_on is none and not is_late(asked, set.documents, today) {
-        not is_late(asked, set.documents, until)
+      if set.presented_on is none {
+        (is_late(asked, set.documents, today) or not is_late(asked, set.documents, until))
+          and (is_overdue(asked, set.documents, today)
+            or not is_overdue(asked, set.documents, until))
       }
     }
 }
