@@ -1328,6 +1328,37 @@ test "neither a credit nor an amendment takes a term that's out of range or repe
   })
 }
 
+fn requiring(codes: [Text]) -> Text {
+  "\"certificates\":[{codes.map(code => json.object().put("code", code).finish()).join(",")}]"
+}
+
+test "no credit, correction or amendment can require a certificate whose code has a part of dots" {
+  with_server(() => {
+    ann = add_clerk("ann")
+    credit = add_credit(ann, black_pepper_terms(), "LC-0")
+    before = ann.get(credit).body
+    for code in [".", "..", "./A", "A/../B"] {
+      term = requiring(["ORIGIN", code])
+      expect ann.post("/credits", credit_with(term)).status() == 400
+      expect refusal(ann.put(credit, credit_with(term))) == "400 bad_terms"
+      expect refusal(post_amendment(ann, credit, 1, "\{{term}}")) == "400 bad_terms"
+    }
+
+    expect ann.get("/credits").int_at("items.size") == 1
+    expect ann.get(credit).body == before
+    expect ann.get("{credit}/amendments").int_at("items.size") == 0
+
+    codes: List<Text> = ["A/B", "A.B", "..."]
+    id = ann.post("/credits", credit_with(requiring(codes))).int_at("id")
+    shipment = add_shipment(ann, "/credits/{id}", "S1", five_days_out())
+    for code in codes {
+      _ = put_certificate(ann, shipment, code.replace("/", "%2F"), origin())
+    }
+
+    expect ann.get(shipment).text_at("verdict") == "clean"
+  })
+}
+
 test "an amendment replaces the insurance term whole, and null removes it" {
   with_server(() => {
     ann = add_clerk("ann")
