@@ -1359,6 +1359,35 @@ test "no credit, correction or amendment can require a certificate whose code ha
   })
 }
 
+test "a certificate can be required just when it can be entered" {
+  var codes = List<Text>(), longest: List<Text> = [""]
+  for _ in 0..4 {
+    longest = longest.flat_map(code => ["A", ".", "/"].map(next => code + next))
+    codes += longest
+  }
+
+  with_server(() => {
+    ann = add_clerk("ann")
+    credit = add_credit(ann, black_pepper_terms(), "LC-1")
+    shipment = add_shipment(ann, credit, "S1", Documents {})
+    for at, code in codes + ["0", "-", "_", "A/./A", "A/.../A", "A/.A/A"] {
+      (in_path, term) = (code.replace("/", "%2F"), requiring([code]))
+      can_be_entered = put_certificate(ann, shipment, in_path, origin()).status() == 200
+      _ = ann.delete("{shipment}/certificates/{in_path}")
+
+      replies = [
+        ann.post("/credits", credit_with(term).replace("LC-1", "NEW-{at}")),
+        ann.put(credit, credit_with(term)),
+        post_amendment(ann, credit, 1, "\{{term}}"),
+      ]
+
+      expect replies.map(reply => reply.status())
+        == if can_be_entered { [201, 200, 201] } else { [400, 400, 400] }
+      if can_be_entered { _ = ann.delete("/amendments/{replies[2].int_at("id")}") }
+    }
+  })
+}
+
 test "an amendment replaces the insurance term whole, and null removes it" {
   with_server(() => {
     ann = add_clerk("ann")
