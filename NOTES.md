@@ -73,6 +73,7 @@
 **Insurance and certificates**
 - A credit or an amendment gets 400 if it gives a certificate's code twice, or a risk twice apart from case and spacing.
 - A `/` in a certificate's code is sent as `%2F` in a path. No path can hold a code that's `.` or `..`, or has one of those as a part between slashes (400 `odd_path`).
+- So a credit, a correction or an amendment gets 400 `bad_terms` if it requires such a code. A credit that's already saved with one keeps working, and an amendment can drop it or leave the certificates alone. An amendment that's already saved with one can still be accepted.
 - Each required document that's absent is a `missing_document`. One that the terms in force don't require is kept and shown, but not checked. A required one is checked for `postdated` and `credit_number` like any other, and a comparison with an absent document is skipped.
 - A cover note, or insurance in another currency than the credit's, is `differs_from_credit`. The one for a currency shows the document's `amount`, and a waiver of it holds only while that's the same.
 - One for a currency that was recorded without an `amount` keeps its waiver for as long as the set is with the bank. On an open set, such a waiver has to be entered again.

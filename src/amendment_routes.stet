@@ -10,7 +10,7 @@ import ./amendments { Changes, Status }
 import ./checks
 import ./credits { Credit }
 import ./stored { AmendmentRow, Saved, saved }
-import ./terms { Flaw }
+import ./terms { Flaw, flaw_in_certificates }
 import ./values { Name }
 
 pub fn add_routes(edit router: http.Router<Text>) {
@@ -36,6 +36,10 @@ fn add_amendment(
   new = body.read()
   if gives_a_field_twice(written.read().at("changes")) {
     fail error.bad_request("It gives a field of the same goods twice.", code: "repeated_field")
+  }
+
+  if flaw_in_certificates(new.changes.certificates) is some(flaw) {
+    fail error.bad_request("{flaw.message}", code: "bad_terms")
   }
 
   stored.check_credit_exists(clerk, edit tx, credit_id)

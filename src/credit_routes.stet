@@ -14,7 +14,7 @@ import ./calendar
 import ./deadlines { Deadlines }
 import ./shipments { Shipment }
 import ./stored { Saved, saved }
-import ./terms { Terms }
+import ./terms { Terms, flaw_in_certificates }
 import ./values { Code, Currency }
 
 pub fn add_routes(edit router: http.Router<Text>) {
@@ -63,7 +63,7 @@ fn correct_credit(clerk: Clerk, edit tx: Tx, credit_id: Int, new: NewCredit) -> 
 }
 
 fn check_terms(entered: Terms) {
-  if entered.flaw_if_new() is some(flaw) {
+  if (entered.flaw_if_new() else flaw_in_certificates(entered.certificates)) is some(flaw) {
     fail error.bad_request("{flaw.message}", code: "bad_terms")
   }
 }

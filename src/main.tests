@@ -1388,6 +1388,30 @@ test "a certificate can be required just when it can be entered" {
   })
 }
 
+test "a credit that was saved with such a code still works, and an amendment can drop it" {
+  certificates: List<terms.RequiredCertificate> = [terms.RequiredCertificate { code: "A/../B" }]
+  with_server(() => {
+    ann = add_clerk("ann")
+    run_sql(db.unchecked("""
+      insert into credit (number, issuing_bank, currency, terms)
+      values ('LC-1', 'ELBEDEHH', 'USD', {AsText(Terms { ..black_pepper_terms(), certificates })})
+      """))
+    run_sql(db.unchecked("""
+      insert into amendment (credit_id, number, changes)
+      values (1, 1, {AsText(Changes { certificates })})
+      """))
+
+    shipment = add_shipment(ann, "/credits/1", "S1", five_days_out())
+    for amendment in ["/amendments/1", add_amendment(ann, "/credits/1", 2, `{"amount_change":1}`)] {
+      expect ann.post("{amendment}/accept", notice).status() == 200
+      expect kinds(ann, shipment) == ["missing_document"]
+    }
+
+    _ = ann.post("{add_amendment(ann, "/credits/1", 3, `{"certificates":[]}`)}/accept", notice)
+    expect ann.get(shipment).text_at("verdict") == "clean"
+  })
+}
+
 test "an amendment replaces the insurance term whole, and null removes it" {
   with_server(() => {
     ann = add_clerk("ann")

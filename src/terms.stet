@@ -178,6 +178,7 @@ pub table Flaw         | message: Literal {
   excess_instalments   | "The instalments ask for more of some goods than the credit allows in all."
   too_many_goods       | "A credit can have at most 100 lines of goods."
   amount_out_of_range  | "The credit's amount would be negative, or too large."
+  dotted_certificate   | "A certificate's code can't be . or .., or have one between slashes."
 }
 
 pub fn Terms.flaw(self) -> Flaw? {
@@ -204,6 +205,16 @@ pub fn Terms.flaw(self) -> Flaw? {
 pub fn Terms.flaw_if_new(self) -> Flaw? {
   if @flaw() is some(flaw) { return flaw }
   if @goods.any(goods => @least_in_instalments(goods) > goods.most()) { return :excess_instalments }
+
+  none
+}
+
+// A certificate is entered with its code in a path, which can't have `.` or `..` as a part. This is
+// only asked of a list as it's entered, so a credit that was saved with one can still be amended.
+pub fn flaw_in_certificates(required: RequiredCertificates?) -> Flaw? {
+  for each in try required {
+    if each.code.split('/').any(part => part is "." | "..") { return :dotted_certificate }
+  }
 
   none
 }
