@@ -51,6 +51,10 @@ fn check_invoice_lines(edit listing: Listing, asked: Terms, invoice: Invoice) {
     })
 
   for index, line in invoice.lines {
+    invariant listing.items.is_empty()
+      == ((old listing).items.is_empty()
+        and every done in invoice.lines[..index] { is_in_unit(asked, done.goods, done.unit) })
+
     match asked.goods_of(line.goods) {
       some(goods) => check_unit(edit listing, goods, index, line.goods_line())
       none => listing.items.push(unknown_on_invoice(invoice.currency, index, line))

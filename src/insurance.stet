@@ -119,6 +119,7 @@ pub spec fn names_the_sum(found: Discrepancy, cover: InsuranceDocument) -> Bool 
     and found.found == cover.currency
     and found.amount == some(cover.amount)
     and found.line_quantity is none
+    and found.description is none
 }
 
 spec fn is_enough(required: RequiredInsurance, invoice: Invoice, amount: Money) -> Bool {

@@ -14,6 +14,7 @@ pub fn discrepancies(
   claim result.is_empty() == is_within_tolerances(asked, currency, all, shipment)
 
   ahead = usage.of_all(all.filter(other => other.is_ahead_of(shipment)))
+  prove identical(all.filter(other => other.is_ahead_of(shipment)), counted_before(all, shipment))
   own = usage.of_set(shipment.documents)
   var found = List<Discrepancy>()
 

@@ -5,7 +5,7 @@ import ./discrepancies { Discrepancy }
 import ./documents { Documents }
 import ./limits { counted_before }
 import ./shipments { Shipment }
-import ./terms { Goods, Terms, Window, is_in }
+import ./terms { Goods, Terms, Window, is_in, is_nearest }
 import ./usage { Usage, quantity_in, shipped_in, total_of, value_in }
 import ./values { Currency, Quantity }
 
@@ -167,7 +167,7 @@ fn if_short(asked: Terms, all: [Shipment], window: Window) -> List<Discrepancy> 
 // The set doesn't take its instalment past the tolerance, and no earlier instalment was short.
 pub spec fn keeps_to_instalments(asked: Terms, all: [Shipment], shipment: Shipment) -> Bool {
   if is_by_instalments(asked) and shipment.documents.transport_document is some(bill) {
-    has_missed_none(asked, all, bill.shipped_on) and every window in asked.windows {
+    has_missed_none(asked, all, bill.shipped_on) and every at, window in asked.windows {
       if is_in(window, bill.shipped_on) {
         fits_instalment(
           asked,
@@ -175,6 +175,8 @@ pub spec fn keeps_to_instalments(asked: Terms, all: [Shipment], shipment: Shipme
           shipped_in(window, counted_before(all, shipment)),
           shipment.documents,
         )
+      } else if is_nearest(asked.windows, at, bill.shipped_on) {
+        fits_instalment(asked, window, [], shipment.documents)
       }
     }
   }

@@ -69,6 +69,8 @@ pub fn Window.has(self, day: Date) -> Bool {
 
 // How many days too early or too late a shipment on `day` would be.
 pub fn Window.days_from(self, day: Date) -> Int {
+  claim result >= 0 and (result == 0) == is_in(self, day)
+
   early = (@opens_on else day).day_number() - day.day_number()
   late = day.day_number() - @closes_on.day_number()
   max(max(early, late), 0)
@@ -163,7 +165,26 @@ pub fn Terms.window_of(self, day: Date) -> read Window? {
 
 // The window that has this day, or else the one that's fewest days away. At a tie it's the earlier.
 pub fn Terms.window_nearest(self, day: Date) -> read Window {
+  claim any at, window in @windows { is_nearest(@windows, at, day) and identical(result, window) }
+  claim every at, window in @windows {
+    if is_nearest(@windows, at, day) { identical(result, window) }
+  }
+
+  claim if @is_unambiguous() {
+    every window in @windows {
+      if is_in(window, day) { identical(result, window) }
+    }
+  }
+
   @windows.min_by(window => window.days_from(day)) else panic("terms with no flaw have a window")
+}
+
+// No other window is fewer days away, and no earlier one is as few.
+pub spec fn is_nearest(windows: [Window], at: Int, day: Date) -> Bool {
+  0 <= at < windows.size and every other in 0..windows.size {
+    (ours, theirs) = (windows[at].days_from(day), windows[other].days_from(day))
+    ours < theirs or (ours == theirs and at <= other)
+  }
 }
 
 // A way in which terms, or an amendment to them, can make no sense.
