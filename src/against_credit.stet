@@ -7,6 +7,7 @@ import ./values { Code, Currency, Name, same_words }
 
 pub fn discrepancies(credit: Credit, asked: Terms, set: Documents) -> List<Discrepancy> {
   claim result.is_empty() == meets_terms(credit, asked, set)
+  claim if set.invoice is some(invoice) { lists_unknown_goods(asked, invoice, result) }
 
   var found = List<Discrepancy>()
   match set.invoice {
@@ -33,6 +34,7 @@ pub fn missing(document: Paper) -> Discrepancy {
 
 fn in_invoice(credit: Credit, asked: Terms, invoice: Invoice) -> List<Discrepancy> {
   claim result.is_empty() == invoice_meets(credit, asked, invoice)
+  claim lists_unknown_goods(asked, invoice, result)
 
   var listing = Listing { document: :invoice }
   check_credit_number(edit listing, credit, invoice.credit_number)
@@ -49,6 +51,8 @@ fn check_invoice_lines(edit listing: Listing, asked: Terms, invoice: Invoice) {
     == ((old listing).items.is_empty() and every line in invoice.lines {
       is_in_unit(asked, line.goods, line.unit) and is_as_described(asked, line)
     })
+
+  claim lists_unknown_goods(asked, invoice, listing.items)
 
   for index, line in invoice.lines {
     invariant listing.items.is_empty()
@@ -254,6 +258,25 @@ spec fn is_as_described(asked: Terms, line: InvoiceLine) -> Bool {
     same_words(goods.description, line.description)
       and (goods.unit_price is none or goods.unit_price == line.unit_price)
   }
+}
+
+// Each line for goods that the credit lacks is listed with its own words and price.
+pub spec fn lists_unknown_goods(asked: Terms, invoice: Invoice, found: [Discrepancy]) -> Bool {
+  every line in invoice.lines {
+    if asked.goods_of(line.goods) is none {
+      any each in found {
+        names_the_price(each, line, invoice.currency) and each.description == some(line.description)
+      }
+    }
+  }
+}
+
+pub spec fn names_the_price(found: Discrepancy, line: InvoiceLine, currency: Currency) -> Bool {
+  found.kind == :unknown_goods
+    and found.goods == some(line.goods)
+    and found.unit_price == some(line.unit_price)
+    and found.amount == some(line.amount)
+    and found.currency == some(currency)
 }
 
 spec fn packing_list_meets(credit: Credit, asked: Terms, list: PackingList) -> Bool {

@@ -7,7 +7,7 @@ import ./certificates
 import ./credits { Credit }
 import ./dates
 import ./discrepancies { Discrepancy }
-import ./documents { Documents, counts_for }
+import ./documents { Documents, InvoiceLine, counts_for }
 import ./insurance
 import ./limits
 import ./repeats
@@ -27,6 +27,10 @@ pub fn discrepancies_of(credit: Credit, shipment: Shipment, day: Date) -> List<D
       and shipment.documents.insurance is some(cover)
       and cover.currency != credit.currency {
     any each in result { insurance.names_the_sum(each, cover) }
+  }
+
+  claim if shipment.documents.invoice is some(invoice) {
+    against_credit.lists_unknown_goods(credit.terms(), invoice, result)
   }
 
   // Nothing is made up. Where partial shipments aren't allowed, that's only tested.
@@ -140,6 +144,31 @@ pub proof fn a_waived_currency_covers_one_amount(
         and waiver.shipment_id == shipment.id
         and waiver.facts.found == cover.currency
         and waiver.facts.amount == some(cover.amount)
+    }
+  }
+}
+
+// The harm is a buyer who accepted free samples, and is billed for a machine. So a set only gets by
+// with goods that the credit lacks if this credit's buyer has waived those words at that price.
+pub proof fn waived_goods_cover_no_others(
+  credit: Credit,
+  shipment: Shipment,
+  day: Date,
+  given: [Waiver],
+  line: InvoiceLine,
+) {
+  claim if discrepancies_of(credit, shipment, day) returns found
+      and waivers.verdict(credit.id, shipment.id, found, given) returns verdict
+      and verdict != :discrepant
+      and credit.terms() returns asked
+      and shipment.documents.invoice is some(invoice)
+      and invoice.lines.has(line)
+      and asked.goods_of(line.goods) is none {
+    any waiver in given {
+      waiver.credit_id == credit.id
+        and waiver.shipment_id == shipment.id
+        and waiver.facts.description == some(plain_words(line.description))
+        and against_credit.names_the_price(waiver.facts, line, invoice.currency)
     }
   }
 }
