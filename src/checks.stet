@@ -33,6 +33,8 @@ pub fn discrepancies_of(credit: Credit, shipment: Shipment, day: Date) -> List<D
     against_credit.lists_unknown_goods(credit.terms(), invoice, result)
   }
 
+  claim schedule.lists_wrong_sizes(credit.terms(), shipment.documents, result)
+
   // Nothing is made up. Where partial shipments aren't allowed, that's only tested.
   claim if credit.terms().allows_partial_shipments
       and is_clean(credit, credit.terms(), shipment, day) {
@@ -170,6 +172,23 @@ pub proof fn waived_goods_cover_no_others(
         and waiver.facts.description == some(plain_words(line.description))
         and against_credit.names_the_price(waiver.facts, line, invoice.currency)
     }
+  }
+}
+
+// The harm is a buyer who accepted a date, and gets 1 tonne of 25. So a set that's the wrong size
+// for its instalment only gets by if this credit's buyer has waived that too.
+pub proof fn a_waived_date_hides_no_size(
+  credit: Credit,
+  shipment: Shipment,
+  day: Date,
+  given: [Waiver],
+) {
+  spec own = given.filter(each => each.credit_id == credit.id and each.shipment_id == shipment.id)
+  claim if discrepancies_of(credit, shipment, day) returns found
+      and waivers.verdict(credit.id, shipment.id, found, given) returns verdict
+      and verdict != :discrepant
+      and credit.terms() returns asked {
+    schedule.lists_wrong_sizes(asked, shipment.documents, own.map(each => each.facts))
   }
 }
 

@@ -1,7 +1,7 @@
 // Checks how the goods are split into shipments: by instalments, and where the credit allows no
 // partial shipments.
 import time { Date }
-import ./discrepancies { Discrepancy }
+import ./discrepancies { Discrepancy, Kind }
 import ./documents { Documents }
 import ./limits { counted_before }
 import ./shipments { Shipment }
@@ -25,6 +25,8 @@ pub fn discrepancies(
     result.is_empty()
   }
 
+  claim lists_wrong_sizes(asked, shipment.documents, result)
+
   ahead = all.filter(other => other.is_ahead_of(shipment))
   own = usage.of_set(shipment.documents)
   if not asked.has_instalments() {
@@ -40,7 +42,16 @@ pub fn discrepancies(
   // A set that's outside every window is measured by itself, since it's no part of an instalment.
   window = asked.window_nearest(shipped_on)
   earlier = if window.has(shipped_on) { usage.in_window(ahead, window) } else { Usage {} }
+  prove every goods in asked.goods {
+    if goods.measure() returns measure { earlier.quantity(measure) >= 0 }
+  }
+
   found += if_over_instalment(asked, window, earlier, own)
+  prove every goods in asked.goods {
+    goods.tolerance.is_within(quantity_in(shipment.documents, goods).units, due_in(window, goods))
+      or lists(found, :over_instalment, goods)
+  }
+
   if not asked.allows_partial_shipments {
     found += if_partial(asked, earlier, own, goods => window.due(goods.code))
   }
@@ -66,6 +77,11 @@ fn if_partial(
       earlier.quantity(goods.measure()) == 0
         and goods.tolerance.is_enough(own.quantity(goods.measure()).units, due(goods).units)
     }
+  }
+
+  claim every goods in asked.goods {
+    goods.tolerance.is_enough(own.quantity(goods.measure()).units, due(goods).units)
+      or lists(result, :short_shipment, goods)
   }
 
   var found = List<Discrepancy>()
@@ -108,12 +124,19 @@ fn if_over_instalment(
   earlier: Usage,
   own: Usage,
 ) -> List<Discrepancy> {
+  claim every goods in asked.goods { goods.measure() returns _ }
   claim result.is_empty() == every goods in asked.goods {
     own.quantity(goods.measure()) == 0
       or goods.tolerance.is_within(
         earlier.quantity(goods.measure()).units + own.quantity(goods.measure()).units,
         window.due(goods.code).units,
       )
+  }
+
+  claim every goods in asked.goods {
+    earlier.quantity(goods.measure()) < 0
+      or goods.tolerance.is_within(own.quantity(goods.measure()).units, due_in(window, goods))
+      or lists(result, :over_instalment, goods)
   }
 
   asked.goods.filter_map(goods => {
@@ -192,6 +215,28 @@ spec fn fits_instalment(asked: Terms, window: Window, earlier: [Shipment], set: 
     own == 0
       or goods.tolerance.is_within((total_of(earlier, goods) + own).units, due_in(window, goods))
   }
+}
+
+// Whichever day the set was shipped, it's listed if by itself it's too large for its instalment, or
+// too small for one that has to go whole.
+pub spec fn lists_wrong_sizes(asked: Terms, set: Documents, found: [Discrepancy]) -> Bool {
+  if is_by_instalments(asked) and set.transport_document is some(bill) {
+    every at, window in asked.windows {
+      if is_nearest(asked.windows, at, bill.shipped_on) {
+        every goods in asked.goods {
+          (own, due) = (quantity_in(set, goods).units, due_in(window, goods))
+          (goods.tolerance.is_within(own, due) or lists(found, :over_instalment, goods))
+            and (asked.allows_partial_shipments
+              or goods.tolerance.is_enough(own, due)
+              or lists(found, :short_shipment, goods))
+        }
+      }
+    }
+  }
+}
+
+spec fn lists(found: [Discrepancy], kind: Kind, goods: Goods) -> Bool {
+  any each in found { each.kind == kind and each.goods == some(goods.code) }
 }
 
 pub spec fn has_missed_none(asked: Terms, all: [Shipment], day: Date) -> Bool {
