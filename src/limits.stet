@@ -123,6 +123,23 @@ pub proof fn passing_sets_fit_the_quantity(
   }
 }
 
+// Another harm is a set that the bank returns for a typo, and that finds its room taken. So a set
+// that has never gone is counted after the same documents before a return as after it.
+pub proof fn a_return_frees_nothing(all: [Shipment], returned_id: Int, unsent: Shipment) {
+  require unsent.presented_on is none, not unsent.has_come_back
+
+  spec after = all.map(each => if each.id == returned_id and each.presented_on is not none {
+    Shipment { ..each, presented_on: none, has_come_back: true }
+  } else {
+    each
+  })
+
+  claim identical(
+    counted_before(after, unsent).map(each => each.documents),
+    counted_before(all, unsent).map(each => each.documents),
+  )
+}
+
 spec fn passes(asked: Terms, currency: Currency, all: [Shipment], shipment: Shipment) -> Bool {
   shipment.presented_on is none and is_within_tolerances(asked, currency, all, shipment)
 }
