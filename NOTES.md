@@ -1,7 +1,7 @@
 # Notes
 
 ## Open questions for the owner
-- **Should a set's waivers follow it to another credit of the same buyer?** They don't now. The new credit may have another buyer, who has waived nothing, so by rule 3 a waiver only counts under the credit that it was given under. A clerk has to enter it again, even if the buyer is the same.
+None.
 
 ## Rules that must always hold
 1. An amendment has no effect until the exporter accepts all of it.
@@ -89,7 +89,7 @@
 - A move is refused for the first of these that applies: 404 for no such credit or set, or a canceled set; 409 `already_presented`; 409 `already_entered` if another of the new credit's sets has its reference; 409 `credit_full` past 500 shipments or 8 MB.
 - Moving an open set to its own credit gets 200 and changes nothing, even if that credit is full.
 - Its earlier presentations stay in the old credit's list, and aren't in the new one's.
-- Its waivers stay in its list, each with the `credit_id` that it was given under. They count again if the set is moved back, and the same discrepancy can be waived once under each credit.
+- Its waivers don't follow it, even to a credit of the same buyer. They stay in its list, each with the `credit_id` that it was given under. They count again if the set is moved back, and the same discrepancy can be waived once under each credit.
 
 **Sizes**
 - A credit has up to 100 lines of goods, 60 windows, 99 amendments, 500 shipments and 8 MB of documents. A document has up to 200 lines, and a request up to 256 KiB.

@@ -1,12 +1,42 @@
 # Letter of Credit Checker
 
-An HTTP service on Postgres that checks each partial shipment's documents against a letter of credit and its accepted amendments, before they go to the bank. It lists every discrepancy, what can still be shipped and which deadline comes next. It checks what clerks type in, for an invoice, a packing list, a transport document, and any insurance and certificates that the credit requires. NOTES.md has the open questions and the finer rules.
+An HTTP service on Postgres that checks each partial shipment's documents against a letter of credit and its accepted amendments, before they go to the bank. It lists every discrepancy, what can still be shipped and which deadline comes next. It checks what clerks type in, for an invoice, a packing list, a transport document, and any insurance and certificates that the credit requires. NOTES.md has the finer rules.
 
+## What clerks have to check
 Clerks still check by hand whatever they don't type in. That includes signatures, endorsements, and the number of originals and copies. For insurance it includes the insured voyage and goods, who issued it, who is insured, any exclusions or excess, when cover ends, and where claims are payable. For a certificate it includes its title and what it certifies, such as an inspection's result.
 
 Units are never converted. A line in another unit than the credit's is a discrepancy, and adds to no quantity. So if no invoice, packing list or transport document gives some goods in the credit's unit, the set counts for none of them, and the balance may offer goods that it has already shipped. Its value still counts, and it can't be presented with such an invoice. Currencies go likewise: an invoice in another one uses up its goods but none of the credit's value, and can't be presented.
 
 A line counts for the goods whose code it has. A set can't be presented if its invoice describes the credit's goods under a code that the credit lacks. But a line with a wrong code and other wording still counts for none of the credit's goods, so if it's presented, later sets can be clean beyond what was really shipped.
+
+**A waiver outlasts any change that its discrepancy doesn't show.** After each of these a set can still be `waived`, so ask the buyer again, and delete the waiver if they don't agree:
+- The credit's buyer is changed, by a correction or an amendment. The old buyer's waivers still count.
+- The invoice grows, after the policy's currency was waived. Nothing says whether the cover is still enough.
+- The invoice's total changes, after its currency was waived. Such a set can't be presented, whatever its verdict.
+- The invoice's quantity changes, after another document's line in another unit was waived. The two aren't compared.
+- An amendment asks for another issuer or origin, after a missing certificate with that code was waived.
+- A set is dated in another instalment, after it was waived as a second shipment, or as short by the same figures.
+- A set reaches the bank later still, after its lateness was waived.
+- A line's unit changes, after its wrong amount was waived.
+- A transport document is entered again under the same number, after its clause or its transhipment was waived.
+
+Waivers don't follow a set to another credit, even of the same buyer, so they have to be entered again there. A waiver can be deleted while its set is with the bank, and leaves no trace. Nor does a presentation say which discrepancies were waived and which went by `despite`. So keep the buyer's notices.
+
+**Instalments and deadlines**
+- Until its transport document is entered, a set's deadline supposes that its goods leave on the last window's closing day. It may really be due sooner still, so count from the day that they did leave.
+- A set that's shipped outside the windows makes up no instalment and holds no room in one, even if its date is waived. Nor does one with no transport document. The balance offers that room again, or says `instalment_missed` once the window has closed. For a set that left on the wrong day, have the windows amended.
+- An open set makes up its instalment, even if it's too late to present. Check that it will go before you present the next instalment.
+- A set's quantity is the largest on its documents, so a packing list that's mistyped too high hides a short shipment. Find out what really left before you have such a conflict waived.
+- A late set that has never been presented can be recorded for an earlier day, and is then judged for that day.
+
+**Documents and credits**
+- Nothing limits an invoice's `charges` or `discount`, beyond the credit's value.
+- A line that describes some of the credit's goods under the code of others can go with a waiver or `despite`, and counts for the others.
+- Certificates aren't compared with one another, so two may give different origins.
+- `I 123` and `I123` are different numbers, and so are two that differ by a pasted zero-width space. Papers that are typed again that way, or under another credit, aren't found to be repeated.
+- A packing list can be replaced, but not removed. If a set should have none, cancel it and enter it again.
+- `ELBEDEHH` and `ELBEDEHHXXX` are taken for two banks, so one credit could be entered under each, with two balances. Search by its number first.
+- A credit can be corrected once its sets have all come back, if no amendment is accepted. Its earlier presentations are then listed under the corrected number and currency.
 
 ## Running it
 It needs Postgres 14 or later to be installed.
@@ -97,7 +127,7 @@ The proofs are about the rows that were read, and what's handed over to be shown
 
 **A check that finds no discrepancy**
 
-The sets *ahead* of a set are the same credit's other presented sets, and its open sets that were entered earlier. No set is compared with another credit's.
+A credit's sets are counted in this order: those with the bank, then open ones that have come back under this credit, and then the other open ones. In each open group, the first entered comes first. The sets *ahead* of a set are those before it, and no set is compared with another credit's. A return from the bank leaves a set that has never gone with the same documents ahead of it. Finding which sets have come back is only tested.
 - The documents that the credit needs are there, and each says what the terms in force ask for. The invoice adds up, and the dates are in time.
 - The invoice, packing list and transport document agree on the quantities, invoice number, packages, gross weight and marks, wherever two of them give one.
 - Where insurance is required, there's a policy or an insurance certificate in the credit's currency. It lists every required risk, starts by the day of shipment, and is for at least `cover_percent` of the invoice's total plus its discount, rounded up to a coin.
@@ -111,7 +141,9 @@ The sets *ahead* of a set are the same credit's other presented sets, and its op
 
 **Verdicts and waivers**
 - A shipment's verdict, alone or in a list, comes from that check if it's open, and from what was recorded if it's with the bank. It's `clean` exactly when no discrepancy was found. Otherwise it's `waived` exactly when each has a waiver for that same shipment, under the credit that it's under now, with the same facts.
-- A waiver covers only the discrepancy that it names. Telling two discrepancies apart is only tested: that another quantity, unit, date, certificate or risk makes another discrepancy, with another id. A waiver outlasts any change that its discrepancy doesn't show, such as the description or price of goods that the credit lacks (see REVIEWS.md).
+- A waiver covers only the discrepancy that it names. Telling two discrepancies apart is only tested: that another quantity, unit, date, certificate or risk makes another discrepancy, with another id. A waiver outlasts any change that its discrepancy doesn't show, as listed above.
+- An open set whose invoice has goods that the credit lacks is `discrepant` unless it has a waiver of that very code, description, unit price, amount and currency, apart from the description's case and spacing. That it's also for that line's quantity and unit is only tested, and so is that older waivers, which have no description, still hold for a set that's with the bank.
+- On a credit with instalments, an open set that has a transport document is measured by itself against the instalment of the nearest window, or the earlier at a tie. If it's too large, or too small where partial shipments aren't allowed, that's listed whatever else is. The set is then `discrepant` unless it has a waiver of that kind for those goods. Counting the days to a window is only tested.
 - Where insurance is required, an open set that's insured in another currency is `discrepant` unless it has a waiver of that very currency and amount. Whether that amount is enough isn't checked, even if the invoice grows. That older waivers, which have no amount, still hold for a set that's with the bank is only tested.
 - Only an open set can be presented. It goes on record under its credit, with just what its check found for that day, and only if `despite` names each unwaived discrepancy. It's only tested that such a set is taken, and that the day is the one asked for and isn't in the future.
 - A presented invoice is in the credit's currency and units, and a line that has the description of the credit's goods has one of the credit's codes. That may be the code of other goods than it describes, and it then counts for those.
@@ -123,7 +155,7 @@ The sets *ahead* of a set are the same credit's other presented sets, and its op
 - A set uses up the same value and quantities whatever its insurance and certificates are. That they change nothing else in the balance, and no deadline, is tested on generated sets.
 - Each line of goods' `can_ship` fits within the quantity's tolerance on top of all shipments, and what it costs at the credit's price fits the remaining value. Each line is taken by itself, and goods with no price cost nothing. Each window's share is no more than that, and fits its instalment's tolerance on top of the sets whose transport documents are dated in that window.
 - Nothing is offered after the expiry or a missed instalment. Otherwise, while there's value left and partial shipments are allowed, each window's share is the most that fits. What's offered where they aren't allowed (which may be less than the one set has to carry), how `can_ship` adds up several instalments, and `stopped_by` are only tested.
-- Every open set's last day for presentation is listed as upcoming or overdue. Until its transport document is entered, the day that's listed is the expiry, though it may really be due much sooner.
+- Every open set's last day for presentation is listed as upcoming or overdue. Until its transport document is entered, that's the last window's closing day plus the days for presentation, or the expiry if that's sooner. It may really be due sooner still.
 - The expiry is listed until it passes. So is each window that hasn't closed, if it has room for more or an open set's goods haven't left. `next` is the earliest that hasn't passed. Where partial shipments aren't allowed, finding the windows that have room is only tested, and so is leaving out a full one.
 
 **Access**
@@ -134,5 +166,6 @@ The sets *ahead* of a set are the same credit's other presented sets, and its op
 - Terms in force are checked for flaws each time that they're worked out, and a flaw fails the request. That the instalments fit the quantities is only checked as a credit is entered, corrected or amended.
 - That the statements read and write the right rows is tested, in part against a plain model of two credits under generated actions. That includes a presented set keeping the result of its check, whatever is amended later. Each route's path and JSON, and Singapore's date, are tested too.
 - Moving a set is tested, and not proved: that it then uses up only its new credit, each refusal, and that a refused move changes nothing. The plain model's actions include moves.
+- That a certificate can be required just when it can be entered is tested, on every short code of letters, dots and slashes.
 - That a line in another unit changes no discrepancy in an instalment, and no deadline, is tested on generated sets.
-- Sign-in, a lost reply, and clerks who act at once are tested in src/main.tests. test/two_copies.py races two real copies, and slow/largest.py fills a credit to its limits, where a check takes about a second. test/largest_certificates.py does that with insurance and certificates.
+- Sign-in, a lost reply, and clerks who act at once are tested in src/main.tests. test/two_copies.py races two real copies, and slow/largest.py fills a credit to its limits, where a check takes about a second. test/largest_certificates.py does that with insurance and certificates, and test/largest_unknown_goods.py with goods that the credit lacks.

@@ -1,4 +1,5 @@
 # Reviews
+Both bugs below are fixed, and the owner has settled every question. A set that comes back now keeps its place, and one with no transport document is due from the last window's closing day. The rest stays as it was, and README.md says what that leaves clerks to check.
 
 ## 2027-01-07, at 7c22dc8
 One bug was found. All of the cases here were seen in the built service, on Postgres.
