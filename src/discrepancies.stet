@@ -41,10 +41,10 @@ pub data Discrepancy {
   expected: Text,
   found: Text,
   line_quantity: Quantity? = none,  // For one in a line's unit, description or unit price.
-  amount: Amount? = none,           // For one in an insurance document's currency, and see below.
+  amount: Amount? = none,           // For one in an insurance document's currency.
   unit: Text? = none,               // The unit or the currency of its figures.
 
-  // An invoice's line for goods that the credit lacks has these, and its `amount`.
+  // One for goods that the credit lacks, on an invoice, has these and the line's `amount`.
   description: Text? = none,
   unit_price: UnitPrice? = none,
   currency: Currency? = none,
