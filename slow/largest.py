@@ -6,7 +6,6 @@ empty database.
 """
 import pathlib
 import sys
-import time
 
 sys.path.append(str(pathlib.Path(__file__).resolve().parent.parent / "test"))
 from service import credit, day, documents, running
@@ -28,15 +27,8 @@ def number(id):
     return "É " * 147 + f"{id:05}"
 
 
-def timed(method, path, body=None):
-    started = time.monotonic()
-    reply = service.ok(method, path, body)
-    print(f"{time.monotonic() - started:5.2f} s  {method} {path}")
-    return reply
-
-
 with running() as service:
-    path = f"/credits/{timed('POST', '/credits', credit('LC-1', GOODS, windows=WINDOWS))['id']}"
+    path = f"/credits/{service.timed('POST', '/credits', credit('LC-1', GOODS, windows=WINDOWS))['id']}"
     ids = [service.ok("POST", f"{path}/shipments", {"reference": f"S{n}"})["id"] for n in range(500)]
     assert service.send("POST", f"{path}/shipments", {"reference": "X"})[1]["code"] == "credit_full"
 
@@ -52,31 +44,31 @@ with running() as service:
         service.ok("POST", f"{path}/amendments", {"number": n, "changes": changes})["id"]
         for n in range(1, 99)
     ]
-    amendments.append(timed("POST", f"{path}/amendments", {"number": 99, "changes": changes})["id"])
+    amendments.append(service.timed("POST", f"{path}/amendments", {"number": 99, "changes": changes})["id"])
     for id in amendments[:-1]:
         service.ok("POST", f"/amendments/{id}/accept", {"notice": "email"})
-    timed("POST", f"/amendments/{amendments[-1]}/accept", {"notice": "email"})
+    service.timed("POST", f"/amendments/{amendments[-1]}/accept", {"notice": "email"})
 
     shipment = f"/shipments/{ids[-1]}"
-    found = [each["id"] for each in timed("GET", shipment)["discrepancies"]]
+    found = [each["id"] for each in service.timed("GET", shipment)["discrepancies"]]
     assert len(found) == 59 * 100 + 200, len(found)
-    timed("POST", f"{shipment}/waivers", {"discrepancy_id": found[0], "notice": "email"})
-    assert timed("POST", f"{shipment}/present", {"despite": found[1:]})["verdict"] == "discrepant"
+    service.timed("POST", f"{shipment}/waivers", {"discrepancy_id": found[0], "notice": "email"})
+    assert service.timed("POST", f"{shipment}/present", {"despite": found[1:]})["verdict"] == "discrepant"
     for view in ["", "/amendments", "/presentations", "/balance", "/deadlines"]:
-        timed("GET", path + view)
+        service.timed("GET", path + view)
 
-    page = timed("GET", f"{path}/shipments")
+    page = service.timed("GET", f"{path}/shipments")
     while "next" in page:
-        page = timed("GET", f"{path}/shipments?after={page['next']}")
-    full = timed("POST", f"{shipment}/reopen")["credit_id"]
+        page = service.timed("GET", f"{path}/shipments?after={page['next']}")
+    full = service.timed("POST", f"{shipment}/reopen")["credit_id"]
 
     # The set goes to another credit and back, and then there's no room for one more.
     other = service.ok("POST", "/credits", credit("LC-2", GOODS, windows=WINDOWS))["id"]
-    timed("POST", f"{shipment}/move", {"credit_id": other})
-    assert [each["id"] for each in timed("POST", f"{shipment}/move", {"credit_id": full})["discrepancies"]] == found
+    service.timed("POST", f"{shipment}/move", {"credit_id": other})
+    assert [each["id"] for each in service.timed("POST", f"{shipment}/move", {"credit_id": full})["discrepancies"]] == found
     extra = service.ok("POST", f"/credits/{other}/shipments", {"reference": "X"})["id"]
     assert service.send("POST", f"/shipments/{extra}/move", {"credit_id": full})[1]["code"] == "credit_full"
-    timed("DELETE", shipment)
+    service.timed("DELETE", shipment)
 
     # This makes room for a larger invoice.
     for id in ids[-8:-2]:
@@ -85,5 +77,5 @@ with running() as service:
     # Each line has a code that the credit lacks, so its words are compared with all of the goods'.
     others = [{"code": f"X{n}", "description": f"{'y' * 1000}{n}", "unit": "KG"} for n in range(200)]
     shipment = f"/shipments/{ids[-2]}"
-    shown = timed("PUT", f"{shipment}/invoice", documents(number(ids[-2]), others, 1, day(-1))["invoice"])
-    timed("POST", f"{shipment}/present", {"despite": [each["id"] for each in shown["discrepancies"]]})
+    shown = service.timed("PUT", f"{shipment}/invoice", documents(number(ids[-2]), others, 1, day(-1))["invoice"])
+    service.timed("POST", f"{shipment}/present", {"despite": [each["id"] for each in shown["discrepancies"]]})

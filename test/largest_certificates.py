@@ -1,20 +1,11 @@
 #!/usr/bin/env python3
 """Fills a credit with insurance and certificates at their limits, and checks its sets."""
-import time
-
 from service import credit, day, documents, running
 
 
 def words(n):
     """Returns 300 characters that are slow to compare with others."""
     return "É " * 147 + f"{n:06}"
-
-
-def timed(method, path, body=None):
-    started = time.monotonic()
-    reply = service.ok(method, path, body)
-    print(f"{time.monotonic() - started:5.2f} s  {method} {path}")
-    return reply
 
 
 GOODS = [{"code": f"G{n}", "description": "x", "unit": words(0), "quantity": 1000} for n in range(100)]
@@ -40,7 +31,7 @@ def certificate(line_count):
 
 
 with running() as service:
-    path = f"/credits/{timed('POST', '/credits', credit('LC-1', GOODS, **REQUIRED))['id']}"
+    path = f"/credits/{service.timed('POST', '/credits', credit('LC-1', GOODS, **REQUIRED))['id']}"
     ids = [service.ok("POST", f"{path}/shipments", {"reference": f"S{n}"})["id"] for n in range(20)]
     for id in ids:
         for code in CODES:
@@ -61,24 +52,24 @@ with running() as service:
         service.ok("POST", f"/amendments/{amendment['id']}/accept", {"notice": "email"})
 
     shipment = f"/shipments/{ids[0]}"
-    timed("PUT", f"{shipment}/certificates/C0", certificate(200))
-    found = [each["id"] for each in timed("PUT", f"{shipment}/insurance", policy(ids[0]))["discrepancies"]]
+    service.timed("PUT", f"{shipment}/certificates/C0", certificate(200))
+    found = [each["id"] for each in service.timed("PUT", f"{shipment}/insurance", policy(ids[0]))["discrepancies"]]
 
     # Two missing documents, 20 risks, and on each certificate 200 unknown goods and 300 conflicts.
     assert len(found) == len(set(found)) == 2 + 20 + 20 * 500, len(found)
-    assert timed("POST", f"{shipment}/present", {"despite": found})["verdict"] == "discrepant"
+    assert service.timed("POST", f"{shipment}/present", {"despite": found})["verdict"] == "discrepant"
     for view in ["", "/amendments", "/shipments", "/presentations", "/deadlines"]:
-        timed("GET", path + view)
-    assert timed("GET", f"{path}/balance")["goods"][0]["remaining"] == 1000 - 2 * len(ids)
+        service.timed("GET", path + view)
+    assert service.timed("GET", f"{path}/balance")["goods"][0]["remaining"] == 1000 - 2 * len(ids)
 
     # A set with the largest certificates leaves the full credit, and can't come back once it has grown.
-    full = timed("POST", f"{shipment}/reopen")["credit_id"]
+    full = service.timed("POST", f"{shipment}/reopen")["credit_id"]
     other = service.ok("POST", "/credits", credit("LC-2", GOODS, **REQUIRED))["id"]
-    timed("POST", f"{shipment}/move", {"credit_id": other})
+    service.timed("POST", f"{shipment}/move", {"credit_id": other})
     service.ok("PUT", f"{shipment}/packing-list", {"issued_on": day(-1), "lines": certificate(200)["lines"]})
     assert service.send("POST", f"{shipment}/move", {"credit_id": full})[1]["code"] == "credit_full"
     service.ok("DELETE", f"{shipment}/certificates/C0")
-    timed("POST", f"{shipment}/move", {"credit_id": full})
+    service.timed("POST", f"{shipment}/move", {"credit_id": full})
 
-    timed("DELETE", f"/shipments/{ids[1]}/insurance")
-    timed("DELETE", f"/shipments/{ids[1]}/certificates/C0")
+    service.timed("DELETE", f"/shipments/{ids[1]}/insurance")
+    service.timed("DELETE", f"/shipments/{ids[1]}/certificates/C0")

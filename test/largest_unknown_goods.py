@@ -1,16 +1,6 @@
 #!/usr/bin/env python3
 """Fills a credit with the longest invoices of goods that it lacks, shipped outside its 60 windows."""
-import time
-
 from service import credit, day, documents, running
-
-
-def timed(method, path, body=None):
-    started = time.monotonic()
-    reply = service.ok(method, path, body)
-    print(f"{time.monotonic() - started:5.2f} s  {method} {path}")
-    return reply
-
 
 GOODS = [{"code": f"G{n}", "description": "x", "unit": "KG", "quantity": 1000} for n in range(100)]
 WINDOWS = [
@@ -27,7 +17,7 @@ def unknown(number, words):
 
 with running() as service:
     terms = {"windows": WINDOWS, "allows_partial_shipments": False, "requires_packing_list": False}
-    path = f"/credits/{timed('POST', '/credits', credit('LC-1', GOODS, **terms))['id']}"
+    path = f"/credits/{service.timed('POST', '/credits', credit('LC-1', GOODS, **terms))['id']}"
     for n in range(60):
         shipment = f"/shipments/{service.ok('POST', f'{path}/shipments', {'reference': f'S{n}'})['id']}"
         papers = unknown(n, "É ")
@@ -38,11 +28,11 @@ with running() as service:
 
     # The date, 200 unknown goods, and 100 goods that are short of the first instalment.
     assert len(found) == len(set(found)) == 1 + 200 + 100, len(found)
-    timed("POST", f"{shipment}/waivers", {"discrepancy_id": found[0], "notice": "email"})
+    service.timed("POST", f"{shipment}/waivers", {"discrepancy_id": found[0], "notice": "email"})
     for words, is_waived in [("È ", False), ("é ", True)]:
-        shown = timed("PUT", f"{shipment}/invoice", unknown(n, words)["invoice"])
+        shown = service.timed("PUT", f"{shipment}/invoice", unknown(n, words)["invoice"])
         assert ("waiver_id" in shown["discrepancies"][0]) == is_waived
 
-    timed("POST", f"{shipment}/present", {"despite": found[1:]})
+    service.timed("POST", f"{shipment}/present", {"despite": found[1:]})
     for view in ["/shipments", "/presentations", "/balance", "/deadlines"]:
-        timed("GET", path + view)
+        service.timed("GET", path + view)

@@ -37,6 +37,13 @@ class Service:
         assert status < 300, (method, path, status, reply)
         return reply
 
+    def timed(self, method, path, body=None):
+        """Like `ok`, and prints how long the reply took."""
+        started = time.monotonic()
+        reply = self.ok(method, path, body)
+        print(f"{time.monotonic() - started:5.2f} s  {method} {path}")
+        return reply
+
 
 @contextlib.contextmanager
 def running(copy=0):
