@@ -207,10 +207,10 @@ test "the same mistakes on two certificates are different discrepancies" {
     issuer: "Other",
     invoice_number: "INV-2",
     credit_number: "LC-2",
-    lines: [Line { goods: "PEP", quantity: 1, unit: "KG" }, samples.pepper(1, "MT")],
+    lines: [samples.pepper(1, "KG"), Line { goods: "RICE", quantity: 1, unit: "MT" }],
   }
 
-  var asked = samples.black_pepper_terms(), set = samples.black_pepper(15)
+  var asked = samples.pepper_terms(), set = samples.pepper_documents()
   required = RequiredCertificate { code: "A", issuer: "SGS", origin: "Laos", by_shipment: true }
   asked.certificates = [required, RequiredCertificate { ..required, code: "B" }]
   set.certificates = Map.of_pairs([("A", wrong), ("B", wrong)])

@@ -13,8 +13,8 @@ import ./amendments { Changes, GoodsChange }
 import ./discrepancies { Discrepancies, Discrepancy }
 import ./documents { Certificate, Documents, InsuranceDocument, InvoiceLine, Line }
 import ./samples {
-  DrawnLine, Spelling, black_pepper, black_pepper_terms, cif_documents, cif_terms, numbered, on,
-  origin, pepper, pepper_documents, pepper_terms, policy, tea_documents, tea_invoice, tea_terms,
+  DrawnLine, Spelling, pepper_by_lines, cif_documents, cif_terms, numbered, on, origin, pepper,
+  pepper_documents, pepper_terms, policy, tea_documents, tea_invoice, tea_terms,
 }
 import ./terms { RequiredInsurance, Terms, Window }
 import ./values { Amount, Code, Name, Quantity, UnitPrice }
@@ -216,7 +216,7 @@ test "an amendment that's rejected, deleted or doesn't fit the credit can't be a
 test "an amendment can't give some goods two quantities, but can give a quantity and a price" {
   with_server(() => {
     ann = add_clerk("ann")
-    credit = add_credit(ann, black_pepper_terms())
+    credit = add_credit(ann, pepper_terms())
     for twice in [
       `{"goods":[{"code":"PEP","quantity":60},{"code":"PEP","quantity":90}]}`,
       `{"goods":[{"code":"PEP","quantity":60},{"code":"PEP","quantity":60}]}`,
@@ -235,7 +235,7 @@ test "an amendment can't give some goods two quantities, but can give a quantity
 test "an amendment that was saved with a field twice can be accepted, and the later one counts" {
   with_server(() => {
     ann = add_clerk("ann")
-    credit = add_credit(ann, black_pepper_terms())
+    credit = add_credit(ann, pepper_terms())
     goods: List<GoodsChange> = [
       GoodsChange { code: "PEP", quantity: 60 },
       GoodsChange { code: "PEP", quantity: 90 },
@@ -476,8 +476,8 @@ fn present_on(clerk: TestClient, shipment: Str, day: Str) -> Reply {
 test "a late set that comes back can't be recorded again as on time" {
   with_server(() => {
     ann = add_clerk("ann")
-    credit = add_credit(ann, black_pepper_terms())
-    late = add_shipment(ann, credit, "S1", black_pepper(15, shipped: "01-30"))
+    credit = add_credit(ann, pepper_terms())
+    late = add_shipment(ann, credit, "S1", pepper_documents(shipped: "01-30"))
     expect force_presentation(ann, late).text_at("discrepancies.0.kind") == "late_presentation"
     expect ann.post("{late}/reopen", "").status() == 200
 
@@ -485,7 +485,7 @@ test "a late set that comes back can't be recorded again as on time" {
     expect ann.get("{credit}/presentations").int_at("items.size") == 1
     expect force_presentation(ann, late).text_at("verdict") == "discrepant"
 
-    other = add_shipment(ann, credit, "S2", black_pepper(15, shipped: "01-30"))
+    other = add_shipment(ann, credit, "S2", pepper_documents(shipped: "01-30"))
     expect present_on(ann, other, "02-09").text_at("verdict") == "clean"
   })
 }
@@ -493,8 +493,8 @@ test "a late set that comes back can't be recorded again as on time" {
 test "a canceled set's presentations hold back no new set, even with the same papers" {
   with_server(() => {
     ann = add_clerk("ann")
-    credit = add_credit(ann, black_pepper_terms())
-    set = black_pepper(15, shipped: "01-30")
+    credit = add_credit(ann, pepper_terms())
+    set = pepper_documents(shipped: "01-30")
     late = add_shipment(ann, credit, "S1", set)
     expect force_presentation(ann, late).text_at("verdict") == "discrepant"
     expect ann.post("{late}/reopen", "").status() == 200
@@ -510,11 +510,11 @@ test "a canceled set's presentations hold back no new set, even with the same pa
 test "a set is taken on just those days that aren't before any of its own presentations" {
   with_server(() => {
     ann = add_clerk("ann")
-    credit = add_credit(ann, black_pepper_terms())
+    credit = add_credit(ann, pepper_terms())
 
     // Each set tries one of the 27 ways to pick three days in turn, out of three.
     for way in 0..27 {
-      shipment = add_shipment(ann, credit, "S{way}", black_pepper(1, shipped: "02-01"))
+      shipment = add_shipment(ann, credit, "S{way}", pepper_documents(1, shipped: "02-01"))
       var taken = List<Int>()
       for day in [10 + way / 9, 10 + way / 3 % 3, 10 + way % 3] {
         goes_back = taken.any(earlier => earlier > day)
@@ -530,11 +530,11 @@ test "a set that an earlier version let go back in time is held to its latest da
   inserts: List<Sql> = [
     """
       insert into credit (number, issuing_bank, currency, terms)
-      values ('LC-1', 'ELBEDEHH', 'USD', {AsText(black_pepper_terms())})
+      values ('LC-1', 'ELBEDEHH', 'USD', {AsText(pepper_terms())})
       """,
     """
       insert into shipment (credit_id, reference, documents)
-      values (1, 'S1', {AsText(black_pepper(15, shipped: "02-01"))})
+      values (1, 'S1', {AsText(pepper_documents(shipped: "02-01"))})
       """,
     """
       insert into presentation
@@ -614,14 +614,14 @@ test "no presented set is in a currency or a unit that can't be counted" {
 
 // Its invoice and packing list give 45 tonnes of the credit's pepper, but as PPE.
 fn miscoded(description: Str) -> Documents {
-  text = json.encode(black_pepper(45)).replace("PEP", "PPE")
+  text = json.encode(pepper_documents(45)).replace("PEP", "PPE")
   json.decode<Documents>(text.replace("Black pepper FAQ 550 g/l", description))
 }
 
 test "the credit's goods can't be presented under a mistyped code, knowingly or with waivers" {
   with_server(() => {
     ann = add_clerk("ann")
-    credit = add_credit(ann, black_pepper_terms())
+    credit = add_credit(ann, pepper_terms())
     shipment = add_shipment(ann, credit, "S1", miscoded("BLACK PEPPER  FAQ 550 g/l"))
     expect refusal(force_presentation(ann, shipment)) == "409 uncountable"
 
@@ -629,7 +629,7 @@ test "the credit's goods can't be presented under a mistyped code, knowingly or 
     expect ann.get(shipment).text_at("verdict") == "waived"
     expect refusal(ann.post("{shipment}/present", `{}`)) == "409 uncountable"
 
-    put_documents(ann, shipment, black_pepper(45))
+    put_documents(ann, shipment, pepper_documents(45))
     expect ann.post("{shipment}/present", `{}`).text_at("verdict") == "clean"
     expect ann.get("{credit}/balance").json_at("goods.0.remaining") == "7.500"
   })
@@ -638,7 +638,7 @@ test "the credit's goods can't be presented under a mistyped code, knowingly or 
 test "a mistyped code is told by the terms in force, and holds up no amendment" {
   with_server(() => {
     ann = add_clerk("ann")
-    credit = add_credit(ann, black_pepper_terms())
+    credit = add_credit(ann, pepper_terms())
     sets = ["S1", "S2"].map(reference => add_shipment(ann, credit, reference, miscoded("Pepper")))
     reworded = add_amendment(ann, credit, 1, `{"goods":[{"code":"PEP","description":"Pepper"}]}`)
     presented = force_presentation(ann, sets[0])
@@ -653,7 +653,7 @@ test "a mistyped code is told by the terms in force, and holds up no amendment" 
 test "samples that the credit doesn't name can still be presented" {
   with_server(() => {
     ann = add_clerk("ann")
-    var set = black_pepper(15)
+    var set = pepper_documents()
     if edit set.invoice is some(invoice) {
       invoice.lines.push(InvoiceLine {
         goods: "SAMPLE",
@@ -665,7 +665,7 @@ test "samples that the credit doesn't name can still be presented" {
       })
     }
 
-    shipment = add_shipment(ann, add_credit(ann, black_pepper_terms()), "S1", set)
+    shipment = add_shipment(ann, add_credit(ann, pepper_terms()), "S1", set)
     expect force_presentation(ann, shipment).text_at("verdict") == "discrepant"
     expect ann.get(shipment).text_at("presented_on") == "2027-03-01"
   })
@@ -787,12 +787,12 @@ test "waiving an excess doesn't make a set clean, cover a larger one, or raise t
 test "waiving a conflict of one kilo doesn't cover a conflict of one tonne" {
   with_server(() => {
     ann = add_clerk("ann")
-    in_kilos = pepper_documents(pepper(15, "KG"), [pepper(14, "KG")])
+    in_kilos = pepper_by_lines(pepper(15, "KG"), [pepper(14, "KG")])
     shipment = add_shipment(ann, add_credit(ann, pepper_terms()), "S1", in_kilos)
     expect ann.get(shipment).text_at("discrepancies.2.kind") == "documents_conflict"
     expect waive(ann, shipment, ann.get(shipment).text_at("discrepancies.2.id")).status() == 201
 
-    put_documents(ann, shipment, pepper_documents(pepper(15, "MT"), [pepper(14, "MT")]))
+    put_documents(ann, shipment, pepper_by_lines(pepper(15, "MT"), [pepper(14, "MT")]))
     expect ann.get(shipment).text_at("verdict") == "discrepant"
     expect refusal(ann.post("{shipment}/present", `{}`)) == "409 discrepant"
   })
@@ -801,8 +801,8 @@ test "waiving a conflict of one kilo doesn't cover a conflict of one tonne" {
 test "waiving the price of one tonne doesn't cover forty, and outlasts another correction" {
   with_server(() => {
     ann = add_clerk("ann")
-    var set = black_pepper(1, 4_100)
-    shipment = add_shipment(ann, add_credit(ann, black_pepper_terms()), "S1", set)
+    var set = pepper_documents(1, 4_100)
+    shipment = add_shipment(ann, add_credit(ann, pepper_terms()), "S1", set)
     _ = waive_first(ann, shipment)
     expect ann.get(shipment).text_at("verdict") == "waived"
 
@@ -810,7 +810,7 @@ test "waiving the price of one tonne doesn't cover forty, and outlasts another c
     put_documents(ann, shipment, set)
     expect ann.get(shipment).text_at("verdict") == "waived"
 
-    put_documents(ann, shipment, black_pepper(40, 4_100))
+    put_documents(ann, shipment, pepper_documents(40, 4_100))
     expect ann.get(shipment).text_at("verdict") == "discrepant"
     expect findings(ann, shipment)
       == ["differs_from_credit on invoice: 4100.000000, not 4000.000000"]
@@ -821,12 +821,12 @@ test "waiving the price of one tonne doesn't cover forty, and outlasts another c
 test "waiving a packing list's unit doesn't cover ten times as many kilos" {
   with_server(() => {
     ann = add_clerk("ann")
-    var set = black_pepper(15)
+    var set = pepper_documents()
     if edit set.packing_list is some(list) {
       list.lines = [Line { goods: "PEP", quantity: 15_000, unit: "KG" }]
     }
 
-    shipment = add_shipment(ann, add_credit(ann, black_pepper_terms()), "S1", set)
+    shipment = add_shipment(ann, add_credit(ann, pepper_terms()), "S1", set)
     _ = waive_first(ann, shipment)
     expect ann.get(shipment).text_at("verdict") == "waived"
 
@@ -853,7 +853,9 @@ test "a waiver on a line covers no other quantity, and lasts while the quantity 
   waived = DrawnLine { is_tea: each(false, true), quantity: 2, spelling: each(Spelling.all) }
   with_server(() => {
     ann = add_clerk("ann")
-    shipment = add_shipment(ann, add_credit(ann, pepper_terms()), "S1", with_only(waived))
+    var asked = pepper_terms()
+    asked.goods[0].code = "PEPPER"  // A drawn line has that code, or else is for tea.
+    shipment = add_shipment(ann, add_credit(ann, asked), "S1", with_only(waived))
     for found in findings_on_lines(ann, shipment) {
       expect waive(ann, shipment, found.id).status() == 201
     }
@@ -893,13 +895,11 @@ test "a waiver of a line's wrong amount survives a change of only its unit" {
   })
 }
 
-fn unpacked_terms() -> Terms {
-  Terms { ..black_pepper_terms(), requires_packing_list: false }
-}
+fn unpacked_terms() -> Terms { Terms { ..pepper_terms(), requires_packing_list: false } }
 
 // It has no packing list, and its invoice has a second line, for one box that the credit lacks.
 fn with_box(description: Name, price: Amount) -> Documents {
-  var set = Documents { ..five_days_out(), packing_list: none }
+  var set = Documents { ..pepper_documents(), packing_list: none }
   if edit set.invoice is some(invoice) {
     invoice.total += price
     invoice.lines.push(InvoiceLine {
@@ -999,8 +999,8 @@ test "a waiver still covers what was recorded before discrepancies had units" {
 test "a waiver from before a line's quantity was recorded only covers a set that's with the bank" {
   with_server(() => {
     ann = add_clerk("ann")
-    credit = add_credit(ann, black_pepper_terms())
-    shipment = add_shipment(ann, credit, "S1", black_pepper(1, 4_100))
+    credit = add_credit(ann, pepper_terms())
+    shipment = add_shipment(ann, credit, "S1", pepper_documents(1, 4_100))
     price = `{"kind":"differs_from_credit","document":"invoice","field":"lines.0.unit_price",`
       + `"goods":"PEP","expected":"4000.000000","found":"4100.000000","unit":"USD per MT"}`
     with db.Pool = db.new_pool(), db.Db = test_db.of_scene() {
@@ -1059,7 +1059,7 @@ test "the buyer may waive after the set has gone, one discrepancy at a time" {
   })
 }
 
-// Each window has an instalment of black pepper.
+// Each window has an instalment of pepper.
 fn by_instalments(
   instalments: [(Window, Quantity)],
   allows_partial_shipments: Bool = false,
@@ -1068,7 +1068,7 @@ fn by_instalments(
     Window { ..copy window, instalment: Map.of_pairs([("PEP", tonnes)]) }
   })
 
-  Terms { ..black_pepper_terms(), windows, allows_partial_shipments }
+  Terms { ..pepper_terms(), windows, allows_partial_shipments }
 }
 
 fn in_halves(allows_partial_shipments: Bool) -> Terms {
@@ -1076,7 +1076,7 @@ fn in_halves(allows_partial_shipments: Bool) -> Terms {
   by_instalments([(first, 25), (second, 25)], allows_partial_shipments)
 }
 
-fn a_day_early(tonnes: Quantity) -> Documents { black_pepper(tonnes, shipped: "02-18") }
+fn a_day_early(tonnes: Quantity) -> Documents { pepper_documents(tonnes, shipped: "02-18") }
 
 test "waiving a day early doesn't cover a part of an instalment, or twice as much" {
   with_server(() => {
@@ -1114,12 +1114,12 @@ test "a set between two windows is held to the nearer or the earlier, and makes 
     ann = add_clerk("ann")
     (first, second) = (samples.window("01-20", "02-09"), samples.window("02-19", "03-21"))
     credit = add_credit(ann, by_instalments([(first, 20), (second, 30)]))
-    shipment = add_shipment(ann, credit, "S1", black_pepper(30, shipped: "02-14"))
+    shipment = add_shipment(ann, credit, "S1", pepper_documents(30, shipped: "02-14"))
     expect kinds(ann, shipment)
       == ["shipped_outside_windows", "missed_instalment", "over_instalment"]
     expect ann.get("{credit}/balance").text_at("stopped_by") == "instalment_missed"
 
-    put_documents(ann, shipment, black_pepper(30, shipped: "02-15"))
+    put_documents(ann, shipment, pepper_documents(30, shipped: "02-15"))
     expect kinds(ann, shipment) == ["shipped_outside_windows", "missed_instalment"]
     expect ann.get("{credit}/balance").text_at("stopped_by") == "instalment_missed"
   })
@@ -1130,14 +1130,14 @@ test "a set between two windows is held to the nearer or the earlier, and makes 
 // Enters 15 tonnes with the bill of lading BL-1, and returns the new shipment's path.
 fn add_on_first_bill(clerk: TestClient, credit: Str, reference: Str, invoice_number: Name) -> Text {
   shipment = add_shipment(clerk, credit, reference, Documents {})
-  put_exactly(clerk, shipment, numbered(black_pepper(15), invoice_number, "BL-1"))
+  put_exactly(clerk, shipment, numbered(pepper_documents(), invoice_number, "BL-1"))
   shipment
 }
 
 test "of two sets with the same papers, the one that's counted later isn't clean" {
   with_server(() => {
     ann = add_clerk("ann")
-    credit = add_credit(ann, black_pepper_terms())
+    credit = add_credit(ann, pepper_terms())
     a = add_on_first_bill(ann, credit, "A", "INV-1")
     b = add_on_first_bill(ann, credit, "B", "inv-1")
     expect [a, b].map(path => ann.get(path).text_at("verdict")) == ["clean", "discrepant"]
@@ -1154,7 +1154,7 @@ test "of two sets with the same papers, the one that's counted later isn't clean
       "repeated_document on transport_document: BL-1, not a number that isn't in shipment B",
     ]
 
-    other = add_on_first_bill(ann, add_credit(ann, black_pepper_terms(), "LC-2"), "A", "INV-1")
+    other = add_on_first_bill(ann, add_credit(ann, pepper_terms(), "LC-2"), "A", "INV-1")
     expect ann.get(other).text_at("verdict") == "clean"
   })
 }
@@ -1162,7 +1162,7 @@ test "of two sets with the same papers, the one that's counted later isn't clean
 test "a canceled set's papers can be used again" {
   with_server(() => {
     ann = add_clerk("ann")
-    credit = add_credit(ann, black_pepper_terms())
+    credit = add_credit(ann, pepper_terms())
     a = add_on_first_bill(ann, credit, "A", "INV-1")
     b = add_on_first_bill(ann, credit, "B", "inv-1")
     expect ann.delete(a).status() == 204
@@ -1173,7 +1173,7 @@ test "a canceled set's papers can be used again" {
 test "when clerks enter and present the same papers at once, only one set goes" {
   with_server(() => {
     clerks = [add_clerk("ann"), add_clerk("bo"), add_clerk("cy")]
-    credit = add_credit(admin(), black_pepper_terms())
+    credit = add_credit(admin(), pepper_terms())
     statuses = tasks.map_index(3, i => {
       shipment = add_on_first_bill(clerks[i], credit, "S{i}", "INV-1")
       clerks[i].post("{shipment}/present", `{}`).status()
@@ -1202,7 +1202,7 @@ fn are_waived(clerk: TestClient, shipment: Str) -> List<Bool> {
 test "insurance that the credit doesn't require is kept unchecked, until it's deleted" {
   with_server(() => {
     ann = add_clerk("ann")
-    shipment = add_shipment(ann, add_credit(ann, black_pepper_terms()), "S1", black_pepper(15))
+    shipment = add_shipment(ann, add_credit(ann, pepper_terms()), "S1", pepper_documents())
     without = ann.get(shipment).body
     note = InsuranceDocument {
       ..policy(1),
@@ -1280,7 +1280,7 @@ test "a set holds 20 certificates, even if clerks add the last at once, and they
 
 // Returns the usual credit's JSON, with these members added to its terms.
 fn credit_with(members: Str) -> Text {
-  credit_body(black_pepper_terms()).replace(`"applicant"`, "{members},\"applicant\"")
+  credit_body(pepper_terms()).replace(`"applicant"`, "{members},\"applicant\"")
 }
 
 fn with_risks(count: Int) -> Text {
@@ -1335,7 +1335,7 @@ fn requiring(codes: [Text]) -> Text {
 test "no credit, correction or amendment can require a certificate whose code has a part of dots" {
   with_server(() => {
     ann = add_clerk("ann")
-    credit = add_credit(ann, black_pepper_terms(), "LC-0")
+    credit = add_credit(ann, pepper_terms(), "LC-0")
     before = ann.get(credit).body
     for code in [".", "..", "./A", "A/../B"] {
       term = requiring(["ORIGIN", code])
@@ -1350,7 +1350,7 @@ test "no credit, correction or amendment can require a certificate whose code ha
 
     codes: List<Text> = ["A/B", "A.B", "..."]
     id = ann.post("/credits", credit_with(requiring(codes))).int_at("id")
-    shipment = add_shipment(ann, "/credits/{id}", "S1", five_days_out())
+    shipment = add_shipment(ann, "/credits/{id}", "S1", pepper_documents())
     for code in codes {
       _ = put_certificate(ann, shipment, code.replace("/", "%2F"), origin())
     }
@@ -1368,7 +1368,7 @@ test "a certificate can be required just when it can be entered" {
 
   with_server(() => {
     ann = add_clerk("ann")
-    credit = add_credit(ann, black_pepper_terms(), "LC-1")
+    credit = add_credit(ann, pepper_terms(), "LC-1")
     shipment = add_shipment(ann, credit, "S1", Documents {})
     for at, code in codes + ["0", "-", "_", "A/./A", "A/.../A", "A/.A/A"] {
       (in_path, term) = (code.replace("/", "%2F"), requiring([code]))
@@ -1394,14 +1394,14 @@ test "a credit that was saved with such a code still works, and an amendment can
     ann = add_clerk("ann")
     run_sql(db.unchecked("""
       insert into credit (number, issuing_bank, currency, terms)
-      values ('LC-1', 'ELBEDEHH', 'USD', {AsText(Terms { ..black_pepper_terms(), certificates })})
+      values ('LC-1', 'ELBEDEHH', 'USD', {AsText(Terms { ..pepper_terms(), certificates })})
       """))
     run_sql(db.unchecked("""
       insert into amendment (credit_id, number, changes)
       values (1, 1, {AsText(Changes { certificates })})
       """))
 
-    shipment = add_shipment(ann, "/credits/1", "S1", five_days_out())
+    shipment = add_shipment(ann, "/credits/1", "S1", pepper_documents())
     for amendment in ["/amendments/1", add_amendment(ann, "/credits/1", 2, `{"amount_change":1}`)] {
       expect ann.post("{amendment}/accept", notice).status() == 200
       expect kinds(ann, shipment) == ["missing_document"]
@@ -1419,7 +1419,7 @@ test "an amendment replaces the insurance term whole, and null removes it" {
     _ = ann.post("{add_amendment(ann, "/credits/1", 1, `{"insurance":{}}`)}/accept", notice)
     expect ann.get("/credits/1").json_at("terms.insurance") == `{"cover_percent":110.00,"risks":[]}`
     _ = ann.post("{add_amendment(ann, "/credits/1", 2, `{"insurance":null}`)}/accept", notice)
-    expect ann.get("/credits/1").json_at("terms") == json.encode(black_pepper_terms())
+    expect ann.get("/credits/1").json_at("terms") == json.encode(pepper_terms())
   })
 }
 
@@ -1453,7 +1453,7 @@ test "too little insurance shows both figures, and its waiver ends when the invo
     _ = waive_first(ann, shipment)
     expect ann.get(shipment).text_at("verdict") == "waived"
 
-    put_documents(ann, shipment, black_pepper(16, shipped: "02-24"))
+    put_documents(ann, shipment, pepper_documents(16))
     expect ann.get(shipment).text_at("verdict") == "discrepant"
     expect findings(ann, shipment)
       == ["under_insured on insurance: 65000.000, not at least 70400.000"]
@@ -1471,13 +1471,11 @@ test "a policy in euros is one discrepancy, and can be presented despite it" {
   })
 }
 
-fn insured_terms() -> Terms {
-  Terms { ..black_pepper_terms(), insurance: RequiredInsurance {} }
-}
+fn insured_terms() -> Terms { Terms { ..pepper_terms(), insurance: RequiredInsurance {} } }
 
 fn insured_in_euros(amount: Amount) -> Documents {
   insurance = InsuranceDocument { ..policy(amount), currency: "EUR" }
-  Documents { ..black_pepper(15, shipped: "02-24"), insurance }
+  Documents { ..pepper_documents(), insurance }
 }
 
 test "waiving a policy for 60,000 euros doesn't cover 1,000, and outlasts another correction" {
@@ -1559,8 +1557,8 @@ test "a waiver of one risk covers no other, and lasts whatever else is listed" {
 test "insurance counts once an amendment that asks for it is accepted, and not for a set that's gone" {
   with_server(() => {
     ann = add_clerk("ann")
-    credit = add_credit(ann, black_pepper_terms())
-    uninsured = black_pepper(15, shipped: "02-24")
+    credit = add_credit(ann, pepper_terms())
+    uninsured = pepper_documents()
     a = add_shipment(ann, credit, "A", uninsured)
     expect ann.post("{a}/present", `{}`).text_at("verdict") == "clean"
     b = add_shipment(ann, credit, "B", Documents { ..uninsured, insurance: policy() })
@@ -1600,7 +1598,7 @@ test "each required document is missing by itself, and is waived by itself" {
   with_server(() => {
     ann = add_clerk("ann")
     credit = add_credit(ann, cif_terms())
-    shipment = add_shipment(ann, credit, "S1", black_pepper(15, shipped: "02-24"))
+    shipment = add_shipment(ann, credit, "S1", pepper_documents())
     shown = ann.get(shipment)
     expect samples.outline(json.decode<List<Discrepancy>>(shown.json_at("discrepancies"))) == [
       "missing_document insurance",
@@ -1681,7 +1679,7 @@ test "a set with no transport document is due when goods that left on the last d
   )
   with_server(() => {
     ann = add_clerk("ann")
-    asked = Terms { ..black_pepper_terms(), windows: [Window { closes_on: on(closed) }] }
+    asked = Terms { ..pepper_terms(), windows: [Window { closes_on: on(closed) }] }
     credit = add_credit(ann, asked)
     shipment = add_shipment(ann, credit, "S1", Documents {})
     shown = ann.get("{credit}/deadlines")
@@ -1725,11 +1723,7 @@ fn pepper_left(clerk: TestClient, credit: Str) -> Text {
     .join(", ")
 }
 
-fn in_tonnes(tonnes: Quantity, shipped: Str = "02-25") -> Documents {
-  pepper_documents(pepper(tonnes, "MT"), [pepper(tonnes, "MT")], shipped: shipped)
-}
-
-fn packed_in_kilos() -> Documents { pepper_documents(pepper(15, "MT"), [pepper(15_000, "KG")]) }
+fn packed_in_kilos() -> Documents { pepper_by_lines(pepper(15, "MT"), [pepper(15_000, "KG")]) }
 
 test "a packing list in kilos is one discrepancy, and leaves the rest of the tonnes to ship" {
   with_server(() => {
@@ -1741,11 +1735,11 @@ test "a packing list in kilos is one discrepancy, and leaves the rest of the ton
     expect force_presentation(ann, first).status() == 200
     expect pepper_left(ann, credit)
       == "15.000 presented, 0.000 open, 37.500 remaining, 37.500 can_ship"
-    expect ann.get("{credit}/deadlines").json_at("next") == `{"kind":"ship","on":"2027-04-15"}`
+    expect ann.get("{credit}/deadlines").json_at("next") == `{"kind":"ship","on":"2027-04-30"}`
 
-    second = add_shipment(ann, credit, "S2", in_tonnes(37.5))
+    second = add_shipment(ann, credit, "S2", pepper_documents(37.5))
     expect ann.get(second).text_at("verdict") == "clean"
-    put_documents(ann, second, in_tonnes(37.501))
+    put_documents(ann, second, pepper_documents(37.501))
     expect findings(ann, second) == [
       "over_value: 210004.000 in all, not at most 210000.000 in all",
       "over_quantity: 52.501 in all, not at most 52.500 in all",
@@ -1757,7 +1751,7 @@ test "two documents in kilos are compared with each other, but not with an invoi
   with_server(() => {
     ann = add_clerk("ann")
     credit = add_credit(ann, pepper_terms())
-    set = pepper_documents(pepper(15, "MT"), [pepper(15_000, "KG")], [pepper(14_000, "KG")])
+    set = pepper_by_lines(pepper(15, "MT"), [pepper(15_000, "KG")], [pepper(14_000, "KG")])
     expect findings(ann, add_shipment(ann, credit, "S1", set)) == [
       "differs_from_credit on packing_list: KG, not MT",
       "differs_from_credit on transport_document: KG, not MT",
@@ -1773,7 +1767,7 @@ test "of a packing list in tonnes and bags, the tonnes count, and nothing is com
   with_server(() => {
     ann = add_clerk("ann")
     credit = add_credit(ann, pepper_terms())
-    set = pepper_documents(pepper(15, "MT"), [pepper(16, "MT"), pepper(600, "BAGS")])
+    set = pepper_by_lines(pepper(15, "MT"), [pepper(16, "MT"), pepper(600, "BAGS")])
     shipment = add_shipment(ann, credit, "S1", set)
     expect findings(ann, shipment) == ["differs_from_credit on packing_list: BAGS, not MT"]
     expect ann.get(shipment).text_at("discrepancies.0.field") == "lines.1.unit"
@@ -1786,7 +1780,7 @@ test "a set that's all in kilos uses up value but no tonnes, and can't be presen
   with_server(() => {
     ann = add_clerk("ann")
     credit = add_credit(ann, pepper_terms())
-    set = pepper_documents(pepper(15_000, "KG"), [pepper(15_000, "KG")], unit_price: 4)
+    set = pepper_by_lines(pepper(15_000, "KG"), [pepper(15_000, "KG")], unit_price: 4)
     shipment = add_shipment(ann, credit, "S1", set)
     expect findings(ann, shipment) == [
       "differs_from_credit on invoice: KG, not MT",
@@ -1805,24 +1799,24 @@ test "an invoice in rupiah uses up its goods, but none of a credit's dollars" {
   with_server(() => {
     ann = add_clerk("ann")
     credit = add_credit(ann, pepper_terms())
-    var set = pepper_documents(pepper(15, "MT"), [pepper(15, "MT")], unit_price: 64_000_000)
+    var set = pepper_documents(15, 64_000_000)
     if edit set.invoice is some(invoice) { invoice.currency = "IDR" }
     shipment = add_shipment(ann, credit, "S1", set)
     expect ann.get("{credit}/balance").json_at("value.open") == "0.000"
     expect pepper_left(ann, credit)
       == "0.000 presented, 15.000 open, 37.500 remaining, 37.500 can_ship"
     expect ann.get("{credit}/deadlines").json_at("upcoming.1")
-      == `{"kind":"ship","on":"2027-04-15"}`
+      == `{"kind":"ship","on":"2027-04-30"}`
     expect findings(ann, shipment) == [
       "differs_from_credit on invoice: IDR, not USD",
       "differs_from_credit on invoice: 64000000.000000, not 4000.000000",
     ]
 
-    second = add_shipment(ann, credit, "S2", in_tonnes(37.5))
+    second = add_shipment(ann, credit, "S2", pepper_documents(37.5))
     expect ann.post("{second}/present", `{}`).text_at("verdict") == "clean"
 
     // Once it's in dollars it counts, on top of what has gone to the bank meanwhile.
-    put_documents(ann, shipment, pepper_documents(pepper(15, "MT"), [pepper(15, "MT")], [], 4_001))
+    put_documents(ann, shipment, pepper_documents(15, 4_001))
     expect findings(ann, shipment) == [
       "differs_from_credit on invoice: 4001.000000, not 4000.000000",
       "over_value: 210015.000 in all, not at most 210000.000 in all",
@@ -1833,7 +1827,7 @@ test "an invoice in rupiah uses up its goods, but none of a credit's dollars" {
 test "a unit in another case is the same unit" {
   with_server(() => {
     ann = add_clerk("ann")
-    set = pepper_documents(pepper(15, "MT"), [pepper(60, "mt")])
+    set = pepper_by_lines(pepper(15, "MT"), [pepper(60, "mt")])
     expect findings(ann, add_shipment(ann, add_credit(ann, pepper_terms()), "S1", set)) == [
       "documents_conflict on packing_list: 60.000, not 15.000 (on the invoice)",
       "over_quantity: 60.000 in all, not at most 52.500 in all",
@@ -1847,7 +1841,7 @@ test "a unit with a no-break space is the same unit" {
     var asked = pepper_terms()
     asked.goods[0].unit = "METRIC TONS"
     credit = add_credit(ann, asked)
-    set = pepper_documents(pepper(15, "METRIC TONS"), [pepper(60, "METRIC\u{a0}TONS")])
+    set = pepper_by_lines(pepper(15, "METRIC TONS"), [pepper(60, "METRIC\u{a0}TONS")])
     expect findings(ann, add_shipment(ann, credit, "S1", set)) == [
       "documents_conflict on packing_list: 60.000, not 15.000 (on the invoice)",
       "over_quantity: 60.000 in all, not at most 52.500 in all",
@@ -1859,15 +1853,15 @@ test "kilos neither overfill an instalment in tonnes, nor make up what it's shor
   with_server(() => {
     ann = add_clerk("ann")
     windows = [
-      Window { ..samples.window("02-01", "02-24"), instalment: Map.of_pairs([("PEPPER", 15)]) },
-      Window { ..samples.window("02-25", "04-15"), instalment: Map.of_pairs([("PEPPER", 35)]) },
+      Window { ..samples.window("02-01", "02-24"), instalment: Map.of_pairs([("PEP", 15)]) },
+      Window { ..samples.window("02-25", "04-15"), instalment: Map.of_pairs([("PEP", 35)]) },
     ]
 
     credit = add_credit(ann, Terms { ..pepper_terms(), windows })
-    set = pepper_documents(pepper(10, "MT"), [pepper(10_000, "KG")], shipped: "02-20")
+    set = pepper_by_lines(pepper(10, "MT"), [pepper(10_000, "KG")], shipped: "02-20")
     expect findings(ann, add_shipment(ann, credit, "S1", set))
       == ["differs_from_credit on packing_list: KG, not MT"]
-    expect findings(ann, add_shipment(ann, credit, "S2", in_tonnes(20, "02-28")))
+    expect findings(ann, add_shipment(ann, credit, "S2", pepper_documents(20, shipped: "02-28")))
       == ["missed_instalment: 10.000, not at least 14.250 in the window that closed on 2027-02-24"]
   })
 }
@@ -1904,12 +1898,10 @@ fn move(clerk: TestClient, shipment: Str, credit: Str) -> Reply {
   clerk.post("{shipment}/move", "\{\"credit_id\":{credit.trim_prefix("/credits/")}}")
 }
 
-// Returns the paths of two credits for black pepper, numbered X and Y.
-fn add_two_credits(clerk: TestClient, second: Terms = black_pepper_terms()) -> (Text, Text) {
-  (add_credit(clerk, black_pepper_terms(), "X"), add_credit(clerk, second, "Y"))
+// Returns the paths of two credits for pepper, numbered X and Y.
+fn add_two_credits(clerk: TestClient, second: Terms = pepper_terms()) -> (Text, Text) {
+  (add_credit(clerk, pepper_terms(), "X"), add_credit(clerk, second, "Y"))
 }
-
-fn five_days_out(tonnes: Quantity = 15) -> Documents { black_pepper(tonnes, shipped: "02-24") }
 
 fn kinds(clerk: TestClient, shipment: Str) -> List<Text> {
   found = json.decode<List<Discrepancy>>(clerk.get(shipment).json_at("discrepancies"))
@@ -1935,7 +1927,7 @@ test "a moved set keeps its id, reference and documents, and counts only under i
     ann = add_clerk("ann")
     (x, y) = add_two_credits(ann)
     unused = views(ann, [x])
-    shipment = add_shipment(ann, x, "S1", five_days_out())
+    shipment = add_shipment(ann, x, "S1", pepper_documents())
     before = ann.get(shipment)
 
     moved = move(ann, shipment, y)
@@ -1967,7 +1959,7 @@ test "a moved set is checked against its new credit's number, insurance and cert
 
     (x, y) = add_two_credits(ann, asked)
     certificates = Map.of_pairs([(Code("ORIGIN"), origin())])
-    var set = Documents { ..five_days_out(), insurance: policy(), certificates }
+    var set = Documents { ..pepper_documents(), insurance: policy(), certificates }
     if edit set.invoice is some(invoice) { invoice.credit_number = "Y" }
 
     first = add_shipment(ann, x, "S1", set)
@@ -1975,7 +1967,7 @@ test "a moved set is checked against its new credit's number, insurance and cert
     expect move(ann, first, y).text_at("verdict") == "clean"
     expect ann.get(first).json_at("documents") == json.encode(set)
 
-    second = add_shipment(ann, x, "S2", five_days_out())
+    second = add_shipment(ann, x, "S2", pepper_documents())
     expect ann.get(second).text_at("verdict") == "clean"
     expect move(ann, second, y).status() == 200
     expect kinds(ann, second) == ["missing_document", "missing_document"]
@@ -1985,7 +1977,7 @@ test "a moved set is checked against its new credit's number, insurance and cert
 test "a set can move to a credit with another buyer, currency and goods" {
   with_server(() => {
     ann = add_clerk("ann")
-    shipment = add_shipment(ann, add_credit(ann, black_pepper_terms(), "X"), "S1", five_days_out())
+    shipment = add_shipment(ann, add_credit(ann, pepper_terms(), "X"), "S1", pepper_documents())
     other = credit_body(Terms { ..tea_terms(), applicant: "Baltic Spice" }).replace("USD", "EUR")
     expect ann.post("/credits", other).status() == 201
 
@@ -2006,8 +1998,8 @@ test "a moved set is counted by when it was first entered, and after those with 
   with_server(() => {
     ann = add_clerk("ann")
     (x, y) = add_two_credits(ann)
-    a = add_shipment(ann, x, "A", five_days_out(30))
-    b = add_shipment(ann, y, "B", five_days_out(30))
+    a = add_shipment(ann, x, "A", pepper_documents(30))
+    b = add_shipment(ann, y, "B", pepper_documents(30))
     expect [a, b].map(path => ann.get(path).text_at("verdict")) == ["clean", "clean"]
 
     expect move(ann, a, y).text_at("verdict") == "clean"
@@ -2026,8 +2018,8 @@ test "a set can't move to a credit that has its reference, unless that's its own
   with_server(() => {
     ann = add_clerk("ann")
     (x, y) = add_two_credits(ann)
-    ours = add_shipment(ann, x, "S1", five_days_out())
-    theirs = add_shipment(ann, y, "S1", five_days_out())
+    ours = add_shipment(ann, x, "S1", pepper_documents())
+    theirs = add_shipment(ann, y, "S1", pepper_documents())
     (shown, before) = (ann.get(ours).body, views(ann, [x, y]))
 
     expect refusal(move(ann, ours, y)) == "409 already_entered"
@@ -2046,9 +2038,9 @@ test "only an open set moves, and only to a credit that exists" {
   with_server(() => {
     ann = add_clerk("ann")
     (x, y) = add_two_credits(ann)
-    presented = add_shipment(ann, x, "S1", five_days_out())
-    canceled = add_shipment(ann, x, "S2", five_days_out())
-    open = add_shipment(ann, x, "S3", five_days_out())
+    presented = add_shipment(ann, x, "S1", pepper_documents())
+    canceled = add_shipment(ann, x, "S2", pepper_documents())
+    open = add_shipment(ann, x, "S3", pepper_documents())
     expect ann.post("{presented}/present", `{}`).status() == 200
     expect ann.delete(canceled).status() == 204
     before = views(ann, [x, y])
@@ -2070,7 +2062,7 @@ test "a set that comes back and moves leaves its record behind, and still can't 
   with_server(() => {
     ann = add_clerk("ann")
     (x, y) = add_two_credits(ann)
-    shipment = add_shipment(ann, x, "S1", five_days_out())
+    shipment = add_shipment(ann, x, "S1", pepper_documents())
     expect present_on(ann, shipment, "02-27").status() == 200
     expect ann.post("{shipment}/reopen", "").status() == 200
     record = ann.get("{x}/presentations").body
@@ -2091,7 +2083,7 @@ test "a waiver counts only under the credit that it was given under, and can be 
   with_server(() => {
     ann = add_clerk("ann")
     (x, y) = add_two_credits(ann)
-    var set = five_days_out()
+    var set = pepper_documents()
     if edit set.transport_document is some(bill) { bill.is_claused = true }
     shipment = add_shipment(ann, x, "S1", set)
     claused = ann.get(shipment).text_at("discrepancies.0.id")
@@ -2127,7 +2119,7 @@ test "a set can be a credit's 500th, but not its 501st" {
   with_server(() => {
     ann = add_clerk("ann")
     (x, y) = add_two_credits(ann)
-    sets = ["S1", "S2"].map(reference => add_shipment(ann, x, reference, five_days_out()))
+    sets = ["S1", "S2"].map(reference => add_shipment(ann, x, reference, pepper_documents()))
     add_empty_sets(499)
     expect move(ann, sets[0], y).status() == 200
     expect refusal(move(ann, sets[1], y)) == "409 credit_full"
@@ -2149,7 +2141,7 @@ test "a set can take a credit to 8 MB, but not a byte past it" {
   with_server(() => {
     ann = add_clerk("ann")
     (x, y) = add_two_credits(ann)
-    shipment = add_shipment(ann, x, "S1", five_days_out())
+    shipment = add_shipment(ann, x, "S1", pepper_documents())
     add_empty_sets(2)
 
     pad_to(8_000_001)
@@ -2164,7 +2156,7 @@ test "a set that's moved as it's presented goes under just the credit that it en
   with_server(() => {
     (ann, bo) = (add_clerk("ann"), add_clerk("bo"))
     (x, y) = add_two_credits(ann)
-    shipment = add_shipment(ann, x, "S1", five_days_out())
+    shipment = add_shipment(ann, x, "S1", pepper_documents())
     statuses = simulate(only: [], () => tasks.map_index(2, i => {
       if i == 0 { return ann.post("{shipment}/present", `{}`).status() }
       move(bo, shipment, y).status()
@@ -2183,7 +2175,7 @@ test "a document that's entered as its set moves is kept" {
   with_server(() => {
     (ann, bo) = (add_clerk("ann"), add_clerk("bo"))
     (x, y) = add_two_credits(ann)
-    shipment = add_shipment(ann, x, "S1", five_days_out())
+    shipment = add_shipment(ann, x, "S1", pepper_documents())
     statuses = simulate(only: [], () => tasks.map_index(2, i => {
       if i == 0 { return put_insurance(ann, shipment, policy()).status() }
       move(bo, shipment, y).status()
@@ -2192,7 +2184,7 @@ test "a document that's entered as its set moves is kept" {
     expect statuses == [200, 200]
     expect ann.get(shipment).int_at("credit_id") == 2
     expect ann.get(shipment).json_at("documents")
-      == json.encode(Documents { ..five_days_out(), insurance: policy() })
+      == json.encode(Documents { ..pepper_documents(), insurance: policy() })
   })
 }
 
@@ -2233,14 +2225,14 @@ test "a set that comes back stays ahead of one that has never gone under this cr
     (x, y) = add_two_credits(ann)
     a = add_shipment(ann, if was_moved_in { y } else { x }, "A", Documents {})
     if was_moved_in {
-      put_documents(ann, a, five_days_out(30))
+      put_documents(ann, a, pepper_documents(30))
       send_and_return(ann, a)
     }
 
-    b = add_shipment(ann, x, "B", five_days_out(30))
+    b = add_shipment(ann, x, "B", pepper_documents(30))
     send_and_return(ann, b)
     expect move(ann, a, x).status() == 200
-    put_documents(ann, a, five_days_out(30))
+    put_documents(ann, a, pepper_documents(30))
     expect ann.get(b).text_at("verdict") == "clean"
     expect kinds(ann, a) == ["over_value", "over_quantity"]
 
@@ -2250,7 +2242,7 @@ test "a set that comes back stays ahead of one that has never gone under this cr
 }
 
 test "a set that comes back keeps its instalment, and its place as the one shipment" {
-  whole = Terms { ..black_pepper_terms(), allows_partial_shipments: false }
+  whole = Terms { ..pepper_terms(), allows_partial_shipments: false }
   (asked, tonnes, listed) = each(
     (in_halves(true), 25, "over_instalment"),
     (in_halves(false), 25, "partial_shipment"),
@@ -2260,9 +2252,9 @@ test "a set that comes back keeps its instalment, and its place as the one shipm
     ann = add_clerk("ann")
     credit = add_credit(ann, asked)
     a = add_shipment(ann, credit, "A", Documents {})
-    b = add_shipment(ann, credit, "B", five_days_out(Quantity(tonnes)))
+    b = add_shipment(ann, credit, "B", pepper_documents(Quantity(tonnes)))
     send_and_return(ann, b)
-    put_documents(ann, a, five_days_out(Quantity(tonnes)))
+    put_documents(ann, a, pepper_documents(Quantity(tonnes)))
     expect ann.get(b).text_at("verdict") == "clean"
     expect kinds(ann, a).has(listed)
   })
@@ -2271,11 +2263,11 @@ test "a set that comes back keeps its instalment, and its place as the one shipm
 test "a set that comes back as another is presented doesn't let that one in" {
   with_server(() => {
     (ann, bo) = (add_clerk("ann"), add_clerk("bo"))
-    credit = add_credit(ann, black_pepper_terms())
+    credit = add_credit(ann, pepper_terms())
     a = add_shipment(ann, credit, "A", Documents {})
-    b = add_shipment(ann, credit, "B", five_days_out(30))
+    b = add_shipment(ann, credit, "B", pepper_documents(30))
     expect ann.post("{b}/present", `{}`).status() == 200
-    put_documents(ann, a, five_days_out(30))
+    put_documents(ann, a, pepper_documents(30))
     statuses = simulate(only: [], () => tasks.map_index(2, i => {
       if i == 0 { return ann.post("{a}/present", `{}`).status() }
       bo.post("{b}/reopen", "").status()
@@ -2289,11 +2281,11 @@ test "a set that comes back as another is presented doesn't let that one in" {
 test "a set that comes back keeps its papers, until one that was entered earlier has gone too" {
   with_server(() => {
     ann = add_clerk("ann")
-    credit = add_credit(ann, black_pepper_terms())
+    credit = add_credit(ann, pepper_terms())
     a = add_shipment(ann, credit, "A", Documents {})
     b = add_on_first_bill(ann, credit, "B", "INV-1")
     send_and_return(ann, b)
-    put_exactly(ann, a, black_pepper(15))
+    put_exactly(ann, a, pepper_documents())
     repeated: List<Text> = ["repeated_document", "repeated_document"]
     expect ann.get(b).text_at("verdict") == "clean"
     expect kinds(ann, a) == repeated

@@ -152,87 +152,77 @@ pub fn presented_set(id: Int, kilos: Quantity, shipped: Str = "02-25") -> Shipme
   Shipment { ..open_set(id, kilos, shipped), presented_on: on(shipped) }
 }
 
-// It allows up to 52.5 tonnes of pepper and 210,000 dollars.
+// It allows up to 52.5 tonnes of pepper and 210,000 dollars. On 1 March, when a scene starts, its
+// one window closes in 60 days, and it expires in 75.
 pub fn pepper_terms() -> Terms {
   Terms {
     ..tea_terms(),
     amount: 200_000,
     amount_tolerance: Tolerance { plus: 5, minus: 5 },
+    expires_on: on("05-15"),
     goods: [
       Goods {
-        code: "PEPPER",
-        description: "White pepper",
+        code: "PEP",
+        description: "Black pepper FAQ 550 g/l",
         unit: "MT",
         quantity: 50,
         tolerance: Tolerance { plus: 5, minus: 5 },
         unit_price: 4_000,
       },
     ],
+    windows: [Window { closes_on: on("04-30") }],
   }
 }
 
-pub fn pepper(quantity: Quantity, take unit: Name) -> Line {
-  Line { goods: "PEPPER", quantity, unit }
+// A plain set for that credit, by default for 60,000 dollars and five days before a scene starts.
+// Every document is dated on the day of shipment, and none quotes a credit's number.
+pub fn pepper_documents(
+  tonnes: Quantity = 15,
+  unit_price: UnitPrice = 4_000,
+  shipped: Str = "02-24",
+) -> Documents {
+  pepper_by_lines(pepper(tonnes, "MT"), [pepper(tonnes, "MT")], [], unit_price, shipped)
 }
 
-pub fn pepper_documents(
+pub fn pepper(quantity: Quantity, take unit: Name) -> Line { Line { goods: "PEP", quantity, unit } }
+
+// The same set, for a test that has to choose each document's lines.
+pub fn pepper_by_lines(
   invoiced: Line,
   packed: [Line],
   carried: [Line] = [],
   unit_price: UnitPrice = 4_000,
-  shipped: Str = "02-25",
+  shipped: Str = "02-24",
 ) -> Documents {
   amount = Amount.units(invoiced.quantity.units * unit_price.units / 1_000_000)
   line = InvoiceLine {
     goods: invoiced.goods,
-    description: "White pepper",
+    description: "Black pepper FAQ 550 g/l",
     quantity: invoiced.quantity,
     unit: invoiced.unit,
     unit_price,
     amount,
   }
 
+  issued_on = on(shipped)
   Documents {
-    invoice: Invoice { ..tea_invoice(), lines: [line], total: amount },
-    packing_list: PackingList { ..tea_packing_list(), lines: copy packed },
+    invoice: Invoice {
+      ..tea_invoice(),
+      issued_on,
+      credit_number: none,
+      lines: [line],
+      total: amount,
+    },
+    packing_list: PackingList { ..tea_packing_list(), issued_on, lines: copy packed },
     transport_document: TransportDocument { ..tea_bill(shipped), lines: copy carried },
   }
 }
 
-// The same tonnes and dollars, for black pepper that can be shipped on any day up to 30 April.
-pub fn black_pepper_terms() -> Terms {
-  Terms {
-    ..pepper_terms(),
-    expires_on: on("05-15"),
-    goods: [
-      Goods { ..pepper_terms().goods[0], code: "PEP", description: "Black pepper FAQ 550 g/l" },
-    ],
-    windows: [Window { closes_on: on("04-30") }],
-  }
-}
-
-// Every document is dated on the day of shipment, and none quotes a credit's number.
-pub fn black_pepper(
-  tonnes: Quantity,
-  unit_price: UnitPrice = 4_000,
-  shipped: Str = "02-27",
-) -> Documents {
-  line = Line { goods: "PEP", quantity: tonnes, unit: "MT" }
-  var set = pepper_documents(line, [line], [], unit_price, shipped)
-  if edit set.packing_list is some(list) { list.issued_on = on(shipped) }
-  if edit set.invoice is some(invoice) {
-    invoice.issued_on = on(shipped)
-    invoice.credit_number = none
-    invoice.lines[0].description = "Black pepper FAQ 550 g/l"
-  }
-
-  set
-}
-
+// The credit for pepper, with insurance and two certificates.
 pub fn cif_terms() -> Terms {
   risks: List<Name> = ["Institute Cargo Clauses (A)", "Institute War Clauses"]
   Terms {
-    ..black_pepper_terms(),
+    ..pepper_terms(),
     insurance: RequiredInsurance { risks },
     certificates: [
       RequiredCertificate { code: "ORIGIN", origin: "Vietnam" },
@@ -260,10 +250,10 @@ pub fn inspection() -> Certificate {
   Certificate { issued_on: on("02-24"), issuer: "Straits Survey" }
 }
 
-// It's for 15 tonnes and 60,000 dollars, and every document is dated 24 February.
+// The plain set of pepper, with all that `cif_terms` asks for.
 pub fn cif_documents() -> Documents {
   Documents {
-    ..black_pepper(15, shipped: "02-24"),
+    ..pepper_documents(),
     insurance: policy(),
     certificates: Map.of_pairs([("ORIGIN", origin()), ("INSPECTION", inspection())]),
   }
