@@ -1,6 +1,7 @@
 // These tests run the real server beside an empty database, on a simulated network and clock. The
 // clock starts on 2027-03-01, at 17:00 in Singapore.
 import error
+import format { Flat }
 import json { AsText }
 import keys { FakeKeys }
 import sql
@@ -46,6 +47,44 @@ fn add_clerk(name: Str) -> TestClient {
 
 // Returns a reply's status and its error's code, as in "409 already_entered".
 fn refusal(reply: Reply) -> Text { "{reply.status()} {reply.text_at("code")}" }
+
+// ## Reading a set's discrepancies
+
+data Finding is json.Json { id: Text, discrepancy: Flat<Discrepancy>, waiver_id: Int? }
+
+fn Finding.field(self) -> Text { @discrepancy.value.field else "" }
+
+fn read_findings(clerk: TestClient, shipment: Str) -> List<Finding> {
+  json.decode<List<Finding>>(clerk.get(shipment).json_at("discrepancies"))
+}
+
+fn kinds(clerk: TestClient, shipment: Str) -> List<Text> {
+  read_findings(clerk, shipment).map(each => "{each.discrepancy.value.kind.name}")
+}
+
+// Returns a line for each, such as "differs_from_credit on invoice: KG, not MT".
+fn findings(clerk: TestClient, shipment: Str) -> List<Text> {
+  read_findings(clerk, shipment).map(each => {
+    Discrepancy { kind, document, found, expected, .. } = each.discrepancy.value
+    place = if document is some(paper) { " on {paper.name}" } else { "" }
+    "{kind.name}{place}: {found}, not {expected}"
+  })
+}
+
+fn findings_on_lines(clerk: TestClient, shipment: Str) -> List<Finding> {
+  read_findings(clerk, shipment).filter(each => each.field().starts_with("lines."))
+}
+
+fn are_waived(clerk: TestClient, shipment: Str) -> List<Bool> {
+  read_findings(clerk, shipment).map(each => each.waiver_id is not none)
+}
+
+// ## Going behind the server
+
+// Returns how many rows it changed.
+fn run_sql(statement: Sql) -> Int {
+  with db.Pool = db.new_pool(), db.Db = test_db.of_scene() { db.execute(db.unchecked(statement)) }
+}
 
 // ## Credits
 
@@ -240,12 +279,10 @@ test "an amendment that was saved with a field twice can be accepted, and the la
       GoodsChange { code: "PEP", quantity: 60 },
       GoodsChange { code: "PEP", quantity: 90 },
     ]
-    with db.Pool = db.new_pool(), db.Db = test_db.of_scene() {
-      _ = db.execute(db.unchecked("""
-        insert into amendment (credit_id, number, changes)
-        values (1, 1, {AsText(Changes { goods })})
-        """))
-    }
+    _ = run_sql("""
+      insert into amendment (credit_id, number, changes)
+      values (1, 1, {AsText(Changes { goods })})
+      """)
 
     expect ann.post("/amendments/1/accept", notice).status() == 200
     expect ann.get(credit).json_at("terms.goods.0.quantity") == "90.000"
@@ -412,11 +449,7 @@ test "a clean set becomes late at midnight in Singapore" {
 
 // Presents the set despite whatever is wrong with it.
 fn force_presentation(clerk: TestClient, shipment: Str) -> Reply {
-  shown = clerk.get(shipment)
-  ids = List.filled_by(
-    shown.int_at("discrepancies.size"),
-    i => shown.text_at("discrepancies.{i}.id"),
-  )
+  ids = read_findings(clerk, shipment).map(each => each.id)
   clerk.post("{shipment}/present", json.object().put("despite", ids).finish())
 }
 
@@ -836,13 +869,6 @@ test "waiving a packing list's unit doesn't cover ten times as many kilos" {
   })
 }
 
-data Finding is json.Json { id: Text, field: Text = "", waiver_id: Int? = none }
-
-fn findings_on_lines(clerk: TestClient, shipment: Str) -> List<Finding> {
-  found = json.decode<List<Finding>>(clerk.get(shipment).json_at("discrepancies"))
-  found.filter(each => each.field.starts_with("lines."))
-}
-
 // Each document has this one line. The credit has no tea, and the invoice's description, price and
 // amount are wrong, so between them the cases have every discrepancy that a line can.
 fn with_only(drawn: DrawnLine) -> Documents {
@@ -873,7 +899,7 @@ test "a waiver on a line covers no other quantity, and lasts while the quantity 
         for found in findings_on_lines(ann, shipment) {
           is_covered = found.waiver_id is not none
           expect quantity == waived.quantity or not is_covered
-          if found.field is "lines.0.unit" | "lines.0.description" | "lines.0.unit_price" {
+          if found.field() is "lines.0.unit" | "lines.0.description" | "lines.0.unit_price" {
             expect is_covered == is_same
           }
         }
@@ -891,7 +917,7 @@ test "a waiver of a line's wrong amount survives a change of only its unit" {
 
     put_documents(ann, shipment, samples.with_lines([pepper(15, "KG")], [], []))
     covered = findings_on_lines(ann, shipment).filter(each => each.waiver_id is not none)
-    expect covered.map(each => each.field) == ["lines.0.amount"]
+    expect covered.map(each => each.field()) == ["lines.0.amount"]
   })
 }
 
@@ -955,17 +981,17 @@ test "a waiver from before unknown goods were described only covers a set that's
     shipment = add_shipment(ann, credit, "S1", with_box("Free samples", 0))
     unknown = `{"kind":"unknown_goods","document":"invoice","field":"lines.1.goods","goods":"X",`
       + `"expected":"goods in the credit","found":"1.000 BOX of X"}`
-    run_sql(db.unchecked("""
+    _ = run_sql("""
       insert into waiver (credit_id, shipment_id, discrepancy_id, discrepancy, notice, recorded_by)
       values (1, 1, 'b76496d352c40152', {unknown}::text::jsonb, 'fax', 1)
-      """))
-    run_sql(db.unchecked("""
+      """)
+    _ = run_sql("""
       insert into presentation
         (credit_id, shipment_id, presented_on, documents, discrepancies, recorded_by)
       select 1, 1, '2027-03-01', documents,
         jsonb_build_object('items', jsonb_build_array(discrepancy)), 1
       from shipment, waiver
-      """))
+      """)
 
     expect ann.get(shipment).text_at("verdict") == "waived"
     expect ann.post("{shipment}/reopen", "").text_at("verdict") == "discrepant"
@@ -978,19 +1004,17 @@ test "a waiver still covers what was recorded before discrepancies had units" {
   with_server(() => {
     ann = add_clerk("ann")
     shipment = add_shipment(ann, add_credit(ann), "S1", tea_documents(1_110))
-    with db.Pool = db.new_pool(), db.Db = test_db.of_scene() {
-      _ = db.execute(db.unchecked("""
-        insert into waiver (credit_id, shipment_id, discrepancy_id, discrepancy, notice, recorded_by)
-        values (1, 1, '924bf1b8438905e2', '\{"kind":"over_quantity","expected":"1","found":"2"}', 'fax', 1)
-        """))
-      _ = db.execute(db.unchecked("""
-        insert into presentation
-          (credit_id, shipment_id, presented_on, documents, discrepancies, recorded_by)
-        select 1, 1, '2027-02-26', documents,
-          jsonb_build_object('items', jsonb_build_array(discrepancy)), 1
-        from shipment, waiver
-        """))
-    }
+    _ = run_sql("""
+      insert into waiver (credit_id, shipment_id, discrepancy_id, discrepancy, notice, recorded_by)
+      values (1, 1, '924bf1b8438905e2', '\{"kind":"over_quantity","expected":"1","found":"2"}', 'fax', 1)
+      """)
+    _ = run_sql("""
+      insert into presentation
+        (credit_id, shipment_id, presented_on, documents, discrepancies, recorded_by)
+      select 1, 1, '2027-02-26', documents,
+        jsonb_build_object('items', jsonb_build_array(discrepancy)), 1
+      from shipment, waiver
+      """)
 
     expect ann.get(shipment).text_at("verdict") == "waived"
   })
@@ -1003,19 +1027,17 @@ test "a waiver from before a line's quantity was recorded only covers a set that
     shipment = add_shipment(ann, credit, "S1", pepper_documents(1, 4_100))
     price = `{"kind":"differs_from_credit","document":"invoice","field":"lines.0.unit_price",`
       + `"goods":"PEP","expected":"4000.000000","found":"4100.000000","unit":"USD per MT"}`
-    with db.Pool = db.new_pool(), db.Db = test_db.of_scene() {
-      _ = db.execute(db.unchecked("""
-        insert into waiver (credit_id, shipment_id, discrepancy_id, discrepancy, notice, recorded_by)
-        values (1, 1, '62677cc9a892a999', {price}::text::jsonb, 'fax', 1)
-        """))
-      _ = db.execute(db.unchecked("""
-        insert into presentation
-          (credit_id, shipment_id, presented_on, documents, discrepancies, recorded_by)
-        select 1, 1, '2027-03-01', documents,
-          jsonb_build_object('items', jsonb_build_array(discrepancy)), 1
-        from shipment, waiver
-        """))
-    }
+    _ = run_sql("""
+      insert into waiver (credit_id, shipment_id, discrepancy_id, discrepancy, notice, recorded_by)
+      values (1, 1, '62677cc9a892a999', {price}::text::jsonb, 'fax', 1)
+      """)
+    _ = run_sql("""
+      insert into presentation
+        (credit_id, shipment_id, presented_on, documents, discrepancies, recorded_by)
+      select 1, 1, '2027-03-01', documents,
+        jsonb_build_object('items', jsonb_build_array(discrepancy)), 1
+      from shipment, waiver
+      """)
 
     expect ann.get(shipment).text_at("verdict") == "waived"
     expect ann.post("{shipment}/reopen", "").text_at("verdict") == "discrepant"
@@ -1193,12 +1215,6 @@ fn put_certificate(clerk: TestClient, shipment: Str, code: Str, certificate: Cer
   clerk.put("{shipment}/certificates/{code}", json.encode(certificate))
 }
 
-// Says for each of the set's discrepancies whether it's waived.
-fn are_waived(clerk: TestClient, shipment: Str) -> List<Bool> {
-  found = json.decode<List<Finding>>(clerk.get(shipment).json_at("discrepancies"))
-  found.map(each => each.waiver_id is not none)
-}
-
 test "insurance that the credit doesn't require is kept unchecked, until it's deleted" {
   with_server(() => {
     ann = add_clerk("ann")
@@ -1287,10 +1303,11 @@ fn with_risks(count: Int) -> Text {
   "\"insurance\":\{\"risks\":{json.encode(List.filled_by(count, n => "Risk {n}"))}}"
 }
 
-fn with_certificates(count: Int) -> Text {
-  entries = List.filled_by(count, n => json.object().put("code", "C{n}").finish())
-  "\"certificates\":[{entries.join(",")}]"
+fn requiring(codes: [Text]) -> Text {
+  "\"certificates\":[{codes.map(code => json.object().put("code", code).finish()).join(",")}]"
 }
+
+fn with_certificates(count: Int) -> Text { requiring(List.filled_by(count, n => "C{n}")) }
 
 test "neither a credit nor an amendment takes a term that's out of range or repeats itself" {
   with_server(() => {
@@ -1326,10 +1343,6 @@ test "neither a credit nor an amendment takes a term that's out of range or repe
       expect post_amendment(ann, credit, at + 1, "\{{term}}").status() == 201
     }
   })
-}
-
-fn requiring(codes: [Text]) -> Text {
-  "\"certificates\":[{codes.map(code => json.object().put("code", code).finish()).join(",")}]"
 }
 
 test "no credit, correction or amendment can require a certificate whose code has a part of dots" {
@@ -1392,14 +1405,14 @@ test "a credit that was saved with such a code still works, and an amendment can
   certificates: List<terms.RequiredCertificate> = [terms.RequiredCertificate { code: "A/../B" }]
   with_server(() => {
     ann = add_clerk("ann")
-    run_sql(db.unchecked("""
+    _ = run_sql("""
       insert into credit (number, issuing_bank, currency, terms)
       values ('LC-1', 'ELBEDEHH', 'USD', {AsText(Terms { ..pepper_terms(), certificates })})
-      """))
-    run_sql(db.unchecked("""
+      """)
+    _ = run_sql("""
       insert into amendment (credit_id, number, changes)
       values (1, 1, {AsText(Changes { certificates })})
-      """))
+      """)
 
     shipment = add_shipment(ann, "/credits/1", "S1", pepper_documents())
     for amendment in ["/amendments/1", add_amendment(ann, "/credits/1", 2, `{"amount_change":1}`)] {
@@ -1599,14 +1612,14 @@ test "each required document is missing by itself, and is waived by itself" {
     ann = add_clerk("ann")
     credit = add_credit(ann, cif_terms())
     shipment = add_shipment(ann, credit, "S1", pepper_documents())
-    shown = ann.get(shipment)
-    expect samples.outline(json.decode<List<Discrepancy>>(shown.json_at("discrepancies"))) == [
+    missing = read_findings(ann, shipment)
+    expect samples.outline(missing.map(each => each.discrepancy.value)) == [
       "missing_document insurance",
       "missing_document certificate ORIGIN",
       "missing_document certificate INSPECTION",
     ]
 
-    _ = waive(ann, shipment, shown.text_at("discrepancies.1.id"))
+    _ = waive(ann, shipment, missing[1].id)
     expect are_waived(ann, shipment) == [false, true, false]
     put_documents(ann, shipment, cif_documents())
     expect ann.get(shipment).text_at("verdict") == "clean"
@@ -1706,15 +1719,6 @@ test "a credit's shipments are listed with their verdicts, a page at a time" {
 }
 
 // ## Units
-
-// Returns a line for each of the set's discrepancies.
-fn findings(clerk: TestClient, shipment: Str) -> List<Text> {
-  found = json.decode<List<Discrepancy>>(clerk.get(shipment).json_at("discrepancies"))
-  found.map(each => {
-    place = if each.document is some(document) { " on {document.name}" } else { "" }
-    "{each.kind.name}{place}: {each.found}, not {each.expected}"
-  })
-}
 
 fn pepper_left(clerk: TestClient, credit: Str) -> Text {
   left = clerk.get("{credit}/balance")
@@ -1877,14 +1881,12 @@ test "a presented set is counted from its documents, whatever was recorded again
       found: "15000.000 in all",
     }
 
-    with db.Pool = db.new_pool(), db.Db = test_db.of_scene() {
-      _ = db.execute(db.unchecked("""
-        insert into presentation
-          (credit_id, shipment_id, presented_on, documents, discrepancies, recorded_by)
-        select 1, id, '2027-02-26', documents, {AsText(Discrepancies { items: [excess] })}, 1
-        from shipment
-        """))
-    }
+    _ = run_sql("""
+      insert into presentation
+        (credit_id, shipment_id, presented_on, documents, discrepancies, recorded_by)
+      select 1, id, '2027-02-26', documents, {AsText(Discrepancies { items: [excess] })}, 1
+      from shipment
+      """)
 
     expect findings(ann, shipment) == ["over_quantity: 15000.000 in all, not at most 52.500"]
     expect pepper_left(ann, credit)
@@ -1901,11 +1903,6 @@ fn move(clerk: TestClient, shipment: Str, credit: Str) -> Reply {
 // Returns the paths of two credits for pepper, numbered X and Y.
 fn add_two_credits(clerk: TestClient, second: Terms = pepper_terms()) -> (Text, Text) {
   (add_credit(clerk, pepper_terms(), "X"), add_credit(clerk, second, "Y"))
-}
-
-fn kinds(clerk: TestClient, shipment: Str) -> List<Text> {
-  found = json.decode<List<Discrepancy>>(clerk.get(shipment).json_at("discrepancies"))
-  found.map(each => "{each.kind.name}")
 }
 
 fn remaining(clerk: TestClient, credit: Str) -> Text {
@@ -2103,16 +2100,12 @@ test "a waiver counts only under the credit that it was given under, and can be 
   })
 }
 
-fn run_sql(statement: sql.Statement) {
-  with db.Pool = db.new_pool(), db.Db = test_db.of_scene() { _ = db.execute(statement) }
-}
-
 // Gives the second credit this many sets with no documents.
 fn add_empty_sets(count: Int) {
-  run_sql(db.unchecked("""
+  _ = run_sql("""
     insert into shipment (credit_id, reference, documents)
     select 2, 'E' || n, '\{}' from generate_series(1, {count}::int) n
-    """))
+    """)
 }
 
 test "a set can be a credit's 500th, but not its 501st" {
@@ -2130,11 +2123,11 @@ test "a set can be a credit's 500th, but not its 501st" {
 
 // Pads the third set until all that there are take this many bytes. `{"pad": ""}` takes 11.
 fn pad_to(bytes: Int) {
-  run_sql(db.unchecked("""
+  _ = run_sql("""
     update shipment set documents = jsonb_build_object('pad', repeat('x',
       ({bytes} - 11 - (select sum(document_bytes) from shipment where id <> 3))::int))
     where id = 3
-    """))
+    """)
 }
 
 test "a set can take a credit to 8 MB, but not a byte past it" {
@@ -2355,13 +2348,11 @@ test "the database itself refuses to rewrite what has been settled" {
       "update waiver set credit_id = 2",
     ]
 
-    with db.Pool = db.new_pool(), db.Db = test_db.of_scene() {
-      expect db.execute(db.unchecked("update shipment set documents = '\{}' where id = 2")) == 1
+    expect run_sql("update shipment set documents = '\{}' where id = 2") == 1
 
-      // That code is for a broken rule, so a statement can't pass by being misspelled.
-      for statement in statements {
-        expect db.execute(db.unchecked(statement)) fails error.Error { code: "23R01", .. }
-      }
+    // That code is for a broken rule, so a statement can't pass by being misspelled.
+    for statement in statements {
+      expect run_sql(statement) fails error.Error { code: "23R01", .. }
     }
   })
 }
