@@ -30,6 +30,11 @@ with Keys, KeyChecks =
 
 fn with_server(scene: fn()) { test_db.run(main, database.Migrations.steps, scene) }
 
+// The server starts on a database that has had only its first migrations, and then the `inserts`.
+fn with_older_database(migration_count: Int, inserts: [Sql], scene: fn()) {
+  test_db.run(main, database.Migrations.steps[..migration_count], inserts: inserts, scene)
+}
+
 fn with_token(name: Str, token: Str) -> TestClient {
   as_user(name).with_header("authorization", "Bearer {token}")
 }
@@ -124,9 +129,24 @@ test "no route says that it has ended ADMIN_TOKEN, which only its setting can do
   })
 }
 
+// How many migrations there were before a set could move, when waivers and presentations named no
+// credit.
+const before_moves = 19
+
+fn insert_credit(asked: Terms) -> Sql {
+  """
+    insert into credit (number, issuing_bank, currency, terms)
+    values ('LC-1', 'ELBEDEHH', 'USD', {AsText(asked)})
+    """
+}
+
+fn insert_shipment(set: Documents) -> Sql {
+  "insert into shipment (credit_id, reference, documents) values (1, 'S1', {AsText(set)})"
+}
+
 test "a token that an earlier version stored for the first admin is ended" {
   inserts: List<Sql> = ["update account set token_hash = sha256('old') where id = 1"]
-  test_db.run(main, database.Migrations.steps[..17], inserts: inserts, () => {
+  with_older_database(17, inserts, () => {
     expect test_db.rows("select id from account where token_hash is not null").is_empty()
   })
 }
@@ -561,14 +581,8 @@ test "a set is taken on just those days that aren't before any of its own presen
 
 test "a set that an earlier version let go back in time is held to its latest day" {
   inserts: List<Sql> = [
-    """
-      insert into credit (number, issuing_bank, currency, terms)
-      values ('LC-1', 'ELBEDEHH', 'USD', {AsText(pepper_terms())})
-      """,
-    """
-      insert into shipment (credit_id, reference, documents)
-      values (1, 'S1', {AsText(pepper_documents(shipped: "02-01"))})
-      """,
+    insert_credit(pepper_terms()),
+    insert_shipment(pepper_documents(shipped: "02-01")),
     """
       insert into presentation
         (shipment_id, presented_on, documents, discrepancies, recorded_by, returned_at)
@@ -577,7 +591,7 @@ test "a set that an earlier version let go back in time is held to its latest da
       """,
   ]
 
-  test_db.run(main, database.Migrations.steps[..18], inserts: inserts, () => {
+  with_older_database(18, inserts, () => {
     expect refusal(present_on(admin(), "/shipments/1", "02-19")) == "409 before_last_presentation"
     expect present_on(admin(), "/shipments/1", "02-20").status() == 200
   })
@@ -609,20 +623,15 @@ test "presentations that an earlier version recorded stay under their sets' cred
     "update shipment set canceled_at = now() where id = 2",
   ]
 
-  test_db.run(
-    main,
-    database.Migrations.steps[..19],
-    inserts: two_old_sets() + presentations,
-    () => {
-      for (credit, shipment_id) in [(1, 2), (2, 1)] {
-        listed = admin().get("/credits/{credit}/presentations")
-        expect listed.int_at("items.size") == 1
-        expect listed.int_at("items.0.shipment_id") == shipment_id
-      }
+  with_older_database(before_moves, two_old_sets() + presentations, () => {
+    for (credit, shipment_id) in [(1, 2), (2, 1)] {
+      listed = admin().get("/credits/{credit}/presentations")
+      expect listed.int_at("items.size") == 1
+      expect listed.int_at("items.0.shipment_id") == shipment_id
+    }
 
-      expect admin().post("/shipments/1/reopen", "").status() == 200
-    },
-  )
+    expect admin().post("/shipments/1/reopen", "").status() == 200
+  })
 }
 
 test "no presented set is in a currency or a unit that can't be counted" {
@@ -974,74 +983,60 @@ test "goods that the credit lacks are shown with all that the invoice says of th
   })
 }
 
-test "a waiver from before unknown goods were described only covers a set that's with the bank" {
-  with_server(() => {
-    ann = add_clerk("ann")
-    credit = add_credit(ann, unpacked_terms())
-    shipment = add_shipment(ann, credit, "S1", with_box("Free samples", 0))
-    unknown = `{"kind":"unknown_goods","document":"invoice","field":"lines.1.goods","goods":"X",`
-      + `"expected":"goods in the credit","found":"1.000 BOX of X"}`
-    _ = run_sql("""
-      insert into waiver (credit_id, shipment_id, discrepancy_id, discrepancy, notice, recorded_by)
-      values (1, 1, 'b76496d352c40152', {unknown}::text::jsonb, 'fax', 1)
-      """)
-    _ = run_sql("""
-      insert into presentation
-        (credit_id, shipment_id, presented_on, documents, discrepancies, recorded_by)
-      select 1, 1, '2027-03-01', documents,
+// The first set is with the bank, and has one discrepancy, which is waived. An earlier version
+// wrote that discrepancy's JSON, and gave it this id.
+fn with_old_waiver(asked: Terms, set: Documents, id: Str, discrepancy: Str, scene: fn()) {
+  inserts: List<Sql> = [
+    insert_credit(asked),
+    insert_shipment(set),
+    """
+      insert into waiver (shipment_id, discrepancy_id, discrepancy, notice, recorded_by)
+      values (1, {id}, {discrepancy}::text::jsonb, 'fax', 1)
+      """,
+    """
+      insert into presentation (shipment_id, presented_on, documents, discrepancies, recorded_by)
+      select 1, '2027-02-26', documents,
         jsonb_build_object('items', jsonb_build_array(discrepancy)), 1
       from shipment, waiver
-      """)
+      """,
+  ]
 
-    expect ann.get(shipment).text_at("verdict") == "waived"
-    expect ann.post("{shipment}/reopen", "").text_at("verdict") == "discrepant"
-    expect waive_first(ann, shipment).status() == 201
-    expect ann.get(shipment).text_at("verdict") == "waived"
-  })
+  with_older_database(before_moves, inserts, scene)
+}
+
+fn expect_waived_until_reopened() {
+  expect admin().get("/shipments/1").text_at("verdict") == "waived"
+  expect admin().post("/shipments/1/reopen", "").text_at("verdict") == "discrepant"
+  expect waive_first(admin(), "/shipments/1").status() == 201
+  expect admin().get("/shipments/1").text_at("verdict") == "waived"
 }
 
 test "a waiver still covers what was recorded before discrepancies had units" {
-  with_server(() => {
-    ann = add_clerk("ann")
-    shipment = add_shipment(ann, add_credit(ann), "S1", tea_documents(1_110))
-    _ = run_sql("""
-      insert into waiver (credit_id, shipment_id, discrepancy_id, discrepancy, notice, recorded_by)
-      values (1, 1, '924bf1b8438905e2', '\{"kind":"over_quantity","expected":"1","found":"2"}', 'fax', 1)
-      """)
-    _ = run_sql("""
-      insert into presentation
-        (credit_id, shipment_id, presented_on, documents, discrepancies, recorded_by)
-      select 1, 1, '2027-02-26', documents,
-        jsonb_build_object('items', jsonb_build_array(discrepancy)), 1
-      from shipment, waiver
-      """)
-
-    expect ann.get(shipment).text_at("verdict") == "waived"
+  excess = `{"kind":"over_quantity","expected":"1","found":"2"}`
+  with_old_waiver(tea_terms(), tea_documents(1_110), "924bf1b8438905e2", excess, () => {
+    expect admin().get("/shipments/1").text_at("verdict") == "waived"
   })
 }
 
 test "a waiver from before a line's quantity was recorded only covers a set that's with the bank" {
-  with_server(() => {
-    ann = add_clerk("ann")
-    credit = add_credit(ann, pepper_terms())
-    shipment = add_shipment(ann, credit, "S1", pepper_documents(1, 4_100))
-    price = `{"kind":"differs_from_credit","document":"invoice","field":"lines.0.unit_price",`
-      + `"goods":"PEP","expected":"4000.000000","found":"4100.000000","unit":"USD per MT"}`
-    _ = run_sql("""
-      insert into waiver (credit_id, shipment_id, discrepancy_id, discrepancy, notice, recorded_by)
-      values (1, 1, '62677cc9a892a999', {price}::text::jsonb, 'fax', 1)
-      """)
-    _ = run_sql("""
-      insert into presentation
-        (credit_id, shipment_id, presented_on, documents, discrepancies, recorded_by)
-      select 1, 1, '2027-03-01', documents,
-        jsonb_build_object('items', jsonb_build_array(discrepancy)), 1
-      from shipment, waiver
-      """)
+  price = `{"kind":"differs_from_credit","document":"invoice","field":"lines.0.unit_price",`
+    + `"goods":"PEP","expected":"4000.000000","found":"4100.000000","unit":"USD per MT"}`
+  set = pepper_documents(1, 4_100)
+  with_old_waiver(pepper_terms(), set, "62677cc9a892a999", price, expect_waived_until_reopened)
+}
 
-    expect ann.get(shipment).text_at("verdict") == "waived"
-    expect ann.post("{shipment}/reopen", "").text_at("verdict") == "discrepant"
-  })
+test "a waiver from before a policy's amount was recorded only covers a set that's with the bank" {
+  currency = `{"kind":"differs_from_credit","document":"insurance","field":"currency",`
+    + `"expected":"USD","found":"EUR"}`
+  set = insured_in_euros(60_000)
+  with_old_waiver(insured_terms(), set, "4a244f5a75cf77a5", currency, expect_waived_until_reopened)
+}
+
+test "a waiver from before unknown goods were described only covers a set that's with the bank" {
+  unknown = `{"kind":"unknown_goods","document":"invoice","field":"lines.1.goods","goods":"X",`
+    + `"expected":"goods in the credit","found":"1.000 BOX of X"}`
+  set = with_box("Free samples", 0)
+  with_old_waiver(unpacked_terms(), set, "b76496d352c40152", unknown, expect_waived_until_reopened)
 }
 
 test "a waiver that an earlier version saved still counts, under its set's credit" {
@@ -1060,7 +1055,7 @@ test "a waiver that an earlier version saved still counts, under its set's credi
       """,
   ]
 
-  test_db.run(main, database.Migrations.steps[..19], inserts: two_old_sets() + waivers, () => {
+  with_older_database(before_moves, two_old_sets() + waivers, () => {
     for (credit_id, shipment) in [(1, "/shipments/2"), (2, "/shipments/1")] {
       expect admin().get(shipment).text_at("verdict") == "waived"
       expect admin().get("{shipment}/waivers").int_at("items.0.credit_id") == credit_id
@@ -1405,10 +1400,7 @@ test "a credit that was saved with such a code still works, and an amendment can
   certificates: List<terms.RequiredCertificate> = [terms.RequiredCertificate { code: "A/../B" }]
   with_server(() => {
     ann = add_clerk("ann")
-    _ = run_sql("""
-      insert into credit (number, issuing_bank, currency, terms)
-      values ('LC-1', 'ELBEDEHH', 'USD', {AsText(Terms { ..pepper_terms(), certificates })})
-      """)
+    _ = run_sql(insert_credit(Terms { ..pepper_terms(), certificates }))
     _ = run_sql("""
       insert into amendment (credit_id, number, changes)
       values (1, 1, {AsText(Changes { certificates })})
@@ -1513,38 +1505,6 @@ test "waiving a policy for 60,000 euros doesn't cover 1,000, and outlasts anothe
       expect are_waived(ann, shipment) == [false]
       expect refusal(ann.post("{shipment}/present", `{}`)) == "409 discrepant"
     }
-  })
-}
-
-test "a waiver from before a policy's amount was recorded only covers a set that's with the bank" {
-  currency = `{"kind":"differs_from_credit","document":"insurance","field":"currency",`
-    + `"expected":"USD","found":"EUR"}`
-  inserts: List<Sql> = [
-    """
-      insert into credit (number, issuing_bank, currency, terms)
-      values ('LC-1', 'ELBEDEHH', 'USD', {AsText(insured_terms())})
-      """,
-    """
-      insert into shipment (credit_id, reference, documents)
-      values (1, 'S1', {AsText(insured_in_euros(60_000))})
-      """,
-    """
-      insert into waiver (shipment_id, discrepancy_id, discrepancy, notice, recorded_by)
-      values (1, '4a244f5a75cf77a5', {currency}::text::jsonb, 'fax', 1)
-      """,
-    """
-      insert into presentation (shipment_id, presented_on, documents, discrepancies, recorded_by)
-      select 1, '2027-02-26', documents,
-        jsonb_build_object('items', jsonb_build_array(discrepancy)), 1
-      from shipment, waiver
-      """,
-  ]
-
-  test_db.run(main, database.Migrations.steps[..19], inserts: inserts, () => {
-    expect admin().get("/shipments/1").text_at("verdict") == "waived"
-    expect admin().post("/shipments/1/reopen", "").text_at("verdict") == "discrepant"
-    expect waive_first(admin(), "/shipments/1").status() == 201
-    expect admin().get("/shipments/1").text_at("verdict") == "waived"
   })
 }
 
