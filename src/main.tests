@@ -1,106 +1,41 @@
-// These tests run the real server beside an empty database, on a simulated network and clock. The
-// clock starts on 2027-03-01, at 17:00 in Singapore.
+// Runs the real server beside an empty database, on a simulated network and clock, for the tests
+// in scenes/. The clock starts on 2027-03-01, at 17:00 in Singapore.
 import error
-import format { Flat }
 import json { AsText }
-import keys { FakeKeys }
 import sql
 import tasks
 import server/access_test { Customer }
 import server/db { Schema }
-import server/scenarios { Reply, TestClient, anonymous, as_user, kill, start, wait }
+import server/scenarios { TestClient, anonymous, kill, start }
 import server/test_db
 import ./amendments { Changes, GoodsChange }
 import ./discrepancies { Discrepancies, Discrepancy }
 import ./documents { Certificate, Documents, InsuranceDocument, InvoiceLine, Line }
 import ./samples {
-  DrawnLine, Spelling, pepper_by_lines, cif_documents, cif_terms, numbered, on, origin, pepper,
-  pepper_documents, pepper_terms, policy, tea_documents, tea_invoice, tea_terms,
+  DrawnLine, Spelling, by_instalments, cif_documents, cif_terms, in_halves, insured_in_euros,
+  insured_terms, numbered, on, origin, packed_in_kilos, pepper, pepper_by_lines, pepper_documents,
+  pepper_terms, policy, tea_documents, tea_invoice, tea_terms, unpacked_terms, with_box,
 }
-import ./terms { RequiredInsurance, Terms, Window }
-import ./values { Amount, Code, Name, Quantity, UnitPrice }
+import ./terms { RequiredCertificate, Terms, Window }
+import ./values { Amount, Code, Quantity }
+import ./scenes/steps {
+  add_account, add_amendment, add_clerk, add_credit, add_on_first_bill, add_shipment,
+  add_two_credits, admin, are_waived, credit_body, document_bodies, findings, findings_on_lines,
+  force_presentation, kinds, move, notice, pepper_left, post_amendment, present_on, put_certificate,
+  put_documents, put_exactly, put_insurance, read_findings, refusal, run_sql, skip, start_shipment,
+  waive, waive_first, with_token,
+}
 
-with scenarios
+with main
 
-const admin_token: Str = "the admin's token for tests"
-
-// The test database accepts any client, so its password is empty.
-with Keys, KeyChecks =
-  FakeKeys.with_keys([("DATABASE_URL", "".bytes), ("ADMIN_TOKEN", admin_token.bytes)])
-
-fn with_server(scene: fn()) { test_db.run(main, database.Migrations.steps, scene) }
+pub fn with_server(scene: fn()) { test_db.run(main, database.Migrations.steps, scene) }
 
 // The server starts on a database that has had only its first migrations, and then the `inserts`.
-fn with_older_database(migration_count: Int, inserts: [Sql], scene: fn()) {
+pub fn with_older_database(migration_count: Int, inserts: [Sql], scene: fn()) {
   test_db.run(main, database.Migrations.steps[..migration_count], inserts: inserts, scene)
 }
 
-fn with_token(name: Str, token: Str) -> TestClient {
-  as_user(name).with_header("authorization", "Bearer {token}")
-}
-
-fn admin() -> TestClient { with_token("admin", admin_token) }
-
-fn add_account(name: Str) -> Int {
-  body = json.object().text("name", name).text("role", "clerk").finish()
-  admin().post("/accounts", body).int_at("id")
-}
-
-fn add_clerk(name: Str) -> TestClient {
-  with_token(name, admin().post("/accounts/{add_account(name)}/token", "").text_at("token"))
-}
-
-// Returns a reply's status and its error's code, as in "409 already_entered".
-fn refusal(reply: Reply) -> Text { "{reply.status()} {reply.text_at("code")}" }
-
-// ## Reading a set's discrepancies
-
-data Finding is json.Json { id: Text, discrepancy: Flat<Discrepancy>, waiver_id: Int? }
-
-fn Finding.field(self) -> Text { @discrepancy.value.field else "" }
-
-fn read_findings(clerk: TestClient, shipment: Str) -> List<Finding> {
-  json.decode<List<Finding>>(clerk.get(shipment).json_at("discrepancies"))
-}
-
-fn kinds(clerk: TestClient, shipment: Str) -> List<Text> {
-  read_findings(clerk, shipment).map(each => "{each.discrepancy.value.kind.name}")
-}
-
-// Returns a line for each, such as "differs_from_credit on invoice: KG, not MT".
-fn findings(clerk: TestClient, shipment: Str) -> List<Text> {
-  read_findings(clerk, shipment).map(each => {
-    Discrepancy { kind, document, found, expected, .. } = each.discrepancy.value
-    place = if document is some(paper) { " on {paper.name}" } else { "" }
-    "{kind.name}{place}: {found}, not {expected}"
-  })
-}
-
-fn findings_on_lines(clerk: TestClient, shipment: Str) -> List<Finding> {
-  read_findings(clerk, shipment).filter(each => each.field().starts_with("lines."))
-}
-
-fn are_waived(clerk: TestClient, shipment: Str) -> List<Bool> {
-  read_findings(clerk, shipment).map(each => each.waiver_id is not none)
-}
-
-// ## Going behind the server
-
-// Returns how many rows it changed.
-fn run_sql(statement: Sql) -> Int {
-  with db.Pool = db.new_pool(), db.Db = test_db.of_scene() { db.execute(db.unchecked(statement)) }
-}
-
 // ## Credits
-
-fn credit_body(asked: Terms = tea_terms(), number: Str = "LC-1") -> Text {
-  json.object()
-    .put("number", number)
-    .put("issuing_bank", "ELBEDEHH")
-    .put("currency", "USD")
-    .put("terms", asked)
-    .finish()
-}
 
 test "only admins hand out tokens, and a new token ends the last one" {
   with_server(() => {
@@ -204,11 +139,6 @@ test "a credit is entered once, and only with terms that make sense" {
   })
 }
 
-// Returns the new credit's path.
-fn add_credit(clerk: TestClient, asked: Terms = tea_terms(), number: Str = "LC-1") -> Text {
-  "/credits/{clerk.post("/credits", credit_body(asked, number)).int_at("id")}"
-}
-
 test "every clerk can find and read a credit, even after a restart" {
   with_server(() => {
     (ann, bo) = (add_clerk("ann"), add_clerk("bo"))
@@ -225,17 +155,6 @@ test "every clerk can find and read a credit, even after a restart" {
 }
 
 // ## Amendments
-
-const notice: Str = `{"notice":"Mr Tan's email"}`
-
-fn post_amendment(clerk: TestClient, credit: Str, number: Int, changes: Str) -> Reply {
-  clerk.post("{credit}/amendments", "\{\"number\":{number},\"changes\":{changes}}")
-}
-
-// Returns the new amendment's path.
-fn add_amendment(clerk: TestClient, credit: Str, number: Int, changes: Str) -> Text {
-  "/amendments/{post_amendment(clerk, credit, number, changes).int_at("id")}"
-}
 
 test "an amendment changes nothing until all of it is accepted" {
   with_server(() => {
@@ -370,44 +289,6 @@ test "of two amendments that contradict each other, only one is accepted, even a
 
 // ## Shipments
 
-fn start_shipment(clerk: TestClient, credit: Str, reference: Str) -> Reply {
-  clerk.post("{credit}/shipments", json.object().put("reference", reference).finish())
-}
-
-// Returns the new shipment's path.
-fn add_shipment(clerk: TestClient, credit: Str, reference: Str, set: Documents) -> Text {
-  path = "/shipments/{start_shipment(clerk, credit, reference).int_at("id")}"
-  put_documents(clerk, path, set)
-  path
-}
-
-// Gives the documents numbers of their own, such as INV-1 and BL-1 for the first shipment.
-fn put_documents(clerk: TestClient, shipment: Str, set: Documents) {
-  id = shipment.trim_prefix("/shipments/")
-  var own = numbered(set, "INV-{id}", "BL-{id}")
-  if edit own.insurance is some(cover) { cover.number = "MC-{id}" }
-  put_exactly(clerk, shipment, own)
-}
-
-fn put_exactly(clerk: TestClient, shipment: Str, set: Documents) {
-  for (name, body) in document_bodies(set) {
-    expect clerk.put("{shipment}/{name}", body).status() == 200
-  }
-}
-
-fn document_bodies(set: Documents) -> List<(Text, Text)> {
-  var bodies = List<(Text, Text)>()
-  if set.invoice is some(invoice) { bodies.push(("invoice", json.encode(invoice))) }
-  if set.packing_list is some(list) { bodies.push(("packing-list", json.encode(list))) }
-  if set.transport_document is some(bill) { bodies.push(("transport-document", json.encode(bill))) }
-  if set.insurance is some(cover) { bodies.push(("insurance", json.encode(cover))) }
-  for code, certificate in set.certificates {
-    bodies.push(("certificates/{code}", json.encode(certificate)))
-  }
-
-  bodies
-}
-
 test "documents that several clerks enter at once are all kept" {
   with_server(() => {
     clerks = [add_clerk("ann"), add_clerk("bo"), add_clerk("cy")]
@@ -446,13 +327,6 @@ test "documents are checked against an amendment only once it's accepted" {
   })
 }
 
-// Time passes quickest while the server is off.
-fn skip(time: Duration) {
-  kill()
-  wait(time)
-  start([])
-}
-
 test "a clean set becomes late at midnight in Singapore" {
   with_server(() => {
     ann = add_clerk("ann")
@@ -466,12 +340,6 @@ test "a clean set becomes late at midnight in Singapore" {
 }
 
 // ## Presenting
-
-// Presents the set despite whatever is wrong with it.
-fn force_presentation(clerk: TestClient, shipment: Str) -> Reply {
-  ids = read_findings(clerk, shipment).map(each => each.id)
-  clerk.post("{shipment}/present", json.object().put("despite", ids).finish())
-}
 
 test "a presented set can't be changed, and keeps its verdict through time and amendments" {
   with_server(() => {
@@ -520,10 +388,6 @@ test "a set is judged for the day that it reached the bank, which can't be in th
     expect refusal(ann.post(path, `{"presented_on":"2027-03-02"}`)) == "400 future_date"
     expect ann.post(path, `{"presented_on":"2027-02-26"}`).text_at("verdict") == "clean"
   })
-}
-
-fn present_on(clerk: TestClient, shipment: Str, day: Str) -> Reply {
-  clerk.post("{shipment}/present", json.object().put("presented_on", on(day)).finish())
 }
 
 test "a late set that comes back can't be recorded again as on time" {
@@ -780,15 +644,6 @@ test "a mistyped credit can be corrected, until a set is presented or an amendme
 
 // ## Waivers
 
-fn waive(clerk: TestClient, shipment: Str, discrepancy_id: Str) -> Reply {
-  body = json.object().put("discrepancy_id", discrepancy_id).put("notice", "Hansa's fax").finish()
-  clerk.post("{shipment}/waivers", body)
-}
-
-fn waive_first(clerk: TestClient, shipment: Str) -> Reply {
-  waive(clerk, shipment, clerk.get(shipment).text_at("discrepancies.0.id"))
-}
-
 test "a waiver doesn't cover the same discrepancy on another shipment" {
   with_server(() => {
     ann = add_clerk("ann")
@@ -930,26 +785,6 @@ test "a waiver of a line's wrong amount survives a change of only its unit" {
   })
 }
 
-fn unpacked_terms() -> Terms { Terms { ..pepper_terms(), requires_packing_list: false } }
-
-// It has no packing list, and its invoice has a second line, for one box that the credit lacks.
-fn with_box(description: Name, price: Amount) -> Documents {
-  var set = Documents { ..pepper_documents(), packing_list: none }
-  if edit set.invoice is some(invoice) {
-    invoice.total += price
-    invoice.lines.push(InvoiceLine {
-      goods: "X",
-      description,
-      quantity: 1,
-      unit: "BOX",
-      unit_price: UnitPrice.units(price.units * 1_000),
-      amount: price,
-    })
-  }
-
-  set
-}
-
 test "waiving a box of free samples doesn't cover a machine, or samples at a price" {
   with_server(() => {
     ann = add_clerk("ann")
@@ -1076,23 +911,6 @@ test "the buyer may waive after the set has gone, one discrepancy at a time" {
   })
 }
 
-// Each window has an instalment of pepper.
-fn by_instalments(
-  instalments: [(Window, Quantity)],
-  allows_partial_shipments: Bool = false,
-) -> Terms {
-  windows = instalments.map(((window, tonnes)) => {
-    Window { ..copy window, instalment: Map.of_pairs([("PEP", tonnes)]) }
-  })
-
-  Terms { ..pepper_terms(), windows, allows_partial_shipments }
-}
-
-fn in_halves(allows_partial_shipments: Bool) -> Terms {
-  (first, second) = (samples.window("02-19", "03-06"), samples.window("03-31", "04-30"))
-  by_instalments([(first, 25), (second, 25)], allows_partial_shipments)
-}
-
 fn a_day_early(tonnes: Quantity) -> Documents { pepper_documents(tonnes, shipped: "02-18") }
 
 test "waiving a day early doesn't cover a part of an instalment, or twice as much" {
@@ -1144,13 +962,6 @@ test "a set between two windows is held to the nearer or the earlier, and makes 
 
 // ## Repeated documents
 
-// Enters 15 tonnes with the bill of lading BL-1, and returns the new shipment's path.
-fn add_on_first_bill(clerk: TestClient, credit: Str, reference: Str, invoice_number: Name) -> Text {
-  shipment = add_shipment(clerk, credit, reference, Documents {})
-  put_exactly(clerk, shipment, numbered(pepper_documents(), invoice_number, "BL-1"))
-  shipment
-}
-
 test "of two sets with the same papers, the one that's counted later isn't clean" {
   with_server(() => {
     ann = add_clerk("ann")
@@ -1201,14 +1012,6 @@ test "when clerks enter and present the same papers at once, only one set goes" 
 }
 
 // ## Insurance and certificates
-
-fn put_insurance(clerk: TestClient, shipment: Str, cover: InsuranceDocument) -> Reply {
-  clerk.put("{shipment}/insurance", json.encode(cover))
-}
-
-fn put_certificate(clerk: TestClient, shipment: Str, code: Str, certificate: Certificate) -> Reply {
-  clerk.put("{shipment}/certificates/{code}", json.encode(certificate))
-}
 
 test "insurance that the credit doesn't require is kept unchecked, until it's deleted" {
   with_server(() => {
@@ -1397,7 +1200,7 @@ test "a certificate can be required just when it can be entered" {
 }
 
 test "a credit that was saved with such a code still works, and an amendment can drop it" {
-  certificates: List<terms.RequiredCertificate> = [terms.RequiredCertificate { code: "A/../B" }]
+  certificates: List<RequiredCertificate> = [RequiredCertificate { code: "A/../B" }]
   with_server(() => {
     ann = add_clerk("ann")
     _ = run_sql(insert_credit(Terms { ..pepper_terms(), certificates }))
@@ -1474,13 +1277,6 @@ test "a policy in euros is one discrepancy, and can be presented despite it" {
     expect refusal(ann.post("{shipment}/present", `{}`)) == "409 discrepant"
     expect force_presentation(ann, shipment).text_at("presented_on") == "2027-03-01"
   })
-}
-
-fn insured_terms() -> Terms { Terms { ..pepper_terms(), insurance: RequiredInsurance {} } }
-
-fn insured_in_euros(amount: Amount) -> Documents {
-  insurance = InsuranceDocument { ..policy(amount), currency: "EUR" }
-  Documents { ..pepper_documents(), insurance }
 }
 
 test "waiving a policy for 60,000 euros doesn't cover 1,000, and outlasts another correction" {
@@ -1680,15 +1476,6 @@ test "a credit's shipments are listed with their verdicts, a page at a time" {
 
 // ## Units
 
-fn pepper_left(clerk: TestClient, credit: Str) -> Text {
-  left = clerk.get("{credit}/balance")
-  ["presented", "open", "remaining", "can_ship"]
-    .map(name => "{left.json_at("goods.0.{name}")} {name}")
-    .join(", ")
-}
-
-fn packed_in_kilos() -> Documents { pepper_by_lines(pepper(15, "MT"), [pepper(15_000, "KG")]) }
-
 test "a packing list in kilos is one discrepancy, and leaves the rest of the tonnes to ship" {
   with_server(() => {
     ann = add_clerk("ann")
@@ -1856,15 +1643,6 @@ test "a presented set is counted from its documents, whatever was recorded again
 
 // ## Moving a set
 
-fn move(clerk: TestClient, shipment: Str, credit: Str) -> Reply {
-  clerk.post("{shipment}/move", "\{\"credit_id\":{credit.trim_prefix("/credits/")}}")
-}
-
-// Returns the paths of two credits for pepper, numbered X and Y.
-fn add_two_credits(clerk: TestClient, second: Terms = pepper_terms()) -> (Text, Text) {
-  (add_credit(clerk, pepper_terms(), "X"), add_credit(clerk, second, "Y"))
-}
-
 fn remaining(clerk: TestClient, credit: Str) -> Text {
   left = clerk.get("{credit}/balance")
   "{left.json_at("goods.0.remaining")} in goods, {left.json_at("value.remaining")} in value"
@@ -1909,10 +1687,7 @@ test "a moved set keeps its id, reference and documents, and counts only under i
 test "a moved set is checked against its new credit's number, insurance and certificates" {
   with_server(() => {
     ann = add_clerk("ann")
-    asked = Terms {
-      ..insured_terms(),
-      certificates: [terms.RequiredCertificate { code: "ORIGIN" }],
-    }
+    asked = Terms { ..insured_terms(), certificates: [RequiredCertificate { code: "ORIGIN" }] }
 
     (x, y) = add_two_credits(ann, asked)
     certificates = Map.of_pairs([(Code("ORIGIN"), origin())])
@@ -2346,8 +2121,8 @@ test "a set that's changed as it's presented goes as it was checked, or not at a
 
 // ## Against a plain model
 // A proof can't see which rows a statement reads or changes, so this follows two credits through
-// whatever the clerks might do. The model knows of three discrepancies: a typo, an excess of tea,
-// and a repeated document.
+// whatever the clerks might do. A plain model says what they should be shown. It knows of three
+// discrepancies: a typo, an excess of tea, and a repeated document.
 
 type Slot = Int where 0 <= it < 4
 type Load = Int where 1 <= it <= 4    // In units of 200 kg.

@@ -218,6 +218,52 @@ pub fn pepper_by_lines(
   }
 }
 
+pub fn packed_in_kilos() -> Documents { pepper_by_lines(pepper(15, "MT"), [pepper(15_000, "KG")]) }
+
+pub fn unpacked_terms() -> Terms { Terms { ..pepper_terms(), requires_packing_list: false } }
+
+// It has no packing list, and its invoice has a second line, for one box that the credit lacks.
+pub fn with_box(description: Name, price: Amount) -> Documents {
+  var set = Documents { ..pepper_documents(), packing_list: none }
+  if edit set.invoice is some(invoice) {
+    invoice.total += price
+    invoice.lines.push(InvoiceLine {
+      goods: "X",
+      description,
+      quantity: 1,
+      unit: "BOX",
+      unit_price: UnitPrice.units(price.units * 1_000),
+      amount: price,
+    })
+  }
+
+  set
+}
+
+// Each window has an instalment of pepper.
+pub fn by_instalments(
+  instalments: [(Window, Quantity)],
+  allows_partial_shipments: Bool = false,
+) -> Terms {
+  windows = instalments.map(((days, tonnes)) => {
+    Window { ..copy days, instalment: Map.of_pairs([("PEP", tonnes)]) }
+  })
+
+  Terms { ..pepper_terms(), windows, allows_partial_shipments }
+}
+
+pub fn in_halves(allows_partial_shipments: Bool) -> Terms {
+  (first, second) = (window("02-19", "03-06"), window("03-31", "04-30"))
+  by_instalments([(first, 25), (second, 25)], allows_partial_shipments)
+}
+
+pub fn insured_terms() -> Terms { Terms { ..pepper_terms(), insurance: RequiredInsurance {} } }
+
+pub fn insured_in_euros(amount: Amount) -> Documents {
+  insurance = InsuranceDocument { ..policy(amount), currency: "EUR" }
+  Documents { ..pepper_documents(), insurance }
+}
+
 // The credit for pepper, with insurance and two certificates.
 pub fn cif_terms() -> Terms {
   risks: List<Name> = ["Institute Cargo Clauses (A)", "Institute War Clauses"]
