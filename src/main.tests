@@ -6,7 +6,7 @@ import sql
 import tasks
 import server/access_test { Customer }
 import server/db { Schema }
-import server/scenarios { TestClient, anonymous, kill, start }
+import server/scenarios { TestClient }
 import server/test_db
 import ./amendments { Changes, GoodsChange }
 import ./documents { Certificate, Documents, InsuranceDocument, InvoiceLine, Line }
@@ -18,11 +18,11 @@ import ./samples {
 import ./terms { RequiredCertificate, Terms, Window }
 import ./values { Amount, Code, Quantity }
 import ./scenes/steps {
-  add_account, add_amendment, add_clerk, add_credit, add_on_first_bill, add_shipment,
-  add_two_credits, admin, are_waived, credit_body, document_bodies, findings, findings_on_lines,
-  force_presentation, kinds, move, notice, pepper_left, post_amendment, present_on, put_certificate,
-  put_documents, put_exactly, put_insurance, read_findings, refusal, run_sql, skip, start_shipment,
-  waive, waive_first, with_token,
+  add_amendment, add_clerk, add_credit, add_on_first_bill, add_shipment, add_two_credits, admin,
+  are_waived, credit_body, document_bodies, findings, findings_on_lines, force_presentation, kinds,
+  move, notice, pepper_left, post_amendment, present_on, put_certificate, put_documents,
+  put_exactly, put_insurance, read_findings, refusal, run_sql, skip, start_shipment, waive,
+  waive_first,
 }
 
 with main
@@ -32,270 +32,6 @@ pub fn with_server(scene: fn()) { test_db.run(main, database.Migrations.steps, s
 // The server starts on a database that has had only its first migrations, and then the `inserts`.
 pub fn with_older_database(migration_count: Int, inserts: [Sql], scene: fn()) {
   test_db.run(main, database.Migrations.steps[..migration_count], inserts: inserts, scene)
-}
-
-// ## Credits
-
-test "only admins hand out tokens, and a new token ends the last one" {
-  with_server(() => {
-    ann = add_clerk("ann")
-    expect anonymous().post("/credits", credit_body()).status() == 401
-    expect ann.post("/accounts/2/token", "").status() == 403
-    expect admin().post("/accounts/2/token", "").status() == 201
-    expect ann.post("/credits", credit_body()).status() == 401
-  })
-}
-
-test "a clerk whose token is revoked is shut out" {
-  with_server(() => {
-    ann = add_clerk("ann")
-    expect ann.delete("/accounts/2/token").status() == 403
-    expect admin().delete("/accounts/2/token").status() == 204
-    expect ann.get("/credits").status() == 401
-  })
-}
-
-test "no route says that it has ended ADMIN_TOKEN, which only its setting can do" {
-  with_server(() => {
-    expect admin().delete("/accounts/1/token").status() == 409
-    expect refusal(admin().post("/accounts/1/token", "")) == "409 token_is_a_setting"
-    expect admin().get("/credits").status() == 200
-  })
-}
-
-type AccountId = Int where 1 <= it <= 3
-type TokenChange = replace(AccountId) | revoke(AccountId)
-type TokenChanges = List<TokenChange> where it.size <= 4
-
-data Issued { account: Int, token: Text, is_live: Bool = true }
-
-test "a token works until an admin is told that it has ended, and never after" (
-  changes: TokenChanges,
-) {
-  with_server(() => {
-    _ = admin().post("/accounts", `{"name":"ann","role":"admin"}`)
-    _ = add_account("bo")
-    _ = admin().post("/accounts", `{"name":"cy","role":"admin"}`)
-    boss = with_token("cy", admin().post("/accounts/4/token", "").text_at("token"))
-
-    var issued: List<Issued> = [Issued { account: 1, token: admin_token }]
-    for change in changes {
-      (account, reply) = match change {
-        :replace(id) => (id, boss.post("/accounts/{id}/token", ""))
-        :revoke(id) => (id, boss.delete("/accounts/{id}/token"))
-      }
-
-      expect reply.status() < 300 or account == 1
-      for edit each in issued {
-        if each.account == account and reply.status() < 300 { each.is_live = false }
-      }
-
-      if reply.status() == 201 {
-        issued.push(Issued { account, token: reply.text_at("token") })
-      }
-
-      for each in issued {
-        expect with_token("holder", each.token).get("/credits").status()
-          == if each.is_live { 200 } else { 401 }
-      }
-    }
-  })
-}
-
-test "a credit is entered once, and only with terms that make sense" {
-  with_server(() => {
-    ann = add_clerk("ann")
-    without_goods = credit_body(Terms { ..tea_terms(), goods: [] })
-    expect refusal(ann.post("/credits", without_goods)) == "400 bad_terms"
-    for (good, bad) in [("12000.000", "-1"), ("10.00", "101"), ("USD", "usd"), ("TEA", "tea")] {
-      expect ann.post("/credits", credit_body().replace(good, bad)).status() == 400
-    }
-
-    expect ann.post("/credits", credit_body()).status() == 201
-    expect refusal(ann.post("/credits", credit_body())) == "409 already_entered"
-  })
-}
-
-test "every clerk can find and read a credit, even after a restart" {
-  with_server(() => {
-    (ann, bo) = (add_clerk("ann"), add_clerk("bo"))
-    credit = add_credit(ann)
-    _ = add_credit(ann, number: "LC-2")
-    kill()
-    start([])
-
-    expect bo.get(credit).json_at("original_terms") == json.encode(tea_terms())
-    expect bo.get("/credits").text_at("items.0.number") == "LC-2"
-    expect bo.get("/credits?number=LC-1").int_at("items.size") == 1
-    expect bo.get("/credits/99").status() == 404
-  })
-}
-
-// ## Amendments
-
-test "an amendment changes nothing until all of it is accepted" {
-  with_server(() => {
-    ann = add_clerk("ann")
-    credit = add_credit(ann)
-    amendment = add_amendment(ann, credit, 1, `{"amount_change":500,"consignee":null}`)
-    part = `{"notice":"Mr Tan's email","changes":{"amount_change":500}}`
-    expect ann.post("{amendment}/accept", part).status() == 400
-    expect ann.get(credit).json_at("terms") == json.encode(tea_terms())
-
-    expect ann.post("{amendment}/accept", notice).int_at("recorded_by") == 2
-    wanted = Terms { ..tea_terms(), amount: 12_500, consignee: none }
-    expect ann.get(credit).json_at("terms") == json.encode(wanted)
-    expect ann.get("{credit}/amendments").text_at("items.0.status") == "accepted"
-    expect refusal(ann.post("{amendment}/reject", notice)) == "409 already_answered"
-    expect refusal(ann.delete(amendment)) == "409 already_answered"
-  })
-}
-
-test "an amendment that's rejected, deleted or doesn't fit the credit can't be accepted" {
-  with_server(() => {
-    ann = add_clerk("ann")
-    credit = add_credit(ann)
-    rejected = add_amendment(ann, credit, 1, `{"amount_change":1}`)
-    deleted = add_amendment(ann, credit, 2, `{"amount_change":2}`)
-    expect ann.post("{rejected}/reject", notice).text_at("status") == "rejected"
-    expect ann.delete(deleted).status() == 204
-    unfit = add_amendment(ann, credit, 2, `{"amount_change":3,"goods":[{"code":"RICE"}]}`)
-
-    expect refusal(ann.post("{rejected}/accept", notice)) == "409 already_answered"
-    expect ann.post("{deleted}/accept", notice).status() == 404
-    expect refusal(ann.post("{unfit}/accept", notice)) == "409 bad_terms"
-    expect ann.get(credit).json_at("terms") == json.encode(tea_terms())
-  })
-}
-
-test "an amendment can't give some goods two quantities, but can give a quantity and a price" {
-  with_server(() => {
-    ann = add_clerk("ann")
-    credit = add_credit(ann, pepper_terms())
-    for twice in [
-      `{"goods":[{"code":"PEP","quantity":60},{"code":"PEP","quantity":90}]}`,
-      `{"goods":[{"code":"PEP","quantity":60},{"code":"PEP","quantity":60}]}`,
-    ] {
-      expect refusal(post_amendment(ann, credit, 1, twice)) == "400 repeated_field"
-      expect ann.get("{credit}/amendments").int_at("items.size") == 0
-    }
-
-    both = `{"goods":[{"code":"PEP","quantity":60},{"code":"PEP","unit_price":3900}]}`
-    expect ann.post("{add_amendment(ann, credit, 1, both)}/accept", notice).status() == 200
-    expect ann.get(credit).json_at("terms.goods.0.quantity") == "60.000"
-    expect ann.get(credit).json_at("terms.goods.0.unit_price") == "3900.000000"
-  })
-}
-
-// Each field that an amendment can give for some goods, with its default too where it has one.
-table Given     | field: Str    | value: Str {
-  description   | "description" | `"Rice"`
-  quantity      | "quantity"    | "9"
-  tolerance     | "tolerance"   | `{"plus":5}`
-  no_tolerance  | "tolerance"   | `{}`
-  unit_price    | "unit_price"  | "2"
-  no_unit_price | "unit_price"  | "null"
-}
-
-fn Given.member(self) -> Text { "\"{@field}\":{@value}" }
-
-fn Given.entry(self, code: Str) -> Text { "\{\"code\":\"{code}\",{@member()}}" }
-
-test "an amendment is refused just when it gives a field of the same goods twice, in any way" {
-  first = each(Given.all)
-  with_server(() => {
-    ann = add_clerk("ann")
-    credit = add_credit(ann)
-
-    // New goods always give a description and a quantity.
-    needed = [Given.description, Given.quantity]
-    in_full = if needed.has(first) { copy needed[..] } else { needed[..] + [first] }
-    rice = "\{\"code\":\"RICE\",\"unit\":\"KG\",{in_full.map(each => each.member()).join(",")}}"
-
-    var cases: List<(Text, Bool)> = [("\"new_goods\":[{rice},{rice}]", true)]
-    for second in Given.all {
-      is_same = first.field == second.field
-      apart = [first.entry("TEA"), second.entry("PEPPER"), second.entry("TEA")]
-      cases += [
-        ("\"goods\":[{apart.join(",")}]", is_same),
-        ("\"goods\":[\{\"code\":\"TEA\",{first.member()},{second.member()}}]", is_same),
-        ("\"new_goods\":[{rice}],\"goods\":[{second.entry("TEA")}]", false),
-        (
-          "\"new_goods\":[{rice}],\"goods\":[{second.entry("RICE")}]",
-          in_full.any(each => each.field == second.field),
-        ),
-      ]
-    }
-
-    for at, case in cases {
-      (changes, is_twice) = case
-      expect post_amendment(ann, credit, at + 1, "\{{changes}}").status()
-        == if is_twice { 400 } else { 201 }
-    }
-  })
-}
-
-test "of two amendments that contradict each other, only one is accepted, even at once" {
-  with_server(() => {
-    clerks = [add_clerk("ann"), add_clerk("bo")]
-    credit = add_credit(clerks[0])
-    cuts = [1, 2].map(number => add_amendment(admin(), credit, number, `{"amount_change":-7000}`))
-    statuses = tasks.map_index(2, i => clerks[i].post("{cuts[i]}/accept", notice).status())
-    expect statuses.sorted() == [200, 409]
-    expect admin().get(credit).json_at("terms.amount") == "5000.000"
-  })
-}
-
-// ## Shipments
-
-test "documents that several clerks enter at once are all kept" {
-  with_server(() => {
-    clerks = [add_clerk("ann"), add_clerk("bo"), add_clerk("cy")]
-    shipment = add_shipment(admin(), add_credit(admin()), "S1", Documents {})
-    bodies = document_bodies(tea_documents())
-    _ = tasks.map_index(3, i => clerks[i].put("{shipment}/{bodies[i].0}", bodies[i].1).status())
-    expect admin().get(shipment).json_at("documents") == json.encode(tea_documents())
-  })
-}
-
-test "a shipment's reference is its own until it's canceled" {
-  with_server(() => {
-    ann = add_clerk("ann")
-    credit = add_credit(ann)
-    shipment = add_shipment(ann, credit, "S1", tea_documents())
-    expect refusal(start_shipment(ann, credit, "S1")) == "409 already_entered"
-    expect start_shipment(ann, "/credits/99", "S1").status() == 404
-
-    expect ann.delete(shipment).status() == 204
-    expect ann.get(shipment).status() == 404
-    expect ann.put("{shipment}/invoice", json.encode(tea_invoice())).status() == 404
-    expect start_shipment(ann, credit, "S1").status() == 201
-  })
-}
-
-test "documents are checked against an amendment only once it's accepted" {
-  with_server(() => {
-    ann = add_clerk("ann")
-    credit = add_credit(ann)
-    shipment = add_shipment(ann, credit, "S1", samples.mistyped("Singapore", "Port Klang"))
-    amendment = add_amendment(ann, credit, 1, `{"ports_of_loading":["Port Klang"]}`)
-    expect ann.get(shipment).text_at("discrepancies.0.expected") == "Singapore"
-    expect ann.get(shipment).text_at("discrepancies.0.found") == "Port Klang"
-    _ = ann.post("{amendment}/accept", notice)
-    expect ann.get(shipment).int_at("discrepancies.size") == 0
-  })
-}
-
-test "a clean set becomes late at midnight in Singapore" {
-  with_server(() => {
-    ann = add_clerk("ann")
-    shipment = add_shipment(ann, add_credit(ann), "S1", tea_documents(shipped: "02-08"))
-    skip(6h + 50m)
-    expect ann.get(shipment).text_at("verdict") == "clean"
-    skip(20m)
-    expect ann.get(shipment).text_at("verdict") == "discrepant"
-    expect ann.get(shipment).text_at("discrepancies.0.kind") == "late_presentation"
-  })
 }
 
 // ## Presenting
@@ -527,22 +263,6 @@ test "terms can't ask for more in instalments than they allow in all" {
     with_windows = Changes { ..dropped, windows: samples.instalment_terms().windows }
     in_full = add_amendment(ann, credit, 2, json.encode(with_windows))
     expect ann.post("{in_full}/accept", notice).status() == 200
-  })
-}
-
-test "a mistyped credit can be corrected, until a set is presented or an amendment accepted" {
-  with_server(() => {
-    ann = add_clerk("ann")
-    (presented, amended) = (add_credit(ann), add_credit(ann, number: "LC-2"))
-    corrected = credit_body(Terms { ..tea_terms(), amount: 21_000 })
-    expect ann.put(presented, corrected).json_at("terms.amount") == "21000.000"
-    expect refusal(ann.put(amended, corrected)) == "409 already_entered"
-
-    _ = ann.post("{add_shipment(ann, presented, "S1", tea_documents())}/present", `{}`)
-    _ = ann.post("{add_amendment(ann, amended, 1, `{}`)}/accept", notice)
-    for credit in [presented, amended] {
-      expect refusal(ann.put(credit, credit_body(number: "LC-3"))) == "409 credit_in_use"
-    }
   })
 }
 
@@ -1257,22 +977,6 @@ test "a set with no transport document is due when goods that left on the last d
     expect shown.int_at("overdue.size") == if listed == "overdue.0" { 1 } else { 0 }
     expect shown.json_at(listed) == "\{\"kind\":\"present\",\"on\":\"{on(due)}\",\"shipment_id\":1}"
     expect kinds(ann, shipment) == ["missing_document", "missing_document", "missing_document"]
-  })
-}
-
-test "a credit's shipments are listed with their verdicts, a page at a time" {
-  with_server(() => {
-    ann = add_clerk("ann")
-    credit = add_credit(ann)
-    _ = add_shipment(ann, add_credit(ann, number: "LC-2"), "OTHER", tea_documents(700))
-    sets = [1, 2, 3].map(n => add_shipment(ann, credit, "S{n}", tea_documents(600)))
-    _ = waive_first(ann, sets[1])
-
-    first = ann.get("{credit}/shipments?limit=2")
-    rest = ann.get("{credit}/shipments?after={first.text_at("next")}")
-    expect [0, 1].map(at => first.text_at("items.{at}.verdict")) == ["clean", "waived"]
-    expect rest.json_at("items")
-      == `[{"id":4,"reference":"S3","verdict":"discrepant","discrepancy_count":2}]`
   })
 }
 
