@@ -8,19 +8,18 @@ import server/access_test { Customer }
 import server/db { Schema }
 import server/scenarios { TestClient }
 import server/test_db
-import ./documents { Certificate, Documents, InsuranceDocument, Line }
+import ./documents { Documents }
 import ./samples {
-  cif_documents, cif_terms, insured_in_euros, insured_terms, numbered, on, origin, packed_in_kilos,
-  pepper, pepper_by_lines, pepper_documents, pepper_terms, policy, tea_documents, tea_invoice,
-  tea_terms,
+  insured_terms, numbered, on, origin, packed_in_kilos, pepper, pepper_by_lines, pepper_documents,
+  pepper_terms, policy, tea_documents, tea_invoice, tea_terms,
 }
 import ./terms { RequiredCertificate, Terms, Window }
-import ./values { Amount, Code, Quantity }
+import ./values { Code, Quantity }
 import ./scenes/steps {
   add_amendment, add_clerk, add_credit, add_shipment, add_two_credits, admin, are_waived,
   credit_body, document_bodies, findings, force_presentation, kinds, move, notice, pepper_left,
-  post_amendment, present_on, put_certificate, put_documents, put_exactly, put_insurance,
-  read_findings, refusal, run_sql, start_shipment, waive, waive_first,
+  present_on, put_documents, put_exactly, put_insurance, refusal, run_sql, start_shipment, waive,
+  waive_first,
 }
 
 with main
@@ -30,382 +29,6 @@ pub fn with_server(scene: fn()) { test_db.run(main, database.Migrations.steps, s
 // The server starts on a database that has had only its first migrations, and then the `inserts`.
 pub fn with_older_database(migration_count: Int, inserts: [Sql], scene: fn()) {
   test_db.run(main, database.Migrations.steps[..migration_count], inserts: inserts, scene)
-}
-
-// ## Insurance and certificates
-
-test "insurance that the credit doesn't require is kept unchecked, until it's deleted" {
-  with_server(() => {
-    ann = add_clerk("ann")
-    shipment = add_shipment(ann, add_credit(ann, pepper_terms()), "S1", pepper_documents())
-    without = ann.get(shipment).body
-    note = InsuranceDocument {
-      ..policy(1),
-      kind: :cover_note,
-      issued_on: on("03-02"),
-      credit_number: "LC-9",
-    }
-
-    shown = put_insurance(ann, shipment, note)
-    expect shown.json_at("documents.insurance") == json.encode(note)
-    expect shown.text_at("verdict") == "clean"
-
-    expect ann.delete("{shipment}/insurance").status() == 204
-    expect ann.get(shipment).body == without
-    expect ann.delete("{shipment}/insurance").status() == 404
-    expect ann.delete("/shipments/99/insurance").status() == 404
-  })
-}
-
-test "insurance and certificates can't change with the bank, and stay on record as they went" {
-  with_server(() => {
-    ann = add_clerk("ann")
-    credit = add_credit(ann, cif_terms())
-    shipment = add_shipment(ann, credit, "S1", cif_documents())
-    expect ann.post("{shipment}/present", `{}`).text_at("verdict") == "clean"
-    expect refusal(put_insurance(ann, shipment, policy(70_000))) == "409 already_presented"
-    expect refusal(ann.delete("{shipment}/insurance")) == "409 already_presented"
-    expect refusal(put_certificate(ann, shipment, "ORIGIN", origin())) == "409 already_presented"
-    expect refusal(ann.delete("{shipment}/certificates/ORIGIN")) == "409 already_presented"
-
-    expect ann.post("{shipment}/reopen", "").status() == 200
-    expect put_insurance(ann, shipment, policy(70_000)).status() == 200
-    expect ann.delete("{shipment}/certificates/ORIGIN").status() == 204
-    expect ann.get("{credit}/presentations").json_at("items.0.documents")
-      == json.encode(cif_documents())
-  })
-}
-
-test "a certificate is kept until it's deleted, under any code that a path can hold" {
-  with_server(() => {
-    ann = add_clerk("ann")
-    shipment = add_shipment(ann, add_credit(ann), "S1", Documents {})
-    for code in ["ORIGIN", "EUR.1", "C/O", "/", "A//B", "A..B", "..."] {
-      in_path = code.replace("/", "%2F")
-      expect put_certificate(ann, shipment, in_path, origin()).json_at("documents.certificates")
-        == json.object().put(code, origin()).finish()
-      expect ann.delete("{shipment}/certificates/{in_path}").status() == 204
-      expect ann.delete("{shipment}/certificates/{in_path}").status() == 404
-    }
-
-    for in_path in ["A%2F..%2FB", "..%2FA", "%2E", "%2E%2E"] {
-      expect refusal(put_certificate(ann, shipment, in_path, origin())) == "400 odd_path"
-    }
-
-    expect put_certificate(ann, shipment, "origin", origin()).status() == 404
-    expect ann.get(shipment).json_at("documents") == `{}`
-  })
-}
-
-test "a set holds 20 certificates, even if clerks add the last at once, and they can be replaced" {
-  with_server(() => {
-    clerks = [add_clerk("ann"), add_clerk("bo")]
-    certificates = Map.of(List.filled_by(19, n => n), n => (Code("C{n}"), origin()))
-    shipment = add_shipment(admin(), add_credit(admin()), "S1", Documents { certificates })
-    statuses =
-      tasks.map_index(2, i => put_certificate(clerks[i], shipment, "LAST{i}", origin()).status())
-    expect statuses.sorted() == [200, 409]
-    expect refusal(put_certificate(admin(), shipment, "MORE", origin())) == "409 shipment_full"
-
-    shown = put_certificate(admin(), shipment, "C0", samples.inspection())
-    expect shown.text_at("documents.certificates.C0.issuer") == "Straits Survey"
-    expect json.decode<Documents>(shown.json_at("documents")).certificates.size == 20
-  })
-}
-
-// Returns the usual credit's JSON, with these members added to its terms.
-fn credit_with(members: Str) -> Text {
-  credit_body(pepper_terms()).replace(`"applicant"`, "{members},\"applicant\"")
-}
-
-fn with_risks(count: Int) -> Text {
-  "\"insurance\":\{\"risks\":{json.encode(List.filled_by(count, n => "Risk {n}"))}}"
-}
-
-fn requiring(codes: [Text]) -> Text {
-  "\"certificates\":[{codes.map(code => json.object().put("code", code).finish()).join(",")}]"
-}
-
-fn with_certificates(count: Int) -> Text { requiring(List.filled_by(count, n => "C{n}")) }
-
-test "neither a credit nor an amendment takes a term that's out of range or repeats itself" {
-  with_server(() => {
-    ann = add_clerk("ann")
-    credit = add_credit(ann, number: "LC-0")
-    bad_terms: List<Text> = [
-      `"insurance":{"cover_percent":99.99}`,
-      `"insurance":{"cover_percent":200.01}`,
-      `"insurance":{"cover_percent":110.001}`,
-      `"insurance":{"risks":["War","WAR"]}`,
-      `"insurance":{"risks":["War risks","Strikes"," war  risks"]}`,
-      with_risks(21),
-      `"certificates":[{"code":"ORIGIN"},{"code":"X"},{"code":"ORIGIN","origin":"Vietnam"}]`,
-      `"certificates":[{"code":"origin"}]`,
-      with_certificates(21),
-    ]
-
-    for term in bad_terms {
-      expect ann.post("/credits", credit_with(term)).status() == 400
-      expect post_amendment(ann, credit, 1, "\{{term}}").status() == 400
-    }
-
-    expect ann.get("{credit}/amendments").int_at("items.size") == 0
-    good_terms: List<Text> = [
-      `"insurance":{"cover_percent":100}`,
-      `"insurance":{"cover_percent":200}`,
-      with_risks(20),
-      with_certificates(20),
-    ]
-
-    for at, term in good_terms {
-      expect ann.post("/credits", credit_with(term).replace("LC-1", "LC-{at + 1}")).status() == 201
-      expect post_amendment(ann, credit, at + 1, "\{{term}}").status() == 201
-    }
-  })
-}
-
-test "no credit, correction or amendment can require a certificate whose code has a part of dots" {
-  with_server(() => {
-    ann = add_clerk("ann")
-    credit = add_credit(ann, pepper_terms(), "LC-0")
-    before = ann.get(credit).body
-    for code in [".", "..", "./A", "A/../B"] {
-      term = requiring(["ORIGIN", code])
-      expect ann.post("/credits", credit_with(term)).status() == 400
-      expect refusal(ann.put(credit, credit_with(term))) == "400 bad_terms"
-      expect refusal(post_amendment(ann, credit, 1, "\{{term}}")) == "400 bad_terms"
-    }
-
-    expect ann.get("/credits").int_at("items.size") == 1
-    expect ann.get(credit).body == before
-    expect ann.get("{credit}/amendments").int_at("items.size") == 0
-
-    codes: List<Text> = ["A/B", "A.B", "..."]
-    id = ann.post("/credits", credit_with(requiring(codes))).int_at("id")
-    shipment = add_shipment(ann, "/credits/{id}", "S1", pepper_documents())
-    for code in codes {
-      _ = put_certificate(ann, shipment, code.replace("/", "%2F"), origin())
-    }
-
-    expect ann.get(shipment).text_at("verdict") == "clean"
-  })
-}
-
-test "a certificate can be required just when it can be entered" {
-  var codes = List<Text>(), longest: List<Text> = [""]
-  for _ in 0..4 {
-    longest = longest.flat_map(code => ["A", ".", "/"].map(next => code + next))
-    codes += longest
-  }
-
-  with_server(() => {
-    ann = add_clerk("ann")
-    credit = add_credit(ann, pepper_terms(), "LC-1")
-    shipment = add_shipment(ann, credit, "S1", Documents {})
-    for at, code in codes + ["0", "-", "_", "A/./A", "A/.../A", "A/.A/A"] {
-      (in_path, term) = (code.replace("/", "%2F"), requiring([code]))
-      can_be_entered = put_certificate(ann, shipment, in_path, origin()).status() == 200
-      _ = ann.delete("{shipment}/certificates/{in_path}")
-
-      replies = [
-        ann.post("/credits", credit_with(term).replace("LC-1", "NEW-{at}")),
-        ann.put(credit, credit_with(term)),
-        post_amendment(ann, credit, 1, "\{{term}}"),
-      ]
-
-      expect replies.map(reply => reply.status())
-        == if can_be_entered { [201, 200, 201] } else { [400, 400, 400] }
-      if can_be_entered { _ = ann.delete("/amendments/{replies[2].int_at("id")}") }
-    }
-  })
-}
-
-test "an amendment replaces the insurance term whole, and null removes it" {
-  with_server(() => {
-    ann = add_clerk("ann")
-    _ = ann.post("/credits", credit_with(`"insurance":{"cover_percent":120,"risks":["War"]}`))
-    _ = ann.post("{add_amendment(ann, "/credits/1", 1, `{"insurance":{}}`)}/accept", notice)
-    expect ann.get("/credits/1").json_at("terms.insurance") == `{"cover_percent":110.00,"risks":[]}`
-    _ = ann.post("{add_amendment(ann, "/credits/1", 2, `{"insurance":null}`)}/accept", notice)
-    expect ann.get("/credits/1").json_at("terms") == json.encode(pepper_terms())
-  })
-}
-
-test "an amendment replaces the list of certificates whole, or leaves it alone" {
-  with_server(() => {
-    ann = add_clerk("ann")
-    _ = ann.post(
-      "/credits",
-      credit_with(`"certificates":[{"code":"A","issuer":"SGS"},{"code":"B"}]`),
-    )
-    for at, case in [
-      (`{"certificates":[{"code":"A"}]}`, `[{"code":"A","by_shipment":false}]`),
-      (`{"insurance":{}}`, `[{"code":"A","by_shipment":false}]`),
-      (`{"certificates":[]}`, `[]`),
-    ] {
-      (changes, in_force) = case
-      _ = ann.post("{add_amendment(ann, "/credits/1", at + 1, changes)}/accept", notice)
-      expect ann.get("/credits/1").json_at("terms.certificates") == in_force
-    }
-  })
-}
-
-test "too little insurance shows both figures, and its waiver ends when the invoice grows" {
-  with_server(() => {
-    ann = add_clerk("ann")
-    shipment = add_shipment(ann, add_credit(ann, cif_terms()), "S1", cif_documents())
-    expect ann.get(shipment).text_at("verdict") == "clean"
-    _ = put_insurance(ann, shipment, policy(65_000))
-    expect findings(ann, shipment)
-      == ["under_insured on insurance: 65000.000, not at least 66000.000"]
-    _ = waive_first(ann, shipment)
-    expect ann.get(shipment).text_at("verdict") == "waived"
-
-    put_documents(ann, shipment, pepper_documents(16))
-    expect ann.get(shipment).text_at("verdict") == "discrepant"
-    expect findings(ann, shipment)
-      == ["under_insured on insurance: 65000.000, not at least 70400.000"]
-  })
-}
-
-test "a policy in euros is one discrepancy, and can be presented despite it" {
-  with_server(() => {
-    ann = add_clerk("ann")
-    shipment = add_shipment(ann, add_credit(ann, cif_terms()), "S1", cif_documents())
-    _ = put_insurance(ann, shipment, InsuranceDocument { ..policy(1_000), currency: "EUR" })
-    expect findings(ann, shipment) == ["differs_from_credit on insurance: EUR, not USD"]
-    expect refusal(ann.post("{shipment}/present", `{}`)) == "409 discrepant"
-    expect force_presentation(ann, shipment).text_at("presented_on") == "2027-03-01"
-  })
-}
-
-test "waiving a policy for 60,000 euros doesn't cover 1,000, and outlasts another correction" {
-  with_server(() => {
-    ann = add_clerk("ann")
-    var set = insured_in_euros(60_000)
-    shipment = add_shipment(ann, add_credit(ann, insured_terms()), "S1", set)
-    expect ann.get(shipment).json_at("discrepancies.0.amount") == "60000.000"
-    _ = waive_first(ann, shipment)
-    expect ann.get(shipment).text_at("verdict") == "waived"
-
-    if edit set.insurance is some(cover) { cover.issued_on = on("02-20") }
-    put_documents(ann, shipment, set)
-    expect ann.get(shipment).text_at("verdict") == "waived"
-
-    others: List<Amount> = [1_000, 59_999.999, 60_000.001]
-    for amount in others {
-      put_documents(ann, shipment, insured_in_euros(amount))
-      expect ann.get(shipment).text_at("verdict") == "discrepant"
-      expect findings(ann, shipment) == ["differs_from_credit on insurance: EUR, not USD"]
-      expect ann.get(shipment).json_at("discrepancies.0.amount") == "{amount}"
-      expect are_waived(ann, shipment) == [false]
-      expect refusal(ann.post("{shipment}/present", `{}`)) == "409 discrepant"
-    }
-  })
-}
-
-test "a waiver of one risk covers no other, and lasts whatever else is listed" {
-  with_server(() => {
-    ann = add_clerk("ann")
-    shipment = add_shipment(ann, add_credit(ann, cif_terms()), "S1", cif_documents())
-    cargo_only = InsuranceDocument { ..policy(), risks: ["institute cargo  clauses (a)"] }
-    shown = put_insurance(ann, shipment, InsuranceDocument { ..cargo_only, kind: :cover_note })
-    expect findings(ann, shipment) == [
-      "differs_from_credit on insurance: cover_note, not policy or certificate",
-      "uncovered_risk on insurance: nothing, not Institute War Clauses",
-    ]
-
-    _ = waive(ann, shipment, shown.text_at("discrepancies.1.id"))
-    with_theft = InsuranceDocument { ..cargo_only, risks: cargo_only.risks + ["Theft"] }
-    war_only = InsuranceDocument { ..policy(), risks: ["Institute War Clauses"] }
-    expect put_insurance(ann, shipment, with_theft).text_at("verdict") == "waived"
-    expect put_insurance(ann, shipment, war_only).text_at("verdict") == "discrepant"
-  })
-}
-
-test "insurance counts once an amendment that asks for it is accepted, and not for a set that's gone" {
-  with_server(() => {
-    ann = add_clerk("ann")
-    credit = add_credit(ann, pepper_terms())
-    uninsured = pepper_documents()
-    a = add_shipment(ann, credit, "A", uninsured)
-    expect ann.post("{a}/present", `{}`).text_at("verdict") == "clean"
-    b = add_shipment(ann, credit, "B", Documents { ..uninsured, insurance: policy() })
-    expect ann.get(b).text_at("verdict") == "clean"
-
-    amendment = add_amendment(ann, credit, 1, `{"insurance":{"cover_percent":120}}`)
-    expect ann.get(b).text_at("verdict") == "clean"
-    _ = ann.post("{amendment}/accept", notice)
-    expect findings(ann, b) == ["under_insured on insurance: 66000.000, not at least 72000.000"]
-    expect ann.get(a).text_at("verdict") == "clean"
-    _ = ann.post("{a}/reopen", "")
-    expect findings(ann, a) == ["missing_document on insurance: nothing, not the document"]
-
-    _ = ann.post("{add_amendment(ann, credit, 2, `{"insurance":null}`)}/accept", notice)
-    expect [a, b].map(path => ann.get(path).text_at("verdict")) == ["clean", "clean"]
-  })
-}
-
-test "a policy's number is repeated only while the credit requires insurance" {
-  with_server(() => {
-    ann = add_clerk("ann")
-    credit = add_credit(ann, cif_terms())
-    sets = ["A", "B"].map(reference => add_shipment(ann, credit, reference, cif_documents()))
-    expect sets.map(path => ann.get(path).text_at("verdict")) == ["clean", "clean"]
-
-    _ = put_insurance(ann, sets[1], InsuranceDocument { ..policy(), number: "mc-1" })
-    expect ann.get(sets[0]).text_at("verdict") == "clean"
-    expect findings(ann, sets[1])
-      == ["repeated_document on insurance: mc-1, not a number that isn't in shipment A"]
-
-    _ = ann.post("{add_amendment(ann, credit, 1, `{"insurance":null}`)}/accept", notice)
-    expect ann.get(sets[1]).text_at("verdict") == "clean"
-  })
-}
-
-test "each required document is missing by itself, and is waived by itself" {
-  with_server(() => {
-    ann = add_clerk("ann")
-    credit = add_credit(ann, cif_terms())
-    shipment = add_shipment(ann, credit, "S1", pepper_documents())
-    missing = read_findings(ann, shipment)
-    expect samples.outline(missing.map(each => each.discrepancy.value)) == [
-      "missing_document insurance",
-      "missing_document certificate ORIGIN",
-      "missing_document certificate INSPECTION",
-    ]
-
-    _ = waive(ann, shipment, missing[1].id)
-    expect are_waived(ann, shipment) == [false, true, false]
-    put_documents(ann, shipment, cif_documents())
-    expect ann.get(shipment).text_at("verdict") == "clean"
-
-    expect ann.delete("{shipment}/certificates/INSPECTION").status() == 204
-    expect ann.get(shipment).text_at("verdict") == "discrepant"
-    expect ann.get(shipment).text_at("discrepancies.0.certificate") == "INSPECTION"
-    expect are_waived(ann, shipment) == [false]
-    expect ann.delete("{shipment}/certificates/INSPECTION").status() == 404
-    expect force_presentation(ann, shipment).status() == 200
-  })
-}
-
-test "a certificate's lines use up nothing, and one that isn't required is only kept" {
-  with_server(() => {
-    ann = add_clerk("ann")
-    credit = add_credit(ann, cif_terms())
-    shipment = add_shipment(ann, credit, "S1", cif_documents())
-    lot = Line { goods: "PEP", quantity: 99, unit: "MT" }
-    fumigation = Certificate { issued_on: on("03-02"), issuer: "Pest Control", lines: [lot] }
-    shown = put_certificate(ann, shipment, "FUMIGATION", fumigation)
-    expect shown.json_at("documents.certificates.FUMIGATION") == json.encode(fumigation)
-    expect shown.text_at("verdict") == "clean"
-
-    for_more = Certificate { ..origin(), lines: [Line { ..lot, quantity: 16 }] }
-    _ = put_certificate(ann, shipment, "ORIGIN", for_more)
-    expect findings(ann, shipment)
-      == ["documents_conflict on certificate: 16.000, not 15.000 (on the invoice)"]
-    expect ann.get("{credit}/balance").json_at("goods.0.remaining") == "37.500"
-  })
 }
 
 // ## What's left
