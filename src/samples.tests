@@ -220,6 +220,12 @@ pub fn pepper_by_lines(
 
 pub fn packed_in_kilos() -> Documents { pepper_by_lines(pepper(15, "MT"), [pepper(15_000, "KG")]) }
 
+pub fn with_claused_bill() -> Documents {
+  var set = pepper_documents()
+  if edit set.transport_document is some(bill) { bill.is_claused = true }
+  set
+}
+
 pub fn unpacked_terms() -> Terms { Terms { ..pepper_terms(), requires_packing_list: false } }
 
 // It has no packing list, and its invoice has a second line, for one box that the credit lacks.

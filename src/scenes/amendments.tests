@@ -112,6 +112,17 @@ test "an amendment is refused just when it gives a field of the same goods twice
   })
 }
 
+test "an amendment is refused for a repeated field, its certificates and then its credit" {
+  twice = `"goods":[{"code":"PEP","quantity":60},{"code":"PEP","quantity":90}]`
+  dotted = `"certificates":[{"code":".."}]`
+  with_server(() => {
+    (ann, credit) = (add_clerk("ann"), "/credits/99")
+    expect refusal(post_amendment(ann, credit, 1, "\{{twice},{dotted}}")) == "400 repeated_field"
+    expect refusal(post_amendment(ann, credit, 1, "\{{dotted}}")) == "400 bad_terms"
+    expect post_amendment(ann, credit, 1, `{}`).status() == 404
+  })
+}
+
 test "of two amendments that contradict each other, only one is accepted, even at once" {
   with_server(() => {
     clerks = [add_clerk("ann"), add_clerk("bo")]

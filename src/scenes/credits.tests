@@ -2,9 +2,12 @@
 import json
 import server/scenarios { kill, start }
 import /src/main { with_server }
-import /src/samples { tea_documents, tea_terms }
-import /src/terms { Terms }
-import ./steps { add_amendment, add_clerk, add_credit, add_shipment, credit_body, notice, refusal }
+import /src/samples { by_instalments, on, pepper_documents, pepper_terms, tea_documents, tea_terms }
+import /src/terms { RequiredCertificate, Terms }
+import ./steps {
+  add_amendment, add_clerk, add_credit, add_shipment, credit_body, findings, notice, refusal,
+  send_and_return,
+}
 
 with main
 
@@ -50,5 +53,36 @@ test "a mistyped credit can be corrected, until a set is presented or an amendme
     for credit in [presented, amended] {
       expect refusal(ann.put(credit, credit_body(number: "LC-3"))) == "409 credit_in_use"
     }
+  })
+}
+
+test "a correction is refused for its window, its instalments and then its certificates" {
+  dotted = Terms { ..pepper_terms(), certificates: [RequiredCertificate { code: ".." }] }
+  excess = Terms { ..dotted, windows: by_instalments([(pepper_terms().windows[0], 60)]).windows }
+  early = Terms { ..excess, expires_on: on("04-29") }
+  with_server(() => {
+    ann = add_clerk("ann")
+    credit = add_credit(ann, pepper_terms())
+    replies = [early, excess, dotted].map(asked => ann.put(credit, credit_body(asked)))
+    expect replies.all(reply => refusal(reply) == "400 bad_terms")
+    expect replies.map(reply => reply.text_at("error")) == [
+      "A shipment window can't close after the credit expires.",
+      "The instalments ask for more of some goods than the credit allows in all.",
+      "A certificate's code can't be . or .., or have one between slashes.",
+    ]
+  })
+}
+
+test "a credit can be corrected once its set has come back, which leaves the record alone" {
+  with_server(() => {
+    ann = add_clerk("ann")
+    credit = add_credit(ann, pepper_terms())
+    shipment = add_shipment(ann, credit, "S1", pepper_documents())
+    send_and_return(ann, shipment)
+    record = ann.get("{credit}/presentations").body
+
+    expect ann.put(credit, credit_body(Terms { ..pepper_terms(), amount: 50_000 })).status() == 200
+    expect findings(ann, shipment) == ["over_value: 60000.000 in all, not at most 52500.000 in all"]
+    expect ann.get("{credit}/presentations").body == record
   })
 }

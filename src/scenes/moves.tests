@@ -4,7 +4,9 @@ import tasks
 import server/scenarios { TestClient }
 import /src/documents { Documents }
 import /src/main { with_server }
-import /src/samples { insured_terms, origin, pepper_documents, pepper_terms, policy, tea_terms }
+import /src/samples {
+  insured_terms, origin, pepper_documents, pepper_terms, policy, tea_terms, with_claused_bill,
+}
 import /src/terms { RequiredCertificate, Terms }
 import /src/values { Code }
 import ./steps {
@@ -187,9 +189,7 @@ test "a waiver counts only under the credit that it was given under, and can be 
   with_server(() => {
     ann = add_clerk("ann")
     (x, y) = add_two_credits(ann)
-    var set = pepper_documents()
-    if edit set.transport_document is some(bill) { bill.is_claused = true }
-    shipment = add_shipment(ann, x, "S1", set)
+    shipment = add_shipment(ann, x, "S1", with_claused_bill())
     claused = ann.get(shipment).text_at("discrepancies.0.id")
     under_x = waive(ann, shipment, claused).int_at("id")
     expect move(ann, shipment, x).text_at("verdict") == "waived"

@@ -113,6 +113,31 @@ test "a set is taken on just those days that aren't before any of its own presen
   })
 }
 
+test "a set is refused for being with the bank, its day, its invoice and then its discrepancies" {
+  with_server(() => {
+    ann = add_clerk("ann")
+    var set = pepper_documents()
+    shipment = add_shipment(ann, add_credit(ann, pepper_terms()), "S1", set)
+    expect present_on(ann, shipment, "02-28").status() == 200
+    expect refusal(present_on(ann, shipment, "03-02")) == "409 already_presented"
+
+    expect ann.post("{shipment}/reopen", "").status() == 200
+    if edit set.invoice is some(invoice) {
+      invoice.currency = "EUR"
+      invoice.buyer = "Other"
+    }
+
+    put_documents(ann, shipment, set)
+    expect refusal(present_on(ann, shipment, "03-02")) == "400 future_date"
+    expect refusal(present_on(ann, shipment, "02-27")) == "409 before_last_presentation"
+    expect refusal(present_on(ann, shipment, "03-01")) == "409 uncountable"
+
+    if edit set.invoice is some(invoice) { invoice.currency = "USD" }
+    put_documents(ann, shipment, set)
+    expect refusal(present_on(ann, shipment, "03-01")) == "409 discrepant"
+  })
+}
+
 test "no presented set is in a currency or a unit that can't be counted" {
   with_server(() => {
     ann = add_clerk("ann")

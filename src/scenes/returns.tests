@@ -8,15 +8,10 @@ import /src/terms { Terms }
 import /src/values { Quantity }
 import ./steps {
   add_clerk, add_credit, add_on_first_bill, add_shipment, add_two_credits, force_presentation,
-  kinds, move, put_documents, put_exactly,
+  kinds, move, put_documents, put_exactly, send_and_return,
 }
 
 with main
-
-fn send_and_return(clerk: TestClient, shipment: Str) {
-  expect clerk.post("{shipment}/present", `{}`).text_at("verdict") == "clean"
-  expect clerk.post("{shipment}/reopen", "").status() == 200
-}
 
 test "a set that comes back stays ahead of one that has never gone under this credit" {
   was_moved_in = each(false, true)

@@ -143,6 +143,11 @@ pub fn present_on(clerk: TestClient, shipment: Str, day: Str) -> Reply {
   clerk.post("{shipment}/present", json.object().put("presented_on", on(day)).finish())
 }
 
+pub fn send_and_return(clerk: TestClient, shipment: Str) {
+  expect clerk.post("{shipment}/present", `{}`).text_at("verdict") == "clean"
+  expect clerk.post("{shipment}/reopen", "").status() == 200
+}
+
 pub fn waive(clerk: TestClient, shipment: Str, discrepancy_id: Str) -> Reply {
   body = json.object().put("discrepancy_id", discrepancy_id).put("notice", "Hansa's fax").finish()
   clerk.post("{shipment}/waivers", body)

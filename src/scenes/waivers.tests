@@ -3,11 +3,11 @@ import /src/documents { Documents, Line }
 import /src/main { with_server }
 import /src/samples {
   DrawnLine, Spelling, on, pepper, pepper_by_lines, pepper_documents, pepper_terms, tea_documents,
-  unpacked_terms, with_box,
+  unpacked_terms, with_box, with_claused_bill,
 }
 import ./steps {
-  add_clerk, add_credit, add_shipment, findings, findings_on_lines, force_presentation, kinds,
-  put_documents, refusal, waive, waive_first,
+  add_amendment, add_clerk, add_credit, add_shipment, are_waived, findings, findings_on_lines,
+  force_presentation, kinds, notice, put_documents, refusal, waive, waive_first,
 }
 
 with main
@@ -194,6 +194,41 @@ test "the buyer may waive after the set has gone, one discrepancy at a time" {
     _ = waive(ann, shipment, shown.text_at("discrepancies.0.id"))
     expect ann.get(shipment).text_at("verdict") == "discrepant"
     _ = waive(ann, shipment, shown.text_at("discrepancies.1.id"))
+    expect ann.get(shipment).text_at("verdict") == "waived"
+  })
+}
+
+test "a waiver can be deleted while its set is with the bank, which leaves the record alone" {
+  with_server(() => {
+    ann = add_clerk("ann")
+    credit = add_credit(ann, pepper_terms())
+    shipment = add_shipment(ann, credit, "S1", with_claused_bill())
+    waiver = "/waivers/{waive_first(ann, shipment).int_at("id")}"
+    expect ann.post("{shipment}/present", `{}`).text_at("verdict") == "waived"
+    record = ann.get("{credit}/presentations").body
+
+    expect ann.delete(waiver).status() == 204
+    expect ann.get(shipment).text_at("verdict") == "discrepant"
+    expect ann.get("{shipment}/waivers").int_at("items.size") == 0
+    expect ann.get("{credit}/presentations").body == record
+    expect ann.delete(waiver).status() == 404
+  })
+}
+
+test "a waiver still counts once an amendment has changed the buyer" {
+  with_server(() => {
+    ann = add_clerk("ann")
+    credit = add_credit(ann, pepper_terms())
+    var set = with_claused_bill()
+    shipment = add_shipment(ann, credit, "S1", set)
+    _ = waive_first(ann, shipment)
+
+    _ = ann.post("{add_amendment(ann, credit, 1, `{"applicant":"Baltic Spice"}`)}/accept", notice)
+    expect kinds(ann, shipment) == ["differs_from_credit", "claused"]
+    expect are_waived(ann, shipment) == [false, true]
+
+    if edit set.invoice is some(invoice) { invoice.buyer = "Baltic Spice" }
+    put_documents(ann, shipment, set)
     expect ann.get(shipment).text_at("verdict") == "waived"
   })
 }
