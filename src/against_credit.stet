@@ -1,6 +1,6 @@
 // Compares each document with the credit's terms.
 import ./credits { Credit }
-import ./discrepancies { Discrepancy, Listing, Paper }
+import ./discrepancies { Basis, Discrepancy, Listing, Paper }
 import ./documents { Documents, Invoice, InvoiceLine, Line, PackingList, TransportDocument }
 import ./terms { Goods, Terms }
 import ./values { Code, Currency, Name, same_words }
@@ -28,8 +28,9 @@ pub fn discrepancies(credit: Credit, asked: Terms, set: Documents) -> List<Discr
   found
 }
 
-pub fn missing(document: Paper) -> Discrepancy {
-  Discrepancy { kind: :missing_document, document, expected: "the document", found: "nothing" }
+pub fn missing(document: Paper, take certificate: Code? = none) -> Discrepancy {
+  expected = "the document"
+  Discrepancy { kind: :missing_document, document, certificate, expected, found: "nothing" }
 }
 
 fn in_invoice(credit: Credit, asked: Terms, invoice: Invoice) -> List<Discrepancy> {
@@ -61,7 +62,7 @@ fn check_invoice_lines(edit listing: Listing, asked: Terms, invoice: Invoice) {
 
     match asked.goods_of(line.goods) {
       some(goods) => check_unit(edit listing, goods, index, line.goods_line())
-      none => listing.items.push(unknown_on_invoice(invoice.currency, index, line))
+      none => add_unknown(edit listing, index, line.goods_line(), as_billed(line, invoice.currency))
     }
   }
 
@@ -74,16 +75,8 @@ fn check_invoice_lines(edit listing: Listing, asked: Terms, invoice: Invoice) {
   }
 }
 
-// The credit has no words or price to hold this line to. So the discrepancy holds the line's own,
-// and a waiver of it covers no other goods and no other price.
-fn unknown_on_invoice(take currency: Currency, index: Int, line: InvoiceLine) -> Discrepancy {
-  Discrepancy {
-    ..unknown_goods(:invoice, index, line.goods_line()),
-    description: line.description,
-    unit_price: line.unit_price,
-    amount: line.amount,
-    currency,
-  }
+fn as_billed(line: InvoiceLine, take currency: Currency) -> Basis {
+  :billed_line(line.description, line.unit_price, line.amount, currency)
 }
 
 fn check_invoice_line(
@@ -123,15 +116,8 @@ fn add_on_line(
   found: Str,
   unit: Str? = none,
 ) {
-  listing.add(
-    :differs_from_credit,
-    field,
-    expected,
-    found,
-    line.goods,
-    unit else line.unit,
-    line.quantity,
-  )
+  basis = Basis.line(line.quantity, unit else line.unit)
+  listing.add(:differs_from_credit, field, expected, found, line.goods, basis)
 }
 
 fn in_packing_list(credit: Credit, asked: Terms, list: PackingList) -> List<Discrepancy> {
@@ -203,7 +189,7 @@ pub fn check_lines(edit listing: Listing, asked: Terms, lines: [Line]) {
   for index, line in lines {
     match asked.goods_of(line.goods) {
       some(goods) => check_unit(edit listing, goods, index, line)
-      none => listing.items.push(unknown_goods(listing.document, index, line))
+      none => add_unknown(edit listing, index, line, :words_alone)
     }
   }
 }
@@ -214,15 +200,9 @@ fn check_unit(edit listing: Listing, goods: Goods, index: Int, line: Line) {
   }
 }
 
-fn unknown_goods(document: Paper, index: Int, line: Line) -> Discrepancy {
-  Discrepancy {
-    kind: :unknown_goods,
-    document,
-    field: "lines.{index}.goods",
-    goods: line.goods,
-    expected: "goods in the credit",
-    found: "{line.quantity} {line.unit} of {line.goods}",
-  }
+fn add_unknown(edit listing: Listing, index: Int, line: Line, take basis: Basis) {
+  (field, found) = ("lines.{index}.goods", "{line.quantity} {line.unit} of {line.goods}")
+  listing.add(:unknown_goods, field, "goods in the credit", found, line.goods, basis)
 }
 
 // ## What the credit asks of each document, for claims
@@ -265,18 +245,21 @@ pub spec fn lists_unknown_goods(asked: Terms, invoice: Invoice, found: [Discrepa
   every line in invoice.lines {
     if asked.goods_of(line.goods) is none {
       any each in found {
-        names_the_price(each, line, invoice.currency) and each.description == some(line.description)
+        names_the_line(each, line, line.description, invoice.currency)
       }
     }
   }
 }
 
-pub spec fn names_the_price(found: Discrepancy, line: InvoiceLine, currency: Currency) -> Bool {
+pub spec fn names_the_line(
+  found: Discrepancy,
+  line: InvoiceLine,
+  description: Text,
+  currency: Currency,
+) -> Bool {
   found.kind == :unknown_goods
     and found.goods == some(line.goods)
-    and found.unit_price == some(line.unit_price)
-    and found.amount == some(line.amount)
-    and found.currency == some(currency)
+    and found.basis == :billed_line(description, line.unit_price, line.amount, currency)
 }
 
 spec fn packing_list_meets(credit: Credit, asked: Terms, list: PackingList) -> Bool {

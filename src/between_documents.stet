@@ -1,5 +1,5 @@
 // Compares a set's documents with one another, and an invoice with its own figures.
-import ./discrepancies { Discrepancy, Listing, Paper }
+import ./discrepancies { Basis, Discrepancy, Listing, Paper }
 import ./documents { Documents, Invoice, InvoiceLine, Line, PackingList, TransportDocument, totals }
 import ./values { Code, Measure, Money, Prose, Units, same_words }
 
@@ -27,13 +27,15 @@ fn in_arithmetic(invoice: Invoice) -> List<Discrepancy> {
   for index, line in invoice.lines {
     if not multiplies_out(line, values.decimal_places(invoice.currency)) {
       (field, expected) = ("lines.{index}.amount", "{line.quantity} x {line.unit_price}")
-      listing.add(:wrong_arithmetic, field, expected, "{line.amount}", line.goods, invoice.currency)
+      basis = Basis.figures_in(invoice.currency)
+      listing.add(:wrong_arithmetic, field, expected, "{line.amount}", line.goods, basis)
     }
   }
 
   total = invoice.lines.sum(line => line.amount) + invoice.charges - invoice.discount
   if total != invoice.total {
-    listing.add(:wrong_arithmetic, "total", "{total}", "{invoice.total}", unit: invoice.currency)
+    basis = Basis.figures_in(invoice.currency)
+    listing.add(:wrong_arithmetic, "total", "{total}", "{invoice.total}", basis: basis)
   }
 
   listing.items
@@ -100,7 +102,8 @@ fn add_conflict(
   claim not listing.items.is_empty()
 
   on_other = "{expected} (on the {other.name})"
-  listing.add(:documents_conflict, field, on_other, found, measure?.goods, measure?.unit)
+  basis: Basis = if measure is some(of) { :figures_in(of.unit) } else { :words_alone }
+  listing.add(:documents_conflict, field, on_other, found, measure?.goods, basis)
 }
 
 // A document that lists any goods has to list them all, though it may split them into other lines.

@@ -15,14 +15,13 @@ pub fn discrepancies(credit: Credit, asked: Terms, set: Documents, day: Date) ->
 
   var found = List<Discrepancy>()
   for required in asked.certificates else return found {
-    // Each one holds its certificate's code, so that a waiver of it covers no other's.
     found += in_certificate(credit, asked, required, set, day)
-      .map(each => Discrepancy { ..copy each, certificate: required.code })
   }
 
   found
 }
 
+// Each discrepancy holds the certificate's code, so that a waiver of it covers no other's.
 fn in_certificate(
   credit: Credit,
   asked: Terms,
@@ -32,9 +31,10 @@ fn in_certificate(
 ) -> List<Discrepancy> {
   claim result.is_empty() == has_certificate(credit, asked, required, set, day)
 
-  certificate = set.certificates.get(required.code) else return [missing(:certificate)]
+  code = required.code
+  certificate = set.certificates.get(code) else return [missing(:certificate, code)]
 
-  var listing = Listing { document: :certificate }
+  var listing = Listing { document: :certificate, certificate: code }
   check_credit_number(edit listing, credit, certificate.credit_number)
   check_words(edit listing, "issuer", required.issuer, certificate.issuer)
   check_words(edit listing, "origin", required.origin, certificate.origin)
@@ -51,7 +51,7 @@ fn in_certificate(
     listing.add(:late_certificate, "issued_on", expected, found)
   }
 
-  listing.items + if_postdated(:certificate, certificate.issued_on, day)
+  listing.items + if_postdated(:certificate, certificate.issued_on, day, code)
 }
 
 // ## What the credit asks of the certificates, for claims

@@ -145,7 +145,7 @@ pub proof fn a_waived_currency_covers_one_amount(
       waiver.credit_id == credit.id
         and waiver.shipment_id == shipment.id
         and waiver.facts.found == cover.currency
-        and waiver.facts.amount == some(cover.amount)
+        and waiver.facts.basis == :insured_sum(cover.amount, cover.currency)
     }
   }
 }
@@ -169,8 +169,12 @@ pub proof fn waived_goods_cover_no_others(
     any waiver in given {
       waiver.credit_id == credit.id
         and waiver.shipment_id == shipment.id
-        and waiver.facts.description == some(plain_words(line.description))
-        and against_credit.names_the_price(waiver.facts, line, invoice.currency)
+        and against_credit.names_the_line(
+          waiver.facts,
+          line,
+          plain_words(line.description),
+          invoice.currency,
+        )
     }
   }
 }

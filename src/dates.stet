@@ -3,6 +3,7 @@ import time { Date }
 import ./discrepancies { Discrepancy, Kind, Paper }
 import ./documents { Documents }
 import ./terms { Terms, is_in }
+import ./values { Code }
 
 pub fn discrepancies(asked: Terms, set: Documents, day: Date) -> List<Discrepancy> {
   claim result.is_empty() == is_in_time(asked, set, day)
@@ -44,10 +45,15 @@ fn period_end(asked: Terms, shipped_on: Date) -> Date? {
 
 // None of these quotes the day of the check, so that a discrepancy is the same one tomorrow.
 
-pub fn if_postdated(document: Paper, dated: Date, day: Date) -> List<Discrepancy> {
+pub fn if_postdated(
+  document: Paper,
+  dated: Date,
+  day: Date,
+  certificate: Code? = none,
+) -> List<Discrepancy> {
   if dated <= day { return [] }
   expected = "a date no later than the presentation"
-  [Discrepancy { kind: :postdated, document, expected, found: "{dated}" }]
+  [Discrepancy { kind: :postdated, document, certificate, expected, found: "{dated}" }]
 }
 
 fn outside_windows(asked: Terms, shipped_on: Date) -> Discrepancy {

@@ -3,7 +3,7 @@ import time { Date }
 import ./against_credit { check_credit_number, missing, quotes_no_other }
 import ./credits { Credit }
 import ./dates { if_postdated }
-import ./discrepancies { Discrepancy, Listing }
+import ./discrepancies { Basis, Discrepancy, Listing }
 import ./documents { Documents, InsuranceDocument, Invoice }
 import ./terms { CoverPercent, RequiredInsurance, Terms }
 import ./values { Money, Name, Rate, plain_words, same_words }
@@ -41,14 +41,8 @@ pub fn discrepancies(credit: Credit, asked: Terms, set: Documents, day: Date) ->
 // a waiver of the currency covers no other.
 fn check_currency(edit listing: Listing, currency: Str, cover: InsuranceDocument) {
   if cover.currency == currency { return }
-  listing.add(
-    :differs_from_credit,
-    "currency",
-    currency,
-    cover.currency,
-    unit: cover.currency,
-    amount: cover.amount,
-  )
+  basis = Basis.insured_sum(cover.amount, cover.currency)
+  listing.add(:differs_from_credit, "currency", currency, cover.currency, basis: basis)
 }
 
 fn check_amount(
@@ -64,7 +58,7 @@ fn check_amount(
   least = share_of(invoice.total + invoice.discount, required.cover_percent, places)
   if cover.amount < least {
     (expected, found) = ("at least {least}", "{cover.amount}")
-    listing.add(:under_insured, "amount", expected, found, unit: cover.currency)
+    listing.add(:under_insured, "amount", expected, found, basis: :figures_in(cover.currency))
   }
 }
 
@@ -117,9 +111,7 @@ pub spec fn is_insured(credit: Credit, asked: Terms, set: Documents, day: Date) 
 pub spec fn names_the_sum(found: Discrepancy, cover: InsuranceDocument) -> Bool {
   found.document == some(:insurance)
     and found.found == cover.currency
-    and found.amount == some(cover.amount)
-    and found.line_quantity is none
-    and found.description is none
+    and found.basis == :insured_sum(cover.amount, cover.currency)
 }
 
 spec fn is_enough(required: RequiredInsurance, invoice: Invoice, amount: Money) -> Bool {

@@ -21,7 +21,12 @@ pub fn discrepancies(
   value = ahead.value(currency) + own.value(currency)
   if value > asked.most_value() {
     expected = "at most {asked.most_value()} in all"
-    found.push(Discrepancy { kind: :over_value, expected, found: "{value} in all", unit: currency })
+    found.push(Discrepancy {
+      kind: :over_value,
+      expected,
+      found: "{value} in all",
+      basis: :figures_in(currency),
+    })
   }
 
   for goods in asked.goods {
@@ -33,7 +38,7 @@ pub fn discrepancies(
         goods: goods.code,
         expected: "at most {most} in all",
         found: "{quantity} in all",
-        unit: goods.unit,
+        basis: :figures_in(goods.unit),
       })
     }
   }

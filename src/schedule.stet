@@ -97,7 +97,7 @@ fn if_partial(
         goods: goods.code,
         expected: "at least {least}",
         found: "{quantity}",
-        unit: goods.unit,
+        basis: :figures_in(goods.unit),
       })
     }
   }
@@ -113,7 +113,7 @@ fn if_under_value(asked: Terms, currency: Currency, own: Usage) -> List<Discrepa
       kind: :under_value,
       expected: "at least {least}",
       found: "{value}",
-      unit: currency,
+      basis: :figures_in(currency),
     },
   ]
 }
@@ -149,7 +149,7 @@ fn if_over_instalment(
       goods: goods.code,
       expected: "at most {most} in the window that closes on {window.closes_on}",
       found: "{quantity}",
-      unit: goods.unit,
+      basis: :figures_in(goods.unit),
     }
   })
 }
@@ -180,7 +180,7 @@ fn if_short(asked: Terms, all: [Shipment], window: Window) -> List<Discrepancy> 
       goods: goods.code,
       expected: "at least {least} in the window that closed on {window.closes_on}",
       found: "{quantity}",
-      unit: goods.unit,
+      basis: :figures_in(goods.unit),
     }
   })
 }

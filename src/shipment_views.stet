@@ -8,14 +8,14 @@ import server/db { Page, Tx }
 import ./access { Clerk }
 import ./calendar
 import ./credits { Credit }
-import ./discrepancies { Discrepancy }
+import ./discrepancies { Discrepancy, Written }
 import ./documents { Documents }
 import ./shipments { Shipment }
 import ./stored
 import ./values { Code }
 import ./waivers { Verdict }
 
-data Finding { id: Text, discrepancy: Flat<Discrepancy>, waiver_id: Int? }
+data Finding { id: Text, discrepancy: Flat<Written>, waiver_id: Int? }
 
 pub type ShipmentView {
   id: Int,
@@ -48,7 +48,8 @@ pub fn show_on(clerk: Clerk, edit tx: Tx, id: Int, day: Date) -> ShipmentView? {
           each.waiver_id == waiver.id
             and waiver.credit_id == view.credit_id
             and waiver.shipment_id == id
-            and waiver.facts == each.discrepancy.value.facts()
+            and each.discrepancy.value.discrepancy() is some(shown)
+            and waiver.facts == shown.facts()
         }
       }
     }
@@ -59,11 +60,10 @@ pub fn show_on(clerk: Clerk, edit tx: Tx, id: Int, day: Date) -> ShipmentView? {
   given = stored.waivers_of(clerk, edit tx, credit.id, id, found)
   findings = found.map(each => Finding {
     id: each.id(),
-    discrepancy: Flat(each),
+    discrepancy: Flat((copy each).written()),
     waiver_id: waivers.covering(given, credit.id, id, each)?.id,
   })
 
-  prove identical(findings.map(each => each.discrepancy.value), found)
   ShipmentView {
     id,
     credit_id: credit.id,
@@ -126,7 +126,6 @@ fn summary(clerk: Clerk, edit tx: Tx, credit: Credit, shipment: Shipment) -> Sum
 // ## What a view has to say, for claims
 
 pub spec fn ShipmentView.is_true_of(self, id: Int, day: Date) -> Bool {
-  found = @discrepancies.map(each => each.discrepancy.value)
   any stored.shipment returned some((credit, shipment)) {
     stored.was_read(credit, shipment)
       and @id == id
@@ -134,9 +133,17 @@ pub spec fn ShipmentView.is_true_of(self, id: Int, day: Date) -> Bool {
       and @credit_id == credit.id
       and @presented_on == shipment.presented_on
       and identical(@documents, shipment.documents)
-      and stored.are_discrepancies_of(credit, shipment, day, found)
-      and is_verdict_on(credit.id, id, found, @verdict)
+      and any stored.discrepancies_of returned found {
+        shows_just(@discrepancies, found)
+          and stored.are_discrepancies_of(credit, shipment, day, found)
+          and is_verdict_on(credit.id, id, found, @verdict)
+      }
   }
+}
+
+spec fn shows_just(findings: [Finding], found: [Discrepancy]) -> Bool {
+  findings.size == found.size
+    and every at in 0..found.size { findings[at].discrepancy.value.discrepancy() == found[at] }
 }
 
 pub spec fn Summary.is_true_under(self, credit_id: Int) -> Bool {

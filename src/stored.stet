@@ -10,7 +10,7 @@ import ./access { Clerk }
 import ./amendments { Amendment, Changes }
 import ./checks
 import ./credits { Credit }
-import ./discrepancies { Discrepancies, Discrepancy }
+import ./discrepancies { Discrepancies, Discrepancy, Written }
 import ./documents { Documents }
 import ./shipments { Shipment }
 import ./terms { Terms }
@@ -55,7 +55,7 @@ pub data WaiverRow is Json, Row {
   credit_id: Int,
   shipment_id: Int,
   discrepancy_id: Text,
-  discrepancy: AsText<Discrepancy>,
+  discrepancy: AsText<Written>,
   notice: Text,
   recorded_by: Int,
   recorded_at: Moment,
@@ -178,9 +178,16 @@ pub spec fn are_discrepancies_of(
 }
 
 fn recorded_discrepancies(clerk: Clerk, edit tx: Tx, shipment_id: Int) -> List<Discrepancy> {
-  row.required(tx.one<AsText<Discrepancies>>("""
+  recorded = row.required(tx.one<AsText<Discrepancies>>("""
     select discrepancies from {access.live_presentations(clerk)} where shipment_id = {shipment_id}
-    """)).value.items
+    """))
+  var found = List<Discrepancy>()
+  for each in take recorded.value.items { found.push(read_back(each)) }
+  found
+}
+
+fn read_back(take written: Written) -> Discrepancy {
+  written.discrepancy() else panic("only a Discrepancy's own fields are saved")
 }
 
 pub fn was_presented_after(clerk: Clerk, edit tx: Tx, shipment_id: Int, day: Date) -> Bool {
@@ -199,11 +206,12 @@ pub fn add_presentation(
   day: Date,
   found: [Discrepancy],
 ) {
+  items = found.map(each => (copy each).written())
   tx.execute("""
     insert into {access.presentations(clerk)}
       (credit_id, shipment_id, presented_on, documents, discrepancies, recorded_by)
     values ({credit_id}, {shipment.id}, {day}, {AsText(shipment.documents)},
-      {AsText(Discrepancies { items: copy found })}, {access.account_id(clerk)})
+      {AsText(Discrepancies { items })}, {access.account_id(clerk)})
     """)
 }
 
@@ -228,7 +236,7 @@ pub fn add_waiver(
   tx.execute_one<Int>("""
     insert into {access.waivers(clerk)}
       (credit_id, shipment_id, discrepancy_id, discrepancy, notice, recorded_by)
-    values ({credit_id}, {shipment_id}, {waived.id()}, {AsText(waived)}, {notice},
+    values ({credit_id}, {shipment_id}, {waived.id()}, {AsText((copy waived).written())}, {notice},
       {access.account_id(clerk)})
     on conflict (shipment_id, credit_id, discrepancy_id) do nothing returning id
     """)
@@ -252,6 +260,6 @@ pub fn waivers_of(
     id: each.id,
     credit_id: each.credit_id,
     shipment_id: each.shipment_id,
-    facts: each.discrepancy.value.facts(),
+    facts: read_back(each.discrepancy.value).facts(),
   })
 }

@@ -55,7 +55,7 @@ test "each required document is missing by itself, and is waived by itself" {
     credit = add_credit(ann, cif_terms())
     shipment = add_shipment(ann, credit, "S1", pepper_documents())
     missing = read_findings(ann, shipment)
-    expect samples.outline(missing.map(each => each.discrepancy.value)) == [
+    expect samples.outline(missing.filter_map(each => each.discrepancy.value.discrepancy())) == [
       "missing_document insurance",
       "missing_document certificate ORIGIN",
       "missing_document certificate INSPECTION",

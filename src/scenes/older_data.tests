@@ -3,7 +3,7 @@ import json { AsText }
 import sql
 import server/test_db
 import /src/amendments { Changes, GoodsChange }
-import /src/discrepancies { Discrepancies, Discrepancy }
+import /src/discrepancies { Discrepancies, Discrepancy, Written }
 import /src/documents { Documents }
 import /src/main { with_older_database, with_server }
 import /src/samples {
@@ -139,11 +139,7 @@ test "a presented set is counted from its documents, whatever was recorded again
     ann = add_clerk("ann")
     credit = add_credit(ann, pepper_terms())
     shipment = add_shipment(ann, credit, "S1", packed_in_kilos())
-    excess = Discrepancy {
-      kind: :over_quantity,
-      expected: "at most 52.500",
-      found: "15000.000 in all",
-    }
+    excess = Written { kind: :over_quantity, expected: "at most 52.500", found: "15000.000 in all" }
 
     _ = run_sql("""
       insert into presentation
@@ -220,13 +216,13 @@ test "a waiver that an earlier version saved still counts, under its set's credi
     goods: "TEA",
     expected: "at most 1100.000 in all",
     found: "1110.000 in all",
-    unit: "KG",
+    basis: :figures_in("KG"),
   }
 
   waivers: List<Sql> = [
     """
       insert into waiver (shipment_id, discrepancy_id, discrepancy, notice, recorded_by)
-      select id, {excess.id()}, {AsText(excess)}, 'fax', 1 from shipment
+      select id, {excess.id()}, {AsText(excess.written())}, 'fax', 1 from shipment
       """,
   ]
 

@@ -6,7 +6,7 @@ import sql
 import server/db
 import server/scenarios { Reply, TestClient, as_user, kill, start, wait }
 import server/test_db
-import /src/discrepancies { Discrepancy }
+import /src/discrepancies { Written }
 import /src/documents { Certificate, Documents, InsuranceDocument }
 import /src/main { admin_token }
 import /src/samples { numbered, on, pepper_documents, pepper_terms, tea_terms }
@@ -162,7 +162,7 @@ pub fn waive_first(clerk: TestClient, shipment: Str) -> Reply {
 // Returns a reply's status and its error's code, as in "409 already_entered".
 pub fn refusal(reply: Reply) -> Text { "{reply.status()} {reply.text_at("code")}" }
 
-pub data Finding is json.Json { id: Text, discrepancy: Flat<Discrepancy>, waiver_id: Int? }
+pub data Finding is json.Json { id: Text, discrepancy: Flat<Written>, waiver_id: Int? }
 
 pub fn Finding.field(self) -> Text { @discrepancy.value.field else "" }
 
@@ -177,7 +177,7 @@ pub fn kinds(clerk: TestClient, shipment: Str) -> List<Text> {
 // Returns a line for each, such as "differs_from_credit on invoice: KG, not MT".
 pub fn findings(clerk: TestClient, shipment: Str) -> List<Text> {
   read_findings(clerk, shipment).map(each => {
-    Discrepancy { kind, document, found, expected, .. } = each.discrepancy.value
+    Written { kind, document, found, expected, .. } = each.discrepancy.value
     place = if document is some(paper) { " on {paper.name}" } else { "" }
     "{kind.name}{place}: {found}, not {expected}"
   })
