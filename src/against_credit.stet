@@ -2,7 +2,7 @@
 import ./credits { Credit }
 import ./discrepancies { Basis, Discrepancy, Listing, Paper }
 import ./documents { Documents, Invoice, InvoiceLine, Line, PackingList, TransportDocument }
-import ./terms { Goods, Terms }
+import ./terms { Terms }
 import ./values { Code, Currency, Name, same_words }
 
 pub fn discrepancies(credit: Credit, asked: Terms, set: Documents) -> List<Discrepancy> {
@@ -55,15 +55,16 @@ fn check_invoice_lines(edit listing: Listing, asked: Terms, invoice: Invoice) {
 
   claim lists_unknown_goods(asked, invoice, listing.items)
 
+  // It takes two passes, since every line's goods and unit are listed before any line's
+  // description or price.
   for index, line in invoice.lines {
     invariant listing.items.is_empty()
       == ((old listing).items.is_empty()
         and every done in invoice.lines[..index] { is_in_unit(asked, done.goods, done.unit) })
 
-    match asked.goods_of(line.goods) {
-      some(goods) => check_unit(edit listing, goods, index, line.goods_line())
-      none => add_unknown(edit listing, index, line.goods_line(), as_billed(line, invoice.currency))
-    }
+    check_goods_and_unit(edit listing, asked, index, line.goods_line(), () => {
+      :billed_line(line.description, line.unit_price, line.amount, invoice.currency)
+    })
   }
 
   spec was_empty = listing.items.is_empty()
@@ -71,15 +72,11 @@ fn check_invoice_lines(edit listing: Listing, asked: Terms, invoice: Invoice) {
     invariant listing.items.is_empty()
       == (was_empty and every done in invoice.lines[..index] { is_as_described(asked, done) })
 
-    check_invoice_line(edit listing, asked, invoice.currency, index, line)
+    check_description_and_price(edit listing, asked, invoice.currency, index, line)
   }
 }
 
-fn as_billed(line: InvoiceLine, take currency: Currency) -> Basis {
-  :billed_line(line.description, line.unit_price, line.amount, currency)
-}
-
-fn check_invoice_line(
+fn check_description_and_price(
   edit listing: Listing,
   asked: Terms,
   currency: Str,
@@ -89,35 +86,17 @@ fn check_invoice_line(
   claim listing.items.is_empty()
     == ((old listing).items.is_empty() and is_as_described(asked, line))
 
-  goods = asked.goods_of(line.goods) else return  // These are listed already.
-  (field, goods_line) = ("lines.{index}", line.goods_line())
+  goods = asked.goods_of(line.goods) else return  // The first pass has listed this line.
   if not same_words(goods.description, line.description) {
-    add_on_line(
-      edit listing,
-      goods_line,
-      "{field}.description",
-      goods.description,
-      line.description,
-    )
+    (field, basis) = ("lines.{index}.description", Basis.line(line.quantity, line.unit))
+    listing.add(:differs_from_credit, field, goods.description, line.description, line.goods, basis)
   }
 
   if goods.unit_price is some(price) and price != line.unit_price {
-    (expected, found, unit) = ("{price}", "{line.unit_price}", "{currency} per {line.unit}")
-    add_on_line(edit listing, goods_line, "{field}.unit_price", expected, found, unit)
+    field = "lines.{index}.unit_price"
+    basis = Basis.line(line.quantity, "{currency} per {line.unit}")
+    listing.add(:differs_from_credit, field, "{price}", "{line.unit_price}", line.goods, basis)
   }
-}
-
-// It holds the line's quantity and unit, so that a waiver of it covers no other.
-fn add_on_line(
-  edit listing: Listing,
-  line: Line,
-  field: Str,
-  expected: Str,
-  found: Str,
-  unit: Str? = none,
-) {
-  basis = Basis.line(line.quantity, unit else line.unit)
-  listing.add(:differs_from_credit, field, expected, found, line.goods, basis)
 }
 
 fn in_packing_list(credit: Credit, asked: Terms, list: PackingList) -> List<Discrepancy> {
@@ -187,22 +166,29 @@ pub fn check_lines(edit listing: Listing, asked: Terms, lines: [Line]) {
     == ((old listing).items.is_empty() and are_of_the_goods(asked, lines))
 
   for index, line in lines {
-    match asked.goods_of(line.goods) {
-      some(goods) => check_unit(edit listing, goods, index, line)
-      none => add_unknown(edit listing, index, line, :words_alone)
+    check_goods_and_unit(edit listing, asked, index, line, () => :words_alone)
+  }
+}
+
+// Any document's line is checked by this. `if_unknown` gives whatever else the document says of the
+// line, for when the credit lacks its goods.
+fn check_goods_and_unit(
+  edit listing: Listing,
+  asked: Terms,
+  index: Int,
+  line: Line,
+  if_unknown: fn() -> Basis,
+) {
+  match asked.goods_of(line.goods) {
+    some(goods) => if not same_words(goods.unit, line.unit) {
+      (field, basis) = ("lines.{index}.unit", Basis.line(line.quantity, line.unit))
+      listing.add(:differs_from_credit, field, goods.unit, line.unit, line.goods, basis)
+    }
+    none => {
+      (field, found) = ("lines.{index}.goods", "{line.quantity} {line.unit} of {line.goods}")
+      listing.add(:unknown_goods, field, "goods in the credit", found, line.goods, if_unknown())
     }
   }
-}
-
-fn check_unit(edit listing: Listing, goods: Goods, index: Int, line: Line) {
-  if not same_words(goods.unit, line.unit) {
-    add_on_line(edit listing, line, "lines.{index}.unit", goods.unit, line.unit)
-  }
-}
-
-fn add_unknown(edit listing: Listing, index: Int, line: Line, take basis: Basis) {
-  (field, found) = ("lines.{index}.goods", "{line.quantity} {line.unit} of {line.goods}")
-  listing.add(:unknown_goods, field, "goods in the credit", found, line.goods, basis)
 }
 
 // ## What the credit asks of each document, for claims
