@@ -9,8 +9,8 @@ import ./access { Clerk }
 import ./amendments { Changes, Status }
 import ./checks
 import ./credits { Credit }
+import ./flaws { Flaw }
 import ./stored { AmendmentRow, Saved, saved }
-import ./terms { Flaw, flaw_in_certificates }
 import ./values { Name }
 
 pub fn add_routes(edit router: http.Router<Text>) {
@@ -38,7 +38,7 @@ fn add_amendment(
     fail error.bad_request("It gives a field of the same goods twice.", code: "repeated_field")
   }
 
-  if flaw_in_certificates(new.changes.certificates) is some(flaw) {
+  if flaws.in_entered_changes(new.changes) is some(flaw) {
     fail error.bad_request("{flaw.message}", code: "bad_terms")
   }
 

@@ -2,8 +2,9 @@
 import json { Json }
 import sql { Row }
 import time { Date }
+import ./flaws { Flaw }
 import ./terms {
-  Days, Flaw, Freight, Goods, GoodsList, Places, RequiredCertificates, RequiredInsurance, Terms,
+  Days, Freight, Goods, GoodsList, Places, RequiredCertificates, RequiredInsurance, Terms,
   Tolerance, TransportKind, Windows,
 }
 import ./values { Amount, Code, Money, Name, Prose, Quantity, UnitPrice }
@@ -66,7 +67,9 @@ pub data Amendment { id: Int, number: Int, changes: Changes, status: Status }
 pub fn terms_in_force(original: Terms, amendments: [Amendment]) -> Terms {
   claim if succeeds and amendments.all(each => each.status != :accepted) { result == original }
   claim if succeeds {
-    is_in_force(original, amendments, result) and result.flaw() is none and result.is_unambiguous()
+    is_in_force(original, amendments, result)
+      and flaws.in_any_terms(result) is none
+      and result.is_unambiguous()
   }
 
   accepted = amendments.filter(each => each.status == :accepted)
@@ -89,7 +92,9 @@ fn terms_or_none(original: Terms, amendments: [Amendment]) -> Terms? {
 
 fn with_all(original: Terms, amendments: [Amendment]) -> Terms {
   claim if succeeds {
-    follows_from(original, amendments, result) and result.flaw() is none and result.is_unambiguous()
+    follows_from(original, amendments, result)
+      and flaws.in_any_terms(result) is none
+      and result.is_unambiguous()
   }
 
   var current = original
@@ -100,7 +105,7 @@ fn with_all(original: Terms, amendments: [Amendment]) -> Terms {
     current = amended(current, amendment.changes)
   }
 
-  if current.flaw() is some(flaw) { fail flaw }
+  if flaws.in_any_terms(current) is some(flaw) { fail flaw }
   current
 }
 

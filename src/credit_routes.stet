@@ -12,9 +12,10 @@ import ./amendments { is_in_force }
 import ./balances { Balance }
 import ./calendar
 import ./deadlines { Deadlines }
+import ./flaws
 import ./shipments { Shipment }
 import ./stored { Saved, saved }
-import ./terms { Terms, flaw_in_certificates }
+import ./terms { Terms }
 import ./values { Code, Currency }
 
 pub fn add_routes(edit router: http.Router<Text>) {
@@ -63,7 +64,7 @@ fn correct_credit(clerk: Clerk, edit tx: Tx, credit_id: Int, new: NewCredit) -> 
 }
 
 fn check_terms(entered: Terms) {
-  if (entered.flaw_if_new() else flaw_in_certificates(entered.certificates)) is some(flaw) {
+  if flaws.in_entered_terms(entered) is some(flaw) {
     fail error.bad_request("{flaw.message}", code: "bad_terms")
   }
 }

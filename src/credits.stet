@@ -1,5 +1,6 @@
 // A letter of credit, with all that has been entered under it.
 import ./amendments { Amendment, is_in_force, terms_in_force }
+import ./flaws
 import ./shipments { Shipment }
 import ./terms { Terms }
 import ./values { Code, Currency }
@@ -17,7 +18,7 @@ pub data Credit {
 // The terms that documents are checked against.
 pub fn Credit.terms(self) -> Terms {
   claim is_in_force(@original_terms, @amendments, result)
-    and result.flaw() is none
+    and flaws.in_any_terms(result) is none
     and result.is_unambiguous()
 
   terms_in_force(@original_terms, @amendments) catch _ {
@@ -37,6 +38,6 @@ pub fn Credit.terms_on_accepting(self, amendment_id: Int) -> Terms {
   })
 
   amended = terms_in_force(@original_terms, supposed)
-  if amended.flaw_if_new() is some(flaw) { fail flaw }
+  if flaws.in_amended_terms(amended) is some(flaw) { fail flaw }
   amended
 }

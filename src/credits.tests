@@ -41,7 +41,7 @@ test "an amendment can be accepted just when its instalments can all be shipped 
 test "documents are still checked against impossible instalments that were saved earlier" {
   var asked = instalment_terms()
   asked.goods[0].quantity = 500
-  expect asked.flaw_if_new() == :excess_instalments
+  expect flaws.in_amended_terms(asked) == :excess_instalments
   set = open_set(1, 400)
   expect checks.discrepancies_of(tea_credit([set], asked), set, on("03-01")).is_empty()
 }

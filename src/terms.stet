@@ -187,69 +187,12 @@ pub spec fn is_nearest(windows: [Window], at: Int, day: Date) -> Bool {
   }
 }
 
-// A way in which terms, or an amendment to them, can make no sense.
-pub table Flaw         | message: Literal {
-  no_goods             | "The credit needs at least one line of goods."
-  repeated_goods       | "Each line of goods needs a code of its own."
-  no_window            | "The credit needs at least one shipment window."
-  windows_out_of_order | "Each window has to open after the last one closes, and before it closes."
-  window_after_expiry  | "A shipment window can't close after the credit expires."
-  missing_instalment   | "If one window has an instalment, they all need one."
-  unknown_goods        | "An instalment or a change names goods that aren't in the credit."
-  excess_instalments   | "The instalments ask for more of some goods than the credit allows in all."
-  too_many_goods       | "A credit can have at most 100 lines of goods."
-  amount_out_of_range  | "The credit's amount would be negative, or too large."
-  dotted_certificate   | "A certificate's code can't be . or .., or have one between slashes."
-}
-
-pub fn Terms.flaw(self) -> Flaw? {
-  claim if result is none { @is_unambiguous() }
-
-  if @goods.is_empty() { return :no_goods }
-  if has_repeats(@goods.map(goods => goods.code)) { return :repeated_goods }
-  if @windows.is_empty() { return :no_window }
-  if not are_in_order(@windows) { return :windows_out_of_order }
-  if @windows.any(window => window.closes_on > @expires_on) { return :window_after_expiry }
-  if @has_instalments() and @windows.any(window => window.instalment.is_empty()) {
-    return :missing_instalment
-  }
-
-  if @windows.any(window => window.instalment.any((code, _) => @goods_of(code) is none)) {
-    return :unknown_goods
-  }
-
-  none
-}
-
-// New terms also have to be possible to meet. That's left out of `flaw`, since some that were saved
-// earlier aren't, and documents can still be checked against those.
-pub fn Terms.flaw_if_new(self) -> Flaw? {
-  if @flaw() is some(flaw) { return flaw }
-  if @goods.any(goods => @least_in_instalments(goods) > goods.most()) { return :excess_instalments }
-
-  none
-}
-
-// A certificate is entered with its code in a path, which can't have `.` or `..` as a part. This is
-// only asked of a list as it's entered, so a credit that was saved with one can still be amended.
-pub fn flaw_in_certificates(required: RequiredCertificates?) -> Flaw? {
-  for each in try required {
-    if each.code.split('/').any(part => part is "." | "..") { return :dotted_certificate }
-  }
-
-  none
-}
-
-fn Terms.least_in_instalments(self, goods: Goods) -> Units {
-  @windows.sum(window => goods.tolerance.least<Units>(window.due(goods.code)))
-}
-
 // No code is on two lines of goods, and no day is in two windows.
 pub spec fn Terms.is_unambiguous(self) -> Bool {
   @goods.all_distinct(goods => goods.code) and are_apart(@windows)
 }
 
-spec fn are_apart(windows: [Window]) -> Bool {
+pub spec fn are_apart(windows: [Window]) -> Bool {
   every later in 0..windows.size {
     every earlier in 0..later {
       windows[later].opens_on is some(opens_on) and windows[earlier].closes_on < opens_on
@@ -257,20 +200,4 @@ spec fn are_apart(windows: [Window]) -> Bool {
   }
 }
 
-fn has_repeats(names: [Text]) -> Bool { Set.of(names).size < names.size }
-
-// Only the first window may be without an opening day.
-fn are_in_order(windows: [Window]) -> Bool {
-  claim if result { are_apart(windows) }
-
-  for index, window in windows {
-    if window.opens_on is some(opens_on) {
-      if opens_on > window.closes_on { return false }
-      if index > 0 and opens_on <= windows[index - 1].closes_on { return false }
-    } else if index > 0 {
-      return false
-    }
-  }
-
-  true
-}
+pub fn has_repeats(names: [Text]) -> Bool { Set.of(names).size < names.size }

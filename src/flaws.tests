@@ -1,12 +1,13 @@
 import ./samples { on, tea_terms, window }
+import ./terms { Windows }
 
-fn flaw_with(take windows: Windows) -> Flaw? { Terms { ..tea_terms(), windows }.flaw() }
+fn flaw_with(take windows: Windows) -> Flaw? { in_any_terms(Terms { ..tea_terms(), windows }) }
 
 test "a credit needs goods, each with its own code" {
   tea = tea_terms().goods[0]
-  expect tea_terms().flaw() is none
-  expect Terms { ..tea_terms(), goods: [] }.flaw() == :no_goods
-  expect Terms { ..tea_terms(), goods: [tea, tea] }.flaw() == :repeated_goods
+  expect in_any_terms(tea_terms()) is none
+  expect in_any_terms(Terms { ..tea_terms(), goods: [] }) == :no_goods
+  expect in_any_terms(Terms { ..tea_terms(), goods: [tea, tea] }) == :repeated_goods
 }
 
 test "windows follow one another, and close by the expiry" {
@@ -21,7 +22,7 @@ test "windows follow one another, and close by the expiry" {
 
 test "instalments are in every window or none, and are of the credit's goods" {
   (february, march) = (samples.instalment_terms().windows[0], window("03-01", "03-31"))
-  expect samples.instalment_terms().flaw() is none
+  expect in_any_terms(samples.instalment_terms()) is none
   expect flaw_with([february, march]) == :missing_instalment
   expect flaw_with([Window { ..march, instalment: Map.of_pairs([("RICE", 1)]) }]) == :unknown_goods
 }
