@@ -7,9 +7,9 @@ import server/owned
 import server/verbs { Verbs }
 import ./access { Clerk }
 import ./amendments { Changes, Status }
-import ./checks
 import ./credits { Credit }
 import ./flaws { Flaw }
+import ./refusals
 import ./stored { AmendmentRow, Saved, saved }
 import ./values { Name }
 
@@ -119,7 +119,7 @@ fn accept(clerk: Clerk, edit tx: Tx, id: Int, answer: Answer) -> Saved<Int> {
   }
 
   if credit.shipments.any(each => {
-    each.is_presented() and not checks.can_be_counted(credit.currency, amended, each.documents)
+    each.is_presented() and not refusals.can_be_counted(credit.currency, amended, each.documents)
   }) {
     fail error.conflict("Its new goods were presented in another unit.", code: "uncountable")
   }

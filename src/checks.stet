@@ -7,7 +7,7 @@ import ./certificates
 import ./credits { Credit }
 import ./dates
 import ./discrepancies { Discrepancy }
-import ./documents { Documents, InvoiceLine, counts_for }
+import ./documents { InvoiceLine }
 import ./insurance
 import ./limits
 import ./repeats
@@ -193,49 +193,5 @@ pub proof fn a_waived_date_hides_no_size(
       and verdict != :discrepant
       and credit.terms() returns asked {
     schedule.lists_wrong_sizes(asked, shipment.documents, own.map(each => each.facts))
-  }
-}
-
-// A presented set counts against the credit for good, and nothing here converts its figures. An
-// invoice in pounds counts for no kilos, which could hide what the set has used.
-pub fn can_be_counted(currency: Str, asked: Terms, set: Documents) -> Bool {
-  claim result
-    == (set.invoice is some(invoice)
-      and invoice.currency == currency
-      and every line in invoice.lines {
-        if asked.goods_of(line.goods) is some(goods) { same_words(goods.unit, line.unit) }
-      })
-
-  invoice = set.invoice else return false
-  invoice.currency == currency and invoice.lines.all(line => {
-    goods = asked.goods_of(line.goods) else return true
-    same_words(goods.unit, line.unit)
-  })
-}
-
-// The credit's goods would count for nothing under a code that it lacks. Unlike `can_be_counted`,
-// this is only asked of a set as it goes to the bank, and never holds up an amendment.
-pub fn has_mistyped_code(asked: Terms, set: Documents) -> Bool {
-  claim result
-    == (set.invoice is some(invoice) and any line in invoice.lines {
-      asked.goods_of(line.goods) is none
-        and any goods in asked.goods { same_words(goods.description, line.description) }
-    })
-
-  invoice = set.invoice else return false
-  described = Set.of(asked.goods.map(goods => plain_words(goods.description)))
-  invoice.lines.any(line => {
-    asked.goods_of(line.goods) is none and described.has(plain_words(line.description))
-  })
-}
-
-// Each invoice line that describes any of the credit's goods is counted against the credit.
-pub spec fn hides_no_goods(asked: Terms, set: Documents) -> Bool {
-  if set.invoice is some(invoice) {
-    every line in invoice.lines {
-      if any goods in asked.goods { same_words(goods.description, line.description) } {
-        any goods in asked.goods { counts_for(goods, line.goods, line.unit) }
-      }
-    }
   }
 }

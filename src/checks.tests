@@ -1,6 +1,7 @@
 import json
 import ./documents {
-  Certificate, InsuranceDocument, Invoice, InvoiceLine, Line, PackingList, TransportDocument,
+  Certificate, Documents, InsuranceDocument, Invoice, InvoiceLine, Line, PackingList,
+  TransportDocument,
 }
 import ./samples {
   on, open_set, outline, presented_set, tea_bill, tea_credit, tea_invoice, tea_packing_list,

@@ -11,10 +11,10 @@ import server/http
 import ./access { Role }
 import ./accounts
 import ./amendment_routes
-import ./checks
 import ./credit_routes
 import ./database
 import ./presentation_routes
+import ./refusals
 import ./shipment_routes
 import ./stored
 import ./waiver_routes
@@ -27,14 +27,14 @@ claim before stored.add_presentation(_, _, credit_id, set, day, found) inside db
     stored.was_read(credit, set)
       and credit_id == credit.id
       and stored.are_discrepancies_of(credit, set, day, found)
-      and checks.can_be_counted(credit.currency, credit.terms(), set.documents)
+      and refusals.can_be_counted(credit.currency, credit.terms(), set.documents)
   }
 }
 
 // No invoice line that describes the credit's goods goes to the bank and counts for none of them.
 claim before stored.add_presentation(_, _, _, set, _, _) inside db.change {
   any stored.shipment returned some((credit, _)) {
-    stored.was_read(credit, set) and checks.hides_no_goods(credit.terms(), set.documents)
+    stored.was_read(credit, set) and refusals.hides_no_goods(credit.terms(), set.documents)
   }
 }
 

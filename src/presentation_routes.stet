@@ -12,6 +12,7 @@ import ./calendar
 import ./checks
 import ./discrepancies { Discrepancies }
 import ./documents { Documents }
+import ./refusals
 import ./shipment_views { show }
 import ./stored { Saved, saved }
 import ./waivers
@@ -38,46 +39,14 @@ fn present(clerk: Clerk, edit tx: Tx, id: Int, sent: Presenting) -> Saved<Int> {
   claim if succeeds { stored.add_presentation returned _ }
 
   (credit, shipment) = error.found(stored.shipment(clerk, edit tx, id))
-  if shipment.is_presented() { fail stored.already_presented() }
-
   today = calendar.today()
   day = sent.presented_on else today
-  if day > today {
-    fail error.bad_request("That day hasn't come yet.", code: "future_date")
-  }
-
-  if stored.was_presented_after(clerk, edit tx, id, day) {
-    fail error.conflict(
-      "That day is before the set's last presentation.",
-      code: "before_last_presentation",
-    )
-  }
-
-  asked = credit.terms()
-  if not checks.can_be_counted(credit.currency, asked, shipment.documents) {
-    fail error.conflict(
-      "It needs an invoice in the credit's currency and units.",
-      code: "uncountable",
-    )
-  }
-
-  if checks.has_mistyped_code(asked, shipment.documents) {
-    fail error.conflict(
-      "Its invoice has the credit's goods under a code that the credit lacks.",
-      code: "uncountable",
-    )
-  }
+  refusals.check_open(shipment)
+  refusals.check_day(clerk, edit tx, id, day, today)
+  refusals.check_countable(credit, shipment.documents)
 
   found = checks.discrepancies_of(credit, shipment, day)
-  unnamed = found.filter(each => not sent.despite.has(each.id()))
-  on_file = stored.waivers_of(clerk, edit tx, credit.id, id, unnamed)
-  if waivers.verdict(credit.id, id, unnamed, on_file) == :discrepant {
-    fail error.conflict(
-      "It has unwaived discrepancies that `despite` doesn't name.",
-      code: "discrepant",
-    )
-  }
-
+  refusals.check_discrepancies(clerk, edit tx, credit.id, id, found, sent.despite)
   stored.add_presentation(clerk, edit tx, credit.id, shipment, day, found)
   saved(id)
 }
