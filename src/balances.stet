@@ -4,7 +4,7 @@ import time { Date }
 import ./schedule { due_in, has_missed_none, is_by_instalments }
 import ./shipments { Shipment }
 import ./terms { Goods, Terms, Window }
-import ./usage { Usage, quantity_in, shipped_in, total_of, value_in }
+import ./usage { Usage, shipped_in, total_quantity, total_value }
 import ./values { Code, Currency, Measure, Money, Name, Rate, Units }
 
 // Why nothing more can be shipped cleanly, whatever is left.
@@ -42,8 +42,7 @@ pub fn balance(asked: Terms, currency: Currency, all: [Shipment], today: Date) -
 
   // The value on offer, and each quantity, fits within its tolerance on top of every shipment.
   claim result.value.remaining == 0
-    or all.sum(each => value_in(each.documents, currency)) + result.value.remaining
-      <= asked.most_value()
+    or total_value(all, currency) + result.value.remaining <= asked.most_value()
   claim result.goods.size == asked.goods.size
     and every at in 0..asked.goods.size { fits(all, asked.goods[at], result.goods[at].can_ship) }
   claim every at in 0..asked.goods.size { adds_up(all, asked.goods[at], result.goods[at]) }
@@ -114,7 +113,7 @@ pub fn balance(asked: Terms, currency: Currency, all: [Shipment], today: Date) -
       prove left.can_ship >= 0 and room >= 0
       prove stopped_by is not none or is_room(asked, all, coming[at], each, room.units)
       prove if is_running(asked, currency, all, today) { stopped_by is none }
-      prove left.remaining == max(each.most() - total_of(all, each), 0)
+      prove left.remaining == max(each.most() - total_quantity(all, each), 0)
       prove left.can_ship == left.remaining
         or room <= left.can_ship
         or not is_paid_for(asked, currency, all, each, left.can_ship.units + 1)
@@ -125,25 +124,23 @@ pub fn balance(asked: Terms, currency: Currency, all: [Shipment], today: Date) -
 }
 
 spec fn fits(all: [Shipment], goods: Goods, offered: Units) -> Bool {
-  total = all.sum(each => quantity_in(each.documents, goods)) + offered
-  offered <= 0
-    or total.units * 10_000 <= goods.quantity.units * (10_000 + goods.tolerance.plus.units)
+  total = total_quantity(all, goods) + offered
+  offered <= 0 or goods.tolerance.is_within(total.units, goods.quantity.units)
 }
 
 // What's shown as presented, open and remaining is just what the documents give in the goods' unit.
 spec fn adds_up(all: [Shipment], goods: Goods, left: GoodsLeft) -> Bool {
-  total = all.sum(each => quantity_in(each.documents, goods))
+  total = total_quantity(all, goods)
   with_bank = all.filter(each => each.presented_on is not none)
-  left.presented == with_bank.sum(each => quantity_in(each.documents, goods))
+  left.presented == total_quantity(with_bank, goods)
     and left.presented + left.open == total
     and left.remaining == max(goods.most() - total, 0)
 }
 
 spec fn value_adds_up(asked: Terms, currency: Currency, all: [Shipment], left: ValueLeft) -> Bool {
-  total = all.sum(each => value_in(each.documents, currency))
-  left.presented == all
-      .filter(each => each.presented_on is not none)
-      .sum(each => value_in(each.documents, currency))
+  total = total_value(all, currency)
+  with_bank = all.filter(each => each.presented_on is not none)
+  left.presented == total_value(with_bank, currency)
     and left.presented + left.open == total
     and left.remaining == max(asked.most_value() - total, 0)
 }
@@ -158,8 +155,7 @@ spec fn is_paid_for(
   thousandths: Int,
 ) -> Bool {
   cost = thousandths * (goods.unit_price?.units else 0)
-  all.sum(each => value_in(each.documents, currency)).units * 1_000_000 + cost
-    <= asked.most_value().units * 1_000_000
+  total_value(all, currency).units * 1_000_000 + cost <= asked.most_value().units * 1_000_000
 }
 
 spec fn shows(
@@ -186,7 +182,7 @@ spec fn fits_window(
   goods: Goods,
   thousandths: Int,
 ) -> Bool {
-  total = total_of(shipped_in(window, all), goods).units + thousandths
+  total = total_quantity(shipped_in(window, all), goods).units + thousandths
   not is_by_instalments(asked) or goods.tolerance.is_within(total, due_in(window, goods))
 }
 
@@ -213,7 +209,7 @@ pub spec fn has_room(
   goods: Goods,
   thousandths: Int,
 ) -> Bool {
-  goods.tolerance.is_within(total_of(all, goods).units + thousandths, goods.quantity.units)
+  goods.tolerance.is_within(total_quantity(all, goods).units + thousandths, goods.quantity.units)
     and is_paid_for(asked, currency, all, goods, thousandths)
     and fits_window(asked, all, window, goods, thousandths)
 }
@@ -223,11 +219,11 @@ pub spec fn is_running(asked: Terms, currency: Currency, all: [Shipment], today:
   asked.allows_partial_shipments
     and today <= asked.expires_on
     and has_missed_none(asked, all, today)
-    and all.sum(each => value_in(each.documents, currency)) < asked.most_value()
+    and total_value(all, currency) < asked.most_value()
 }
 
 fn stop(asked: Terms, currency: Currency, all: [Shipment], used: Usage, today: Date) -> Stop? {
-  proved require used.value(currency) == all.sum(each => value_in(each.documents, currency))
+  proved require used.value(currency) == total_value(all, currency)
   claim if result is none {
     today <= asked.expires_on
       and has_missed_none(asked, all, today)

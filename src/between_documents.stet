@@ -139,8 +139,9 @@ pub fn compare_quantities(edit listing: Listing, lines: [Line], other: Paper, ot
 
   prove every line in both {
     if is_in_one_unit(both, line) {
-      (ours.get(Measure(line.goods, line.unit)) else 0) == total_of(lines, line.goods)
-        and (theirs.get(Measure(line.goods, line.unit)) else 0) == total_of(other_lines, line.goods)
+      (ours.get(Measure(line.goods, line.unit)) else 0) == sum_of_lines(lines, line.goods)
+        and (theirs.get(Measure(line.goods, line.unit)) else 0)
+          == sum_of_lines(other_lines, line.goods)
     }
   } by {
     one_unit_is_the_total(lines, line)
@@ -232,7 +233,7 @@ pub spec fn have_same_quantities(lines: [Line], other_lines: [Line]) -> Bool {
   both = lines + other_lines
   lines.size == 0 or every line in both {
     if is_in_one_unit(both, line) {
-      total_of(lines, line.goods) == total_of(other_lines, line.goods)
+      sum_of_lines(lines, line.goods) == sum_of_lines(other_lines, line.goods)
     }
   }
 }
@@ -243,7 +244,8 @@ spec fn is_in_one_unit(lines: [Line], line: Line) -> Bool {
   }
 }
 
-spec fn total_of(lines: [Line], code: Code) -> Units {
+// How much the lines give of the goods, whatever their units are.
+spec fn sum_of_lines(lines: [Line], code: Code) -> Units {
   lines.sum(line => if line.goods == code { line.quantity } else { 0 })
 }
 
@@ -251,7 +253,7 @@ proof fn one_unit_is_the_total(lines: [Line], line: Line) {
   require Measure(line.goods, line.unit) returns _
   require every each in lines { Measure(each.goods, each.unit) returns _ }
   claim if is_in_one_unit(lines, line) {
-    total_of(lines, line.goods)
+    sum_of_lines(lines, line.goods)
       == lines.sum(each => if Measure(each.goods, each.unit) == Measure(line.goods, line.unit) {
         each.quantity
       } else {

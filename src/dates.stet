@@ -13,7 +13,7 @@ pub fn discrepancies(asked: Terms, set: Documents, day: Date) -> List<Discrepanc
   if set.packing_list is some(list) { found += if_postdated(:packing_list, list.issued_on, day) }
   if set.shipped_on() is some(shipped_on) {
     found += if_postdated(:transport_document, shipped_on, day)
-    if asked.window_of(shipped_on) is none { found.push(outside_windows(asked, shipped_on)) }
+    if not asked.has_window_for(shipped_on) { found.push(outside_windows(asked, shipped_on)) }
     if period_end(asked, shipped_on) is some(last_day) and day > last_day {
       found.push(too_late(:late_presentation, last_day))
     }
@@ -97,7 +97,7 @@ pub spec fn is_overdue(asked: Terms, set: Documents, day: Date) -> Bool {
     })
 }
 
-pub spec fn is_late(asked: Terms, set: Documents, day: Date) -> Bool {
+spec fn is_late(asked: Terms, set: Documents, day: Date) -> Bool {
   day > asked.expires_on
     or (set.transport_document is some(bill)
       and bill.shipped_on.plus_days(asked.presentation_days) is some(last_day)

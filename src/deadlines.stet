@@ -2,7 +2,7 @@
 import json { Json }
 import time { Date }
 import ./balances { has_room, is_running }
-import ./dates { is_late, is_overdue }
+import ./dates { is_overdue }
 import ./shipments { Shipment }
 import ./terms { Terms, Window }
 import ./values { Currency }
@@ -159,9 +159,7 @@ spec fn misses_nothing(
     })
     and every set in all {
       if set.presented_on is none {
-        (is_late(asked, set.documents, today) or not is_late(asked, set.documents, until))
-          and (is_overdue(asked, set.documents, today)
-            or not is_overdue(asked, set.documents, until))
+        is_overdue(asked, set.documents, today) or not is_overdue(asked, set.documents, until)
       }
     }
 }

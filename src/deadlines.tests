@@ -98,7 +98,7 @@ test "until its transport document comes, a set is due on the latest day that co
     expires_on: later(day, days_to_expiry),
   }
 
-  in_time = on("01-01").through(on("06-30")).filter(each => asked.window_of(each) is not none)
+  in_time = on("01-01").through(on("06-30")).filter(each => asked.has_window_for(each))
   once_entered = in_time.map(shipped_on => {
     due_on(asked, Documents { transport_document: TransportDocument { ..tea_bill(), shipped_on } })
   })

@@ -2,7 +2,7 @@
 import ./discrepancies { Discrepancy }
 import ./shipments { Shipment }
 import ./terms { Goods, Terms }
-import ./usage { quantity_in, value_in }
+import ./usage { quantity_in, total_quantity, total_value, value_in }
 import ./values { Currency }
 
 pub fn discrepancies(
@@ -54,11 +54,10 @@ pub spec fn is_within_tolerances(
   shipment: Shipment,
 ) -> Bool {
   earlier = counted_before(all, shipment)
-  value = earlier.sum(other => value_in(other.documents, currency))
-    + value_in(shipment.documents, currency)
+  value = total_value(earlier, currency) + value_in(shipment.documents, currency)
   asked.amount_tolerance.is_within(value.units, asked.amount.units) and every goods in asked.goods {
     own = quantity_in(shipment.documents, goods)
-    quantity = earlier.sum(other => quantity_in(other.documents, goods)) + own
+    quantity = total_quantity(earlier, goods) + own
     own == 0 or goods.tolerance.is_within(quantity.units, goods.quantity.units)
   }
 }
@@ -87,7 +86,7 @@ pub proof fn passing_sets_fit_the_value(
 ) {
   require all.all_distinct(each => each.id), all.has(one), passes(asked, currency, all, one)
   claim asked.amount_tolerance.is_within(
-    bound_for_bank(asked, currency, all).sum(each => value_in(each.documents, currency)).units,
+    total_value(bound_for_bank(asked, currency, all), currency).units,
     asked.amount.units,
   )
 
@@ -111,7 +110,7 @@ pub proof fn passing_sets_fit_the_quantity(
   require all.all_distinct(each => each.id), all.has(one), passes(asked, currency, all, one)
   require asked.goods.has(goods), quantity_in(one.documents, goods) > 0
   claim goods.tolerance.is_within(
-    bound_for_bank(asked, currency, all).sum(each => quantity_in(each.documents, goods)).units,
+    total_quantity(bound_for_bank(asked, currency, all), goods).units,
     goods.quantity.units,
   )
 

@@ -6,7 +6,7 @@ import ./documents { Documents }
 import ./limits { counted_before }
 import ./shipments { Shipment }
 import ./terms { Goods, Terms, Window, is_in, is_nearest }
-import ./usage { Usage, quantity_in, shipped_in, total_of, value_in }
+import ./usage { Usage, quantity_in, shipped_in, total_quantity, total_value, value_in }
 import ./values { Currency, Quantity }
 
 pub fn discrepancies(
@@ -213,7 +213,10 @@ spec fn fits_instalment(asked: Terms, window: Window, earlier: [Shipment], set: 
   every goods in asked.goods {
     own = quantity_in(set, goods)
     own == 0
-      or goods.tolerance.is_within((total_of(earlier, goods) + own).units, due_in(window, goods))
+      or goods.tolerance.is_within(
+        (total_quantity(earlier, goods) + own).units,
+        due_in(window, goods),
+      )
   }
 }
 
@@ -245,7 +248,10 @@ pub spec fn has_missed_none(asked: Terms, all: [Shipment], day: Date) -> Bool {
 
 spec fn is_met(asked: Terms, all: [Shipment], window: Window) -> Bool {
   every goods in asked.goods {
-    goods.tolerance.is_enough(total_of(shipped_in(window, all), goods).units, due_in(window, goods))
+    goods.tolerance.is_enough(
+      total_quantity(shipped_in(window, all), goods).units,
+      due_in(window, goods),
+    )
   }
 }
 
@@ -280,6 +286,6 @@ pub spec fn is_whole(
 }
 
 spec fn carry_nothing(asked: Terms, currency: Currency, shipments: [Shipment]) -> Bool {
-  shipments.sum(each => value_in(each.documents, currency)) == 0
-    and every goods in asked.goods { total_of(shipments, goods) == 0 }
+  total_value(shipments, currency) == 0
+    and every goods in asked.goods { total_quantity(shipments, goods) == 0 }
 }

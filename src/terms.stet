@@ -151,16 +151,10 @@ pub fn Terms.goods_of(self, code: Str) -> read Goods? {
   @goods.first_where(goods => goods.code == code)
 }
 
-pub fn Terms.window_of(self, day: Date) -> read Window? {
-  claim (result is none) == every window in @windows { not is_in(window, day) }
-  claim if result is some(found) { is_in(found, day) and @windows.has(found) }
-  claim if @is_unambiguous() {
-    every window in @windows {
-      if is_in(window, day) { result is some(found) and identical(found, window) }
-    }
-  }
+pub fn Terms.has_window_for(self, day: Date) -> Bool {
+  claim result == any window in @windows { is_in(window, day) }
 
-  @windows.first_where(window => window.has(day))
+  @windows.any(window => window.has(day))
 }
 
 // The window that has this day, or else the one that's fewest days away. At a tie it's the earlier.

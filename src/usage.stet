@@ -67,12 +67,10 @@ fn Usage.raise_to(edit self, sums: Map<Measure, Units>) {
 }
 
 pub fn of_all(shipments: [Shipment]) -> Usage {
-  claim every currency: Currency {
-    result.value(currency) == shipments.sum(each => value_in(each.documents, currency))
-  }
+  claim every currency: Currency { result.value(currency) == total_value(shipments, currency) }
 
   claim every goods: Goods {
-    result.quantity(goods.measure()) == shipments.sum(each => quantity_in(each.documents, goods))
+    result.quantity(goods.measure()) == total_quantity(shipments, goods)
   }
 
   var used = Usage {}
@@ -82,12 +80,11 @@ pub fn of_all(shipments: [Shipment]) -> Usage {
 
 pub fn in_window(shipments: [Shipment], window: Window) -> Usage {
   claim every currency: Currency {
-    result.value(currency)
-      == shipped_in(window, shipments).sum(each => value_in(each.documents, currency))
+    result.value(currency) == total_value(shipped_in(window, shipments), currency)
   }
 
   claim every goods: Goods {
-    result.quantity(goods.measure()) == total_of(shipped_in(window, shipments), goods)
+    result.quantity(goods.measure()) == total_quantity(shipped_in(window, shipments), goods)
   }
 
   of_all(shipments.filter(each => each.documents.shipped_on() is some(day) and window.has(day)))
@@ -129,7 +126,11 @@ pub spec fn quantity_in(set: Documents, goods: Goods) -> Units {
   max(invoiced, max(packed, carried))
 }
 
-pub spec fn total_of(shipments: [Shipment], goods: Goods) -> Units {
+pub spec fn total_value(shipments: [Shipment], currency: Currency) -> Money {
+  shipments.sum(each => value_in(each.documents, currency))
+}
+
+pub spec fn total_quantity(shipments: [Shipment], goods: Goods) -> Units {
   shipments.sum(each => quantity_in(each.documents, goods))
 }
 
