@@ -113,7 +113,7 @@ test "presentations that an earlier version recorded stay under their sets' cred
   })
 }
 
-test "a credit that was saved with such a code still works, and an amendment can drop it" {
+test "a credit that was saved with the certificate A/../B still works, and an amendment can drop it" {
   certificates: List<RequiredCertificate> = [RequiredCertificate { code: "A/../B" }]
   with_server(() => {
     ann = add_clerk("ann")
